@@ -1,0 +1,28 @@
+// Weights, moisture and money, and how the clerk types and reads them.
+import decimal
+
+pub type Kg = Decimal(2)
+
+// One reading of a scale. The upper limit is far above any real lot, and keeps dry weights in an
+// Int.
+pub type Weight = Kg where 0 < it <= 1_000_000
+
+pub type Percent = Decimal(1)
+
+// The part of a weight that's water.
+pub type Moisture = Percent where 0 <= it < 100
+
+// Reads digits with at most one point. A comma is refused, since 62,500 could mean two things.
+fn read_units(typed: Str, places: Int) -> Int? {
+  text = typed.trim()
+  if not text.bytes.all(byte => byte.is_digit() or byte == '.') { return none }
+  decimal.read_entered(text, places)
+}
+
+pub fn read_weight(typed: Str) -> Weight? { Weight.of(Kg.units(try read_units(typed, 2))) }
+
+pub fn read_moisture(typed: Str) -> Moisture? {
+  Moisture.of(Percent.units(try read_units(typed.trim().trim_suffix("%"), 1)))
+}
+
+pub fn kg_text(kg: Kg) -> Text { kg.text().with_commas() }
