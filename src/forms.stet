@@ -1,8 +1,8 @@
 // The forms that the clerk fills in, and what their answers mean.
 import time { Date }
 import unicode
-import ./amounts { Moisture, Weight }
-import ./sheet { Delivery, Name }
+import ./amounts
+import ./sheet { Delivery, Name, Weighing }
 
 pub table Field | label: Str        | advice: Str {
   farmer        | "Farmer"          | "Type the farmer's name."
@@ -32,8 +32,7 @@ pub fn new_delivery(today: Date) -> Form {
 pub fn Form.delivery(self) -> Delivery {
   Delivery {
     farmer: @name(:farmer),
-    weight: @weight(),
-    moisture: @moisture(),
+    weighing: @weighing(),
     is_certified: @is_certified(),
     date: @date(),
   }
@@ -53,12 +52,10 @@ fn Form.answer(self, field: Field) -> Text {
 
 fn Form.name(self, field: Field) -> Name { Name.of(@answer(field)) else fail Mistake { field } }
 
-fn Form.weight(self) -> Weight {
-  amounts.read_weight(@answer(:weight)) else fail Mistake { field: :weight }
-}
-
-fn Form.moisture(self) -> Moisture {
-  amounts.read_moisture(@answer(:moisture)) else fail Mistake { field: :moisture }
+fn Form.weighing(self) -> Weighing {
+  weight = amounts.read_weight(@answer(:weight)) else fail Mistake { field: :weight }
+  moisture = amounts.read_moisture(@answer(:moisture)) else fail Mistake { field: :moisture }
+  Weighing { weight, moisture }
 }
 
 // There's no default, so cocoa is never certified by a key that wasn't pressed.

@@ -1,19 +1,159 @@
 // What the depot has recorded, and the rules for changing it.
 import time { Date }
-import ./amounts { Moisture, Weight }
+import ./amounts { Kg, Moisture, Weight }
 
 pub type Name = Text where not it.is_blank()
 
-pub data Delivery {
-  date: Date,
-  farmer: Name,
-  weight: Weight,
-  moisture: Moisture,
-  is_certified: Bool,
+// What the scale and the moisture meter said.
+pub data Weighing { weight: Weight, moisture: Moisture }
+
+pub data Delivery { date: Date, farmer: Name, weighing: Weighing, is_certified: Bool }
+
+// Something that a lot can take from, by its position in the sheet's deliveries or lots.
+pub type Source = delivery(Size) | lot(Size)
+
+pub Source is Shown {
+  fn text(self) -> Text {
+    match self {
+      :delivery(at) => "D{at + 1}"
+      :lot(at) => "L{at + 1}"
+    }
+  }
 }
 
-pub type Sheet { pub readonly deliveries: List<Delivery> = [] }
+// A lot takes cocoa in while it's filling, and gives it out only once it has been weighed.
+pub type Stage = filling | weighed(Weighing)
+
+pub data Lot {
+  draws: Map<Source, Weight> = Map(),
+  stage: Stage = :filling,
+  // How many stages of mixing come before this one.
+  depth: Size = 0,
+}
+
+pub fn Lot.weighing(self) -> Weighing? {
+  match @stage {
+    :filling => none
+    :weighed(weighing) => weighing
+  }
+}
+
+pub fn Lot.kg_from(self, source: Source) -> Kg { @draws.get(source) else 0 }
+
+pub type Refusal =
+  | too_much(source: Source, available: Kg)
+  | already_given(source: Source, given: Kg)
+  | not_weighed(lot: Size)
+  | not_filling(lot: Size)
+  | empty(lot: Size)
+
+pub type Sheet {
+  pub readonly deliveries: List<Delivery> = [],
+  pub readonly lots: List<Lot> = [],
+  // A running total for each source, so that a season's sheet is quick to draw.
+  given: Map<Source, Kg> = Map(),
+}
+  claim every source: Source { (@given.get(source) else 0) == total_taken(@lots, source) }
+
+  // **Nothing gives more than it holds,** and a lot that hasn't been weighed gives nothing.
+  claim every at, delivery in @deliveries {
+    total_taken(@lots, :delivery(at)) <= delivery.weighing.weight
+  }
+  claim every at, lot in @lots {
+    total_taken(@lots, :lot(at)) <= (lot.weighing()?.weight else 0)
+  }
+
+  // Every source exists, and no lot is ever mixed into itself, by however long a way round.
+  claim every lot in @lots {
+    every source, _ in lot.draws {
+      match source {
+        :delivery(at) => at < @deliveries.size
+        :lot(at) => at < @lots.size and @lots[at].depth < lot.depth
+      }
+    }
+  }
+
+spec fn total_taken(lots: [Lot], source: Source) -> Kg { lots.sum(lot => lot.kg_from(source)) }
 
 pub fn Sheet.new() -> Sheet { Sheet {} }
 
+pub fn Sheet.has(self, source: Source) -> Bool {
+  match source {
+    :delivery(at) => at < @deliveries.size
+    :lot(at) => at < @lots.size
+  }
+}
+
+// Returns none for a lot that's still filling.
+pub fn Sheet.weighing(self, source: Source) -> Weighing? {
+  match source {
+    :delivery(at) => @deliveries[at].weighing
+    :lot(at) => @lots[at].weighing()
+  }
+}
+
+// The kilograms that lots have taken from a source.
+pub fn Sheet.given_by(self, source: Source) -> Kg { @given.get(source) else 0 }
+
+// The kilograms that lots can still take from a source.
+pub fn Sheet.left_in(self, source: Source) -> Kg {
+  weighing = @weighing(source) else return 0
+  weighing.weight - @given_by(source)
+}
+
 pub fn Sheet.add_delivery(edit self, take delivery: Delivery) { @deliveries.push(delivery) }
+
+pub fn Sheet.add_lot(edit self) { @lots.push(Lot {}) }
+
+// Sets the kilograms that a lot takes from a source, in place of what it took before.
+pub fn Sheet.set_draw(edit self, lot: Size, source: Source, weight: Weight?) {
+  require lot < @lots.size and @has(source)
+
+  claim succeeds
+    == old (@lots[lot].stage is :filling
+      and @weighing(source) is not none
+      and (weight else 0) <= @left_in(source) + @lots[lot].kg_from(source))
+  claim if succeeds { @lots[lot].draws.get(source) == weight }
+  claim if fails { identical(self, old self) }
+
+  if @lots[lot].stage is not :filling { fail Refusal.not_filling(lot) }
+  if source is :lot(at) and @lots[at].stage is :filling { fail Refusal.not_weighed(at) }
+  before = @lots[lot].kg_from(source)
+  after: Kg = weight else 0
+  available = @left_in(source) + before
+  if after > available { fail Refusal.too_much(source, available) }
+
+  @given[source] = @given_by(source) - before + after
+  if weight is some(kg) {
+    @lots[lot].draws[source] = kg
+    if source is :lot(at) {
+      @lots[lot].depth = max(@lots[lot].depth, @lots[at].depth + 1)
+    }
+  } else {
+    _ = @lots[lot].draws.swap_remove(source)
+  }
+}
+
+// Closes a lot with what it weighs after drying, or corrects that.
+pub fn Sheet.weigh(edit self, lot: Size, weighing: Weighing) {
+  require lot < @lots.size
+
+  if @lots[lot].draws.is_empty() { fail Refusal.empty(lot) }
+  @check_covers(:lot(lot), weighing.weight)
+  @lots[lot].stage = :weighed(weighing)
+}
+
+// Forgets a lot's weighing, so that what it takes can be changed again.
+pub fn Sheet.reopen(edit self, lot: Size) {
+  require lot < @lots.size
+
+  if @lots[lot].stage is :filling { fail Refusal.not_weighed(lot) }
+  @check_covers(:lot(lot), 0)
+  @lots[lot].stage = :filling
+}
+
+// Refuses to have a source hold less than it has already given.
+fn Sheet.check_covers(self, source: Source, holds: Kg) {
+  given = @given_by(source)
+  if holds < given { fail Refusal.already_given(source, given) }
+}

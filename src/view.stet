@@ -12,7 +12,9 @@ const problem_style = Style { color: :red, bold: true }
 pub fn show(edit state: App, today: Date) {
   ui.scroll_list("deliveries", state.sheet.deliveries.size, at => {
     delivery = state.sheet.deliveries[at]
-    ui.label("D{at + 1} {delivery.farmer} {kg_text(delivery.weight)} kg {delivery.moisture}%")
+    ui.label(
+      "D{at + 1} {delivery.farmer} {kg_text(delivery.weighing.weight)} kg {delivery.weighing.moisture}%"
+    )
   })
 
   if ui.is_pressed(:char('n'), help: "new delivery") { state.begin_delivery(today) }

@@ -1,0 +1,32 @@
+// Sheets for the tests to start from.
+import time { Date }
+import ./amounts { Moisture, Weight }
+import ./sheet { Delivery, Name, Sheet, Source, Weighing }
+
+pub fn today() -> Date { Date.of(2027, 1, 8) else panic("that's a date") }
+
+pub fn delivery(
+  farmer: Name,
+  weight: Weight,
+  moisture: Moisture,
+  is_certified: Bool = true,
+) -> Delivery {
+  Delivery { date: today(), farmer, weighing: Weighing { weight, moisture }, is_certified }
+}
+
+pub fn add_filled_lot(edit depot: Sheet, draws: [(Source, Weight)]) {
+  depot.add_lot()
+  for (source, weight) in draws { depot.set_draw(depot.lots.size - 1, source, weight) }
+}
+
+// L1 is dried from D1 and D2. L2 is filling, with part of L1 and all of D3, which isn't certified.
+pub fn two_stages() -> Sheet {
+  var depot = Sheet.new()
+  depot.add_delivery(delivery("Ama Mensah", 120, 10))
+  depot.add_delivery(delivery("Kofi Boateng", 100, 12.5))
+  depot.add_delivery(delivery("Yaw Owusu", 50, 8, is_certified: false))
+  add_filled_lot(edit depot, [(:delivery(0), 120), (:delivery(1), 80)])
+  depot.weigh(0, Weighing { weight: 190, moisture: 7.5 })
+  add_filled_lot(edit depot, [(:lot(0), 100), (:delivery(2), 50)])
+  depot
+}

@@ -1,0 +1,53 @@
+import ./samples { add_filled_lot, two_stages }
+
+test "a delivery can be split to its last gram, and no further" {
+  var depot = two_stages()
+  expect depot.set_draw(1, :delivery(1), 20.01) fails :too_much(:delivery(1), 20)
+  depot.set_draw(1, :delivery(1), 20)
+  expect depot.left_in(:delivery(1)) == 0
+}
+
+test "a draw replaces the one before it, and clearing it gives the cocoa back" {
+  var depot = two_stages()
+  depot.set_draw(1, :delivery(2), 45)
+  expect depot.left_in(:delivery(2)) == 5
+  depot.set_draw(1, :delivery(2), none)
+  expect depot.left_in(:delivery(2)) == 50 and depot.lots[1].draws.keys() == [:lot(0)]
+}
+
+test "a lot gives what it weighed out, and not what it took in" {
+  var depot = two_stages()
+  expect depot.set_draw(1, :lot(0), 200) fails :too_much(:lot(0), 190)
+}
+
+test "a lot can't be mixed into itself" {
+  var depot = two_stages()
+  expect depot.set_draw(1, :lot(1), 1) fails :not_weighed(1)
+  depot.weigh(1, Weighing { weight: 150, moisture: 7.5 })
+  expect depot.set_draw(0, :lot(1), 1) fails :not_filling(0)
+  expect depot.reopen(0) fails :already_given(:lot(0), 100)
+}
+
+test "a lot can take from one that was begun after it" {
+  var depot = two_stages()
+  add_filled_lot(edit depot, [(:delivery(1), 20)])
+  depot.weigh(2, Weighing { weight: 19, moisture: 7.5 })
+  depot.set_draw(1, :lot(2), 19)
+  expect depot.left_in(:lot(2)) == 0
+}
+
+test "a weighing can be corrected, but not to less than the lot has given" {
+  var depot = two_stages()
+  expect depot.weigh(0, Weighing { weight: 99.99, moisture: 7 }) fails :already_given(:lot(0), 100)
+  depot.weigh(0, Weighing { weight: 100, moisture: 7 })
+  expect depot.left_in(:lot(0)) == 0
+}
+
+test "a lot that has given nothing can be reopened, and an empty one can't be weighed" {
+  var depot = two_stages()
+  depot.set_draw(1, :lot(0), none)
+  depot.reopen(0)
+  depot.set_draw(0, :delivery(0), none)
+  depot.set_draw(0, :delivery(1), none)
+  expect depot.weigh(0, Weighing { weight: 1, moisture: 7 }) fails :empty(0)
+}
