@@ -8,6 +8,7 @@ import terminal
 import time
 import extra/term_ui as ui
 import ./app { App }
+import ./sheet { Sheet }
 import ./view
 
 // Blends cocoa deliveries into lots.
@@ -19,9 +20,14 @@ const time_to_stop = 5s
 // Takes over the terminal, runs the view until it ends, and then puts the terminal back.
 fn run_on_screen(edit app: App) -> ui.Ending {
   (ending, received) = terminal.full_screen(time_to_stop, screen => with ScreenIo = screen.io() {
-    ui.run(edit app, (edit draft, edit provider) => with ui.View = edit provider {
-      view.show(edit draft, time.date(Clock.now()))  // Ghana keeps UTC all year.
-    })
+    // With the mouse off, the terminal can select text as usual.
+    ui.run(
+      edit app,
+      ui.Options { uses_mouse: false },
+      (edit draft, edit provider) => with ui.View = edit provider {
+        view.show(edit draft, time.date(Clock.now()))  // Ghana keeps UTC all year.
+      },
+    )
   })
 
   // If a signal stopped the program, it exits by that signal once main has returned.
@@ -31,7 +37,7 @@ fn run_on_screen(edit app: App) -> ui.Ending {
 
 fn main() -> u8 {
   _ = cli.read<Options>("cocoa") catch e { return cli.report(e) }
-  var app = App {}
+  var app = App.new(Sheet.new())
   ending = run_on_screen(edit app) catch e {
     return io.report(1, "cocoa: can't use the terminal: {e}")
   }

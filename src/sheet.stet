@@ -40,6 +40,8 @@ pub fn Lot.weighing(self) -> Weighing? {
 
 pub fn Lot.kg_from(self, source: Source) -> Kg { @draws.get(source) else 0 }
 
+pub fn Lot.taken_in(self) -> Kg { @draws.values().sum(weight => Kg(weight)) }
+
 pub type Refusal =
   | too_much(source: Source, available: Kg)
   | already_given(source: Source, given: Kg)

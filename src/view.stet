@@ -2,32 +2,52 @@
 import time { Date }
 import extra/term_ui as ui
 import extra/tui { Style }
-import ./amounts { kg_text }
-import ./app { App }
+import ./app { App, Notice }
 import ./forms { Form }
+import ./grid
 
 const problem_style = Style { color: :red, bold: true }
 
 // This runs again after every key, so it changes the state only inside a handler.
 pub fn show(edit state: App, today: Date) {
-  ui.scroll_list("deliveries", state.sheet.deliveries.size, at => {
-    delivery = state.sheet.deliveries[at]
-    ui.label(
-      "D{at + 1} {delivery.farmer} {kg_text(delivery.weighing.weight)} kg {delivery.weighing.moisture}%"
-    )
-  })
-
-  if ui.is_pressed(:char('n'), help: "new delivery") { state.begin_delivery(today) }
-  if ui.is_pressed(:char('q'), help: "quit") { ui.quit() }
+  ui.label(" Cocoa lot blending sheet", style: Style { reverse: true, bold: true })
+  grid.show(edit state)
+  notice_line(state.notice)
   ui.key_help()
 
-  if edit state.mode is :filling(form) {
-    match form_dialog(edit form) {
+  handle_keys(edit state, today) catch problem { state.notice = :problem(problem.message) }
+}
+
+fn notice_line(notice: Notice) {
+  match notice {
+    :nothing => ui.label("")
+    :done(message) => ui.text(message, style: Style { color: :green })
+    :problem(message) => ui.text(message, style: problem_style)
+  }
+}
+
+fn handle_keys(edit state: App, today: Date) {
+  match edit state.mode {
+    :browsing => browsing_keys(edit state, today)
+    :filling(form) => match form_dialog(edit form) {
       :submitted => submit(edit state)
       :canceled => state.mode = :browsing
       :open => {}
     }
   }
+}
+
+fn browsing_keys(edit state: App, today: Date) {
+  if ui.is_pressed(:up) { state.rows.move_by(-1) }
+  if ui.is_pressed(:down) { state.rows.move_by(1) }
+  if ui.is_pressed(:home) { state.rows.move_by(-state.rows.items.size) }
+  if ui.is_pressed(:end) { state.rows.move_by(state.rows.items.size) }
+  if ui.is_pressed(:left) { state.columns.move_by(-1) }
+  if ui.is_pressed(:right) { state.columns.move_by(1) }
+
+  if ui.is_pressed(:char('n'), help: "new delivery") { state.begin_delivery(today) }
+  if ui.is_pressed(:char('l'), help: "new lot") { state.add_lot() }
+  if ui.is_pressed(:char('q'), help: "quit") { ui.quit() }
 }
 
 type Outcome = open | submitted | canceled

@@ -1,21 +1,25 @@
 // A Session runs the view with no terminal.
+import ./samples { today, two_stages }
+import ./sheet { Sheet }
 
+const down = "\x1b[B"
+const right = "\x1b[C"
+const page_down = "\x1b[6~"
 const escape = "\x1b"
 
-type Desk { state: App = App {}, session: ui.Session = ui.Session.new((80, 24)) }
+type Desk { state: App = App.new(Sheet.new()), session: ui.Session = ui.Session.new((80, 24)) }
 
 // Types the keys, and returns the text on the screen.
 fn Desk.press(edit self, keys: Str) -> Text {
-  today = Date.of(2027, 1, 8) else panic("that's a date")
   @session.send_keys(keys)
   @session
-    .render((edit provider) => with ui.View = edit provider { show(edit @state, today) })
+    .render((edit provider) => with ui.View = edit provider { show(edit @state, today()) })
     .text()
 }
 
 test "a delivery is recorded, dated today" {
   var desk = Desk {}
-  expect desk.press("n Ama   Mensah \r62.5\r9\ry\r\r").contains("D1 Ama Mensah 62.50 kg 9.0%")
+  expect desk.press("n Ama   Mensah \r62.5\r9\ry\r\r").contains("D1 is 62.50 kg from Ama Mensah.")
   delivery = desk.state.sheet.deliveries[0]
   expect delivery.is_certified and "{delivery.date}" == "2027-01-08"
 }
@@ -30,4 +34,33 @@ test "a form returns to the field that's wrong, and Esc records nothing" {
 test "certification has to be answered" {
   var desk = Desk {}
   expect desk.press("nAma\r62.5\r9\r\r\r").contains("Type y or n.")
+}
+
+fn sample_desk() -> Desk { Desk { state: App.new(two_stages()) } }
+
+// Says whether a line of the screen has these words in a row, however they're spaced.
+fn shows(screen: Str, words: Str) -> Bool {
+  screen.lines().any(line => " {line.words().list().join(" ")} ".contains(" {words} "))
+}
+
+test "the table shows what each lot takes, and what's left" {
+  var desk = sample_desk()
+  screen = desk.press("")
+  expect shows(screen, "D2 Kofi Boateng 100.00 12.5% yes 20.00 │ 80.00 ·")
+  expect shows(screen, "D3 Yaw Owusu 50.00 8.0% no 0.00 │ · 50.00")
+  expect shows(screen, "90.00 │ · 100.00") and shows(screen, "Taken in │ 200.00 150.00")
+}
+
+test "the table scrolls to keep the cursor in sight" {
+  var desk = sample_desk()
+  for _ in 0..30 { _ = desk.press("nEsi\r1\r8\ry\r\rl") }
+  screen = desk.press("")
+  expect shows(screen, "D33 Esi") and shows(screen, "L31 L32") and not shows(screen, "D1")
+  expect shows(desk.press("{page_down}{down}{right}"), "L1 (lot)")
+}
+
+test "the table is drawn at any size" {
+  var desk = sample_desk()
+  desk.session.resize((each(1, 30, 200), each(1, 8, 60)))
+  expect not desk.press(down).is_blank()
 }

@@ -1,0 +1,148 @@
+// Draws the table, which has a row for each source and a column for each lot.
+import unicode
+import extra/term_ui as ui
+import extra/tui { Run, Style }
+import ./amounts { Kg, kg_text }
+import ./app { App }
+import ./sheet { Sheet, Source }
+
+const faint = Style { dim: true }
+const strong = Style { bold: true }
+const min_name_width = 12
+const max_name_width = 30
+
+// The lines below the rows, which sum up each lot.
+table Footer | label: Str {
+  stage      | "Stage"
+  taken_in   | "Taken in"
+}
+
+// Numbers get all the room that they need. Only names are cut short.
+data Widths { code: Int, name: Int, kg: Int, lot: Int }
+
+fn Widths.left_side(self) -> Int { source_line(self, "", "", "", "", "", "").size }
+
+fn source_line(
+  widths: Widths,
+  code: Str,
+  name: Str,
+  weight: Str,
+  moisture: Str,
+  certified: Str,
+  left: Str,
+) -> Text {
+  " {code.pad_end(widths.code)} {unicode.fit(name, widths.name)} {weight.pad_start(widths.kg)}"
+    + " {moisture.pad_start(5)} {certified.pad_start(4)} {left.pad_start(widths.kg)} "
+}
+
+// Returns the widths, and how many lots fit beside the sources.
+fn measure(depot: Sheet, screen_width: Int) -> (Widths, Size) {
+  var heaviest: Kg = 100
+  for delivery in depot.deliveries { heaviest = max(heaviest, delivery.weighing.weight) }
+  for lot in depot.lots {
+    heaviest = max(heaviest, max(lot.taken_in(), lot.weighing()?.weight else 0))
+  }
+
+  kg = kg_text(heaviest).size
+  code = "D{max(depot.deliveries.size, depot.lots.size)}".size
+  narrow = Widths { code, name: min_name_width, kg, lot: max(kg + 2, 9) }
+  room = screen_width - narrow.left_side() - 1
+  lots = max(room / narrow.lot, 1)
+  spare = max(room - min(lots, max(depot.lots.size, 1)) * narrow.lot, 0)
+  (Widths { ..narrow, name: min(min_name_width + spare, max_name_width) }, lots)
+}
+
+pub fn show(edit state: App) {
+  ui.with_size((width, height) => {
+    (widths, lot_room) = measure(state.sheet.value, width)
+    row_room = max(height - Footer.all.size - 2, 1)
+    (first_row, end_row) = state.rows.scroll(row_room)
+    (first_lot, end_lot) = state.columns.scroll(lot_room)
+    lots = state.columns.items[first_lot..end_lot]
+
+    heading = source_line(widths, "", "From", "Kg", "Moist", "Cert", "Left")
+    line(Run { text: heading, style: strong }, lots.map(lot => lot_heading(state, lot)), widths)
+    for source in state.rows.items[first_row..end_row] {
+      line(source_run(state, source, widths), lots.map(lot => cell(state, source, lot)), widths)
+    }
+
+    if state.rows.items.is_empty() { ui.label(" No deliveries yet. Press n to record one.") }
+    ui.spacer()
+    ui.separator()
+    for at, footer in Footer.all {
+      position = match at {
+        0 => window_text("Rows", first_row, end_row, state.rows.items.size)
+        1 => window_text("Lots", first_lot, end_lot, state.columns.items.size)
+        else => ""
+      }
+
+      label = position + "{footer.label} ".pad_start(widths.left_side() - position.size)
+      cells = lots.map(lot => footer_cell(state.sheet.value, footer, lot))
+      line(Run { text: label, style: faint }, cells, widths)
+    }
+
+    if ui.is_pressed(:page_up) { state.rows.move_by(-row_room) }
+    if ui.is_pressed(:page_down) { state.rows.move_by(row_room) }
+  })
+}
+
+fn line(left_side: Run, cells: [Run], widths: Widths) {
+  padded = cells.map(cell => Run { ..cell, text: unicode.pad_start("{cell.text} ", widths.lot) })
+  ui.styled_text([left_side, Run { text: "│", style: faint }] + padded, wraps: false)
+}
+
+// Says which part is on the screen, if some of it isn't.
+fn window_text(noun: Str, first: Size, end: Size, count: Size) -> Text {
+  if end - first == count { "" } else { " {noun} {first + 1}-{end} of {count}" }
+}
+
+fn lot_heading(state: App, lot: Size) -> Run {
+  color: tui.Color = if state.columns.selected() == lot { :cyan } else { :usual }
+  Run { text: "L{lot + 1}", style: Style { bold: true, color } }
+}
+
+fn source_run(state: App, source: Source, widths: Widths) -> Run {
+  weighing = state.sheet.weighing(source) else panic("only a lot that's been weighed has a row")
+  (name, certified) = match source {
+    :delivery(at) =>
+      (state.sheet.deliveries[at].farmer[..], yes_or_no(state.sheet.deliveries[at].is_certified))
+    :lot(_) => ("(lot)", "")
+  }
+
+  left = state.sheet.left_in(source)
+  text = source_line(
+    widths,
+    "{source}",
+    name,
+    kg_text(weighing.weight),
+    "{weighing.moisture}%",
+    certified,
+    kg_text(left),
+  )
+  style = if state.rows.selected() == source {
+    Style { bold: true, color: :cyan }
+  } else {
+    Style { dim: left == 0 }
+  }
+
+  Run { text, style }
+}
+
+fn yes_or_no(answer: Bool) -> Str {
+  if answer { "yes" } else { "no" }
+}
+
+fn cell(state: App, source: Source, lot: Size) -> Run {
+  reverse = state.rows.selected() == source and state.columns.selected() == lot
+  weight = state.sheet.lots[lot].draws.get(source)
+    else return Run { text: "·", style: Style { reverse, dim: not reverse } }
+  Run { text: kg_text(weight), style: Style { reverse } }
+}
+
+fn footer_cell(depot: Sheet, footer: Footer, at: Size) -> Run {
+  lot = depot.lots[at]
+  match footer {
+    :stage => Run { text: if lot.stage is :filling { "filling" } else { "weighed" } }
+    :taken_in => Run { text: kg_text(lot.taken_in()) }
+  }
+}
