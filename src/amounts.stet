@@ -21,6 +21,8 @@ fn read_units(typed: Str, places: Int) -> Int? {
 
 pub fn read_weight(typed: Str) -> Weight? { Weight.of(Kg.units(try read_units(typed, 2))) }
 
+pub fn is_zero(typed: Str) -> Bool { read_units(typed, 2) == 0 }
+
 pub fn read_moisture(typed: Str) -> Moisture? {
   Moisture.of(Percent.units(try read_units(typed.trim().trim_suffix("%"), 1)))
 }

@@ -1,11 +1,12 @@
 // The state of the interface, and what the clerk can do to it.
 import time { Date }
+import ./amounts { Weight }
 import ./axis { Axis }
 import ./changes { Change }
-import ./forms { Form }
+import ./forms { Field, Form }
 import ./sheet { Sheet, Source }
 
-pub type Mode = browsing | filling(Form)
+pub type Mode = browsing | typing(Text) | filling(Form)
 
 // What the last action did, or why it was refused.
 pub type Notice = nothing | done(Text) | problem(Text)
@@ -58,4 +59,40 @@ pub fn App.submit(edit self) {
   delivery = form.delivery() catch mistake { return form.point_out(mistake) }
   @commit(:add_delivery(delivery))
   @mode = :browsing
+}
+
+fn App.selected_source(self) -> Source {
+  @rows.selected()
+    else fail Problem { message: "There are no deliveries yet. Press n to record one." }
+}
+
+fn App.selected_lot(self) -> Size {
+  @columns.selected()
+    else fail Problem { message: "There's no lot to work on. Press l to begin one." }
+}
+
+// Starts to type kilograms into the selected cell.
+pub fn App.begin_typing(edit self, first: Char) {
+  _ = (@selected_source(), @selected_lot())
+  @mode = :typing("{first}")
+}
+
+pub fn App.finish_typing(edit self) {
+  :typing(typed) = replace(edit @mode, :browsing) else return
+  if typed.is_blank() { return }
+  if amounts.is_zero(typed) { return @set_cell(none) }
+  @set_cell(amounts.read_weight(typed) else fail Problem { message: Field.weight.advice })
+}
+
+pub fn App.set_cell(edit self, weight: Weight?) {
+  source = @selected_source()
+  @commit(:set_draw(@selected_lot(), source, weight))
+}
+
+// Has the selected lot take all that the selected source has left.
+pub fn App.take_all(edit self) {
+  source = @selected_source()
+  available = @sheet.left_in(source) + @sheet.lots[@selected_lot()].kg_from(source)
+  @set_cell(Weight.of(available) else fail Problem { message: "{source} has nothing left." })
+  @rows.move_by(1)
 }

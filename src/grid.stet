@@ -134,6 +134,10 @@ fn yes_or_no(answer: Bool) -> Str {
 
 fn cell(state: App, source: Source, lot: Size) -> Run {
   reverse = state.rows.selected() == source and state.columns.selected() == lot
+  if reverse and state.mode is :typing(typed) {
+    return Run { text: "{typed}_", style: Style { reverse, color: :yellow } }
+  }
+
   weight = state.sheet.lots[lot].draws.get(source)
     else return Run { text: "·", style: Style { reverse, dim: not reverse } }
   Run { text: kg_text(weight), style: Style { reverse } }

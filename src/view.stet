@@ -1,11 +1,12 @@
 // What the screen shows, and what each key does.
 import time { Date }
 import extra/term_ui as ui
-import extra/tui { Style }
+import extra/tui { Key, Style }
 import ./app { App, Notice }
 import ./forms { Form }
 import ./grid
 
+const movement_keys: List<Key> = [:up, :down, :left, :right, :home, :end]
 const problem_style = Style { color: :red, bold: true }
 
 // This runs again after every key, so it changes the state only inside a handler.
@@ -14,6 +15,11 @@ pub fn show(edit state: App, today: Date) {
   grid.show(edit state)
   notice_line(state.notice)
   ui.key_help()
+
+  ui.intercept_keys(_ => {
+    state.notice = :nothing
+    false
+  })
 
   handle_keys(edit state, today) catch problem { state.notice = :problem(problem.message) }
 }
@@ -29,6 +35,7 @@ fn notice_line(notice: Notice) {
 fn handle_keys(edit state: App, today: Date) {
   match edit state.mode {
     :browsing => browsing_keys(edit state, today)
+    :typing(_) => typing_keys(edit state)
     :filling(form) => match form_dialog(edit form) {
       :submitted => submit(edit state)
       :canceled => state.mode = :browsing
@@ -38,16 +45,60 @@ fn handle_keys(edit state: App, today: Date) {
 }
 
 fn browsing_keys(edit state: App, today: Date) {
-  if ui.is_pressed(:up) { state.rows.move_by(-1) }
-  if ui.is_pressed(:down) { state.rows.move_by(1) }
-  if ui.is_pressed(:home) { state.rows.move_by(-state.rows.items.size) }
-  if ui.is_pressed(:end) { state.rows.move_by(state.rows.items.size) }
-  if ui.is_pressed(:left) { state.columns.move_by(-1) }
-  if ui.is_pressed(:right) { state.columns.move_by(1) }
+  for key in movement_keys {
+    if ui.is_pressed(key) { move(edit state, key) }
+  }
 
+  // A sign or a comma starts an entry too, so that "-5" is refused and isn't taken as 5.
+  for char in "0123456789.,-".chars {
+    if ui.is_pressed(:char(char)) { state.begin_typing(char) }
+  }
+
+  if ui.is_pressed(:char('a'), help: "take all") { state.take_all() }
+  if ui.is_pressed(:delete) or ui.is_pressed(:backspace) { state.set_cell(none) }
   if ui.is_pressed(:char('n'), help: "new delivery") { state.begin_delivery(today) }
   if ui.is_pressed(:char('l'), help: "new lot") { state.add_lot() }
   if ui.is_pressed(:char('q'), help: "quit") { ui.quit() }
+}
+
+fn move(edit state: App, key: Key) {
+  match key {
+    :up => state.rows.move_by(-1)
+    :down => state.rows.move_by(1)
+    :left => state.columns.move_by(-1)
+    :right => state.columns.move_by(1)
+    :home => state.rows.move_by(-state.rows.items.size)
+    :end => state.rows.move_by(state.rows.items.size)
+    else => panic("that isn't a movement key")
+  }
+}
+
+// Every character goes into the cell, so a slip such as "6o" is refused whole, and runs no command.
+fn typing_keys(edit state: App) {
+  ui.intercept_keys(event => {
+    :typing(typed) = edit state.mode else return false
+    match event {
+      :key(:char(char), :plain) => typed.push_char(char)
+      :key(:backspace, _) => _ = typed.pop()
+      else => return false
+    }
+
+    true
+  })
+
+  if ui.is_pressed(:enter, help: "record these kilograms") {
+    state.finish_typing()
+    move(edit state, :down)
+  }
+
+  for key in movement_keys {
+    if ui.is_pressed(key) {
+      state.finish_typing()
+      move(edit state, key)
+    }
+  }
+
+  if ui.is_pressed(:escape, help: "cancel") { state.mode = :browsing }
 }
 
 type Outcome = open | submitted | canceled

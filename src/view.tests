@@ -64,3 +64,36 @@ test "the table is drawn at any size" {
   desk.session.resize((each(1, 30, 200), each(1, 8, 60)))
   expect not desk.press(down).is_blank()
 }
+
+test "kilograms are typed into a cell, and Enter goes on to the next row" {
+  var desk = sample_desk()
+  expect shows(desk.press("{right}{down}12.55\x7f"), "20.00 │ 80.00 12.5_")
+  expect shows(desk.press("\r"), "7.50 │ 80.00 12.50")
+  expect desk.state.rows.selected() == :delivery(2)
+}
+
+test "an entry that's refused changes nothing, and the cursor stays on it" {
+  (keys, message) = each(
+    ("20.01", "D2 has only 20.00 kg to give."),
+    ("-5", "Type a weight"),
+    ("1,5", "Type a weight"),
+    ("1l", "Type a weight"),
+  )
+
+  var desk = sample_desk()
+  expect desk.press("{right}{down}{keys}\r").contains(message)
+  expect desk.state.sheet.value == two_stages() and desk.state.rows.selected() == :delivery(1)
+}
+
+test "a takes all that's left, and 0 or Delete clears a cell" {
+  var desk = sample_desk()
+  expect desk.press("{right}a").contains("D1 has nothing left.")
+  expect shows(desk.press("{down}a"), "0.00 │ 80.00 20.00")
+  expect shows(desk.press(each("0\r", "\x1b[3~")), "50.00 │ · ·")
+}
+
+test "an empty sheet says what to do first" {
+  var desk = Desk {}
+  expect desk.press("5").contains("There are no deliveries yet.")
+  expect desk.press("nAma\r62.5\r9\ry\r\r5").contains("Press l to begin one.")
+}
