@@ -4,7 +4,7 @@ import ./amounts { Weight }
 import ./axis { Axis }
 import ./changes { Change }
 import ./forms { Field, Form }
-import ./sheet { Sheet, Source }
+import ./sheet { Refusal, Sheet, Source }
 
 pub type Mode = browsing | typing(Text) | filling(Form)
 
@@ -21,6 +21,8 @@ pub data App {
 }
 
 pub data Problem { message: Text }
+
+fn refused(refusal: Refusal) -> Problem { Problem { message: changes.explain(refusal) } }
 
 pub fn App.new(take depot: Sheet) -> App {
   var app = App { sheet: Frozen.of(depot) }
@@ -40,7 +42,7 @@ fn App.list_rows_and_columns(edit self) {
 // Every change to the sheet goes through here.
 fn App.commit(edit self, change: Change) {
   var next = copy @sheet.value
-  change.apply(edit next) catch refusal { fail Problem { message: changes.explain(refusal) } }
+  change.apply(edit next) catch refusal { fail refused(refusal) }
   @notice = :done(change.describe(next))
   @sheet = Frozen.of(next)
   @list_rows_and_columns()
@@ -53,12 +55,26 @@ pub fn App.begin_delivery(edit self, today: Date) { @mode = :filling(forms.new_d
 
 pub fn App.add_lot(edit self) { @commit(:add_lot) }
 
-// Records what the open form says, or leaves the form open with the reason why not.
-pub fn App.submit(edit self) {
-  :filling(form) = edit @mode else return
-  delivery = form.delivery() catch mistake { return form.point_out(mistake) }
-  @commit(:add_delivery(delivery))
+pub fn App.begin_weighing(edit self) {
+  lot = @selected_lot()
+  if @sheet.lots[lot].draws.is_empty() { fail refused(:empty(lot)) }
+  @mode = :filling(forms.weigh(@sheet.value, lot))
+}
+
+pub fn App.reopen(edit self) { @commit(:reopen(@selected_lot())) }
+
+// Records what the open form says, or leaves the form open with the reason why not. Returns the
+// field to go back to, if one is wrong.
+pub fn App.submit(edit self) -> Field? {
+  :filling(form) = copy @mode else return none
+  change = form.change() catch mistake {
+    @mode = :filling(Form { ..form, problem: mistake.field.advice })
+    return mistake.field
+  }
+
   @mode = :browsing
+  @commit(change) catch problem { @mode = :filling(Form { ..form, problem: problem.message }) }
+  none
 }
 
 fn App.selected_source(self) -> Source {

@@ -1,17 +1,22 @@
 // Each thing that the clerk can do to the sheet, and what she's told about it.
 import ./amounts { Weight, kg_text }
-import ./sheet { Delivery, Refusal, Sheet, Source }
+import ./drying
+import ./sheet { Delivery, Refusal, Sheet, Source, Weighing }
 
 pub type Change =
   | add_delivery(Delivery)
   | add_lot
   | set_draw(lot: Size, source: Source, weight: Weight?)
+  | weigh(lot: Size, Weighing)
+  | reopen(lot: Size)
 
 pub fn Change.apply(self, edit depot: Sheet) {
   match self {
     :add_delivery(delivery) => depot.add_delivery(delivery)
     :add_lot => depot.add_lot()
     :set_draw(lot, source, weight) => depot.set_draw(lot, source, weight)
+    :weigh(lot, weighing) => depot.weigh(lot, weighing)
+    :reopen(lot) => depot.reopen(lot)
   }
 }
 
@@ -23,6 +28,11 @@ pub fn Change.describe(self, after: Sheet) -> Text {
     :add_lot => "L{after.lots.size} is ready to fill."
     :set_draw(lot, source, some(weight)) => "L{lot + 1} takes {kg_text(weight)} kg from {source}."
     :set_draw(lot, source, none) => "L{lot + 1} takes nothing from {source}."
+    :weigh(lot, _) => {
+      losses = drying.losses(after, lot) else panic("it has just been weighed")
+      "L{lot + 1} lost {kg_text(losses.drying)} kg in drying, and {kg_text(losses.unexplained)} kg is unexplained."
+    }
+    :reopen(lot) => "L{lot + 1} is open again, and will have to be weighed."
   }
 }
 

@@ -1,8 +1,10 @@
 // The forms that the clerk fills in, and what their answers mean.
 import time { Date }
 import unicode
-import ./amounts
-import ./sheet { Delivery, Name, Weighing }
+import ./amounts { kg_text }
+import ./changes { Change }
+import ./drying
+import ./sheet { Delivery, Name, Sheet, Weighing }
 
 pub table Field | label: Str        | advice: Str {
   farmer        | "Farmer"          | "Type the farmer's name."
@@ -12,35 +14,64 @@ pub table Field | label: Str        | advice: Str {
   date          | "Date"            | "Type a date such as 2027-01-31."
 }
 
+// What a form is for.
+pub type Purpose = new_delivery | weigh(lot: Size)
+
 pub data Answer { field: Field, text: Text = "" }
-pub data Form { title: Text, answers: List<Answer>, problem: Text = "", wrong_field: Field? = none }
+
+pub data Form {
+  purpose: Purpose,
+  title: Text,
+  answers: List<Answer>,
+  hint: Text = "",
+  problem: Text = "",
+}
+
 pub data Mistake { field: Field }
 
 pub fn new_delivery(today: Date) -> Form {
   Form {
+    purpose: :new_delivery,
     title: "New delivery",
-    answers: [
-      Answer { field: :farmer },
-      Answer { field: :weight },
-      Answer { field: :moisture },
-      Answer { field: :certified },
-      Answer { field: :date, text: "{today}" },
-    ],
+    answers: [Answer { field: :farmer }]
+      + weighing_answers(none)
+      + [Answer { field: :certified }, Answer { field: :date, text: "{today}" }],
   }
 }
 
-pub fn Form.delivery(self) -> Delivery {
+// The forecast is only a hint. If it were filled in, it could be recorded with no weighing done.
+pub fn weigh(depot: Sheet, lot: Size) -> Form {
+  Form {
+    purpose: :weigh(lot),
+    title: "Weigh L{lot + 1} after drying",
+    answers: weighing_answers(depot.lots[lot].weighing()),
+    hint: "It took in {kg_text(depot.lots[lot].taken_in())} kg, and should dry to {kg_text(drying.forecast(depot, lot))} kg.",
+  }
+}
+
+fn weighing_answers(recorded: Weighing?) -> List<Answer> {
+  weighing = recorded else return [Answer { field: :weight }, Answer { field: :moisture }]
+  [
+    Answer { field: :weight, text: weighing.weight.text() },
+    Answer { field: :moisture, text: weighing.moisture.text() },
+  ]
+}
+
+// Returns the change that the answers ask for, or fails at the first that's wrong.
+pub fn Form.change(self) -> Change {
+  match @purpose {
+    :new_delivery => :add_delivery(@delivery())
+    :weigh(lot) => :weigh(lot, @weighing())
+  }
+}
+
+fn Form.delivery(self) -> Delivery {
   Delivery {
     farmer: @name(:farmer),
     weighing: @weighing(),
     is_certified: @is_certified(),
     date: @date(),
   }
-}
-
-pub fn Form.point_out(edit self, mistake: Mistake) {
-  @problem = mistake.field.advice
-  @wrong_field = mistake.field
 }
 
 // Returns an answer with single spaces between its words.

@@ -4,17 +4,22 @@ import extra/term_ui as ui
 import extra/tui { Run, Style }
 import ./amounts { Kg, kg_text }
 import ./app { App }
+import ./drying
 import ./sheet { Sheet, Source }
 
 const faint = Style { dim: true }
 const strong = Style { bold: true }
+const alarming = Style { bold: true, color: :red }
 const min_name_width = 12
 const max_name_width = 30
 
 // The lines below the rows, which sum up each lot.
-table Footer | label: Str {
-  stage      | "Stage"
-  taken_in   | "Taken in"
+table Footer       | label: Str {
+  stage            | "Stage"
+  taken_in         | "Taken in"
+  drying_loss      | "Drying loss"
+  unexplained_loss | "Unexplained loss"
+  weighed_out      | "Weighed out"
 }
 
 // Numbers get all the room that they need. Only names are cut short.
@@ -39,13 +44,19 @@ fn source_line(
 fn measure(depot: Sheet, screen_width: Int) -> (Widths, Size) {
   var heaviest: Kg = 100
   for delivery in depot.deliveries { heaviest = max(heaviest, delivery.weighing.weight) }
-  for lot in depot.lots {
-    heaviest = max(heaviest, max(lot.taken_in(), lot.weighing()?.weight else 0))
+  for lot in depot.lots { heaviest = max(heaviest, lot.weighing()?.weight else 0) }
+
+  // No cell of a lot is wider than its total.
+  var widest_total = 0
+  for lot in 0..depot.lots.size {
+    for footer in Footer.all {
+      widest_total = max(widest_total, footer_cell(depot, footer, lot).text.size)
+    }
   }
 
   kg = kg_text(heaviest).size
   code = "D{max(depot.deliveries.size, depot.lots.size)}".size
-  narrow = Widths { code, name: min_name_width, kg, lot: max(kg + 2, 9) }
+  narrow = Widths { code, name: min_name_width, kg, lot: max(widest_total + 2, 9) }
   room = screen_width - narrow.left_side() - 1
   lots = max(room / narrow.lot, 1)
   spare = max(room - min(lots, max(depot.lots.size, 1)) * narrow.lot, 0)
@@ -148,5 +159,21 @@ fn footer_cell(depot: Sheet, footer: Footer, at: Size) -> Run {
   match footer {
     :stage => Run { text: if lot.stage is :filling { "filling" } else { "weighed" } }
     :taken_in => Run { text: kg_text(lot.taken_in()) }
+    :drying_loss => {
+      losses =
+        drying.losses(depot, at) else return estimate(lot.taken_in() - drying.forecast(depot, at))
+      Run { text: kg_text(losses.drying) }
+    }
+    :unexplained_loss => {
+      losses = drying.losses(depot, at) else return Run { text: "" }
+      is_large = drying.finding(depot, at) != :within_tolerance
+      Run { text: kg_text(losses.unexplained), style: if is_large { alarming } else { Style {} } }
+    }
+    :weighed_out => {
+      out = lot.weighing() else return estimate(drying.forecast(depot, at))
+      Run { text: kg_text(out.weight), style: strong }
+    }
   }
 }
+
+fn estimate(kg: Kg) -> Run { Run { text: "~{kg_text(kg)}", style: faint } }

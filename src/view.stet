@@ -37,7 +37,7 @@ fn handle_keys(edit state: App, today: Date) {
     :browsing => browsing_keys(edit state, today)
     :typing(_) => typing_keys(edit state)
     :filling(form) => match form_dialog(edit form) {
-      :submitted => submit(edit state)
+      :submitted => if state.submit() is some(wrong) { ui.focus(wrong.name) }
       :canceled => state.mode = :browsing
       :open => {}
     }
@@ -58,6 +58,8 @@ fn browsing_keys(edit state: App, today: Date) {
   if ui.is_pressed(:delete) or ui.is_pressed(:backspace) { state.set_cell(none) }
   if ui.is_pressed(:char('n'), help: "new delivery") { state.begin_delivery(today) }
   if ui.is_pressed(:char('l'), help: "new lot") { state.add_lot() }
+  if ui.is_pressed(:char('w'), help: "weigh") { state.begin_weighing() }
+  if ui.is_pressed(:char('o'), help: "reopen") { state.reopen() }
   if ui.is_pressed(:char('q'), help: "quit") { ui.quit() }
 }
 
@@ -121,15 +123,16 @@ fn form_dialog(edit form: Form) -> Outcome {
       })
     }
 
-    ui.text(form.problem, style: problem_style)
+    ui.label("")
+    if form.problem.is_empty() {
+      ui.text(form.hint)
+    } else {
+      ui.text(form.problem, style: problem_style)
+    }
+
     ui.label("Enter next, then record   Tab move   Esc cancel", style: Style { dim: true })
     if ui.is_pressed(:escape) { outcome = :canceled }
   })
 
   outcome
-}
-
-fn submit(edit state: App) {
-  state.submit()
-  if state.mode is :filling(form) and form.wrong_field is some(field) { ui.focus(field.name) }
 }

@@ -5,6 +5,7 @@ import ./sheet { Sheet }
 const down = "\x1b[B"
 const right = "\x1b[C"
 const page_down = "\x1b[6~"
+const clear = "\x15"  // Ctrl-U empties a field.
 const escape = "\x1b"
 
 type Desk { state: App = App.new(Sheet.new()), session: ui.Session = ui.Session.new((80, 24)) }
@@ -96,4 +97,23 @@ test "an empty sheet says what to do first" {
   var desk = Desk {}
   expect desk.press("5").contains("There are no deliveries yet.")
   expect desk.press("nAma\r62.5\r9\ry\r\r5").contains("Press l to begin one.")
+}
+
+test "a lot shows a forecast until it's weighed, and then its two kinds of loss" {
+  var desk = sample_desk()
+  before = desk.press(right)
+  expect shows(before, "Drying loss │ 7.57 ~0.27") and shows(before, "Weighed out │ 190.00 ~149.73")
+  expect desk.press("w").contains("It took in 150.00 kg, and should dry to 149.73 kg.")
+
+  after = desk.press("148\r7\r")
+  expect shows(after, "Drying loss │ 7.57 1.08") and shows(after, "Unexplained loss │ 2.43 0.92")
+  expect shows(desk.press("o"), "Stage │ weighed filling")
+}
+
+test "a weighing that's refused leaves its form open" {
+  var desk = sample_desk()
+  screen = desk.press("w{clear}99\r\r")
+  expect screen.contains("Weigh L1") and screen.contains("L1 has already given 100.00 kg to lots.")
+  expect desk.press("{escape}").contains("190.00")
+  expect desk.press("lw").contains("L3 has nothing in it.")
 }

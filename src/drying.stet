@@ -1,0 +1,74 @@
+// Drying takes out water and leaves the dry weight as it was. So what drying explains of a lot's
+// loss follows from the moisture, and whatever else is missing is unexplained.
+import ./amounts { Kg, Moisture, Weight }
+import ./sheet { Sheet, Source, Weighing }
+
+// Cocoa in Ghana is dried to this before it's sealed.
+pub const standard_moisture: Moisture = 7.5
+
+// The scale and the moisture meter may be out by this many percent of a lot's dry weight.
+pub const tolerance_percent = 1
+
+// A weight with no water at all. It's exact for any reading of the scale and the meter.
+pub type Milligrams = Int where it >= 0
+
+pub fn dry_weight(weight: Weight, moisture: Moisture) -> Milligrams {
+  claim result > 0
+
+  weight.units * (1000 - moisture.units) * 10
+}
+
+// The dry weight of some kilograms that are taken from a source.
+pub fn dry_draw(depot: Sheet, source: Source, weight: Weight) -> Milligrams {
+  weighing = depot.weighing(source) else panic("a lot gives nothing until it has been weighed")
+  dry_weight(weight, weighing.moisture)
+}
+
+pub fn dry_taken_in(depot: Sheet, lot: Size) -> Milligrams {
+  var total: Milligrams = 0
+  for source, weight in depot.lots[lot].draws { total += dry_draw(depot, source, weight) }
+  total
+}
+
+// What a dry weight comes to at some moisture, to the nearest 0.01 kg.
+pub fn weight_at(dry: Milligrams, moisture: Moisture) -> Kg {
+  Kg.units(dry.mul_div(1, (1000 - moisture.units) * 10, :half_up) else never)
+}
+
+// A negative loss is a gain.
+pub data Losses { drying: Kg, unexplained: Kg }
+
+pub fn split_loss(taken_in: Kg, dry_in: Milligrams, out: Weighing) -> Losses {
+  claim result.drying + result.unexplained == taken_in - out.weight
+
+  // Drying never hides missing cocoa, and water that dried off is never called missing: the dry
+  // weight of the unexplained loss is the dry weight that went, give or take 0.005 kg of cocoa.
+  spec dry_per_unit = (1000 - out.moisture.units) * 10
+  spec dry_missing = dry_in - out.weight.units * dry_per_unit
+  claim -dry_per_unit <= 2 * (result.unexplained.units * dry_per_unit - dry_missing) <= dry_per_unit
+
+  expected = weight_at(dry_in, out.moisture)
+  Losses { drying: taken_in - expected, unexplained: expected - out.weight }
+}
+
+// Returns none for a lot that's still filling.
+pub fn losses(depot: Sheet, lot: Size) -> Losses? {
+  out = try depot.lots[lot].weighing()
+  split_loss(depot.lots[lot].taken_in(), dry_taken_in(depot, lot), out)
+}
+
+// What a lot should weigh once it's dried to the standard. One that's drier is left as it is.
+pub fn forecast(depot: Sheet, lot: Size) -> Kg {
+  min(weight_at(dry_taken_in(depot, lot), standard_moisture), depot.lots[lot].taken_in())
+}
+
+// How a lot's dry weight when it was weighed compares with what it took in.
+pub type Finding = within_tolerance | large_loss | large_gain
+
+pub fn finding(depot: Sheet, lot: Size) -> Finding? {
+  out = try depot.lots[lot].weighing()
+  dry_in = dry_taken_in(depot, lot)
+  gain = dry_weight(out.weight, out.moisture) - dry_in
+  if gain.abs() <= dry_in * tolerance_percent / 100 { return :within_tolerance }
+  if gain > 0 { :large_gain } else { :large_loss }
+}
