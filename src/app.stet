@@ -2,6 +2,7 @@
 import time { Date }
 import ./amounts { Weight }
 import ./axis { Axis }
+import ./certification { Verdict }
 import ./changes { Change }
 import ./forms { Field, Form }
 import ./sheet { Refusal, Sheet, Source }
@@ -14,6 +15,7 @@ pub type Notice = nothing | done(Text) | problem(Text)
 pub data App {
   // The whole state is copied at each key, and a Frozen makes that cheap.
   sheet: Frozen<Sheet>,
+  verdicts: List<Verdict> = [],
   rows: Axis<Source> = Axis.new(),
   columns: Axis<Size> = Axis.new(),
   mode: Mode = :browsing,
@@ -26,8 +28,14 @@ fn refused(refusal: Refusal) -> Problem { Problem { message: changes.explain(ref
 
 pub fn App.new(take depot: Sheet) -> App {
   var app = App { sheet: Frozen.of(depot) }
-  app.list_rows_and_columns()
+  app.refresh()
   app
+}
+
+// Works out again all that follows from the sheet.
+fn App.refresh(edit self) {
+  @verdicts = certification.judge(@sheet.value)
+  @list_rows_and_columns()
 }
 
 // The rows are what a lot can take from: the deliveries, and then the lots that have been weighed.
@@ -45,7 +53,7 @@ fn App.commit(edit self, change: Change) {
   change.apply(edit next) catch refusal { fail refused(refusal) }
   @notice = :done(change.describe(next))
   @sheet = Frozen.of(next)
-  @list_rows_and_columns()
+  @refresh()
 
   if change is :add_delivery(_) { @rows.select(:delivery(@sheet.deliveries.size - 1)) }
   if change is :add_lot { @columns.select(@sheet.lots.size - 1) }

@@ -4,8 +4,9 @@ import extra/term_ui as ui
 import extra/tui { Run, Style }
 import ./amounts { Kg, kg_text }
 import ./app { App }
+import ./certification
 import ./drying
-import ./sheet { Sheet, Source }
+import ./sheet { Source }
 
 const faint = Style { dim: true }
 const strong = Style { bold: true }
@@ -16,6 +17,7 @@ const max_name_width = 30
 // The lines below the rows, which sum up each lot.
 table Footer       | label: Str {
   stage            | "Stage"
+  certified        | "Certified"
   taken_in         | "Taken in"
   drying_loss      | "Drying loss"
   unexplained_loss | "Unexplained loss"
@@ -41,7 +43,8 @@ fn source_line(
 }
 
 // Returns the widths, and how many lots fit beside the sources.
-fn measure(depot: Sheet, screen_width: Int) -> (Widths, Size) {
+fn measure(state: App, screen_width: Int) -> (Widths, Size) {
+  depot = state.sheet.value
   var heaviest: Kg = 100
   for delivery in depot.deliveries { heaviest = max(heaviest, delivery.weighing.weight) }
   for lot in depot.lots { heaviest = max(heaviest, lot.weighing()?.weight else 0) }
@@ -50,7 +53,7 @@ fn measure(depot: Sheet, screen_width: Int) -> (Widths, Size) {
   var widest_total = 0
   for lot in 0..depot.lots.size {
     for footer in Footer.all {
-      widest_total = max(widest_total, footer_cell(depot, footer, lot).text.size)
+      widest_total = max(widest_total, footer_cell(state, footer, lot).text.size)
     }
   }
 
@@ -65,7 +68,7 @@ fn measure(depot: Sheet, screen_width: Int) -> (Widths, Size) {
 
 pub fn show(edit state: App) {
   ui.with_size((width, height) => {
-    (widths, lot_room) = measure(state.sheet.value, width)
+    (widths, lot_room) = measure(state, width)
     row_room = max(height - Footer.all.size - 2, 1)
     (first_row, end_row) = state.rows.scroll(row_room)
     (first_lot, end_lot) = state.columns.scroll(lot_room)
@@ -88,7 +91,7 @@ pub fn show(edit state: App) {
       }
 
       label = position + "{footer.label} ".pad_start(widths.left_side() - position.size)
-      cells = lots.map(lot => footer_cell(state.sheet.value, footer, lot))
+      cells = lots.map(lot => footer_cell(state, footer, lot))
       line(Run { text: label, style: faint }, cells, widths)
     }
 
@@ -114,12 +117,8 @@ fn lot_heading(state: App, lot: Size) -> Run {
 
 fn source_run(state: App, source: Source, widths: Widths) -> Run {
   weighing = state.sheet.weighing(source) else panic("only a lot that's been weighed has a row")
-  (name, certified) = match source {
-    :delivery(at) =>
-      (state.sheet.deliveries[at].farmer[..], yes_or_no(state.sheet.deliveries[at].is_certified))
-    :lot(_) => ("(lot)", "")
-  }
-
+  name: Str = if source is :delivery(at) { state.sheet.deliveries[at].farmer } else { "(lot)" }
+  certified = yes_or_no(certification.is_certified(state.sheet.value, state.verdicts, source))
   left = state.sheet.left_in(source)
   text = source_line(
     widths,
@@ -154,10 +153,18 @@ fn cell(state: App, source: Source, lot: Size) -> Run {
   Run { text: kg_text(weight), style: Style { reverse } }
 }
 
-fn footer_cell(depot: Sheet, footer: Footer, at: Size) -> Run {
+fn footer_cell(state: App, footer: Footer, at: Size) -> Run {
+  depot = state.sheet.value
   lot = depot.lots[at]
   match footer {
     :stage => Run { text: if lot.stage is :filling { "filling" } else { "weighed" } }
+    :certified => {
+      is_certified = state.verdicts[at] is :certified
+      Run {
+        text: yes_or_no(is_certified),
+        style: Style { color: if is_certified { :green } else { :usual } },
+      }
+    }
     :taken_in => Run { text: kg_text(lot.taken_in()) }
     :drying_loss => {
       losses =

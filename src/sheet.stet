@@ -103,6 +103,18 @@ pub fn Sheet.left_in(self, source: Source) -> Kg {
   weighing.weight - @given_by(source)
 }
 
+// Lists every lot, each after all those that it takes from.
+pub fn Sheet.mixing_order(self) -> List<Size> {
+  claim every lot in result { lot < @lots.size }
+  claim every lot in 0..@lots.size { result.has(lot) }
+  claim every j in 0..result.size {
+    every i in 0..j { @lots[result[i]].depth <= @lots[result[j]].depth }
+  }
+
+  lots: List<Size> = List.filled_by(@lots.size, at => at)
+  lots.sorted_by(lot => @lots[lot].depth)
+}
+
 pub fn Sheet.add_delivery(edit self, take delivery: Delivery) { @deliveries.push(delivery) }
 
 pub fn Sheet.add_lot(edit self) { @lots.push(Lot {}) }

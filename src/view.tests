@@ -117,3 +117,10 @@ test "a weighing that's refused leaves its form open" {
   expect desk.press("{escape}").contains("190.00")
   expect desk.press("lw").contains("L3 has nothing in it.")
 }
+
+test "a lot's certification follows what's typed" {
+  var desk = sample_desk()
+  screen = desk.press("")
+  expect shows(screen, "Certified │ yes no") and shows(screen, "L1 (lot) 190.00 7.5% yes")
+  expect shows(desk.press("{right}{down}{down}0\r"), "Certified │ yes yes")
+}

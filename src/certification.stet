@@ -1,0 +1,120 @@
+// Which lots are certified, and why the others aren't.
+import ./drying
+import ./sheet { Sheet, Source }
+
+pub type Verdict =
+  | certified
+  | empty
+  // It weighed out with more cocoa than went in, so some of it has no known source.
+  | gained
+  // It takes from this source, which isn't certified.
+  | mixed_with(Source)
+
+pub fn is_certified(depot: Sheet, verdicts: [Verdict], source: Source) -> Bool {
+  match source {
+    :delivery(at) => depot.deliveries[at].is_certified
+    :lot(at) => verdicts[at] is :certified
+  }
+}
+
+// Returns a verdict for each lot.
+pub fn judge(depot: Sheet) -> List<Verdict> {
+  claim result.size == depot.lots.size
+  claim every lot in 0..depot.lots.size { is_right(depot, result, lot) }
+
+  var verdicts = List.filled(depot.lots.size, Verdict.empty)
+  order = depot.mixing_order()
+  for at, lot in order {
+    invariant verdicts.size == depot.lots.size
+    invariant every done in order[..at] { is_right(depot, verdicts, done) }
+
+    verdict = judge_lot(depot, verdicts, lot)
+    prove every i in 0..=at {
+      is_right(depot, verdicts.with_item_at(lot, verdict), order[i])
+    } by {
+      later_verdict_is_ignored(depot, verdicts, order[i], lot, verdict)
+    }
+
+    verdicts[lot] = verdict
+  }
+
+  verdicts
+}
+
+// Needs the verdicts of the lots that this one takes from.
+fn judge_lot(depot: Sheet, verdicts: [Verdict], lot: Size) -> Verdict {
+  require verdicts.size == depot.lots.size and lot < depot.lots.size
+
+  claim (result is :certified) == qualifies(depot, verdicts, lot)
+
+  if depot.lots[lot].draws.is_empty() { return :empty }
+  for source, _ in depot.lots[lot].draws {
+    if not is_certified(depot, verdicts, source) { return :mixed_with(source) }
+  }
+
+  if drying.finding(depot, lot) == :large_gain { :gained } else { :certified }
+}
+
+// A lot is certified just when it holds something, all that it took is certified, and it hasn't
+// gained cocoa from nowhere.
+spec fn qualifies(depot: Sheet, verdicts: [Verdict], lot: Size) -> Bool {
+  not depot.lots[lot].draws.is_empty()
+    and drying.finding(depot, lot) != :large_gain
+    and every source, _ in depot.lots[lot].draws {
+      match source {
+        :delivery(at) => depot.deliveries[at].is_certified
+        :lot(at) => verdicts[at] is :certified
+      }
+    }
+}
+
+spec fn is_right(depot: Sheet, verdicts: [Verdict], lot: Size) -> Bool {
+  (verdicts[lot] is :certified) == qualifies(depot, verdicts, lot)
+}
+
+// A lot's verdict has no bearing on whether it qualifies, or any lot that's no deeper.
+proof fn later_verdict_is_ignored(
+  depot: Sheet,
+  verdicts: [Verdict],
+  lot: Size,
+  later: Size,
+  verdict: Verdict,
+) {
+  require verdicts.size == depot.lots.size and lot < verdicts.size and later < verdicts.size
+  require depot.lots[lot].depth <= depot.lots[later].depth
+
+  claim qualifies(depot, verdicts.with_item_at(later, verdict), lot)
+    == qualifies(depot, verdicts, lot)
+
+  prove not depot.lots[lot].draws.has(:lot(later))
+}
+
+// **No amount of mixing certifies a delivery that wasn't.** `route` is any chain of lots, each of
+// which takes from the one before.
+pub proof fn mixing_never_certifies(depot: Sheet, delivery: Size, route: [Size]) {
+  require delivery < depot.deliveries.size and not depot.deliveries[delivery].is_certified
+  require route.size > 0, every lot in route { lot < depot.lots.size }
+  require depot.lots[route[0]].draws.has(:delivery(delivery))
+  require every i in 1..route.size { depot.lots[route[i]].draws.has(:lot(route[i - 1])) }
+
+  claim judge(depot)[route[route.size - 1]] is not :certified
+
+  if route.size > 1 {
+    mixing_never_certifies(depot, delivery, route[..route.size - 1])
+  }
+}
+
+// Says whether a lot is certified, and if not, follows the mixing back to a cause.
+pub fn explain(verdicts: [Verdict], lot: Size) -> Text {
+  var at = lot
+  while verdicts[at] is :mixed_with(:lot(earlier)) { at = earlier }
+  match verdicts[at] {
+    :certified => "Certified"
+    :empty => "Not certified: L{at + 1} is empty"
+    :gained => "Not certified: L{at + 1} weighed out with more cocoa than went into it"
+    :mixed_with(source) => {
+      by_way_of = if at == lot { "" } else { ", by way of L{at + 1}" }
+      "Not certified: it has uncertified cocoa from {source}{by_way_of}"
+    }
+  }
+}
