@@ -30,6 +30,12 @@ pub fn dry_taken_in(depot: Sheet, lot: Size) -> Milligrams {
   total
 }
 
+// The dry weight of a lot as it was weighed, or of what it has taken in if it's still filling.
+pub fn dry_held(depot: Sheet, lot: Size) -> Milligrams {
+  out = depot.lots[lot].weighing() else return dry_taken_in(depot, lot)
+  dry_weight(out.weight, out.moisture)
+}
+
 // What a dry weight comes to at some moisture, to the nearest 0.01 kg.
 pub fn weight_at(dry: Milligrams, moisture: Moisture) -> Kg {
   Kg.units(dry.mul_div(1, (1000 - moisture.units) * 10, :half_up) else never)

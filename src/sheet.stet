@@ -42,6 +42,14 @@ pub fn Lot.kg_from(self, source: Source) -> Kg { @draws.get(source) else 0 }
 
 pub fn Lot.taken_in(self) -> Kg { @draws.values().sum(weight => Kg(weight)) }
 
+// Lists the deliveries and then the lots, by number, whatever order they were typed in.
+pub fn Lot.draws_in_order(self) -> List<(Source, Weight)> {
+  @draws.map((source, weight) => (source, weight)).sorted_by(((source, _)) => match source {
+    :delivery(at) => (0, at)
+    :lot(at) => (1, at)
+  })
+}
+
 pub type Refusal =
   | too_much(source: Source, available: Kg)
   | already_given(source: Source, given: Kg)
