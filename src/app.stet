@@ -5,9 +5,13 @@ import ./axis { Axis }
 import ./certification { Verdict }
 import ./changes { Change }
 import ./forms { Field, Form }
+import ./reports { Page }
 import ./sheet { Refusal, Sheet, Source }
 
-pub type Mode = browsing | typing(Text) | filling(Form)
+pub type Mode = browsing | typing(Text) | filling(Form) | reading(Reader)
+
+// Some pages that cover the table, each with a title and its lines.
+pub data Reader { pages: Frozen<List<(Text, List<Text>)>>, tab: Size = 0 }
 
 // What the last action did, or why it was refused.
 pub type Notice = nothing | done(Text) | problem(Text)
@@ -67,6 +71,16 @@ pub fn App.begin_weighing(edit self) {
   lot = @selected_lot()
   if @sheet.lots[lot].draws.is_empty() { fail refused(:empty(lot)) }
   @mode = :filling(forms.weigh(@sheet.value, lot))
+}
+
+pub fn App.open_report(edit self) {
+  @read(reports.pages(@sheet.value, @verdicts, @selected_lot()))
+}
+
+fn App.read(edit self, pages: [Page]) {
+  split: List<(Text, List<Text>)> =
+    pages.map(page => (page.title, page.text.lines().map(line => Text(line))))
+  @mode = :reading(Reader { pages: Frozen.of(split) })
 }
 
 pub fn App.reopen(edit self) { @commit(:reopen(@selected_lot())) }

@@ -2,7 +2,7 @@
 import time { Date }
 import extra/term_ui as ui
 import extra/tui { Key, Style }
-import ./app { App, Notice }
+import ./app { App, Notice, Reader }
 import ./forms { Form }
 import ./grid
 
@@ -12,7 +12,7 @@ const problem_style = Style { color: :red, bold: true }
 // This runs again after every key, so it changes the state only inside a handler.
 pub fn show(edit state: App, today: Date) {
   ui.label(" Cocoa lot blending sheet", style: Style { reverse: true, bold: true })
-  grid.show(edit state)
+  if edit state.mode is :reading(reader) { show_pages(edit reader) } else { grid.show(edit state) }
   notice_line(state.notice)
   ui.key_help()
 
@@ -22,6 +22,19 @@ pub fn show(edit state: App, today: Date) {
   })
 
   handle_keys(edit state, today) catch problem { state.notice = :problem(problem.message) }
+}
+
+fn show_pages(edit reader: Reader) {
+  ui.column(gap: 1, padding: (1, 0), () => {
+    ui.tabs(
+      "pages",
+      reader.pages.value.map(page => page.0[..]),
+      edit reader.tab,
+      takes_focus: false,
+    )
+    (title, lines) = reader.pages.value[reader.tab]
+    ui.scroll_list(title, lines.size, at => ui.text(lines[at]))
+  })
 }
 
 fn notice_line(notice: Notice) {
@@ -36,6 +49,13 @@ fn handle_keys(edit state: App, today: Date) {
   match edit state.mode {
     :browsing => browsing_keys(edit state, today)
     :typing(_) => typing_keys(edit state)
+    :reading(_) => {
+      if ui.is_pressed(:escape, help: "back")
+          or ui.is_pressed(:enter)
+          or ui.is_pressed(:char('q')) {
+        state.mode = :browsing
+      }
+    }
     :filling(form) => match form_dialog(edit form) {
       :submitted => if state.submit() is some(wrong) { ui.focus(wrong.name) }
       :canceled => state.mode = :browsing
@@ -60,6 +80,7 @@ fn browsing_keys(edit state: App, today: Date) {
   if ui.is_pressed(:char('l'), help: "new lot") { state.add_lot() }
   if ui.is_pressed(:char('w'), help: "weigh") { state.begin_weighing() }
   if ui.is_pressed(:char('o'), help: "reopen") { state.reopen() }
+  if ui.is_pressed(:enter, help: "makeup") { state.open_report() }
   if ui.is_pressed(:char('q'), help: "quit") { ui.quit() }
 }
 

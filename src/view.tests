@@ -124,3 +124,12 @@ test "a lot's certification follows what's typed" {
   expect shows(screen, "Certified │ yes no") and shows(screen, "L1 (lot) 190.00 7.5% yes")
   expect shows(desk.press("{right}{down}{down}0\r"), "Certified │ yes yes")
 }
+
+test "Enter shows a lot's makeup, which scrolls, and Esc goes back" {
+  var desk = sample_desk()
+  desk.session.resize((80, 12))
+  screen = desk.press("{right}\r")
+  expect screen.contains("LOT L2") and not screen.contains("Total")
+  expect shows(desk.press("{page_down}{page_down}"), "Total 138.500")
+  expect shows(desk.press(escape), "Stage")
+}

@@ -1,0 +1,118 @@
+// The pages about one lot, as plain text that fits a screen or a sheet of paper.
+import decimal
+import unicode { format_table }
+import ./amounts { Kg, kg_text }
+import ./certification { Verdict }
+import ./drying { Milligrams }
+import ./makeup { Makeup }
+import ./sheet { Sheet, Source }
+
+pub data Page { title: Text, text: Text }
+
+pub fn pages(depot: Sheet, verdicts: [Verdict], lot: Size) -> List<Page> {
+  [Page { title: "Makeup", text: makeup_page(depot, verdicts, lot) }]
+}
+
+fn makeup_page(depot: Sheet, verdicts: [Verdict], lot: Size) -> Text {
+  heading = "LOT L{lot + 1}\n{certification.explain(verdicts, lot)}\n"
+  if depot.lots[lot].draws.is_empty() { return heading }
+  sections = [
+    heading,
+    weights_table(depot, lot),
+    draws_table(depot, lot),
+    deliveries_table(depot, makeup.of_lot(depot, lot)),
+  ]
+
+  sections.join("\n")
+}
+
+fn weights_table(depot: Sheet, at: Size) -> Text {
+  lot = depot.lots[at]
+  var rows: List<List<Text>> = [weight_row("Taken in", lot.taken_in())]
+  if lot.weighing() is some(out) {
+    losses = drying.losses(depot, at) else panic("it has been weighed")
+    rows.push(loss_row("Drying", losses.drying))
+    rows.push(loss_row("Unexplained", losses.unexplained))
+    rows.push(weight_row("Weighed out at {out.moisture}% moisture", out.weight))
+    for later, taker in depot.lots {
+      if taker.draws.get(:lot(at)) is some(weight) {
+        rows.push(weight_row("Combined into L{later + 1}", weight))
+      }
+    }
+  } else {
+    forecast = drying.forecast(depot, at)
+    rows.push(
+      weight_row(
+        "Expected loss in drying to {drying.standard_moisture}%",
+        lot.taken_in() - forecast,
+      )
+    )
+    rows.push(weight_row("Expected weight", forecast))
+  }
+
+  format_table(rows, [:left, :right])
+}
+
+fn weight_row(label: Str, kg: Kg) -> List<Text> { [label, "{kg_text(kg)} kg"] }
+
+fn loss_row(kind: Str, loss: Kg) -> List<Text> {
+  weight_row(if loss < 0 { "{kind} gain" } else { "{kind} loss" }, loss.abs())
+}
+
+fn draws_table(depot: Sheet, lot: Size) -> Text {
+  var rows: List<List<Text>> = [["Taken from", "Kg", "Moisture", "Dry kg"]]
+  for (source, weight) in depot.lots[lot].draws_in_order() {
+    weighing = depot.weighing(source) else panic("a lot gives nothing until it has been weighed")
+    name = if source is :delivery(at) {
+      "{source} {depot.deliveries[at].farmer}"
+    } else {
+      "{source}"
+    }
+
+    rows.push([
+      name,
+      kg_text(weight),
+      "{weighing.moisture}%",
+      dry_text(drying.dry_draw(depot, source, weight)),
+    ])
+  }
+
+  format_table(rows, [:left, :right, :right, :right])
+}
+
+fn deliveries_table(depot: Sheet, traced: Makeup) -> Text {
+  total = traced.by_delivery.values().sum() + traced.unexplained
+  var rows: List<List<Text>> = [["Traced to", "Delivered", "Certified", "Dry kg", "Share"]]
+  for at in traced.by_delivery.keys().sorted() {
+    delivery = depot.deliveries[at]
+    dry = traced.by_delivery.get(at) else never
+    rows.push([
+      "{Source.delivery(at)} {delivery.farmer}",
+      "{delivery.date}",
+      if delivery.is_certified { "yes" } else { "NO" },
+      dry_text(dry),
+      percent_text(dry, total),
+    ])
+  }
+
+  if traced.unexplained > 0 {
+    rows.push([
+      "Unexplained gain",
+      "",
+      "",
+      dry_text(traced.unexplained),
+      percent_text(traced.unexplained, total),
+    ])
+  }
+
+  rows.push(["Total", "", "", dry_text(total), ""])
+  format_table(rows, [:left, :left, :left, :right, :right])
+}
+
+// In kilograms, to the nearest gram.
+fn dry_text(dry: Milligrams) -> Text { decimal.text((dry + 500) / 1000, 3).with_commas() }
+
+fn percent_text(part: Milligrams, whole: Milligrams) -> Text {
+  hundredths = part.mul_div(10_000, whole, :half_up) else panic("a part is at most its whole")
+  "{decimal.text(hundredths, 2)}%"
+}

@@ -1,0 +1,50 @@
+import ./samples { two_stages }
+
+fn page(depot: Sheet, lot: Size, tab: Size) -> Text {
+  pages(depot, certification.judge(depot), lot)[tab].text
+}
+
+test "a weighed lot's makeup has its losses, and where it went" {
+  expect page(two_stages(), 0, 0) == """
+    LOT L1
+    Certified
+
+    Taken in                      200.00 kg
+    Drying loss                     7.57 kg
+    Unexplained loss                2.43 kg
+    Weighed out at 7.5% moisture  190.00 kg
+    Combined into L2              100.00 kg
+
+    Taken from           Kg  Moisture   Dry kg
+    D1 Ama Mensah    120.00     10.0%  108.000
+    D2 Kofi Boateng   80.00     12.5%   70.000
+
+    Traced to        Delivered   Certified   Dry kg   Share
+    D1 Ama Mensah    2027-01-08  yes        106.635  60.67%
+    D2 Kofi Boateng  2027-01-08  yes         69.115  39.33%
+    Total                                   175.750
+
+    """
+}
+
+test "a lot that's filling has a forecast, and is traced all the same" {
+  expect page(two_stages(), 1, 0) == """
+    LOT L2
+    Not certified: it has uncertified cocoa from D3
+
+    Taken in                         150.00 kg
+    Expected loss in drying to 7.5%    0.27 kg
+    Expected weight                  149.73 kg
+
+    Taken from        Kg  Moisture  Dry kg
+    D3 Yaw Owusu   50.00      8.0%  46.000
+    L1            100.00      7.5%  92.500
+
+    Traced to        Delivered   Certified   Dry kg   Share
+    D1 Ama Mensah    2027-01-08  yes         56.124  40.52%
+    D2 Kofi Boateng  2027-01-08  yes         36.376  26.26%
+    D3 Yaw Owusu     2027-01-08  NO          46.000  33.21%
+    Total                                   138.500
+
+    """
+}
