@@ -70,8 +70,17 @@ pub fn App.add_lot(edit self) { @commit(:add_lot) }
 pub fn App.begin_weighing(edit self) {
   lot = @selected_lot()
   if @sheet.lots[lot].draws.is_empty() { fail refused(:empty(lot)) }
+  @sheet.check_not_on_a_note(:lot(lot)) catch refusal { fail refused(refusal) }
   @mode = :filling(forms.weigh(@sheet.value, lot))
 }
+
+pub fn App.begin_dispatch(edit self, today: Date) {
+  lot = @selected_lot()
+  @sheet.check_can_dispatch(lot) catch refusal { fail refused(refusal) }
+  @mode = :filling(forms.dispatch(@sheet.value, lot, today))
+}
+
+pub fn App.cancel_dispatch(edit self) { @commit(:cancel_dispatch(@selected_lot())) }
 
 pub fn App.open_report(edit self) {
   @read(reports.pages(@sheet.value, @verdicts, @selected_lot()))

@@ -1,7 +1,7 @@
 // Each thing that the clerk can do to the sheet, and what she's told about it.
 import ./amounts { Weight, kg_text }
 import ./drying
-import ./sheet { Delivery, Refusal, Sheet, Source, Weighing }
+import ./sheet { Delivery, Dispatch, Refusal, Sheet, Source, Weighing }
 
 pub type Change =
   | add_delivery(Delivery)
@@ -9,6 +9,8 @@ pub type Change =
   | set_draw(lot: Size, source: Source, weight: Weight?)
   | weigh(lot: Size, Weighing)
   | reopen(lot: Size)
+  | dispatch(lot: Size, Dispatch)
+  | cancel_dispatch(lot: Size)
 
 pub fn Change.apply(self, edit depot: Sheet) {
   match self {
@@ -17,6 +19,8 @@ pub fn Change.apply(self, edit depot: Sheet) {
     :set_draw(lot, source, weight) => depot.set_draw(lot, source, weight)
     :weigh(lot, weighing) => depot.weigh(lot, weighing)
     :reopen(lot) => depot.reopen(lot)
+    :dispatch(lot, dispatch) => depot.dispatch(lot, dispatch)
+    :cancel_dispatch(lot) => depot.cancel_dispatch(lot)
   }
 }
 
@@ -33,6 +37,8 @@ pub fn Change.describe(self, after: Sheet) -> Text {
       "L{lot + 1} lost {kg_text(losses.drying)} kg in drying, and {kg_text(losses.unexplained)} kg is unexplained."
     }
     :reopen(lot) => "L{lot + 1} is open again, and will have to be weighed."
+    :dispatch(lot, dispatch) => "L{lot + 1} is dispatched to {dispatch.buyer}."
+    :cancel_dispatch(lot) => "The dispatch of L{lot + 1} is canceled."
   }
 }
 
@@ -43,5 +49,12 @@ pub fn explain(refusal: Refusal) -> Text {
     :not_weighed(lot) => "L{lot + 1} hasn't been weighed yet."
     :not_filling(lot) => "L{lot + 1} is closed. Reopen it to change what it takes."
     :empty(lot) => "L{lot + 1} has nothing in it."
+    :used_up(lot) => "All of L{lot + 1} has gone into other lots."
+    :not_dispatched(lot) => "L{lot + 1} hasn't been dispatched yet."
+    :on_dispatch_note(source, lot) => if source == :lot(lot) {
+      "{source} has been dispatched. Cancel that first."
+    } else {
+      "{source} was dispatched in L{lot + 1}. Cancel that dispatch first."
+    }
   }
 }

@@ -4,18 +4,21 @@ import unicode
 import ./amounts { kg_text }
 import ./changes { Change }
 import ./drying
-import ./sheet { Delivery, Name, Sheet, Weighing }
+import ./sheet { Delivery, Dispatch, Name, Sheet, Weighing }
 
-pub table Field | label: Str        | advice: Str {
-  farmer        | "Farmer"          | "Type the farmer's name."
-  weight        | "Weight (kg)"     | "Type a weight such as 62.5, from 0.01 to 1000000."
-  moisture      | "Moisture (%)"    | "Type a moisture such as 7.5, from 0 to 99.9."
-  certified     | "Certified (y/n)" | "Type y or n."
-  date          | "Date"            | "Type a date such as 2027-01-31."
+pub table Field | label: Str          | advice: Str {
+  farmer        | "Farmer"            | "Type the farmer's name."
+  weight        | "Weight (kg)"       | "Type a weight such as 62.5, from 0.01 to 1000000."
+  moisture      | "Moisture (%)"      | "Type a moisture such as 7.5, from 0 to 99.9."
+  certified     | "Certified (y/n)"   | "Type y or n."
+  date          | "Date"              | "Type a date such as 2027-01-31."
+  sender        | "From (depot)"      | "Type this depot's name."
+  buyer         | "To (buyer)"        | "Type who the lot is going to."
+  vehicle       | "Vehicle, if known" | "Type the vehicle's number."
 }
 
 // What a form is for.
-pub type Purpose = new_delivery | weigh(lot: Size)
+pub type Purpose = new_delivery | weigh(lot: Size) | dispatch(lot: Size)
 
 pub data Answer { field: Field, text: Text = "" }
 
@@ -49,6 +52,21 @@ pub fn weigh(depot: Sheet, lot: Size) -> Form {
   }
 }
 
+pub fn dispatch(depot: Sheet, lot: Size, today: Date) -> Form {
+  earlier = depot.lots.filter_map(other => other.dispatch())
+  Form {
+    purpose: :dispatch(lot),
+    title: "Dispatch L{lot + 1}",
+    answers: [
+      Answer { field: :sender, text: if earlier.last() is some(last) { last.sender } else { "" } },
+      Answer { field: :buyer },
+      Answer { field: :vehicle },
+      Answer { field: :date, text: "{today}" },
+    ],
+    hint: "This sends the {kg_text(depot.left_in(:lot(lot)))} kg that are left in the lot.",
+  }
+}
+
 fn weighing_answers(recorded: Weighing?) -> List<Answer> {
   weighing = recorded else return [Answer { field: :weight }, Answer { field: :moisture }]
   [
@@ -62,6 +80,12 @@ pub fn Form.change(self) -> Change {
   match @purpose {
     :new_delivery => :add_delivery(@delivery())
     :weigh(lot) => :weigh(lot, @weighing())
+    :dispatch(lot) => :dispatch(lot, Dispatch {
+      sender: @name(:sender),
+      buyer: @name(:buyer),
+      vehicle: @answer(:vehicle),
+      date: @date(),
+    })
   }
 }
 

@@ -6,7 +6,7 @@ import ./amounts { Kg, kg_text }
 import ./app { App }
 import ./certification
 import ./drying
-import ./sheet { Source }
+import ./sheet { Sheet, Source }
 
 const faint = Style { dim: true }
 const strong = Style { bold: true }
@@ -59,7 +59,7 @@ fn measure(state: App, screen_width: Int) -> (Widths, Size) {
 
   kg = kg_text(heaviest).size
   code = "D{max(depot.deliveries.size, depot.lots.size)}".size
-  narrow = Widths { code, name: min_name_width, kg, lot: max(widest_total + 2, 9) }
+  narrow = Widths { code, name: min_name_width, kg, lot: max(widest_total + 2, 10) }
   room = screen_width - narrow.left_side() - 1
   lots = max(room / narrow.lot, 1)
   spare = max(room - min(lots, max(depot.lots.size, 1)) * narrow.lot, 0)
@@ -157,7 +157,7 @@ fn footer_cell(state: App, footer: Footer, at: Size) -> Run {
   depot = state.sheet.value
   lot = depot.lots[at]
   match footer {
-    :stage => Run { text: if lot.stage is :filling { "filling" } else { "weighed" } }
+    :stage => Run { text: stage_text(depot, at) }
     :certified => {
       is_certified = state.verdicts[at] is :certified
       Run {
@@ -180,6 +180,14 @@ fn footer_cell(state: App, footer: Footer, at: Size) -> Run {
       out = lot.weighing() else return estimate(drying.forecast(depot, at))
       Run { text: kg_text(out.weight), style: strong }
     }
+  }
+}
+
+fn stage_text(depot: Sheet, lot: Size) -> Str {
+  match depot.lots[lot].stage {
+    :filling => "filling"
+    :weighed(_) => if depot.left_in(:lot(lot)) == 0 { "combined" } else { "weighed" }
+    :dispatched(_, _) => "sent"
   }
 }
 

@@ -49,6 +49,11 @@ pub fn of_lot(depot: Sheet, lot: Size) -> Makeup {
   of_part(depot, lot, drying.dry_held(depot, lot))
 }
 
+// The makeup of what was sent away, which leaves out what other lots took first.
+pub fn of_dispatch(depot: Sheet, lot: Size) -> Makeup? {
+  of_part(depot, lot, drying.dry_draw(depot, :lot(lot), try depot.dispatched_weight(lot)))
+}
+
 // Divides an amount among a lot's own sources, and returns their parts and the part that it gained.
 // A loss makes every part smaller, but a gain makes none larger.
 fn one_stage_back(

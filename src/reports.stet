@@ -10,7 +10,35 @@ import ./sheet { Sheet, Source }
 pub data Page { title: Text, text: Text }
 
 pub fn pages(depot: Sheet, verdicts: [Verdict], lot: Size) -> List<Page> {
-  [Page { title: "Makeup", text: makeup_page(depot, verdicts, lot) }]
+  var found: List<Page> = [Page { title: "Makeup", text: makeup_page(depot, verdicts, lot) }]
+  if dispatch_note(depot, verdicts, lot) is some(text) {
+    found.push(Page { title: "Dispatch note", text })
+  }
+
+  found
+}
+
+// Returns none for a lot that hasn't been dispatched.
+pub fn dispatch_note(depot: Sheet, verdicts: [Verdict], lot: Size) -> Text? {
+  :dispatched(weighing, dispatch) = depot.lots[lot].stage else return none
+  details: List<List<Text>> = [
+    ["Date", "{dispatch.date}"],
+    ["From", dispatch.sender],
+    ["To", dispatch.buyer],
+    ["Vehicle", dispatch.vehicle],
+    ["Net weight", "{kg_text(try depot.dispatched_weight(lot))} kg"],
+    ["Moisture", "{weighing.moisture}%"],
+    ["Status", certification.explain(verdicts, lot)],
+  ]
+
+  sections: List<Text> = [
+    "DISPATCH NOTE FOR LOT L{lot + 1}\n",
+    format_table(details, []),
+    deliveries_table(depot, try makeup.of_dispatch(depot, lot)),
+    "Sent by ______________________    Received by ______________________\n",
+  ]
+
+  sections.join("\n")
 }
 
 fn makeup_page(depot: Sheet, verdicts: [Verdict], lot: Size) -> Text {
@@ -39,6 +67,8 @@ fn weights_table(depot: Sheet, at: Size) -> Text {
         rows.push(weight_row("Combined into L{later + 1}", weight))
       }
     }
+
+    if depot.dispatched_weight(at) is some(weight) { rows.push(weight_row("Dispatched", weight)) }
   } else {
     forecast = drying.forecast(depot, at)
     rows.push(

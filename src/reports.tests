@@ -1,4 +1,4 @@
-import ./samples { two_stages }
+import ./samples { to_tema, two_stages }
 
 fn page(depot: Sheet, lot: Size, tab: Size) -> Text {
   pages(depot, certification.judge(depot), lot)[tab].text
@@ -45,6 +45,30 @@ test "a lot that's filling has a forecast, and is traced all the same" {
     D2 Kofi Boateng  2027-01-08  yes         36.376  26.26%
     D3 Yaw Owusu     2027-01-08  NO          46.000  33.21%
     Total                                   138.500
+
+    """
+}
+
+test "a dispatch note has just the part of the lot that was sent" {
+  var depot = two_stages()
+  depot.dispatch(0, to_tema())
+  expect page(depot, 0, 1) == """
+    DISPATCH NOTE FOR LOT L1
+
+    Date        2027-01-08
+    From        Sefwi depot
+    To          Tema warehouse
+    Vehicle     GT 4821-26
+    Net weight  90.00 kg
+    Moisture    7.5%
+    Status      Certified
+
+    Traced to        Delivered   Certified  Dry kg   Share
+    D1 Ama Mensah    2027-01-08  yes        50.511  60.67%
+    D2 Kofi Boateng  2027-01-08  yes        32.739  39.33%
+    Total                                   83.250
+
+    Sent by ______________________    Received by ______________________
 
     """
 }

@@ -1,7 +1,7 @@
 // Sheets for the tests to start from.
 import time { Date }
 import ./amounts { Moisture, Weight }
-import ./sheet { Delivery, Name, Sheet, Source, Weighing }
+import ./sheet { Delivery, Dispatch, Name, Sheet, Source, Weighing }
 
 pub fn today() -> Date { Date.of(2027, 1, 8) else panic("that's a date") }
 
@@ -28,5 +28,17 @@ pub fn two_stages() -> Sheet {
   add_filled_lot(edit depot, [(:delivery(0), 120), (:delivery(1), 80)])
   depot.weigh(0, Weighing { weight: 190, moisture: 7.5 })
   add_filled_lot(edit depot, [(:lot(0), 100), (:delivery(2), 50)])
+  depot
+}
+
+pub fn to_tema() -> Dispatch {
+  Dispatch { date: today(), sender: "Sefwi depot", buyer: "Tema warehouse", vehicle: "GT 4821-26" }
+}
+
+// The same as `two_stages`, once L2 has been weighed and sent.
+pub fn dispatched() -> Sheet {
+  var depot = two_stages()
+  depot.weigh(1, Weighing { weight: 148, moisture: 7 })
+  depot.dispatch(1, to_tema())
   depot
 }

@@ -21,8 +21,11 @@ pub Source is Shown {
   }
 }
 
-// A lot takes cocoa in while it's filling, and gives it out only once it has been weighed.
-pub type Stage = filling | weighed(Weighing)
+pub data Dispatch { date: Date, sender: Name, buyer: Name, vehicle: Text }
+
+// A lot takes cocoa in while it's filling, and gives it out only once it has been weighed. A
+// dispatch sends away whatever other lots haven't taken.
+pub type Stage = filling | weighed(Weighing) | dispatched(Weighing, Dispatch)
 
 pub data Lot {
   draws: Map<Source, Weight> = Map(),
@@ -34,8 +37,12 @@ pub data Lot {
 pub fn Lot.weighing(self) -> Weighing? {
   match @stage {
     :filling => none
-    :weighed(weighing) => weighing
+    :weighed(weighing) | :dispatched(weighing, _) => weighing
   }
+}
+
+pub fn Lot.dispatch(self) -> Dispatch? {
+  if @stage is :dispatched(_, dispatch) { dispatch } else { none }
 }
 
 pub fn Lot.kg_from(self, source: Source) -> Kg { @draws.get(source) else 0 }
@@ -56,6 +63,9 @@ pub type Refusal =
   | not_weighed(lot: Size)
   | not_filling(lot: Size)
   | empty(lot: Size)
+  | used_up(lot: Size)
+  | not_dispatched(lot: Size)
+  | on_dispatch_note(source: Source, lot: Size)
 
 pub type Sheet {
   pub readonly deliveries: List<Delivery> = [],
@@ -107,8 +117,20 @@ pub fn Sheet.given_by(self, source: Source) -> Kg { @given.get(source) else 0 }
 
 // The kilograms that lots can still take from a source.
 pub fn Sheet.left_in(self, source: Source) -> Kg {
+  if @is_dispatched(source) { return 0 }
   weighing = @weighing(source) else return 0
   weighing.weight - @given_by(source)
+}
+
+pub fn Sheet.is_dispatched(self, source: Source) -> Bool {
+  source is :lot(at) and @lots[at].stage is :dispatched(_, _)
+}
+
+// Returns none for a lot that hasn't been dispatched.
+pub fn Sheet.dispatched_weight(self, lot: Size) -> Weight? {
+  :dispatched(weighing, _) = @lots[lot].stage else return none
+  Weight.of(weighing.weight - @given_by(:lot(lot)))
+    else panic("a lot that's used up can't be dispatched")
 }
 
 // Lists every lot, each after all those that it takes from.
@@ -134,12 +156,14 @@ pub fn Sheet.set_draw(edit self, lot: Size, source: Source, weight: Weight?) {
   claim succeeds
     == old (@lots[lot].stage is :filling
       and @weighing(source) is not none
+      and not @is_dispatched(source)
       and (weight else 0) <= @left_in(source) + @lots[lot].kg_from(source))
   claim if succeeds { @lots[lot].draws.get(source) == weight }
   claim if fails { identical(self, old self) }
 
   if @lots[lot].stage is not :filling { fail Refusal.not_filling(lot) }
   if source is :lot(at) and @lots[at].stage is :filling { fail Refusal.not_weighed(at) }
+  if source is :lot(at) and @is_dispatched(source) { fail Refusal.on_dispatch_note(source, at) }
   before = @lots[lot].kg_from(source)
   after: Kg = weight else 0
   available = @left_in(source) + before
@@ -161,6 +185,7 @@ pub fn Sheet.weigh(edit self, lot: Size, weighing: Weighing) {
   require lot < @lots.size
 
   if @lots[lot].draws.is_empty() { fail Refusal.empty(lot) }
+  @check_not_on_a_note(:lot(lot))
   @check_covers(:lot(lot), weighing.weight)
   @lots[lot].stage = :weighed(weighing)
 }
@@ -170,8 +195,46 @@ pub fn Sheet.reopen(edit self, lot: Size) {
   require lot < @lots.size
 
   if @lots[lot].stage is :filling { fail Refusal.not_weighed(lot) }
+  @check_not_on_a_note(:lot(lot))
   @check_covers(:lot(lot), 0)
   @lots[lot].stage = :filling
+}
+
+// Sends away all that's left of a lot.
+pub fn Sheet.dispatch(edit self, lot: Size, take dispatch: Dispatch) {
+  require lot < @lots.size
+
+  @check_can_dispatch(lot)
+  weighing = @lots[lot].weighing() else never
+  @lots[lot].stage = :dispatched(weighing, dispatch)
+}
+
+pub fn Sheet.check_can_dispatch(self, lot: Size) {
+  match @lots[lot].stage {
+    :filling => fail Refusal.not_weighed(lot)
+    :weighed(_) => if @left_in(:lot(lot)) == 0 { fail Refusal.used_up(lot) }
+    :dispatched(_, _) => fail Refusal.on_dispatch_note(:lot(lot), lot)
+  }
+}
+
+pub fn Sheet.cancel_dispatch(edit self, lot: Size) {
+  require lot < @lots.size
+
+  :dispatched(weighing, _) = @lots[lot].stage else fail Refusal.not_dispatched(lot)
+  @lots[lot].stage = :weighed(weighing)
+}
+
+// Refuses to change a source that has been dispatched, whether by itself or mixed into another lot.
+pub fn Sheet.check_not_on_a_note(self, source: Source) {
+  if source is :lot(at) and @is_dispatched(source) { fail Refusal.on_dispatch_note(source, at) }
+  if @given_by(source) == 0 { return }
+
+  var reached = Set.of([source])
+  for lot in @mixing_order() {
+    if not @lots[lot].draws.any((taken_from, _) => reached.has(taken_from)) { continue }
+    if @is_dispatched(:lot(lot)) { fail Refusal.on_dispatch_note(source, lot) }
+    reached.add(:lot(lot))
+  }
 }
 
 // Refuses to have a source hold less than it has already given.

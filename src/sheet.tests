@@ -1,4 +1,4 @@
-import ./samples { add_filled_lot, two_stages }
+import ./samples { add_filled_lot, dispatched, to_tema, two_stages }
 
 test "a delivery can be split to its last gram, and no further" {
   var depot = two_stages()
@@ -50,4 +50,29 @@ test "a lot that has given nothing can be reopened, and an empty one can't be we
   depot.set_draw(0, :delivery(0), none)
   depot.set_draw(0, :delivery(1), none)
   expect depot.weigh(0, Weighing { weight: 1, moisture: 7 }) fails :empty(0)
+}
+
+test "a dispatch sends what other lots haven't taken, and then nothing more is given or returned" {
+  var depot = two_stages()
+  depot.dispatch(0, to_tema())
+  expect depot.dispatched_weight(0) == 90 and depot.left_in(:lot(0)) == 0
+  expect depot.set_draw(1, :lot(0), each(99, 101)) fails :on_dispatch_note(:lot(0), 0)
+  expect depot.dispatch(0, to_tema()) fails :on_dispatch_note(:lot(0), 0)
+  expect depot.reopen(0) fails :on_dispatch_note(:lot(0), 0)
+}
+
+test "only a weighed lot with something left can be dispatched" {
+  var depot = two_stages()
+  depot.set_draw(1, :lot(0), 190)
+  expect depot.dispatch(0, to_tema()) fails :used_up(0)
+  expect depot.dispatch(1, to_tema()) fails :not_weighed(1)
+  expect depot.cancel_dispatch(0) fails :not_dispatched(0)
+}
+
+test "a lot inside a dispatched one can't be weighed again until that's canceled" {
+  var depot = dispatched()
+  again = Weighing { weight: 191, moisture: 7.5 }
+  expect depot.weigh(0, again) fails :on_dispatch_note(:lot(0), 1)
+  depot.cancel_dispatch(1)
+  depot.weigh(0, again)
 }

@@ -80,6 +80,8 @@ fn browsing_keys(edit state: App, today: Date) {
   if ui.is_pressed(:char('l'), help: "new lot") { state.add_lot() }
   if ui.is_pressed(:char('w'), help: "weigh") { state.begin_weighing() }
   if ui.is_pressed(:char('o'), help: "reopen") { state.reopen() }
+  if ui.is_pressed(:char('d'), help: "dispatch") { state.begin_dispatch(today) }
+  if ui.is_pressed(:char('c'), help: "cancel dispatch") { state.cancel_dispatch() }
   if ui.is_pressed(:enter, help: "makeup") { state.open_report() }
   if ui.is_pressed(:char('q'), help: "quit") { ui.quit() }
 }
@@ -133,7 +135,7 @@ fn form_dialog(edit form: Form) -> Outcome {
     for at in 0..form.answers.size {
       field = form.answers[at].field
       ui.row(() => {
-        ui.label(field.label, width: :fixed(17))
+        ui.label(field.label, width: :fixed(19))
         if ui.text_input(field.name, edit form.answers[at].text) {
           if form.answers.get(at + 1) is some(next) {
             ui.focus(next.field.name)

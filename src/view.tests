@@ -133,3 +133,13 @@ test "Enter shows a lot's makeup, which scrolls, and Esc goes back" {
   expect shows(desk.press("{page_down}{page_down}"), "Total 138.500")
   expect shows(desk.press(escape), "Stage")
 }
+
+test "a lot is dispatched, its note is beside its makeup, and the dispatch can be canceled" {
+  var desk = sample_desk()
+  expect desk.press("d").contains("This sends the 90.00 kg")
+  expect shows(desk.press("Sefwi\rTema\r\r\r"), "Stage │ sent filling")
+  expect desk.press("w").contains("L1 has been dispatched. Cancel that first.")
+  expect shows(desk.press("\r{right}"), "To Tema")
+  expect shows(desk.press("qc"), "Stage │ weighed filling")
+  expect desk.press("{right}d").contains("L2 hasn't been weighed yet.")
+}
