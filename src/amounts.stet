@@ -12,6 +12,11 @@ pub type Percent = Decimal(1)
 // The part of a weight that's water.
 pub type Moisture = Percent where 0 <= it < 100
 
+pub type Cedis = Decimal(2)
+
+// A premium of 0 means that none was paid.
+pub type Premium = Cedis where it >= 0
+
 // Reads digits with at most one point. A comma is refused, since 62,500 could mean two things.
 fn read_units(typed: Str, places: Int) -> Int? {
   text = typed.trim()
@@ -26,5 +31,9 @@ pub fn is_zero(typed: Str) -> Bool { read_units(typed, 2) == 0 }
 pub fn read_moisture(typed: Str) -> Moisture? {
   Moisture.of(Percent.units(try read_units(typed.trim().trim_suffix("%"), 1)))
 }
+
+pub fn read_premium(typed: Str) -> Premium? { Premium.of(Cedis.units(try read_units(typed, 2))) }
+
+pub fn cedis_text(cedis: Cedis) -> Text { cedis.text().with_commas() }
 
 pub fn kg_text(kg: Kg) -> Text { kg.text().with_commas() }

@@ -49,6 +49,7 @@ pub fn explain(refusal: Refusal) -> Text {
     :not_weighed(lot) => "L{lot + 1} hasn't been weighed yet."
     :not_filling(lot) => "L{lot + 1} is closed. Reopen it to change what it takes."
     :empty(lot) => "L{lot + 1} has nothing in it."
+    :has_premium(lot) => "L{lot + 1} has a premium. Set that to 0 first."
     :used_up(lot) => "All of L{lot + 1} has gone into other lots."
     :not_dispatched(lot) => "L{lot + 1} hasn't been dispatched yet."
     :on_dispatch_note(source, lot) => if source == :lot(lot) {

@@ -1,6 +1,6 @@
 // What the depot has recorded, and the rules for changing it.
 import time { Date }
-import ./amounts { Kg, Moisture, Weight }
+import ./amounts { Kg, Moisture, Premium, Weight }
 
 pub type Name = Text where not it.is_blank()
 
@@ -21,7 +21,7 @@ pub Source is Shown {
   }
 }
 
-pub data Dispatch { date: Date, sender: Name, buyer: Name, vehicle: Text }
+pub data Dispatch { date: Date, sender: Name, buyer: Name, vehicle: Text, premium: Premium = 0 }
 
 // A lot takes cocoa in while it's filling, and gives it out only once it has been weighed. A
 // dispatch sends away whatever other lots haven't taken.
@@ -65,6 +65,7 @@ pub type Refusal =
   | empty(lot: Size)
   | used_up(lot: Size)
   | not_dispatched(lot: Size)
+  | has_premium(lot: Size)
   | on_dispatch_note(source: Source, lot: Size)
 
 pub type Sheet {
@@ -220,8 +221,17 @@ pub fn Sheet.check_can_dispatch(self, lot: Size) {
 pub fn Sheet.cancel_dispatch(edit self, lot: Size) {
   require lot < @lots.size
 
-  :dispatched(weighing, _) = @lots[lot].stage else fail Refusal.not_dispatched(lot)
+  :dispatched(weighing, dispatch) = @lots[lot].stage else fail Refusal.not_dispatched(lot)
+  if dispatch.premium > 0 { fail Refusal.has_premium(lot) }
   @lots[lot].stage = :weighed(weighing)
+}
+
+// Records all that the buyer has paid as a premium on a lot, in place of any earlier amount.
+pub fn Sheet.set_premium(edit self, lot: Size, premium: Premium) {
+  require lot < @lots.size
+
+  :dispatched(weighing, dispatch) = @lots[lot].stage else fail Refusal.not_dispatched(lot)
+  @lots[lot].stage = :dispatched(weighing, Dispatch { ..dispatch, premium })
 }
 
 // Refuses to change a source that has been dispatched, whether by itself or mixed into another lot.
