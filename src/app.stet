@@ -5,6 +5,7 @@ import ./axis { Axis }
 import ./certification { Verdict }
 import ./changes { Change }
 import ./forms { Field, Form }
+import ./premium
 import ./reports { Page }
 import ./sheet { Refusal, Sheet, Source }
 
@@ -81,6 +82,13 @@ pub fn App.begin_dispatch(edit self, today: Date) {
 }
 
 pub fn App.cancel_dispatch(edit self) { @commit(:cancel_dispatch(@selected_lot())) }
+
+pub fn App.begin_premium(edit self) {
+  lot = @selected_lot()
+  dispatch = @sheet.lots[lot].dispatch() else fail refused(:not_dispatched(lot))
+  if premium.shares(@sheet.value, lot) is none { fail Problem { message: reports.nobody_to_pay } }
+  @mode = :filling(forms.premium(lot, dispatch.premium))
+}
 
 pub fn App.open_report(edit self) {
   @read(reports.pages(@sheet.value, @verdicts, @selected_lot()))

@@ -1,5 +1,5 @@
 // Each thing that the clerk can do to the sheet, and what she's told about it.
-import ./amounts { Weight, kg_text }
+import ./amounts { Premium, Weight, cedis_text, kg_text }
 import ./drying
 import ./sheet { Delivery, Dispatch, Refusal, Sheet, Source, Weighing }
 
@@ -11,6 +11,7 @@ pub type Change =
   | reopen(lot: Size)
   | dispatch(lot: Size, Dispatch)
   | cancel_dispatch(lot: Size)
+  | set_premium(lot: Size, Premium)
 
 pub fn Change.apply(self, edit depot: Sheet) {
   match self {
@@ -21,6 +22,7 @@ pub fn Change.apply(self, edit depot: Sheet) {
     :reopen(lot) => depot.reopen(lot)
     :dispatch(lot, dispatch) => depot.dispatch(lot, dispatch)
     :cancel_dispatch(lot) => depot.cancel_dispatch(lot)
+    :set_premium(lot, premium) => depot.set_premium(lot, premium)
   }
 }
 
@@ -39,6 +41,7 @@ pub fn Change.describe(self, after: Sheet) -> Text {
     :reopen(lot) => "L{lot + 1} is open again, and will have to be weighed."
     :dispatch(lot, dispatch) => "L{lot + 1} is dispatched to {dispatch.buyer}."
     :cancel_dispatch(lot) => "The dispatch of L{lot + 1} is canceled."
+    :set_premium(lot, premium) => "The premium on L{lot + 1} is GHS {cedis_text(premium)}."
   }
 }
 

@@ -1,7 +1,7 @@
 // The forms that the clerk fills in, and what their answers mean.
 import time { Date }
 import unicode
-import ./amounts { kg_text }
+import ./amounts { Premium, kg_text }
 import ./changes { Change }
 import ./drying
 import ./sheet { Delivery, Dispatch, Name, Sheet, Weighing }
@@ -15,10 +15,11 @@ pub table Field | label: Str          | advice: Str {
   sender        | "From (depot)"      | "Type this depot's name."
   buyer         | "To (buyer)"        | "Type who the lot is going to."
   vehicle       | "Vehicle, if known" | "Type the vehicle's number."
+  premium       | "Paid (GHS)"        | "Type an amount such as 1250.50, or 0 for none."
 }
 
 // What a form is for.
-pub type Purpose = new_delivery | weigh(lot: Size) | dispatch(lot: Size)
+pub type Purpose = new_delivery | weigh(lot: Size) | dispatch(lot: Size) | premium(lot: Size)
 
 pub data Answer { field: Field, text: Text = "" }
 
@@ -67,6 +68,15 @@ pub fn dispatch(depot: Sheet, lot: Size, today: Date) -> Form {
   }
 }
 
+pub fn premium(lot: Size, recorded: Premium) -> Form {
+  Form {
+    purpose: :premium(lot),
+    title: "Quality premium on L{lot + 1}",
+    answers: [Answer { field: :premium, text: if recorded == 0 { "" } else { recorded.text() } }],
+    hint: "Type all that the buyer has paid as a premium on it.",
+  }
+}
+
 fn weighing_answers(recorded: Weighing?) -> List<Answer> {
   weighing = recorded else return [Answer { field: :weight }, Answer { field: :moisture }]
   [
@@ -79,6 +89,7 @@ fn weighing_answers(recorded: Weighing?) -> List<Answer> {
 pub fn Form.change(self) -> Change {
   match @purpose {
     :new_delivery => :add_delivery(@delivery())
+    :premium(lot) => :set_premium(lot, @premium())
     :weigh(lot) => :weigh(lot, @weighing())
     :dispatch(lot) => :dispatch(lot, Dispatch {
       sender: @name(:sender),
@@ -111,6 +122,10 @@ fn Form.weighing(self) -> Weighing {
   weight = amounts.read_weight(@answer(:weight)) else fail Mistake { field: :weight }
   moisture = amounts.read_moisture(@answer(:moisture)) else fail Mistake { field: :moisture }
   Weighing { weight, moisture }
+}
+
+fn Form.premium(self) -> Premium {
+  amounts.read_premium(@answer(:premium)) else fail Mistake { field: :premium }
 }
 
 // There's no default, so cocoa is never certified by a key that wasn't pressed.

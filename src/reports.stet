@@ -1,11 +1,14 @@
 // The pages about one lot, as plain text that fits a screen or a sheet of paper.
 import decimal
 import unicode { format_table }
-import ./amounts { Kg, kg_text }
+import ./amounts { Kg, cedis_text, kg_text }
 import ./certification { Verdict }
 import ./drying { Milligrams }
 import ./makeup { Makeup }
+import ./premium
 import ./sheet { Sheet, Source }
+
+pub const nobody_to_pay = "Nothing in this lot can be traced to a farmer."
 
 pub data Page { title: Text, text: Text }
 
@@ -15,6 +18,7 @@ pub fn pages(depot: Sheet, verdicts: [Verdict], lot: Size) -> List<Page> {
     found.push(Page { title: "Dispatch note", text })
   }
 
+  if premium_list(depot, lot) is some(text) { found.push(Page { title: "Premium", text }) }
   found
 }
 
@@ -39,6 +43,30 @@ pub fn dispatch_note(depot: Sheet, verdicts: [Verdict], lot: Size) -> Text? {
   ]
 
   sections.join("\n")
+}
+
+// Returns none for a lot with no premium.
+pub fn premium_list(depot: Sheet, lot: Size) -> Text? {
+  dispatch = try depot.lots[lot].dispatch()
+  if dispatch.premium == 0 { return none }
+  heading =
+    "PREMIUM FOR LOT L{lot + 1}\nGHS {cedis_text(dispatch.premium)} from {dispatch.buyer}\n\n"
+  shares = premium.shares(depot, lot) else return "{heading}{nobody_to_pay}\n"
+
+  total = shares.sum(share => share.dry)
+  var rows: List<List<Text>> = [["Farmer", "Dry kg", "Share", "GHS", "Received"]]
+  for share in shares.sorted_by(share => share.key[..]) {
+    rows.push([
+      share.farmer,
+      dry_text(share.dry),
+      percent_text(share.dry, total),
+      cedis_text(share.amount),
+      "____________",
+    ])
+  }
+
+  rows.push(["Total", dry_text(total), "", cedis_text(shares.sum(share => share.amount))])
+  heading + format_table(rows, [:left, :right, :right, :right])
 }
 
 fn makeup_page(depot: Sheet, verdicts: [Verdict], lot: Size) -> Text {

@@ -1,4 +1,4 @@
-import ./samples { to_tema, two_stages }
+import ./samples { dispatched, to_tema, two_stages }
 
 fn page(depot: Sheet, lot: Size, tab: Size) -> Text {
   pages(depot, certification.judge(depot), lot)[tab].text
@@ -69,6 +69,23 @@ test "a dispatch note has just the part of the lot that was sent" {
     Total                                   83.250
 
     Sent by ______________________    Received by ______________________
+
+    """
+}
+
+test "a premium list has a line for each farmer to sign" {
+  var depot = dispatched()
+  expect premium_list(depot, 1) is none
+  depot.set_premium(1, 1000)
+  expect page(depot, 1, 2) == """
+    PREMIUM FOR LOT L2
+    GHS 1,000.00 from Tema warehouse
+
+    Farmer         Dry kg   Share       GHS  Received
+    Ama Mensah     55.775  40.52%    405.22  ____________
+    Kofi Boateng   36.151  26.26%    262.65  ____________
+    Yaw Owusu      45.714  33.21%    332.13  ____________
+    Total         137.640          1,000.00
 
     """
 }

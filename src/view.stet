@@ -82,6 +82,7 @@ fn browsing_keys(edit state: App, today: Date) {
   if ui.is_pressed(:char('o'), help: "reopen") { state.reopen() }
   if ui.is_pressed(:char('d'), help: "dispatch") { state.begin_dispatch(today) }
   if ui.is_pressed(:char('c'), help: "cancel dispatch") { state.cancel_dispatch() }
+  if ui.is_pressed(:char('p'), help: "premium") { state.begin_premium() }
   if ui.is_pressed(:enter, help: "makeup") { state.open_report() }
   if ui.is_pressed(:char('q'), help: "quit") { ui.quit() }
 }

@@ -143,3 +143,12 @@ test "a lot is dispatched, its note is beside its makeup, and the dispatch can b
   expect shows(desk.press("qc"), "Stage │ weighed filling")
   expect desk.press("{right}d").contains("L2 hasn't been weighed yet.")
 }
+
+test "a premium is recorded on a dispatched lot, and keeps the dispatch from being canceled" {
+  var desk = sample_desk()
+  expect desk.press("p").contains("L1 hasn't been dispatched yet.")
+  expect desk.press("dSefwi\rTema\r\r\rp1.234\r").contains("Type an amount")
+  expect shows(desk.press("{clear}178\r\r{right}{right}"), "Ama Mensah 50.511 60.67% 108.00")
+  expect desk.press("qc").contains("L1 has a premium. Set that to 0 first.")
+  expect desk.press("p{clear}0\rc").contains("The dispatch of L1 is canceled.")
+}
