@@ -7,7 +7,7 @@ import ./changes { Change }
 import ./forms { Field, Form }
 import ./premium
 import ./reports { Page }
-import ./sheet { Refusal, Sheet, Source }
+import ./sheet { Delivery, Refusal, Sheet, Source }
 
 pub type Mode = browsing | typing(Text) | filling(Form) | reading(Reader)
 
@@ -66,6 +66,23 @@ fn App.commit(edit self, change: Change) {
 
 pub fn App.begin_delivery(edit self, today: Date) { @mode = :filling(forms.new_delivery(today)) }
 
+pub fn App.begin_correction(edit self) {
+  at = @selected_delivery()
+  if @sheet.deliveries[at].is_struck_out {
+    fail Problem { message: "D{at + 1} is struck out. Press x to bring it back." }
+  }
+
+  @sheet.check_not_on_a_note(:delivery(at)) catch refusal { fail refused(refusal) }
+  @mode = :filling(forms.correct_delivery(at, @sheet.deliveries[at]))
+}
+
+// Strikes out the selected delivery, or brings it back.
+pub fn App.toggle_struck_out(edit self) {
+  at = @selected_delivery()
+  delivery = @sheet.deliveries[at]
+  @commit(:correct_delivery(at, Delivery { ..delivery, is_struck_out: not delivery.is_struck_out }))
+}
+
 pub fn App.add_lot(edit self) { @commit(:add_lot) }
 
 pub fn App.begin_weighing(edit self) {
@@ -119,6 +136,12 @@ pub fn App.submit(edit self) -> Field? {
 fn App.selected_source(self) -> Source {
   @rows.selected()
     else fail Problem { message: "There are no deliveries yet. Press n to record one." }
+}
+
+fn App.selected_delivery(self) -> Size {
+  :delivery(at) = @selected_source()
+    else fail Problem { message: "That row is a lot, not a delivery." }
+  at
 }
 
 fn App.selected_lot(self) -> Size {

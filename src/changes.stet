@@ -1,10 +1,12 @@
 // Each thing that the clerk can do to the sheet, and what she's told about it.
+import unicode
 import ./amounts { Premium, Weight, cedis_text, kg_text }
 import ./drying
 import ./sheet { Delivery, Dispatch, Refusal, Sheet, Source, Weighing }
 
 pub type Change =
   | add_delivery(Delivery)
+  | correct_delivery(at: Size, Delivery)
   | add_lot
   | set_draw(lot: Size, source: Source, weight: Weight?)
   | weigh(lot: Size, Weighing)
@@ -16,6 +18,7 @@ pub type Change =
 pub fn Change.apply(self, edit depot: Sheet) {
   match self {
     :add_delivery(delivery) => depot.add_delivery(delivery)
+    :correct_delivery(at, delivery) => depot.correct_delivery(at, delivery)
     :add_lot => depot.add_lot()
     :set_draw(lot, source, weight) => depot.set_draw(lot, source, weight)
     :weigh(lot, weighing) => depot.weigh(lot, weighing)
@@ -29,8 +32,8 @@ pub fn Change.apply(self, edit depot: Sheet) {
 // Says what the change did, given the sheet as it left it.
 pub fn Change.describe(self, after: Sheet) -> Text {
   match self {
-    :add_delivery(delivery) =>
-      "D{after.deliveries.size} is {kg_text(delivery.weighing.weight)} kg from {delivery.farmer}."
+    :add_delivery(_) => describe_delivery(after, after.deliveries.size - 1)
+    :correct_delivery(at, _) => describe_delivery(after, at)
     :add_lot => "L{after.lots.size} is ready to fill."
     :set_draw(lot, source, some(weight)) => "L{lot + 1} takes {kg_text(weight)} kg from {source}."
     :set_draw(lot, source, none) => "L{lot + 1} takes nothing from {source}."
@@ -43,6 +46,17 @@ pub fn Change.describe(self, after: Sheet) -> Text {
     :cancel_dispatch(lot) => "The dispatch of L{lot + 1} is canceled."
     :set_premium(lot, premium) => "The premium on L{lot + 1} is GHS {cedis_text(premium)}."
   }
+}
+
+// A name that's misspelled would be paid as another farmer, so this points out a new one.
+fn describe_delivery(depot: Sheet, at: Size) -> Text {
+  delivery = depot.deliveries[at]
+  if delivery.is_struck_out { return "D{at + 1} is struck out." }
+
+  key = unicode.name_key(delivery.farmer)
+  is_new = depot.deliveries.count(other => unicode.name_key(other.farmer) == key) == 1
+  remark = if is_new { ", who is new to this sheet" } else { "" }
+  "D{at + 1} is {kg_text(delivery.weighing.weight)} kg from {delivery.farmer}{remark}."
 }
 
 pub fn explain(refusal: Refusal) -> Text {

@@ -19,7 +19,12 @@ pub table Field | label: Str          | advice: Str {
 }
 
 // What a form is for.
-pub type Purpose = new_delivery | weigh(lot: Size) | dispatch(lot: Size) | premium(lot: Size)
+pub type Purpose =
+  | new_delivery
+  | correct_delivery(at: Size)
+  | weigh(lot: Size)
+  | dispatch(lot: Size)
+  | premium(lot: Size)
 
 pub data Answer { field: Field, text: Text = "" }
 
@@ -40,6 +45,19 @@ pub fn new_delivery(today: Date) -> Form {
     answers: [Answer { field: :farmer }]
       + weighing_answers(none)
       + [Answer { field: :certified }, Answer { field: :date, text: "{today}" }],
+  }
+}
+
+pub fn correct_delivery(at: Size, delivery: Delivery) -> Form {
+  Form {
+    purpose: :correct_delivery(at),
+    title: "Correct D{at + 1}",
+    answers: [Answer { field: :farmer, text: delivery.farmer }]
+      + weighing_answers(delivery.weighing)
+      + [
+        Answer { field: :certified, text: if delivery.is_certified { "y" } else { "n" } },
+        Answer { field: :date, text: "{delivery.date}" },
+      ],
   }
 }
 
@@ -89,6 +107,7 @@ fn weighing_answers(recorded: Weighing?) -> List<Answer> {
 pub fn Form.change(self) -> Change {
   match @purpose {
     :new_delivery => :add_delivery(@delivery())
+    :correct_delivery(at) => :correct_delivery(at, @delivery())
     :premium(lot) => :set_premium(lot, @premium())
     :weigh(lot) => :weigh(lot, @weighing())
     :dispatch(lot) => :dispatch(lot, Dispatch {

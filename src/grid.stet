@@ -119,6 +119,7 @@ fn source_run(state: App, source: Source, widths: Widths) -> Run {
   weighing = state.sheet.weighing(source) else panic("only a lot that's been weighed has a row")
   name: Str = if source is :delivery(at) { state.sheet.deliveries[at].farmer } else { "(lot)" }
   certified = yes_or_no(certification.is_certified(state.sheet.value, state.verdicts, source))
+  strike = source is :delivery(at) and state.sheet.deliveries[at].is_struck_out
   left = state.sheet.left_in(source)
   text = source_line(
     widths,
@@ -127,12 +128,12 @@ fn source_run(state: App, source: Source, widths: Widths) -> Run {
     kg_text(weighing.weight),
     "{weighing.moisture}%",
     certified,
-    kg_text(left),
+    if strike { "struck" } else { kg_text(left) },
   )
   style = if state.rows.selected() == source {
-    Style { bold: true, color: :cyan }
+    Style { bold: true, color: :cyan, strike }
   } else {
-    Style { dim: left == 0 }
+    Style { dim: left == 0, strike }
   }
 
   Run { text, style }

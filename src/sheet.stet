@@ -7,7 +7,18 @@ pub type Name = Text where not it.is_blank()
 // What the scale and the moisture meter said.
 pub data Weighing { weight: Weight, moisture: Moisture }
 
-pub data Delivery { date: Date, farmer: Name, weighing: Weighing, is_certified: Bool }
+pub data Delivery {
+  date: Date,
+  farmer: Name,
+  weighing: Weighing,
+  is_certified: Bool,
+  // A delivery that was recorded by mistake keeps its number, as it would in a paper ledger.
+  is_struck_out: Bool = false,
+}
+
+pub fn Delivery.holds(self) -> Kg {
+  if @is_struck_out { 0 } else { @weighing.weight }
+}
 
 // Something that a lot can take from, by its position in the sheet's deliveries or lots.
 pub type Source = delivery(Size) | lot(Size)
@@ -78,7 +89,8 @@ pub type Sheet {
 
   // **Nothing gives more than it holds,** and a lot that hasn't been weighed gives nothing.
   claim every at, delivery in @deliveries {
-    total_taken(@lots, :delivery(at)) <= delivery.weighing.weight
+    total_taken(@lots, :delivery(at))
+      <= (if delivery.is_struck_out { 0 } else { delivery.weighing.weight })
   }
   claim every at, lot in @lots {
     total_taken(@lots, :lot(at)) <= (lot.weighing()?.weight else 0)
@@ -118,9 +130,10 @@ pub fn Sheet.given_by(self, source: Source) -> Kg { @given.get(source) else 0 }
 
 // The kilograms that lots can still take from a source.
 pub fn Sheet.left_in(self, source: Source) -> Kg {
-  if @is_dispatched(source) { return 0 }
-  weighing = @weighing(source) else return 0
-  weighing.weight - @given_by(source)
+  match source {
+    :delivery(at) => @deliveries[at].holds() - @given_by(source)
+    :lot(at) => if @lots[at].stage is :weighed(out) { out.weight - @given_by(source) } else { 0 }
+  }
 }
 
 pub fn Sheet.is_dispatched(self, source: Source) -> Bool {
@@ -147,6 +160,14 @@ pub fn Sheet.mixing_order(self) -> List<Size> {
 }
 
 pub fn Sheet.add_delivery(edit self, take delivery: Delivery) { @deliveries.push(delivery) }
+
+pub fn Sheet.correct_delivery(edit self, at: Size, take delivery: Delivery) {
+  require at < @deliveries.size
+
+  @check_not_on_a_note(:delivery(at))
+  @check_covers(:delivery(at), delivery.holds())
+  @deliveries[at] = delivery
+}
 
 pub fn Sheet.add_lot(edit self) { @lots.push(Lot {}) }
 

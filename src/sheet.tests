@@ -1,4 +1,4 @@
-import ./samples { add_filled_lot, dispatched, to_tema, two_stages }
+import ./samples { add_filled_lot, delivery, dispatched, to_tema, two_stages }
 
 test "a delivery can be split to its last gram, and no further" {
   var depot = two_stages()
@@ -75,4 +75,24 @@ test "a lot inside a dispatched one can't be weighed again until that's canceled
   expect depot.weigh(0, again) fails :on_dispatch_note(:lot(0), 1)
   depot.cancel_dispatch(1)
   depot.weigh(0, again)
+}
+
+test "a delivery can be corrected, but not to less than it has given" {
+  var depot = two_stages()
+  expect depot.correct_delivery(1, delivery("Kofi", 79.99, 9)) fails :already_given(
+    :delivery(1),
+    80,
+  )
+  struck = Delivery { ..depot.deliveries[1], is_struck_out: true }
+  expect depot.correct_delivery(1, struck) fails :already_given(:delivery(1), 80)
+  depot.correct_delivery(1, delivery("Kofi", 80, 9))
+  expect depot.left_in(:delivery(1)) == 0
+}
+
+test "a delivery that was dispatched, two stages on, can't be corrected" {
+  var depot = dispatched()
+  expect depot.correct_delivery(0, delivery("Esi", 120, 10)) fails :on_dispatch_note(
+    :delivery(0),
+    1,
+  )
 }

@@ -77,6 +77,8 @@ fn browsing_keys(edit state: App, today: Date) {
   if ui.is_pressed(:char('a'), help: "take all") { state.take_all() }
   if ui.is_pressed(:delete) or ui.is_pressed(:backspace) { state.set_cell(none) }
   if ui.is_pressed(:char('n'), help: "new delivery") { state.begin_delivery(today) }
+  if ui.is_pressed(:char('e'), help: "edit") { state.begin_correction() }
+  if ui.is_pressed(:char('x'), help: "strike out") { state.toggle_struck_out() }
   if ui.is_pressed(:char('l'), help: "new lot") { state.add_lot() }
   if ui.is_pressed(:char('w'), help: "weigh") { state.begin_weighing() }
   if ui.is_pressed(:char('o'), help: "reopen") { state.reopen() }

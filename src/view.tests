@@ -3,6 +3,7 @@ import ./samples { today, two_stages }
 import ./sheet { Sheet }
 
 const down = "\x1b[B"
+const home = "\x1b[H"
 const right = "\x1b[C"
 const page_down = "\x1b[6~"
 const clear = "\x15"  // Ctrl-U empties a field.
@@ -20,7 +21,8 @@ fn Desk.press(edit self, keys: Str) -> Text {
 
 test "a delivery is recorded, dated today" {
   var desk = Desk {}
-  expect desk.press("n Ama   Mensah \r62.5\r9\ry\r\r").contains("D1 is 62.50 kg from Ama Mensah.")
+  expect desk.press("n Ama   Mensah \r62.5\r9\ry\r\r")
+    .contains("D1 is 62.50 kg from Ama Mensah, who is new")
   delivery = desk.state.sheet.deliveries[0]
   expect delivery.is_certified and "{delivery.date}" == "2027-01-08"
 }
@@ -151,4 +153,19 @@ test "a premium is recorded on a dispatched lot, and keeps the dispatch from bei
   expect shows(desk.press("{clear}178\r\r{right}{right}"), "Ama Mensah 50.511 60.67% 108.00")
   expect desk.press("qc").contains("L1 has a premium. Set that to 0 first.")
   expect desk.press("p{clear}0\rc").contains("The dispatch of L1 is canceled.")
+}
+
+test "withdrawing a delivery's certification reaches the lots that it's in" {
+  var desk = sample_desk()
+  expect shows(desk.press("{right}{down}{down}e\r\r\r{clear}y\r\r"), "Certified │ yes yes")
+  expect shows(desk.press("{home}e\r\r\r{clear}n\r\r"), "Certified │ no no")
+}
+
+test "a delivery that's struck out gives nothing until it's brought back" {
+  var desk = sample_desk()
+  expect desk.press("{right}nama mensah\r10\r8\ry\r\r").contains("from ama mensah.")
+  expect shows(desk.press("x"), "yes struck │")
+  expect desk.press("5\r").contains("D4 has only 0.00 kg to give.")
+  expect desk.press("e").contains("Press x to bring it back.")
+  expect desk.press("x5\r").contains("L2 takes 5.00 kg from D4.")
 }
