@@ -4,6 +4,7 @@ import ./amounts { Weight }
 import ./axis { Axis }
 import ./certification { Verdict }
 import ./changes { Change }
+import ./folder
 import ./forms { Field, Form }
 import ./premium
 import ./reports { Page }
@@ -18,6 +19,7 @@ pub data Reader { pages: Frozen<List<(Text, List<Text>)>>, tab: Size = 0 }
 pub type Notice = nothing | done(Text) | problem(Text)
 
 pub data App {
+  folder: Path,
   // The whole state is copied at each key, and a Frozen makes that cheap.
   sheet: Frozen<Sheet>,
   verdicts: List<Verdict> = [],
@@ -31,8 +33,8 @@ pub data Problem { message: Text }
 
 fn refused(refusal: Refusal) -> Problem { Problem { message: changes.explain(refusal) } }
 
-pub fn App.new(take depot: Sheet) -> App {
-  var app = App { sheet: Frozen.of(depot) }
+pub fn App.new(path: Path, take depot: Sheet) -> App {
+  var app = App { folder: path, sheet: Frozen.of(depot) }
   app.refresh()
   app
 }
@@ -52,10 +54,14 @@ fn App.list_rows_and_columns(edit self) {
   @columns.replace_items(lots)
 }
 
-// Every change to the sheet goes through here.
+// Every change to the sheet goes through here, and is shown only once it has been saved.
 fn App.commit(edit self, change: Change) {
   var next = copy @sheet.value
   change.apply(edit next) catch refusal { fail refused(refusal) }
+  folder.save(@folder, next) catch e {
+    fail Problem { message: "Not recorded, as it can't be saved: {e}" }
+  }
+
   @notice = :done(change.describe(next))
   @sheet = Frozen.of(next)
   @refresh()

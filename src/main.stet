@@ -1,33 +1,35 @@
-// cocoa
+// cocoa [FOLDER]
 //
 // Shows a depot's blending sheet on the terminal until the clerk quits.
 import cli
 import io
 import screen_io { ScreenIo }
+import system
 import terminal
 import time
 import extra/term_ui as ui
 import ./app { App }
-import ./sheet { Sheet }
+import ./folder
+import ./sheet_file
 import ./view
 
-// Blends cocoa deliveries into lots.
-data Options is cli.Cli {}
+// Blends cocoa deliveries into lots. The records are kept in FOLDER, or in ./depot if it's left
+// out.
+data Options { folder: cli.File? }
+
+Options is cli.Cli { folder as "FOLDER" }
 
 // How long the program has to finish after a signal such as SIGTERM.
 const time_to_stop = 5s
 
 // Takes over the terminal, runs the view until it ends, and then puts the terminal back.
 fn run_on_screen(edit app: App) -> ui.Ending {
+  // With the mouse off, the terminal can select text as usual.
+  options = ui.Options { uses_mouse: false }
   (ending, received) = terminal.full_screen(time_to_stop, screen => with ScreenIo = screen.io() {
-    // With the mouse off, the terminal can select text as usual.
-    ui.run(
-      edit app,
-      ui.Options { uses_mouse: false },
-      (edit draft, edit provider) => with ui.View = edit provider {
-        view.show(edit draft, time.date(Clock.now()))  // Ghana keeps UTC all year.
-      },
-    )
+    ui.run(edit app, options, (edit draft, edit provider) => with ui.View = edit provider {
+      view.show(edit draft, time.date(Clock.now()))  // Ghana keeps UTC all year.
+    })
   })
 
   // If a signal stopped the program, it exits by that signal once main has returned.
@@ -36,8 +38,25 @@ fn run_on_screen(edit app: App) -> ui.Ending {
 }
 
 fn main() -> u8 {
-  _ = cli.read<Options>("cocoa") catch e { return cli.report(e) }
-  var app = App.new(Sheet.new())
+  options = cli.read<Options>("cocoa") catch e { return cli.report(e) }
+  path: Path = options.folder?.path() else "depot"
+  _lock = folder.lock(path) catch e {
+    if e.reason is :busy {
+      return io.report(1, "cocoa: that sheet is open in another window")
+    }
+
+    return io.report(1, "cocoa: can't open the folder: {e}")
+  }
+
+  depot = folder.load(path) catch e {
+    return match e {
+      io.Error(error) => io.report(1, "cocoa: can't read the sheet: {error}")
+      sheet_file.Damaged(damage) =>
+        io.report(1, "cocoa: sheet.json is damaged: {system.unquoted_line(damage.reason)}")
+    }
+  }
+
+  var app = App.new(path, depot)
   ending = run_on_screen(edit app) catch e {
     return io.report(1, "cocoa: can't use the terminal: {e}")
   }

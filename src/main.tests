@@ -1,37 +1,80 @@
-// These tests run the real main on a fake terminal. Time is simulated, so waiting takes no time.
-import sockets { FakeSignals }
-import system { FakeEnv, FakeLog, FakeStdin, FakeStdout }
-import unix { FakeTerminal }
-
-with Env = FakeEnv.new(),
-  Log = FakeLog.new(),
-  Signals = FakeSignals.new(),
-  Stdin = FakeStdin { input: [], stays_open: true },
-  Stdout, Console = FakeStdout.new(),
-  Terminal = FakeTerminal.new()
-
-test "q quits, and the terminal is put back" {
-  // If the q were lost, the program would rightly keep running.
-  run_as_written()
-  Stdin.after(2s, "q")
-  expect main() == 0 and Terminal.mode is :normal
-  expect Stdout.out.contains("new delivery")
+// These tests run the real main on a simulated machine.
+import extra/tui
+import server/scenarios {
+  HostProcess, becomes_true, read_file, run_command, start_command, write_file,
 }
 
-test "Ctrl-C isn't a success" {
-  run_as_written()
-  Stdin.after(1s, "\x03")
-  expect main() == 130
+const record_ama = "nAma\r62.5\r9\ry\r\r"
+
+fn screen(clerk: HostProcess) -> Text {
+  var pane = tui.Pane.new(80, 24, 0)
+  _ = pane.push(clerk.terminal_output().bytes)
+  pane.frame(0).text()
 }
 
-test "the terminal is put back after SIGTERM" {
-  run_as_written()  // If the signal were lost, the program would rightly keep running.
-  Signals.after(1s, :term)
-  _ = main()
-  expect Terminal.mode is :normal and Signals.exit_signal == :term
+// Types the keys, and waits for the screen to show the text.
+fn press(clerk: HostProcess, keys: Str, expected: Str) {
+  clerk.type_text(keys)
+  expect becomes_true(5s, () => screen(clerk).contains(expected))
 }
 
-test "it says so if there's no terminal" {
-  Terminal.attached = false
-  expect main() == 1 and Log.lines.any(line => line.contains("can't use the terminal"))
+fn start(arguments: Str = "") -> HostProcess {
+  clerk = start_command(arguments, has_terminal: true)
+  press(clerk, "", "Cocoa lot blending sheet")
+  clerk
+}
+
+test "what the sheet shows is still there after a kill" with scenarios {
+  scenarios.run(main, autostart: false, () => {
+    first = start("season")
+    press(first, "{record_ama}l40\r", "L1 takes 40.00 kg from D1.")
+    first.signal(:kill)
+    _ = first.wait_for_exit(1s)
+
+    second = start("season")
+    press(second, "", "22.50")
+    second.type_text("q")
+    expect second.wait_for_exit(1s) == 0 and read_file("season/sheet.json") is not none
+  })
+}
+
+test "a second copy is kept out, so it can't give the same cocoa away again" with scenarios {
+  scenarios.run(main, autostart: false, () => {
+    first = start()
+    second = start_command("", has_terminal: true)
+    press(first, record_ama, "D1 is 62.50 kg")
+    expect second.wait_for_exit(1s) == 1 and screen(second).contains("open in another window")
+  })
+}
+
+test "a damaged sheet is left as it is" with scenarios {
+  scenarios.run(main, autostart: false, () => {
+    write_file("depot/sheet.json", `{"deliveries":[`)
+    result = run_command("")
+    expect result.exit_code == 1 and result.stderr.contains("sheet.json is damaged")
+    expect read_file("depot/sheet.json") == `{"deliveries":[`
+  })
+}
+
+test "Ctrl-C isn't a success" with scenarios {
+  scenarios.run(main, autostart: false, () => {
+    clerk = start()
+    clerk.type_text("\x03")
+    expect clerk.wait_for_exit(1s) == 130
+  })
+}
+
+test "the terminal is put back after q or SIGTERM" with scenarios {
+  scenarios.run(main, autostart: false, () => {
+    clerk = start()
+    if each(true, false) { clerk.type_text("q") } else { clerk.signal(:term) }
+    expect clerk.wait_for_exit(6s) is not none and clerk.terminal_output().contains("\x1b[?1049l")
+  })
+}
+
+test "it says so if there's no terminal" with scenarios {
+  scenarios.run(main, autostart: false, () => {
+    result = run_command("")
+    expect result.exit_code == 1 and result.stderr.contains("can't use the terminal")
+  })
 }

@@ -1,6 +1,10 @@
 // A Session runs the view with no terminal.
+import system { FakeDisk }
+import ./folder
 import ./samples { today, two_stages }
 import ./sheet { Sheet }
+
+with Fs, Disk, FileInfo, FileControl = FakeDisk.new()
 
 const down = "\x1b[B"
 const home = "\x1b[H"
@@ -9,7 +13,7 @@ const page_down = "\x1b[6~"
 const clear = "\x15"  // Ctrl-U empties a field.
 const escape = "\x1b"
 
-type Desk { state: App = App.new(Sheet.new()), session: ui.Session = ui.Session.new((80, 24)) }
+type Desk { state: App = App.new(".", Sheet.new()), session: ui.Session = ui.Session.new((80, 24)) }
 
 // Types the keys, and returns the text on the screen.
 fn Desk.press(edit self, keys: Str) -> Text {
@@ -39,7 +43,7 @@ test "certification has to be answered" {
   expect desk.press("nAma\r62.5\r9\r\r\r").contains("Type y or n.")
 }
 
-fn sample_desk() -> Desk { Desk { state: App.new(two_stages()) } }
+fn sample_desk() -> Desk { Desk { state: App.new(".", two_stages()) } }
 
 // Says whether a line of the screen has these words in a row, however they're spaced.
 fn shows(screen: Str, words: Str) -> Bool {
@@ -168,4 +172,15 @@ test "a delivery that's struck out gives nothing until it's brought back" {
   expect desk.press("5\r").contains("D4 has only 0.00 kg to give.")
   expect desk.press("e").contains("Press x to bring it back.")
   expect desk.press("x5\r").contains("L2 takes 5.00 kg from D4.")
+}
+
+test "a change that can't be saved isn't made, and can be tried again" {
+  var desk = Desk {}
+  Fs.free_bytes = 0
+  expect desk.press("nAma\r62.5\r9\ry\r\r").contains("Not recorded")
+  expect desk.state.sheet.deliveries.is_empty()
+
+  Fs.free_bytes = 1_000_000
+  expect desk.press("\r").contains("D1 is 62.50 kg")
+  expect folder.load(".") == desk.state.sheet.value
 }

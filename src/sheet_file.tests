@@ -1,0 +1,37 @@
+import ./samples { add_filled_lot, dispatched, to_tema, two_stages }
+
+test "a sheet reads back as it was saved" {
+  var depot = dispatched()
+  depot.set_premium(1, 1000)
+  depot.dispatch(0, to_tema())
+  expect decode(encode(depot)) == depot
+}
+
+test "a lot that takes from a later one reads back" {
+  var depot = two_stages()
+  add_filled_lot(edit depot, [(:delivery(1), 20)])
+  depot.weigh(2, Weighing { weight: 19, moisture: 7.5 })
+  depot.set_draw(1, :lot(2), 19)
+  expect decode(encode(depot)) == depot
+}
+
+test "a file that breaks a rule is refused" {
+  (before, after, reason) = each(
+    (`"D2","weight":80.00`, `"D2","weight":100.01`, "D2 has only 100.00 kg to give."),
+    (`"source":"L1"`, `"source":"L2"`, "L2 hasn't been weighed yet."),
+    (`"source":"D2"`, `"source":"D1"`, "L1 lists D1 twice"),
+    (`"source":"D2"`, `"source":"D4"`, "there's no D4"),
+    (`"source":"D2"`, `"source":"D0"`, "there's no D0"),
+    (`"source":"D2"`, `"source":""`, "there's no "),
+    (`"number":2`, `"number":1`, "its lots aren't numbered from 1, each once"),
+  )
+
+  expect decode(encode(dispatched()).replace(before, after)) fails Damaged { reason: found }
+    and found == reason
+}
+
+test "a file with a number out of range, or a field that a save would drop, is refused" {
+  (before, after) =
+    each(("12.5", "100.0"), ("120.00", "-1"), (`"farmer"`, `"village":"X","farmer"`))
+  expect decode(encode(dispatched()).replace(before, after)) fails Damaged { .. }
+}
