@@ -36,6 +36,9 @@ fn refused(refusal: Refusal) -> Problem { Problem { message: changes.explain(ref
 pub fn App.new(path: Path, take depot: Sheet) -> App {
   var app = App { folder: path, sheet: Frozen.of(depot) }
   app.refresh()
+
+  // The last run may have been stopped between saving the sheet and writing its papers.
+  app.file_papers(app.sheet.lot_positions())
   app
 }
 
@@ -47,7 +50,7 @@ fn App.refresh(edit self) {
 
 // The rows are what a lot can take from: the deliveries, and then the lots that have been weighed.
 fn App.list_rows_and_columns(edit self) {
-  lots: List<Size> = List.filled_by(@sheet.lots.size, at => at)
+  lots = @sheet.lot_positions()
   deliveries = List.filled_by(@sheet.deliveries.size, at => Source.delivery(at))
   weighed = lots.filter(at => @sheet.lots[at].stage is not :filling).map(at => Source.lot(at))
   @rows.replace_items(deliveries + weighed)
@@ -63,11 +66,25 @@ fn App.commit(edit self, change: Change) {
   }
 
   @notice = :done(change.describe(next))
+  changed = next.lot_positions()
+    .filter(lot => next.lots[lot].dispatch() != @sheet.lots.get(lot)?.dispatch())
   @sheet = Frozen.of(next)
   @refresh()
+  @file_papers(changed)
 
   if change is :add_delivery(_) { @rows.select(:delivery(@sheet.deliveries.size - 1)) }
   if change is :add_lot { @columns.select(@sheet.lots.size - 1) }
+}
+
+// The sheet is saved by now, so a failure here undoes nothing.
+fn App.file_papers(edit self, lots: [Size]) {
+  for lot in lots {
+    folder.file_papers(@folder, @sheet.value, @verdicts, lot) catch e {
+      @notice = :problem(
+        "The sheet is saved, but L{lot + 1}'s papers are out of date until the next start: {e}"
+      )
+    }
+  }
 }
 
 pub fn App.begin_delivery(edit self, today: Date) { @mode = :filling(forms.new_delivery(today)) }

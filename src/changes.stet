@@ -42,9 +42,12 @@ pub fn Change.describe(self, after: Sheet) -> Text {
       "L{lot + 1} lost {kg_text(losses.drying)} kg in drying, and {kg_text(losses.unexplained)} kg is unexplained."
     }
     :reopen(lot) => "L{lot + 1} is open again, and will have to be weighed."
-    :dispatch(lot, dispatch) => "L{lot + 1} is dispatched to {dispatch.buyer}."
+    :dispatch(lot, dispatch) =>
+      "L{lot + 1} is dispatched to {dispatch.buyer}. Print L{lot + 1}-dispatch-note.txt."
     :cancel_dispatch(lot) => "The dispatch of L{lot + 1} is canceled."
-    :set_premium(lot, premium) => "The premium on L{lot + 1} is GHS {cedis_text(premium)}."
+    :set_premium(lot, premium) if premium == 0 => "L{lot + 1} has no premium."
+    :set_premium(lot, premium) =>
+      "GHS {cedis_text(premium)} is divided among the farmers. Print L{lot + 1}-premium.txt."
   }
 }
 

@@ -1,5 +1,7 @@
 // The folder that a depot's records are kept in.
 import io
+import ./certification { Verdict }
+import ./reports
 import ./sheet { Sheet }
 import ./sheet_file
 
@@ -19,3 +21,20 @@ pub fn load(folder: Path) -> Sheet {
 }
 
 pub fn save(folder: Path, depot: Sheet) { io.save("{folder}/sheet.json", sheet_file.encode(depot)) }
+
+// Makes a lot's papers for printing match the sheet.
+pub fn file_papers(folder: Path, depot: Sheet, verdicts: [Verdict], lot: Size) {
+  file_paper(folder, "L{lot + 1}-dispatch-note", reports.dispatch_note(depot, verdicts, lot))
+  file_paper(folder, "L{lot + 1}-premium", reports.premium_list(depot, lot))
+}
+
+// A paper that no longer stands is renamed and not removed, since it may already have been sent.
+fn file_paper(folder: Path, name: Str, wanted: Text?) {
+  path: Path = "{folder}/{name}.txt"
+  is_filed = io.exists(path)
+  if wanted is some(text) {
+    if not is_filed or io.read(path) != text.bytes { io.save(path, text) }
+  } else if is_filed {
+    io.rename(path, "{folder}/canceled-{name}.txt")
+  }
+}

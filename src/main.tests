@@ -78,3 +78,27 @@ test "it says so if there's no terminal" with scenarios {
     expect result.exit_code == 1 and result.stderr.contains("can't use the terminal")
   })
 }
+
+test "a crash or a failing disk at any moment leaves a sheet that can be opened" with scenarios {
+  scenarios.run(main, autostart: false, () => {
+    first = start()
+    press(first, "{record_ama}law60\r7\r", "is unexplained")
+    first.type_text("q")
+    expect first.wait_for_exit(1s) == 0
+
+    var was_shown = false
+    simulate(() => {
+      second = start_command("", has_terminal: true)
+      second.type_text("dSefwi\rTema\r\r\r")
+      was_shown = becomes_true(10s, () => screen(second).contains("is dispatched to Tema"))
+      second.signal(:kill)
+      _ = second.wait_for_exit(10s)
+    })
+
+    third = start()
+    press(third, "", "Ama")
+    is_sent = screen(third).contains("sent")
+    expect is_sent or not was_shown
+    expect is_sent == (read_file("depot/L1-dispatch-note.txt") is not none)
+  })
+}

@@ -147,6 +147,8 @@ pub fn Sheet.dispatched_weight(self, lot: Size) -> Weight? {
     else panic("a lot that's used up can't be dispatched")
 }
 
+pub fn Sheet.lot_positions(self) -> List<Size> { List.filled_by(@lots.size, at => at) }
+
 // Lists every lot, each after all those that it takes from.
 pub fn Sheet.mixing_order(self) -> List<Size> {
   claim every lot in result { lot < @lots.size }
@@ -155,8 +157,7 @@ pub fn Sheet.mixing_order(self) -> List<Size> {
     every i in 0..j { @lots[result[i]].depth <= @lots[result[j]].depth }
   }
 
-  lots: List<Size> = List.filled_by(@lots.size, at => at)
-  lots.sorted_by(lot => @lots[lot].depth)
+  @lot_positions().sorted_by(lot => @lots[lot].depth)
 }
 
 pub fn Sheet.add_delivery(edit self, take delivery: Delivery) { @deliveries.push(delivery) }

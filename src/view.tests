@@ -1,4 +1,5 @@
 // A Session runs the view with no terminal.
+import io
 import system { FakeDisk }
 import ./folder
 import ./samples { today, two_stages }
@@ -13,7 +14,7 @@ const page_down = "\x1b[6~"
 const clear = "\x15"  // Ctrl-U empties a field.
 const escape = "\x1b"
 
-type Desk { state: App = App.new(".", Sheet.new()), session: ui.Session = ui.Session.new((80, 24)) }
+type Desk { state: App, session: ui.Session = ui.Session.new((80, 24)) }
 
 // Types the keys, and returns the text on the screen.
 fn Desk.press(edit self, keys: Str) -> Text {
@@ -24,7 +25,7 @@ fn Desk.press(edit self, keys: Str) -> Text {
 }
 
 test "a delivery is recorded, dated today" {
-  var desk = Desk {}
+  var desk = empty_desk()
   expect desk.press("n Ama   Mensah \r62.5\r9\ry\r\r")
     .contains("D1 is 62.50 kg from Ama Mensah, who is new")
   delivery = desk.state.sheet.deliveries[0]
@@ -32,17 +33,18 @@ test "a delivery is recorded, dated today" {
 }
 
 test "a form returns to the field that's wrong, and Esc records nothing" {
-  var desk = Desk {}
+  var desk = empty_desk()
   expect desk.press("nAma\r62,5\r9\ry\r\r").contains("Type a weight such as 62.5")
   expect desk.session.focused_name() == "weight"
   expect not desk.press(escape).contains("New delivery") and desk.state.sheet.deliveries.is_empty()
 }
 
 test "certification has to be answered" {
-  var desk = Desk {}
+  var desk = empty_desk()
   expect desk.press("nAma\r62.5\r9\r\r\r").contains("Type y or n.")
 }
 
+fn empty_desk() -> Desk { Desk { state: App.new(".", Sheet.new()) } }
 fn sample_desk() -> Desk { Desk { state: App.new(".", two_stages()) } }
 
 // Says whether a line of the screen has these words in a row, however they're spaced.
@@ -100,7 +102,7 @@ test "a takes all that's left, and 0 or Delete clears a cell" {
 }
 
 test "an empty sheet says what to do first" {
-  var desk = Desk {}
+  var desk = empty_desk()
   expect desk.press("5").contains("There are no deliveries yet.")
   expect desk.press("nAma\r62.5\r9\ry\r\r5").contains("Press l to begin one.")
 }
@@ -175,7 +177,7 @@ test "a delivery that's struck out gives nothing until it's brought back" {
 }
 
 test "a change that can't be saved isn't made, and can be tried again" {
-  var desk = Desk {}
+  var desk = empty_desk()
   Fs.free_bytes = 0
   expect desk.press("nAma\r62.5\r9\ry\r\r").contains("Not recorded")
   expect desk.state.sheet.deliveries.is_empty()
@@ -183,4 +185,26 @@ test "a change that can't be saved isn't made, and can be tried again" {
   Fs.free_bytes = 1_000_000
   expect desk.press("\r").contains("D1 is 62.50 kg")
   expect folder.load(".") == desk.state.sheet.value
+}
+
+test "papers are filed for printing, and marked when they no longer stand" {
+  var desk = sample_desk()
+  _ = desk.press("dSefwi\rTema\r\r\rp178\r")
+  expect shows(io.read_text("./L1-dispatch-note.txt"), "Net weight 90.00 kg")
+  expect shows(io.read_text("./L1-premium.txt"), "Kofi Boateng 32.739 39.33% 70.00")
+
+  _ = desk.press("p{clear}0\rc")
+  expect io.list_names(".")
+    == ["canceled-L1-dispatch-note.txt", "canceled-L1-premium.txt", "sheet.json"]
+}
+
+test "a paper that can't be written is reported, and is written at the next start" {
+  var desk = sample_desk()
+  io.make_folders("./L1-dispatch-note.txt")
+  screen = desk.press("dSefwi\rTema\r\r\r")
+  expect screen.contains("L1's papers are out of date") and shows(screen, "Stage │ sent filling")
+
+  io.remove("./L1-dispatch-note.txt")
+  _ = App.new(".", folder.load("."))
+  expect shows(io.read_text("./L1-dispatch-note.txt"), "To Tema")
 }
