@@ -18,10 +18,15 @@ pub data Reader { pages: Frozen<List<(Text, List<Text>)>>, tab: Size = 0 }
 // What the last action did, or why it was refused.
 pub type Notice = nothing | done(Text) | problem(Text)
 
+pub data Step { change: Change, description: Text }
+
 pub data App {
   folder: Path,
   // The whole state is copied at each key, and a Frozen makes that cheap.
   sheet: Frozen<Sheet>,
+  // The sheet as this run found it, and the changes since then.
+  opened: Frozen<Sheet>,
+  steps: List<Frozen<Step>> = [],
   verdicts: List<Verdict> = [],
   rows: Axis<Source> = Axis.new(),
   columns: Axis<Size> = Axis.new(),
@@ -34,7 +39,8 @@ pub data Problem { message: Text }
 fn refused(refusal: Refusal) -> Problem { Problem { message: changes.explain(refusal) } }
 
 pub fn App.new(path: Path, take depot: Sheet) -> App {
-  var app = App { folder: path, sheet: Frozen.of(depot) }
+  opened = Frozen.of(depot)
+  var app = App { folder: path, sheet: opened, opened }
   app.refresh()
 
   // The last run may have been stopped between saving the sheet and writing its papers.
@@ -57,23 +63,42 @@ fn App.list_rows_and_columns(edit self) {
   @columns.replace_items(lots)
 }
 
-// Every change to the sheet goes through here, and is shown only once it has been saved.
 fn App.commit(edit self, change: Change) {
   var next = copy @sheet.value
   change.apply(edit next) catch refusal { fail refused(refusal) }
+  if next == @sheet.value { return }
+
+  description = change.describe(next)
+  @replace_sheet(next, description)
+  @steps.push(Frozen.of(Step { change, description }))
+  if change is :add_delivery(_) { @rows.select(:delivery(@sheet.deliveries.size - 1)) }
+  if change is :add_lot { @columns.select(@sheet.lots.size - 1) }
+}
+
+// Takes back the last change by making the others again, which needs no copy of the sheet for each.
+pub fn App.undo(edit self) {
+  last = @steps.last() else fail Problem { message: "There's nothing to undo." }
+  var earlier = copy @opened.value
+  for step in @steps[..@steps.size - 1] {
+    step.change.apply(edit earlier) catch _ { panic("each step was accepted the first time") }
+  }
+
+  @replace_sheet(earlier, "Undone: {last.description}")
+  _ = @steps.pop()
+}
+
+// Every change to the sheet goes through here, and is shown only once it has been saved.
+fn App.replace_sheet(edit self, take next: Sheet, message: Str) {
   folder.save(@folder, next) catch e {
     fail Problem { message: "Not recorded, as it can't be saved: {e}" }
   }
 
-  @notice = :done(change.describe(next))
   changed = next.lot_positions()
     .filter(lot => next.lots[lot].dispatch() != @sheet.lots.get(lot)?.dispatch())
   @sheet = Frozen.of(next)
+  @notice = :done(message)
   @refresh()
   @file_papers(changed)
-
-  if change is :add_delivery(_) { @rows.select(:delivery(@sheet.deliveries.size - 1)) }
-  if change is :add_lot { @columns.select(@sheet.lots.size - 1) }
 }
 
 // The sheet is saved by now, so a failure here undoes nothing.

@@ -86,6 +86,7 @@ fn browsing_keys(edit state: App, today: Date) {
   if ui.is_pressed(:char('c'), help: "cancel dispatch") { state.cancel_dispatch() }
   if ui.is_pressed(:char('p'), help: "premium") { state.begin_premium() }
   if ui.is_pressed(:enter, help: "makeup") { state.open_report() }
+  if ui.is_pressed(:char('u'), help: "undo") { state.undo() }
   if ui.is_pressed(:char('q'), help: "quit") { ui.quit() }
 }
 

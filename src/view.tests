@@ -208,3 +208,12 @@ test "a paper that can't be written is reported, and is written at the next star
   _ = App.new(".", folder.load("."))
   expect shows(io.read_text("./L1-dispatch-note.txt"), "To Tema")
 }
+
+test "changes are undone one by one, in the file too, back to how the sheet was opened" {
+  var desk = sample_desk()
+  _ = desk.press("dSefwi\rTema\r\r\rl{down}5\r")
+  expect desk.press("u").contains("Undone: L3 takes 5.00 kg from D2.")
+  expect shows(desk.press("uu"), "Stage │ weighed filling")
+  expect folder.load(".") == two_stages() and not io.exists("./L1-dispatch-note.txt")
+  expect desk.press("u").contains("There's nothing to undo.")
+}
