@@ -10,6 +10,8 @@ import ./premium
 import ./reports { Page }
 import ./sheet { Delivery, Refusal, Sheet, Source }
 
+const help: Str = embed "help.txt"
+
 pub type Mode = browsing | typing(Text) | filling(Form) | reading(Reader)
 
 // Some pages that cover the table, each with a title and its lines.
@@ -30,6 +32,7 @@ pub data App {
   verdicts: List<Verdict> = [],
   rows: Axis<Source> = Axis.new(),
   columns: Axis<Size> = Axis.new(),
+  hides_finished: Bool = false,
   mode: Mode = :browsing,
   notice: Notice = :nothing,
 }
@@ -56,11 +59,28 @@ fn App.refresh(edit self) {
 
 // The rows are what a lot can take from: the deliveries, and then the lots that have been weighed.
 fn App.list_rows_and_columns(edit self) {
-  lots = @sheet.lot_positions()
-  deliveries = List.filled_by(@sheet.deliveries.size, at => Source.delivery(at))
-  weighed = lots.filter(at => @sheet.lots[at].stage is not :filling).map(at => Source.lot(at))
-  @rows.replace_items(deliveries + weighed)
+  var lots = @sheet.lot_positions()
+  var sources = List.filled_by(@sheet.deliveries.size, at => Source.delivery(at))
+    + lots.filter(at => @sheet.lots[at].stage is not :filling).map(at => Source.lot(at))
+  if @hides_finished {
+    // A source that's used up stays while it's in a lot that's filling, as that cell can still
+    // change.
+    var editable = Set<Source>()
+    for lot in @sheet.lots {
+      if lot.stage is :filling { editable.extend(lot.draws.keys()) }
+    }
+
+    sources.retain(source => @sheet.left_in(source) > 0 or editable.has(source))
+    lots.retain(at => @sheet.lots[at].stage is :filling or @sheet.left_in(:lot(at)) > 0)
+  }
+
+  @rows.replace_items(sources)
   @columns.replace_items(lots)
+}
+
+pub fn App.toggle_finished(edit self) {
+  @hides_finished = not @hides_finished
+  @list_rows_and_columns()
 }
 
 fn App.commit(edit self, change: Change) {
@@ -159,6 +179,8 @@ pub fn App.open_report(edit self) {
   @read(reports.pages(@sheet.value, @verdicts, @selected_lot()))
 }
 
+pub fn App.open_help(edit self) { @read([Page { title: "Help", text: help }]) }
+
 fn App.read(edit self, pages: [Page]) {
   split: List<(Text, List<Text>)> =
     pages.map(page => (page.title, page.text.lines().map(line => Text(line))))
@@ -183,7 +205,7 @@ pub fn App.submit(edit self) -> Field? {
 
 fn App.selected_source(self) -> Source {
   @rows.selected()
-    else fail Problem { message: "There are no deliveries yet. Press n to record one." }
+    else fail Problem { message: "There's no delivery to work on. Press n to record one." }
 }
 
 fn App.selected_delivery(self) -> Size {

@@ -80,7 +80,7 @@ pub fn show(edit state: App) {
       line(source_run(state, source, widths), lots.map(lot => cell(state, source, lot)), widths)
     }
 
-    if state.rows.items.is_empty() { ui.label(" No deliveries yet. Press n to record one.") }
+    if state.rows.items.is_empty() { ui.label(" No deliveries to show. Press n to record one.") }
     ui.spacer()
     ui.separator()
     for at, footer in Footer.all {

@@ -2,7 +2,7 @@
 import time { Date }
 import extra/term_ui as ui
 import extra/tui { Key, Style }
-import ./app { App, Notice, Reader }
+import ./app { App, Reader }
 import ./forms { Form }
 import ./grid
 
@@ -11,9 +11,10 @@ const problem_style = Style { color: :red, bold: true }
 
 // This runs again after every key, so it changes the state only inside a handler.
 pub fn show(edit state: App, today: Date) {
-  ui.label(" Cocoa lot blending sheet", style: Style { reverse: true, bold: true })
+  hidden = if state.hides_finished { " (hiding what's used up or sent)" } else { "" }
+  ui.label(" Cocoa lot blending sheet{hidden}", style: Style { reverse: true, bold: true })
   if edit state.mode is :reading(reader) { show_pages(edit reader) } else { grid.show(edit state) }
-  notice_line(state.notice)
+  notice_line(state)
   ui.key_help()
 
   ui.intercept_keys(_ => {
@@ -37,11 +38,19 @@ fn show_pages(edit reader: Reader) {
   })
 }
 
-fn notice_line(notice: Notice) {
-  match notice {
-    :nothing => ui.label("")
+fn notice_line(state: App) {
+  match state.notice {
+    :nothing => ui.label(hint(state), style: Style { dim: true })
     :done(message) => ui.text(message, style: Style { color: :green })
     :problem(message) => ui.text(message, style: problem_style)
+  }
+}
+
+fn hint(state: App) -> Str {
+  match state.mode {
+    :browsing => "Move with the arrows, and type the kilograms that a lot takes. Press ? for help."
+    :reading(_) => "Up and Down scroll. Left and Right turn the page."
+    :typing(_) | :filling(_) => ""
   }
 }
 
@@ -86,6 +95,8 @@ fn browsing_keys(edit state: App, today: Date) {
   if ui.is_pressed(:char('c'), help: "cancel dispatch") { state.cancel_dispatch() }
   if ui.is_pressed(:char('p'), help: "premium") { state.begin_premium() }
   if ui.is_pressed(:enter, help: "makeup") { state.open_report() }
+  if ui.is_pressed(:char('?')) { state.open_help() }
+  if ui.is_pressed(:char('h'), help: "hide") { state.toggle_finished() }
   if ui.is_pressed(:char('u'), help: "undo") { state.undo() }
   if ui.is_pressed(:char('q'), help: "quit") { ui.quit() }
 }

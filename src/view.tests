@@ -103,7 +103,7 @@ test "a takes all that's left, and 0 or Delete clears a cell" {
 
 test "an empty sheet says what to do first" {
   var desk = empty_desk()
-  expect desk.press("5").contains("There are no deliveries yet.")
+  expect desk.press("5").contains("There's no delivery to work on.")
   expect desk.press("nAma\r62.5\r9\ry\r\r5").contains("Press l to begin one.")
 }
 
@@ -216,4 +216,17 @@ test "changes are undone one by one, in the file too, back to how the sheet was 
   expect shows(desk.press("uu"), "Stage │ weighed filling")
   expect folder.load(".") == two_stages() and not io.exists("./L1-dispatch-note.txt")
   expect desk.press("u").contains("There's nothing to undo.")
+}
+
+test "h hides what's used up or sent, but not a cell that can still change" {
+  var desk = sample_desk()
+  screen = desk.press("dSefwi\rTema\r\r\rh")
+  expect not shows(screen, "D1") and shows(screen, "D2") and shows(screen, "D3")
+  expect shows(screen, "Stage │ filling")
+  expect shows(desk.press("h"), "Stage │ sent filling") and desk.state.columns.selected() == 1
+}
+
+test "? explains the keys" {
+  var desk = empty_desk()
+  expect desk.press("?").contains("Each column is a lot.")
 }

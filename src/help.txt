@@ -1,0 +1,35 @@
+Each row is a delivery, or a lot that has been weighed. Each column is a lot.
+A cell holds the kilograms that its lot takes from its row.
+
+A lot is filled, dried and weighed. Then it gets a row, so that other lots can
+take from it, and whatever is left of it can be dispatched.
+
+Moving
+  Arrows, Page Up, Page Down, Home, End
+  h       hide or show what's used up or sent
+
+The cell
+  0-9     type kilograms, and then Enter or an arrow
+  a       take all that the row has left
+  Delete  take nothing
+
+Deliveries
+  n       record a new one
+  e       correct the one in this row
+  x       strike it out, or bring it back
+
+Lots
+  l       begin a new one
+  w       weigh the one in this column after drying, or correct its weighing
+  o       open it again, to change what it takes
+  d       dispatch what's left of it
+  c       cancel its dispatch
+  p       record the premium that was paid for it
+  Enter   read its makeup, dispatch note and premium shares (Left and Right)
+
+Everything is saved as you go
+  u       undo the last change
+  q       quit
+
+Figures with ~ are forecasts, for drying to 7.5% moisture. A loss below zero is
+a gain. Red marks an unexplained loss or gain of more than 1%.
