@@ -48,9 +48,11 @@ fn judge_lot(depot: Sheet, verdicts: [Verdict], lot: Size) -> Verdict {
   claim (result is :certified) == qualifies(depot, verdicts, lot)
 
   if depot.lots[lot].draws.is_empty() { return :empty }
-  for source, _ in depot.lots[lot].draws {
-    if not is_certified(depot, verdicts, source) { return :mixed_with(source) }
-  }
+
+  // A dispatch note names this source, so the choice mustn't depend on the order of typing.
+  uncertified =
+    depot.lots[lot].draws.keys().filter(source => not is_certified(depot, verdicts, source))
+  if uncertified.min_by(source => source.rank()) is some(first) { return :mixed_with(first) }
 
   if drying.finding(depot, lot) == :large_gain { :gained } else { :certified }
 }

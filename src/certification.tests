@@ -34,3 +34,13 @@ test "cocoa from nowhere isn't certified, and nor is an empty lot" {
   expect explain(verdicts, 2) == "Not certified: L1 weighed out with more cocoa than went into it"
   expect explain(verdicts, 3) == "Not certified: L4 is empty"
 }
+
+test "the cause that's named doesn't depend on the order of typing" {
+  var depot = Sheet.new()
+  for _ in 0..2 {
+    depot.add_delivery(delivery("Yaw", 10, 7, is_certified: false))
+  }
+
+  add_filled_lot(edit depot, [(:delivery(1), 1), (:delivery(0), 1)])
+  expect judge(depot) == [:mixed_with(:delivery(0))]
+}

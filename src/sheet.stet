@@ -23,6 +23,14 @@ pub fn Delivery.holds(self) -> Kg {
 // Something that a lot can take from, by its position in the sheet's deliveries or lots.
 pub type Source = delivery(Size) | lot(Size)
 
+// Sorts the deliveries before the lots, and each by number.
+pub fn Source.rank(self) -> (Int, Size) {
+  match self {
+    :delivery(at) => (0, at)
+    :lot(at) => (1, at)
+  }
+}
+
 pub Source is Shown {
   fn text(self) -> Text {
     match self {
@@ -60,12 +68,9 @@ pub fn Lot.kg_from(self, source: Source) -> Kg { @draws.get(source) else 0 }
 
 pub fn Lot.taken_in(self) -> Kg { @draws.values().sum(weight => Kg(weight)) }
 
-// Lists the deliveries and then the lots, by number, whatever order they were typed in.
+// Lists the draws in the same order, whatever order they were typed in.
 pub fn Lot.draws_in_order(self) -> List<(Source, Weight)> {
-  @draws.map((source, weight) => (source, weight)).sorted_by(((source, _)) => match source {
-    :delivery(at) => (0, at)
-    :lot(at) => (1, at)
-  })
+  @draws.map((source, weight) => (source, weight)).sorted_by(((source, _)) => source.rank())
 }
 
 pub type Refusal =
