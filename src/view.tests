@@ -1,7 +1,9 @@
 // A Session runs the view with no terminal.
 import io
 import system { FakeDisk }
+import ./certification
 import ./folder
+import ./reports
 import ./samples { today, two_stages }
 import ./sheet { Sheet }
 
@@ -229,4 +231,60 @@ test "h hides what's used up or sent, but not a cell that can still change" {
 test "? explains the keys" {
   var desk = empty_desk()
   expect desk.press("?").contains("Each column is a lot.")
+}
+
+const any_keys: List<Text> = [
+  "\x1b[A",
+  down,
+  "\x1b[D",
+  right,
+  home,
+  page_down,
+  escape,
+  "\r",
+  "\x7f",
+  "\t",
+  clear,
+  "a",
+  "c",
+  "d",
+  "e",
+  "h",
+  "l",
+  "n",
+  "o",
+  "p",
+  "u",
+  "w",
+  "x",
+  "?",
+  "ɛ",
+  "0",
+  "7",
+  "0.01\r",
+  "1000000\r",
+  "99.9\r",
+  "nEsi\r1000000\r0\ry\r\r",
+  "w{clear}1000000\r{clear}99.9\r",
+  "w{clear}0.01\r{clear}0\r",
+  "dA\rB\r\r\r",
+]
+
+test "whatever is typed, the sheet on the screen is the one in the file" (choices: List<u8>) {
+  folder.save(".", two_stages())
+  var desk = sample_desk()
+  for choice in choices.first_items(60) { _ = desk.press(any_keys[choice % any_keys.size]) }
+  expect reports_of(folder.load(".")) == reports_of(desk.state.sheet.value)
+}
+
+fn reports_of(depot: Sheet) -> List<reports.Page> {
+  depot.lot_positions().flat_map(lot => reports.pages(depot, certification.judge(depot), lot))
+}
+
+test "the largest weights are shown in full" {
+  var desk = empty_desk()
+  _ = desk.press("lnAma\r1000000\r0\ry\r\ranEsi\r1000000\r0\ry\r\ra")
+  screen = desk.press("w0.01\r99.9\r")
+  expect shows(screen, "1,000,000.00 0.0% yes 0.00 │ 1,000,000.00")
+  expect shows(screen, "Drying loss │ -1,998,000,000.00")
 }
