@@ -157,6 +157,10 @@ fn cell(state: App, source: Source, lot: Size) -> Run {
 fn footer_cell(state: App, footer: Footer, at: Size) -> Run {
   depot = state.sheet.value
   lot = depot.lots[at]
+  if lot.draws.is_empty() {
+    return Run { text: if footer is :stage { "empty" } else { "" } }
+  }
+
   match footer {
     :stage => Run { text: stage_text(depot, at) }
     :certified => {

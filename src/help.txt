@@ -1,8 +1,8 @@
-Each row is a delivery, or a lot that has been weighed. Each column is a lot.
+Each row is a delivery, or a lot that's been weighed. Each column is a lot.
 A cell holds the kilograms that its lot takes from its row.
 
-A lot is filled, dried and weighed. Then it gets a row, so that other lots can
-take from it, and whatever is left of it can be dispatched.
+A lot is filled, dried and weighed. Then it gets a row, so that other lots
+can take from it, and whatever is left of it can be dispatched.
 
 Moving
   Arrows, Page Up, Page Down, Home, End
@@ -20,7 +20,7 @@ Deliveries
 
 Lots
   l       begin a new one
-  w       weigh the one in this column after drying, or correct its weighing
+  w       weigh the one in this column after drying, or correct that
   o       open it again, to change what it takes
   d       dispatch what's left of it
   c       cancel its dispatch
@@ -31,5 +31,5 @@ Everything is saved as you go
   u       undo the last change
   q       quit
 
-Figures with ~ are forecasts, for drying to 7.5% moisture. A loss below zero is
-a gain. Red marks an unexplained loss or gain of more than 1%.
+Figures with ~ are forecasts, for drying to 7.5% moisture. A loss below zero
+is a gain. Red marks an unexplained loss or gain of more than 1%.

@@ -10,6 +10,9 @@ import ./sheet { Sheet, Source }
 
 pub const nobody_to_pay = "Nothing in this lot can be traced to a farmer."
 
+// Leaves room for the figures on a screen of 80 columns.
+const name_columns = 28
+
 pub data Page { title: Text, text: Text }
 
 pub fn pages(depot: Sheet, verdicts: [Verdict], lot: Size) -> List<Page> {
@@ -66,7 +69,7 @@ pub fn premium_list(depot: Sheet, lot: Size) -> Text? {
   }
 
   rows.push(["Total", dry_text(total), "", cedis_text(shares.sum(share => share.amount))])
-  heading + format_table(rows, [:left, :right, :right, :right])
+  heading + table_of_names(rows, [:left, :right, :right, :right])
 }
 
 fn makeup_page(depot: Sheet, verdicts: [Verdict], lot: Size) -> Text {
@@ -135,7 +138,7 @@ fn draws_table(depot: Sheet, lot: Size) -> Text {
     ])
   }
 
-  format_table(rows, [:left, :right, :right, :right])
+  table_of_names(rows, [:left, :right, :right, :right])
 }
 
 fn deliveries_table(depot: Sheet, traced: Makeup) -> Text {
@@ -164,7 +167,30 @@ fn deliveries_table(depot: Sheet, traced: Makeup) -> Text {
   }
 
   rows.push(["Total", "", "", dry_text(total), ""])
-  format_table(rows, [:left, :left, :left, :right, :right])
+  table_of_names(rows, [:left, :left, :left, :right, :right])
+}
+
+// A long name in the first column goes on below, since its end may be all that tells two farmers
+// apart.
+fn table_of_names(rows: [List<Text>], alignments: [unicode.Align]) -> Text {
+  var wrapped = List<List<Text>>()
+  for row in rows {
+    var line: List<Text> = copy row
+    line[0].clear()
+    for word in row[0].words() {
+      if line[0].is_empty() {
+        line[0].add(word)
+      } else if unicode.display_width("{line[0]} {word}") <= name_columns {
+        line[0].add(" {word}")
+      } else {
+        wrapped.push(replace(edit line, ["  {word}"]))
+      }
+    }
+
+    wrapped.push(line)
+  }
+
+  format_table(wrapped, alignments)
 }
 
 // In kilograms, to the nearest gram.

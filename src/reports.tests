@@ -1,4 +1,4 @@
-import ./samples { dispatched, to_tema, two_stages }
+import ./samples { delivery, dispatched, to_tema, two_stages }
 
 fn page(depot: Sheet, lot: Size, tab: Size) -> Text {
   pages(depot, certification.judge(depot), lot)[tab].text
@@ -88,4 +88,13 @@ test "a premium list has a line for each farmer to sign" {
     Total         137.640          1,000.00
 
     """
+}
+
+test "a long name is wrapped, and none of it is lost" {
+  var depot = two_stages()
+  depot.correct_delivery(2, delivery("Ɛsi Nyamekye Ofori-Atta Darko (passbook 0412)", 50, 8))
+  text = page(depot, 1, 0)
+  expect text.contains(
+    "D3 Ɛsi Nyamekye Ofori-Atta  2027-01-08  yes         46.000  33.21%\n  Darko (passbook 0412)\n"
+  )
 }

@@ -17,8 +17,8 @@ pub fn show(edit state: App, today: Date) {
   notice_line(state)
   ui.key_help()
 
-  ui.intercept_keys(_ => {
-    state.notice = :nothing
+  ui.intercept_keys(event => {
+    if event is :key(_, :plain) { state.notice = :nothing }
     false
   })
 

@@ -288,3 +288,9 @@ test "the largest weights are shown in full" {
   expect shows(screen, "1,000,000.00 0.0% yes 0.00 │ 1,000,000.00")
   expect shows(screen, "Drying loss │ -1,998,000,000.00")
 }
+
+test "redrawing with Ctrl-L keeps the last message" {
+  var desk = empty_desk()
+  screen = desk.press("l\x0c")
+  expect screen.contains("L1 is ready to fill.") and shows(screen, "Stage │ empty")
+}
