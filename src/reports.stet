@@ -1,6 +1,7 @@
 // The pages about one lot, as plain text that fits a screen or a sheet of paper.
 import decimal
 import unicode { format_table }
+import unicode/wrapping
 import ./amounts { Kg, cedis_text, kg_text }
 import ./certification { Verdict }
 import ./drying { Milligrams }
@@ -11,7 +12,7 @@ import ./sheet { Sheet, Source }
 pub const nobody_to_pay = "Nothing in this lot can be traced to a farmer."
 
 // Leaves room for the figures on a screen of 80 columns.
-const name_columns = 28
+const name_columns = 28.0
 
 pub data Page { title: Text, text: Text }
 
@@ -175,19 +176,9 @@ fn deliveries_table(depot: Sheet, traced: Makeup) -> Text {
 fn table_of_names(rows: [List<Text>], alignments: [unicode.Align]) -> Text {
   var wrapped = List<List<Text>>()
   for row in rows {
-    var line: List<Text> = copy row
-    line[0].clear()
-    for word in row[0].words() {
-      if line[0].is_empty() {
-        line[0].add(word)
-      } else if unicode.display_width("{line[0]} {word}") <= name_columns {
-        line[0].add(" {word}")
-      } else {
-        wrapped.push(replace(edit line, ["  {word}"]))
-      }
-    }
-
-    wrapped.push(line)
+    pieces = wrapping.at_spaces(row[0], name_columns, word => F64(unicode.display_width(word)))
+    wrapped.push([pieces[0]] + row[1..])
+    for piece in pieces[1..] { wrapped.push(["  {piece}"]) }
   }
 
   format_table(wrapped, alignments)
