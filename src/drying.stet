@@ -13,7 +13,9 @@ pub const tolerance_percent = 1
 pub type Milligrams = Int where it >= 0
 
 pub fn dry_weight(weight: Weight, moisture: Moisture) -> Milligrams {
-  claim result > 0
+  // The dry weight and the water make up the whole weight.
+  spec whole = weight.units * 10_000
+  claim result > 0 and result + whole * moisture.units / 1000 == whole
 
   weight.units * (1000 - moisture.units) * 10
 }

@@ -12,6 +12,8 @@ pub data Share { key: Text, farmer: Name, dry: Milligrams, amount: Cedis = 0 }
 
 // Returns none if the lot hasn't been dispatched, or if nothing in it can be traced to a farmer.
 pub fn shares(depot: Sheet, lot: Size) -> List<Share>? {
+  claim (result is not none)
+    == (makeup.of_dispatch(depot, lot) is some(sent) and sent.by_delivery.any((_, dry) => dry > 0))
   claim if result is some(paid) {
     depot.lots[lot].stage is :dispatched(_, dispatch)
       and paid.sum(share => share.amount) == dispatch.premium

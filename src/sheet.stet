@@ -187,6 +187,13 @@ pub fn Sheet.set_draw(edit self, lot: Size, source: Source, weight: Weight?) {
       and not @is_dispatched(source)
       and (weight else 0) <= @left_in(source) + @lots[lot].kg_from(source))
   claim if succeeds { @lots[lot].draws.get(source) == weight }
+  claim every at in 0..@lots.size {
+    every other: Source {
+      (at == lot and other == source)
+        or @lots[at].draws.get(other) == (old @lots)[at].draws.get(other)
+    }
+  }
+
   claim if fails { identical(self, old self) }
 
   if @lots[lot].stage is not :filling { fail Refusal.not_filling(lot) }
