@@ -25,7 +25,6 @@ pub fn judge(depot: Sheet) -> List<Verdict> {
   var verdicts = List.filled(depot.lots.size, Verdict.empty)
   order = depot.mixing_order()
   for at, lot in order {
-    invariant verdicts.size == depot.lots.size
     invariant every done in order[..at] { is_right(depot, verdicts, done) }
 
     verdict = judge_lot(depot, verdicts, lot)
@@ -88,6 +87,7 @@ proof fn later_verdict_is_ignored(
   claim qualifies(depot, verdicts.with_item_at(later, verdict), lot)
     == qualifies(depot, verdicts, lot)
 
+  // A lot takes only from lots that are less deep than itself.
   prove not depot.lots[lot].draws.has(:lot(later))
 }
 

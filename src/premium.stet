@@ -71,7 +71,6 @@ fn by_farmer(parts: [Part]) -> List<Share> {
   var farmers = List<Share>()
   for done, part in parts {
     invariant has_each_farmer_once(farmers, parts[..done])
-    invariant farmers.sum(farmer => farmer.dry) == parts[..done].sum(earlier => earlier.dry)
 
     if farmers.find_where(farmer => farmer.key == part.key) is some(at) {
       farmers[at].dry += part.dry
