@@ -17,3 +17,29 @@
 5. Every lot traces back to its deliveries, and none is credited with more than it brought.
 6. What a dispatch note says can't change unless the dispatch is canceled.
 7. What the sheet shows has been saved.
+
+## Other rules
+- Weights are from 0.01 to 1,000,000 kg, moisture is from 0 to 99.9%, and money is in cedis and
+  pesewas. A number with a comma or with too many places is refused, and is never rounded.
+- A lot has to be weighed before it's combined or dispatched, and then what it takes is fixed. It can
+  be reopened only while no lot takes from it and it hasn't been dispatched.
+- Drying loss is what the change in moisture explains. Until a lot is weighed, the forecast assumes
+  7.5% moisture, or no drying if it's drier than that.
+- Mixing is taken to be even. Dry weight is traced in whole milligrams at each stage.
+- An empty lot isn't certified. A delivery's certification has to be answered, and has no default.
+- A dispatch sends all that's left of a lot. To send a part, take that part into a new lot.
+- A delivery or a weighing can be corrected, and later lots follow. That's refused if it would hold
+  less than it has given, or if any of it has been dispatched.
+- A delivery is struck out and never removed, and only while no lot takes from it.
+- A premium is one amount for each dispatched lot, and typing another replaces it. The dispatch can't
+  be canceled until the premium is set to 0.
+- A farmer is known by name, whatever its capitals and spacing. Two farmers with one name have to be
+  told apart in it, as by a passbook number.
+- Odd pesewas go to the farmers who lost most by rounding, and in a tie to the one whose delivery was
+  recorded first.
+- A change that can't be saved is refused. Undo goes back as far as the start of the run.
+- The papers are written from the sheet, and again at each start if they differ, so edits to them are
+  lost. One that no longer stands is renamed `canceled-…`, in place of an earlier one for that lot.
+- Only one copy of the program can have a folder open. It won't start on a damaged `sheet.json`, and
+  leaves that as it is.
+- A date starts as today's in Ghana. Dates are only printed, and no rule depends on them.
