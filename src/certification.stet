@@ -60,7 +60,7 @@ fn judge_lot(depot: Sheet, verdicts: [Verdict], lot: Size) -> Verdict {
 // gained cocoa from nowhere.
 spec fn qualifies(depot: Sheet, verdicts: [Verdict], lot: Size) -> Bool {
   not depot.lots[lot].draws.is_empty()
-    and drying.finding(depot, lot) != :large_gain
+    and not drying.has_gained_too_much(depot, lot)
     and every source, _ in depot.lots[lot].draws {
       match source {
         :delivery(at) => depot.deliveries[at].is_certified
