@@ -1,4 +1,6 @@
 // What the depot has recorded, and the rules for changing it.
+part proofs/sheet
+
 import time { Date }
 import ./amounts { Kg, Moisture, Premium, Weight }
 
@@ -101,6 +103,12 @@ pub type Sheet {
     total_taken(@lots, :lot(at)) <= (lot.weighing()?.weight else 0)
   }
 
+  // A lot that has been weighed isn't empty, and one that has been dispatched sent something.
+  claim every lot in @lots { lot.stage is :filling or not lot.draws.is_empty() }
+  claim every at, lot in @lots {
+    if lot.stage is :dispatched(out, _) { total_taken(@lots, :lot(at)) < out.weight }
+  }
+
   // Every source exists, and no lot is ever mixed into itself, by however long a way round.
   claim every lot in @lots {
     every source, _ in lot.draws {
@@ -112,6 +120,28 @@ pub type Sheet {
   }
 
 spec fn total_taken(lots: [Lot], source: Source) -> Kg { lots.sum(lot => lot.kg_from(source)) }
+
+// Some of `part` is in `whole`, through any number of stages, or they're the same.
+pub spec fn Sheet.contains(self, whole: Source, part: Source) -> Bool {
+  decreases if whole is :lot(at) and at < @lots.size { @lots[at].depth + 1 } else { 0 }
+
+  whole == part
+    or (whole is :lot(at)
+      and at < @lots.size
+      and any inner, _ in @lots[at].draws { @contains(inner, part) })
+}
+
+spec fn Sheet.is_on_a_note(self, source: Source) -> Bool {
+  any at, lot in @lots {
+    lot.stage is :dispatched(_, _) and @contains(:lot(at), source)
+  }
+}
+
+spec fn only_sets_stage(before: Sheet, after: Sheet, lot: Size, stage: Stage) -> Bool {
+  lot < before.lots.size
+    and identical(after.lots, before.lots.with_item_at(lot, Lot { ..before.lots[lot], stage }))
+    and identical(after.deliveries, before.deliveries)
+}
 
 pub fn Sheet.new() -> Sheet { Sheet {} }
 
@@ -147,6 +177,12 @@ pub fn Sheet.is_dispatched(self, source: Source) -> Bool {
 
 // Returns none for a lot that hasn't been dispatched.
 pub fn Sheet.dispatched_weight(self, lot: Size) -> Weight? {
+  claim match @lots[lot].stage {
+    :dispatched(out, _) =>
+      result is some(sent) and sent + total_taken(@lots, :lot(lot)) == out.weight
+    else => result is none
+  }
+
   :dispatched(weighing, _) = @lots[lot].stage else return none
   Weight.of(weighing.weight - @given_by(:lot(lot)))
     else panic("a lot that's used up can't be dispatched")
@@ -165,17 +201,38 @@ pub fn Sheet.mixing_order(self) -> List<Size> {
   @lot_positions().sorted_by(lot => @lots[lot].depth)
 }
 
-pub fn Sheet.add_delivery(edit self, take delivery: Delivery) { @deliveries.push(delivery) }
+pub fn Sheet.add_delivery(edit self, take delivery: Delivery) {
+  claim identical(@deliveries, old @deliveries + [delivery]) and identical(@lots, old @lots)
+
+  @deliveries.push(delivery)
+}
 
 pub fn Sheet.correct_delivery(edit self, at: Size, take delivery: Delivery) {
   require at < @deliveries.size
+
+  claim succeeds
+    == old (not @is_on_a_note(:delivery(at))
+      and total_taken(@lots, :delivery(at))
+        <= (if delivery.is_struck_out { 0 } else { delivery.weighing.weight }))
+  claim if succeeds {
+    identical(@deliveries, (old @deliveries).with_item_at(at, delivery))
+      and identical(@lots, old @lots)
+  }
+
+  claim if fails { identical(self, old self) }
 
   @check_not_on_a_note(:delivery(at))
   @check_covers(:delivery(at), delivery.holds())
   @deliveries[at] = delivery
 }
 
-pub fn Sheet.add_lot(edit self) { @lots.push(Lot {}) }
+pub fn Sheet.add_lot(edit self) {
+  claim identical(@deliveries, old @deliveries) and @lots.size == old @lots.size + 1
+  claim identical(@lots[..@lots.size - 1], old @lots)
+  claim @lots.last() is some(added) and added.draws.is_empty() and added.stage is :filling
+
+  @lots.push(Lot {})
+}
 
 // Sets the kilograms that a lot takes from a source, in place of what it took before.
 pub fn Sheet.set_draw(edit self, lot: Size, source: Source, weight: Weight?) {
@@ -194,6 +251,8 @@ pub fn Sheet.set_draw(edit self, lot: Size, source: Source, weight: Weight?) {
     }
   }
 
+  claim identical(@deliveries, old @deliveries) and @lots.size == old @lots.size
+  claim every at, each_lot in @lots { identical(each_lot.stage, (old @lots)[at].stage) }
   claim if fails { identical(self, old self) }
 
   if @lots[lot].stage is not :filling { fail Refusal.not_filling(lot) }
@@ -219,6 +278,13 @@ pub fn Sheet.set_draw(edit self, lot: Size, source: Source, weight: Weight?) {
 pub fn Sheet.weigh(edit self, lot: Size, weighing: Weighing) {
   require lot < @lots.size
 
+  claim succeeds
+    == old (not @lots[lot].draws.is_empty()
+      and not @is_on_a_note(:lot(lot))
+      and total_taken(@lots, :lot(lot)) <= weighing.weight)
+  claim if succeeds { only_sets_stage(old self, self, lot, :weighed(weighing)) }
+  claim if fails { identical(self, old self) }
+
   if @lots[lot].draws.is_empty() { fail Refusal.empty(lot) }
   @check_not_on_a_note(:lot(lot))
   @check_covers(:lot(lot), weighing.weight)
@@ -229,6 +295,11 @@ pub fn Sheet.weigh(edit self, lot: Size, weighing: Weighing) {
 pub fn Sheet.reopen(edit self, lot: Size) {
   require lot < @lots.size
 
+  claim succeeds == old (@lots[lot].stage is :weighed(_) and total_taken(@lots, :lot(lot)) == 0)
+  claim if succeeds { only_sets_stage(old self, self, lot, :filling) }
+  claim if fails { identical(self, old self) }
+
+  proof what_gave_nothing_is_in_nothing(self, :lot(lot))
   if @lots[lot].stage is :filling { fail Refusal.not_weighed(lot) }
   @check_not_on_a_note(:lot(lot))
   @check_covers(:lot(lot), 0)
@@ -238,6 +309,14 @@ pub fn Sheet.reopen(edit self, lot: Size) {
 // Sends away all that's left of a lot.
 pub fn Sheet.dispatch(edit self, lot: Size, take dispatch: Dispatch) {
   require lot < @lots.size
+
+  claim succeeds
+    == old (@lots[lot].stage is :weighed(out) and total_taken(@lots, :lot(lot)) < out.weight)
+  claim if succeeds and (old @lots)[lot].stage is :weighed(out) {
+    only_sets_stage(old self, self, lot, :dispatched(out, dispatch))
+  }
+
+  claim if fails { identical(self, old self) }
 
   @check_can_dispatch(lot)
   weighing = @lots[lot].weighing() else never
@@ -255,6 +334,13 @@ pub fn Sheet.check_can_dispatch(self, lot: Size) {
 pub fn Sheet.cancel_dispatch(edit self, lot: Size) {
   require lot < @lots.size
 
+  claim succeeds == old (@lots[lot].stage is :dispatched(_, sent) and sent.premium == 0)
+  claim if succeeds and (old @lots)[lot].stage is :dispatched(out, _) {
+    only_sets_stage(old self, self, lot, :weighed(out))
+  }
+
+  claim if fails { identical(self, old self) }
+
   :dispatched(weighing, dispatch) = @lots[lot].stage else fail Refusal.not_dispatched(lot)
   if dispatch.premium > 0 { fail Refusal.has_premium(lot) }
   @lots[lot].stage = :weighed(weighing)
@@ -264,17 +350,54 @@ pub fn Sheet.cancel_dispatch(edit self, lot: Size) {
 pub fn Sheet.set_premium(edit self, lot: Size, premium: Premium) {
   require lot < @lots.size
 
+  claim succeeds == old (@lots[lot].stage is :dispatched(_, _))
+  claim if succeeds and (old @lots)[lot].stage is :dispatched(out, sent) {
+    only_sets_stage(old self, self, lot, :dispatched(out, Dispatch { ..sent, premium }))
+  }
+
+  claim if fails { identical(self, old self) }
+
   :dispatched(weighing, dispatch) = @lots[lot].stage else fail Refusal.not_dispatched(lot)
   @lots[lot].stage = :dispatched(weighing, Dispatch { ..dispatch, premium })
 }
 
 // Refuses to change a source that has been dispatched, whether by itself or mixed into another lot.
 pub fn Sheet.check_not_on_a_note(self, source: Source) {
+  require @has(source)
+
+  claim fails == @is_on_a_note(source)
+
   if source is :lot(at) and @is_dispatched(source) { fail Refusal.on_dispatch_note(source, at) }
-  if @given_by(source) == 0 { return }
+  if @given_by(source) == 0 {
+    proof what_gave_nothing_is_in_nothing(self, source)
+    return
+  }
 
   var reached = Set.of([source])
-  for lot in @mixing_order() {
+  order = @mixing_order()
+  for done, lot in order {
+    invariant reached.has(source)
+    invariant every found in reached { @contains(found, source) }
+    invariant every earlier in order[..done] {
+      if @contains(:lot(earlier), source) {
+        reached.has(:lot(earlier)) and @lots[earlier].stage is not :dispatched(_, _)
+      }
+    }
+
+    // A lot's own sources are less deep, and so have had their turn.
+    prove every inner, _ in @lots[lot].draws {
+      if inner is :lot(at) { order[..done].has(at) }
+    } by {
+      if inner is :lot(at) {
+        prove order.has(at) and @lots[at].depth < @lots[lot].depth
+        prove every later in done..order.size { @lots[order[later]].depth >= @lots[lot].depth }
+      }
+    }
+
+    prove every inner, _ in @lots[lot].draws {
+      if @contains(inner, source) { reached.has(inner) }
+    }
+
     if not @lots[lot].draws.any((taken_from, _) => reached.has(taken_from)) { continue }
     if @is_dispatched(:lot(lot)) { fail Refusal.on_dispatch_note(source, lot) }
     reached.add(:lot(lot))
