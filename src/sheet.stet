@@ -119,11 +119,24 @@ pub type Sheet {
     }
   }
 
+  // **What a dispatch note is printed from can't change,** unless that dispatch is canceled.
+  claim every method except [cancel_dispatch] {
+    every lot in 0..(old @lots).size { keeps_note(old self, self, lot) }
+  }
+
 spec fn total_taken(lots: [Lot], source: Source) -> Kg { lots.sum(lot => lot.kg_from(source)) }
 
 // Some of `part` is in `whole`, through any number of stages, or they're the same.
 pub spec fn Sheet.contains(self, whole: Source, part: Source) -> Bool {
   decreases if whole is :lot(at) and at < @lots.size { @lots[at].depth + 1 } else { 0 }
+
+  // Whatever has been mixed in is on the sheet, and had been weighed.
+  claim if result and whole != part {
+    match part {
+      :delivery(at) => at < @deliveries.size
+      :lot(at) => at < @lots.size and @lots[at].stage is not :filling
+    }
+  }
 
   whole == part
     or (whole is :lot(at)
@@ -134,6 +147,31 @@ pub spec fn Sheet.contains(self, whole: Source, part: Source) -> Bool {
 spec fn Sheet.is_on_a_note(self, source: Source) -> Bool {
   any at, lot in @lots {
     lot.stage is :dispatched(_, _) and @contains(:lot(at), source)
+  }
+}
+
+// If the lot had been dispatched it still is, with the same details and weight, and nothing that's
+// in it has changed. The premium isn't on the note.
+spec fn keeps_note(before: Sheet, after: Sheet, lot: Size) -> Bool {
+  if before.lots.get(lot)?.stage is some(:dispatched(_, sent)) {
+    after.lots.get(lot)?.stage is some(:dispatched(_, now))
+      and Dispatch { ..now, premium: sent.premium } == sent
+      and total_taken(after.lots, :lot(lot)) == total_taken(before.lots, :lot(lot))
+      and every source: Source {
+        if before.contains(:lot(lot), source) { keeps_record(before, after, source) }
+      }
+  } else {
+    true
+  }
+}
+
+spec fn keeps_record(before: Sheet, after: Sheet, source: Source) -> Bool {
+  match source {
+    :delivery(at) => after.deliveries.get(at) == before.deliveries.get(at)
+    :lot(at) => before.lots.get(at) is some(was)
+      and after.lots.get(at) is some(now)
+      and identical(now.draws, was.draws)
+      and now.weighing() == was.weighing()
   }
 }
 
@@ -339,6 +377,7 @@ pub fn Sheet.cancel_dispatch(edit self, lot: Size) {
     only_sets_stage(old self, self, lot, :weighed(out))
   }
 
+  claim every other in 0..@lots.size { other == lot or keeps_note(old self, self, other) }
   claim if fails { identical(self, old self) }
 
   :dispatched(weighing, dispatch) = @lots[lot].stage else fail Refusal.not_dispatched(lot)
