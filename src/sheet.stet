@@ -72,6 +72,16 @@ pub fn Lot.taken_in(self) -> Kg { @draws.values().sum(weight => Kg(weight)) }
 
 // Lists the draws in the same order, whatever order they were typed in.
 pub fn Lot.draws_in_order(self) -> List<(Source, Weight)> {
+  claim is_permutation(result, @draws.entry_list().map(draw => (draw.key, draw.value)))
+  claim every draw in result { @draws.get(draw.0) == draw.1 }
+  claim every source, _ in @draws {
+    any draw in result { draw.0 == source }
+  }
+
+  claim every j in 0..result.size {
+    every i in 0..j { result[i].0 != result[j].0 }
+  }
+
   @draws.map((source, weight) => (source, weight)).sorted_by(((source, _)) => source.rank())
 }
 
