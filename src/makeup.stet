@@ -15,23 +15,83 @@ pub data Makeup {
 
 // Divides some of a lot's dry weight among the deliveries that it came from.
 pub fn of_part(depot: Sheet, lot: Size, dry: Milligrams) -> Makeup {
-  // **No weight is dropped or counted twice on the way back.**
-  claim result.by_delivery.values().sum() + result.unexplained == dry
+  require lot < depot.lots.size
+  proved require dry <= drying.exact_dry_held(depot, lot)
+
+  claim is_makeup(depot, lot, dry, result)
 
   var by_delivery = Map<Size, Milligrams>(), unexplained: Milligrams = 0
   var pending = Map<Size, Milligrams>.of_pairs([(lot, dry)])
+  spec var trail = Trail { splits: depot.lots.map(_ => no_split()) }
 
   // Taking the deepest lot first means that each is divided once, however many routes lead to it.
   while pending.keys().max_by(at => depot.lots[at].depth) is some(deepest) {
     invariant pending.values().sum() + by_delivery.values().sum() + unexplained == dry
+    invariant is_partway(depot, lot, dry, trail, pending, by_delivery)
 
+    spec (pending_before, credited_before) = (pending, by_delivery)
     amount = pending.swap_remove(deepest) else never
     (parts, gained) = one_stage_back(depot, deepest, amount)
     unexplained += gained
     hand_on(parts, edit pending, edit by_delivery)
+
+    proof dividing_the_deepest(
+      depot, lot, dry, trail, pending_before, credited_before, deepest, parts, pending, by_delivery,
+    )
+    spec trail = trail.with_split(deepest, parts)
   }
 
+  proof nothing_pending(depot, lot, dry, trail, pending, by_delivery)
   Makeup { by_delivery, unexplained }
+}
+
+// What it takes for `traced` to be the makeup of `dry` milligrams of a lot.
+pub spec fn is_makeup(depot: Sheet, lot: Size, dry: Int, traced: Makeup) -> Bool {
+  // **No weight is dropped or counted twice on the way back.**
+  traced.by_delivery.values().sum() + traced.unexplained == dry
+    // **It lists just the deliveries that are in the lot,** and none with more than it brought.
+    and (every at: Size {
+      traced.by_delivery.has(at) == depot.contains(:lot(lot), :delivery(at))
+    })
+    and (every at, part in traced.by_delivery { part <= brought(depot, at) })
+    // **Each delivery has what reaches it** when every lot on the way is divided evenly.
+    and any trail: Trail { is_trail(depot, lot, dry, trail, traced.by_delivery) }
+}
+
+spec fn brought(depot: Sheet, at: Size) -> Int {
+  delivery = depot.deliveries.get(at) else return 0
+  if delivery.is_struck_out { return 0 }
+  delivery.weighing.weight.units * drying.dry_per_unit(delivery.weighing.moisture)
+}
+
+// How each lot on the sheet was divided, or none for one that the tracing didn't reach.
+spec data Trail { splits: List<Parts?> }
+
+spec fn Trail.handed_to(self, source: Source) -> Int {
+  @splits.sum(split => split?.get(source) else 0)
+}
+
+// What there is to divide in a lot, when `dry` milligrams of `top` are traced.
+spec fn Trail.reaching(self, top: Size, dry: Int, lot: Size) -> Int {
+  (if lot == top { dry } else { 0 }) + @handed_to(:lot(lot))
+}
+
+spec fn is_trail(
+  depot: Sheet,
+  top: Size,
+  dry: Int,
+  trail: Trail,
+  credited: Map<Size, Milligrams>,
+) -> Bool {
+  trail.splits.size == depot.lots.size
+    and (every lot in 0..depot.lots.size {
+      if trail.splits[lot] is some(parts) {
+        is_even_split(depot, lot, trail.reaching(top, dry, lot), parts)
+      } else {
+        trail.reaching(top, dry, lot) == 0
+      }
+    })
+    and every at: Size { (credited.get(at) else 0) == trail.handed_to(:delivery(at)) }
 }
 
 // Adds each part to what its lot or its delivery has so far.
@@ -76,13 +136,27 @@ spec fn plus(had: Int?, part: Int?) -> Int? {
 
 // The makeup of a lot as it was weighed, or of what it has taken in if it's still filling.
 pub fn of_lot(depot: Sheet, lot: Size) -> Makeup {
+  claim if depot.lots[lot].draws.is_empty() {
+    result.by_delivery.is_empty() and result.unexplained == 0
+  } else {
+    is_makeup(depot, lot, drying.exact_dry_held(depot, lot), result)
+  }
+
   if depot.lots[lot].draws.is_empty() { return Makeup {} }
   of_part(depot, lot, drying.dry_held(depot, lot))
 }
 
 // The makeup of what was sent away, which leaves out what other lots took first.
 pub fn of_dispatch(depot: Sheet, lot: Size) -> Makeup? {
+  claim (result is not none) == (depot.lots[lot].stage is :dispatched(_, _))
+  claim if result is some(sent) { is_makeup(depot, lot, dry_sent(depot, lot), sent) }
+
   of_part(depot, lot, drying.dry_draw(depot, :lot(lot), try depot.dispatched_weight(lot)))
+}
+
+pub spec fn dry_sent(depot: Sheet, lot: Size) -> Int {
+  combined = depot.lots.sum(taker => taker.kg_from(:lot(lot)))
+  drying.exact_dry_held(depot, lot) - combined.units * drying.dryness(depot, :lot(lot))
 }
 
 // What each of a lot's own sources gets of some dry weight.

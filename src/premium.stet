@@ -26,6 +26,12 @@ pub fn shares(depot: Sheet, lot: Size) -> List<Share>? {
     Part { key: unicode.name_key(farmer), farmer, dry: traced.get(at) else never }
   })
 
+  prove every at, dry in traced {
+    any part in parts { part.dry == dry }
+  } by {
+    prove traced.keys().sorted().has(at)
+  }
+
   divide(dispatch.premium, parts)
 }
 
