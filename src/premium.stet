@@ -19,20 +19,109 @@ pub fn shares(depot: Sheet, lot: Size) -> List<Share>? {
       and paid.sum(share => share.amount) == dispatch.premium
   }
 
+  // **Each farmer in the lot is paid once, by the dry weight that's traced to their deliveries.**
+  claim if result is some(paid) {
+    makeup.of_dispatch(depot, lot) is some(sent)
+      and depot.lots[lot].stage is :dispatched(_, dispatch)
+      and lists_each_farmer(depot, sent.by_delivery, paid)
+      and follows_dry_weight(paid, dispatch.premium, sent.by_delivery.values().sum())
+  }
+
+  // Nobody is listed who has no cocoa in the lot, and nobody who has is left out.
+  claim if result is some(paid) {
+    every share in paid {
+      any at, delivery in depot.deliveries {
+        depot.contains(:lot(lot), :delivery(at)) and delivery.farmer == share.farmer
+      }
+    }
+  }
+
+  claim if result is some(paid) {
+    every at in 0..depot.deliveries.size {
+      if depot.contains(:lot(lot), :delivery(at)) {
+        any share in paid { is_farmers(depot, at, share.key) }
+      }
+    }
+  }
+
   :dispatched(_, dispatch) = depot.lots[lot].stage else return none
   traced = (try makeup.of_dispatch(depot, lot)).by_delivery
-  parts = traced.keys().sorted().map(at => {
-    farmer = depot.deliveries[at].farmer
-    Part { key: unicode.name_key(farmer), farmer, dry: traced.get(at) else never }
-  })
-
-  prove every at, dry in traced {
-    any part in parts { part.dry == dry }
+  parts = parts_of(depot, traced)
+  prove every at in 0..depot.deliveries.size {
+    if depot.contains(:lot(lot), :delivery(at)) {
+      any part in parts { is_farmers(depot, at, part.key) }
+    }
   } by {
-    prove traced.keys().sorted().has(at)
+    prove traced.has(at) == depot.contains(:lot(lot), :delivery(at))
   }
 
   divide(dispatch.premium, parts)
+}
+
+// Lists the deliveries' parts in the order that they were recorded.
+fn parts_of(depot: Sheet, traced: Map<Size, Milligrams>) -> List<Part> {
+  claim result.sum(part => part.dry) == traced.values().sum()
+  claim every key: Text { dry_from(result, key) == dry_traced_to(depot, traced, key) }
+  claim every part in result {
+    any at, _ in traced { is_from(depot, at, part.key, part.farmer) }
+  }
+
+  claim every at, dry in traced {
+    any part in result { is_farmers(depot, at, part.key) and part.dry == dry }
+  }
+
+  entries = traced.entry_list().sorted_by(entry => entry.key)
+  parts = entries.map(entry => {
+    farmer = depot.deliveries[entry.key].farmer
+    Part { key: unicode.name_key(farmer), farmer, dry: entry.value }
+  })
+
+  prove every i, entry in entries {
+    is_from(depot, entry.key, parts[i].key, parts[i].farmer) and parts[i].dry == entry.value
+  }
+
+  prove parts.sum(part => part.dry) == entries.sum(entry => entry.value)
+  prove entries.sum(entry => entry.value) == traced.entry_list().sum(entry => entry.value)
+  prove every key: Text { dry_from(parts, key) == dry_traced_to(depot, traced, key) } by {
+    prove dry_from(parts, key)
+      == entries.sum(entry => if is_farmers(depot, entry.key, key) { entry.value } else { 0 })
+  }
+
+  parts
+}
+
+// The delivery was brought by the farmer who has this key.
+spec fn is_farmers(depot: Sheet, at: Size, key: Str) -> Bool {
+  at < depot.deliveries.size and key_of(depot.deliveries[at].farmer) is some(found) and found == key
+}
+
+// To a proof, this is none if the call doesn't return, which lets a claim use it inside a sum.
+fn key_of(farmer: Name) -> Text? { unicode.name_key(farmer) }
+
+spec fn is_from(depot: Sheet, at: Size, key: Str, farmer: Str) -> Bool {
+  is_farmers(depot, at, key) and depot.deliveries[at].farmer == farmer
+}
+
+spec fn dry_traced_to(depot: Sheet, traced: Map<Size, Milligrams>, key: Str) -> Int {
+  traced.entry_list().sum(entry => if is_farmers(depot, entry.key, key) { entry.value } else { 0 })
+}
+
+// Each share is in the name on one of that farmer's deliveries, and has the dry weight of them all.
+spec fn lists_each_farmer(depot: Sheet, traced: Map<Size, Milligrams>, paid: [Share]) -> Bool {
+  (every j in 0..paid.size {
+    every i in 0..j { paid[i].key != paid[j].key }
+  })
+    and every share in paid {
+      share.dry == dry_traced_to(depot, traced, share.key)
+        and any at, _ in traced { is_from(depot, at, share.key, share.farmer) }
+    }
+}
+
+// Each share is less than a pesewa from its exact proportion.
+spec fn follows_dry_weight(paid: [Share], premium: Premium, whole: Int) -> Bool {
+  every share in paid {
+    -whole < share.amount.units * whole - premium.units * share.dry < whole
+  }
 }
 
 // Pesewas that are left over go to those who lost most by rounding, and in a tie to the farmer who
@@ -44,11 +133,7 @@ pub fn divide(premium: Premium, parts: [Part]) -> List<Share>? {
 
   // **The shares add up exactly,** and each is less than a pesewa from its exact proportion.
   claim if result is some(paid) { paid.sum(share => share.amount) == premium }
-  claim if result is some(paid) {
-    every share in paid {
-      -whole < share.amount.units * whole - premium.units * share.dry < whole
-    }
-  }
+  claim if result is some(paid) { follows_dry_weight(paid, premium, whole) }
 
   // Nobody is asked for money, or is paid for nothing.
   claim if result is some(paid) {
@@ -88,7 +173,8 @@ fn by_farmer(parts: [Part]) -> List<Share> {
   farmers
 }
 
-// Each farmer who contributed has one share, with the dry weight of all of their deliveries.
+// Each farmer who contributed has one share, in their own name, with the dry weight of all of their
+// deliveries.
 spec fn has_each_farmer_once(paid: [Share], parts: [Part]) -> Bool {
   (every part in parts {
     any share in paid { share.key == part.key }
@@ -96,7 +182,10 @@ spec fn has_each_farmer_once(paid: [Share], parts: [Part]) -> Bool {
     and (every j in 0..paid.size {
       every i in 0..j { paid[i].key != paid[j].key }
     })
-    and every share in paid { share.dry == dry_from(parts, share.key) }
+    and (every share in paid { share.dry == dry_from(parts, share.key) })
+    and every share in paid {
+      any part in parts { part.key == share.key and part.farmer == share.farmer }
+    }
 }
 
 spec fn dry_from(parts: [Part], key: Str) -> Int {
