@@ -1,0 +1,159 @@
+// A plain model of the sheet, and random changes to make to both. It's written from the brief and
+// NOTES.md, and uses none of the sheet's arithmetic.
+import random
+import ./amounts { Kg, Percent, Premium, Weight }
+import ./changes { Change }
+import ./samples { today, to_tema }
+import ./sheet { Delivery, Source, Weighing }
+
+pub data ModelLot {
+  takes: Map<Source, Weight> = Map(),
+  out: Weighing? = none,
+  is_sent: Bool = false,
+  premium: Premium = 0,
+}
+
+pub data Model { deliveries: List<Delivery> = [], lots: List<ModelLot> = [] }
+
+pub fn float(kg: Kg) -> F64 { F64(kg.units) / 100.0 }
+
+pub fn Model.reading(self, source: Source) -> Weighing? {
+  match source {
+    :delivery(at) => if @deliveries[at].is_struck_out { none } else { @deliveries[at].weighing }
+    :lot(at) => @lots[at].out
+  }
+}
+
+pub fn Model.given(self, source: Source) -> Kg {
+  @lots.sum(lot => Kg(lot.takes.get(source) else 0))
+}
+
+pub fn Model.left(self, source: Source) -> Kg {
+  Kg(@reading(source)?.weight else 0) - @given(source)
+}
+
+pub fn Model.dry(self, source: Source, kg: Kg) -> F64 {
+  reading = @reading(source) else panic("it has been weighed")
+  float(kg) * (1.0 - F64(reading.moisture.units) / 1000.0)
+}
+
+pub fn Model.dry_in(self, lot: Size) -> F64 {
+  var total = 0.0
+  for source, kg in @lots[lot].takes { total += @dry(source, kg) }
+  total
+}
+
+pub fn Model.dry_out(self, lot: Size) -> F64 {
+  if @lots[lot].out is some(out) { @dry(:lot(lot), out.weight) } else { @dry_in(lot) }
+}
+
+// How much of each dry kilogram in a source came from this delivery.
+pub fn Model.fraction(self, source: Source, delivery: Size) -> F64 {
+  :lot(lot) = source else return if source == :delivery(delivery) { 1.0 } else { 0.0 }
+  var total = 0.0
+  for inner, kg in @lots[lot].takes { total += @dry(inner, kg) * @fraction(inner, delivery) }
+  if total == 0.0 { 0.0 } else { total / max(@dry_in(lot), @dry_out(lot)) }
+}
+
+pub fn Model.contains(self, whole: Source, part: Source) -> Bool {
+  whole == part or (whole is :lot(at) and @lots[at].takes.any((inner, _) => @contains(inner, part)))
+}
+
+pub fn Model.was_sent(self, source: Source) -> Bool {
+  for at, lot in @lots {
+    if lot.is_sent and @contains(:lot(at), source) { return true }
+  }
+
+  false
+}
+
+pub fn Model.is_certified(self, source: Source) -> Bool {
+  match source {
+    :delivery(at) => @deliveries[at].is_certified
+    :lot(at) => not @lots[at].takes.is_empty()
+      and @lots[at].takes.all((inner, _) => @is_certified(inner))
+      and @dry_out(at) <= @dry_in(at) * 1.01 + 1e-9
+  }
+}
+
+pub fn Model.allows(self, change: Change) -> Bool {
+  match change {
+    :add_delivery(_) | :add_lot => true
+    :correct_delivery(at, delivery) => not @was_sent(:delivery(at))
+      and @given(:delivery(at))
+        <= (if delivery.is_struck_out { 0 } else { delivery.weighing.weight })
+    :set_draw(lot, source, kg) => @lots[lot].out is none
+      and not (source is :lot(at) and (@lots[at].out is none or @lots[at].is_sent))
+      and Kg(kg else 0) <= @left(source) + (@lots[lot].takes.get(source) else 0)
+    :weigh(lot, out) => not @lots[lot].takes.is_empty()
+      and not @was_sent(:lot(lot))
+      and @given(:lot(lot)) <= out.weight
+    :reopen(lot) => @lots[lot].out is not none and not @lots[lot].is_sent and @given(:lot(lot)) == 0
+    :dispatch(lot, _) => not @lots[lot].is_sent and @left(:lot(lot)) > 0
+    :cancel_dispatch(lot) => @lots[lot].is_sent and @lots[lot].premium == 0
+    :set_premium(lot, _) => @lots[lot].is_sent
+  }
+}
+
+pub fn Model.make(edit self, change: Change) {
+  match change {
+    :add_delivery(delivery) => @deliveries.push(delivery)
+    :correct_delivery(at, delivery) => @deliveries[at] = delivery
+    :add_lot => @lots.push(ModelLot {})
+    :set_draw(lot, source, some(kg)) => @lots[lot].takes[source] = kg
+    :set_draw(lot, source, none) => @lots[lot].takes.retain((other, _) => other != source)
+    :weigh(lot, out) => @lots[lot].out = out
+    :reopen(lot) => @lots[lot].out = none
+    :dispatch(lot, _) => @lots[lot].is_sent = true
+    :cancel_dispatch(lot) => @lots[lot].is_sent = false
+    :set_premium(lot, amount) => @lots[lot].premium = amount
+  }
+}
+
+const farmers: List<Text> = ["Ama", "AMA", "Kofi", "Yaw"]
+
+fn weighing_near(edit rng: random.Rng, kg: F64) -> Weighing {
+  hundredths = (kg * F64(85 + rng.below(18))).to_int_clamped(1, 100_000_000)
+  Weighing { weight: Kg.units(hundredths), moisture: Percent.units(60 + rng.below(60)) }
+}
+
+fn any_delivery(edit rng: random.Rng) -> Delivery {
+  Delivery {
+    date: today(),
+    farmer: farmers[rng.below(farmers.size)],
+    weighing: weighing_near(edit rng, F64(1 + rng.below(200))),
+    is_certified: rng.below(6) > 0,
+    is_struck_out: rng.below(12) == 0,
+  }
+}
+
+// Draws are often exactly what's left, or 0.01 kg more.
+pub fn any_change(edit rng: random.Rng, model: Model) -> Change {
+  if model.deliveries.is_empty() { return :add_delivery(any_delivery(edit rng)) }
+  if model.lots.is_empty() { return :add_lot }
+
+  lot: Size = rng.below(model.lots.size)
+  delivery: Size = rng.below(model.deliveries.size)
+  source: Source = if rng.below(2) == 0 {
+    :delivery(delivery)
+  } else {
+    :lot(rng.below(model.lots.size))
+  }
+
+  match rng.below(30) {
+    0 | 1 => :add_delivery(any_delivery(edit rng))
+    2 => :add_lot
+    3 | 4 => :correct_delivery(delivery, any_delivery(edit rng))
+    5..=7 => :weigh(lot, weighing_near(edit rng, model.dry_in(lot) / 0.91))
+    8 => :reopen(lot)
+    9 => :dispatch(lot, to_tema())
+    10 => :cancel_dispatch(lot)
+    11 => :set_premium(lot, Premium.units(rng.below(2) * rng.below(1_000_000)))
+    12 => :set_draw(lot, source, none)
+    13..=15 => {
+      available = model.left(source) + (model.lots[lot].takes.get(source) else 0)
+      :set_draw(lot, source, Weight.of(available + Kg.units(rng.below(2))))
+    }
+    else => :set_draw(lot, source, Weight.of(model.left(source).div(2 + rng.below(4), :down)))
+  }
+}
