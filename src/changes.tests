@@ -100,7 +100,7 @@ fn run_season(seed: Int) -> Int {
 
   for lot in 0..model.lots.size {
     expect_same_lot(depot, model, lot)
-    if model.lots[lot].is_sent { expect_same_shares(depot, model, lot) }
+    if model.lots[lot].is_sent() { expect_same_shares(depot, model, lot) }
   }
 
   expect_nothing_sent_twice(depot, model)

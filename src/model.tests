@@ -1,21 +1,31 @@
 // A plain model of the sheet, and random changes to make to both. It's written from the brief and
 // NOTES.md, and uses none of the sheet's arithmetic.
 import random
+import time { Date }
 import ./amounts { Kg, Percent, Premium, Weight }
 import ./changes { Change }
-import ./samples { today, to_tema }
-import ./sheet { Delivery, Source, Weighing }
+import ./sheet { Delivery, Dispatch, Source, Weighing }
 
 pub data ModelLot {
   takes: Map<Source, Weight> = Map(),
   out: Weighing? = none,
-  is_sent: Bool = false,
+  sent: Dispatch? = none,
   premium: Premium = 0,
 }
+
+pub fn ModelLot.is_sent(self) -> Bool { @sent is not none }
+
+pub fn ModelLot.taken_in(self) -> Kg { @takes.values().sum(kg => Kg(kg)) }
 
 pub data Model { deliveries: List<Delivery> = [], lots: List<ModelLot> = [] }
 
 pub fn float(kg: Kg) -> F64 { F64(kg.units) / 100.0 }
+
+// The deliveries and then the lots, each in order.
+pub fn Model.sources(self) -> List<Source> {
+  List.filled_by(@deliveries.size, at => Source.delivery(at))
+    + List.filled_by(@lots.size, at => Source.lot(at))
+}
 
 pub fn Model.reading(self, source: Source) -> Weighing? {
   match source {
@@ -61,11 +71,19 @@ pub fn Model.contains(self, whole: Source, part: Source) -> Bool {
 
 pub fn Model.was_sent(self, source: Source) -> Bool {
   for at, lot in @lots {
-    if lot.is_sent and @contains(:lot(at), source) { return true }
+    if lot.is_sent() and @contains(:lot(at), source) { return true }
   }
 
   false
 }
+
+// What a lot's dry weight should come to at this moisture, to the nearest 0.01 kg. A half goes up.
+pub fn Model.dried_to(self, lot: Size, moisture: Percent) -> Kg {
+  kg = @dry_in(lot) / (1.0 - F64(moisture.units) / 1000.0)
+  Kg.units((kg * 100.0 + 0.500001).floor().to_int() else panic("that's a weight"))
+}
+
+pub fn Model.forecast(self, lot: Size) -> Kg { min(@dried_to(lot, 7.5), @lots[lot].taken_in()) }
 
 pub fn Model.is_certified(self, source: Source) -> Bool {
   match source {
@@ -83,15 +101,16 @@ pub fn Model.allows(self, change: Change) -> Bool {
       and @given(:delivery(at))
         <= (if delivery.is_struck_out { 0 } else { delivery.weighing.weight })
     :set_draw(lot, source, kg) => @lots[lot].out is none
-      and not (source is :lot(at) and (@lots[at].out is none or @lots[at].is_sent))
+      and not (source is :lot(at) and (@lots[at].out is none or @lots[at].is_sent()))
       and Kg(kg else 0) <= @left(source) + (@lots[lot].takes.get(source) else 0)
     :weigh(lot, out) => not @lots[lot].takes.is_empty()
       and not @was_sent(:lot(lot))
       and @given(:lot(lot)) <= out.weight
-    :reopen(lot) => @lots[lot].out is not none and not @lots[lot].is_sent and @given(:lot(lot)) == 0
-    :dispatch(lot, _) => not @lots[lot].is_sent and @left(:lot(lot)) > 0
-    :cancel_dispatch(lot) => @lots[lot].is_sent and @lots[lot].premium == 0
-    :set_premium(lot, _) => @lots[lot].is_sent
+    :reopen(lot) =>
+      @lots[lot].out is not none and not @lots[lot].is_sent() and @given(:lot(lot)) == 0
+    :dispatch(lot, _) => not @lots[lot].is_sent() and @left(:lot(lot)) > 0
+    :cancel_dispatch(lot) => @lots[lot].is_sent() and @lots[lot].premium == 0
+    :set_premium(lot, _) => @lots[lot].is_sent()
   }
 }
 
@@ -104,8 +123,8 @@ pub fn Model.make(edit self, change: Change) {
     :set_draw(lot, source, none) => @lots[lot].takes.retain((other, _) => other != source)
     :weigh(lot, out) => @lots[lot].out = out
     :reopen(lot) => @lots[lot].out = none
-    :dispatch(lot, _) => @lots[lot].is_sent = true
-    :cancel_dispatch(lot) => @lots[lot].is_sent = false
+    :dispatch(lot, details) => @lots[lot].sent = details
+    :cancel_dispatch(lot) => @lots[lot].sent = none
     :set_premium(lot, amount) => @lots[lot].premium = amount
   }
 }
@@ -117,9 +136,22 @@ fn weighing_near(edit rng: random.Rng, kg: F64) -> Weighing {
   Weighing { weight: Kg.units(hundredths), moisture: Percent.units(60 + rng.below(60)) }
 }
 
+fn any_date(edit rng: random.Rng) -> Date {
+  Date.of(2027, 1 + rng.below(12), 1 + rng.below(28)) else panic("that's a date")
+}
+
+fn any_dispatch(edit rng: random.Rng) -> Dispatch {
+  Dispatch {
+    date: any_date(edit rng),
+    sender: "Depot {rng.below(9)}",
+    buyer: "Buyer {rng.below(9)}",
+    vehicle: if rng.below(3) == 0 { "" } else { "GT {rng.below(9999)}" },
+  }
+}
+
 fn any_delivery(edit rng: random.Rng) -> Delivery {
   Delivery {
-    date: today(),
+    date: any_date(edit rng),
     farmer: farmers[rng.below(farmers.size)],
     weighing: weighing_near(edit rng, F64(1 + rng.below(200))),
     is_certified: rng.below(6) > 0,
@@ -146,7 +178,7 @@ pub fn any_change(edit rng: random.Rng, model: Model) -> Change {
     3 | 4 => :correct_delivery(delivery, any_delivery(edit rng))
     5..=7 => :weigh(lot, weighing_near(edit rng, model.dry_in(lot) / 0.91))
     8 => :reopen(lot)
-    9 => :dispatch(lot, to_tema())
+    9 => :dispatch(lot, any_dispatch(edit rng))
     10 => :cancel_dispatch(lot)
     11 => :set_premium(lot, Premium.units(rng.below(2) * rng.below(1_000_000)))
     12 => :set_draw(lot, source, none)
