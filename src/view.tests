@@ -1,30 +1,13 @@
-// A Session runs the view with no terminal.
 import io
 import system { FakeDisk }
 import ./certification
+import ./desk { Desk, clear, down, escape, home, page_down, right }
 import ./folder
 import ./reports
-import ./samples { today, two_stages }
+import ./samples { two_stages }
 import ./sheet { Sheet }
 
 with Fs, Disk, FileInfo, FileControl = FakeDisk.new()
-
-const down = "\x1b[B"
-const home = "\x1b[H"
-const right = "\x1b[C"
-const page_down = "\x1b[6~"
-const clear = "\x15"  // Ctrl-U empties a field.
-const escape = "\x1b"
-
-type Desk { state: App, session: ui.Session = ui.Session.new((80, 24)) }
-
-// Types the keys, and returns the text on the screen.
-fn Desk.press(edit self, keys: Str) -> Text {
-  @session.send_keys(keys)
-  @session
-    .render((edit provider) => with ui.View = edit provider { show(edit @state, today()) })
-    .text()
-}
 
 test "a delivery is recorded, dated today" {
   var desk = empty_desk()

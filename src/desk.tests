@@ -1,0 +1,27 @@
+// Runs the view with no terminal, in a Session.
+import extra/term_ui as ui
+import extra/tui
+import ./app { App }
+import ./samples { today }
+import ./view
+
+pub const down = "\x1b[B"
+pub const home = "\x1b[H"
+pub const right = "\x1b[C"
+pub const page_down = "\x1b[6~"
+pub const clear = "\x15"  // Ctrl-U empties a field.
+pub const escape = "\x1b"
+
+pub data Desk { state: App, session: ui.Session = ui.Session.new((80, 24)) }
+
+// Types the keys, and returns the text on the screen.
+pub fn Desk.press(edit self, keys: Str) -> Text {
+  @session.send_keys(keys)
+  @frame().text()
+}
+
+pub fn Desk.frame(edit self) -> tui.Frame {
+  @session.render((edit provider) => with ui.View = edit provider {
+    view.show(edit @state, today())
+  })
+}

@@ -1,0 +1,263 @@
+// Random seasons are typed in at the keyboard, with undo and restarts. After each entry, the table
+// and the filed papers are compared with what the plain model says.
+import io
+import random
+import system { FakeDisk }
+import ./changes { Change }
+import ./desk { Desk, clear, escape }
+import ./folder
+import ./model { Model, any_change }
+import ./papers { expect_dispatch_note, expect_premium_list }
+import ./sheet { Delivery, Weighing }
+
+with Fs, Disk, FileInfo, FileControl = FakeDisk.new()
+
+// Opens a form, answers it, and gives up if either is refused.
+fn fill_in(edit desk: Desk, key: Str, answers: [Text]) {
+  _ = desk.press(key)
+  if desk.state.mode is not :filling(_) { return }
+  _ = desk.press(answers.map(answer => "{clear}{answer}\r").join(""))
+  if desk.state.mode is :filling(_) { _ = desk.press(escape) }
+}
+
+fn weighing_answers(weighing: Weighing) -> List<Text> {
+  ["{weighing.weight}", "{weighing.moisture}"]
+}
+
+fn delivery_answers(delivery: Delivery) -> List<Text> {
+  [Text(delivery.farmer)]
+    + weighing_answers(delivery.weighing)
+    + [if delivery.is_certified { "y" } else { "n" }, "{delivery.date}"]
+}
+
+// Returns the nearest change that the keys can ask for. Striking out has a key of its own, and a
+// lot has no row until it's weighed.
+fn typable(change: Change, model: Model) -> Change? {
+  match change {
+    :add_delivery(delivery) => :add_delivery(Delivery { ..delivery, is_struck_out: false })
+    :correct_delivery(at, delivery) => {
+      was = model.deliveries[at]
+      if not was.is_struck_out and not delivery.is_struck_out { return change }
+      :correct_delivery(at, Delivery { ..was, is_struck_out: not was.is_struck_out })
+    }
+    :set_draw(_, :lot(at), _) if model.lots[at].out is none => none
+    else => change
+  }
+}
+
+fn type_in(edit desk: Desk, change: Change, model: Model) {
+  if change is :weigh(lot, _)
+      | :reopen(lot)
+      | :dispatch(lot, _)
+      | :cancel_dispatch(lot)
+      | :set_premium(lot, _)
+      | :set_draw(lot, _, _) {
+    desk.state.columns.select(lot)
+  }
+
+  match change {
+    :add_delivery(delivery) => fill_in(edit desk, "n", delivery_answers(delivery))
+    :correct_delivery(at, delivery) => {
+      desk.state.rows.select(:delivery(at))
+      if delivery.is_struck_out == model.deliveries[at].is_struck_out {
+        fill_in(edit desk, "e", delivery_answers(delivery))
+      } else {
+        _ = desk.press("x")
+      }
+    }
+    :add_lot => _ = desk.press("l")
+    :set_draw(_, source, weight) => {
+      desk.state.rows.select(source)
+      _ = desk.press("{Kg(weight else 0)}\r")
+    }
+    :weigh(_, out) => fill_in(edit desk, "w", weighing_answers(out))
+    :reopen(_) => _ = desk.press("o")
+    :dispatch(_, sent) =>
+      fill_in(edit desk, "d", [sent.sender, sent.buyer, sent.vehicle, "{sent.date}"])
+    :cancel_dispatch(_) => _ = desk.press("c")
+    :set_premium(_, paid) => fill_in(edit desk, "p", ["{paid}"])
+  }
+}
+
+fn figure(kg: Kg) -> Text { kg.text().with_commas() }
+
+fn answer(is_yes: Bool) -> Text {
+  if is_yes { "yes" } else { "no" }
+}
+
+// What a source's row says before the lots begin.
+fn expected_row(model: Model, source: Source) -> Text {
+  certified = answer(model.is_certified(source))
+  match source {
+    :delivery(at) => {
+      Delivery { farmer, weighing, is_struck_out, .. } = model.deliveries[at]
+      left: Text = if is_struck_out { "struck" } else { figure(model.left(source)) }
+      "D{at + 1} {farmer} {figure(weighing.weight)} {weighing.moisture}% {certified} {left}"
+    }
+    :lot(at) => {
+      out = model.lots[at].out else panic("only a lot that's been weighed has a row")
+      left: Kg = if model.lots[at].is_sent() { 0 } else { model.left(source) }
+      "L{at + 1} (lot) {figure(out.weight)} {out.moisture}% {certified} {figure(left)}"
+    }
+  }
+}
+
+const footer_labels: List<Text> = [
+  "Stage", "Certified", "Taken in", "Drying loss", "Unexplained loss", "Weighed out",
+]
+
+// What a lot's column says beside each of those labels.
+fn expected_footer(model: Model, at: Size) -> List<Text> {
+  lot = model.lots[at]
+  if lot.takes.is_empty() { return ["empty", "", "", "", "", ""] }
+
+  (certified, taken_in) = (answer(model.is_certified(:lot(at))), lot.taken_in())
+  out = lot.out else {
+    forecast = model.forecast(at)
+    return [
+      "filling",
+      certified,
+      figure(taken_in),
+      "~{figure(taken_in - forecast)}",
+      "",
+      "~{figure(forecast)}",
+    ]
+  }
+
+  dried = model.dried_to(at, out.moisture)
+  stage = if lot.is_sent() {
+    "sent"
+  } else if model.left(:lot(at)) == 0 {
+    "combined"
+  } else {
+    "weighed"
+  }
+
+  [
+    stage,
+    certified,
+    figure(taken_in),
+    figure(taken_in - dried),
+    figure(dried - out.weight),
+    figure(out.weight),
+  ]
+}
+
+// A line of the table, cut where the screen's own headings end, so a cell has to be under its lot.
+data Line { left_side: Text, cells: List<Text> }
+
+fn read_table(screen: Str) -> List<Line> {
+  halves = screen.lines().filter(line => line.contains("│")).map(line => line.cut_text("│"))
+  headings = "{halves[0].1 else ""} ".char_list()
+  var ends: List<Int> = [0]
+  for at in 1..headings.size {
+    if headings[at] == ' ' and headings[at - 1] != ' ' { ends.push(at) }
+  }
+
+  halves.map(((left_side, right_side)) => {
+    chars = (right_side else "").pad_end(headings.size).char_list()
+    cells = List.filled_by(
+      ends.size - 1,
+      at => Text(chars[ends[at]..ends[at + 1]].map(char => "{char}").join("").trim()),
+    )
+    Line { left_side: left_side.words().list().join(" "), cells }
+  })
+}
+
+// Checks the part of the table that's on the screen, and returns its rows and its lots.
+fn expect_table(edit desk: Desk, model: Model) -> (List<Source>, List<Size>) {
+  frame = desk.frame()
+  lines = read_table(frame.text())
+  lots: List<Size> =
+    lines[0].cells.map(code => Size((code.trim_prefix("L").to_int() else never) - 1))
+  footer_start = lines.size - footer_labels.size
+  var rows = List<Source>()
+  for line in lines[1..footer_start] {
+    source = model.sources().first_where(source => line.left_side.starts_with("{source} "))
+      else panic("{line.left_side} isn't on the sheet")
+    expect line.left_side == expected_row(model, source)
+    expect line.cells
+      == lots.map(lot => model.lots[lot].takes.get(source).map(kg => figure(kg)) else "·")
+    rows.push(source)
+  }
+
+  footers = lots.map(lot => expected_footer(model, lot))
+  for at, line in lines[footer_start..] {
+    expect line.left_side.ends_with(footer_labels[at])
+      and line.cells == footers.map(footer => footer[at])
+  }
+
+  // An unexplained loss or gain is red just when it's over 1% of the dry weight.
+  unexplained =
+    frame.runs().first_where(runs => runs.any(run => run.text.contains("Unexplained loss")))
+  red = (unexplained else never)
+    .filter(run => run.style.color == :red)
+    .map(run => run.text)
+    .join(" ")
+  large = lots.filter(
+    lot => (model.dry_out(lot) - model.dry_in(lot)).abs() > model.dry_in(lot) * 0.01 + 1e-9
+  )
+  expect red.words().list().join(" ") == large.map(lot => expected_footer(model, lot)[4]).join(" ")
+  (rows, lots)
+}
+
+fn filed(path: Path) -> Text? {
+  io.read_text(path) catch io.Error { reason: :missing, .. } { none }
+}
+
+fn expect_papers(path: Path, model: Model) {
+  for lot in 0..model.lots.size {
+    expect_dispatch_note(filed("{path}/L{lot + 1}-dispatch-note.txt"), model, lot)
+    expect_premium_list(filed("{path}/L{lot + 1}-premium.txt"), model, lot)
+  }
+}
+
+// Returns the model as the season left it.
+fn type_season(seed: Int) -> Model {
+  path: Path = "./season-{seed}"
+  io.make_folders(path)
+  var rng = random.new(u64.wrap(seed))
+  var desk = Desk { state: App.new(path, Sheet.new()) }
+  var model = Model {}
+  var earlier = List<Model>()
+  for _ in 0..400 {
+    match rng.below(60) {
+      0 => {
+        desk = Desk { state: App.new(path, folder.load(path)) }
+        earlier.clear()
+      }
+      1..=3 => {
+        _ = desk.press("u")
+        if earlier.pop() is some(previous) { model = previous }
+      }
+      else => {
+        change = typable(any_change(edit rng, model), model) else continue
+        type_in(edit desk, change, model)
+        before = model
+        if model.allows(change) { model.make(change) }
+
+        // An entry that changes nothing leaves nothing to undo.
+        if model != before { earlier.push(before) }
+      }
+    }
+
+    _ = expect_table(edit desk, model)
+    expect_papers(path, model)
+  }
+
+  desk.session.resize((400, 100))
+  (rows, lots) = expect_table(edit desk, model)
+  expect rows
+    == model.sources().filter(source => source is not :lot(at) or model.lots[at].out is not none)
+  expect lots == List<Size>.filled_by(model.lots.size, at => at)
+  model
+}
+
+test "the table and the filed papers say what the model works out, after every entry" {
+  set_time_limit(120s)
+  var lots = List<model.ModelLot>()
+  for seed in 0..12 { lots += type_season(seed).lots }
+
+  expect lots.count(lot => lot.premium > 0) >= 5
+  expect lots.count(lot => lot.is_sent() and lot.takes.any((source, _) => source is :lot(_))) >= 5
+}
