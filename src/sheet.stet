@@ -311,6 +311,9 @@ pub fn Sheet.set_draw(edit self, lot: Size, source: Source, weight: Weight?) {
   available = @left_in(source) + before
   if after > available { fail Refusal.too_much(source, available) }
 
+  // Storing a total of 0 would look like a change, and so be a step to undo.
+  if after == before { return }
+
   @given[source] = @given_by(source) - before + after
   if weight is some(kg) {
     @lots[lot].draws[source] = kg

@@ -203,6 +203,12 @@ test "changes are undone one by one, in the file too, back to how the sheet was 
   expect desk.press("u").contains("There's nothing to undo.")
 }
 
+test "clearing a cell that's empty leaves nothing to undo" {
+  var desk = sample_desk()
+  _ = desk.press("{right}nEsi\r10\r8\ry\r\r0\r")
+  expect desk.press("u").contains("Undone: D4 is 10.00 kg")
+}
+
 test "h hides what's used up or sent, but not a cell that can still change" {
   var desk = sample_desk()
   screen = desk.press("dSefwi\rTema\r\r\rh")
