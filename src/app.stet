@@ -22,20 +22,29 @@ pub type Notice = nothing | done(Text) | problem(Text)
 
 pub data Step { change: Change, description: Text }
 
-pub data App {
+pub type App {
   folder: Path,
   // The whole state is copied at each key, and a Frozen makes that cheap.
-  sheet: Frozen<Sheet>,
+  pub readonly sheet: Frozen<Sheet>,
   // The sheet as this run found it, and the changes since then.
   opened: Frozen<Sheet>,
   steps: List<Frozen<Step>> = [],
-  verdicts: List<Verdict> = [],
-  rows: Axis<Source> = Axis.new(),
-  columns: Axis<Size> = Axis.new(),
-  hides_finished: Bool = false,
-  mode: Mode = :browsing,
-  notice: Notice = :nothing,
+  pub readonly verdicts: List<Verdict>,
+  pub rows: Axis<Source> = Axis.new(),
+  pub columns: Axis<Size> = Axis.new(),
+  pub readonly hides_finished: Bool = false,
+  pub mode: Mode = :browsing,
+  pub notice: Notice = :nothing,
 }
+  // The verdicts that the table and the papers are given are never out of date.
+  claim certification.are_right(@sheet.value, @verdicts)
+
+  // **What the sheet shows has been saved.** A change that wasn't saved isn't made.
+  claim every method {
+    if not identical(@sheet.value, old @sheet.value) {
+      last folder.save(_, saved) returned _ and identical(saved, @sheet.value)
+    }
+  }
 
 pub data Problem { message: Text }
 
@@ -43,18 +52,12 @@ fn refused(refusal: Refusal) -> Problem { Problem { message: changes.explain(ref
 
 pub fn App.new(path: Path, take depot: Sheet) -> App {
   opened = Frozen.of(depot)
-  var app = App { folder: path, sheet: opened, opened }
-  app.refresh()
+  var app = App { folder: path, sheet: opened, opened, verdicts: certification.judge(opened.value) }
+  app.list_rows_and_columns()
 
   // The last run may have been stopped between saving the sheet and writing its papers.
   app.file_papers(app.sheet.lot_positions())
   app
-}
-
-// Works out again all that follows from the sheet.
-fn App.refresh(edit self) {
-  @verdicts = certification.judge(@sheet.value)
-  @list_rows_and_columns()
 }
 
 // The rows are what a lot can take from: the deliveries, and then the lots that have been weighed.
@@ -115,9 +118,10 @@ fn App.replace_sheet(edit self, take next: Sheet, message: Str) {
 
   changed = next.lot_positions()
     .filter(lot => next.lots[lot].dispatch() != @sheet.lots.get(lot)?.dispatch())
+  @verdicts = certification.judge(next)
   @sheet = Frozen.of(next)
   @notice = :done(message)
-  @refresh()
+  @list_rows_and_columns()
   @file_papers(changed)
 }
 

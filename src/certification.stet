@@ -19,8 +19,7 @@ pub fn is_certified(depot: Sheet, verdicts: [Verdict], source: Source) -> Bool {
 
 // Returns a verdict for each lot.
 pub fn judge(depot: Sheet) -> List<Verdict> {
-  claim result.size == depot.lots.size
-  claim every lot in 0..depot.lots.size { is_right(depot, result, lot) }
+  claim are_right(depot, result)
 
   var verdicts = List.filled(depot.lots.size, Verdict.empty)
   order = depot.mixing_order()
@@ -67,6 +66,11 @@ spec fn qualifies(depot: Sheet, verdicts: [Verdict], lot: Size) -> Bool {
         :lot(at) => verdicts[at] is :certified
       }
     }
+}
+
+pub spec fn are_right(depot: Sheet, verdicts: [Verdict]) -> Bool {
+  verdicts.size == depot.lots.size
+    and every lot in 0..depot.lots.size { is_right(depot, verdicts, lot) }
 }
 
 spec fn is_right(depot: Sheet, verdicts: [Verdict], lot: Size) -> Bool {
