@@ -134,7 +134,9 @@ pub type Sheet {
     every lot in 0..(old @lots).size { keeps_note(old self, self, lot) }
   }
 
-spec fn total_taken(lots: [Lot], source: Source) -> Kg { lots.sum(lot => lot.kg_from(source)) }
+spec fn total_taken(lots: [Lot], source: Source) -> Kg {
+  lots.sum(lot => Kg(lot.draws.get(source) else 0))
+}
 
 // Some of `part` is in `whole`, through any number of stages, or they're the same.
 pub spec fn Sheet.contains(self, whole: Source, part: Source) -> Bool {
@@ -213,6 +215,16 @@ pub fn Sheet.given_by(self, source: Source) -> Kg { @given.get(source) else 0 }
 
 // The kilograms that lots can still take from a source.
 pub fn Sheet.left_in(self, source: Source) -> Kg {
+  spec taken = total_taken(@lots, source)
+  claim result == match source {
+    :delivery(at) => if @deliveries[at].is_struck_out {
+      0
+    } else {
+      @deliveries[at].weighing.weight - taken
+    }
+    :lot(at) => if @lots[at].stage is :weighed(out) { out.weight - taken } else { 0 }
+  }
+
   match source {
     :delivery(at) => @deliveries[at].holds() - @given_by(source)
     :lot(at) => if @lots[at].stage is :weighed(out) { out.weight - @given_by(source) } else { 0 }
@@ -288,8 +300,7 @@ pub fn Sheet.set_draw(edit self, lot: Size, source: Source, weight: Weight?) {
 
   claim succeeds
     == old (@lots[lot].stage is :filling
-      and @weighing(source) is not none
-      and not @is_dispatched(source)
+      and (source is not :lot(at) or @lots[at].stage is :weighed(_))
       and (weight else 0) <= @left_in(source) + @lots[lot].kg_from(source))
   claim if succeeds { @lots[lot].draws.get(source) == weight }
   claim every at in 0..@lots.size {
