@@ -27,6 +27,8 @@ pub fn judge(depot: Sheet) -> List<Verdict> {
     invariant every done in order[..at] { is_right(depot, verdicts, done) }
 
     verdict = judge_lot(depot, verdicts, lot)
+
+    // The lots that were judged earlier are no deeper, so this verdict leaves theirs right.
     prove every i in 0..=at {
       is_right(depot, verdicts.with_item_at(lot, verdict), order[i])
     } by {

@@ -451,10 +451,7 @@ pub fn Sheet.check_not_on_a_note(self, source: Source) {
     prove every inner, _ in @lots[lot].draws {
       if inner is :lot(at) { order[..done].has(at) }
     } by {
-      if inner is :lot(at) {
-        prove order.has(at) and @lots[at].depth < @lots[lot].depth
-        prove every later in done..order.size { @lots[order[later]].depth >= @lots[lot].depth }
-      }
+      if inner is :lot(at) { prove order.has(at) and @lots[at].depth < @lots[lot].depth }
     }
 
     prove every inner, _ in @lots[lot].draws {

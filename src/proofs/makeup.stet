@@ -155,7 +155,6 @@ proof fn dividing_the_deepest(
   claim is_partway(depot, top, dry, trail.with_split(deepest, parts), next_pending, next_credited)
 
   spec next = trail.with_split(deepest, parts)
-  prove every source: Source { parts.has(source) == depot.lots[deepest].draws.has(source) }
   prove every lot: Size {
     next.is_divided(lot) == (trail.is_divided(lot) or lot == deepest)
   }
@@ -181,14 +180,11 @@ proof fn dividing_the_deepest(
   handed_at_most_held(depot, trail, :lot(deepest))
   prove (pending.get(deepest) else 0) == trail.reaching(top, dry, deepest)
   even_split_is_within_draws(depot, deepest, pending.get(deepest) else 0, parts)
-  prove stays_within_draws(depot, next)
   prove has_amounts(depot, top, dry, next, next_pending, next_credited)
-  prove is_reached(trail, pending, credited, :lot(deepest))
   prove every source, _ in parts { depot.contains(:lot(top), source) } by {
     contains_its_sources(depot, :lot(top), deepest, source)
   }
 
-  prove has_only_contents(depot, top, next, next_pending, next_credited)
   prove misses_nothing(depot, top, next, next_pending, next_credited)
 }
 
@@ -202,8 +198,6 @@ proof fn contains_its_sources(depot: Sheet, whole: Source, lot: Size, source: So
   decreases height(depot, whole)
 
   claim if depot.contains(whole, :lot(lot)) { depot.contains(whole, source) }
-
-  prove depot.contains(source, source)
 
   if whole is :lot(at) and at < depot.lots.size {
     prove every inner, _ in depot.lots[at].draws {
@@ -226,7 +220,6 @@ proof fn nothing_pending(
 
   claim is_trail(depot, top, dry, trail, credited)
   claim every at: Size { credited.has(at) == depot.contains(:lot(top), :delivery(at)) } by {
-    prove is_reached(trail, pending, credited, :delivery(at)) == credited.has(at)
     contents_are_reached(depot, top, trail, pending, credited, :lot(top), at)
   }
 
@@ -272,15 +265,7 @@ proof fn handed_at_most_given(depot: Sheet, trail: Trail, source: Source, count:
   claim trail.splits[..count].sum(split => split?.get(source) else 0)
     <= depot.lots[..count].sum(lot => lot.kg_from(source)).units * drying.dryness(depot, source)
 
-  if count > 0 {
-    handed_at_most_given(depot, trail, source, count - 1)
-
-    // Each side grows by its last term.
-    spec last = depot.lots[count - 1].kg_from(source).units
-    spec earlier = depot.lots[..count - 1].sum(lot => lot.kg_from(source)).units
-    prove depot.lots[..count].sum(lot => lot.kg_from(source)).units == earlier + last
-    prove (trail.splits[count - 1]?.get(source) else 0) <= last * drying.dryness(depot, source)
-  }
+  if count > 0 { handed_at_most_given(depot, trail, source, count - 1) }
 }
 
 proof fn handed_at_most_held(depot: Sheet, trail: Trail, source: Source) {

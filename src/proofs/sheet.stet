@@ -19,7 +19,6 @@ proof fn what_gave_nothing_is_not_in(depot: Sheet, source: Source, lot: Size) {
 
   claim source == :lot(lot) or not depot.contains(:lot(lot), source)
 
-  prove not depot.lots[lot].draws.has(source)
   prove every inner, _ in depot.lots[lot].draws { not depot.contains(inner, source) } by {
     if inner is :lot(at) { what_gave_nothing_is_not_in(depot, source, at) }
   }
