@@ -8,6 +8,10 @@
   weighing is recorded as it is, and the gain is credited to no farmer. A gain of up to 1% of the dry
   weight is put down to the scale and the moisture meter. A larger one is cocoa from nowhere, so the
   lot isn't certified. The 1% is our figure, and the certifier may have another.
+- **Does rule 5 have to hold to the milligram over several lots together?** It does for each lot. But
+  each is rounded by itself, so that no dispatch note depends on another, and a delivery that's split
+  among several can be credited with a few milligrams more than it brought. Papers print whole grams,
+  so their figures can add up to a gram or so more.
 
 ## Rules that must always hold
 1. No delivery gives more kilograms than it holds, and no lot does either.
@@ -37,7 +41,8 @@
   told apart in it, as by a passbook number.
 - Odd pesewas go to the farmers who lost most by rounding, and in a tie to the one whose delivery was
   recorded first.
-- A change that can't be saved is refused. Undo goes back as far as the start of the run.
+- A change that can't be saved is refused. Undo goes back as far as the start of the run, and skips
+  an entry that changed nothing.
 - The papers are written from the sheet, and again at each start if they differ, so edits to them are
   lost. One that no longer stands is renamed `canceled-…`, in place of an earlier one for that lot.
 - Only one copy of the program can have a folder open. It won't start on a damaged `sheet.json`, and

@@ -39,24 +39,47 @@ Each change is saved at once in the folder's `sheet.json`, and `u` undoes it. Th
 beside that, as `L1-dispatch-note.txt` and `L1-premium.txt`.
 
 ## What's proved
-- Lots never take more kilograms from a delivery, or from another lot, than it holds. No lot is ever
-  mixed into itself. This holds for a sheet that's read from an edited file too.
-- A lot that has any uncertified delivery in it, through any number of stages, isn't certified. One
-  that holds only certified cocoa is, unless it or a lot in it was found to have gained too much.
-  Finding such a gain is only tested.
-- Premium shares add up exactly to the amount paid. Given each delivery's traced dry weight, each
-  farmer has one share, which is less than a pesewa from their exact proportion.
-- Given the weight and dry weight that a lot took in, its drying loss and unexplained loss add up to
-  what it lost, and the unexplained loss is the cocoa that's missing, to the nearest 0.01 kg.
-- Tracing a lot accounts for all of its dry weight, as deliveries' parts or as unexplained gain.
-  Which of them gets each part is only tested.
+- **Giving.** Lots never take more kilograms from a delivery, or from another lot, than it holds. No
+  lot is ever mixed into itself. This holds for a sheet that's read from an edited file too.
+- **Changes.** Each change to the sheet is accepted just when its rules allow, and then records what
+  it was given and nothing else. One that's refused changes nothing.
+- **Certification.** A lot that has any uncertified delivery in it, through any number of stages,
+  isn't certified. One that holds only certified cocoa is, unless it or a lot in it weighed out with
+  over 1% more dry weight than went in. The verdicts that the program keeps are never out of date.
+- **Losses.** A lot's drying loss and unexplained loss add up to what it lost, and the unexplained
+  loss is the cocoa that's missing, to the nearest 0.01 kg. The forecast is right to the same 0.01 kg,
+  and a loss is found to be large just when it's over 1% of the dry weight.
+- **Tracing.** A lot's makeup lists just the deliveries that are in it, none with more than it
+  brought, and accounts for all of the dry weight, as their parts or as unexplained gain. At each
+  stage, each source's part is less than a milligram from its exact proportion. This is of one makeup
+  at a time: a delivery's total over several lots is only tested.
+- **Premiums.** The shares add up exactly to the amount paid. Each farmer with cocoa in the lot has
+  one share, nobody else has any, and each is less than a pesewa from its exact proportion of the
+  traced dry weight. A dispatched lot's premium can be divided unless no weight is traced to a farmer.
+  Which names are one farmer's is left to the library's `unicode.name_key`.
+- **Dispatch notes.** Until a dispatch is canceled, no change touches its details, the weight that was
+  sent, or the record of any delivery or lot that's in it. That its text then stays the same is only
+  tested. Undo isn't such a change: it puts back an earlier sheet, and can take back a dispatch.
+- **Saving.** A changed sheet is shown only after the call that saves it has succeeded. What that call
+  writes, and where, is only tested.
+
+The proofs are about calls that return, so they don't rule out a panic. They stop at the figures that
+are worked out, and don't cover how those are typed in or printed.
 
 ## What's only tested
-- Adding up a lot's intake, tracing it, matching farmers' names, that no delivery is credited with
-  more than it brought, and that a dispatch note doesn't change. These are compared with a plain
-  model over random seasons. The built program's shares are also compared with exact fractions, for a
-  season of 20,000 deliveries.
-- The screen, the keys, undo and the text of the papers.
-- Saving, including a kill, a failing disk and a second copy of the program.
+These are compared with a plain model (src/model.tests) over random seasons:
+- Every word and figure of the makeup page, the dispatch note and the premium list, including the
+  cause that's named for a lot that isn't certified.
+- The table and the filed papers after every entry, when a season is typed at the keyboard with undo
+  and restarts.
+- That a note's text doesn't change, that a saved sheet reads back, and that names match whatever
+  their capitals.
+- That all the dispatches together credit a delivery with no more than it brought, apart from rounding,
+  for which the test allows 20 mg.
+
+These are tested in other ways:
+- The built program's shares are compared with exact fractions, for a season of 20,000 deliveries.
+- Layout, moving about, hiding, messages and who gets an odd pesewa have examples.
+- Saving is tried with a kill, a failing disk and a second copy of the program.
 
 The range of each number is checked at run time, when it's typed or read from the file.
