@@ -66,6 +66,14 @@ test "kilograms are typed into a cell, and Enter goes on to the next row" {
   expect desk.state.rows.selected() == :delivery(2)
 }
 
+test "Page Down records what's typed in its own row, as an arrow does" {
+  var desk = sample_desk()
+  expect desk.press("{right}{down}5{page_down}").contains("L2 takes 5.00 kg from D2.")
+  expect desk.state.rows.selected() == :lot(0)
+  _ = desk.press("\r")
+  expect desk.state.sheet.lots[1].kg_from(:lot(0)) == 100
+}
+
 test "an entry that's refused changes nothing, and the cursor stays on it" {
   (keys, message) = each(
     ("20.01", "D2 has only 20.00 kg to give."),
