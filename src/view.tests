@@ -74,6 +74,22 @@ test "Page Down records what's typed in its own row, as an arrow does" {
   expect desk.state.sheet.lots[1].kg_from(:lot(0)) == 100
 }
 
+// The keys are chosen from all that the screen listens for, so one that's added later is tried too.
+test "whatever keys follow, an entry changes only the cell where it began" {
+  var desk = sample_desk()
+  _ = desk.press("{right}{down}{each("5", "0", "21")}")
+  for _ in 0..2 {
+    if desk.state.mode is not :typing(_) { break }
+    events = desk.session.active_events()
+    desk.session.send_event(events[each(0..events.size)])
+    _ = desk.frame()
+  }
+
+  var rest = copy desk.state.sheet.value
+  rest.set_draw(1, :delivery(1), none)
+  expect rest.lots == two_stages().lots
+}
+
 test "an entry that's refused changes nothing, and the cursor stays on it" {
   (keys, message) = each(
     ("20.01", "D2 has only 20.00 kg to give."),
