@@ -4,6 +4,8 @@ pub type Axis<T: Equal + Copy + Owned> {
   pub readonly items: List<T> = [],
   pub readonly cursor: Size = 0,
   first_shown: Size = 0,
+  // How many items the window had room for when it last scrolled.
+  pub readonly page_size: Size = 1,
 }
 
 pub fn Axis.new<T: Equal + Copy + Owned>() -> Axis<T> { Axis {} }
@@ -33,6 +35,7 @@ pub fn Axis.replace_items(edit self, take items: List<T>) {
 pub fn Axis.scroll(edit self, room: Size) -> (Size, Size) {
   require room > 0
 
+  @page_size = room
   @first_shown =
     min(@first_shown, max(@items.size - room, 0)).clamp(max(@cursor + 1 - room, 0), @cursor)
   (@first_shown, min(@first_shown + room, @items.size))

@@ -8,6 +8,7 @@ import ./view
 pub const down = "\x1b[B"
 pub const home = "\x1b[H"
 pub const right = "\x1b[C"
+pub const page_up = "\x1b[5~"
 pub const page_down = "\x1b[6~"
 pub const clear = "\x15"  // Ctrl-U empties a field.
 pub const escape = "\x1b"

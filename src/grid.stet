@@ -94,9 +94,6 @@ pub fn show(edit state: App) {
       cells = lots.map(lot => footer_cell(state, footer, lot))
       line(Run { text: label, style: faint }, cells, widths)
     }
-
-    if ui.is_pressed(:page_up) { state.rows.move_by(-row_room) }
-    if ui.is_pressed(:page_down) { state.rows.move_by(row_room) }
   })
 }
 

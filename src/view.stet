@@ -6,7 +6,7 @@ import ./app { App, Reader }
 import ./forms { Form }
 import ./grid
 
-const movement_keys: List<Key> = [:up, :down, :left, :right, :home, :end]
+const movement_keys: List<Key> = [:up, :down, :left, :right, :page_up, :page_down, :home, :end]
 const problem_style = Style { color: :red, bold: true }
 
 // This runs again after every key, so it changes the state only inside a handler.
@@ -107,6 +107,8 @@ fn move(edit state: App, key: Key) {
     :down => state.rows.move_by(1)
     :left => state.columns.move_by(-1)
     :right => state.columns.move_by(1)
+    :page_up => state.rows.move_by(-state.rows.page_size)
+    :page_down => state.rows.move_by(state.rows.page_size)
     :home => state.rows.move_by(-state.rows.items.size)
     :end => state.rows.move_by(state.rows.items.size)
     else => panic("that isn't a movement key")

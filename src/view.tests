@@ -1,7 +1,7 @@
 import io
 import system { FakeDisk }
 import ./certification
-import ./desk { Desk, clear, down, escape, home, page_down, right }
+import ./desk { Desk, clear, down, escape, home, page_down, page_up, right }
 import ./folder
 import ./reports
 import ./samples { two_stages }
@@ -51,6 +51,14 @@ test "the table scrolls to keep the cursor in sight" {
   screen = desk.press("")
   expect shows(screen, "D33 Esi") and shows(screen, "L31 L32") and not shows(screen, "D1")
   expect shows(desk.press("{page_down}{down}{right}"), "L1 (lot)")
+}
+
+test "Page Up and Page Down move by the rows that fit on the screen" {
+  var desk = sample_desk()
+  for _ in 0..30 { _ = desk.press("nEsi\r1\r8\ry\r\r") }
+  expect shows(desk.press(home), "Rows 1-12 of 34")
+  _ = desk.press("{page_down}{page_down}{page_up}")
+  expect desk.state.rows.selected() == :delivery(12)
 }
 
 test "the table is drawn at any size" {
