@@ -35,6 +35,11 @@ test "a farmer's deliveries are paid as one, however the name was capitalized" {
     == ["Ɛsi 0.01", "Ama 0.01"]
 }
 
+test "a name with a doubled space or an invisible mark is the same farmer's" {
+  other = each("Ama  Mensah", "\u{200e}Ama Mensah")
+  expect paid_for([("Ama Mensah", 100, 8), (other, 100, 8)], 100) == ["Ama Mensah 100.00"]
+}
+
 test "a premium reaches the farmers of a lot that was combined" {
   var depot = dispatched()
   depot.set_premium(1, 1000)
