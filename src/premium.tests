@@ -1,4 +1,6 @@
+import unicode
 import ./amounts { Moisture, Weight }
+import ./changes { Change }
 import ./samples { add_filled_lot, delivery, dispatched, to_tema }
 import ./sheet { Source, Weighing }
 
@@ -38,6 +40,32 @@ test "a farmer's deliveries are paid as one, however the name was capitalized" {
 test "a name with a doubled space or an invisible mark is the same farmer's" {
   other = each("Ama  Mensah", "\u{200e}Ama Mensah")
   expect paid_for([("Ama Mensah", 100, 8), (other, 100, 8)], 100) == ["Ama Mensah 100.00"]
+}
+
+// The premium list and the warning about a new name have to agree on this.
+fn are_one_farmer(first: Name, second: Name) -> Bool {
+  var depot = Sheet.new()
+  for farmer in [first, second] { depot.add_delivery(delivery(farmer, 100, 8)) }
+  is_called_new = Change.add_delivery(depot.deliveries[1]).describe(depot).contains("who is new")
+  is_paid_once = paid_for([(first, 100, 8), (second, 100, 8)], 100).size == 1
+  expect is_called_new != is_paid_once
+  is_paid_once
+}
+
+test "no space or invisible character, anywhere in a name, makes another farmer" {
+  for code in 0..0x110000 {
+    char = Char.of(u32(code)) else continue
+    if char.is_space() {
+      expect are_one_farmer("Adé Ofori", "ADÉ{char}ofori")
+      expect are_one_farmer("Adé Ofori", "{char}Adé {char}Ofori{char}")
+    } else if unicode.is_default_ignorable(char) {
+      expect are_one_farmer("Adé Ofori", "{char} Ade{char}\u{301} {char} Of{char}ori{char}")
+    }
+  }
+}
+
+test "names that look different are different farmers'" {
+  expect not are_one_farmer("Adé Ofori", each("Ade Ofori", "AdéOfori", "Adé Ɔfori", "Adé Ofori 2"))
 }
 
 test "a premium reaches the farmers of a lot that was combined" {
