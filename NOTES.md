@@ -37,8 +37,8 @@
 - A delivery is struck out and never removed, and only while no lot takes from it.
 - A premium is one amount for each dispatched lot, and typing another replaces it. The dispatch can't
   be canceled until the premium is set to 0.
-- A farmer is known by name, whatever its capitals and spacing. Two farmers with one name have to be
-  told apart in it, as by a passbook number.
+- A farmer is known by name, whatever its capitals, spacing and invisible characters. Two farmers with
+  one name have to be told apart in it, as by a passbook number.
 - Odd pesewas go to the farmers who lost most by rounding, and in a tie to the one whose delivery was
   recorded first.
 - A change that can't be saved is refused. Undo goes back as far as the start of the run, and skips

@@ -56,7 +56,7 @@ beside that, as `L1-dispatch-note.txt` and `L1-premium.txt`.
 - **Premiums.** The shares add up exactly to the amount paid. Each farmer with cocoa in the lot has
   one share, nobody else has any, and each is less than a pesewa from its exact proportion of the
   traced dry weight. A dispatched lot's premium can be divided unless no weight is traced to a farmer.
-  Which names are one farmer's is left to the library's `unicode.name_key`.
+  Which names are one farmer's is only tested.
 - **Dispatch notes.** Until a dispatch is canceled, no change touches its details, the weight that was
   sent, or the record of any delivery or lot that's in it. That its text then stays the same is only
   tested. Undo isn't such a change: it puts back an earlier sheet, and can take back a dispatch.
@@ -79,6 +79,7 @@ These are compared with a plain model (src/model.tests) over random seasons:
 
 These are tested in other ways:
 - The built program's shares are compared with exact fractions, for a season of 20,000 deliveries.
+- A name is tried with every kind of space and invisible character.
 - Layout, moving about, hiding, messages and who gets an odd pesewa have examples.
 - Saving is tried with a kill, a failing disk and a second copy of the program.
 

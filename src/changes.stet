@@ -1,7 +1,7 @@
 // Each thing that the clerk can do to the sheet, and what she's told about it.
-import unicode
 import ./amounts { Premium, Weight, cedis_text, kg_text }
 import ./drying
+import ./names
 import ./sheet { Delivery, Dispatch, Refusal, Sheet, Source, Weighing }
 
 pub type Change =
@@ -56,8 +56,8 @@ fn describe_delivery(depot: Sheet, at: Size) -> Text {
   delivery = depot.deliveries[at]
   if delivery.is_struck_out { return "D{at + 1} is struck out." }
 
-  key = unicode.name_key(delivery.farmer)
-  is_new = depot.deliveries.count(other => unicode.name_key(other.farmer) == key) == 1
+  key = names.key(delivery.farmer)
+  is_new = depot.deliveries.count(other => names.key(other.farmer) == key) == 1
   remark = if is_new { ", who is new to this sheet" } else { "" }
   "D{at + 1} is {kg_text(delivery.weighing.weight)} kg from {delivery.farmer}{remark}."
 }

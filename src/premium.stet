@@ -1,8 +1,8 @@
 // Divides a quality premium among the farmers whose cocoa was in a lot.
-import unicode
 import ./amounts { Cedis, Premium }
 import ./drying { Milligrams }
 import ./makeup
+import ./names
 import ./sheet { Name, Sheet }
 
 // One delivery's part of a lot. `key` is the same for every spelling of the farmer's name.
@@ -73,7 +73,7 @@ fn parts_of(depot: Sheet, traced: Map<Size, Milligrams>) -> List<Part> {
   entries = traced.entry_list().sorted_by(entry => entry.key)
   parts = entries.map(entry => {
     farmer = depot.deliveries[entry.key].farmer
-    Part { key: unicode.name_key(farmer), farmer, dry: entry.value }
+    Part { key: names.key(farmer), farmer, dry: entry.value }
   })
 
   prove every i, entry in entries {
@@ -96,7 +96,7 @@ spec fn is_farmers(depot: Sheet, at: Size, key: Str) -> Bool {
 }
 
 // To a proof, this is none if the call doesn't return, which lets a claim use it inside a sum.
-fn key_of(farmer: Name) -> Text? { unicode.name_key(farmer) }
+fn key_of(farmer: Name) -> Text? { names.key(farmer) }
 
 spec fn is_from(depot: Sheet, at: Size, key: Str, farmer: Str) -> Bool {
   is_farmers(depot, at, key) and depot.deliveries[at].farmer == farmer

@@ -1,0 +1,9 @@
+// Which names are one farmer's.
+import unicode
+
+// Two names have the same key if they differ only in capitals, in spacing, or in characters that
+// can't be seen, such as the direction marks that come with a pasted name.
+pub fn key(name: Str) -> Text {
+  visible = unicode.split_where(name, char => unicode.is_default_ignorable(char)).join("")
+  unicode.name_key(unicode.words(visible).join(" "))
+}
