@@ -1,4 +1,5 @@
 import ./samples { delivery, dispatched, to_tema, two_stages }
+import ./sheet { Dispatch, Name }
 
 fn page(depot: Sheet, lot: Size, tab: Size) -> Text {
   pages(depot, certification.judge(depot), lot)[tab].text
@@ -97,4 +98,14 @@ test "a long name is wrapped, and none of it is lost" {
   expect text.contains(
     "D3 Ɛsi Nyamekye Ofori-Atta  2027-01-08  yes         46.000  33.21%\n  Darko (passbook 0412)\n"
   )
+}
+
+test "no name puts a control character on a paper" {
+  pasted: Name = "Tema\x1b[2J\x0c\u{202e}"
+  var depot = two_stages()
+  depot.correct_delivery(0, delivery(pasted, 120, 10))
+  depot.dispatch(0, Dispatch { ..to_tema(), sender: pasted, buyer: pasted, vehicle: pasted })
+  depot.set_premium(0, 100)
+  text = page(depot, 0, each(0..3))
+  expect text.chars.all(char => char == '\n' or not char.is_unsafe_to_print())
 }
