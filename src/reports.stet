@@ -1,5 +1,6 @@
 // The pages about one lot, as plain text that fits a screen or a sheet of paper.
 import decimal
+import printf
 import unicode { format_table }
 import unicode/wrapping
 import ./amounts { Kg, cedis_text, kg_text }
@@ -53,8 +54,8 @@ pub fn dispatch_note(depot: Sheet, verdicts: [Verdict], lot: Size) -> Text? {
 pub fn premium_list(depot: Sheet, lot: Size) -> Text? {
   dispatch = try depot.lots[lot].dispatch()
   if dispatch.premium == 0 { return none }
-  heading =
-    "PREMIUM FOR LOT L{lot + 1}\nGHS {cedis_text(dispatch.premium)} from {dispatch.buyer}\n\n"
+  buyer = printf.replace_control_chars(dispatch.buyer)
+  heading = "PREMIUM FOR LOT L{lot + 1}\nGHS {cedis_text(dispatch.premium)} from {buyer}\n\n"
   shares = premium.shares(depot, lot) else return "{heading}{nobody_to_pay}\n"
 
   total = shares.sum(share => share.dry)
