@@ -204,6 +204,13 @@ test "a change that can't be saved isn't made, and can be tried again" {
   expect folder.load(".") == desk.state.sheet.value
 }
 
+test "a delivery that's called not recorded isn't there at the next start" {
+  var desk = empty_desk()
+  Fs.syncs_before_failure = 1  // The new file takes the old one's place, and then the disk fails.
+  screen = desk.press("nAma\r62.5\r9\ry\r\r")
+  expect folder.load(".").deliveries.is_empty() or not screen.contains("Not recorded")
+}
+
 test "papers are filed for printing, and marked when they no longer stand" {
   var desk = sample_desk()
   _ = desk.press("dSefwi\rTema\r\r\rp178\r")
