@@ -211,6 +211,22 @@ test "a delivery that's called not recorded isn't there at the next start" {
   expect folder.load(".").deliveries.is_empty() or not screen.contains("Not recorded")
 }
 
+test "wherever the disk fails, the file has the sheet that's shown, or the clerk is warned" {
+  var desk = sample_desk()
+  _ = desk.press("l{down}")
+  fails_for_good = each(false, true)
+  if fails_for_good {
+    Fs.syncs_before_failure = each(0..4)
+  } else {
+    Fs.failing_calls = [each(0..40)]
+  }
+
+  screen = desk.press(each("nEsi\r10\r8\ry\r\r", "5\r", "u"))
+  Fs.failing_calls = []
+  expect folder.load(".") == desk.state.sheet.value
+    or (fails_for_good and screen.contains("may or may not"))
+}
+
 test "papers are filed for printing, and marked when they no longer stand" {
   var desk = sample_desk()
   _ = desk.press("dSefwi\rTema\r\r\rp178\r")
