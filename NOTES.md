@@ -41,8 +41,9 @@
   one name have to be told apart in it, as by a passbook number.
 - Odd pesewas go to the farmers who lost most by rounding, and in a tie to the one whose delivery was
   recorded first.
-- A change that can't be saved is refused. Undo goes back as far as the start of the run, and skips
-  an entry that changed nothing.
+- A change that can't be saved is refused, and is taken out of the file if it got that far. If the
+  disk fails at that too, the clerk is told to check it at the next start.
+- Undo goes back as far as the start of the run, and skips an entry that changed nothing.
 - The papers are written from the sheet, and again at each start if they differ, so edits to them are
   lost. One that no longer stands is renamed `canceled-…`, in place of an earlier one for that lot.
 - Only one copy of the program can have a folder open. It won't start on a damaged `sheet.json`, and

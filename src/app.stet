@@ -113,6 +113,10 @@ pub fn App.undo(edit self) {
 // Every change to the sheet goes through here, and is shown only once it has been saved.
 fn App.replace_sheet(edit self, take next: Sheet, message: Str) {
   folder.save(@folder, next) catch e {
+    folder.take_back(@folder, next, @sheet.value) catch _ {
+      fail Problem { message: "This may or may not be saved, so check it at the next start: {e}" }
+    }
+
     fail Problem { message: "Not recorded, as it can't be saved: {e}" }
   }
 

@@ -13,14 +13,22 @@ pub fn lock(folder: Path) -> io.Lock {
 }
 
 pub fn load(folder: Path) -> Sheet {
-  bytes = io.read("{folder}/sheet.json") catch io.Error { reason: :missing, .. } {
-    return Sheet.new()
-  }
-
+  bytes = read_if_there("{folder}/sheet.json") else return Sheet.new()
   sheet_file.decode(bytes)
 }
 
+fn read_if_there(path: Path) -> List<u8>? {
+  io.read(path) catch io.Error { reason: :missing, .. } { none }
+}
+
 pub fn save(folder: Path, depot: Sheet) { io.save("{folder}/sheet.json", sheet_file.encode(depot)) }
+
+// A save can fail after the new file has taken the old one's place. This makes sure that the folder
+// doesn't have the sheet that was `refused`, and writes nothing if it never got there.
+pub fn take_back(folder: Path, refused: Sheet, kept: Sheet) {
+  bytes = read_if_there("{folder}/sheet.json") else return
+  if bytes == sheet_file.encode(refused).bytes { save(folder, kept) }
+}
 
 // Makes a lot's papers for printing match the sheet.
 pub fn file_papers(folder: Path, depot: Sheet, verdicts: [Verdict], lot: Size) {
