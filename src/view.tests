@@ -238,6 +238,20 @@ test "papers are filed for printing, and marked when they no longer stand" {
     == ["canceled-L1-dispatch-note.txt", "canceled-L1-premium.txt", "sheet.json"]
 }
 
+test "a premium list is kept as canceled when another amount replaces it" {
+  var desk = sample_desk()
+  _ = desk.press("dSefwi\rTema\r\r\rp178\rp{clear}200\r")
+  expect shows(io.read_text("./L1-premium.txt"), "GHS 200.00")
+  expect shows(io.read_text("./canceled-L1-premium.txt"), "GHS 178.00")
+}
+
+test "a new lot doesn't inherit the note of one that's no longer on the sheet" {
+  io.save("./L3-dispatch-note.txt", "Status Certified")
+  var desk = sample_desk()
+  _ = desk.press("l")
+  expect io.list_names(".") == ["canceled-L3-dispatch-note.txt", "sheet.json"]
+}
+
 test "a paper that can't be written is reported, and is written at the next start" {
   var desk = sample_desk()
   io.make_folders("./L1-dispatch-note.txt")
