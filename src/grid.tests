@@ -1,5 +1,5 @@
-// Random seasons are typed in at the keyboard, with undo and restarts. After each entry, the table
-// and the filed papers are compared with what the plain model says.
+// Random seasons are typed in at the keyboard, with undo, restarts and returns to a backup. After
+// each entry, the table and the filed papers are compared with what the plain model says.
 import io
 import random
 import system { FakeDisk }
@@ -212,6 +212,18 @@ fn expect_papers(path: Path, model: Model) {
   }
 }
 
+fn standing_papers(path: Path) -> Map<Text, Text> {
+  names = io.list_names(path).filter(name => name.starts_with("L"))
+  Map.of(names, name => (name, io.read_text("{path}/{name}")))
+}
+
+// A paper may have been sent or paid from, so each still stands or has been kept as canceled.
+fn expect_none_lost(path: Path, stood: Map<Text, Text>) {
+  for name, text in stood {
+    expect filed("{path}/{name}") == text or filed("{path}/canceled-{name}") == text
+  }
+}
+
 // Returns the model as the season left it.
 fn type_season(seed: Int) -> Model {
   path: Path = "./season-{seed}"
@@ -220,9 +232,17 @@ fn type_season(seed: Int) -> Model {
   var desk = Desk { state: App.new(path, Sheet.new()) }
   var model = Model {}
   var earlier = List<Model>()
-  for _ in 0..400 {
+  var backup = (Sheet.new(), model)
+  for step in 0..400 {
+    if step % 40 == 0 { backup = (desk.state.sheet.value, model) }
+    stood = standing_papers(path)
     match rng.below(60) {
       0 => {
+        if step % 3 == 0 {
+          folder.save(path, backup.0)
+          model = backup.1
+        }
+
         desk = Desk { state: App.new(path, folder.load(path)) }
         earlier.clear()
       }
@@ -243,6 +263,7 @@ fn type_season(seed: Int) -> Model {
 
     _ = expect_table(edit desk, model)
     expect_papers(path, model)
+    expect_none_lost(path, stood)
   }
 
   desk.session.resize((400, 100))
