@@ -44,8 +44,10 @@
 - A change that can't be saved is refused, and is taken out of the file if it got that far. If the
   disk fails at that too, the clerk is told to check it at the next start.
 - Undo goes back as far as the start of the run, and skips an entry that changed nothing.
-- The papers are written from the sheet, and again at each start if they differ, so edits to them are
-  lost. One that no longer stands is renamed `canceled-…`, in place of an earlier one for that lot.
+- The papers are written from the sheet, and again at each start if they differ. One that's withdrawn,
+  replaced or edited by hand is renamed `canceled-…`, in place of an earlier one for that lot.
+- If an older `sheet.json` is put back, or it's missing, the papers of lots that aren't on the sheet
+  stay until a new lot takes their number, and are then renamed in the same way.
 - Only one copy of the program can have a folder open. It won't start on a damaged `sheet.json`, and
   leaves that as it is.
 - A date starts as today's in Ghana. Dates are only printed, and no rule depends on them.

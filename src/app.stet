@@ -120,8 +120,10 @@ fn App.replace_sheet(edit self, take next: Sheet, message: Str) {
     fail Problem { message: "Not recorded, as it can't be saved: {e}" }
   }
 
-  changed = next.lot_positions()
-    .filter(lot => next.lots[lot].dispatch() != @sheet.lots.get(lot)?.dispatch())
+  // A new lot's number can have papers already, if an older sheet was put back.
+  changed = next.lot_positions().filter(
+    lot => lot >= @sheet.lots.size or next.lots[lot].dispatch() != @sheet.lots[lot].dispatch()
+  )
   @verdicts = certification.judge(next)
   @sheet = Frozen.of(next)
   @notice = :done(message)

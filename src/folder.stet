@@ -36,13 +36,14 @@ pub fn file_papers(folder: Path, depot: Sheet, verdicts: [Verdict], lot: Size) {
   file_paper(folder, "L{lot + 1}-premium", reports.premium_list(depot, lot))
 }
 
-// A paper that no longer stands is renamed and not removed, since it may already have been sent.
+// A paper that no longer stands is renamed, and never removed or written over, since it may already
+// have been sent.
 fn file_paper(folder: Path, name: Str, wanted: Text?) {
   path: Path = "{folder}/{name}.txt"
-  is_filed = io.exists(path)
-  if wanted is some(text) {
-    if not is_filed or io.read(path) != text.bytes { io.save(path, text) }
-  } else if is_filed {
+  if read_if_there(path) is some(filed) {
+    if wanted is some(text) and filed == text.bytes { return }
     io.rename(path, "{folder}/canceled-{name}.txt")
   }
+
+  if wanted is some(text) { io.save(path, text) }
 }
