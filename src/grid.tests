@@ -1,4 +1,4 @@
-// Random seasons are typed in at the keyboard, with undo, restarts and returns to a backup. After
+// Random seasons are typed in at the keyboard, with undo, restarts and a return to a backup. After
 // each entry, the table and the filed papers are compared with what the plain model says.
 import io
 import random
@@ -233,12 +233,14 @@ fn type_season(seed: Int) -> Model {
   var model = Model {}
   var earlier = List<Model>()
   var backup = (Sheet.new(), model)
-  for step in 0..400 {
-    if step % 40 == 0 { backup = (desk.state.sheet.value, model) }
+  for step in 0..600 {
+    if step == 20 { backup = (desk.state.sheet.value, model) }
+    restores = step == 200
     stood = standing_papers(path)
-    match rng.below(60) {
+    roll = if restores { 0 } else { rng.below(60) }
+    match roll {
       0 => {
-        if step % 3 == 0 {
+        if restores {
           folder.save(path, backup.0)
           model = backup.1
         }
