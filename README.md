@@ -45,7 +45,8 @@ beside that, as `L1-dispatch-note.txt` and `L1-premium.txt`.
   it was given and nothing else. One that's refused changes nothing.
 - **Certification.** A lot that has any uncertified delivery in it, through any number of stages,
   isn't certified. One that holds only certified cocoa is, unless it or a lot in it weighed out with
-  over 1% more dry weight than went in. The verdicts that the program keeps are never out of date.
+  over 1% more dry weight than went in. The verdicts that the program keeps are never out of date,
+  and the status that's worded for the papers says "Certified" just when the verdict does.
 - **Losses.** A lot's drying loss and unexplained loss add up to what it lost, and the unexplained
   loss is the cocoa that's missing, to the nearest 0.01 kg. The forecast is right to the same 0.01 kg,
   and a loss is found to be large just when it's over 1% of the dry weight.

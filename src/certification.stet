@@ -112,17 +112,29 @@ pub proof fn mixing_never_certifies(depot: Sheet, delivery: Size, route: [Size])
   }
 }
 
-// Says whether a lot is certified, and if not, follows the mixing back to a cause.
+// Says whether a lot is certified, and if not, why not.
 pub fn explain(verdicts: [Verdict], lot: Size) -> Text {
+  // **The papers call a lot certified just when it is.**
+  claim if verdicts[lot] is :certified {
+    result == "Certified"
+  } else {
+    result.starts_with("Not certified")
+  }
+
+  if verdicts[lot] is :certified { "Certified" } else { "Not certified: {cause(verdicts, lot)}" }
+}
+
+// Follows the mixing back from a lot that isn't certified.
+fn cause(verdicts: [Verdict], lot: Size) -> Text {
   var at = lot
   while verdicts[at] is :mixed_with(:lot(earlier)) { at = earlier }
   match verdicts[at] {
-    :certified => "Certified"
-    :empty => "Not certified: L{at + 1} is empty"
-    :gained => "Not certified: L{at + 1} weighed out with more cocoa than went into it"
+    :certified => panic("only a source that isn't certified is blamed")
+    :empty => "L{at + 1} is empty"
+    :gained => "L{at + 1} weighed out with more cocoa than went into it"
     :mixed_with(source) => {
       by_way_of = if at == lot { "" } else { ", by way of L{at + 1}" }
-      "Not certified: it has uncertified cocoa from {source}{by_way_of}"
+      "it has uncertified cocoa from {source}{by_way_of}"
     }
   }
 }
