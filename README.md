@@ -61,8 +61,8 @@ beside that, as `L1-dispatch-note.txt` and `L1-premium.txt`.
 - **Dispatch notes.** Until a dispatch is canceled, no change touches its details, the weight that was
   sent, or the record of any delivery or lot that's in it. That its text then stays the same is only
   tested. Undo isn't such a change: it puts back an earlier sheet, and can take back a dispatch.
-- **Saving.** A changed sheet is shown only after the call that saves it has succeeded. What that call
-  writes, and where, is only tested.
+- **Saving.** A changed sheet is shown only after a save has been written and synced without an
+  error. What that save writes, and where, is only tested.
 
 The proofs are about calls that return, so they don't rule out a panic. They stop at the figures that
 are worked out, and don't cover how those are typed in or printed.

@@ -21,7 +21,12 @@ fn read_if_there(path: Path) -> List<u8>? {
   io.read(path) catch io.Error { reason: :missing, .. } { none }
 }
 
-pub fn save(folder: Path, depot: Sheet) { io.save("{folder}/sheet.json", sheet_file.encode(depot)) }
+pub fn save(folder: Path, depot: Sheet) {
+  // It succeeds only once the disk has the file.
+  claim if succeeds { io.save(durable: true) returned _ }
+
+  io.save("{folder}/sheet.json", sheet_file.encode(depot))
+}
 
 // A save can fail after the new file has taken the old one's place. This makes sure that the folder
 // doesn't have the sheet that was `refused`, and writes nothing if it never got there.
