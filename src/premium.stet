@@ -159,13 +159,16 @@ fn by_farmer(parts: [Part]) -> List<Share> {
   claim has_each_farmer_once(result, parts)
   claim result.sum(farmer => farmer.dry) == parts.sum(part => part.dry)
 
-  var farmers = List<Share>()
+  var farmers = List<Share>(), positions = Map<Text, Size>()
   for done, part in parts {
     invariant has_each_farmer_once(farmers, parts[..done])
+    invariant every at, farmer in farmers { positions.get(farmer.key) == at }
+    invariant every key, at in positions { at < farmers.size and farmers[at].key == key }
 
-    if farmers.find_where(farmer => farmer.key == part.key) is some(at) {
+    if positions.get(part.key) is some(at) {
       farmers[at].dry += part.dry
     } else {
+      positions[part.key] = farmers.size
       farmers.push(Share { key: part.key, farmer: part.farmer, dry: part.dry })
     }
   }
