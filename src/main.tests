@@ -47,6 +47,18 @@ test "a second copy is kept out, so it can't give the same cocoa away again" wit
   })
 }
 
+// The built program saved this, and it has every part of the format.
+const saved_sheet: [u8] = embed "golden/sheet.json"
+
+test "a sheet that was saved earlier opens, and its papers are filed" with scenarios {
+  scenarios.run(main, autostart: false, () => {
+    write_file("depot/sheet.json", saved_sheet)
+    press(start(), "\r", "Combined into L2")
+    expect read_file("depot/L1-premium.txt") is some(list)
+      and list.contains("Ɛsi Ofori  83.250  100.00%  178.50")
+  })
+}
+
 test "a damaged sheet is left as it is" with scenarios {
   scenarios.run(main, autostart: false, () => {
     write_file("depot/sheet.json", `{"deliveries":[`)
