@@ -3,15 +3,25 @@
 ## Open questions
 - **Who bears a loss that happens before lots are combined?** A farmer's "dry weight" is taken to be
   the dry weight that reached the lot being paid for. So an unexplained loss in an earlier lot falls
-  on that lot's farmers, in proportion. The other reading is the dry weight as delivered.
+  on that lot's farmers, in proportion. The other reading is the dry weight as delivered. If two
+  farmers bring the same, and a fifth of one's is lost on the way, they get 44% and 56%, not half each.
 - **What if a lot weighs more than its deliveries explain?** The brief speaks only of loss. The
   weighing is recorded as it is, and the gain is credited to no farmer. A gain of up to 1% of the dry
   weight is put down to the scale and the moisture meter. A larger one is cocoa from nowhere, so the
-  lot isn't certified. The 1% is our figure, and the certifier may have another.
+  lot isn't certified. The 1% is our figure, and the certifier may have another. It's allowed afresh
+  at each stage, so ten stages can turn 100 kg into 110.45 kg that's certified. The alternative is to
+  limit all the gain that's traced to a lot.
+- **Can a delivery lose its certificate after part of it has been sent?** Today the correction is
+  refused until that dispatch is canceled, so the lots that hold the rest stay certified. The
+  alternative is a withdrawal that reaches only what's still in the depot.
+- **Should the papers list deliveries of which only a trace is left?** They list every one. If each
+  lot takes the last one's remainder, that's the whole season so far, mostly as 0.000 kg. With 20,000
+  deliveries in 800 such lots, the last note has 20,000 lines, the papers fill 570 MB and a start takes
+  8 s. The alternative is one line for all the traces.
 - **Does rule 5 have to hold to the milligram over several lots together?** It does for each lot. But
   each is rounded by itself, so that no dispatch note depends on another, and a delivery that's split
   among several can be credited with a few milligrams more than it brought. Papers print whole grams,
-  so their figures can add up to a gram or so more.
+  so their figures can add up to half a gram more for each lot.
 
 ## Rules that must always hold
 1. No delivery gives more kilograms than it holds, and no lot does either.
@@ -40,7 +50,7 @@
 - A farmer is known by name, whatever its capitals, spacing and invisible characters. Two farmers with
   one name have to be told apart in it, as by a passbook number.
 - Odd pesewas go to the farmers who lost most by rounding, and in a tie to the one whose delivery was
-  recorded first.
+  recorded first. A tie is of traced weights, so an odd milligram can decide between equal deliveries.
 - A change that can't be saved is refused, and is taken out of the file if it got that far. If the
   disk fails at that too, the clerk is told to check it at the next start.
 - Undo goes back as far as the start of the run, and skips an entry that changed nothing.

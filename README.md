@@ -71,8 +71,8 @@ are worked out, and don't cover how those are typed in or printed.
 These are compared with a plain model (src/model.tests) over random seasons:
 - Every word and figure of the makeup page, the dispatch note and the premium list, including the
   cause that's named for a lot that isn't certified.
-- The table and the filed papers after every entry, when a season is typed at the keyboard with undo
-  and restarts.
+- The table and the filed papers after every entry, when a season is typed at the keyboard with undo,
+  restarts and a return to a backup. A paper that's replaced has to be kept as canceled.
 - That a note's text doesn't change, that a saved sheet reads back, and that names match whatever
   their capitals.
 - That all the dispatches together credit a delivery with no more than it brought, apart from rounding,
@@ -82,6 +82,8 @@ These are tested in other ways:
 - The built program's shares are compared with exact fractions, for a season of 20,000 deliveries.
 - A name is tried with every kind of space and invisible character.
 - Layout, moving about, hiding, messages and who gets an odd pesewa have examples.
-- Saving is tried with a kill, a failing disk and a second copy of the program.
+- Typed kilograms go only into the cell where they began, whichever two keys follow.
+- Saving is tried with a kill, a failing disk and a second copy of the program. A change that's refused
+  has to be out of the file, or the clerk warned that it may not be.
 
 The range of each number is checked at run time, when it's typed or read from the file.
