@@ -32,6 +32,7 @@ pub fn judge(depot: Sheet) -> List<Verdict> {
     prove every i in 0..=at {
       is_right(depot, verdicts.with_item_at(lot, verdict), order[i])
     } by {
+      // None of them takes from this lot.
       later_verdict_is_ignored(depot, verdicts, order[i], lot, verdict)
     }
 
