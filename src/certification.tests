@@ -1,4 +1,5 @@
-import ./samples { add_filled_lot, delivery, two_stages }
+import ./reports
+import ./samples { add_filled_lot, add_weighed_lot, delivery, passed_through, to_tema, two_stages }
 import ./sheet { Weighing }
 
 test "one uncertified delivery is enough, until it's taken out again" {
@@ -43,4 +44,35 @@ test "the cause that's named doesn't depend on the order of typing" {
 
   add_filled_lot(edit depot, [(:delivery(1), 1), (:delivery(0), 1)])
   expect judge(depot) == [:mixed_with(:delivery(0))]
+}
+
+test "gains add up through the stages, and the note names the lot where they passed 1%" {
+  var depot = passed_through([1010, 1020.10, 1030.30, 1040.60])
+  depot.dispatch(3, to_tema())
+  expect judge(depot) == [:certified, :gained, :mixed_with(:lot(1)), :mixed_with(:lot(2))]
+  expect reports.dispatch_note(depot, judge(depot), 3) is some(note)
+    and note.contains("Not certified: L2 weighed out with more cocoa than went into it")
+}
+
+test "gains that add up to exactly 1% pass" {
+  expect judge(passed_through([1006, 1010])) == [:certified, :certified]
+  expect judge(passed_through([1006, 1010.01])) == [:certified, :gained]
+}
+
+test "a part of a lot carries its part of the gain" {
+  var depot = passed_through([1010])
+  depot.add_delivery(delivery("Esi", 1000, 7.5))
+  add_weighed_lot(edit depot, [(:lot(0), 505), (:delivery(1), 1000)], 1515)
+  add_weighed_lot(edit depot, [(:lot(0), 333.33)], 333.33)
+  add_filled_lot(edit depot, [(:lot(2), 0.01)])
+  expect judge(depot) == [:certified, :certified, :certified, :certified]
+  depot.weigh(1, Weighing { weight: 1515.01, moisture: 7.5 })
+  expect judge(depot) == [:certified, :gained, :certified, :certified]
+}
+
+test "a loss shrinks an earlier gain in proportion, and doesn't cancel it" {
+  depot = passed_through([1008, 1000, 1008])
+  expect judge(depot) == [:certified, :certified, :gained]
+  page = reports.pages(depot, judge(depot), 2)[0].text.words().list().join(" ")
+  expect page.contains("yes 917.659 98.42% Unexplained gain 14.741 1.58%")
 }

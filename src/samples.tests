@@ -19,6 +19,25 @@ pub fn add_filled_lot(edit depot: Sheet, draws: [(Source, Weight)]) {
   for (source, weight) in draws { depot.set_draw(depot.lots.size - 1, source, weight) }
 }
 
+// The lot weighs out at 7.5% moisture.
+pub fn add_weighed_lot(edit depot: Sheet, draws: [(Source, Weight)], weight: Weight) {
+  add_filled_lot(edit depot, draws)
+  depot.weigh(depot.lots.size - 1, Weighing { weight, moisture: 7.5 })
+}
+
+// A delivery of 1,000 kg goes through a lot for each weight, and each takes all of the one before.
+pub fn passed_through(weights: [Weight]) -> Sheet {
+  var depot = Sheet.new()
+  depot.add_delivery(delivery("Ama", 1000, 7.5))
+  var draw: (Source, Weight) = (:delivery(0), 1000)
+  for at, weight in weights {
+    add_weighed_lot(edit depot, [draw], weight)
+    draw = (:lot(at), weight)
+  }
+
+  depot
+}
+
 // L1 is dried from D1 and D2. L2 is filling, with part of L1 and all of D3, which isn't certified.
 pub fn two_stages() -> Sheet {
   var depot = Sheet.new()
