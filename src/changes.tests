@@ -3,7 +3,7 @@ import random
 import ./amounts { Kg }
 import ./certification
 import ./makeup
-import ./model { Model, any_change, float }
+import ./model { Model, any_change, any_lot_near_the_limit, float }
 import ./premium
 import ./reports
 import ./sheet_file
@@ -118,4 +118,33 @@ test "the sheet agrees with the model, in seasons that reach deep blends" {
   set_time_limit(120s)
   depths = List.filled_by(300, seed => run_season(seed))
   expect depths.count(depth => depth >= 3) >= 30
+}
+
+test "a lot of certified deliveries is certified just while it's within 1% of them, at any stage" {
+  var certified_with_gain = 0, stopped_by_earlier_gain = 0
+  for seed in 0..300 {
+    var rng = random.new(u64.wrap(seed)), depot = Sheet.new(), model = Model {}
+    for _ in 0..10 {
+      for change in any_lot_near_the_limit(edit rng, model) {
+        change.apply(edit depot)
+        model.make(change)
+      }
+    }
+
+    for lot, verdict in certification.judge(depot) {
+      // Whatever the model says, no paper has Certified above a gain that's a gram too large.
+      traced = makeup.of_lot(depot, lot)
+      if verdict is :certified {
+        expect traced.unexplained < traced.by_delivery.values().sum() / 100 + 1000
+        if traced.unexplained > 0 { certified_with_gain += 1 }
+      }
+
+      expect (verdict is :certified) == model.is_certified(:lot(lot))
+      if verdict is :gained and drying.finding(depot, lot) == :within_tolerance {
+        stopped_by_earlier_gain += 1
+      }
+    }
+  }
+
+  expect certified_with_gain >= 500 and stopped_by_earlier_gain >= 100
 }

@@ -65,6 +65,18 @@ pub fn Model.fraction(self, source: Source, delivery: Size) -> F64 {
   if total == 0.0 { 0.0 } else { total / max(@dry_in(lot), @dry_out(lot)) }
 }
 
+// How much of it came from any delivery. The rest is gain.
+pub fn Model.delivered_fraction(self, source: Source) -> F64 {
+  :lot(lot) = source else return 1.0
+  @delivered_in(lot) / max(@dry_in(lot), @dry_out(lot))
+}
+
+pub fn Model.delivered_in(self, lot: Size) -> F64 {
+  var total = 0.0
+  for inner, kg in @lots[lot].takes { total += @dry(inner, kg) * @delivered_fraction(inner) }
+  total
+}
+
 pub fn Model.contains(self, whole: Source, part: Source) -> Bool {
   whole == part or (whole is :lot(at) and @lots[at].takes.any((inner, _) => @contains(inner, part)))
 }
@@ -90,7 +102,7 @@ pub fn Model.is_certified(self, source: Source) -> Bool {
     :delivery(at) => @deliveries[at].is_certified
     :lot(at) => not @lots[at].takes.is_empty()
       and @lots[at].takes.all((inner, _) => @is_certified(inner))
-      and @dry_out(at) <= @dry_in(at) * 1.01 + 1e-9
+      and @dry_out(at) <= @dry_out(at) * @delivered_fraction(source) * 1.01 + 1e-9
   }
 }
 
@@ -188,4 +200,36 @@ pub fn any_change(edit rng: random.Rng, model: Model) -> Change {
     }
     else => :set_draw(lot, source, Weight.of(model.left(source).div(2 + rng.below(4), :down)))
   }
+}
+
+// The changes that fill and weigh a new lot, from a new certified delivery or from earlier lots.
+// It's often weighed with no gain, or within 0.01 kg of all the gain that it may have.
+pub fn any_lot_near_the_limit(edit rng: random.Rng, model: Model) -> List<Change> {
+  lot = model.lots.size
+  moisture = Percent.units(if rng.below(3) > 0 { 75 } else { rng.below(200) })
+  var changes: List<Change> = [:add_lot]
+  for source in model.sources() {
+    if rng.below(if model.is_certified(source) { 2 } else { 12 }) > 0 { continue }
+    kg = Weight.of(model.left(source).div(1 + rng.below(3), :down)) else continue
+    changes.push(:set_draw(lot, source, kg))
+  }
+
+  if changes.size == 1 or rng.below(3) == 0 {
+    weighing = Weighing { weight: Kg.units((1 + rng.below(99)) * 10.pow(rng.below(6))), moisture }
+    delivery = Delivery { date: any_date(edit rng), farmer: "Ama", weighing, is_certified: true }
+    changes.push(:add_delivery(delivery))
+    changes.push(:set_draw(lot, :delivery(model.deliveries.size), weighing.weight))
+  }
+
+  var filled = copy model
+  for change in changes { filled.make(change) }
+  dry = match rng.below(3) {
+    0 => filled.dry_in(lot)
+    1 => filled.dry_in(lot) * (0.99 + 0.02 * rng.float())
+    else => filled.delivered_in(lot) * 1.01
+  }
+
+  hundredths = (dry * 100_000.0 / F64(1000 - moisture.units) + 1e-6).floor() + F64(rng.below(4) / 3)
+  weight = Kg.units(hundredths.to_int_clamped(1, 100_000_000))
+  changes + [:weigh(lot, Weighing { weight, moisture })]
 }
