@@ -12,6 +12,7 @@ None.
    each lot by itself, and not about several together.
 6. What a dispatch note says can't change unless the dispatch is canceled.
 7. What the sheet shows has been saved.
+8. No certified lot holds more than 1% of cocoa from nowhere, however many stages it went through.
 
 ## Other rules
 - Weights are from 0.01 to 1,000,000 kg, moisture is from 0 to 99.9%, and money is in cedis and
@@ -25,8 +26,12 @@ None.
   delivery's figures on several notes can add up to half a gram too much for each.
 - A loss before lots are combined falls on that lot's farmers, in proportion. So a farmer's dry weight
   is what reached the lot that's paid for, and not what she delivered.
-- A weighing with a gain is recorded as it is, and the gain is credited to no farmer. A lot that gains
-  over 1% of its dry weight isn't certified.
+- A weighing with a gain is recorded as it is, and the gain is credited to no farmer.
+- A lot isn't certified if the gain traced to it is more than 1% of the dry weight traced to its
+  deliveries. Exactly 1% passes, and a loss shrinks both in proportion. Rounding may decide only within
+  a gram of the limit, in the lot's favor, and never for a lot made of deliveries alone.
+- A lot that takes only from certified sources, and gains nothing itself, stays certified. No mixing
+  wins certification back. The status names the lot where the limit was passed.
 - An empty lot isn't certified. A delivery's certification has to be answered, and has no default.
 - A dispatch sends all that's left of a lot. To send a part, take that part into a new lot.
 - A delivery or a weighing can be corrected, and later lots follow. That's refused if it would hold

@@ -43,10 +43,15 @@ beside that, as `L1-dispatch-note.txt` and `L1-premium.txt`.
   lot is ever mixed into itself. This holds for a sheet that's read from an edited file too.
 - **Changes.** Each change to the sheet is accepted just when its rules allow, and then records what
   it was given and nothing else. One that's refused changes nothing.
-- **Certification.** A lot that has any uncertified delivery in it, through any number of stages,
-  isn't certified. One that holds only certified cocoa is, unless it or a lot in it weighed out with
-  over 1% more dry weight than went in. The verdicts that the program keeps are never out of date,
-  and the status that's worded for the papers says "Certified" just when the verdict does.
+- **Certification.** A lot is certified just when it holds something, every delivery or lot that it
+  takes from is certified, and its gain is within the limit. So no mixing wins certification back. The
+  verdicts that the program keeps are never out of date, and the status that's worded for the papers
+  says "Certified" just when the verdict does.
+- **Gain.** A lot is within the limit if the gain from all its stages, as an exact fraction, is at most
+  1% of the dry weight from its deliveries. It isn't if that's more, except by up to one part in 10^18
+  of the lot for each stage, and with no exception for a lot made of deliveries alone. A lot that
+  gains nothing is within the limit if its sources are. That the makeup prints the same gain is only
+  tested.
 - **Losses.** A lot's drying loss and unexplained loss add up to what it lost, and the unexplained
   loss is the cocoa that's missing, to the nearest 0.01 kg. The forecast is right to the same 0.01 kg,
   and a loss is found to be large just when it's over 1% of the dry weight.
@@ -75,6 +80,7 @@ These are compared with a plain model (src/model.tests) over random seasons:
   restarts and a return to a backup. A paper that's replaced has to be kept as canceled.
 - That a note's text doesn't change, that a saved sheet reads back, and that names match whatever
   their capitals.
+- That no certified lot's makeup has a gain that's a gram over 1%, in blends that are close to it.
 - That all the dispatches together credit a delivery with no more than it brought, apart from rounding,
   for which the test allows 20 mg.
 

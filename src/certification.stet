@@ -1,11 +1,11 @@
 // Which lots are certified, and why the others aren't.
-import ./drying
+import ./gain
 import ./sheet { Sheet, Source }
 
 pub type Verdict =
   | certified
   | empty
-  // It weighed out with more cocoa than went in, so some of it has no known source.
+  // It weighed out with more cocoa than went in, and that took its gain from all stages over 1%.
   | gained
   // It takes from this source, which isn't certified.
   | mixed_with(Source)
@@ -22,11 +22,12 @@ pub fn judge(depot: Sheet) -> List<Verdict> {
   claim are_right(depot, result)
 
   var verdicts = List.filled(depot.lots.size, Verdict.empty)
+  is_over = gain.over_the_limit(depot)
   order = depot.mixing_order()
   for at, lot in order {
     invariant every done in order[..at] { is_right(depot, verdicts, done) }
 
-    verdict = judge_lot(depot, verdicts, lot)
+    verdict = judge_lot(depot, verdicts, lot, is_over[lot])
 
     // The lots that were judged earlier are no deeper, so this verdict leaves theirs right.
     prove every i in 0..=at {
@@ -43,8 +44,9 @@ pub fn judge(depot: Sheet) -> List<Verdict> {
 }
 
 // Needs the verdicts of the lots that this one takes from.
-fn judge_lot(depot: Sheet, verdicts: [Verdict], lot: Size) -> Verdict {
+fn judge_lot(depot: Sheet, verdicts: [Verdict], lot: Size, has_too_much_gain: Bool) -> Verdict {
   require verdicts.size == depot.lots.size and lot < depot.lots.size
+  proved require has_too_much_gain == gain.is_too_much(depot, lot)
 
   claim (result is :certified) == qualifies(depot, verdicts, lot)
 
@@ -55,14 +57,14 @@ fn judge_lot(depot: Sheet, verdicts: [Verdict], lot: Size) -> Verdict {
     depot.lots[lot].draws.keys().filter(source => not is_certified(depot, verdicts, source))
   if uncertified.min_by(source => source.rank()) is some(first) { return :mixed_with(first) }
 
-  if drying.finding(depot, lot) == :large_gain { :gained } else { :certified }
+  if has_too_much_gain { :gained } else { :certified }
 }
 
 // A lot is certified just when it holds something, all that it took is certified, and it hasn't
-// gained cocoa from nowhere.
+// too much cocoa from nowhere.
 spec fn qualifies(depot: Sheet, verdicts: [Verdict], lot: Size) -> Bool {
   not depot.lots[lot].draws.is_empty()
-    and not drying.has_gained_too_much(depot, lot)
+    and not gain.is_too_much(depot, lot)
     and every source, _ in depot.lots[lot].draws {
       match source {
         :delivery(at) => depot.deliveries[at].is_certified

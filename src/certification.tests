@@ -1,3 +1,4 @@
+import ./amounts { Weight }
 import ./reports
 import ./samples { add_filled_lot, add_weighed_lot, delivery, passed_through, to_tema, two_stages }
 import ./sheet { Weighing }
@@ -75,4 +76,27 @@ test "a loss shrinks an earlier gain in proportion, and doesn't cancel it" {
   expect judge(depot) == [:certified, :certified, :gained]
   page = reports.pages(depot, judge(depot), 2)[0].text.words().list().join(" ")
   expect page.contains("yes 917.659 98.42% Unexplained gain 14.741 1.58%")
+}
+
+test "no mixing or loss wins certification back" {
+  var depot = passed_through([1006, 1010.01])
+  depot.add_delivery(delivery("Esi", 100_000, 7.5))
+  add_weighed_lot(edit depot, [(:lot(1), 0.01), (:delivery(1), 100_000)], 99_000)
+  expect explain(judge(depot), 2)
+    == "Not certified: L2 weighed out with more cocoa than went into it"
+}
+
+test "a thousand of the smallest gains are counted exactly" {
+  verdicts = judge(passed_through(List.filled_by(1001, at => Weight.units(100_001 + at))))
+  expect verdicts == List.filled(1000, Verdict.certified) + [:gained]
+}
+
+test "the heaviest lots can be all gain, and still be combined" {
+  var depot = passed_through([])
+  for _ in 0..20 {
+    add_weighed_lot(edit depot, [(:delivery(0), 0.01)], 1_000_000)
+  }
+
+  add_filled_lot(edit depot, List<(Source, Weight)>.filled_by(20, at => (:lot(at), 1_000_000)))
+  expect judge(depot) == List.filled(20, Verdict.gained) + [:mixed_with(:lot(0))]
 }

@@ -99,7 +99,7 @@ pub type Finding = within_tolerance | large_loss | large_gain
 pub fn finding(depot: Sheet, lot: Size) -> Finding? {
   spec went_in = exact_dry_in(depot, lot)
   claim (result is none) == (depot.lots[lot].stage is :filling)
-  claim (result == :large_gain) == has_gained_too_much(depot, lot)
+  claim (result == :large_gain) == (100 * exact_gain(depot, lot) > went_in)
   claim (result == :large_loss) == (100 * exact_gain(depot, lot) < -went_in)
 
   out = try depot.lots[lot].weighing()
@@ -146,11 +146,6 @@ pub spec fn exact_dry_held(depot: Sheet, lot: Size) -> Int {
 
 pub spec fn exact_gain(depot: Sheet, lot: Size) -> Int {
   exact_dry_held(depot, lot) - exact_dry_in(depot, lot)
-}
-
-// It weighed out with over 1% more dry weight than went in.
-pub spec fn has_gained_too_much(depot: Sheet, lot: Size) -> Bool {
-  100 * exact_gain(depot, lot) > exact_dry_in(depot, lot)
 }
 
 // `kg` at this moisture has this dry weight, to the nearest 0.01 kg.
