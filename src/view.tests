@@ -4,7 +4,7 @@ import ./certification
 import ./desk { Desk, clear, down, escape, home, page_down, page_up, right }
 import ./folder
 import ./reports
-import ./samples { two_stages }
+import ./samples { passed_through, two_stages }
 import ./sheet { Sheet }
 
 with Fs, Disk, FileInfo, FileControl = FakeDisk.new()
@@ -133,6 +133,15 @@ test "a lot shows a forecast until it's weighed, and then its two kinds of loss"
   after = desk.press("148\r7\r")
   expect shows(after, "Drying loss │ 7.57 1.08") and shows(after, "Unexplained loss │ 2.43 0.92")
   expect shows(desk.press("o"), "Stage │ weighed filling")
+}
+
+test "a gain is called a gain, and the clerk is told if it costs the lot its certification" {
+  var desk = Desk { state: App.new(".", passed_through([])) }
+  expect desk.press("law1006\r7.5\r").lines().has("L1 has an unexplained gain of 6.00 kg.")
+  expect desk.press("l{down}aw1010\r7.5\r").lines().has("L2 has an unexplained gain of 4.00 kg.")
+  expect desk.press("w{clear}1010.01\r\r")
+    .lines()
+    .has("L2 has an unexplained gain of 4.01 kg, so it isn't certified.")
 }
 
 test "a weighing that's refused leaves its form open" {
