@@ -62,6 +62,24 @@ fn expect_nothing_sent_twice(depot: Sheet, model: Model) {
   }
 }
 
+// Checks what the clerk is told of a weighing that has just been made.
+fn expect_weighing_message(depot: Sheet, model: Model, change: Change) {
+  :weigh(lot, out) = change else return
+  dried = model.dried_to(lot, out.moisture)
+  gain = "L{lot + 1} has an unexplained gain of {(out.weight - dried).text().with_commas()} kg"
+  would_be_certified = model.lots[lot].takes.all((source, _) => model.is_certified(source))
+  expected = if would_be_certified and not model.is_certified(:lot(lot)) {
+    "{gain}, so it isn't certified."
+  } else if out.weight > dried {
+    "{gain}."
+  } else {
+    "L{lot + 1} lost {(model.lots[lot].taken_in() - dried).text().with_commas()} kg in drying,"
+      + " and {(dried - out.weight).text().with_commas()} kg is unexplained."
+  }
+
+  expect change.describe(depot) == expected
+}
+
 fn notes(depot: Sheet) -> List<Text?> {
   verdicts = certification.judge(depot)
   depot.lot_positions().map(lot => reports.dispatch_note(depot, verdicts, lot))
@@ -90,6 +108,7 @@ fn run_season(seed: Int) -> Int {
     }
 
     model.make(change)
+    expect_weighing_message(depot, model, change)
     notes_now = notes(depot)
     for lot, note in notes_before {
       expect note is none or change == :cancel_dispatch(lot) or notes_now[lot] == note
@@ -128,6 +147,7 @@ test "a lot of certified deliveries is certified just while it's within 1% of th
       for change in any_lot_near_the_limit(edit rng, model) {
         change.apply(edit depot)
         model.make(change)
+        expect_weighing_message(depot, model, change)
       }
     }
 
