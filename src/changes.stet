@@ -1,5 +1,6 @@
 // Each thing that the clerk can do to the sheet, and what she's told about it.
 import ./amounts { Premium, Weight, cedis_text, kg_text }
+import ./certification
 import ./drying
 import ./names
 import ./sheet { Delivery, Dispatch, Refusal, Sheet, Source, Weighing }
@@ -37,10 +38,7 @@ pub fn Change.describe(self, after: Sheet) -> Text {
     :add_lot => "L{after.lots.size} is ready to fill."
     :set_draw(lot, source, some(weight)) => "L{lot + 1} takes {kg_text(weight)} kg from {source}."
     :set_draw(lot, source, none) => "L{lot + 1} takes nothing from {source}."
-    :weigh(lot, _) => {
-      losses = drying.losses(after, lot) else panic("it has just been weighed")
-      "L{lot + 1} lost {kg_text(losses.drying)} kg in drying, and {kg_text(losses.unexplained)} kg is unexplained."
-    }
+    :weigh(lot, _) => describe_weighing(after, lot)
     :reopen(lot) => "L{lot + 1} is open again, and will have to be weighed."
     :dispatch(lot, dispatch) =>
       "L{lot + 1} is dispatched to {dispatch.buyer}. Print L{lot + 1}-dispatch-note.txt."
@@ -60,6 +58,15 @@ fn describe_delivery(depot: Sheet, at: Size) -> Text {
   is_new = depot.deliveries.count(other => names.key(other.farmer) == key) == 1
   remark = if is_new { ", who is new to this sheet" } else { "" }
   "D{at + 1} is {kg_text(delivery.weighing.weight)} kg from {delivery.farmer}{remark}."
+}
+
+// A gain that costs the lot its certification is reported even if it rounds to 0.00 kg.
+fn describe_weighing(depot: Sheet, lot: Size) -> Text {
+  losses = drying.losses(depot, lot) else panic("it has just been weighed")
+  gain = "L{lot + 1} has an unexplained gain of {kg_text(-losses.unexplained)} kg"
+  if certification.judge(depot)[lot] is :gained { return "{gain}, so it isn't certified." }
+  if losses.unexplained < 0 { return "{gain}." }
+  "L{lot + 1} lost {kg_text(losses.drying)} kg in drying, and {kg_text(losses.unexplained)} kg is unexplained."
 }
 
 pub fn explain(refusal: Refusal) -> Text {

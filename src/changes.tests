@@ -6,6 +6,7 @@ import ./makeup
 import ./model { Model, any_change, any_lot_near_the_limit, float }
 import ./premium
 import ./reports
+import ./samples { passed_through }
 import ./sheet_file
 
 fn expect_same_lot(depot: Sheet, model: Model, lot: Size) {
@@ -167,4 +168,12 @@ test "a lot of certified deliveries is certified just while it's within 1% of th
   }
 
   expect certified_with_gain >= 500 and stopped_by_earlier_gain >= 100
+}
+
+test "the clerk is told of a gain that costs certification, even if it's under 0.005 kg" {
+  // L1 is at the limit, with 934.250 kg dry, and this comes to 934.251 kg.
+  var depot = passed_through([1010, 1010])
+  change = Change.weigh(1, Weighing { weight: 1012.19, moisture: 7.7 })
+  change.apply(edit depot)
+  expect change.describe(depot) == "L2 has an unexplained gain of 0.00 kg, so it isn't certified."
 }
