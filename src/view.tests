@@ -45,6 +45,18 @@ test "the table shows what each lot takes, and what's left" {
   expect shows(screen, "90.00 │ · 100.00") and shows(screen, "Taken in │ 200.00 150.00")
 }
 
+test "namesakes can be told apart at 80 columns with three lots" {
+  var desk = empty_desk()
+  for number in ["0412", "0977"] {
+    _ = desk.press("nAkosua Frimpong Mensah {number}\r62.5\r9\ry\r\r")
+  }
+
+  screen = desk.press("lll")
+  expect shows(screen, "D1 Akosua Fr…nsah 0412 62.50")
+    and shows(screen, "D2 Akosua Fr…nsah 0977 62.50")
+  expect shows(desk.press("u"), "D1 Akosua Frimpong Mensah 0412 62.50")
+}
+
 test "the table scrolls to keep the cursor in sight" {
   var desk = sample_desk()
   for _ in 0..30 { _ = desk.press("nEsi\r1\r8\ry\r\rl") }
