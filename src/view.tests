@@ -1,10 +1,11 @@
 import io
 import system { FakeDisk }
+import unicode
 import ./certification
 import ./desk { Desk, clear, down, escape, home, page_down, page_up, right }
 import ./folder
 import ./reports
-import ./samples { passed_through, two_stages }
+import ./samples { delivery, passed_through, two_stages }
 import ./sheet { Sheet }
 
 with Fs, Disk, FileInfo, FileControl = FakeDisk.new()
@@ -55,6 +56,32 @@ test "namesakes can be told apart at 80 columns with three lots" {
   expect shows(screen, "D1 Akosua Fr…nsah 0412 62.50")
     and shows(screen, "D2 Akosua Fr…nsah 0977 62.50")
   expect shows(desk.press("u"), "D1 Akosua Frimpong Mensah 0412 62.50")
+}
+
+test "at any width, a name is whole if it fits, or else keeps its start and its last five columns" {
+  letter = each("a", "ɛ\u{301}", "李", "a李", "🇬🇭")
+  names: List<Text> = List.filled_by(32, count => "K{letter.repeat(count)}{"z".repeat(count % 3)}")
+  var depot = Sheet.new()
+  for name in names { depot.add_delivery(delivery(name, 50, 8)) }
+  var desk = Desk { state: App.new(".", depot) }
+  for room in 12..=30 {
+    desk.session.resize((room + 42, 60))
+    rows = desk.press("").lines().filter(line => line.starts_with(" D"))
+    for at, name in names {
+      cell = rows[at].cut_text("  50.00").0[" D32 ".size..]
+      expect unicode.display_width(cell) == room
+      if unicode.display_width(name) <= room {
+        expect cell.trim() == name
+      } else {
+        expect cell.trim().cut_text("…") is (start, some(end))
+          and name.starts_with(start)
+          and unicode.display_width(start) >= 4
+          and name.ends_with(end)
+          and unicode.display_width(end) >= 5
+          and unicode.grapheme_start(name, name.size - end.size) == name.size - end.size
+      }
+    }
+  }
 }
 
 test "the table scrolls to keep the cursor in sight" {
