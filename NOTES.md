@@ -43,6 +43,7 @@ None.
   be canceled until the premium is set to 0.
 - A farmer is known by name, whatever its capitals, spacing and invisible characters. Two farmers with
   one name have to be told apart in it, as by a passbook number.
+- The table cuts a name that doesn't fit in its middle, and keeps at least its last five columns.
 - Odd pesewas go to the farmers who lost most by rounding, and in a tie to the one whose delivery was
   recorded first. A tie is of traced weights, so an odd milligram can decide between equal deliveries.
 - A change that can't be saved is refused, and is taken out of the file if it got that far. If the

@@ -80,13 +80,14 @@ These are compared with a plain model (src/model.tests) over random seasons:
   restarts and a return to a backup. A paper that's replaced has to be kept as canceled.
 - That a note's text doesn't change, that a saved sheet reads back, and that names match whatever
   their capitals.
+- The message after a weighing.
 - That no certified lot's makeup has a gain that's a gram over 1%, in blends that are close to it.
 - That all the dispatches together credit a delivery with no more than it brought, apart from rounding,
   for which the test allows 20 mg.
 
 These are tested in other ways:
 - The built program's shares are compared with exact fractions, for a season of 20,000 deliveries.
-- A name is tried with every kind of space and invisible character.
+- A name is tried with every kind of space and invisible character, and in the table at every width.
 - Layout, moving about, hiding, messages and who gets an odd pesewa have examples.
 - Typed kilograms go only into the cell where they began, whichever two keys follow.
 - Saving is tried with a kill, a failing disk and a second copy of the program. A change that's refused
