@@ -13,6 +13,7 @@ None.
 6. What a dispatch note says can't change unless the dispatch is canceled.
 7. What the sheet shows has been saved.
 8. No certified lot holds more than 1% of cocoa from nowhere, however many stages it went through.
+9. A paper accounts for all of its weight and money, and everyone who's owed a pesewa has a line to sign.
 
 ## Other rules
 - Weights are from 0.01 to 1,000,000 kg, moisture is from 0 to 99.9%, and money is in cedis and
@@ -34,6 +35,9 @@ None.
   wins certification back. The status names the lot where the limit was passed.
 - An empty lot isn't certified. A delivery's certification has to be answered, and has no default.
 - A dispatch sends all that's left of a lot. To send a part, take that part into a new lot.
+- On a dispatch note, two or more deliveries that would print as 0.000 kg become one line after the
+  others, as in "Traces of 183 deliveries". It has their summed dry weight and share, no date, and NO
+  under Certified if any of them is uncertified. The makeup page lists every delivery.
 - A delivery or a weighing can be corrected, and later lots follow. That's refused if it would hold
   less than it has given, or if any of it has been dispatched.
 - A delivery that's partly sent loses its certificate only after that dispatch is canceled, since its

@@ -233,3 +233,29 @@ pub fn any_lot_near_the_limit(edit rng: random.Rng, model: Model) -> List<Change
   weight = Kg.units(hundredths.to_int_clamped(1, 100_000_000))
   changes + [:weigh(lot, Weighing { weight, moisture })]
 }
+
+// The changes that fill and weigh a new lot with the last one's remainder, and send and pay that
+// one.
+pub fn any_lot_with_a_remainder(edit rng: random.Rng, model: Model) -> List<Change> {
+  lot = model.lots.size
+  var changes: List<Change> = [:add_lot], kg = 0.0
+  for at in model.deliveries.size..=model.deliveries.size + rng.below(3) {
+    delivery = Delivery {
+      ..any_delivery(edit rng),
+      farmer: "F{rng.below(9)}",
+      is_struck_out: false,
+    }
+
+    changes.push(:add_delivery(delivery))
+    changes.push(:set_draw(lot, :delivery(at), delivery.weighing.weight))
+    kg += float(delivery.weighing.weight)
+  }
+
+  if lot > 0 {
+    changes.push(:set_draw(lot, :lot(lot - 1), Weight.units(1 + rng.below(50))))
+    changes.push(:dispatch(lot - 1, any_dispatch(edit rng)))
+    changes.push(:set_premium(lot - 1, Premium.units(1 + rng.below(10.pow(rng.below(8))))))
+  }
+
+  changes + [:weigh(lot, weighing_near(edit rng, kg))]
+}

@@ -2,7 +2,7 @@
 import random
 import ./amounts { Kg }
 import ./certification
-import ./model { Model, any_change }
+import ./model { Model, any_change, any_lot_with_a_remainder }
 import ./reports
 import ./sheet { Sheet, Source }
 
@@ -65,16 +65,39 @@ fn status(model: Model, lot: Size, at: Size) -> Text {
   }
 }
 
-fn traced_lines(model: Model, lot: Size, dry: F64, text: Str) -> List<Text> {
+// The deliveries that share a line on a note. Close to half a gram, the note may go either way.
+fn traces_in(model: Model, lot: Size, dry: F64, text: Str) -> List<Size> {
+  traces = deliveries_in(model, lot).filter(at => {
+    slack = if text.contains("\nD{at + 1} ") { -rounding } else { rounding }
+    dry * model.fraction(:lot(lot), at) < 0.0005 + slack
+  })
+
+  if traces.size >= 2 { traces } else { [] }
+}
+
+fn traced_lines(model: Model, lot: Size, dry: F64, text: Str, traces: [Size]) -> List<Text> {
   var lines: List<Text> = ["Traced to Delivered Certified Dry kg Share"], gain = dry
+  var in_traces = 0.0
   for at in deliveries_in(model, lot) {
     delivery = model.deliveries[at]
     part = dry * model.fraction(:lot(lot), at)
+    gain -= part
+    if traces.has(at) {
+      in_traces += part
+      continue
+    }
+
     certified = if delivery.is_certified { "yes" } else { "NO" }
     lines.push(
       "D{at + 1} {delivery.farmer} {delivery.date} {certified} {grams(part)} {percent(part, dry)}"
     )
-    gain -= part
+  }
+
+  if not traces.is_empty() {
+    certified = if traces.any(at => not model.deliveries[at].is_certified) { "NO" } else { "yes" }
+    lines.push(
+      "Traces of {traces.size} deliveries {certified} {grams(in_traces)} {percent(in_traces, dry)}"
+    )
   }
 
   // A gain of a few milligrams may have been rounded away.
@@ -130,7 +153,7 @@ fn expect_makeup(text: Str, model: Model, lot: Size) {
     )
   }
 
-  expect_lines(text, lines + traced_lines(model, lot, model.dry_out(lot), text))
+  expect_lines(text, lines + traced_lines(model, lot, model.dry_out(lot), text, []))
 }
 
 pub fn expect_dispatch_note(note: Text?, model: Model, lot: Size) {
@@ -149,7 +172,8 @@ pub fn expect_dispatch_note(note: Text?, model: Model, lot: Size) {
     "Status {status(model, lot, lot)}",
   ]
 
-  traced = traced_lines(model, lot, model.dry(:lot(lot), weight), text)
+  dry = model.dry(:lot(lot), weight)
+  traced = traced_lines(model, lot, dry, text, traces_in(model, lot, dry, text))
   expect_lines(text, details + traced + ["Sent by {"_".repeat(22)} Received by {"_".repeat(22)}"])
 }
 
@@ -204,6 +228,10 @@ fn check_season(seed: Int) -> List<Text> {
     model.make(change)
   }
 
+  check_pages(depot, model)
+}
+
+fn check_pages(depot: Sheet, model: Model) -> List<Text> {
   verdicts = certification.judge(depot)
   depot.lot_positions().flat_map(lot => {
     pages = Map.of(reports.pages(depot, verdicts, lot), page => (page.title, page.text))
@@ -227,4 +255,23 @@ test "every page says what the model works out, in seasons that reach each kind 
   for words in ["PREMIUM", "is empty", "Expected weight", "Combined into", "Drying gain"] {
     expect pages.count(text => text.contains(words)) >= 10
   }
+}
+
+test "every page says what the model works out, when each lot takes the last one's remainder" {
+  var pages = List<Text>()
+  for seed in 0..100 {
+    var rng = random.new(u64.wrap(seed)), depot = Sheet.new(), model = Model {}
+    for _ in 0..7 {
+      for change in any_lot_with_a_remainder(edit rng, model) {
+        change.apply(edit depot)
+        model.make(change)
+      }
+    }
+
+    pages += check_pages(depot, model)
+  }
+
+  notes = pages.filter(text => text.starts_with("DISPATCH NOTE"))
+  expect notes.count(text => text.contains("Traces of") and text.contains("Unexplained gain")) >= 10
+  expect notes.count(text => text.contains(" 0.000 ") and not text.contains("Traces of")) >= 10
 }

@@ -43,7 +43,7 @@ pub fn dispatch_note(depot: Sheet, verdicts: [Verdict], lot: Size) -> Text? {
   sections: List<Text> = [
     "DISPATCH NOTE FOR LOT L{lot + 1}\n",
     format_table(details, []),
-    deliveries_table(depot, try makeup.of_dispatch(depot, lot)),
+    deliveries_table(depot, try makeup.of_dispatch(depot, lot), sums_traces: true),
     "Sent by ______________________    Received by ______________________\n",
   ]
 
@@ -81,7 +81,7 @@ fn makeup_page(depot: Sheet, verdicts: [Verdict], lot: Size) -> Text {
     heading,
     weights_table(depot, lot),
     draws_table(depot, lot),
-    deliveries_table(depot, makeup.of_lot(depot, lot)),
+    deliveries_table(depot, makeup.of_lot(depot, lot), sums_traces: false),
   ]
 
   sections.join("\n")
@@ -143,16 +143,31 @@ fn draws_table(depot: Sheet, lot: Size) -> Text {
   table_of_names(rows, [:left, :right, :right, :right])
 }
 
-fn deliveries_table(depot: Sheet, traced: Makeup) -> Text {
+// A delivery, and the dry weight that's traced to it.
+type Part = (Size, Milligrams)
+
+fn deliveries_table(depot: Sheet, traced: Makeup, sums_traces: Bool) -> Text {
   total = traced.by_delivery.values().sum() + traced.unexplained
+  parts: List<Part> = traced.by_delivery.map((at, dry) => (at, dry)).sorted()
+  (listed, traces) = if sums_traces { set_traces_apart(parts) } else { (parts, List<Part>()) }
   var rows: List<List<Text>> = [["Traced to", "Delivered", "Certified", "Dry kg", "Share"]]
-  for at in traced.by_delivery.keys().sorted() {
+  for (at, dry) in listed {
     delivery = depot.deliveries[at]
-    dry = traced.by_delivery.get(at) else never
     rows.push([
       "{Source.delivery(at)} {delivery.farmer}",
       "{delivery.date}",
-      if delivery.is_certified { "yes" } else { "NO" },
+      certified_text(delivery.is_certified),
+      dry_text(dry),
+      percent_text(dry, total),
+    ])
+  }
+
+  if not traces.is_empty() {
+    dry = traces.sum(part => part.1)
+    rows.push([
+      "Traces of {traces.size} deliveries",
+      "",
+      certified_text(traces.all(((at, _)) => depot.deliveries[at].is_certified)),
       dry_text(dry),
       percent_text(dry, total),
     ])
@@ -172,6 +187,21 @@ fn deliveries_table(depot: Sheet, traced: Makeup) -> Text {
   table_of_names(rows, [:left, :left, :left, :right, :right])
 }
 
+// Returns the parts that get a line each, and those that would print as 0.000 kg and share one.
+fn set_traces_apart(parts: [Part]) -> (List<Part>, List<Part>) {
+  // **No weight is dropped or counted twice,** and a delivery that would show keeps its line.
+  claim result.0.sum(part => part.1) + result.1.sum(part => part.1) == parts.sum(part => part.1)
+  claim every part in parts { result.0.has(part) or (part.1 < 500 and result.1.has(part)) }
+
+  traces = parts.filter(((_, dry)) => grams(dry) == 0)
+  if traces.size < 2 { return (parts, []) }
+  (parts.filter(((_, dry)) => grams(dry) > 0), traces)
+}
+
+fn certified_text(is_certified: Bool) -> Text {
+  if is_certified { "yes" } else { "NO" }
+}
+
 // A long name in the first column goes on below, since its end may be all that tells two farmers
 // apart.
 fn table_of_names(rows: [List<Text>], alignments: [unicode.Align]) -> Text {
@@ -185,8 +215,10 @@ fn table_of_names(rows: [List<Text>], alignments: [unicode.Align]) -> Text {
   format_table(wrapped, alignments)
 }
 
+fn grams(dry: Milligrams) -> Int { (dry + 500) / 1000 }
+
 // In kilograms, to the nearest gram.
-fn dry_text(dry: Milligrams) -> Text { decimal.text((dry + 500) / 1000, 3).with_commas() }
+fn dry_text(dry: Milligrams) -> Text { decimal.text(grams(dry), 3).with_commas() }
 
 fn percent_text(part: Milligrams, whole: Milligrams) -> Text {
   hundredths = part.mul_div(10_000, whole, :half_up) else panic("a part is at most its whole")

@@ -1,4 +1,4 @@
-import ./samples { delivery, dispatched, to_tema, two_stages }
+import ./samples { delivery, dispatched, remainders, to_tema, two_stages }
 import ./sheet { Dispatch, Name }
 
 fn page(depot: Sheet, lot: Size, tab: Size) -> Text {
@@ -72,6 +72,34 @@ test "a dispatch note has just the part of the lot that was sent" {
     Sent by ______________________    Received by ______________________
 
     """
+}
+
+test "a note sums up its traces in one line, and the makeup page lists each" {
+  expect page(remainders(), 2, 1).contains("""
+    Traced to               Delivered   Certified   Dry kg   Share
+    D3 Kofi                 2027-01-08  yes          0.739   0.08%
+    D4 Yaw                  2027-01-08  yes        924.260  99.92%
+    Traces of 2 deliveries              yes          0.001   0.00%
+    Total                                          925.000
+    """)
+  expect page(remainders(), 2, 0).contains("""
+    D1 Ama     2027-01-08  yes          0.000   0.00%
+    D2 Esi     2027-01-08  yes          0.000   0.00%
+    D3 Kofi    2027-01-08  yes          0.739   0.08%
+    D4 Yaw     2027-01-08  yes        924.260  99.92%
+    Total                             925.000
+    """)
+}
+
+test "an uncertified trace isn't hidden" {
+  note = page(remainders(is_esi_certified: false), 2, 1)
+  expect note.contains("Traces of 2 deliveries              NO ")
+  expect note.contains("Not certified: it has uncertified cocoa from D2, by way of L1")
+}
+
+test set_traces_apart {
+  [(0, 499), (1, 500)]         => ([(0, 499), (1, 500)], [])
+  [(0, 499), (1, 500), (2, 0)] => ([(1, 500)], [(0, 499), (2, 0)])
 }
 
 test "a premium list has a line for each farmer to sign" {

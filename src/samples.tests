@@ -61,3 +61,17 @@ pub fn dispatched() -> Sheet {
   depot.dispatch(1, to_tema())
   depot
 }
+
+// Each lot takes the last one's remainder, so L3 is sent with under half a gram each of D1 and D2.
+pub fn remainders(is_esi_certified: Bool = true) -> Sheet {
+  var depot = Sheet.new()
+  depot.add_delivery(delivery("Ama", 600, 7.5))
+  depot.add_delivery(delivery("Esi", 400, 7.5, is_esi_certified))
+  depot.add_delivery(delivery("Kofi", 999, 7.5))
+  depot.add_delivery(delivery("Yaw", 999.20, 7.5))
+  add_weighed_lot(edit depot, [(:delivery(0), 600), (:delivery(1), 400)], 1000)
+  add_weighed_lot(edit depot, [(:lot(0), 1), (:delivery(2), 999)], 1000)
+  add_weighed_lot(edit depot, [(:lot(1), 0.80), (:delivery(3), 999.20)], 1000)
+  depot.dispatch(2, to_tema())
+  depot
+}
