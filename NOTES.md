@@ -45,6 +45,8 @@ None.
 - A delivery is struck out and never removed, and only while no lot takes from it.
 - A premium is one amount for each dispatched lot, and typing another replaces it. The dispatch can't
   be canceled until the premium is set to 0.
+- On a premium list, two or more farmers who get 0.00 become one line before the total, as in "108
+  farmers with nothing due". It has their summed dry weight and share, 0.00, and no place to sign.
 - A farmer is known by name, whatever its capitals, spacing and invisible characters. Two farmers with
   one name have to be told apart in it, as by a passbook number.
 - The table cuts a name that doesn't fit in its middle, and keeps at least its last five columns.

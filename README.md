@@ -66,6 +66,9 @@ beside that, as `L1-dispatch-note.txt` and `L1-premium.txt`.
 - **Dispatch notes.** Until a dispatch is canceled, no change touches its details, the weight that was
   sent, or the record of any delivery or lot that's in it. That its text then stays the same is only
   tested. Undo isn't such a change: it puts back an earlier sheet, and can take back a dispatch.
+- **Lines that sum up.** Setting apart a note's traces, or the farmers with nothing due, drops no
+  weight or money. A delivery with half a gram or more is never set apart, nor is a farmer who's owed
+  a pesewa. That the others are set apart, and how each line is printed, is only tested.
 - **Saving.** A changed sheet is shown only after a save has been written and synced without an
   error. What that save writes, and where, is only tested.
 
@@ -75,7 +78,8 @@ are worked out, and don't cover how those are typed in or printed.
 ## What's only tested
 These are compared with a plain model (src/model.tests) over random seasons:
 - Every word and figure of the makeup page, the dispatch note and the premium list, including the
-  cause that's named for a lot that isn't certified.
+  cause that's named for a lot that isn't certified, and seasons where each lot takes the last one's
+  remainder.
 - The table and the filed papers after every entry, when a season is typed at the keyboard with undo,
   restarts and a return to a backup. A paper that's replaced has to be kept as canceled.
 - That a note's text doesn't change, that a saved sheet reads back, and that names match whatever

@@ -199,16 +199,30 @@ pub fn expect_premium_list(list: Text?, model: Model, lot: Size) {
     "GHS {total} from {sent.buyer}",
     "Farmer Dry kg Share GHS Received",
   ]
-  for key in names.keys().sorted() {
+
+  // Only a farmer whose exact share is under a pesewa can get nothing.
+  signed = text.lines().filter(line => line.ends_with("_")).map(line => line.words().list())
+  var unpaid = copy weights
+  unpaid.retain(
+    (key, dry) => cedis * (dry - rounding) / whole < 0.01
+      and not signed.any(words => words[0].lower_ascii() == key and words[3] != "0.00")
+  )
+  if unpaid.size < 2 { unpaid.clear() }
+
+  for key in names.keys().sorted().filter(key => not unpaid.has(key)) {
     (name, dry) = (names.get(key) else never, weights.get(key) else never)
     amount = about(cedis * dry / whole, 0.01 + cedis * rounding / whole)
     lines.push("{name} {grams(dry)} {percent(dry, whole)} {amount} ____________")
   }
 
+  if not unpaid.is_empty() {
+    dry = unpaid.values().sum()
+    lines.push("{unpaid.size} farmers with nothing due {grams(dry)} {percent(dry, whole)} 0.00")
+  }
+
   expect_lines(text, lines + ["Total {grams(whole)} {total}"])
 
   // What the farmers sign for adds up to the pesewa.
-  signed = text.lines().filter(line => line.ends_with("_")).map(line => line.words().list())
   expect signed.sum(words => pesewas(words[words.size - 2])) == paid.units
 }
 
@@ -274,4 +288,7 @@ test "every page says what the model works out, when each lot takes the last one
   notes = pages.filter(text => text.starts_with("DISPATCH NOTE"))
   expect notes.count(text => text.contains("Traces of") and text.contains("Unexplained gain")) >= 10
   expect notes.count(text => text.contains(" 0.000 ") and not text.contains("Traces of")) >= 10
+  for words in ["with nothing due", " 0.00  ____"] {
+    expect pages.count(text => text.contains(words)) >= 10
+  }
 }

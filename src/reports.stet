@@ -7,7 +7,7 @@ import ./amounts { Kg, cedis_text, kg_text }
 import ./certification { Verdict }
 import ./drying { Milligrams }
 import ./makeup { Makeup }
-import ./premium
+import ./premium { Share }
 import ./sheet { Sheet, Source }
 
 pub const nobody_to_pay = "Nothing in this lot can be traced to a farmer."
@@ -59,8 +59,9 @@ pub fn premium_list(depot: Sheet, lot: Size) -> Text? {
   shares = premium.shares(depot, lot) else return "{heading}{nobody_to_pay}\n"
 
   total = shares.sum(share => share.dry)
+  (listed, unpaid) = set_unpaid_apart(shares.sorted_by(share => share.key[..]))
   var rows: List<List<Text>> = [["Farmer", "Dry kg", "Share", "GHS", "Received"]]
-  for share in shares.sorted_by(share => share.key[..]) {
+  for share in listed {
     rows.push([
       share.farmer,
       dry_text(share.dry),
@@ -70,8 +71,32 @@ pub fn premium_list(depot: Sheet, lot: Size) -> Text? {
     ])
   }
 
+  rows = wrap_names(rows)
+  if not unpaid.is_empty() {
+    dry = unpaid.sum(share => share.dry)
+    rows.push([
+      "{unpaid.size} farmers with nothing due",
+      dry_text(dry),
+      percent_text(dry, total),
+      cedis_text(0),
+    ])
+  }
+
   rows.push(["Total", dry_text(total), "", cedis_text(shares.sum(share => share.amount))])
-  heading + table_of_names(rows, [:left, :right, :right, :right])
+  heading + format_table(rows, [:left, :right, :right, :right])
+}
+
+// Returns the shares that get a line to sign, and those of 0.00 that are summed up in one.
+fn set_unpaid_apart(shares: [Share]) -> (List<Share>, List<Share>) {
+  // **Everyone who's owed a pesewa has a line to sign,** and no money or weight is left out.
+  claim every share in shares { share.amount == 0 or result.0.has(share) }
+  claim result.0.sum(share => share.amount) == shares.sum(share => share.amount)
+  claim result.0.sum(share => share.dry) + result.1.sum(share => share.dry)
+    == shares.sum(share => share.dry)
+
+  unpaid = shares.filter(share => share.amount == 0)
+  if unpaid.size < 2 { return (shares, []) }
+  (shares.filter(share => share.amount != 0), unpaid)
 }
 
 fn makeup_page(depot: Sheet, verdicts: [Verdict], lot: Size) -> Text {
@@ -140,7 +165,7 @@ fn draws_table(depot: Sheet, lot: Size) -> Text {
     ])
   }
 
-  table_of_names(rows, [:left, :right, :right, :right])
+  format_table(wrap_names(rows), [:left, :right, :right, :right])
 }
 
 // A delivery, and the dry weight that's traced to it.
@@ -162,6 +187,7 @@ fn deliveries_table(depot: Sheet, traced: Makeup, sums_traces: Bool) -> Text {
     ])
   }
 
+  rows = wrap_names(rows)
   if not traces.is_empty() {
     dry = traces.sum(part => part.1)
     rows.push([
@@ -184,7 +210,7 @@ fn deliveries_table(depot: Sheet, traced: Makeup, sums_traces: Bool) -> Text {
   }
 
   rows.push(["Total", "", "", dry_text(total), ""])
-  table_of_names(rows, [:left, :left, :left, :right, :right])
+  format_table(rows, [:left, :left, :left, :right, :right])
 }
 
 // Returns the parts that get a line each, and those that would print as 0.000 kg and share one.
@@ -204,7 +230,7 @@ fn certified_text(is_certified: Bool) -> Text {
 
 // A long name in the first column goes on below, since its end may be all that tells two farmers
 // apart.
-fn table_of_names(rows: [List<Text>], alignments: [unicode.Align]) -> Text {
+fn wrap_names(rows: [List<Text>]) -> List<List<Text>> {
   var wrapped = List<List<Text>>()
   for row in rows {
     pieces = wrapping.at_spaces(row[0], name_columns, word => F64(unicode.display_width(word)))
@@ -212,7 +238,7 @@ fn table_of_names(rows: [List<Text>], alignments: [unicode.Align]) -> Text {
     for piece in pieces[1..] { wrapped.push(["  {piece}"]) }
   }
 
-  format_table(wrapped, alignments)
+  wrapped
 }
 
 fn grams(dry: Milligrams) -> Int { (dry + 500) / 1000 }

@@ -1,4 +1,5 @@
-import ./samples { delivery, dispatched, remainders, to_tema, two_stages }
+import ./amounts { Weight }
+import ./samples { add_weighed_lot, delivery, dispatched, remainders, to_tema, two_stages }
 import ./sheet { Dispatch, Name }
 
 fn page(depot: Sheet, lot: Size, tab: Size) -> Text {
@@ -117,6 +118,42 @@ test "a premium list has a line for each farmer to sign" {
     Total         137.640          1,000.00
 
     """
+}
+
+test "farmers with nothing due share a line with no place to sign, unless there's only one" {
+  var depot = remainders()
+  depot.set_premium(2, 1000)
+  expect page(depot, 2, 2).ends_with("""
+    Farmer                       Dry kg   Share       GHS  Received
+    Kofi                          0.739   0.08%      0.80  ____________
+    Yaw                         924.260  99.92%    999.20  ____________
+    2 farmers with nothing due    0.001   0.00%      0.00
+    Total                       925.000          1,000.00
+
+    """)
+
+  depot.set_premium(2, 10_000)
+  expect page(depot, 2, 2).ends_with("""
+    Farmer   Dry kg   Share        GHS  Received
+    Ama       0.000   0.00%       0.01  ____________
+    Esi       0.000   0.00%       0.00  ____________
+    Kofi      0.739   0.08%       7.99  ____________
+    Yaw     924.260  99.92%   9,992.00  ____________
+    Total   925.000          10,000.00
+
+    """)
+}
+
+test "the line for farmers with nothing due isn't wrapped as a long name is" {
+  var depot = Sheet.new()
+  for at in 0..1001 { depot.add_delivery(delivery("Farmer {at}", 1, 7.5)) }
+  add_weighed_lot(
+    edit depot,
+    List<(Source, Weight)>.filled_by(1001, at => (:delivery(at), 1)),
+    1001,
+  )
+  depot.dispatch(0, Dispatch { ..to_tema(), premium: 0.01 })
+  expect page(depot, 0, 2).lines().has("1000 farmers with nothing due  925.000  99.90%  0.00")
 }
 
 test "a long name is wrapped, and none of it is lost" {
