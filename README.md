@@ -91,6 +91,8 @@ These are compared with a plain model (src/model.tests) over random seasons:
 
 These are tested in other ways:
 - The built program's shares are compared with exact fractions, for a season of 20,000 deliveries.
+- It makes entries in 800 lots that each take the last one's remainder, and the last lot's papers have to
+  count every delivery, farmer and pesewa. The entries' times are printed, and not judged.
 - A name is tried with every kind of space and invisible character, and in the table at every width.
 - Layout, moving about, hiding, messages and who gets an odd pesewa have examples.
 - Typed kilograms go only into the cell where they began, whichever two keys follow.

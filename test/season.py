@@ -3,18 +3,11 @@
 
 20,000 deliveries are dried in 800 lots. Those are combined into 40, and those into one.
 """
-import fcntl
-import json
-import os
-import pty
 import random
-import select
-import struct
-import subprocess
-import termios
-import time
 from collections import defaultdict
 from fractions import Fraction
+
+from clerk import open_sheet
 
 PREMIUM_PESEWAS = 123456789
 rng = random.Random(1)
@@ -49,44 +42,15 @@ def add_lot(sources):
     return f"L{len(lots)}", out, fractions
 
 
-def press(keys, expected):
-    """Types the keys, and waits for the text to be drawn."""
-    start, output = time.monotonic(), b""
-    # Ctrl-L has the whole screen drawn, and not just the cells that changed.
-    os.write(terminal, keys.encode() + b"\x0c")
-    while expected.encode() not in output:
-        assert select.select([terminal], [], [], 30)[0], f"no {expected!r} in {output[-2000:]!r}"
-        output += os.read(terminal, 65536)
-    print(f"{time.monotonic() - start:.2f} s until {expected!r}")
-
-
 dried = [add_lot([add_delivery() for _ in range(25)]) for _ in range(800)]
 _, _, fractions = add_lot([add_lot(dried[at : at + 20]) for at in range(0, 800, 20)])
-os.mkdir("depot")
-with open("depot/sheet.json", "w") as file:
-    json.dump({"deliveries": deliveries, "lots": lots}, file)
-
-terminal, child_side = pty.openpty()
-fcntl.ioctl(terminal, termios.TIOCSWINSZ, struct.pack("HHHH", 24, 80, 0, 0))
-program = subprocess.Popen(
-    [os.environ["PROGRAM"]],
-    stdin=child_side,
-    stdout=child_side,
-    stderr=child_side,
-    env={**os.environ, "TERM": "xterm"},
-)
-try:
-    press("", "Lots 1-")
+with open_sheet(deliveries, lots) as press:
     press("\x1b[B" * 20 + "?", "Moving")
     press("qnEsi\r62.5\r9\ry\r\r", "D20001 is 62.50 kg")
 
     # Hiding what's used up leaves only the last lot, and so puts the cursor on it.
     press("hhdSefwi\rTema\r\r\r", "L841-dispatch-note.txt")
     press(f"p{PREMIUM_PESEWAS / 100}\r", "L841-premium.txt")
-    press("q", "\x1b[?1049l")
-    assert program.wait(30) == 0
-finally:
-    program.kill()
 
 with open("depot/L841-premium.txt") as file:
     rows = [line.split() for line in file if line.endswith("_\n")]
