@@ -10,7 +10,9 @@ None.
 4. Drying loss and unexplained loss together are exactly what the lot lost.
 5. Each lot traces back to its deliveries, and credits none with more than it brought. This is about
    each lot by itself, and not about several together.
-6. What a dispatch note says can't change unless the dispatch is canceled.
+6. What a dispatch note says can't change unless the dispatch is canceled. The one exception is a paper
+   that was filed before the rules below on gain, traces and nothing due. If they word it differently,
+   it's replaced at the next start, and the old one is kept as canceled.
 7. What the sheet shows has been saved.
 8. No certified lot holds more than 1% of cocoa from nowhere, however many stages it went through.
 9. A paper accounts for all of its weight and money, and everyone who's owed a pesewa has a line to sign.

@@ -94,6 +94,7 @@ These are tested in other ways:
 - It makes entries in 800 lots that each take the last one's remainder, and the last lot's papers have to
   count every delivery, farmer and pesewa. The entries' times are printed, and not judged.
 - A name is tried with every kind of space and invisible character, and in the table at every width.
+- An older version's folder opens, and just the papers that are now worded differently are replaced.
 - Layout, moving about, hiding, messages and who gets an odd pesewa have examples.
 - Typed kilograms go only into the cell where they began, whichever two keys follow.
 - Saving is tried with a kill, a failing disk and a second copy of the program. A change that's refused

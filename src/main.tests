@@ -59,6 +59,35 @@ test "a sheet that was saved earlier opens, and its papers are filed" with scena
   })
 }
 
+// The program filed these when it listed every trace, and allowed 1% of gain at each stage.
+const older_folder = embed "golden/older/"
+
+test "an older paper that's now worded differently is replaced once, and kept as canceled"
+    with scenarios {
+  new_words = Map<Text, Text>.of_pairs([
+    ("L3-dispatch-note.txt", "Traces of 2 deliveries"),
+    ("L3-premium.txt", "2 farmers with nothing due"),
+    ("L5-dispatch-note.txt", "Not certified: L5 weighed out with more"),
+  ])
+
+  scenarios.run(main, autostart: false, () => {
+    for (name, bytes) in older_folder { write_file("depot/{name}", bytes) }
+    for _ in 0..2 {
+      clerk = start()
+      clerk.type_text("q")
+      expect clerk.wait_for_exit(1s) == 0
+      for (name, bytes) in older_folder {
+        (standing, canceled) = (read_file("depot/{name}"), read_file("depot/canceled-{name}"))
+        if new_words.get(name) is some(words) {
+          expect standing is some(text) and text.contains(words) and canceled == bytes.utf8_lossy()
+        } else {
+          expect standing == bytes.utf8_lossy() and canceled is none
+        }
+      }
+    }
+  })
+}
+
 test "a damaged sheet is left as it is" with scenarios {
   scenarios.run(main, autostart: false, () => {
     write_file("depot/sheet.json", `{"deliveries":[`)
