@@ -102,10 +102,7 @@ proof fn rounding_is_slight(depot: Sheet, gains: [Int], whole: Int, lot: Size) {
   spec draws = depot.lots[lot].draws.entry_list()
   spec worst = depot.lots[lot].depth * whole
   prove every draw in draws { 0 <= shortfall(depot, gains, whole, draw.key) <= worst } by {
-    if draw.key is :lot(at) {
-      rounding_is_slight(depot, gains, whole, at)
-      mul_monotonic(depot.lots[at].depth + 1, depot.lots[lot].depth, whole)
-    }
+    if draw.key is :lot(at) { rounding_is_slight(depot, gains, whole, at) }
   }
 
   weighted_errors(
@@ -151,7 +148,6 @@ proof fn weighted_errors<T: Exact>(
 
   if items.last() is some(last) {
     weighted_errors(items[..items.size - 1], weight, exact, near, whole, worst)
-    product_grows(weight(last), exact(last) * all_parts - near(last) * whole, weight(last), worst)
   }
 }
 
@@ -175,6 +171,8 @@ proof fn rounding_once_more(
 
   spec dropped = carried + gained * all_parts - near * mixed
   prove 0 <= dropped * whole <= mixed * whole
+
+  // The error is what the sources brought with them, and what this division dropped.
   prove (exact * all_parts - near * whole) * mixed
     == brought * all_parts - carried * whole + dropped * whole
   prove 0 <= (exact * all_parts - near * whole) * mixed <= (worst + whole) * mixed
