@@ -47,11 +47,11 @@ beside that, as `L1-dispatch-note.txt` and `L1-premium.txt`.
   takes from is certified, and its gain is within the limit. So no mixing wins certification back. The
   verdicts that the program keeps are never out of date, and the status that's worded for the papers
   says "Certified" just when the verdict does.
-- **Gain.** A lot is within the limit if the gain from all its stages, as an exact fraction, is at most
-  1% of the dry weight from its deliveries. It isn't if that's more, except by up to one part in 10^18
-  of the lot for each stage, and with no exception for a lot made of deliveries alone. A lot that
-  gains nothing is within the limit if its sources are. That the makeup prints the same gain is only
-  tested.
+- **Gain.** A lot is within the limit just when the exact gain from all its stages is at most 1% of
+  the dry weight from its deliveries, apart from rounding. That only favors the lot, by at most one
+  part in 10^18 of its dry weight for each stage, and never decides for a lot made of deliveries
+  alone. A lot that gains nothing is within the limit if its sources are. That its makeup shows the
+  same gain is only tested.
 - **Losses.** A lot's drying loss and unexplained loss add up to what it lost, and the unexplained
   loss is the cocoa that's missing, to the nearest 0.01 kg. The forecast is right to the same 0.01 kg,
   and a loss is found to be large just when it's over 1% of the dry weight.
@@ -91,8 +91,8 @@ These are compared with a plain model (src/model.tests) over random seasons:
 
 These are tested in other ways:
 - The built program's shares are compared with exact fractions, for a season of 20,000 deliveries.
-- It makes entries in 800 lots that each take the last one's remainder, and the last lot's papers have to
-  count every delivery, farmer and pesewa. The entries' times are printed, and not judged.
+- The built program takes entries with 800 lots that each have the last one's remainder, and the last
+  lot's papers have to count every delivery, farmer and pesewa. Its times are printed, and not judged.
 - A name is tried with every kind of space and invisible character, and in the table at every width.
 - An older version's folder opens, and just the papers that are now worded differently are replaced.
 - Layout, moving about, hiding, messages and who gets an odd pesewa have examples.
