@@ -1,7 +1,9 @@
 # Notes
 
 ## Open questions
-None.
+- Should undo take back a payment? The ticket says both that a payment is never removed and that undo
+  works as for any change. For now undo takes it off the sheet, as it does a dispatch: its receipt is
+  kept as canceled, and the next payment takes its number.
 
 ## Rules that must always hold
 1. No delivery gives more kilograms than it holds, and no lot does either.
@@ -16,6 +18,9 @@ None.
 7. What the sheet shows has been saved.
 8. No certified lot holds more than 1% of cocoa from nowhere, however many stages it went through.
 9. A paper accounts for all of its weight and money, and everyone who's owed a pesewa has a line to sign.
+10. The premiums add up exactly to what's paid, plus what's owed, less what's overpaid.
+11. No payment is more than the farmer is owed when it's made.
+12. What a receipt says never changes unless its payment is canceled, or taken back by undo.
 
 ## Other rules
 - Weights are from 0.01 to 1,000,000 kg, moisture is from 0 to 99.9%, and money is in cedis and
@@ -58,9 +63,27 @@ None.
   disk fails at that too, the clerk is told to check it at the next start.
 - Undo goes back as far as the start of the run, and skips an entry that changed nothing.
 - The papers are written from the sheet, and again at each start if they differ. One that's withdrawn,
-  replaced or edited by hand is renamed `canceled-…`, in place of an earlier one for that lot.
-- If an older `sheet.json` is put back, or it's missing, the papers of lots that aren't on the sheet
-  stay until a new lot takes their number, and are then renamed in the same way.
+  replaced or edited by hand is renamed `canceled-…`, in place of an earlier one of that name.
+- If an older `sheet.json` is put back, or it's missing, the papers of lots and payments that aren't on
+  the sheet stay until a new one takes their number, and are then renamed in the same way.
 - Only one copy of the program can have a folder open. It won't start on a damaged `sheet.json`, and
   leaves that as it is.
 - A date starts as today's in Ghana. Dates are only printed, and no rule depends on them.
+- The accounts list each farmer with a delivery that isn't struck out, or a payment, even a canceled
+  one. They're in the order of the premium lists. A name is spelled as on her first such delivery, or
+  else her first payment. Narrowing the list changes neither the totals nor the payday list.
+- A farmer has earned the sum of her shares on the premium lists. A premium that an edited file puts on
+  a lot with nothing traced to a farmer is nobody's, and is in no account or total.
+- A payment is above zero, and starts as all that she's owed. It's never edited, but can be canceled
+  from her own line or statement. It then counts for nothing, keeps its number, and is marked.
+- A payment blocks no correction, and stays with the name it was made to. A farmer who's overpaid can't
+  be paid until later shares make it good, and the overpaid are totaled apart from the owed.
+- If a change of premium, or undoing one, leaves anyone more overpaid than before, the clerk is told
+  how many farmers are now overpaid, and by how much in all.
+- A statement has her deliveries that aren't struck out, and each dispatched lot with any of her cocoa.
+  Two or more lots where she'd show 0.000 kg and no money become one line after the others, as in
+  "Traces in 12 lots".
+- Her dry weight is dispatched, at the depot or lost, and those add up to what she delivered, apart from
+  rounding. Lost is her part of each lot's unexplained loss, and no gain makes up for it.
+- A statement or a payday list is written only on request, over the last one of that name, and isn't
+  kept up to date. The payday list has a line to sign for each farmer who's owed anything.
