@@ -17,6 +17,9 @@ pub type Cedis = Decimal(2)
 // A premium of 0 means that none was paid.
 pub type Premium = Cedis where it >= 0
 
+// A sum of money. Any number of premiums fit in it, however large each one is.
+pub type Pesewas = i128
+
 // Reads digits with at most one point. A comma is refused, since 62,500 could mean two things.
 fn read_units(typed: Str, places: Int) -> Int? {
   text = typed.trim()

@@ -4,6 +4,7 @@ import ./amounts { Weight }
 import ./axis { Axis }
 import ./certification { Verdict }
 import ./changes { Change }
+import ./earnings { Earnings }
 import ./folder
 import ./forms { Field, Form }
 import ./premium
@@ -30,6 +31,7 @@ pub type App {
   opened: Frozen<Sheet>,
   steps: List<Frozen<Step>> = [],
   pub readonly verdicts: List<Verdict>,
+  earnings: Frozen<Earnings>,
   pub rows: Axis<Source> = Axis.new(),
   pub columns: Axis<Size> = Axis.new(),
   pub readonly hides_finished: Bool = false,
@@ -38,6 +40,7 @@ pub type App {
 }
   // The verdicts that the table and the papers are given are never out of date.
   claim certification.are_right(@sheet.value, @verdicts)
+  claim @earnings.value.follows(@sheet.value)
 
   // **What the sheet shows has been saved.** A change that wasn't saved isn't made.
   claim every method {
@@ -52,7 +55,14 @@ fn refused(refusal: Refusal) -> Problem { Problem { message: changes.explain(ref
 
 pub fn App.new(path: Path, take depot: Sheet) -> App {
   opened = Frozen.of(depot)
-  var app = App { folder: path, sheet: opened, opened, verdicts: certification.judge(opened.value) }
+  var app = App {
+    folder: path,
+    sheet: opened,
+    opened,
+    verdicts: certification.judge(opened.value),
+    earnings: Frozen.of(Earnings.new(opened.value)),
+  }
+
   app.list_rows_and_columns()
 
   // The last run may have been stopped between saving the sheet and writing its papers.
@@ -125,6 +135,7 @@ fn App.replace_sheet(edit self, take next: Sheet, message: Str) {
     lot => lot >= @sheet.lots.size or next.lots[lot].dispatch() != @sheet.lots[lot].dispatch()
   )
   @verdicts = certification.judge(next)
+  @earnings = Frozen.of(@earnings.value.after(next))
   @sheet = Frozen.of(next)
   @notice = :done(message)
   @list_rows_and_columns()
@@ -134,7 +145,13 @@ fn App.replace_sheet(edit self, take next: Sheet, message: Str) {
 // The sheet is saved by now, so a failure here undoes nothing.
 fn App.file_papers(edit self, lots: [Size]) {
   for lot in lots {
-    folder.file_papers(@folder, @sheet.value, @verdicts, lot) catch e {
+    folder.file_papers(
+      @folder,
+      @sheet.value,
+      @verdicts,
+      lot,
+      @earnings.payouts[lot].value,
+    ) catch e {
       @notice = :problem(
         "The sheet is saved, but L{lot + 1}'s papers are out of date until the next start: {e}"
       )

@@ -1,6 +1,7 @@
 // The folder that a depot's records are kept in.
 import io
 import ./certification { Verdict }
+import ./earnings { Payout }
 import ./reports
 import ./sheet { Sheet }
 import ./sheet_file
@@ -36,9 +37,9 @@ pub fn take_back(folder: Path, refused: Sheet, kept: Sheet) {
 }
 
 // Makes a lot's papers for printing match the sheet.
-pub fn file_papers(folder: Path, depot: Sheet, verdicts: [Verdict], lot: Size) {
+pub fn file_papers(folder: Path, depot: Sheet, verdicts: [Verdict], lot: Size, payout: Payout) {
   file_paper(folder, "L{lot + 1}-dispatch-note", reports.dispatch_note(depot, verdicts, lot))
-  file_paper(folder, "L{lot + 1}-premium", reports.premium_list(depot, lot))
+  file_paper(folder, "L{lot + 1}-premium", reports.premium_list(depot, lot, payout))
 }
 
 // A paper that no longer stands is renamed, and never removed or written over, since it may already

@@ -6,8 +6,8 @@ import unicode/wrapping
 import ./amounts { Kg, cedis_text, kg_text }
 import ./certification { Verdict }
 import ./drying { Milligrams }
+import ./earnings { Payout }
 import ./makeup { Makeup }
-import ./premium { Share }
 import ./sheet { Sheet, Source }
 
 pub const nobody_to_pay = "Nothing in this lot can be traced to a farmer."
@@ -23,7 +23,10 @@ pub fn pages(depot: Sheet, verdicts: [Verdict], lot: Size) -> List<Page> {
     found.push(Page { title: "Dispatch note", text })
   }
 
-  if premium_list(depot, lot) is some(text) { found.push(Page { title: "Premium", text }) }
+  if premium_list(depot, lot, earnings.payout(depot, lot)) is some(text) {
+    found.push(Page { title: "Premium", text })
+  }
+
   found
 }
 
@@ -51,17 +54,16 @@ pub fn dispatch_note(depot: Sheet, verdicts: [Verdict], lot: Size) -> Text? {
 }
 
 // Returns none for a lot with no premium.
-pub fn premium_list(depot: Sheet, lot: Size) -> Text? {
+pub fn premium_list(depot: Sheet, lot: Size, payout: Payout) -> Text? {
   dispatch = try depot.lots[lot].dispatch()
   if dispatch.premium == 0 { return none }
   buyer = printf.replace_control_chars(dispatch.buyer)
   heading = "PREMIUM FOR LOT L{lot + 1}\nGHS {cedis_text(dispatch.premium)} from {buyer}\n\n"
-  shares = premium.shares(depot, lot) else return "{heading}{nobody_to_pay}\n"
+  if payout.listed.is_empty() { return "{heading}{nobody_to_pay}\n" }
 
-  total = shares.sum(share => share.dry)
-  (listed, unpaid) = set_unpaid_apart(shares.sorted_by(share => share.key[..]))
+  total = payout.listed.sum(share => share.dry) + payout.unpaid_dry
   var rows: List<List<Text>> = [["Farmer", "Dry kg", "Share", "GHS", "Received"]]
-  for share in listed {
+  for share in payout.listed {
     rows.push([
       share.farmer,
       dry_text(share.dry),
@@ -72,31 +74,17 @@ pub fn premium_list(depot: Sheet, lot: Size) -> Text? {
   }
 
   rows = wrap_names(rows)
-  if not unpaid.is_empty() {
-    dry = unpaid.sum(share => share.dry)
+  if payout.unpaid_count > 0 {
     rows.push([
-      "{unpaid.size} farmers with nothing due",
-      dry_text(dry),
-      percent_text(dry, total),
+      "{payout.unpaid_count} farmers with nothing due",
+      dry_text(payout.unpaid_dry),
+      percent_text(payout.unpaid_dry, total),
       cedis_text(0),
     ])
   }
 
-  rows.push(["Total", dry_text(total), "", cedis_text(shares.sum(share => share.amount))])
+  rows.push(["Total", dry_text(total), "", cedis_text(payout.listed.sum(share => share.amount))])
   heading + format_table(rows, [:left, :right, :right, :right])
-}
-
-// Returns the shares that get a line to sign, and those of 0.00 that are summed up in one.
-fn set_unpaid_apart(shares: [Share]) -> (List<Share>, List<Share>) {
-  // **Everyone who's owed a pesewa has a line to sign,** and no money or weight is left out.
-  claim every share in shares { share.amount == 0 or result.0.has(share) }
-  claim result.0.sum(share => share.amount) == shares.sum(share => share.amount)
-  claim result.0.sum(share => share.dry) + result.1.sum(share => share.dry)
-    == shares.sum(share => share.dry)
-
-  unpaid = shares.filter(share => share.amount == 0)
-  if unpaid.size < 2 { return (shares, []) }
-  (shares.filter(share => share.amount != 0), unpaid)
 }
 
 fn makeup_page(depot: Sheet, verdicts: [Verdict], lot: Size) -> Text {

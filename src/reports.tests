@@ -105,7 +105,7 @@ test set_traces_apart {
 
 test "a premium list has a line for each farmer to sign" {
   var depot = dispatched()
-  expect premium_list(depot, 1) is none
+  expect premium_list(depot, 1, earnings.payout(depot, 1)) is none
   depot.set_premium(1, 1000)
   expect page(depot, 1, 2) == """
     PREMIUM FOR LOT L2

@@ -75,3 +75,19 @@ pub fn remainders(is_esi_certified: Bool = true) -> Sheet {
   depot.dispatch(2, to_tema())
   depot
 }
+
+// Ama has earned 1,190.00 from two lots and Kofi 310.00. Esi's cocoa is still at the depot, and
+// Yaw's only delivery is struck out.
+pub fn two_premiums() -> Sheet {
+  var depot = Sheet.new()
+  depot.add_delivery(delivery("Ama Mensah", 300, 7.5))
+  depot.add_delivery(delivery("Kofi Boateng", 100, 7.5))
+  depot.add_delivery(delivery("ama MENSAH", 150, 7.5))
+  depot.add_delivery(delivery("Esi", 50, 7.5))
+  depot.add_delivery(Delivery { ..delivery("Yaw", 70, 7.5), is_struck_out: true })
+  add_weighed_lot(edit depot, [(:delivery(0), 300), (:delivery(1), 100)], 396)
+  add_weighed_lot(edit depot, [(:lot(0), 96), (:delivery(2), 104)], 200)
+  depot.dispatch(0, Dispatch { ..to_tema(), premium: 1000 })
+  depot.dispatch(1, Dispatch { ..to_tema(), buyer: "Takoradi port", premium: 500 })
+  depot
+}

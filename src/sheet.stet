@@ -248,6 +248,11 @@ pub fn Sheet.dispatched_weight(self, lot: Size) -> Weight? {
     else panic("a lot that's used up can't be dispatched")
 }
 
+// Returns 0 for a lot that hasn't been dispatched, or isn't on the sheet.
+pub fn Sheet.premium_on(self, lot: Size) -> Premium {
+  if @lots.get(lot)?.stage is some(:dispatched(_, dispatch)) { dispatch.premium } else { 0 }
+}
+
 pub fn Sheet.lot_positions(self) -> List<Size> { List.filled_by(@lots.size, at => at) }
 
 // Lists every lot, each after all those that it takes from.
