@@ -40,3 +40,5 @@ pub fn read_premium(typed: Str) -> Premium? { Premium.of(Cedis.units(try read_un
 pub fn cedis_text(cedis: Cedis) -> Text { cedis.text().with_commas() }
 
 pub fn kg_text(kg: Kg) -> Text { kg.text().with_commas() }
+
+pub fn pesewas_text(sum: Pesewas) -> Text { decimal.text(sum, 2).with_commas() }

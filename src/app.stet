@@ -2,6 +2,7 @@
 import time { Date }
 import ./amounts { Weight }
 import ./axis { Axis }
+import ./book { Book }
 import ./certification { Verdict }
 import ./changes { Change }
 import ./earnings { Earnings }
@@ -35,6 +36,8 @@ pub type App {
   pub rows: Axis<Source> = Axis.new(),
   pub columns: Axis<Size> = Axis.new(),
   pub readonly hides_finished: Bool = false,
+  // The accounts take the table's place while they're open.
+  pub book: Book? = none,
   pub mode: Mode = :browsing,
   pub notice: Notice = :nothing,
 }
@@ -205,6 +208,8 @@ pub fn App.begin_premium(edit self) {
 pub fn App.open_report(edit self) {
   @read(reports.pages(@sheet.value, @verdicts, @selected_lot()))
 }
+
+pub fn App.open_accounts(edit self) { @book = Book.new(@sheet.value, @earnings.value) }
 
 pub fn App.open_help(edit self) { @read([Page { title: "Help", text: help }]) }
 

@@ -26,3 +26,8 @@ pub fn Desk.frame(edit self) -> tui.Frame {
     view.show(edit @state, today())
   })
 }
+
+// Says whether a line of the screen has these words in a row, however they're spaced.
+pub fn shows(screen: Str, words: Str) -> Bool {
+  screen.lines().any(line => " {line.words().list().join(" ")} ".contains(" {words} "))
+}

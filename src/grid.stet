@@ -11,7 +11,7 @@ import ./sheet { Sheet, Source }
 const faint = Style { dim: true }
 const strong = Style { bold: true }
 const alarming = Style { bold: true, color: :red }
-const min_name_width = 12
+pub const min_name_width = 12
 const max_name_width = 30
 const min_name_end_width = 5
 
@@ -45,7 +45,7 @@ fn source_line(
 
 // A name that's too long is cut in its middle, since its end may be all that tells two farmers
 // apart.
-fn fit_name(name: Str, width: Int) -> Text {
+pub fn fit_name(name: Str, width: Int) -> Text {
   if unicode.display_width(name) <= width { return unicode.pad_end(name, width) }
 
   // A wide letter can't be split, so the end may take a column more.

@@ -27,6 +27,12 @@ Lots
   p       record the premium that was paid for it
   Enter   read its makeup, dispatch note and premium shares (Left and Right)
 
+Farmers' accounts
+  f       open them, and then type any part of a name to narrow the list
+  Ctrl-U  list everyone again
+  F1      read this help
+  Esc     go back
+
 Everything is saved as you go
   u       undo the last change
   q       quit

@@ -3,6 +3,7 @@ import time { Date }
 import extra/term_ui as ui
 import extra/tui { Key, Style }
 import ./app { App, Reader }
+import ./book_view
 import ./forms { Form }
 import ./grid
 
@@ -13,7 +14,14 @@ const problem_style = Style { color: :red, bold: true }
 pub fn show(edit state: App, today: Date) {
   hidden = if state.hides_finished { " (hiding what's used up or sent)" } else { "" }
   ui.label(" Cocoa lot blending sheet{hidden}", style: Style { reverse: true, bold: true })
-  if edit state.mode is :reading(reader) { show_pages(edit reader) } else { grid.show(edit state) }
+  if edit state.mode is :reading(reader) {
+    show_pages(edit reader)
+  } else if edit state.book is some(book) {
+    book_view.show(edit book)
+  } else {
+    grid.show(edit state)
+  }
+
   notice_line(state)
   ui.key_help()
 
@@ -48,6 +56,8 @@ fn notice_line(state: App) {
 
 fn hint(state: App) -> Str {
   match state.mode {
+    :browsing if state.book is not none =>
+      "Type to narrow the list, and Ctrl-U to see everyone. Up and Down choose."
     :browsing => "Move with the arrows, and type the kilograms that a lot takes. Press ? for help."
     :reading(_) => "Up and Down scroll. Left and Right turn the page."
     :typing(_) | :filling(_) => ""
@@ -56,6 +66,7 @@ fn hint(state: App) -> Str {
 
 fn handle_keys(edit state: App, today: Date) {
   match edit state.mode {
+    :browsing if state.book is not none => account_keys(edit state)
     :browsing => browsing_keys(edit state, today)
     :typing(_) => typing_keys(edit state)
     :reading(_) => {
@@ -92,13 +103,19 @@ fn browsing_keys(edit state: App, today: Date) {
   if ui.is_pressed(:char('w'), help: "weigh") { state.begin_weighing() }
   if ui.is_pressed(:char('o'), help: "reopen") { state.reopen() }
   if ui.is_pressed(:char('d'), help: "dispatch") { state.begin_dispatch(today) }
-  if ui.is_pressed(:char('c'), help: "cancel dispatch") { state.cancel_dispatch() }
+  if ui.is_pressed(:char('c'), help: "cancel") { state.cancel_dispatch() }
   if ui.is_pressed(:char('p'), help: "premium") { state.begin_premium() }
   if ui.is_pressed(:enter, help: "makeup") { state.open_report() }
+  if ui.is_pressed(:char('f'), help: "farmers") { state.open_accounts() }
   if ui.is_pressed(:char('?')) { state.open_help() }
   if ui.is_pressed(:char('h'), help: "hide") { state.toggle_finished() }
   if ui.is_pressed(:char('u'), help: "undo") { state.undo() }
   if ui.is_pressed(:char('q'), help: "quit") { ui.quit() }
+}
+
+fn account_keys(edit state: App) {
+  if ui.is_pressed(:function(1), help: "help") { state.open_help() }
+  if ui.is_pressed(:escape, help: "back") { state.book = none }
 }
 
 fn move(edit state: App, key: Key) {

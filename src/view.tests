@@ -2,7 +2,7 @@ import io
 import system { FakeDisk }
 import unicode
 import ./certification
-import ./desk { Desk, clear, down, escape, home, page_down, page_up, right }
+import ./desk { Desk, clear, down, escape, home, page_down, page_up, right, shows }
 import ./folder
 import ./reports
 import ./samples { delivery, passed_through, two_stages }
@@ -32,11 +32,6 @@ test "certification has to be answered" {
 
 fn empty_desk() -> Desk { Desk { state: App.new(".", Sheet.new()) } }
 fn sample_desk() -> Desk { Desk { state: App.new(".", two_stages()) } }
-
-// Says whether a line of the screen has these words in a row, however they're spaced.
-fn shows(screen: Str, words: Str) -> Bool {
-  screen.lines().any(line => " {line.words().list().join(" ")} ".contains(" {words} "))
-}
 
 test "the table shows what each lot takes, and what's left" {
   var desk = sample_desk()

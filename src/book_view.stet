@@ -1,0 +1,48 @@
+// Draws the list of accounts.
+import extra/term_ui as ui
+import extra/tui { Style }
+import ./accounts
+import ./amounts { kg_text, pesewas_text }
+import ./book { Book }
+import ./grid
+
+const strong = Style { bold: true }
+const headings: List<Text> = ["Kg", "Earned"]
+
+// What's typed always goes into the name, so no letter of a name can run a command.
+pub fn show(edit book: Book) {
+  ui.row(() => {
+    ui.label(" Find a farmer: ")
+    before = book.typed
+    _ = ui.text_input("find", edit book.typed, placeholder: "type any part of her name")
+    if book.typed != before { book.cursor = 0 }
+  })
+
+  everyone = book.accounts.value
+  total = accounts.totals(everyone)
+  totals: List<Text> = [kg_text(total.delivered), pesewas_text(total.earned)]
+
+  // No figure is wider than its total.
+  widths = List.filled_by(headings.size, at => max(headings[at].size, totals[at].size) + 2)
+  shown = book.narrowed()
+  ui.with_size((width, _) => {
+    ui.label(line("Farmer", headings, widths, width), style: strong)
+    if shown.is_empty() { ui.label(" No farmer to show.") }
+    book.cursor = ui.list("accounts", shown.size, book.cursor, takes_focus: false, at => {
+      account = everyone[shown[at]]
+      figures: List<Text> = [kg_text(account.delivered), pesewas_text(account.earned)]
+      ui.label(line(account.farmer, figures, widths, width))
+    })
+
+    ui.separator()
+    ui.label(line("Total for everyone", totals, widths, width), style: strong)
+  })
+}
+
+// Numbers get all the room that they need. Only names are cut short.
+fn line(name: Str, figures: [Text], widths: [Int], screen_width: Int) -> Text {
+  room = max(screen_width - widths.sum() - 3, grid.min_name_width)
+  var text = " {grid.fit_name(name, room)}"
+  for at, figure in figures { text.add(figure.pad_start(widths[at])) }
+  text
+}
