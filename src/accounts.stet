@@ -2,10 +2,20 @@
 import ./amounts { Kg, Pesewas }
 import ./earnings { Earnings }
 import ./names
-import ./sheet { Name, Sheet }
+import ./sheet { Name, Payment, Sheet }
 
 // `key` is the same for every spelling of the farmer's name.
-pub data Account { key: Text, farmer: Name, delivered: Kg = 0, earned: Pesewas = 0 }
+pub data Account {
+  key: Text,
+  farmer: Name,
+  delivered: Kg = 0,
+  earned: Pesewas = 0,
+  paid: Pesewas = 0,
+}
+
+pub fn Account.owed(self) -> Pesewas { max(@earned - @paid, 0) }
+
+pub fn Account.overpaid(self) -> Pesewas { max(@paid - @earned, 0) }
 
 // Lists the farmers in order of name.
 pub fn list(depot: Sheet, earnings: Earnings) -> List<Account> {
@@ -13,10 +23,8 @@ pub fn list(depot: Sheet, earnings: Earnings) -> List<Account> {
   for delivery in depot.deliveries {
     if delivery.is_struck_out { continue }
     key = names.key(delivery.farmer)
-    found.get_or_insert(key, Account {
-      key,
-      farmer: delivery.farmer,
-    }).delivered += delivery.weighing.weight
+    edit account = found.get_or_insert(key, Account { key, farmer: delivery.farmer })
+    account.delivered += delivery.weighing.weight
   }
 
   for key, earned in earnings.by_farmer {
@@ -25,14 +33,28 @@ pub fn list(depot: Sheet, earnings: Earnings) -> List<Account> {
     account.earned = earned
   }
 
+  add_payments(edit found, depot.payments)
   found.values().sorted_by(account => account.key[..])
 }
 
-pub data Totals { delivered: Kg, earned: Pesewas }
+// A payment stays with the name that it was made to, even if no delivery has that name any more.
+fn add_payments(edit found: Map<Text, Account>, payments: [Payment]) {
+  for payment in payments {
+    key = names.key(payment.farmer)
+    edit account = found.get_or_insert(key, Account { key, farmer: payment.farmer })
+    if not payment.is_canceled { account.paid += payment.amount.units }
+  }
+}
+
+// The overpaid are apart from the owed, so that one farmer's excess never hides another's due.
+pub data Totals { delivered: Kg, earned: Pesewas, paid: Pesewas, owed: Pesewas, overpaid: Pesewas }
 
 pub fn totals(accounts: [Account]) -> Totals {
   Totals {
     delivered: accounts.sum(account => account.delivered),
     earned: accounts.sum(account => account.earned),
+    paid: accounts.sum(account => account.paid),
+    owed: accounts.sum(account => account.owed()),
+    overpaid: accounts.sum(account => account.overpaid()),
   }
 }

@@ -17,6 +17,9 @@ pub type Cedis = Decimal(2)
 // A premium of 0 means that none was paid.
 pub type Premium = Cedis where it >= 0
 
+// What's handed to a farmer in one payment.
+pub type Cash = Cedis where it > 0
+
 // A sum of money. Any number of premiums fit in it, however large each one is.
 pub type Pesewas = i128
 

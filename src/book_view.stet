@@ -1,13 +1,13 @@
 // Draws the list of accounts.
 import extra/term_ui as ui
 import extra/tui { Style }
-import ./accounts
-import ./amounts { kg_text, pesewas_text }
+import ./accounts { Account }
+import ./amounts { Pesewas, kg_text, pesewas_text }
 import ./book { Book }
 import ./grid
 
 const strong = Style { bold: true }
-const headings: List<Text> = ["Kg", "Earned"]
+const headings: List<Text> = ["Kg", "Earned", "Paid", "Owed"]
 
 // What's typed always goes into the name, so no letter of a name can run a command.
 pub fn show(edit book: Book) {
@@ -20,23 +20,49 @@ pub fn show(edit book: Book) {
 
   everyone = book.accounts.value
   total = accounts.totals(everyone)
-  totals: List<Text> = [kg_text(total.delivered), pesewas_text(total.earned)]
+  totals: List<Text> = [
+    kg_text(total.delivered),
+    pesewas_text(total.earned),
+    pesewas_text(total.paid),
+    pesewas_text(total.owed),
+  ]
+  excess: List<Text> = ["", "", "", overpaid_text(total.overpaid)]
 
   // No figure is wider than its total.
-  widths = List.filled_by(headings.size, at => max(headings[at].size, totals[at].size) + 2)
+  widths = List.filled_by(
+    headings.size,
+    at => max(headings[at].size, max(totals[at].size, excess[at].size)) + 2,
+  )
   shown = book.narrowed()
   ui.with_size((width, _) => {
     ui.label(line("Farmer", headings, widths, width), style: strong)
     if shown.is_empty() { ui.label(" No farmer to show.") }
     book.cursor = ui.list("accounts", shown.size, book.cursor, takes_focus: false, at => {
       account = everyone[shown[at]]
-      figures: List<Text> = [kg_text(account.delivered), pesewas_text(account.earned)]
-      ui.label(line(account.farmer, figures, widths, width))
+      ui.label(line(account.farmer, figures_of(account), widths, width))
     })
 
     ui.separator()
     ui.label(line("Total for everyone", totals, widths, width), style: strong)
+    ui.label(line("", excess, widths, width), style: strong)
   })
+}
+
+fn figures_of(account: Account) -> List<Text> {
+  [
+    kg_text(account.delivered),
+    pesewas_text(account.earned),
+    pesewas_text(account.paid),
+    if account.overpaid() > 0 {
+      overpaid_text(account.overpaid())
+    } else {
+      pesewas_text(account.owed())
+    },
+  ]
+}
+
+fn overpaid_text(excess: Pesewas) -> Text {
+  if excess > 0 { "overpaid {pesewas_text(excess)}" } else { "" }
 }
 
 // Numbers get all the room that they need. Only names are cut short.

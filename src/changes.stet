@@ -79,6 +79,8 @@ pub fn explain(refusal: Refusal) -> Text {
     :has_premium(lot) => "L{lot + 1} has a premium. Set that to 0 first."
     :used_up(lot) => "All of L{lot + 1} has gone into other lots."
     :not_dispatched(lot) => "L{lot + 1} hasn't been dispatched yet."
+    :more_than_owed(owed) => "That's more than the GHS {cedis_text(owed)} that she's owed."
+    :already_canceled(at) => "P{at + 1} is already canceled."
     :on_dispatch_note(source, lot) => if source == :lot(lot) {
       "{source} has been dispatched. Cancel that first."
     } else {

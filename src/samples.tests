@@ -1,7 +1,7 @@
 // Sheets for the tests to start from.
 import time { Date }
-import ./amounts { Moisture, Weight }
-import ./sheet { Delivery, Dispatch, Name, Sheet, Source, Weighing }
+import ./amounts { Cash, Cedis, Moisture, Weight }
+import ./sheet { Delivery, Dispatch, Name, Payment, Sheet, Source, Weighing }
 
 pub fn today() -> Date { Date.of(2027, 1, 8) else panic("that's a date") }
 
@@ -89,5 +89,17 @@ pub fn two_premiums() -> Sheet {
   add_weighed_lot(edit depot, [(:lot(0), 96), (:delivery(2), 104)], 200)
   depot.dispatch(0, Dispatch { ..to_tema(), premium: 1000 })
   depot.dispatch(1, Dispatch { ..to_tema(), buyer: "Takoradi port", premium: 500 })
+  depot
+}
+
+pub fn payment(farmer: Name, amount: Cash, was_owed: Cedis) -> Payment {
+  Payment { date: today(), farmer, amount, was_owed }
+}
+
+// The same as `two_premiums`, once Ama has had 1,000.00 as P1, and Kofi all of his as P2.
+pub fn partly_paid() -> Sheet {
+  var depot = two_premiums()
+  depot.pay(payment("Ama Mensah", 1000, 1190))
+  depot.pay(payment("Kofi Boateng", 310, 310))
   depot
 }

@@ -2,7 +2,7 @@
 part proofs/sheet
 
 import time { Date }
-import ./amounts { Kg, Moisture, Premium, Weight }
+import ./amounts { Cash, Cedis, Kg, Moisture, Premium, Weight }
 
 pub type Name = Text where not it.is_blank()
 
@@ -85,6 +85,16 @@ pub fn Lot.draws_in_order(self) -> List<(Source, Weight)> {
   @draws.map((source, weight) => (source, weight)).sorted_by(((source, _)) => source.rank())
 }
 
+// It holds all that its receipt says, so that no later change can reach that.
+pub data Payment {
+  date: Date,
+  farmer: Name,
+  amount: Cash,
+  // What she was owed just before it.
+  was_owed: Cedis,
+  is_canceled: Bool = false,
+}
+
 pub type Refusal =
   | too_much(source: Source, available: Kg)
   | already_given(source: Source, given: Kg)
@@ -95,10 +105,13 @@ pub type Refusal =
   | not_dispatched(lot: Size)
   | has_premium(lot: Size)
   | on_dispatch_note(source: Source, lot: Size)
+  | more_than_owed(owed: Cedis)
+  | already_canceled(payment: Size)
 
 pub type Sheet {
   pub readonly deliveries: List<Delivery> = [],
   pub readonly lots: List<Lot> = [],
+  pub readonly payments: List<Payment> = [],
   // A running total for each source, so that a season's sheet is quick to draw.
   given: Map<Source, Kg> = Map(),
 }
@@ -133,6 +146,10 @@ pub type Sheet {
   claim every method except [cancel_dispatch] {
     every lot in 0..(old @lots).size { keeps_note(old self, self, lot) }
   }
+
+  // **No payment is more than was owed,** and only paying or canceling touches the payments.
+  claim every payment in @payments { payment.amount <= payment.was_owed }
+  claim every method except [pay, cancel_payment] { identical(@payments, old @payments) }
 
 spec fn total_taken(lots: [Lot], source: Source) -> Kg {
   lots.sum(lot => Kg(lot.draws.get(source) else 0))
@@ -427,6 +444,38 @@ pub fn Sheet.set_premium(edit self, lot: Size, premium: Premium) {
 
   :dispatched(weighing, dispatch) = @lots[lot].stage else fail Refusal.not_dispatched(lot)
   @lots[lot].stage = :dispatched(weighing, Dispatch { ..dispatch, premium })
+}
+
+pub fn Sheet.pay(edit self, take payment: Payment) {
+  claim succeeds == (payment.amount <= payment.was_owed)
+  claim if succeeds {
+    identical(@payments, old @payments + [payment])
+      and identical(@deliveries, old @deliveries)
+      and identical(@lots, old @lots)
+  }
+
+  claim if fails { identical(self, old self) }
+
+  if payment.amount > payment.was_owed { fail Refusal.more_than_owed(payment.was_owed) }
+  @payments.push(payment)
+}
+
+// The payment keeps its number and its details.
+pub fn Sheet.cancel_payment(edit self, at: Size) {
+  require at < @payments.size
+
+  spec made = (old @payments)[at]
+  claim succeeds == not made.is_canceled
+  claim if succeeds {
+    identical(@payments, (old @payments).with_item_at(at, Payment { ..made, is_canceled: true }))
+      and identical(@deliveries, old @deliveries)
+      and identical(@lots, old @lots)
+  }
+
+  claim if fails { identical(self, old self) }
+
+  if @payments[at].is_canceled { fail Refusal.already_canceled(at) }
+  @payments[at].is_canceled = true
 }
 
 // Refuses to change a source that has been dispatched, whether by itself or mixed into another lot.

@@ -1,4 +1,4 @@
-import ./samples { add_filled_lot, delivery, dispatched, to_tema, two_stages }
+import ./samples { add_filled_lot, delivery, dispatched, partly_paid, payment, to_tema, two_stages }
 
 test "a delivery can be split to its last gram, and no further" {
   var depot = two_stages()
@@ -95,4 +95,18 @@ test "a delivery that was dispatched, two stages on, can't be corrected" {
     :delivery(0),
     1,
   )
+}
+
+test "a farmer can be paid to the last pesewa, and no further" {
+  var depot = partly_paid()
+  expect depot.pay(payment("Ama Mensah", 190.01, 190)) fails :more_than_owed(190)
+  depot.pay(payment("Ama Mensah", 190, 190))
+  expect depot.payments.size == 3
+}
+
+test "a payment is canceled once, and keeps its place" {
+  var depot = partly_paid()
+  depot.cancel_payment(0)
+  expect depot.cancel_payment(0) fails :already_canceled(0)
+  expect depot.payments.map(made => made.is_canceled) == [true, false]
 }

@@ -3,10 +3,11 @@
 import json { Json }
 import ./amounts { Weight }
 import ./changes
-import ./sheet { Delivery, Dispatch, Sheet, Source, Weighing }
+import ./sheet { Delivery, Dispatch, Payment, Sheet, Source, Weighing }
 
-// Deliveries are numbered by their position. Each lot comes after those that it takes from.
-data SavedSheet { deliveries: List<Delivery>, lots: List<SavedLot> }
+// Deliveries and payments are numbered by their position. Each lot comes after those that it takes
+// from.
+data SavedSheet { deliveries: List<Delivery>, lots: List<SavedLot>, payments: List<Payment> = [] }
 data SavedLot { number: Int, draws: List<SavedDraw>, weighing: Weighing?, dispatch: Dispatch? }
 data SavedDraw { source: Text, weight: Weight }
 
@@ -26,7 +27,7 @@ pub fn encode(depot: Sheet) -> Text {
     }
   })
 
-  json.encode(SavedSheet { deliveries: depot.deliveries, lots })
+  json.encode(SavedSheet { deliveries: depot.deliveries, lots, payments: depot.payments })
 }
 
 pub fn decode(bytes: [u8]) -> Sheet {
@@ -63,6 +64,8 @@ fn enter(saved: SavedSheet) -> Sheet {
     if lot.dispatch is some(dispatch) { depot.dispatch(lot.number - 1, dispatch) }
   }
 
+  // Each is held to what was owed at the time, since a premium may have been lowered afterwards.
+  for payment in saved.payments { depot.pay(payment) }
   depot
 }
 

@@ -1,4 +1,4 @@
-import ./samples { add_filled_lot, dispatched, to_tema, two_stages }
+import ./samples { add_filled_lot, dispatched, partly_paid, to_tema, two_stages }
 
 test "a sheet reads back as it was saved" {
   var depot = dispatched()
@@ -34,4 +34,16 @@ test "a file with a number out of range, or a field that a save would drop, is r
   (before, after) =
     each(("12.5", "100.0"), ("120.00", "-1"), (`"farmer"`, `"village":"X","farmer"`))
   expect decode(encode(dispatched()).replace(before, after)) fails Damaged { .. }
+}
+
+test "payments read back, even one that's canceled or whose premium has been taken away" {
+  var depot = partly_paid()
+  depot.cancel_payment(0)
+  for lot in 0..2 { depot.set_premium(lot, 0) }
+  expect decode(encode(depot)) == depot
+}
+
+test "a file with a payment of nothing, or of more than was owed, is refused" {
+  edited = encode(partly_paid()).replace(`"amount":310.00`, `"amount":` + each("0", "310.01"))
+  expect decode(edited) fails Damaged { .. }
 }
