@@ -40,6 +40,8 @@ pub fn read_moisture(typed: Str) -> Moisture? {
 
 pub fn read_premium(typed: Str) -> Premium? { Premium.of(Cedis.units(try read_units(typed, 2))) }
 
+pub fn read_cash(typed: Str) -> Cash? { Cash.of(Cedis.units(try read_units(typed, 2))) }
+
 pub fn cedis_text(cedis: Cedis) -> Text { cedis.text().with_commas() }
 
 pub fn kg_text(kg: Kg) -> Text { kg.text().with_commas() }

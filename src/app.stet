@@ -1,6 +1,7 @@
 // The state of the interface, and what the clerk can do to it.
 import time { Date }
-import ./amounts { Weight }
+import ./accounts { Account }
+import ./amounts { Cedis, Weight, pesewas_text }
 import ./axis { Axis }
 import ./book { Book }
 import ./certification { Verdict }
@@ -70,6 +71,7 @@ pub fn App.new(path: Path, take depot: Sheet) -> App {
 
   // The last run may have been stopped between saving the sheet and writing its papers.
   app.file_papers(app.sheet.lot_positions())
+  app.file_receipts(List.filled_by(app.sheet.payments.size, at => at))
   app
 }
 
@@ -137,12 +139,17 @@ fn App.replace_sheet(edit self, take next: Sheet, message: Str) {
   changed = next.lot_positions().filter(
     lot => lot >= @sheet.lots.size or next.lots[lot].dispatch() != @sheet.lots[lot].dispatch()
   )
+  receipts = List<Size>
+    .filled_by(max(next.payments.size, @sheet.payments.size), at => at)
+    .filter(at => next.payments.get(at) != @sheet.payments.get(at))
   @verdicts = certification.judge(next)
   @earnings = Frozen.of(@earnings.value.after(next))
   @sheet = Frozen.of(next)
   @notice = :done(message)
   @list_rows_and_columns()
+  if edit @book is some(open) { open.refresh(@sheet.value, @earnings.value) }
   @file_papers(changed)
+  @file_receipts(receipts)
 }
 
 // The sheet is saved by now, so a failure here undoes nothing.
@@ -158,6 +165,21 @@ fn App.file_papers(edit self, lots: [Size]) {
       @notice = :problem(
         "The sheet is saved, but L{lot + 1}'s papers are out of date until the next start: {e}"
       )
+    }
+  }
+}
+
+fn App.file_receipts(edit self, payments: [Size]) {
+  for at in payments {
+    folder.file_receipt(@folder, @sheet.value, at) catch e {
+      // A start leaves alone the receipt of a payment that isn't on the sheet.
+      state = if at < @sheet.payments.size {
+        "is out of date until the next start"
+      } else {
+        "has to be removed by hand"
+      }
+
+      @notice = :problem("The sheet is saved, but P{at + 1}'s receipt {state}: {e}")
     }
   }
 }
@@ -211,6 +233,23 @@ pub fn App.open_report(edit self) {
 
 pub fn App.open_accounts(edit self) { @book = Book.new(@sheet.value, @earnings.value) }
 
+pub fn App.begin_payment(edit self, today: Date) {
+  account = @selected_account()
+  if account.overpaid() > 0 {
+    fail Problem {
+      message: "{account.farmer} is overpaid by GHS {pesewas_text(account.overpaid())}, and can't be paid.",
+    }
+  }
+
+  if account.owed() == 0 {
+    fail Problem { message: "{account.farmer} isn't owed anything." }
+  }
+
+  owed = Int.of(account.owed())
+    else fail Problem { message: "That's more than a receipt can hold. Check the premiums." }
+  @mode = :filling(forms.pay(account.farmer, Cedis.units(owed), today))
+}
+
 pub fn App.open_help(edit self) { @read([Page { title: "Help", text: help }]) }
 
 fn App.read(edit self, pages: [Page]) {
@@ -249,6 +288,10 @@ fn App.selected_delivery(self) -> Size {
 fn App.selected_lot(self) -> Size {
   @columns.selected()
     else fail Problem { message: "There's no lot to work on. Press l to begin one." }
+}
+
+fn App.selected_account(self) -> Account {
+  @book?.selected() else fail Problem { message: "There's no farmer to work on." }
 }
 
 // Starts to type kilograms into the selected cell.

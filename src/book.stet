@@ -23,3 +23,9 @@ pub fn Book.narrowed(self) -> List<Size> {
     .filled_by(@accounts.size, at => at)
     .filter(at => @accounts.value[at].key.contains(part))
 }
+
+pub fn Book.selected(self) -> Account? { @accounts.value[try @narrowed().get(@cursor)] }
+
+pub fn Book.refresh(edit self, depot: Sheet, earnings: Earnings) {
+  @accounts = Frozen.of(accounts.list(depot, earnings))
+}

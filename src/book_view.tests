@@ -1,13 +1,22 @@
+import io
 import system { FakeDisk }
 import ./amounts { Premium }
 import ./app { App }
-import ./desk { Desk, clear, escape, page_down, shows }
+import ./desk { Desk, clear, down, escape, page_down, pay, right, shows, undo }
+import ./folder
 import ./samples { delivery, partly_paid, two_premiums }
 import ./sheet { Sheet }
 
 with Fs, Disk, FileInfo, FileControl = FakeDisk.new()
 
 fn sample_desk() -> Desk { Desk { state: App.new(".", two_premiums()) } }
+
+fn paid_desk() -> Desk { Desk { state: App.new(".", partly_paid()) } }
+
+// Starts the program again, on what it saved.
+fn restarted() -> Desk { Desk { state: App.new(".", folder.load(".")) } }
+
+fn receipt_names() -> List<Text> { io.list_names(".").filter(name => name.contains("receipt")) }
 
 // The lines between the headings and the totals, with single spaces.
 fn listed(screen: Str) -> List<Text> {
@@ -87,4 +96,101 @@ test "the largest premiums add up" {
   var desk = Desk { state: App.new(".", depot) }
   desk.session.resize((120, 24))
   expect shows(desk.press("f"), "184,467,440,737,095,516.14 0.00 184,467,440,737,095,516.14")
+  expect desk.press(pay).contains("That's more than a receipt can hold.")
+}
+
+const first_receipt = """
+  RECEIPT FOR PAYMENT P1
+
+  Date        2027-01-08
+  Paid to     Ama Mensah
+  Amount      GHS 1,000.00
+  Still owed  GHS 190.00
+
+  Received by ______________________
+
+  """
+
+test "a payment starts as all she's owed, may be less, and gets a receipt" {
+  var desk = sample_desk()
+  screen = desk.press("f{pay}")
+  expect shows(screen, "Amount (GHS) 1190.00") and shows(screen, "Ama Mensah is owed GHS 1,190.00.")
+  expect desk.press("{clear}1190.01\r\r")
+    .contains("That's more than the GHS 1,190.00 that she's owed.")
+  expect desk.press("\t{clear}0\r\r").contains("Type an amount above 0")
+  expect desk.state.sheet.payments.is_empty()
+
+  expect desk.press("{clear}1000\r\r")
+    .contains("Ama Mensah is paid GHS 1,000.00. Print P1-receipt.txt.")
+  expect io.read_text("./P1-receipt.txt") == first_receipt
+  expect desk.press("kofi{pay}\r\r")
+    .contains("Kofi Boateng is paid GHS 310.00. Print P2-receipt.txt.")
+  expect desk.press(pay).contains("Kofi Boateng isn't owed anything.")
+  screen_after = desk.press("{clear}{down}{pay}")
+  expect screen_after.contains("Esi isn't owed anything.")
+  expect shows(screen_after, "Total for everyone 600.00 1,500.00 1,310.00 190.00")
+  expect folder.load(".") == partly_paid()
+}
+
+test "the payment is to the farmer on the cursor's line, however the list is narrowed" {
+  var desk = sample_desk()
+  expect shows(desk.press("fi{down}{pay}"), "Kofi Boateng is owed")
+  _ = desk.press(escape)
+  expect desk.press("z{pay}").contains("There's no farmer to work on.")
+}
+
+test "a higher premium is owed, and changes no receipt, even after a restart" {
+  var desk = paid_desk()
+  _ = desk.press("{right}p{clear}800\r")
+  for _ in 0..2 {
+    lines = listed(desk.press("f"))
+    expect lines[0] == "Ama Mensah 450.00 1,454.00 1,000.00 454.00"
+    expect lines[2] == "Kofi Boateng 100.00 346.00 310.00 36.00"
+    expect io.read_text("./P1-receipt.txt") == first_receipt
+    desk = restarted()
+  }
+
+  expect receipt_names() == ["P1-receipt.txt", "P2-receipt.txt"]
+}
+
+test "a payment blocks no correction, and stays with the name it was made to" {
+  var desk = paid_desk()
+  second_receipt = io.read_text("./P2-receipt.txt")
+  _ = desk.press("p{clear}0\rc{right}p{clear}0\rc{down}e{clear}Kofi Badu\r\r\r\r\r")
+  expect listed(desk.press("fkofi"))
+    == ["Kofi Badu 100.00 0.00 0.00 0.00", "Kofi Boateng 0.00 0.00 310.00 overpaid 310.00"]
+  expect desk.press("{down}{pay}")
+    .contains("Kofi Boateng is overpaid by GHS 310.00, and can't be paid.")
+  expect io.read_text("./P1-receipt.txt") == first_receipt
+  expect io.read_text("./P2-receipt.txt") == second_receipt
+}
+
+test "undo takes back a payment, and keeps its receipt as canceled" {
+  var desk = sample_desk()
+  screen = desk.press("f{pay}{clear}1000\r\r{undo}")
+  expect screen.contains("Undone: Ama Mensah is paid")
+    and listed(screen)[0].ends_with(" 0.00 1,190.00")
+  expect folder.load(".") == two_premiums() and receipt_names() == ["canceled-P1-receipt.txt"]
+}
+
+test "a payment that can't be saved isn't made, and has no receipt" {
+  var desk = sample_desk()
+  Fs.free_bytes = 0
+  expect desk.press("f{pay}\r\r").contains("Not recorded")
+  expect desk.state.sheet.payments.is_empty() and receipt_names().is_empty()
+}
+
+test "a receipt that can't be written is reported, and is written at the next start" {
+  var desk = sample_desk()
+  io.make_folders("./P1-receipt.txt")
+  expect desk.press("f{pay}{clear}1000\r\r").contains("P1's receipt is out of date")
+  io.remove("./P1-receipt.txt")
+  _ = restarted()
+  expect io.read_text("./P1-receipt.txt") == first_receipt
+}
+
+test "a receipt that undo can't mark as canceled is reported" {
+  var desk = sample_desk()
+  io.make_folders("./canceled-P1-receipt.txt")
+  expect desk.press("f{pay}\r\r{undo}").contains("P1's receipt has to be removed by hand")
 }

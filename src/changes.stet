@@ -3,7 +3,7 @@ import ./amounts { Premium, Weight, cedis_text, kg_text }
 import ./certification
 import ./drying
 import ./names
-import ./sheet { Delivery, Dispatch, Refusal, Sheet, Source, Weighing }
+import ./sheet { Delivery, Dispatch, Payment, Refusal, Sheet, Source, Weighing }
 
 pub type Change =
   | add_delivery(Delivery)
@@ -15,6 +15,7 @@ pub type Change =
   | dispatch(lot: Size, Dispatch)
   | cancel_dispatch(lot: Size)
   | set_premium(lot: Size, Premium)
+  | pay(Payment)
 
 pub fn Change.apply(self, edit depot: Sheet) {
   match self {
@@ -27,6 +28,7 @@ pub fn Change.apply(self, edit depot: Sheet) {
     :dispatch(lot, dispatch) => depot.dispatch(lot, dispatch)
     :cancel_dispatch(lot) => depot.cancel_dispatch(lot)
     :set_premium(lot, premium) => depot.set_premium(lot, premium)
+    :pay(payment) => depot.pay(payment)
   }
 }
 
@@ -46,6 +48,7 @@ pub fn Change.describe(self, after: Sheet) -> Text {
     :set_premium(lot, premium) if premium == 0 => "L{lot + 1} has no premium."
     :set_premium(lot, premium) =>
       "GHS {cedis_text(premium)} is divided among the farmers. Print L{lot + 1}-premium.txt."
+    :pay(payment) => "{payment.farmer} is paid GHS {cedis_text(payment.amount)}. Print P{after.payments.size}-receipt.txt."
   }
 }
 

@@ -5,6 +5,7 @@ import ./earnings { Payout }
 import ./reports
 import ./sheet { Sheet }
 import ./sheet_file
+import ./slips
 
 // Makes the folder if it's new, and keeps other copies of the program out until the lock is
 // dropped.
@@ -40,6 +41,12 @@ pub fn take_back(folder: Path, refused: Sheet, kept: Sheet) {
 pub fn file_papers(folder: Path, depot: Sheet, verdicts: [Verdict], lot: Size, payout: Payout) {
   file_paper(folder, "L{lot + 1}-dispatch-note", reports.dispatch_note(depot, verdicts, lot))
   file_paper(folder, "L{lot + 1}-premium", reports.premium_list(depot, lot, payout))
+}
+
+// Makes a receipt match the sheet, from which undo may just have taken its payment.
+pub fn file_receipt(folder: Path, depot: Sheet, at: Size) {
+  wanted = if depot.payments.get(at) is some(payment) { slips.receipt(at, payment) } else { none }
+  file_paper(folder, "P{at + 1}-receipt", wanted)
 }
 
 // A paper that no longer stands is renamed, and never removed or written over, since it may already

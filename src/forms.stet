@@ -1,10 +1,10 @@
 // The forms that the clerk fills in, and what their answers mean.
 import time { Date }
 import unicode
-import ./amounts { Premium, kg_text }
+import ./amounts { Cash, Cedis, Premium, cedis_text, kg_text }
 import ./changes { Change }
 import ./drying
-import ./sheet { Delivery, Dispatch, Name, Sheet, Weighing }
+import ./sheet { Delivery, Dispatch, Name, Payment, Sheet, Weighing }
 
 pub table Field | label: Str          | advice: Str {
   farmer        | "Farmer"            | "Type the farmer's name."
@@ -16,6 +16,7 @@ pub table Field | label: Str          | advice: Str {
   buyer         | "To (buyer)"        | "Type who the lot is going to."
   vehicle       | "Vehicle, if known" | "Type the vehicle's number."
   premium       | "Paid (GHS)"        | "Type an amount such as 1250.50, or 0 for none."
+  amount        | "Amount (GHS)"      | "Type an amount above 0, such as 1250.50."
 }
 
 // What a form is for.
@@ -25,6 +26,7 @@ pub type Purpose =
   | weigh(lot: Size)
   | dispatch(lot: Size)
   | premium(lot: Size)
+  | pay(farmer: Name, owed: Cedis)
 
 pub data Answer { field: Field, text: Text = "" }
 
@@ -95,6 +97,19 @@ pub fn premium(lot: Size, recorded: Premium) -> Form {
   }
 }
 
+// The sheet can't change while the form is open, so she's still owed this when it's recorded.
+pub fn pay(farmer: Name, owed: Cedis, today: Date) -> Form {
+  Form {
+    purpose: :pay(farmer, owed),
+    title: "Pay a farmer",
+    answers: [
+      Answer { field: :amount, text: owed.text() },
+      Answer { field: :date, text: "{today}" },
+    ],
+    hint: "{farmer} is owed GHS {cedis_text(owed)}.",
+  }
+}
+
 fn weighing_answers(recorded: Weighing?) -> List<Answer> {
   weighing = recorded else return [Answer { field: :weight }, Answer { field: :moisture }]
   [
@@ -109,6 +124,7 @@ pub fn Form.change(self) -> Change {
     :new_delivery => :add_delivery(@delivery())
     :correct_delivery(at) => :correct_delivery(at, @delivery())
     :premium(lot) => :set_premium(lot, @premium())
+    :pay(farmer, was_owed) => :pay(Payment { farmer, amount: @amount(), date: @date(), was_owed })
     :weigh(lot) => :weigh(lot, @weighing())
     :dispatch(lot) => :dispatch(lot, Dispatch {
       sender: @name(:sender),
@@ -145,6 +161,10 @@ fn Form.weighing(self) -> Weighing {
 
 fn Form.premium(self) -> Premium {
   amounts.read_premium(@answer(:premium)) else fail Mistake { field: :premium }
+}
+
+fn Form.amount(self) -> Cash {
+  amounts.read_cash(@answer(:amount)) else fail Mistake { field: :amount }
 }
 
 // There's no default, so cocoa is never certified by a key that wasn't pressed.

@@ -30,6 +30,8 @@ Lots
 Farmers' accounts
   f       open them, and then type any part of a name to narrow the list
   Ctrl-U  list everyone again
+  F2      pay the farmer on this line, and file her receipt
+  F5      undo the last change, as u does in the table
   F1      read this help
   Esc     go back
 

@@ -4,7 +4,7 @@ import random
 import time { Date }
 import ./amounts { Kg, Percent, Premium, Weight }
 import ./changes { Change }
-import ./sheet { Delivery, Dispatch, Source, Weighing }
+import ./sheet { Delivery, Dispatch, Payment, Source, Weighing }
 
 pub data ModelLot {
   takes: Map<Source, Weight> = Map(),
@@ -17,7 +17,11 @@ pub fn ModelLot.is_sent(self) -> Bool { @sent is not none }
 
 pub fn ModelLot.taken_in(self) -> Kg { @takes.values().sum(kg => Kg(kg)) }
 
-pub data Model { deliveries: List<Delivery> = [], lots: List<ModelLot> = [] }
+pub data Model {
+  deliveries: List<Delivery> = [],
+  lots: List<ModelLot> = [],
+  payments: List<Payment> = [],
+}
 
 pub fn float(kg: Kg) -> F64 { F64(kg.units) / 100.0 }
 
@@ -123,6 +127,7 @@ pub fn Model.allows(self, change: Change) -> Bool {
     :dispatch(lot, _) => not @lots[lot].is_sent() and @left(:lot(lot)) > 0
     :cancel_dispatch(lot) => @lots[lot].is_sent() and @lots[lot].premium == 0
     :set_premium(lot, _) => @lots[lot].is_sent()
+    :pay(payment) => payment.amount <= payment.was_owed
   }
 }
 
@@ -138,6 +143,7 @@ pub fn Model.make(edit self, change: Change) {
     :dispatch(lot, details) => @lots[lot].sent = details
     :cancel_dispatch(lot) => @lots[lot].sent = none
     :set_premium(lot, amount) => @lots[lot].premium = amount
+    :pay(payment) => @payments.push(payment)
   }
 }
 

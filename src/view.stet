@@ -66,7 +66,7 @@ fn hint(state: App) -> Str {
 
 fn handle_keys(edit state: App, today: Date) {
   match edit state.mode {
-    :browsing if state.book is not none => account_keys(edit state)
+    :browsing if state.book is not none => account_keys(edit state, today)
     :browsing => browsing_keys(edit state, today)
     :typing(_) => typing_keys(edit state)
     :reading(_) => {
@@ -113,7 +113,10 @@ fn browsing_keys(edit state: App, today: Date) {
   if ui.is_pressed(:char('q'), help: "quit") { ui.quit() }
 }
 
-fn account_keys(edit state: App) {
+// These aren't letters, which go into the name that narrows the list.
+fn account_keys(edit state: App, today: Date) {
+  if ui.is_pressed(:function(2), help: "pay") { state.begin_payment(today) }
+  if ui.is_pressed(:function(5), help: "undo") { state.undo() }
   if ui.is_pressed(:function(1), help: "help") { state.open_help() }
   if ui.is_pressed(:escape, help: "back") { state.book = none }
 }
