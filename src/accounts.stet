@@ -46,6 +46,13 @@ fn add_payments(edit found: Map<Text, Account>, payments: [Payment]) {
   }
 }
 
+// Returns the positions of a farmer's payments, including those that are canceled.
+pub fn payments_to(depot: Sheet, key: Str) -> List<Size> {
+  List<Size>
+    .filled_by(depot.payments.size, at => at)
+    .filter(at => names.key(depot.payments[at].farmer) == key)
+}
+
 // The overpaid are apart from the owed, so that one farmer's excess never hides another's due.
 pub data Totals { delivered: Kg, earned: Pesewas, paid: Pesewas, owed: Pesewas, overpaid: Pesewas }
 

@@ -250,6 +250,14 @@ pub fn App.begin_payment(edit self, today: Date) {
   @mode = :filling(forms.pay(account.farmer, Cedis.units(owed), today))
 }
 
+pub fn App.begin_canceling_payment(edit self) {
+  account = @selected_account()
+  hers = accounts.payments_to(@sheet.value, account.key)
+  latest = hers.last_where(at => not @sheet.payments[at].is_canceled)
+    else fail Problem { message: "{account.farmer} has no payment to cancel." }
+  @mode = :filling(forms.cancel_payment(@sheet.value, hers, latest))
+}
+
 pub fn App.open_help(edit self) { @read([Page { title: "Help", text: help }]) }
 
 fn App.read(edit self, pages: [Page]) {

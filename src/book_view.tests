@@ -2,7 +2,7 @@ import io
 import system { FakeDisk }
 import ./amounts { Premium }
 import ./app { App }
-import ./desk { Desk, clear, down, escape, page_down, pay, right, shows, undo }
+import ./desk { Desk, cancel_payment, clear, down, escape, page_down, pay, right, shows, undo }
 import ./folder
 import ./samples { delivery, partly_paid, two_premiums }
 import ./sheet { Sheet }
@@ -193,4 +193,34 @@ test "a receipt that undo can't mark as canceled is reported" {
   var desk = sample_desk()
   io.make_folders("./canceled-P1-receipt.txt")
   expect desk.press("f{pay}\r\r{undo}").contains("P1's receipt has to be removed by hand")
+}
+
+test "a canceled payment counts for nothing and keeps its number, and undo brings it back" {
+  var desk = paid_desk()
+  second_receipt = io.read_text("./P2-receipt.txt")
+  screen = desk.press("f{cancel_payment}\r")
+  expect screen.contains("P1, of GHS 1,000.00 to Ama Mensah, is canceled.")
+  expect listed(screen)[0] == "Ama Mensah 450.00 1,190.00 0.00 1,190.00"
+  expect receipt_names() == ["P2-receipt.txt", "canceled-P1-receipt.txt"]
+  expect io.read_text("./canceled-P1-receipt.txt") == first_receipt
+
+  expect listed(desk.press(undo))[0] == "Ama Mensah 450.00 1,190.00 1,000.00 190.00"
+  expect io.read_text("./P1-receipt.txt") == first_receipt
+
+  expect desk.press("{cancel_payment}\r{pay}\r\r")
+    .contains("is paid GHS 1,190.00. Print P3-receipt.txt.")
+  _ = restarted()
+  expect receipt_names() == ["P2-receipt.txt", "P3-receipt.txt", "canceled-P1-receipt.txt"]
+  expect io.read_text("./P2-receipt.txt") == second_receipt
+}
+
+test "any of her payments can be canceled from her line, and nobody else's" {
+  var desk = paid_desk()
+  expect shows(desk.press("f{pay}\r\r{cancel_payment}"), "Payment number P3")
+  expect desk.press("{clear}{each("P2", "P4", "P0", "")}\r").contains("one of her payments")
+  expect desk.press("{clear}{each("p1", "1")}\r").contains("P1, of GHS 1,000.00")
+  expect desk.press("{cancel_payment}{clear}P1\r").contains("P1 is already canceled.")
+  _ = desk.press(escape)
+  expect desk.press("{down}{cancel_payment}").contains("Esi has no payment to cancel.")
+  expect shows(io.read_text("./P3-receipt.txt"), "Still owed GHS 0.00")
 }

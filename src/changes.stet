@@ -16,6 +16,7 @@ pub type Change =
   | cancel_dispatch(lot: Size)
   | set_premium(lot: Size, Premium)
   | pay(Payment)
+  | cancel_payment(at: Size)
 
 pub fn Change.apply(self, edit depot: Sheet) {
   match self {
@@ -29,6 +30,7 @@ pub fn Change.apply(self, edit depot: Sheet) {
     :cancel_dispatch(lot) => depot.cancel_dispatch(lot)
     :set_premium(lot, premium) => depot.set_premium(lot, premium)
     :pay(payment) => depot.pay(payment)
+    :cancel_payment(at) => depot.cancel_payment(at)
   }
 }
 
@@ -49,6 +51,10 @@ pub fn Change.describe(self, after: Sheet) -> Text {
     :set_premium(lot, premium) =>
       "GHS {cedis_text(premium)} is divided among the farmers. Print L{lot + 1}-premium.txt."
     :pay(payment) => "{payment.farmer} is paid GHS {cedis_text(payment.amount)}. Print P{after.payments.size}-receipt.txt."
+    :cancel_payment(at) => {
+      payment = after.payments[at]
+      "P{at + 1}, of GHS {cedis_text(payment.amount)} to {payment.farmer}, is canceled."
+    }
   }
 }
 

@@ -12,8 +12,9 @@ pub const page_up = "\x1b[5~"
 pub const page_down = "\x1b[6~"
 pub const clear = "\x15"  // Ctrl-U empties a field.
 pub const escape = "\x1b"
-pub const pay = "\x1bOQ"     // F2
-pub const undo = "\x1b[15~"  // F5
+pub const pay = "\x1bOQ"             // F2
+pub const cancel_payment = "\x1bOR"  // F3
+pub const undo = "\x1b[15~"          // F5
 
 pub data Desk { state: App, session: ui.Session = ui.Session.new((80, 24)) }
 

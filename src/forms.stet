@@ -17,6 +17,7 @@ pub table Field | label: Str          | advice: Str {
   vehicle       | "Vehicle, if known" | "Type the vehicle's number."
   premium       | "Paid (GHS)"        | "Type an amount such as 1250.50, or 0 for none."
   amount        | "Amount (GHS)"      | "Type an amount above 0, such as 1250.50."
+  payment       | "Payment number"    | "Type the number of one of her payments, such as P12."
 }
 
 // What a form is for.
@@ -27,6 +28,7 @@ pub type Purpose =
   | dispatch(lot: Size)
   | premium(lot: Size)
   | pay(farmer: Name, owed: Cedis)
+  | cancel_payment(choices: List<Size>)
 
 pub data Answer { field: Field, text: Text = "" }
 
@@ -110,6 +112,17 @@ pub fn pay(farmer: Name, owed: Cedis, today: Date) -> Form {
   }
 }
 
+// Only one farmer's payments can be chosen, so that a slip never cancels another's.
+pub fn cancel_payment(depot: Sheet, choices: [Size], latest: Size) -> Form {
+  payment = depot.payments[latest]
+  Form {
+    purpose: :cancel_payment(choices),
+    title: "Cancel a payment",
+    answers: [Answer { field: :payment, text: "P{latest + 1}" }],
+    hint: "P{latest + 1} is GHS {cedis_text(payment.amount)} to {payment.farmer}. Her statement lists any others.",
+  }
+}
+
 fn weighing_answers(recorded: Weighing?) -> List<Answer> {
   weighing = recorded else return [Answer { field: :weight }, Answer { field: :moisture }]
   [
@@ -125,6 +138,7 @@ pub fn Form.change(self) -> Change {
     :correct_delivery(at) => :correct_delivery(at, @delivery())
     :premium(lot) => :set_premium(lot, @premium())
     :pay(farmer, was_owed) => :pay(Payment { farmer, amount: @amount(), date: @date(), was_owed })
+    :cancel_payment(choices) => :cancel_payment(@payment(choices))
     :weigh(lot) => :weigh(lot, @weighing())
     :dispatch(lot) => :dispatch(lot, Dispatch {
       sender: @name(:sender),
@@ -165,6 +179,11 @@ fn Form.premium(self) -> Premium {
 
 fn Form.amount(self) -> Cash {
   amounts.read_cash(@answer(:amount)) else fail Mistake { field: :amount }
+}
+
+fn Form.payment(self, choices: [Size]) -> Size {
+  number = @answer(:payment).lower_ascii().trim_prefix("p").to_int()
+  choices.first_where(at => number == at + 1) else fail Mistake { field: :payment }
 }
 
 // There's no default, so cocoa is never certified by a key that wasn't pressed.

@@ -76,7 +76,7 @@ fn type_in(edit desk: Desk, change: Change, model: Model) {
       fill_in(edit desk, "d", [sent.sender, sent.buyer, sent.vehicle, "{sent.date}"])
     :cancel_dispatch(_) => _ = desk.press("c")
     :set_premium(_, paid) => fill_in(edit desk, "p", ["{paid}"])
-    :pay(_) => panic("that isn't typed in the table")
+    :pay(_) | :cancel_payment(_) => panic("that isn't typed in the table")
   }
 }
 

@@ -31,6 +31,7 @@ Farmers' accounts
   f       open them, and then type any part of a name to narrow the list
   Ctrl-U  list everyone again
   F2      pay the farmer on this line, and file her receipt
+  F3      cancel one of her payments
   F5      undo the last change, as u does in the table
   F1      read this help
   Esc     go back

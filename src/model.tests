@@ -128,6 +128,7 @@ pub fn Model.allows(self, change: Change) -> Bool {
     :cancel_dispatch(lot) => @lots[lot].is_sent() and @lots[lot].premium == 0
     :set_premium(lot, _) => @lots[lot].is_sent()
     :pay(payment) => payment.amount <= payment.was_owed
+    :cancel_payment(at) => not @payments[at].is_canceled
   }
 }
 
@@ -144,6 +145,7 @@ pub fn Model.make(edit self, change: Change) {
     :cancel_dispatch(lot) => @lots[lot].sent = none
     :set_premium(lot, amount) => @lots[lot].premium = amount
     :pay(payment) => @payments.push(payment)
+    :cancel_payment(at) => @payments[at].is_canceled = true
   }
 }
 

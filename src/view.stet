@@ -116,6 +116,7 @@ fn browsing_keys(edit state: App, today: Date) {
 // These aren't letters, which go into the name that narrows the list.
 fn account_keys(edit state: App, today: Date) {
   if ui.is_pressed(:function(2), help: "pay") { state.begin_payment(today) }
+  if ui.is_pressed(:function(3), help: "cancel payment") { state.begin_canceling_payment() }
   if ui.is_pressed(:function(5), help: "undo") { state.undo() }
   if ui.is_pressed(:function(1), help: "help") { state.open_help() }
   if ui.is_pressed(:escape, help: "back") { state.book = none }
