@@ -65,3 +65,20 @@ pub fn totals(accounts: [Account]) -> Totals {
     overpaid: accounts.sum(account => account.overpaid()),
   }
 }
+
+// How many farmers are overpaid, and by how much in all.
+pub data Excess { farmers: Size, total: Pesewas }
+
+// Returns none unless the change from `before` to `after` leaves someone more overpaid than she
+// was.
+pub fn new_excess(payments: [Payment], before: Earnings, after: Earnings) -> Excess? {
+  if before.by_farmer == after.by_farmer { return none }
+
+  var found = Map<Text, Account>()
+  add_payments(edit found, payments)
+  overpaid = found
+    .map((key, account) => Account { ..account, earned: after.earned_by(key) })
+    .filter(account => account.overpaid() > 0)
+  if not overpaid.any(account => account.earned < before.earned_by(account.key)) { return none }
+  Excess { farmers: overpaid.size, total: totals(overpaid).overpaid }
+}

@@ -23,6 +23,14 @@ pub data Reader { pages: Frozen<List<(Text, List<Text>)>>, tab: Size = 0 }
 // What the last action did, or why it was refused.
 pub type Notice = nothing | done(Text) | problem(Text)
 
+fn Notice.add_line(edit self, line: Str) {
+  self = match self {
+    :nothing => :done(line)
+    :done(message) => :done("{message}\n{line}")
+    :problem(message) => :problem("{message}\n{line}")
+  }
+}
+
 pub data Step { change: Change, description: Text }
 
 pub type App {
@@ -142,14 +150,17 @@ fn App.replace_sheet(edit self, take next: Sheet, message: Str) {
   receipts = List<Size>
     .filled_by(max(next.payments.size, @sheet.payments.size), at => at)
     .filter(at => next.payments.get(at) != @sheet.payments.get(at))
+  earned = @earnings.value.after(next)
+  excess = accounts.new_excess(next.payments, @earnings.value, earned)
   @verdicts = certification.judge(next)
-  @earnings = Frozen.of(@earnings.value.after(next))
+  @earnings = Frozen.of(earned)
   @sheet = Frozen.of(next)
   @notice = :done(message)
   @list_rows_and_columns()
   if edit @book is some(open) { open.refresh(@sheet.value, @earnings.value) }
   @file_papers(changed)
   @file_receipts(receipts)
+  if excess is some(found) { @notice.add_line(changes.describe_excess(found)) }
 }
 
 // The sheet is saved by now, so a failure here undoes nothing.

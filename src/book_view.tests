@@ -2,7 +2,9 @@ import io
 import system { FakeDisk }
 import ./amounts { Premium }
 import ./app { App }
-import ./desk { Desk, cancel_payment, clear, down, escape, page_down, pay, right, shows, undo }
+import ./desk {
+  Desk, cancel_payment, clear, down, escape, left, page_down, pay, right, shows, undo,
+}
 import ./folder
 import ./samples { delivery, partly_paid, two_premiums }
 import ./sheet { Sheet }
@@ -223,4 +225,30 @@ test "any of her payments can be canceled from her line, and nobody else's" {
   _ = desk.press(escape)
   expect desk.press("{down}{cancel_payment}").contains("Esi has no payment to cancel.")
   expect shows(io.read_text("./P3-receipt.txt"), "Still owed GHS 0.00")
+}
+
+test "the clerk is told when a lower premium overpays a farmer, and later shares make it good" {
+  var desk = paid_desk()
+  expect not desk.press("{right}p{clear}800\r").contains("overpaid")
+  screen = desk.press("{left}p{clear}600\r")
+  expect screen.contains("Print L1-premium.txt.")
+  expect screen.lines().has("1 farmer is overpaid, by GHS 64.00.")
+
+  expect not desk.press("{right}p{clear}1500\r").contains("overpaid")
+  lines = listed(desk.press("f"))
+  expect lines[0].ends_with(" 1,000.00 770.00") and lines[2].ends_with(" 310.00 20.00")
+  expect desk.press(undo).lines().has("1 farmer is overpaid, by GHS 64.00.")
+}
+
+test "the clerk is told of all the overpaid, but only when someone's excess grows" {
+  var desk = paid_desk()
+  expect desk.press("p{clear}0\r").lines().has("2 farmers are overpaid, by GHS 810.00 in all.")
+  expect not desk.press("p100\r").contains("overpaid") and not desk.press("l").contains("overpaid")
+}
+
+test "a paper that can't be written doesn't hide that a farmer is overpaid" {
+  var desk = paid_desk()
+  io.make_folders("./canceled-L1-premium.txt")
+  screen = desk.press("p{clear}900\r")
+  expect screen.contains("out of date") and screen.contains("1 farmer is overpaid, by GHS 25.00.")
 }

@@ -1,5 +1,6 @@
 // Each thing that the clerk can do to the sheet, and what she's told about it.
-import ./amounts { Premium, Weight, cedis_text, kg_text }
+import ./accounts { Excess }
+import ./amounts { Premium, Weight, cedis_text, kg_text, pesewas_text }
 import ./certification
 import ./drying
 import ./names
@@ -76,6 +77,12 @@ fn describe_weighing(depot: Sheet, lot: Size) -> Text {
   if certification.judge(depot)[lot] is :gained { return "{gain}, so it isn't certified." }
   if losses.unexplained < 0 { return "{gain}." }
   "L{lot + 1} lost {kg_text(losses.drying)} kg in drying, and {kg_text(losses.unexplained)} kg is unexplained."
+}
+
+pub fn describe_excess(excess: Excess) -> Text {
+  total = pesewas_text(excess.total)
+  if excess.farmers == 1 { return "1 farmer is overpaid, by GHS {total}." }
+  "{excess.farmers} farmers are overpaid, by GHS {total} in all."
 }
 
 pub fn explain(refusal: Refusal) -> Text {

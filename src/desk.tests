@@ -7,6 +7,7 @@ import ./view
 
 pub const down = "\x1b[B"
 pub const home = "\x1b[H"
+pub const left = "\x1b[D"
 pub const right = "\x1b[C"
 pub const page_up = "\x1b[5~"
 pub const page_down = "\x1b[6~"

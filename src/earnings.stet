@@ -77,6 +77,8 @@ pub fn Earnings.new(depot: Sheet) -> Earnings {
   Earnings {}.after(depot)
 }
 
+pub fn Earnings.earned_by(self, key: Str) -> Pesewas { @by_farmer.get(key) else 0 }
+
 // Divides again just the premiums that differ. The others' shares stand, since nothing in a lot can
 // change while it has a premium. So this has to see the sheet after every change.
 pub fn Earnings.after(self, depot: Sheet) -> Earnings {
