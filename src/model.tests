@@ -110,6 +110,62 @@ pub fn Model.is_certified(self, source: Source) -> Bool {
   }
 }
 
+// The model knows a farmer by her name in small letters, which is enough for the names it uses.
+pub fn Model.farmer_keys(self) -> List<Text> {
+  named = @deliveries
+      .filter(delivery => not delivery.is_struck_out)
+      .map(delivery => delivery.farmer)
+    + @payments.map(payment => payment.farmer)
+  Set.of(named.map(farmer => farmer.lower_ascii())).keys().sorted()
+}
+
+pub fn Model.deliveries_of(self, key: Str) -> List<Size> {
+  List<Size>
+    .filled_by(@deliveries.size, at => at)
+    .filter(at => not @deliveries[at].is_struck_out and @deliveries[at].farmer.lower_ascii() == key)
+}
+
+pub fn Model.delivered_dry(self, key: Str) -> F64 {
+  @deliveries_of(key).sum(at => @dry(:delivery(at), @deliveries[at].weighing.weight))
+}
+
+pub fn Model.lots_sent_with(self, key: Str) -> List<Size> {
+  List<Size>
+    .filled_by(@lots.size, at => at)
+    .filter(
+      lot => @lots[lot].is_sent()
+        and @deliveries_of(key).any(at => @contains(:lot(lot), :delivery(at)))
+    )
+}
+
+fn Model.fraction_of(self, key: Str, source: Source) -> F64 {
+  @deliveries_of(key).sum(at => @fraction(source, at))
+}
+
+// Her dry weight in what no lot has taken from a source.
+pub fn Model.left_of(self, key: Str, source: Source) -> F64 {
+  if @reading(source) is not none {
+    return @dry(source, @left(source)) * @fraction_of(key, source)
+  }
+
+  if source is :lot(lot) { @dry_in(lot) * @fraction_of(key, source) } else { 0.0 }
+}
+
+pub fn Model.at_depot(self, key: Str) -> F64 {
+  @sources()
+    .filter(source => not (source is :lot(at) and @lots[at].is_sent()))
+    .sum(source => @left_of(key, source))
+}
+
+pub fn Model.lost(self, key: Str) -> F64 {
+  var total = 0.0
+  for lot in 0..@lots.size {
+    total += max(@dry_in(lot) - @dry_out(lot), 0.0) * @fraction_of(key, :lot(lot))
+  }
+
+  total
+}
+
 pub fn Model.allows(self, change: Change) -> Bool {
   match change {
     :add_delivery(_) | :add_lot => true
