@@ -152,12 +152,12 @@ fn App.replace_sheet(edit self, take next: Sheet, message: Str) {
     .filter(at => next.payments.get(at) != @sheet.payments.get(at))
   earned = @earnings.value.after(next)
   excess = accounts.new_excess(next.payments, @earnings.value, earned)
+  if edit @book is some(open) { open.refresh(@sheet.value, next, earned) }
   @verdicts = certification.judge(next)
   @earnings = Frozen.of(earned)
   @sheet = Frozen.of(next)
   @notice = :done(message)
   @list_rows_and_columns()
-  if edit @book is some(open) { open.refresh(@sheet.value, @earnings.value) }
   @file_papers(changed)
   @file_receipts(receipts)
   if excess is some(found) { @notice.add_line(changes.describe_excess(found)) }
@@ -243,6 +243,16 @@ pub fn App.open_report(edit self) {
 }
 
 pub fn App.open_accounts(edit self) { @book = Book.new(@sheet.value, @earnings.value) }
+
+pub fn App.open_statement(edit self, today: Date) {
+  if edit @book is some(open) { open.open_statement(@sheet.value, @earnings.value, today) }
+}
+
+// Goes from a statement to the accounts, or from those to the table.
+pub fn App.go_back(edit self) {
+  if edit @book is some(open) and open.statement.take() is not none { return }
+  @book = none
+}
 
 pub fn App.begin_payment(edit self, today: Date) {
   account = @selected_account()

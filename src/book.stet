@@ -1,8 +1,18 @@
 // The accounts as they're open on the screen.
+import time { Date }
 import ./accounts { Account }
 import ./earnings { Earnings }
 import ./names
 import ./sheet { Sheet }
+import ./statement
+
+// The statement of the farmer at the cursor, and the half of it that no payment changes.
+pub data Statement { lines: List<Text>, about_cocoa: Text }
+
+fn Statement.new(take about_cocoa: Text, depot: Sheet, account: Account) -> Statement {
+  text = "{about_cocoa}\n{statement.about_money(depot, account)}"
+  Statement { lines: text.lines().map(line => Text(line)), about_cocoa }
+}
 
 pub type Book {
   pub readonly accounts: Frozen<List<Account>>,
@@ -10,6 +20,8 @@ pub type Book {
   pub typed: Text = "",
   // A position in the narrowed list.
   pub cursor: Size = 0,
+  // It covers the list while it's open.
+  pub statement: Frozen<Statement>? = none,
 }
 
 pub fn Book.new(depot: Sheet, earnings: Earnings) -> Book {
@@ -26,6 +38,20 @@ pub fn Book.narrowed(self) -> List<Size> {
 
 pub fn Book.selected(self) -> Account? { @accounts.value[try @narrowed().get(@cursor)] }
 
-pub fn Book.refresh(edit self, depot: Sheet, earnings: Earnings) {
-  @accounts = Frozen.of(accounts.list(depot, earnings))
+pub fn Book.open_statement(edit self, depot: Sheet, earnings: Earnings, today: Date) {
+  account = @selected() else return
+  about_cocoa = statement.about_cocoa(depot, earnings, account, today)
+  @statement = Frozen.of(Statement.new(about_cocoa, depot, account))
+}
+
+// Follows a change to the sheet, and keeps the cursor on the same farmer. Her statement stays open
+// if only the payments have changed.
+pub fn Book.refresh(edit self, before: Sheet, after: Sheet, earnings: Earnings) {
+  key = @selected()?.key
+  was_open = @statement.take()
+  @accounts = Frozen.of(accounts.list(after, earnings))
+  @cursor = @narrowed().find_where(at => @accounts.value[at].key == key) else 0
+  if was_open is some(open) and before.payments != after.payments and @selected() is some(account) {
+    @statement = Frozen.of(Statement.new(open.about_cocoa, after, account))
+  }
 }

@@ -1,4 +1,4 @@
-// Draws the list of accounts.
+// Draws the list of accounts, or the statement that covers it.
 import extra/term_ui as ui
 import extra/tui { Style }
 import ./accounts { Account }
@@ -9,15 +9,35 @@ import ./grid
 const strong = Style { bold: true }
 const headings: List<Text> = ["Kg", "Earned", "Paid", "Owed"]
 
+// Returns true when Enter is pressed on the list.
+pub fn show(edit book: Book) -> Bool {
+  if book.statement is some(open) {
+    ui.column(padding: (1, 0), () => {
+      ui.scroll_list("statement", open.lines.size, at => ui.text(open.lines[at]))
+    })
+
+    return false
+  }
+
+  is_chosen = show_name_input(edit book)
+  show_list(edit book)
+  is_chosen
+}
+
 // What's typed always goes into the name, so no letter of a name can run a command.
-pub fn show(edit book: Book) {
+fn show_name_input(edit book: Book) -> Bool {
+  var is_entered = false
   ui.row(() => {
     ui.label(" Find a farmer: ")
     before = book.typed
-    _ = ui.text_input("find", edit book.typed, placeholder: "type any part of her name")
+    is_entered = ui.text_input("find", edit book.typed, placeholder: "type any part of her name")
     if book.typed != before { book.cursor = 0 }
   })
 
+  is_entered
+}
+
+fn show_list(edit book: Book) {
   everyone = book.accounts.value
   total = accounts.totals(everyone)
   totals: List<Text> = [

@@ -3,7 +3,7 @@ import system { FakeDisk }
 import ./amounts { Premium }
 import ./app { App }
 import ./desk {
-  Desk, cancel_payment, clear, down, escape, left, page_down, pay, right, shows, undo,
+  Desk, cancel_payment, clear, down, end, escape, left, page_down, pay, right, shows, undo,
 }
 import ./folder
 import ./samples { delivery, partly_paid, two_premiums }
@@ -23,8 +23,8 @@ fn receipt_names() -> List<Text> { io.list_names(".").filter(name => name.contai
 // The lines between the headings and the totals, with single spaces.
 fn listed(screen: Str) -> List<Text> {
   lines = screen.lines().map(line => line.words().list().join(" "))
-  end = lines.find_where(line => line.starts_with("─")) else panic("the list ends in a rule")
-  lines[3..end].filter(line => not line.is_empty())
+  rule = lines.find_where(line => line.starts_with("─")) else panic("the list ends in a rule")
+  lines[3..rule].filter(line => not line.is_empty())
 }
 
 test "f lists each farmer once, in order of name, and Esc goes back" {
@@ -251,4 +251,29 @@ test "a paper that can't be written doesn't hide that a farmer is overpaid" {
   io.make_folders("./canceled-L1-premium.txt")
   screen = desk.press("p{clear}900\r")
   expect screen.contains("out of date") and screen.contains("1 farmer is overpaid, by GHS 25.00.")
+}
+
+test "Enter opens her statement, and Esc goes back to the list as it was" {
+  var desk = sample_desk()
+  screen = desk.press("fi{down}\r")
+  expect shows(screen, "Farmer Kofi Boateng") and shows(screen, "L1 Tema warehouse 69.375 250.00")
+  expect shows(desk.press(end), "Owed 310.00")
+  expect listed(desk.press(escape)).size == 2
+  expect shows(desk.press("\r"), "Farmer Kofi Boateng")
+}
+
+test "her statement follows a payment, a cancellation and an undo" {
+  var desk = sample_desk()
+  _ = desk.press("f\r{pay}{clear}1000\r\r")
+  expect shows(desk.press(end), "Owed 190.00")
+  screen = desk.press("{cancel_payment}\r")
+  expect shows(screen, "P1 2027-01-08 1,000.00 canceled") and shows(screen, "Paid 0.00")
+  expect shows(desk.press(undo), "Paid 1,000.00")
+}
+
+test "undoing another change closes her statement, and leaves the cursor on her" {
+  var desk = sample_desk()
+  _ = desk.press("nAbena\r9\r8\ry\r\rf{down}{down}\r")
+  expect listed(desk.press(undo)).size == 3
+  expect shows(desk.press("\r"), "Farmer Esi")
 }

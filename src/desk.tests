@@ -7,6 +7,7 @@ import ./view
 
 pub const down = "\x1b[B"
 pub const home = "\x1b[H"
+pub const end = "\x1b[F"
 pub const left = "\x1b[D"
 pub const right = "\x1b[C"
 pub const page_up = "\x1b[5~"

@@ -1,6 +1,6 @@
 // What each farmer has earned from all the premiums. Dividing one means tracing its lot, which is
 // too slow to do for a whole season at each entry, so every lot's payout is kept.
-import ./amounts { Pesewas, Premium }
+import ./amounts { Cedis, Pesewas, Premium }
 import ./drying { Milligrams }
 import ./premium { Share }
 import ./sheet { Sheet }
@@ -20,6 +20,12 @@ pub spec fn shared_out(shares: [Share]) -> Int { shares.sum(share => share.amoun
 
 spec fn shared_to(shares: [Share], key: Str) -> Int {
   shares.sum(share => if share.key == key { share.amount.units } else { 0 })
+}
+
+// Returns none if the lot has no premium.
+pub fn Payout.share_of(self, key: Str) -> Cedis? {
+  if @premium == 0 { return none }
+  @listed.first_where(share => share.key == key)?.amount else 0
 }
 
 // It lists nobody if the lot has no premium, or if nothing in it can be traced to a farmer.

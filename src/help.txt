@@ -30,7 +30,8 @@ Lots
 Farmers' accounts
   f       open them, and then type any part of a name to narrow the list
   Ctrl-U  list everyone again
-  F2      pay the farmer on this line, and file her receipt
+  Enter   read the statement of the farmer on this line
+  F2      pay her, from her line or her statement, and file her receipt
   F3      cancel one of her payments
   F5      undo the last change, as u does in the table
   F1      read this help

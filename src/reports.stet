@@ -218,7 +218,7 @@ fn certified_text(is_certified: Bool) -> Text {
 
 // A long name in the first column goes on below, since its end may be all that tells two farmers
 // apart.
-fn wrap_names(rows: [List<Text>]) -> List<List<Text>> {
+pub fn wrap_names(rows: [List<Text>]) -> List<List<Text>> {
   var wrapped = List<List<Text>>()
   for row in rows {
     pieces = wrapping.at_spaces(row[0], name_columns, word => F64(unicode.display_width(word)))
@@ -229,10 +229,10 @@ fn wrap_names(rows: [List<Text>]) -> List<List<Text>> {
   wrapped
 }
 
-fn grams(dry: Milligrams) -> Int { (dry + 500) / 1000 }
+pub fn grams(dry: Milligrams) -> Int { (dry + 500) / 1000 }
 
 // In kilograms, to the nearest gram.
-fn dry_text(dry: Milligrams) -> Text { decimal.text(grams(dry), 3).with_commas() }
+pub fn dry_text(dry: Milligrams) -> Text { decimal.text(grams(dry), 3).with_commas() }
 
 fn percent_text(part: Milligrams, whole: Milligrams) -> Text {
   hundredths = part.mul_div(10_000, whole, :half_up) else panic("a part is at most its whole")

@@ -17,7 +17,7 @@ pub fn show(edit state: App, today: Date) {
   if edit state.mode is :reading(reader) {
     show_pages(edit reader)
   } else if edit state.book is some(book) {
-    book_view.show(edit book)
+    if book_view.show(edit book) { state.open_statement(today) }
   } else {
     grid.show(edit state)
   }
@@ -56,8 +56,9 @@ fn notice_line(state: App) {
 
 fn hint(state: App) -> Str {
   match state.mode {
+    :browsing if state.book?.statement is not none => "Up and Down scroll. End goes to her balance."
     :browsing if state.book is not none =>
-      "Type to narrow the list, and Ctrl-U to see everyone. Up and Down choose."
+      "Type to narrow the list, and Ctrl-U for everyone. Enter opens her statement."
     :browsing => "Move with the arrows, and type the kilograms that a lot takes. Press ? for help."
     :reading(_) => "Up and Down scroll. Left and Right turn the page."
     :typing(_) | :filling(_) => ""
@@ -119,7 +120,7 @@ fn account_keys(edit state: App, today: Date) {
   if ui.is_pressed(:function(3), help: "cancel payment") { state.begin_canceling_payment() }
   if ui.is_pressed(:function(5), help: "undo") { state.undo() }
   if ui.is_pressed(:function(1), help: "help") { state.open_help() }
-  if ui.is_pressed(:escape, help: "back") { state.book = none }
+  if ui.is_pressed(:escape, help: "back") { state.go_back() }
 }
 
 fn move(edit state: App, key: Key) {
