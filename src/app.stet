@@ -1,4 +1,5 @@
 // The state of the interface, and what the clerk can do to it.
+import io
 import time { Date }
 import ./accounts { Account }
 import ./amounts { Cedis, Weight, pesewas_text }
@@ -12,6 +13,7 @@ import ./forms { Field, Form }
 import ./premium
 import ./reports { Page }
 import ./sheet { Delivery, Refusal, Sheet, Source }
+import ./slips
 
 const help: Str = embed "help.txt"
 
@@ -277,6 +279,20 @@ pub fn App.begin_canceling_payment(edit self) {
   latest = hers.last_where(at => not @sheet.payments[at].is_canceled)
     else fail Problem { message: "{account.farmer} has no payment to cancel." }
   @mode = :filling(forms.cancel_payment(@sheet.value, hers, latest))
+}
+
+// Writes out the statement that's open, or else the payday list.
+pub fn App.write_out(edit self, today: Date) {
+  open = @book else return
+  name = (if open.statement is some(shown) {
+    folder.write_out(@folder, "statement", @selected_account().farmer, "{shown.lines.join("\n")}\n")
+  } else {
+    folder.write_out(@folder, "payday", "{today}", slips.payday_list(open.accounts.value, today))
+  }) catch io.Error(e) {
+    fail Problem { message: "It can't be written: {e}" }
+  }
+
+  @notice = :done("Print {name}.")
 }
 
 pub fn App.open_help(edit self) { @read([Page { title: "Help", text: help }]) }

@@ -4,6 +4,7 @@ import ./amounts { Premium }
 import ./app { App }
 import ./desk {
   Desk, cancel_payment, clear, down, end, escape, left, page_down, pay, right, shows, undo,
+  write_out,
 }
 import ./folder
 import ./samples { delivery, partly_paid, two_premiums }
@@ -276,4 +277,73 @@ test "undoing another change closes her statement, and leaves the cursor on her"
   _ = desk.press("nAbena\r9\r8\ry\r\rf{down}{down}\r")
   expect listed(desk.press(undo)).size == 3
   expect shows(desk.press("\r"), "Farmer Esi")
+}
+
+test "the payday list has a line to sign for everyone who's owed, however the list is narrowed" {
+  var desk = sample_desk()
+  expect desk.press("fMENS{write_out}").contains("Print payday-2027-01-08.txt.")
+  expect io.read_text("./payday-2027-01-08.txt") == """
+    PAYDAY LIST FOR 2027-01-08
+
+    Farmer                  GHS  Received
+    Ama Mensah         1,190.00  ____________
+    Kofi Boateng         310.00  ____________
+    Total cash needed  1,500.00
+
+    """
+}
+
+test "the payday list leaves out the overpaid, and their excess lessens no cash" {
+  var desk = paid_desk()
+  _ = desk.press("{right}p{clear}800\r{left}p{clear}600\rf{write_out}")
+  list = io.read_text("./payday-2027-01-08.txt")
+  expect shows(list, "Ama Mensah 154.00") and not list.contains("Kofi")
+  expect shows(list, "Total cash needed 154.00")
+}
+
+test "a statement is written out as it stands" {
+  var desk = sample_desk()
+  expect desk.press("f\r{pay}{clear}1000\r\r{write_out}")
+    .contains("Print statement-Ama-Mensah.txt.")
+  text = io.read_text("./statement-Ama-Mensah.txt")
+  expect text.starts_with("FARMER'S STATEMENT") and shows(text, "Lost (unexplained) 2.775")
+  expect text.ends_with(" 190.00\n")
+}
+
+test "any name makes a statement's file in the depot's own folder" {
+  (farmer, file) = each(
+    (Text("../Ɛsi O'fori / 0412"), Text("statement-Ɛsi-O-fori-0412.txt")),
+    ("Ama\x1b\x00:*?", "statement-Ama.txt"),
+    ("{"ɛ".repeat(300)} 0977", "statement-{"ɛ".repeat(47)}-0977.txt"),
+  )
+
+  var depot = Sheet.new()
+  depot.add_delivery(delivery(farmer, 50, 8))
+  var desk = Desk { state: App.new(".", depot) }
+  _ = desk.press("f\r{write_out}")
+  expect io.list_names(".") == [file]
+}
+
+test "a paper that can't be written out is reported" {
+  var desk = sample_desk()
+  Fs.free_bytes = 0
+  expect desk.press("f{each("", "\r")}{write_out}").contains("It can't be written")
+}
+
+test "each key is on the screen and in the help, at 80 by 24" {
+  var desk = sample_desk()
+  expect shows(
+    desk.press("f"),
+    "f2 pay f3 cancel payment f4 payday list f5 undo f1 help escape back",
+  )
+  expect shows(
+    desk.press("\r"),
+    "f2 pay f3 cancel payment f4 write out f5 undo f1 help escape back",
+  )
+  help = desk.press("\x1bOP{end}")
+  for key in ["f", "Enter", "Ctrl-U", "F1", "F2", "F3", "F4", "F5", "Esc"] {
+    expect shows(help, key)
+  }
+
+  expect shows(desk.press(escape), "Farmer Ama Mensah")
 }

@@ -16,6 +16,7 @@ pub const clear = "\x15"  // Ctrl-U empties a field.
 pub const escape = "\x1b"
 pub const pay = "\x1bOQ"             // F2
 pub const cancel_payment = "\x1bOR"  // F3
+pub const write_out = "\x1bOS"       // F4
 pub const undo = "\x1b[15~"          // F5
 
 pub data Desk { state: App, session: ui.Session = ui.Session.new((80, 24)) }

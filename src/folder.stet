@@ -1,5 +1,6 @@
 // The folder that a depot's records are kept in.
 import io
+import unicode
 import ./certification { Verdict }
 import ./earnings { Payout }
 import ./reports
@@ -59,4 +60,19 @@ fn file_paper(folder: Path, name: Str, wanted: Text?) {
   }
 
   if wanted is some(text) { io.save(path, text) }
+}
+
+// Writes a paper that isn't kept up to date, over the last of its name, and returns that name.
+// `about` can be anything that was typed, so the name has just its words, or their end if they're
+// long.
+pub fn write_out(folder: Path, kind: Str, about: Str, text: Str) -> Text {
+  words = unicode.split_where(
+    about,
+    char => char.is_space()
+      or not unicode.is_printable(char)
+      or unicode.is_punctuation_or_symbol(char),
+  )
+  name = "{kind}-{words.filter(word => not word.is_empty()).join("-").last_bytes(100)}.txt"
+  io.save("{folder}/{name}", text)
+  name
 }

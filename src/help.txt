@@ -33,6 +33,7 @@ Farmers' accounts
   Enter   read the statement of the farmer on this line
   F2      pay her, from her line or her statement, and file her receipt
   F3      cancel one of her payments
+  F4      write out the payday list for printing, or the statement that's open
   F5      undo the last change, as u does in the table
   F1      read this help
   Esc     go back

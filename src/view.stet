@@ -118,6 +118,8 @@ fn browsing_keys(edit state: App, today: Date) {
 fn account_keys(edit state: App, today: Date) {
   if ui.is_pressed(:function(2), help: "pay") { state.begin_payment(today) }
   if ui.is_pressed(:function(3), help: "cancel payment") { state.begin_canceling_payment() }
+  paper = if state.book?.statement is none { "payday list" } else { "write out" }
+  if ui.is_pressed(:function(4), help: paper) { state.write_out(today) }
   if ui.is_pressed(:function(5), help: "undo") { state.undo() }
   if ui.is_pressed(:function(1), help: "help") { state.open_help() }
   if ui.is_pressed(:escape, help: "back") { state.go_back() }
