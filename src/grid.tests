@@ -32,7 +32,7 @@ fn delivery_answers(delivery: Delivery) -> List<Text> {
 
 // Returns the nearest change that the keys can ask for. Striking out has a key of its own, and a
 // lot has no row until it's weighed.
-fn typable(change: Change, model: Model) -> Change? {
+pub fn typable(change: Change, model: Model) -> Change? {
   match change {
     :add_delivery(delivery) => :add_delivery(Delivery { ..delivery, is_struck_out: false })
     :correct_delivery(at, delivery) => {
@@ -45,7 +45,7 @@ fn typable(change: Change, model: Model) -> Change? {
   }
 }
 
-fn type_in(edit desk: Desk, change: Change, model: Model) {
+pub fn type_in(edit desk: Desk, change: Change, model: Model) {
   if change is :weigh(lot, _)
       | :reopen(lot)
       | :dispatch(lot, _)
@@ -202,7 +202,7 @@ fn expect_table(edit desk: Desk, model: Model) -> (List<Source>, List<Size>) {
   (rows, lots)
 }
 
-fn filed(path: Path) -> Text? {
+pub fn filed(path: Path) -> Text? {
   io.read_text(path) catch io.Error { reason: :missing, .. } { none }
 }
 

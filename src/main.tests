@@ -3,6 +3,7 @@ import extra/tui
 import server/scenarios {
   HostProcess, becomes_true, read_file, run_command, start_command, write_file,
 }
+import ./desk
 
 const record_ama = "nAma\r62.5\r9\ry\r\r"
 
@@ -117,6 +118,27 @@ test "it says so if there's no terminal" with scenarios {
   scenarios.run(main, autostart: false, () => {
     result = run_command("")
     expect result.exit_code == 1 and result.stderr.contains("can't use the terminal")
+  })
+}
+
+test "after a crash or a failing disk, a payment has a receipt just if it's on the sheet"
+    with scenarios {
+  scenarios.run(main, autostart: false, () => {
+    write_file("depot/sheet.json", saved_sheet)
+    var was_shown = false
+    simulate(() => {
+      first = start_command("", has_terminal: true)
+      first.type_text("f\x1bOQ\r\r")
+      was_shown = becomes_true(10s, () => screen(first).contains("is paid GHS 178.50"))
+      first.signal(:kill)
+      _ = first.wait_for_exit(10s)
+    })
+
+    second = start()
+    press(second, "f", "Total for everyone")
+    is_paid = desk.shows(screen(second), "178.50 178.50 0.00")
+    expect is_paid or not was_shown
+    expect is_paid == (read_file("depot/P1-receipt.txt") is not none)
   })
 }
 

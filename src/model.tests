@@ -2,9 +2,9 @@
 // NOTES.md, and uses none of the sheet's arithmetic.
 import random
 import time { Date }
-import ./amounts { Kg, Percent, Premium, Weight }
+import ./amounts { Cedis, Kg, Percent, Premium, Weight }
 import ./changes { Change }
-import ./sheet { Delivery, Dispatch, Payment, Source, Weighing }
+import ./sheet { Delivery, Dispatch, Name, Payment, Source, Weighing }
 
 pub data ModelLot {
   takes: Map<Source, Weight> = Map(),
@@ -123,6 +123,18 @@ pub fn Model.deliveries_of(self, key: Str) -> List<Size> {
   List<Size>
     .filled_by(@deliveries.size, at => at)
     .filter(at => not @deliveries[at].is_struck_out and @deliveries[at].farmer.lower_ascii() == key)
+}
+
+pub fn Model.spelling(self, key: Str) -> Name {
+  if @deliveries_of(key).first() is some(at) { return @deliveries[at].farmer }
+  @payments.first_where(payment => payment.farmer.lower_ascii() == key)?.farmer
+    else panic("she has an account")
+}
+
+pub fn Model.paid_to(self, key: Str) -> Cedis {
+  @payments
+    .filter(payment => not payment.is_canceled and payment.farmer.lower_ascii() == key)
+    .sum(payment => Cedis(payment.amount))
 }
 
 pub fn Model.delivered_dry(self, key: Str) -> F64 {

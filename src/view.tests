@@ -2,7 +2,10 @@ import io
 import system { FakeDisk }
 import unicode
 import ./certification
-import ./desk { Desk, clear, down, escape, home, page_down, page_up, right, shows }
+import ./desk {
+  Desk, cancel_payment, clear, down, escape, home, page_down, page_up, pay, right, shows, undo,
+  write_out,
+}
 import ./folder
 import ./reports
 import ./samples { delivery, passed_through, two_stages }
@@ -369,6 +372,12 @@ const any_keys: List<Text> = [
   "w{clear}1000000\r{clear}99.9\r",
   "w{clear}0.01\r{clear}0\r",
   "dA\rB\r\r\r",
+  "f",
+  pay,
+  cancel_payment,
+  write_out,
+  undo,
+  "dA\rB\r\r\rp100\rf\x1bOQ\r\r",
 ]
 
 test "whatever is typed, the sheet on the screen is the one in the file" (choices: List<u8>) {
@@ -376,6 +385,7 @@ test "whatever is typed, the sheet on the screen is the one in the file" (choice
   var desk = sample_desk()
   for choice in choices.first_items(60) { _ = desk.press(any_keys[choice % any_keys.size]) }
   expect reports_of(folder.load(".")) == reports_of(desk.state.sheet.value)
+  expect folder.load(".").payments == desk.state.sheet.payments
 }
 
 fn reports_of(depot: Sheet) -> List<reports.Page> {

@@ -1,0 +1,184 @@
+// Random seasons go on at the keyboard, with payments, premiums, corrections, undo and restarts.
+// After each entry, the accounts and the receipts are compared with the plain model and the premium
+// lists.
+import io
+import random
+import system { FakeDisk }
+import ./amounts { Cedis, Kg, Premium }
+import ./app { App }
+import ./changes { Change }
+import ./desk { Desk, cancel_payment, clear, escape, pay, shows, write_out }
+import ./earnings
+import ./folder
+import ./grid { filed, typable, type_in }
+import ./model { Model, any_change }
+import ./reports
+import ./samples { payment, today }
+import ./sheet { Sheet }
+
+with Fs, Disk, FileInfo, FileControl = FakeDisk.new()
+
+fn cedis(amount: Cedis) -> Text { amount.text().with_commas() }
+
+// Adds up the lines to sign, as the clerk did by hand. Each list has to be what a fresh division
+// gives.
+fn earned_on_lists(path: Path, depot: Sheet) -> Map<Text, Cedis> {
+  var earned = Map<Text, Cedis>()
+  for lot in 0..depot.lots.size {
+    list = filed("{path}/L{lot + 1}-premium.txt")
+    expect list == reports.premium_list(depot, lot, earnings.payout(depot, lot))
+    for line in (list else "").lines().filter(line => line.ends_with("_")) {
+      words = line.words().list()
+      share = Cedis.read(words[3].replace(",", "")) else panic("that's an amount")
+      earned.get_or_insert(words[0].lower_ascii(), 0) += share
+    }
+  }
+
+  earned
+}
+
+// What she's owed, or below zero if she's overpaid.
+fn balance(model: Model, earned: Map<Text, Cedis>, key: Str) -> Cedis {
+  (earned.get(key) else 0) - model.paid_to(key)
+}
+
+fn expect_accounts(edit desk: Desk, path: Path, model: Model, earned: Map<Text, Cedis>) {
+  screen = desk.press("f{write_out}")
+  payday = io.read_text("{path}/payday-{today()}.txt")
+  keys = model.farmer_keys()
+  lines = screen.lines()[3..=3 + keys.size].map(line => line.words().list().join(" "))
+  var owed: Cedis = 0, overpaid: Cedis = 0
+  for at, key in keys {
+    kg = model.deliveries_of(key).sum(each_one => Kg(model.deliveries[each_one].weighing.weight))
+    due = balance(model, earned, key)
+    expect lines[at]
+      == "{model.spelling(key)} {kg.text().with_commas()} {cedis(earned.get(key) else 0)} {cedis(model.paid_to(key))} "
+        + (if due < 0 { "overpaid {cedis(-due)}" } else { cedis(due) })
+    expect shows(payday, "{model.spelling(key)} {cedis(due)} ____________") == (due > 0)
+    if due < 0 { overpaid -= due } else { owed += due }
+  }
+
+  premiums = model.lots.sum(lot => Cedis(lot.premium))
+  paid = keys.sum(key => model.paid_to(key))
+  expect premiums == paid + owed - overpaid and lines[keys.size].is_empty()
+  totals = screen.cut_text("Total for everyone").1 else panic("it has totals")
+  expect shows(totals, "{cedis(premiums)} {cedis(paid)} {cedis(owed)}")
+  expect shows(totals, "overpaid {cedis(overpaid)}") == (overpaid > 0)
+  expect shows(payday, "Total cash needed {cedis(owed)}")
+  _ = desk.press(escape)
+}
+
+fn expect_receipts(path: Path, model: Model) {
+  for at, made in model.payments {
+    mark = if made.is_canceled { "canceled-" } else { "" }
+    expect io.read_text("{path}/{mark}P{at + 1}-receipt.txt").words().list().join(" ")
+      == "RECEIPT FOR PAYMENT P{at + 1} Date {made.date} Paid to {made.farmer} Amount GHS {cedis(made.amount)}"
+        + " Still owed GHS {cedis(made.was_owed - made.amount)} Received by {"_".repeat(22)}"
+  }
+
+  expect io.list_names(path).count(name => name.starts_with("P"))
+    == model.payments.count(made => not made.is_canceled)
+}
+
+// Returns whether the clerk had to be told of the overpaid.
+fn expect_warning(
+  screen: Str,
+  model: Model,
+  before: Map<Text, Cedis>,
+  after: Map<Text, Cedis>,
+) -> Bool {
+  overpaid = model.farmer_keys().filter(key => balance(model, after, key) < 0)
+  is_worse = overpaid.any(key => balance(model, after, key) < balance(model, before, key))
+  total = cedis(-overpaid.sum(key => balance(model, after, key)))
+  expect screen.contains("overpaid, by") == is_worse
+  expect not is_worse
+    or shows(screen, "1 farmer is overpaid, by GHS {total}.") == (overpaid.size == 1)
+      and shows(screen, "{overpaid.size} farmers are overpaid, by GHS {total} in all.")
+        == (overpaid.size > 1)
+  is_worse
+}
+
+// Tries all that she's owed, a pesewa more, or some of it.
+fn try_paying(edit desk: Desk, edit model: Model, edit rng: random.Rng, earned: Map<Text, Cedis>) {
+  key = rng.choice(model.farmer_keys()) else return
+  due = balance(model, earned, key)
+  amount = Cedis.units(max([due.units, due.units + 1, due.units / 3][rng.below(3)], 0))
+  _ = desk.press("f{key}{pay}")
+  expect (desk.state.mode is :filling(_)) == (due > 0)
+  if due > 0 { _ = desk.press("{clear}{amount}\r\r") }
+  if 0 < amount <= due { model.make(:pay(payment(model.spelling(key), amount, due))) }
+}
+
+fn try_canceling(edit desk: Desk, edit model: Model, edit rng: random.Rng) {
+  if model.payments.is_empty() { return }
+  at: Size = rng.below(model.payments.size)
+  _ = desk.press("f{model.payments[at].farmer}{cancel_payment}")
+  if desk.state.mode is :filling(_) { _ = desk.press("{clear}P{at + 1}\r") }
+  model.make(:cancel_payment(at))
+}
+
+// Half of these are about a dispatched lot, so that premiums come and go.
+fn any_table_change(edit rng: random.Rng, model: Model) -> Change? {
+  sent = List<Size>.filled_by(model.lots.size, at => at).filter(lot => model.lots[lot].is_sent())
+  if rng.below(2) == 0 and rng.choice(sent) is some(lot) {
+    if model.lots[lot].premium == 0 and rng.below(4) == 0 { return :cancel_dispatch(lot) }
+    return :set_premium(lot, Premium.units(rng.below(10.pow(rng.below(7)))))
+  }
+
+  typable(any_change(edit rng, model), model)
+}
+
+// Returns the payments that the season ends with, and how often the clerk was told of the overpaid.
+fn pay_season(seed: Int) -> (List<sheet.Payment>, Int) {
+  path: Path = "./season-{seed}"
+  io.make_folders(path)
+  var rng = random.new(u64.wrap(seed)), depot = Sheet.new(), model = Model {}
+  for _ in 0..300 {
+    change = any_change(edit rng, model)
+    if not model.allows(change) { continue }
+    change.apply(edit depot)
+    model.make(change)
+  }
+
+  folder.save(path, depot)
+  var desk = Desk { state: App.new(path, depot) }
+  var earlier = List<Model>(), earned = earned_on_lists(path, depot), warnings = 0
+  for _ in 0..120 {
+    before = model
+    roll = rng.below(20)
+    match roll {
+      0 => {
+        desk = Desk { state: App.new(path, folder.load(path)) }
+        earlier.clear()
+      }
+      1 | 2 => {
+        _ = desk.press("u")
+        if earlier.pop() is some(previous) { model = previous }
+      }
+      3..=8 => try_paying(edit desk, edit model, edit rng, earned)
+      9 => try_canceling(edit desk, edit model, edit rng)
+      else => {
+        change = any_table_change(edit rng, model) else continue
+        type_in(edit desk, change, model)
+        if model.allows(change) { model.make(change) }
+      }
+    }
+
+    if roll > 2 and model != before { earlier.push(before) }
+    earned_before = replace(edit earned, earned_on_lists(path, desk.state.sheet.value))
+    if expect_warning(desk.press(""), model, earned_before, earned) { warnings += 1 }
+    while desk.state.book is not none { _ = desk.press(escape) }
+    expect_accounts(edit desk, path, model, earned)
+    expect_receipts(path, model)
+  }
+
+  (model.payments, warnings)
+}
+
+test "the accounts, receipts and payday list say what the model works out, after every entry" {
+  set_time_limit(120s)
+  seasons = List.filled_by(20, seed => pay_season(seed))
+  payments = seasons.flat_map(season => season.0)
+  expect payments.size >= 100 and payments.count(made => made.is_canceled) >= 20
+  expect seasons.sum(season => season.1) >= 50
+}
