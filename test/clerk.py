@@ -29,14 +29,16 @@ def open_sheet(deliveries, lots):
     )
 
     def press(keys, expected):
-        """Types the keys, and waits for the text to be drawn."""
+        """Types the keys, waits for the text to be drawn, and returns the seconds that took."""
         start, output = time.monotonic(), b""
         # Ctrl-L has the whole screen drawn, and not just the cells that changed.
         os.write(terminal, keys.encode() + b"\x0c")
         while expected.encode() not in output:
             assert select.select([terminal], [], [], 30)[0], f"no {expected!r} in {output[-2000:]!r}"
             output += os.read(terminal, 65536)
-        print(f"{time.monotonic() - start:.3f} s until {expected!r}")
+        seconds = time.monotonic() - start
+        print(f"{seconds:.3f} s until {expected!r}")
+        return seconds
 
     try:
         press("", "Lots 1-")

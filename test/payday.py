@@ -1,0 +1,77 @@
+#!/usr/bin/env python3
+"""Pays farmers in a season of 20,000 deliveries, in 800 lots that each take the last one's remainder.
+
+Every lot has a premium, and the accounts have to agree with the 800 lists when they're added up.
+"""
+import glob
+import random
+import re
+from collections import Counter
+
+from clerk import open_sheet
+
+BAG_KG = 64
+F2, F3, F4, ESCAPE = "\x1bOQ", "\x1bOR", "\x1bOS", "\x1b[27u"
+rng = random.Random(1)
+deliveries, lots, remainder = [], [], 0
+for number in range(1, 801):
+    draws = [{"source": f"L{number - 1}", "weight": remainder}] if lots else []
+    for _ in range(25):
+        weighing = {"weight": rng.randrange(10, 90), "moisture": 7.5}
+        farmer = f"Farmer{rng.randrange(300):03}"
+        deliveries.append(
+            {"date": "2027-01-08", "farmer": farmer, "weighing": weighing, "is_certified": True}
+        )
+        draws.append({"source": f"D{len(deliveries)}", "weight": weighing["weight"]})
+
+    weighing = {"weight": sum(draw["weight"] for draw in draws) - 3, "moisture": 7.5}
+    sent = {"date": "2027-01-08", "sender": "Sefwi", "buyer": "Tema", "vehicle": "", "premium": 1000}
+    lots.append({"number": number, "draws": draws, "weighing": weighing, "dispatch": sent})
+    remainder = weighing["weight"] % BAG_KG or BAG_KG
+
+# The first farmer has a trace in every lot, and so the slowest statement.
+first = deliveries[0]["farmer"]
+with open_sheet(deliveries, lots) as press:
+    assert press("f", "800,000.00") < 2
+    assert press(f"{first}\r", "FARMER'S STATEMENT") < 2
+    press(f"{F2}\x151\r\r", "P1-receipt.txt")
+    press(f"{F3}\r", "is canceled.")
+    press(f"{F2}\r\r", "P2-receipt.txt")
+    press(F4, f"statement-{first}.txt")
+    press(ESCAPE * 2 + "p\x15900\r", "1 farmer is overpaid")
+    press(f"f{F4}", "Print payday-")
+    press(ESCAPE, "Stage")
+
+
+def read(pattern):
+    assert glob.glob(f"depot/{pattern}"), pattern
+    return "".join(open(path).read() for path in glob.glob(f"depot/{pattern}"))
+
+
+def units(figure):
+    return int(figure.replace(",", "").replace(".", ""))
+
+
+def signed_for(text):
+    amounts = Counter()
+    for farmer, cedis in re.findall(r"^(\S+) .* (\S+)  _+$", text, re.M):
+        amounts[farmer] += units(cedis)
+    return amounts
+
+
+def last_figure(label, text):
+    return units(re.search(rf"^{label}.* (\S+)$", text, re.M)[1])
+
+
+earned, payday = signed_for(read("L*-premium.txt")), read("payday-*.txt")
+paid = last_figure("Amount", read("P2-receipt.txt"))
+overpaid = paid - earned.pop(first)
+assert overpaid > 0 and signed_for(payday) == earned
+assert last_figure("Total", payday) + paid - overpaid == 79_990_000
+
+# Each of the four figures is rounded to a gram.
+statement = read(f"statement-{first}.txt")
+parts = sum(last_figure(label, statement) for label in ["Dispatched", "Still at", "Lost"])
+assert abs(parts - last_figure("Total", statement)) <= 2
+traces = int(re.search(r"^Traces in (\d+) lots", statement, re.M)[1])
+assert len(re.findall(r"^L\d+ Tema", statement, re.M)) + traces == 800
