@@ -32,13 +32,19 @@ pub fn Payout.share_of(self, key: Str) -> Cedis? {
 pub fn payout(depot: Sheet, lot: Size) -> Payout {
   claim result.premium == depot.premium_on(lot)
   claim if result.premium > 0 and premium.shares(depot, lot) is some(shares) {
-    not result.listed.is_empty() and every share in result.listed { shares.has(share) }
+    not result.listed.is_empty()
+      and (every share in result.listed { shares.has(share) })
+      and every share in shares { share.amount == 0 or result.listed.has(share) }
   }
 
   amount = depot.premium_on(lot)
   if amount == 0 { return Payout {} }
   shares = premium.shares(depot, lot) else return Payout { premium: amount }
-  (listed, unpaid) = set_unpaid_apart(shares.sorted_by(share => share.key[..]))
+  spec divided = shares
+  in_order = shares.sorted_by(share => share.key[..])
+  prove every share in in_order { divided.has(share) }
+  prove every share in divided { in_order.has(share) }
+  (listed, unpaid) = set_unpaid_apart(in_order)
   Payout {
     premium: amount,
     listed,
@@ -51,6 +57,7 @@ pub fn payout(depot: Sheet, lot: Size) -> Payout {
 fn set_unpaid_apart(shares: [Share]) -> (List<Share>, List<Share>) {
   // **Everyone who's owed a pesewa has a line to sign,** and no money or weight is left out.
   claim every share in shares { share.amount == 0 or result.0.has(share) }
+  claim every share in result.0 { shares.has(share) }
   claim result.0.sum(share => share.amount) == shares.sum(share => share.amount)
   claim result.0.sum(share => share.dry) + result.1.sum(share => share.dry)
     == shares.sum(share => share.dry)
@@ -108,7 +115,21 @@ fn Earnings.replace(edit self, lot: Size, take divided: Payout) {
 }
 
 fn add_shares(edit totals: Map<Text, Pesewas>, shares: [Share], sign: Pesewas) {
-  for share in shares {
+  claim every key: Text {
+    (totals.get(key) else 0) == ((old totals).get(key) else 0) + sign * shared_to(shares, key)
+  }
+
+  claim totals.values().sum() == (old totals).values().sum() + sign * shared_out(shares)
+
+  for done, share in shares {
+    invariant every key: Text {
+      (totals.get(key) else 0)
+        == ((old totals).get(key) else 0) + sign * shared_to(shares[..done], key)
+    }
+
+    invariant totals.values().sum()
+      == (old totals).values().sum() + sign * shared_out(shares[..done])
+
     totals.get_or_insert(share.key, 0) += sign * share.amount.units
   }
 }
