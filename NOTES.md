@@ -65,7 +65,8 @@
 - The papers are written from the sheet, and again at each start if they differ. One that's withdrawn,
   replaced or edited by hand is renamed `canceled-…`, in place of an earlier one of that name.
 - If an older `sheet.json` is put back, or it's missing, the papers of lots and payments that aren't on
-  the sheet stay until a new one takes their number, and are then renamed in the same way.
+  the sheet stay until a new one takes their number, and are then renamed in the same way. So does a
+  receipt that undo was stopped from renaming, and if the disk was the cause, the clerk is told.
 - Only one copy of the program can have a folder open. It won't start on a damaged `sheet.json`, and
   leaves that as it is.
 - A date starts as today's in Ghana. Dates are only printed, and no rule depends on them.
@@ -87,3 +88,7 @@
   rounding. Lost is her part of each lot's unexplained loss, and no gain makes up for it.
 - A statement or a payday list is written only on request, over the last one of that name, and isn't
   kept up to date. The payday list has a line to sign for each farmer who's owed anything.
+- A statement's file is named for the words of her name, without punctuation, or their last 100 bytes.
+- Undo works from the accounts too. It closes an open statement, unless it changes only a payment.
+- A farmer who's owed more than the largest premium that can be typed, some 92 quadrillion cedis, can't
+  be paid until the premiums are corrected.

@@ -2,7 +2,8 @@
 
 A full-screen terminal table for a cocoa depot's clerk. She records farmers' deliveries and types the
 kilograms that each lot takes from them, or from other lots. The sheet separates drying loss from
-unexplained loss, traces each lot to its deliveries, writes dispatch notes and divides premiums.
+unexplained loss, traces each lot to its deliveries, writes dispatch notes and divides premiums. It
+keeps an account for each farmer, and records what she's paid.
 
 ```
     From                               Kg Moist Cert   Left │       L1        L2
@@ -34,9 +35,13 @@ It needs a terminal of at least 80 columns. `?` explains every key. To try it:
    explains 2.70. The lot now has a row too, so other lots can take from it.
 4. Press `d` to dispatch it, and `p` to record a premium.
 5. Press Enter for its makeup, and Right for its dispatch note and the farmers' shares.
+6. Press Esc, and `f` for the farmers' accounts. Type any part of a name to narrow the list, and press
+   Enter for her statement. F2 pays her, F3 cancels a payment, and F4 writes out the payday list, or
+   the statement that's open. Letters go into the name here, so F5 is undo and F1 is help.
 
 Each change is saved at once in the folder's `sheet.json`, and `u` undoes it. The papers to print are
-beside that, as `L1-dispatch-note.txt` and `L1-premium.txt`.
+beside that, as `L1-dispatch-note.txt`, `L1-premium.txt` and `P1-receipt.txt`. Those that F4 writes,
+such as `payday-2027-01-08.txt` and `statement-Ama-Mensah.txt`, aren't kept up to date.
 
 ## What's proved
 - **Giving.** Lots never take more kilograms from a delivery, or from another lot, than it holds. No
@@ -63,12 +68,22 @@ beside that, as `L1-dispatch-note.txt` and `L1-premium.txt`.
   one share, nobody else has any, and each is less than a pesewa from its exact proportion of the
   traced dry weight. A dispatched lot's premium can be divided unless no weight is traced to a farmer.
   Which names are one farmer's is only tested.
+- **Accounts.** The premiums add up exactly to what's paid, plus what's owed, less what's overpaid, if
+  each of them can be divided. A farmer has at most one account, with the sum of her shares on the
+  kept premium lists and of her payments that aren't canceled, and no share or payment is left out.
+  No farmer's excess lessens the total that's owed. A kept list is always for its lot's present
+  premium, but that its shares are still what a fresh division gives is only tested. That a farmer with
+  a share has a delivery is checked on every call.
+- **Payments.** No payment is more than what it records that she was owed. That this is her balance
+  when it's made is only tested. No change touches a payment, except to mark it as canceled, and its
+  receipt is written from the payment alone. Undo can take one back. The farmers who are chosen for the
+  payday list are just those who are owed anything.
 - **Dispatch notes.** Until a dispatch is canceled, no change touches its details, the weight that was
   sent, or the record of any delivery or lot that's in it. That its text then stays the same is only
   tested. Undo isn't such a change: it puts back an earlier sheet, and can take back a dispatch.
-- **Lines that sum up.** Setting apart a note's traces, or the farmers with nothing due, drops no
-  weight or money. A delivery with half a gram or more is never set apart, nor is a farmer who's owed
-  a pesewa. That the others are set apart, and how each line is printed, is only tested.
+- **Lines that sum up.** Setting apart the traces on a note or a statement, or the farmers with nothing
+  due, drops no weight or money. A delivery or a lot with half a gram or more is never set apart, nor
+  is a share of a pesewa or more. That the others are set apart, and how each line is printed, is only tested.
 - **Saving.** A changed sheet is shown only after a save has been written and synced without an
   error. What that save writes, and where, is only tested.
 
@@ -85,6 +100,10 @@ These are compared with a plain model (src/model.tests) over random seasons:
 - That a note's text doesn't change, that a saved sheet reads back, and that names match whatever
   their capitals.
 - The message after a weighing.
+- The accounts, the receipts, the payday list and the message about the overpaid after every entry,
+  when payments, premiums and corrections are typed with undo and restarts.
+- A farmer's dry weight in each dispatched lot, at the depot and lost, and that those add up to what
+  she delivered, for which the test allows 20 mg.
 - That no certified lot's makeup has a gain that's a gram over 1%, in blends that are close to it.
 - That all the dispatches together credit a delivery with no more than it brought, apart from rounding,
   for which the test allows 20 mg.
@@ -93,11 +112,15 @@ These are tested in other ways:
 - The built program's shares are compared with exact fractions, for a season of 20,000 deliveries.
 - The built program takes entries with 800 lots that each have the last one's remainder, and the last
   lot's papers have to count every delivery, farmer and pesewa. Its times are printed, and not judged.
+- With a premium on each of 800 such lots, the built program opens the accounts and a statement within
+  two seconds, and its payday list has to agree with all the premium lists.
+- A statement's wording, narrowing the accounts and the names of written files have examples.
 - A name is tried with every kind of space and invisible character, and in the table at every width.
 - An older version's folder opens, and just the papers that are now worded differently are replaced.
 - Layout, moving about, hiding, messages and who gets an odd pesewa have examples.
 - Typed kilograms go only into the cell where they began, whichever two keys follow.
 - Saving is tried with a kill, a failing disk and a second copy of the program. A change that's refused
-  has to be out of the file, or the clerk warned that it may not be.
+  has to be out of the file, or the clerk warned that it may not be. After a crash while paying, the
+  payment has a receipt just if it's on the sheet.
 
 The range of each number is checked at run time, when it's typed or read from the file.
