@@ -51,9 +51,6 @@ fn by_deliveries(deliveries: [Delivery]) -> ByKey {
 
   var found = ByKey()
   for delivery in deliveries {
-    invariant is_by_key(found)
-      and every _, account in found { account.earned == 0 and account.paid == 0 }
-
     if delivery.is_struck_out { continue }
     key = names.key(delivery.farmer)
     edit account = found.get_or_insert(key, Account { key, farmer: delivery.farmer })

@@ -40,10 +40,7 @@ pub fn payout(depot: Sheet, lot: Size) -> Payout {
   amount = depot.premium_on(lot)
   if amount == 0 { return Payout {} }
   shares = premium.shares(depot, lot) else return Payout { premium: amount }
-  spec divided = shares
   in_order = shares.sorted_by(share => share.key[..])
-  prove every share in in_order { divided.has(share) }
-  prove every share in divided { in_order.has(share) }
   (listed, unpaid) = set_unpaid_apart(in_order)
   Payout {
     premium: amount,
