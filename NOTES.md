@@ -1,9 +1,10 @@
 # Notes
 
 ## Open questions
-- Should undo take back a payment? The ticket says both that a payment is never removed and that undo
-  works as for any change. For now undo takes it off the sheet, as it does a dispatch: its receipt is
-  kept as canceled, and the next payment takes its number.
+- Should a corrected name reach the dispatch notes and receipts that are already filed? Rules 6 and 12
+  say that they can't change, so for now they keep the name that they were written with.
+- Should joining two farmers divide their lots' premiums again? For now it does, so that she has one
+  share of each. An odd pesewa can then move, even to or from a third farmer who has been paid.
 
 ## Rules that must always hold
 1. No delivery gives more kilograms than it holds, and no lot does either.
@@ -21,6 +22,8 @@
 10. The premiums add up exactly to what's paid, plus what's owed, less what's overpaid.
 11. No payment is more than the farmer is owed when it's made.
 12. What a receipt says never changes unless its payment is canceled, or taken back by undo.
+13. Correcting a name changes no weight, and neither the total earned nor the total paid.
+14. Two farmers are never joined by F6 unless the clerk has said yes.
 
 ## Other rules
 - Weights are from 0.01 to 1,000,000 kg, moisture is from 0 to 99.9%, and money is in cedis and
@@ -77,10 +80,20 @@
   a lot with nothing traced to a farmer is nobody's, and is in no account or total.
 - A payment is above zero, and starts as all that she's owed. It's never edited, but can be canceled
   from her own line or statement. It then counts for nothing, keeps its number, and is marked.
-- A payment blocks no correction, and stays with the name it was made to. A farmer who's overpaid can't
-  be paid until later shares make it good, and the overpaid are totaled apart from the owed.
-- If a change of premium, or undoing one, leaves anyone more overpaid than before, the clerk is told
-  how many farmers are now overpaid, and by how much in all.
+- Undo takes a payment off the sheet. Its receipt is kept as canceled, and the next takes its number.
+- A payment blocks no correction. It goes with her when F6 corrects her name, but not when `e` gives a
+  delivery another name. A farmer who's overpaid can't be paid until later shares make it good, and the
+  overpaid are totaled apart from the owed.
+- If a change of premium or a join, or undoing either, leaves anyone more overpaid than before, the
+  clerk is told how many farmers are now overpaid, and by how much in all.
+- F6 gives the name that's typed to all of a farmer's payments and deliveries, even those struck out, as
+  one change. Capitals count, and a name with nothing to see in it is blank. The old name is then free.
+- F6 works from her statement too. Afterwards everyone is listed, with the cursor on her. If it's still
+  on her at an undo, it goes back to her old name.
+- F6 asks before joining her to another farmer in the accounts, and the answer has no default. The other
+  keeps her own spellings. A name that's only on struck-out deliveries has no account, so isn't asked about.
+- A dispatch note names each farmer as she was when the lot was dispatched, and a receipt as she was
+  when paid. Everything else has her present name, so her premium lists are replaced when it changes.
 - A statement has her deliveries that aren't struck out, and each dispatched lot with any of her cocoa.
   Two or more lots where she'd show 0.000 kg and no money become one line after the others, as in
   "Traces in 12 lots".
