@@ -4,7 +4,7 @@ import ./amounts { Premium, Weight, cedis_text, kg_text, pesewas_text }
 import ./certification
 import ./drying
 import ./names
-import ./sheet { Delivery, Dispatch, Payment, Refusal, Sheet, Source, Weighing }
+import ./sheet { Delivery, Dispatch, Name, Payment, Refusal, Sheet, Source, Weighing }
 
 pub type Change =
   | add_delivery(Delivery)
@@ -18,6 +18,7 @@ pub type Change =
   | set_premium(lot: Size, Premium)
   | pay(Payment)
   | cancel_payment(at: Size)
+  | rename(from: Name, to: Name, may_join: Bool)
 
 pub fn Change.apply(self, edit depot: Sheet) {
   match self {
@@ -27,11 +28,13 @@ pub fn Change.apply(self, edit depot: Sheet) {
     :set_draw(lot, source, weight) => depot.set_draw(lot, source, weight)
     :weigh(lot, weighing) => depot.weigh(lot, weighing)
     :reopen(lot) => depot.reopen(lot)
-    :dispatch(lot, dispatch) => depot.dispatch(lot, dispatch)
+    :dispatch(lot, dispatch) =>
+      depot.dispatch(lot, Dispatch { ..dispatch, renamings: depot.renamings.size })
     :cancel_dispatch(lot) => depot.cancel_dispatch(lot)
     :set_premium(lot, premium) => depot.set_premium(lot, premium)
     :pay(payment) => depot.pay(payment)
     :cancel_payment(at) => depot.cancel_payment(at)
+    :rename(from, to, may_join) => depot.rename(from, to, may_join)
   }
 }
 
@@ -56,6 +59,7 @@ pub fn Change.describe(self, after: Sheet) -> Text {
       payment = after.payments[at]
       "P{at + 1}, of GHS {cedis_text(payment.amount)} to {payment.farmer}, is canceled."
     }
+    :rename(from, to, _) => "{from} is now {to}."
   }
 }
 
@@ -97,6 +101,7 @@ pub fn explain(refusal: Refusal) -> Text {
     :not_dispatched(lot) => "L{lot + 1} hasn't been dispatched yet."
     :more_than_owed(owed) => "That's more than the GHS {cedis_text(owed)} that she's owed."
     :already_canceled(at) => "P{at + 1} is already canceled."
+    :name_taken(other) => "{other} already has an account."
     :on_dispatch_note(source, lot) => if source == :lot(lot) {
       "{source} has been dispatched. Cancel that first."
     } else {

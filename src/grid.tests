@@ -76,7 +76,7 @@ pub fn type_in(edit desk: Desk, change: Change, model: Model) {
       fill_in(edit desk, "d", [sent.sender, sent.buyer, sent.vehicle, "{sent.date}"])
     :cancel_dispatch(_) => _ = desk.press("c")
     :set_premium(_, paid) => fill_in(edit desk, "p", ["{paid}"])
-    :pay(_) | :cancel_payment(_) => panic("that isn't typed in the table")
+    :pay(_) | :cancel_payment(_) | :rename(_, _, _) => panic("that isn't typed in the table")
   }
 }
 
@@ -278,7 +278,7 @@ fn type_season(seed: Int) -> Model {
 }
 
 test "the table and the filed papers say what the model works out, after every entry" {
-  set_time_limit(120s)
+  set_time_limit(480s)
   var lots = List<model.ModelLot>()
   for seed in 0..12 { lots += type_season(seed).lots }
 

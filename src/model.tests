@@ -178,6 +178,10 @@ pub fn Model.lost(self, key: Str) -> F64 {
   total
 }
 
+pub fn Model.would_join(self, from: Str, to: Str) -> Bool {
+  from.lower_ascii() != to.lower_ascii() and @farmer_keys().has(to.lower_ascii())
+}
+
 pub fn Model.allows(self, change: Change) -> Bool {
   match change {
     :add_delivery(_) | :add_lot => true
@@ -197,6 +201,7 @@ pub fn Model.allows(self, change: Change) -> Bool {
     :set_premium(lot, _) => @lots[lot].is_sent()
     :pay(payment) => payment.amount <= payment.was_owed
     :cancel_payment(at) => not @payments[at].is_canceled
+    :rename(from, to, may_join) => may_join or not @would_join(from, to)
   }
 }
 
@@ -214,6 +219,15 @@ pub fn Model.make(edit self, change: Change) {
     :set_premium(lot, amount) => @lots[lot].premium = amount
     :pay(payment) => @payments.push(payment)
     :cancel_payment(at) => @payments[at].is_canceled = true
+    :rename(from, to, _) => {
+      for edit delivery in @deliveries {
+        if delivery.farmer.equals_no_case_ascii(from) { delivery.farmer = to }
+      }
+
+      for edit payment in @payments {
+        if payment.farmer.equals_no_case_ascii(from) { payment.farmer = to }
+      }
+    }
   }
 }
 

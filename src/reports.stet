@@ -46,7 +46,12 @@ pub fn dispatch_note(depot: Sheet, verdicts: [Verdict], lot: Size) -> Text? {
   sections: List<Text> = [
     "DISPATCH NOTE FOR LOT L{lot + 1}\n",
     format_table(details, []),
-    deliveries_table(depot, try makeup.of_dispatch(depot, lot), sums_traces: true),
+    deliveries_table(
+      depot,
+      try makeup.of_dispatch(depot, lot),
+      dispatch.renamings,
+      sums_traces: true,
+    ),
     "Sent by ______________________    Received by ______________________\n",
   ]
 
@@ -94,7 +99,7 @@ fn makeup_page(depot: Sheet, verdicts: [Verdict], lot: Size) -> Text {
     heading,
     weights_table(depot, lot),
     draws_table(depot, lot),
-    deliveries_table(depot, makeup.of_lot(depot, lot), sums_traces: false),
+    deliveries_table(depot, makeup.of_lot(depot, lot), depot.renamings.size, sums_traces: false),
   ]
 
   sections.join("\n")
@@ -159,7 +164,7 @@ fn draws_table(depot: Sheet, lot: Size) -> Text {
 // A delivery, and the dry weight that's traced to it.
 type Part = (Size, Milligrams)
 
-fn deliveries_table(depot: Sheet, traced: Makeup, sums_traces: Bool) -> Text {
+fn deliveries_table(depot: Sheet, traced: Makeup, renamings: Size, sums_traces: Bool) -> Text {
   total = traced.by_delivery.values().sum() + traced.unexplained
   parts: List<Part> = traced.by_delivery.map((at, dry) => (at, dry)).sorted()
   (listed, traces) = if sums_traces { set_traces_apart(parts) } else { (parts, List<Part>()) }
@@ -167,7 +172,7 @@ fn deliveries_table(depot: Sheet, traced: Makeup, sums_traces: Bool) -> Text {
   for (at, dry) in listed {
     delivery = depot.deliveries[at]
     rows.push([
-      "{Source.delivery(at)} {delivery.farmer}",
+      "{Source.delivery(at)} {depot.farmer_as_of(at, renamings)}",
       "{delivery.date}",
       certified_text(delivery.is_certified),
       dry_text(dry),

@@ -3,6 +3,7 @@ part proofs/sheet
 
 import time { Date }
 import ./amounts { Cash, Cedis, Kg, Moisture, Premium, Weight }
+import ./names
 
 pub type Name = Text where not it.is_blank()
 
@@ -42,7 +43,15 @@ pub Source is Shown {
   }
 }
 
-pub data Dispatch { date: Date, sender: Name, buyer: Name, vehicle: Text, premium: Premium = 0 }
+pub data Dispatch {
+  date: Date,
+  sender: Name,
+  buyer: Name,
+  vehicle: Text,
+  premium: Premium = 0,
+  // How many of the sheet's renamings came before it. Its note shows none of the later ones.
+  renamings: Size = 0,
+}
 
 // A lot takes cocoa in while it's filling, and gives it out only once it has been weighed. A
 // dispatch sends away whatever other lots haven't taken.
@@ -88,12 +97,20 @@ pub fn Lot.draws_in_order(self) -> List<(Source, Weight)> {
 // It holds all that its receipt says, so that no later change can reach that.
 pub data Payment {
   date: Date,
+  // Whose account it's in.
   farmer: Name,
   amount: Cash,
   // What she was owed just before it.
   was_owed: Cedis,
   is_canceled: Bool = false,
+  // The name that it was made to, if hers has been corrected since.
+  made_to: Name? = none,
 }
+
+pub fn Payment.name_on_receipt(self) -> Name { @made_to else @farmer }
+
+// The names that one renaming replaced, by the positions of their deliveries.
+pub type FormerNames = Map<Size, Name>
 
 pub type Refusal =
   | too_much(source: Source, available: Kg)
@@ -107,11 +124,14 @@ pub type Refusal =
   | on_dispatch_note(source: Source, lot: Size)
   | more_than_owed(owed: Cedis)
   | already_canceled(payment: Size)
+  | name_taken(by: Name)
 
 pub type Sheet {
   pub readonly deliveries: List<Delivery> = [],
   pub readonly lots: List<Lot> = [],
   pub readonly payments: List<Payment> = [],
+  // The oldest is first. They're kept for the notes that were written before them.
+  pub readonly renamings: List<FormerNames> = [],
   // A running total for each source, so that a season's sheet is quick to draw.
   given: Map<Source, Kg> = Map(),
 }
@@ -210,7 +230,7 @@ spec fn only_sets_stage(before: Sheet, after: Sheet, lot: Size, stage: Stage) ->
     and identical(after.deliveries, before.deliveries)
 }
 
-pub fn Sheet.new() -> Sheet { Sheet {} }
+pub fn Sheet.new(take renamings: List<FormerNames> = []) -> Sheet { Sheet { renamings } }
 
 pub fn Sheet.has(self, source: Source) -> Bool {
   match source {
@@ -268,6 +288,20 @@ pub fn Sheet.dispatched_weight(self, lot: Size) -> Weight? {
 // Returns 0 for a lot that hasn't been dispatched, or isn't on the sheet.
 pub fn Sheet.premium_on(self, lot: Size) -> Premium {
   if @lots.get(lot)?.stage is some(:dispatched(_, dispatch)) { dispatch.premium } else { 0 }
+}
+
+// The name on a delivery, leaving out all but the first `renamings` of the sheet's renamings.
+pub fn Sheet.farmer_as_of(self, at: Size, renamings: Size) -> Name {
+  @renamings[renamings..].first_where(former => former.has(at))?.get(at) else @deliveries[at].farmer
+}
+
+// The farmer in the accounts whom `from` would be joined to by taking the name `to`.
+pub fn Sheet.namesake(self, from: Name, to: Name) -> Name? {
+  key = names.key(to)
+  if key == names.key(from) { return none }
+  @deliveries.first_where(
+    other => not other.is_struck_out and names.key(other.farmer) == key
+  )?.farmer else @payments.first_where(other => names.key(other.farmer) == key)?.farmer
 }
 
 pub fn Sheet.lot_positions(self) -> List<Size> { List.filled_by(@lots.size, at => at) }
@@ -392,7 +426,7 @@ pub fn Sheet.reopen(edit self, lot: Size) {
 
 // Sends away all that's left of a lot.
 pub fn Sheet.dispatch(edit self, lot: Size, take dispatch: Dispatch) {
-  require lot < @lots.size
+  require lot < @lots.size and dispatch.renamings <= @renamings.size
 
   claim succeeds
     == old (@lots[lot].stage is :weighed(out) and total_taken(@lots, :lot(lot)) < out.weight)
@@ -476,6 +510,29 @@ pub fn Sheet.cancel_payment(edit self, at: Size) {
 
   if @payments[at].is_canceled { fail Refusal.already_canceled(at) }
   @payments[at].is_canceled = true
+}
+
+// Gives a farmer's deliveries and payments another name. Notes and receipts keep the one they have.
+pub fn Sheet.rename(edit self, from: Name, to: Name, may_join: Bool) {
+  if not may_join and @namesake(from, to) is some(other) { fail Refusal.name_taken(other) }
+
+  key = names.key(from)
+  var former = FormerNames()
+  for at, edit delivery in @deliveries {
+    if delivery.farmer != to and names.key(delivery.farmer) == key {
+      former[at] = replace(edit delivery.farmer, to)
+    }
+  }
+
+  // Storing an empty one would look like a change, and so be a step to undo.
+  if not former.is_empty() { @renamings.push(former) }
+
+  for edit payment in @payments {
+    if payment.farmer != to and names.key(payment.farmer) == key {
+      payment.made_to = payment.name_on_receipt()
+      payment.farmer = to
+    }
+  }
 }
 
 // Refuses to change a source that has been dispatched, whether by itself or mixed into another lot.

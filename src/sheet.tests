@@ -110,3 +110,23 @@ test "a payment is canceled once, and keeps its place" {
   expect depot.cancel_payment(0) fails :already_canceled(0)
   expect depot.payments.map(made => made.is_canceled) == [true, false]
 }
+
+test "a farmer takes another's name only if they may be joined" {
+  var depot = partly_paid()
+  expect depot.rename("Esi", "AMA mensah", may_join: false) fails :name_taken("Ama Mensah")
+  expect depot == partly_paid()
+  depot.rename("Esi", "AMA mensah", may_join: true)
+  expect depot.deliveries.map(brought => Text(brought.farmer))
+    == ["Ama Mensah", "Kofi Boateng", "ama MENSAH", "AMA mensah", "Yaw"]
+}
+
+test "the earlier names of a delivery and a payment are kept through each renaming" {
+  var depot = partly_paid()
+  depot.rename("Ama Mensah", "Ama Badu", may_join: false)
+  depot.rename("Esi", "Yaw", may_join: false)
+  depot.rename("Ama Badu", "Yaa Badu", may_join: false)
+  expect List.filled_by(4, renamings => Text(depot.farmer_as_of(2, renamings)))
+    == ["ama MENSAH", "Ama Badu", "Ama Badu", "Yaa Badu"]
+  expect depot.payments[0].farmer == "Yaa Badu"
+    and depot.payments[0].name_on_receipt() == "Ama Mensah"
+}

@@ -3,13 +3,20 @@
 import json { Json }
 import ./amounts { Weight }
 import ./changes
-import ./sheet { Delivery, Dispatch, Payment, Sheet, Source, Weighing }
+import ./sheet { Delivery, Dispatch, FormerNames, Name, Payment, Sheet, Source, Weighing }
 
 // Deliveries and payments are numbered by their position. Each lot comes after those that it takes
 // from.
-data SavedSheet { deliveries: List<Delivery>, lots: List<SavedLot>, payments: List<Payment> = [] }
+data SavedSheet {
+  deliveries: List<Delivery>,
+  lots: List<SavedLot>,
+  payments: List<Payment> = [],
+  renamings: List<List<SavedName>> = [],
+}
+
 data SavedLot { number: Int, draws: List<SavedDraw>, weighing: Weighing?, dispatch: Dispatch? }
 data SavedDraw { source: Text, weight: Weight }
+data SavedName { delivery: Int, was: Name }
 
 SavedSheet is Json { is_saved = true }
 
@@ -27,7 +34,14 @@ pub fn encode(depot: Sheet) -> Text {
     }
   })
 
-  json.encode(SavedSheet { deliveries: depot.deliveries, lots, payments: depot.payments })
+  renamings =
+    depot.renamings.map(former => former.map((at, was) => SavedName { delivery: at + 1, was }))
+  json.encode(SavedSheet {
+    deliveries: depot.deliveries,
+    lots,
+    payments: depot.payments,
+    renamings,
+  })
 }
 
 pub fn decode(bytes: [u8]) -> Sheet {
@@ -41,7 +55,7 @@ pub fn decode(bytes: [u8]) -> Sheet {
 }
 
 fn enter(saved: SavedSheet) -> Sheet {
-  var depot = Sheet.new()
+  var depot = Sheet.new(saved.renamings.map(former => read_names(former, saved.deliveries.size)))
   for delivery in saved.deliveries { depot.add_delivery(delivery) }
   for _ in saved.lots { depot.add_lot() }
   for lot in saved.lots {
@@ -61,12 +75,28 @@ fn enter(saved: SavedSheet) -> Sheet {
 
   // These come last, since nothing can be taken from a lot once it has gone.
   for lot in saved.lots {
-    if lot.dispatch is some(dispatch) { depot.dispatch(lot.number - 1, dispatch) }
+    dispatch = lot.dispatch else continue
+    if dispatch.renamings > depot.renamings.size {
+      fail Damaged { reason: "L{lot.number} was sent after a renaming that's missing" }
+    }
+
+    depot.dispatch(lot.number - 1, dispatch)
   }
 
   // Each is held to what was owed at the time, since a premium may have been lowered afterwards.
   for payment in saved.payments { depot.pay(payment) }
   depot
+}
+
+fn read_names(saved: [SavedName], delivery_count: Size) -> FormerNames {
+  var former = FormerNames()
+  for name in saved {
+    number = name.delivery
+    if not 1 <= number <= delivery_count { fail Damaged { reason: "there's no D{number}" } }
+    former[number - 1] = name.was
+  }
+
+  former
 }
 
 // Reads a code such as D12 or L3.

@@ -47,3 +47,27 @@ test "a file with a payment of nothing, or of more than was owed, is refused" {
   edited = encode(partly_paid()).replace(`"amount":310.00`, `"amount":` + each("0", "310.01"))
   expect decode(edited) fails Damaged { .. }
 }
+
+// L2 is sent before Kofi's name is corrected, and L1 after.
+fn renamed() -> Sheet {
+  var depot = dispatched()
+  depot.pay(samples.payment("Kofi Boateng", 5, 5))
+  depot.rename("Kofi Boateng", "Kofi Badu", may_join: false)
+  changes.Change.dispatch(0, to_tema()).apply(edit depot)
+  depot
+}
+
+test "the names that notes and receipts were written with read back" {
+  expect decode(encode(renamed())) == renamed()
+}
+
+test "a file whose renamings don't fit its deliveries or its dispatches is refused" {
+  (before, after, reason) = each(
+    (`"delivery":2`, `"delivery":4`, "there's no D4"),
+    (`"delivery":2`, `"delivery":0`, "there's no D0"),
+    (`"renamings":1`, `"renamings":2`, "L1 was sent after a renaming that's missing"),
+  )
+
+  expect decode(encode(renamed()).replace(before, after)) fails Damaged { reason: found }
+    and found == reason
+}

@@ -12,7 +12,7 @@ pub fn receipt(at: Size, payment: Payment) -> Text? {
   if payment.is_canceled { return none }
   details: List<List<Text>> = [
     ["Date", "{payment.date}"],
-    ["Paid to", payment.farmer],
+    ["Paid to", payment.name_on_receipt()],
     ["Amount", "GHS {cedis_text(payment.amount)}"],
     ["Still owed", "GHS {cedis_text(payment.was_owed - payment.amount)}"],
   ]
