@@ -10,6 +10,7 @@ import ./changes { Change }
 import ./earnings { Earnings }
 import ./folder
 import ./forms { Field, Form }
+import ./names
 import ./premium
 import ./reports { Page }
 import ./sheet { Delivery, Refusal, Sheet, Source }
@@ -121,6 +122,7 @@ fn App.commit(edit self, change: Change) {
   @steps.push(Frozen.of(Step { change, description }))
   if change is :add_delivery(_) { @rows.select(:delivery(@sheet.deliveries.size - 1)) }
   if change is :add_lot { @columns.select(@sheet.lots.size - 1) }
+  if change is :rename(_, to, _) and edit @book is some(open) { open.go_to(to) }
 }
 
 // Takes back the last change by making the others again, which needs no copy of the sheet for each.
@@ -131,7 +133,12 @@ pub fn App.undo(edit self) {
     step.change.apply(edit earlier) catch _ { panic("each step was accepted the first time") }
   }
 
+  was_on = @book?.selected()?.key
   @replace_sheet(earlier, "Undone: {last.description}")
+  if last.change is :rename(from, to, _) and was_on == names.key(to) and edit @book is some(open) {
+    open.go_to(from)
+  }
+
   _ = @steps.pop()
 }
 
@@ -152,7 +159,8 @@ fn App.replace_sheet(edit self, take next: Sheet, message: Str) {
   receipts = List<Size>
     .filled_by(max(next.payments.size, @sheet.payments.size), at => at)
     .filter(at => next.payments.get(at) != @sheet.payments.get(at))
-  earned = @earnings.value.after(next)
+  renamed = next.lots_named_unlike(@sheet.value)
+  earned = @earnings.value.after(next, renamed)
   excess = accounts.new_excess(next.payments, @earnings.value, earned)
   if edit @book is some(open) { open.refresh(@sheet.value, next, earned) }
   @verdicts = certification.judge(next)
@@ -161,20 +169,18 @@ fn App.replace_sheet(edit self, take next: Sheet, message: Str) {
   @notice = :done(message)
   @list_rows_and_columns()
   @file_papers(changed)
+  @file_papers(renamed, with_notes: false)
   @file_receipts(receipts)
   if excess is some(found) { @notice.add_line(changes.describe_excess(found)) }
 }
 
 // The sheet is saved by now, so a failure here undoes nothing.
-fn App.file_papers(edit self, lots: [Size]) {
+fn App.file_papers(edit self, lots: [Size], with_notes: Bool = true) {
   for lot in lots {
-    folder.file_papers(
-      @folder,
-      @sheet.value,
-      @verdicts,
-      lot,
-      @earnings.payouts[lot].value,
-    ) catch e {
+    {
+      if with_notes { folder.file_note(@folder, @sheet.value, @verdicts, lot) }
+      folder.file_premium_list(@folder, @sheet.value, lot, @earnings.payouts[lot].value)
+    } catch e {
       @notice = :problem(
         "The sheet is saved, but L{lot + 1}'s papers are out of date until the next start: {e}"
       )
@@ -280,6 +286,8 @@ pub fn App.begin_canceling_payment(edit self) {
     else fail Problem { message: "{account.farmer} has no payment to cancel." }
   @mode = :filling(forms.cancel_payment(@sheet.value, hers, latest))
 }
+
+pub fn App.begin_renaming(edit self) { @mode = :filling(forms.rename(@selected_account().farmer)) }
 
 // Writes out the statement that's open, or else the payday list.
 pub fn App.write_out(edit self, today: Date) {

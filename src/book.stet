@@ -3,7 +3,7 @@ import time { Date }
 import ./accounts { Account }
 import ./earnings { Earnings }
 import ./names
-import ./sheet { Sheet }
+import ./sheet { Name, Sheet }
 import ./statement
 
 // The statement of the farmer at the cursor, and the half of it that no payment changes.
@@ -38,6 +38,15 @@ pub fn Book.narrowed(self) -> List<Size> {
 
 pub fn Book.selected(self) -> Account? { @accounts.value[try @narrowed().get(@cursor)] }
 
+// Lists everyone, with the cursor on this farmer.
+pub fn Book.go_to(edit self, farmer: Name) {
+  key = names.key(farmer)
+  @typed = ""
+  @statement = none
+  @cursor =
+    @accounts.value.find_where(account => account.key == key) else panic("she has an account")
+}
+
 pub fn Book.open_statement(edit self, depot: Sheet, earnings: Earnings, today: Date) {
   account = @selected() else return
   about_cocoa = statement.about_cocoa(depot, earnings, account, today)
@@ -45,13 +54,14 @@ pub fn Book.open_statement(edit self, depot: Sheet, earnings: Earnings, today: D
 }
 
 // Follows a change to the sheet, and keeps the cursor on the same farmer. Her statement stays open
-// if only the payments have changed.
+// if only the payments have changed, and her name hasn't.
 pub fn Book.refresh(edit self, before: Sheet, after: Sheet, earnings: Earnings) {
-  key = @selected()?.key
+  was_on = @selected()
   was_open = @statement.take()
   @accounts = Frozen.of(accounts.list(after, earnings))
-  @cursor = @narrowed().find_where(at => @accounts.value[at].key == key) else 0
-  if was_open is some(open) and before.payments != after.payments and @selected() is some(account) {
+  @cursor = @narrowed().find_where(at => @accounts.value[at].key == was_on?.key) else 0
+  if before.payments == after.payments or before.renamings.size != after.renamings.size { return }
+  if was_open is some(open) and @selected() is some(account) and account.farmer == was_on?.farmer {
     @statement = Frozen.of(Statement.new(open.about_cocoa, after, account))
   }
 }

@@ -3,7 +3,7 @@ import system { FakeDisk }
 import ./amounts { Premium }
 import ./app { App }
 import ./desk {
-  Desk, cancel_payment, clear, down, end, escape, left, page_down, pay, right, shows, undo,
+  Desk, cancel_payment, clear, down, end, escape, left, listed, page_down, pay, right, shows, undo,
   write_out,
 }
 import ./folder
@@ -20,13 +20,6 @@ fn paid_desk() -> Desk { Desk { state: App.new(".", partly_paid()) } }
 fn restarted() -> Desk { Desk { state: App.new(".", folder.load(".")) } }
 
 fn receipt_names() -> List<Text> { io.list_names(".").filter(name => name.contains("receipt")) }
-
-// The lines between the headings and the totals, with single spaces.
-fn listed(screen: Str) -> List<Text> {
-  lines = screen.lines().map(line => line.words().list().join(" "))
-  rule = lines.find_where(line => line.starts_with("─")) else panic("the list ends in a rule")
-  lines[3..rule].filter(line => not line.is_empty())
-}
 
 test "f lists each farmer once, in order of name, and Esc goes back" {
   var desk = sample_desk()
@@ -333,15 +326,15 @@ test "a paper that can't be written out is reported" {
 test "each key is on the screen and in the help, at 80 by 24" {
   var desk = sample_desk()
   expect shows(
-    desk.press("f"),
-    "f2 pay f3 cancel payment f4 payday list f5 undo f1 help escape back",
+    desk.press("f").replace("\n", " "),
+    "f2 pay f3 cancel payment f4 payday list f5 undo f6 correct name f1 help escape back",
   )
   expect shows(
-    desk.press("\r"),
-    "f2 pay f3 cancel payment f4 write out f5 undo f1 help escape back",
+    desk.press("\r").replace("\n", " "),
+    "f2 pay f3 cancel payment f4 write out f5 undo f6 correct name f1 help escape back",
   )
   help = desk.press("\x1bOP{end}")
-  for key in ["f", "Enter", "Ctrl-U", "F1", "F2", "F3", "F4", "F5", "Esc"] {
+  for key in ["f", "Enter", "Ctrl-U", "F1", "F2", "F3", "F4", "F5", "F6", "Esc"] {
     expect shows(help, key)
   }
 

@@ -18,6 +18,7 @@ pub const pay = "\x1bOQ"             // F2
 pub const cancel_payment = "\x1bOR"  // F3
 pub const write_out = "\x1bOS"       // F4
 pub const undo = "\x1b[15~"          // F5
+pub const rename = "\x1b[17~"        // F6
 
 pub data Desk { state: App, session: ui.Session = ui.Session.new((80, 24)) }
 
@@ -36,4 +37,11 @@ pub fn Desk.frame(edit self) -> tui.Frame {
 // Says whether a line of the screen has these words in a row, however they're spaced.
 pub fn shows(screen: Str, words: Str) -> Bool {
   screen.lines().any(line => " {line.words().list().join(" ")} ".contains(" {words} "))
+}
+
+// The lines between the accounts' headings and the totals, with single spaces.
+pub fn listed(screen: Str) -> List<Text> {
+  lines = screen.lines().map(line => line.words().list().join(" "))
+  rule = lines.find_where(line => line.starts_with("─")) else panic("the list ends in a rule")
+  lines[3..rule].filter(line => not line.is_empty())
 }

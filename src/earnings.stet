@@ -89,15 +89,18 @@ pub fn Earnings.new(depot: Sheet) -> Earnings {
 
 pub fn Earnings.earned_by(self, key: Str) -> Pesewas { @by_farmer.get(key) else 0 }
 
-// Divides again just the premiums that differ. The others' shares stand, since nothing in a lot can
-// change while it has a premium. So this has to see the sheet after every change.
-pub fn Earnings.after(self, depot: Sheet) -> Earnings {
+// Divides again just the premiums that differ, and those of the lots where a name has changed. The
+// others' shares stand, since nothing else in a lot can change while it has a premium. So this has
+// to see the sheet after every change.
+pub fn Earnings.after(self, depot: Sheet, renamed: [Size] = []) -> Earnings {
   claim result.follows(depot)
 
   var next = copy self
   while next.payouts.size < depot.lots.size { next.payouts.push(Frozen.of(Payout {})) }
   for lot in 0..next.payouts.size {
-    if next.payouts[lot].premium != depot.premium_on(lot) { next.replace(lot, payout(depot, lot)) }
+    if next.payouts[lot].premium != depot.premium_on(lot) or renamed.has(lot) {
+      next.replace(lot, payout(depot, lot))
+    }
   }
 
   next

@@ -38,9 +38,12 @@ pub fn take_back(folder: Path, refused: Sheet, kept: Sheet) {
   if bytes == sheet_file.encode(refused).bytes { save(folder, kept) }
 }
 
-// Makes a lot's papers for printing match the sheet.
-pub fn file_papers(folder: Path, depot: Sheet, verdicts: [Verdict], lot: Size, payout: Payout) {
+// Makes a lot's dispatch note match the sheet.
+pub fn file_note(folder: Path, depot: Sheet, verdicts: [Verdict], lot: Size) {
   file_paper(folder, "L{lot + 1}-dispatch-note", reports.dispatch_note(depot, verdicts, lot))
+}
+
+pub fn file_premium_list(folder: Path, depot: Sheet, lot: Size, payout: Payout) {
   file_paper(folder, "L{lot + 1}-premium", reports.premium_list(depot, lot, payout))
 }
 

@@ -4,6 +4,7 @@ import unicode
 import ./amounts { Cash, Cedis, Premium, cedis_text, kg_text }
 import ./changes { Change }
 import ./drying
+import ./names
 import ./sheet { Delivery, Dispatch, Name, Payment, Sheet, Weighing }
 
 pub table Field | label: Str          | advice: Str {
@@ -29,6 +30,7 @@ pub type Purpose =
   | premium(lot: Size)
   | pay(farmer: Name, owed: Cedis)
   | cancel_payment(choices: List<Size>)
+  | rename(from: Name)
 
 pub data Answer { field: Field, text: Text = "" }
 
@@ -123,6 +125,15 @@ pub fn cancel_payment(depot: Sheet, choices: [Size], latest: Size) -> Form {
   }
 }
 
+pub fn rename(farmer: Name) -> Form {
+  Form {
+    purpose: :rename(farmer),
+    title: "Correct a farmer's name",
+    answers: [Answer { field: :farmer, text: farmer }],
+    hint: "Her premium lists will be written again. Dispatch notes and receipts keep the name that they have.",
+  }
+}
+
 fn weighing_answers(recorded: Weighing?) -> List<Answer> {
   weighing = recorded else return [Answer { field: :weight }, Answer { field: :moisture }]
   [
@@ -139,6 +150,7 @@ pub fn Form.change(self) -> Change {
     :premium(lot) => :set_premium(lot, @premium())
     :pay(farmer, was_owed) => :pay(Payment { farmer, amount: @amount(), date: @date(), was_owed })
     :cancel_payment(choices) => :cancel_payment(@payment(choices))
+    :rename(from) => :rename(from, @visible_name(), false)
     :weigh(lot) => :weigh(lot, @weighing())
     :dispatch(lot) => :dispatch(lot, Dispatch {
       sender: @name(:sender),
@@ -166,6 +178,11 @@ fn Form.answer(self, field: Field) -> Text {
 }
 
 fn Form.name(self, field: Field) -> Name { Name.of(@answer(field)) else fail Mistake { field } }
+
+fn Form.visible_name(self) -> Name {
+  if names.key(@answer(:farmer)).is_empty() { fail Mistake { field: :farmer } }
+  @name(:farmer)
+}
 
 fn Form.weighing(self) -> Weighing {
   weight = amounts.read_weight(@answer(:weight)) else fail Mistake { field: :weight }

@@ -35,6 +35,7 @@ Farmers' accounts
   F3      cancel one of her payments
   F4      write out the payday list for printing, or the statement that's open
   F5      undo the last change, as u does in the table
+  F6      correct her name, on all of her deliveries and her account
   F1      read this help
   Esc     go back
 

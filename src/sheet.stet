@@ -317,6 +317,23 @@ pub fn Sheet.mixing_order(self) -> List<Size> {
   @lot_positions().sorted_by(lot => @lots[lot].depth)
 }
 
+// The lots with any cocoa from a delivery that has another name on the `other` sheet.
+pub fn Sheet.lots_named_unlike(self, other: Sheet) -> List<Size> {
+  var reached = Set<Source>()
+  for at, delivery in @deliveries {
+    if other.deliveries.get(at) is some(was) and was.farmer != delivery.farmer {
+      reached.add(:delivery(at))
+    }
+  }
+
+  if reached.is_empty() { return [] }
+  for lot in @mixing_order() {
+    if @lots[lot].draws.any((source, _) => reached.has(source)) { reached.add(:lot(lot)) }
+  }
+
+  @lot_positions().filter(lot => reached.has(:lot(lot)))
+}
+
 pub fn Sheet.add_delivery(edit self, take delivery: Delivery) {
   claim identical(@deliveries, old @deliveries + [delivery]) and identical(@lots, old @lots)
 

@@ -121,6 +121,7 @@ fn account_keys(edit state: App, today: Date) {
   paper = if state.book?.statement is none { "payday list" } else { "write out" }
   if ui.is_pressed(:function(4), help: paper) { state.write_out(today) }
   if ui.is_pressed(:function(5), help: "undo") { state.undo() }
+  if ui.is_pressed(:function(6), help: "correct name") { state.begin_renaming() }
   if ui.is_pressed(:function(1), help: "help") { state.open_help() }
   if ui.is_pressed(:escape, help: "back") { state.go_back() }
 }

@@ -1,0 +1,143 @@
+// Correcting a farmer's name from her line in the accounts.
+import io
+import system { FakeDisk }
+import ./amounts { Weight }
+import ./app { App }
+import ./desk { Desk, clear, down, end, escape, listed, pay, rename, right, shows, undo }
+import ./folder
+import ./samples { add_weighed_lot, delivery, partly_paid }
+import ./sheet { Delivery, Name, Sheet }
+
+with Fs, Disk, FileInfo, FileControl = FakeDisk.new()
+
+fn desk_with(depot: Sheet) -> Desk { Desk { state: App.new(".", depot) } }
+
+fn restarted() -> Desk { desk_with(folder.load(".")) }
+
+fn sheet_of(brought: [(Name, Weight)]) -> Sheet {
+  var depot = Sheet.new()
+  for (farmer, weight) in brought { depot.add_delivery(delivery(farmer, weight, 7.5)) }
+  depot
+}
+
+fn mistyped() -> Sheet {
+  var depot = sheet_of([("Ama Mensa", 100), ("Kofi Boateng", 200), ("ama MENSA", 50)])
+  depot.add_delivery(Delivery { ..delivery("Ama Mensa", 30, 7.5), is_struck_out: true })
+  add_weighed_lot(edit depot, [(:delivery(0), 100), (:delivery(1), 200)], 300)
+  depot
+}
+
+fn uncapitalized() -> Sheet { sheet_of([("abena ofori", 40), ("Kofi Boateng", 60)]) }
+
+fn rename_to(name: Str) -> Text { "{rename}{clear}{name}\r" }
+
+fn spellings(desk: Desk) -> List<Text> {
+  desk.state.sheet.deliveries.map(brought => Text(brought.farmer))
+}
+
+fn at_cursor(desk: Desk) -> Text {
+  desk.state.book?.selected()?.farmer else panic("the cursor is on a farmer")
+}
+
+fn paper(name: Str) -> Text { io.read_text("./{name}.txt") }
+
+fn canceled_papers() -> List<Text> {
+  io.list_names(".").filter(name => name.starts_with("canceled"))
+}
+
+test "all of her deliveries take the name, even one that's struck out, also after a restart" {
+  var desk = desk_with(mistyped())
+  expect desk.press("f{rename}").words().list().join(" ").contains("Farmer Ama Mensa │")
+  expect shows(desk.press("h\r"), "Ama Mensa is now Ama Mensah.")
+  _ = desk.press(escape)
+  for _ in 0..2 {
+    expect spellings(desk) == ["Ama Mensah", "Kofi Boateng", "Ama Mensah", "Ama Mensah"]
+    expect shows(desk.press(""), "D4 Ama Mensah 30.00 7.5% yes struck")
+    expect desk.press("\r").count("D1 Ama Mensah") == 2
+    expect listed(desk.press("qf"))
+      == ["Ama Mensah 150.00 0.00 0.00 0.00", "Kofi Boateng 200.00 0.00 0.00 0.00"]
+    desk = restarted()
+  }
+}
+
+test "one undo puts back every spelling" {
+  var desk = desk_with(mistyped())
+  expect shows(desk.press("f{rename}h\r{undo}"), "Undone: Ama Mensa is now Ama Mensah.")
+  expect spellings(desk) == ["Ama Mensa", "Kofi Boateng", "ama MENSA", "Ama Mensa"]
+  expect folder.load(".") == mistyped()
+}
+
+test "a later delivery under the old name is a new farmer's" {
+  var desk = desk_with(mistyped())
+  _ = desk.press("f{rename}h\r{escape}")
+  expect desk.press("dSefwi\rTema\r\r\rp600\rnAma Mensa\r10\r7.5\ry\r\r")
+    .contains("from Ama Mensa, who is new to this sheet.")
+  expect listed(desk.press("f")) == [
+    "Ama Mensa 10.00 0.00 0.00 0.00",
+    "Ama Mensah 150.00 200.00 0.00 200.00",
+    "Kofi Boateng 200.00 400.00 0.00 400.00",
+  ]
+}
+
+test "a blank name is refused, capitals count, and the same name again leaves nothing to undo" {
+  var desk = desk_with(uncapitalized())
+  expect desk.press("f{rename_to(each("   ", "", "\u{a0}\u{200e}"))}")
+    .contains("Type the farmer's name.")
+  expect shows(desk.press("{clear}Abena Ofori\r"), "abena ofori is now Abena Ofori.")
+  _ = desk.press("{rename}\r{undo}")
+  expect spellings(desk) == ["abena ofori", "Kofi Boateng"]
+}
+
+test "Esc changes nothing, and nor does a name that can't be saved" {
+  var desk = desk_with(mistyped())
+  expect listed(desk.press("fama{rename}h{escape}")) == ["Ama Mensa 150.00 0.00 0.00 0.00"]
+  Fs.free_bytes = 0
+  expect desk.press("{rename}h\r").contains("Not recorded")
+  expect desk.state.sheet.value == mistyped()
+}
+
+test "afterwards everyone is listed, with the cursor on her line" {
+  var desk = desk_with(uncapitalized())
+  screen = desk.press("f{rename_to("Abena Ofori")}abena{each("", "\r")}{rename_to("Yaa Ofori")}")
+  expect listed(screen) == ["Kofi Boateng 60.00 0.00 0.00 0.00", "Yaa Ofori 40.00 0.00 0.00 0.00"]
+  expect shows(screen, "Total for everyone 100.00") and at_cursor(desk) == "Yaa Ofori"
+  expect desk.press("z{rename}").contains("There's no farmer to work on.")
+}
+
+test "her account and her premium lists follow her, and her notes and receipts stay as they are" {
+  var desk = desk_with(partly_paid())
+  fixed = ["L1-dispatch-note", "L2-dispatch-note", "P2-receipt"]
+  filed = fixed.map(name => paper(name))
+  _ = desk.press("fkofi{rename_to("Kofi Badu")}{rename_to("Akwasi Badu")}{escape}")
+  for _ in 0..2 {
+    expect listed(desk.press("f")) == [
+      "Akwasi Badu 100.00 310.00 310.00 0.00",
+      "Ama Mensah 450.00 1,190.00 1,000.00 190.00",
+      "Esi 50.00 0.00 0.00 0.00",
+    ]
+    expect shows(desk.press("\r"), "L2 Takoradi port 22.200 60.00")
+    expect shows(desk.press(end), "P2 2027-01-08 310.00")
+    expect shows(paper("L2-premium"), "Akwasi Badu 22.200 12.00% 60.00")
+    expect fixed.map(name => paper(name)) == filed
+    expect canceled_papers() == ["canceled-L1-premium.txt", "canceled-L2-premium.txt"]
+    desk = restarted()
+  }
+}
+
+test "a later receipt has the new name, and so has the note of a lot that's dispatched again" {
+  var desk = desk_with(partly_paid())
+  _ = desk.press("f{rename_to("Ama Badu")}{pay}\r\r{escape}")
+  _ = desk.press("{right}p{clear}0\rcd\rTema\r\r\r")
+  _ = restarted()
+  expect shows(paper("P1-receipt"), "Ama Mensah") and shows(paper("P3-receipt"), "Ama Badu")
+  expect shows(paper("L1-dispatch-note"), "D1 Ama Mensah")
+  expect shows(paper("L2-dispatch-note"), "D1 Ama Badu")
+}
+
+test "undo closes an open statement, and leaves the cursor on the same farmer" {
+  var desk = desk_with(partly_paid())
+  expect listed(desk.press("fkofi{rename_to("Yaw")}yaw\r{undo}")).size == 3
+  expect at_cursor(desk) == "Kofi Boateng"
+  expect listed(desk.press("{rename_to("Badu")}{down}\r{undo}")).size == 3
+  expect at_cursor(desk) == "Esi" and folder.load(".") == partly_paid()
+}
