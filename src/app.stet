@@ -317,12 +317,18 @@ pub fn App.reopen(edit self) { @commit(:reopen(@selected_lot())) }
 // field to go back to, if one is wrong.
 pub fn App.submit(edit self) -> Field? {
   :filling(form) = copy @mode else return none
-  change = form.change() catch mistake {
+  asked_for = form.change() catch mistake {
     @mode = :filling(Form { ..form, problem: mistake.field.advice })
     return mistake.field
   }
 
   @mode = :browsing
+  change = asked_for else return none
+  if change is :rename(from, to, false) and @sheet.namesake(from, to) is some(other) {
+    @mode = :filling(forms.join(from, to, other))
+    return none
+  }
+
   @commit(change) catch problem { @mode = :filling(Form { ..form, problem: problem.message }) }
   none
 }

@@ -19,6 +19,7 @@ pub table Field | label: Str          | advice: Str {
   premium       | "Paid (GHS)"        | "Type an amount such as 1250.50, or 0 for none."
   amount        | "Amount (GHS)"      | "Type an amount above 0, such as 1250.50."
   payment       | "Payment number"    | "Type the number of one of her payments, such as P12."
+  join          | "Join them (y/n)"   | "Type y or n."
 }
 
 // What a form is for.
@@ -31,12 +32,15 @@ pub type Purpose =
   | pay(farmer: Name, owed: Cedis)
   | cancel_payment(choices: List<Size>)
   | rename(from: Name)
+  | join(from: Name, to: Name)
 
 pub data Answer { field: Field, text: Text = "" }
 
 pub data Form {
   purpose: Purpose,
   title: Text,
+  // Unlike the hint, this stays in sight when there's a problem.
+  question: Text? = none,
   answers: List<Answer>,
   hint: Text = "",
   problem: Text = "",
@@ -134,6 +138,16 @@ pub fn rename(farmer: Name) -> Form {
   }
 }
 
+pub fn join(from: Name, to: Name, other: Name) -> Form {
+  Form {
+    purpose: :join(from, to),
+    title: "Another farmer has that name",
+    question: "Join {from} to {other}?",
+    answers: [Answer { field: :join }],
+    hint: "They'd be one farmer, with one statement and one balance.",
+  }
+}
+
 fn weighing_answers(recorded: Weighing?) -> List<Answer> {
   weighing = recorded else return [Answer { field: :weight }, Answer { field: :moisture }]
   [
@@ -142,8 +156,9 @@ fn weighing_answers(recorded: Weighing?) -> List<Answer> {
   ]
 }
 
-// Returns the change that the answers ask for, or fails at the first that's wrong.
-pub fn Form.change(self) -> Change {
+// Returns the change that the answers ask for, or fails at the first that's wrong. It's none if the
+// clerk says no.
+pub fn Form.change(self) -> Change? {
   match @purpose {
     :new_delivery => :add_delivery(@delivery())
     :correct_delivery(at) => :correct_delivery(at, @delivery())
@@ -151,6 +166,7 @@ pub fn Form.change(self) -> Change {
     :pay(farmer, was_owed) => :pay(Payment { farmer, amount: @amount(), date: @date(), was_owed })
     :cancel_payment(choices) => :cancel_payment(@payment(choices))
     :rename(from) => :rename(from, @visible_name(), false)
+    :join(from, to) => if @is_yes(:join) { :rename(from, to, true) } else { none }
     :weigh(lot) => :weigh(lot, @weighing())
     :dispatch(lot) => :dispatch(lot, Dispatch {
       sender: @name(:sender),
@@ -165,7 +181,7 @@ fn Form.delivery(self) -> Delivery {
   Delivery {
     farmer: @name(:farmer),
     weighing: @weighing(),
-    is_certified: @is_certified(),
+    is_certified: @is_yes(:certified),
     date: @date(),
   }
 }
@@ -203,12 +219,12 @@ fn Form.payment(self, choices: [Size]) -> Size {
   choices.first_where(at => number == at + 1) else fail Mistake { field: :payment }
 }
 
-// There's no default, so cocoa is never certified by a key that wasn't pressed.
-fn Form.is_certified(self) -> Bool {
-  match @answer(:certified).lower_ascii() {
+// There's no default, so no cocoa is certified, or farmer joined, by a key that wasn't pressed.
+fn Form.is_yes(self, field: Field) -> Bool {
+  match @answer(field).lower_ascii() {
     "y" | "yes" => true
     "n" | "no" => false
-    else => fail Mistake { field: :certified }
+    else => fail Mistake { field }
   }
 }
 

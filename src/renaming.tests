@@ -3,7 +3,7 @@ import io
 import system { FakeDisk }
 import ./amounts { Weight }
 import ./app { App }
-import ./desk { Desk, clear, down, end, escape, listed, pay, rename, right, shows, undo }
+import ./desk { Desk, clear, down, end, escape, listed, pay, rename, right, shows, undo, write_out }
 import ./folder
 import ./samples { add_weighed_lot, delivery, partly_paid }
 import ./sheet { Delivery, Name, Sheet }
@@ -140,4 +140,67 @@ test "undo closes an open statement, and leaves the cursor on the same farmer" {
   expect at_cursor(desk) == "Kofi Boateng"
   expect listed(desk.press("{rename_to("Badu")}{down}\r{undo}")).size == 3
   expect at_cursor(desk) == "Esi" and folder.load(".") == partly_paid()
+}
+
+fn two_amas() -> Sheet {
+  sheet_of([("Ama Mensah", 300), ("Kofi Boateng", 100), ("Ama Mensa", 100)])
+}
+
+test "two farmers are joined only after yes, and one undo parts them" {
+  var desk = desk_with(two_amas())
+  expect desk.press("f{rename_to("ama mensah")}").contains("Join Ama Mensa to Ama Mensah?")
+  screen = desk.press(each("\r", "yaw\r"))
+  expect screen.contains("Type y or n.") and screen.contains("Join Ama Mensa to Ama Mensah?")
+  expect listed(desk.press("{clear}{each("n\r", "y\x1b")}")).size == 3
+  expect desk.state.sheet.value == two_amas()
+
+  expect listed(desk.press("{rename_to("ama mensah")}y\r"))
+    == ["Ama Mensah 400.00 0.00 0.00 0.00", "Kofi Boateng 100.00 0.00 0.00 0.00"]
+  expect spellings(desk) == ["Ama Mensah", "Kofi Boateng", "ama mensah"]
+  statement = desk.press("\r")
+  expect shows(statement, "D1 2027-01-08 300.00") and shows(statement, "D3 2027-01-08 100.00")
+  expect listed(desk.press(undo)).size == 3 and folder.load(".") == two_amas()
+}
+
+fn lines_to_sign(name: Str) -> List<Text> {
+  paper(name)
+    .lines()
+    .filter_map(line => (try line.strip_suffix("____________")).words().list().join(" "))
+}
+
+test "a joined farmer signs once, whether the premium came before the join or after" {
+  var depot = two_amas()
+  add_weighed_lot(edit depot, [(:delivery(0), 300), (:delivery(1), 100), (:delivery(2), 100)], 500)
+  var desk = desk_with(depot)
+  var entries: List<Text> = ["f{rename_to("ama mensah")}y\r{escape}", "dSefwi\rTema\r\r\rp1000\r"]
+  if each(false, true) { entries.reverse() }
+  for keys in entries + ["f{write_out}"] { _ = desk.press(keys) }
+  expect lines_to_sign("L1-premium")
+    == ["Ama Mensah 370.000 80.00% 800.00", "Kofi Boateng 92.500 20.00% 200.00"]
+  expect lines_to_sign("payday-2027-01-08") == ["Ama Mensah 800.00", "Kofi Boateng 200.00"]
+}
+
+test "the question is asked however the other's name is spaced, and whether or not she's in sight" {
+  var desk = desk_with(two_amas())
+  expect desk.press("fkofi{rename_to(each(" AMA   Mensah ", "Ama\u{a0}Men\u{200e}sah"))}")
+    .contains("Join Kofi Boateng to Ama Mensah?")
+}
+
+test "a farmer with only a canceled payment is asked about, and a name that's struck out isn't" {
+  var depot = partly_paid()
+  depot.pay(samples.payment("Adwoa", 5, 5))
+  depot.cancel_payment(2)
+  var desk = desk_with(depot)
+  expect shows(desk.press("fesi{rename_to("Yaw")}"), "Esi is now Yaw.")
+  expect desk.press(rename_to("adwoa")).contains("Join Yaw to Adwoa?")
+}
+
+test "a farmer with only a payment can be joined to the one who has her deliveries now" {
+  var depot = partly_paid()
+  depot.pay(samples.payment("Adwoa", 90, 90))
+  var desk = desk_with(depot)
+  expect listed(desk.press("f{rename_to("AMA MENSAH")}y\r"))[0]
+    == "Ama Mensah 450.00 1,190.00 1,090.00 100.00"
+  expect listed(desk.press("\r{undo}"))[0] == "Adwoa 0.00 0.00 90.00 overpaid 90.00"
+  expect canceled_papers().is_empty()
 }

@@ -174,6 +174,7 @@ type Outcome = open | submitted | canceled
 fn form_dialog(edit form: Form) -> Outcome {
   var outcome = Outcome.open
   ui.dialog("form", form.title, width: :fixed(60), () => {
+    if form.question is some(question) { ui.text(question) }
     for at in 0..form.answers.size {
       field = form.answers[at].field
       ui.row(() => {
