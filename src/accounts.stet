@@ -103,7 +103,7 @@ spec fn paid_to(payments: [Payment], key: Str) -> Int {
 // To a proof, this is none if the call doesn't return, which lets a claim use it inside a sum.
 fn key_of(farmer: Name) -> Text? { names.key(farmer) }
 
-// A payment stays with the name that it was made to, even if no delivery has that name any more.
+// A payment gives its farmer an account, even if no delivery has her name any more.
 fn add_payments(edit found: ByKey, payments: [Payment]) {
   proved require is_by_key(found) and every _, account in found { account.paid == 0 }
 
@@ -189,16 +189,39 @@ proof fn first_payouts_add_up(depot: Sheet, earnings: Earnings, count: Size) {
 // How many farmers are overpaid, and by how much in all.
 pub data Excess { farmers: Size, total: Pesewas }
 
-// Returns none unless the change from `before` to `after` leaves someone more overpaid than she
-// was.
-pub fn new_excess(payments: [Payment], before: Earnings, after: Earnings) -> Excess? {
-  if before.by_farmer == after.by_farmer { return none }
+// Returns none unless a change of shares or of names leaves someone more overpaid than she was. A
+// farmer is followed by her payments, since her name may be what changed.
+pub fn new_excess(
+  before: Sheet,
+  earned_before: Earnings,
+  after: Sheet,
+  earned: Earnings,
+) -> Excess? {
+  payees = List.filled_by(
+    min(before.payments.size, after.payments.size),
+    at => (before.payments[at].farmer[..], after.payments[at].farmer[..]),
+  )
+  if earned_before.by_farmer == earned.by_farmer and payees.all(((was, now)) => was == now) {
+    return none
+  }
 
+  had = excesses(before.payments, earned_before)
+  has = excesses(after.payments, earned)
+  if not payees.any(
+    ((was, now)) => (has.get(names.key(now)) else 0) > (had.get(names.key(was)) else 0)
+  ) {
+    return none
+  }
+
+  Excess { farmers: has.size, total: has.values().sum() }
+}
+
+// What each overpaid farmer has had too much, by the key of her name.
+fn excesses(payments: [Payment], earnings: Earnings) -> Map<Text, Pesewas> {
   var found = ByKey()
   add_payments(edit found, payments)
   overpaid = found
-    .map((key, account) => Account { ..account, earned: after.earned_by(key) })
+    .map((key, account) => Account { ..account, earned: earnings.earned_by(key) })
     .filter(account => account.overpaid() > 0)
-  if not overpaid.any(account => account.earned < before.earned_by(account.key)) { return none }
-  Excess { farmers: overpaid.size, total: totals(overpaid).overpaid }
+  Map.of(overpaid, account => (account.key, account.overpaid()))
 }

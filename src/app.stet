@@ -161,7 +161,7 @@ fn App.replace_sheet(edit self, take next: Sheet, message: Str) {
     .filter(at => next.payments.get(at) != @sheet.payments.get(at))
   renamed = next.lots_named_unlike(@sheet.value)
   earned = @earnings.value.after(next, renamed)
-  excess = accounts.new_excess(next.payments, @earnings.value, earned)
+  excess = accounts.new_excess(@sheet.value, @earnings.value, next, earned)
   if edit @book is some(open) { open.refresh(@sheet.value, next, earned) }
   @verdicts = certification.judge(next)
   @earnings = Frozen.of(earned)

@@ -204,3 +204,25 @@ test "a farmer with only a payment can be joined to the one who has her deliveri
   expect listed(desk.press("\r{undo}"))[0] == "Adwoa 0.00 0.00 90.00 overpaid 90.00"
   expect canceled_papers().is_empty()
 }
+
+test "the clerk is told when a join takes an odd pesewa from a farmer who has had it" {
+  var depot = sheet_of([("Kofi", 100), ("Ama Mensah", 100), ("Ama Mensa", 100)])
+  add_weighed_lot(edit depot, [(:delivery(0), 100), (:delivery(1), 100), (:delivery(2), 100)], 300)
+  var desk = desk_with(depot)
+  screen = desk.press("dSefwi\rTema\r\r\rp100\rfkofi{pay}\r\r{clear}{rename}h\ry\r")
+  expect listed(screen)
+    == ["Ama Mensah 200.00 66.67 0.00 66.67", "Kofi 100.00 33.33 33.34 overpaid 0.01"]
+  expect shows(screen, "1 farmer is overpaid, by GHS 0.01.")
+}
+
+test "parting two farmers is reported just if it leaves one more overpaid" {
+  var desk = desk_with(partly_paid())
+  _ = desk.press("p{clear}900\r")
+  expect not desk.press("fkofi{rename_to("Kofi Badu")}").contains("overpaid, by")
+  expect not desk.press("{rename_to("Ama Mensah")}y\r").contains("overpaid")
+  expect shows(desk.press(undo), "1 farmer is overpaid, by GHS 25.00.")
+
+  _ = desk.press(escape)
+  screen = desk.press("p{clear}0\rfkofi{rename_to("Ama Mensah")}y\r{undo}")
+  expect screen.contains("overpaid 810.00") and not screen.contains("overpaid, by")
+}
