@@ -11,6 +11,8 @@ pub data ModelLot {
   out: Weighing? = none,
   sent: Dispatch? = none,
   premium: Premium = 0,
+  // Every delivery's name when the lot was last sent.
+  names_sent: List<Name> = [],
 }
 
 pub fn ModelLot.is_sent(self) -> Bool { @sent is not none }
@@ -21,7 +23,11 @@ pub data Model {
   deliveries: List<Delivery> = [],
   lots: List<ModelLot> = [],
   payments: List<Payment> = [],
+  // Each payment's name when it was made.
+  names_paid: List<Name> = [],
 }
+
+pub fn Model.names(self) -> List<Name> { @deliveries.map(delivery => delivery.farmer) }
 
 pub fn float(kg: Kg) -> F64 { F64(kg.units) / 100.0 }
 
@@ -214,10 +220,16 @@ pub fn Model.make(edit self, change: Change) {
     :set_draw(lot, source, none) => @lots[lot].takes.retain((other, _) => other != source)
     :weigh(lot, out) => @lots[lot].out = out
     :reopen(lot) => @lots[lot].out = none
-    :dispatch(lot, details) => @lots[lot].sent = details
+    :dispatch(lot, details) => {
+      @lots[lot].sent = details
+      @lots[lot].names_sent = @names()
+    }
     :cancel_dispatch(lot) => @lots[lot].sent = none
     :set_premium(lot, amount) => @lots[lot].premium = amount
-    :pay(payment) => @payments.push(payment)
+    :pay(payment) => {
+      @payments.push(payment)
+      @names_paid.push(payment.farmer)
+    }
     :cancel_payment(at) => @payments[at].is_canceled = true
     :rename(from, to, _) => {
       for edit delivery in @deliveries {

@@ -4,7 +4,7 @@ import ./amounts { Kg }
 import ./certification
 import ./model { Model, any_change, any_lot_with_a_remainder }
 import ./reports
-import ./sheet { Sheet, Source }
+import ./sheet { Name, Sheet, Source }
 
 // Tracing rounds to milligrams at each stage, and the model doesn't. This is in kilograms.
 const rounding = 0.00002
@@ -75,7 +75,14 @@ fn traces_in(model: Model, lot: Size, dry: F64, text: Str) -> List<Size> {
   if traces.size >= 2 { traces } else { [] }
 }
 
-fn traced_lines(model: Model, lot: Size, dry: F64, text: Str, traces: [Size]) -> List<Text> {
+fn traced_lines(
+  model: Model,
+  lot: Size,
+  dry: F64,
+  text: Str,
+  traces: [Size],
+  names: [Name],
+) -> List<Text> {
   var lines: List<Text> = ["Traced to Delivered Certified Dry kg Share"], gain = dry
   var in_traces = 0.0
   for at in deliveries_in(model, lot) {
@@ -89,7 +96,7 @@ fn traced_lines(model: Model, lot: Size, dry: F64, text: Str, traces: [Size]) ->
 
     certified = if delivery.is_certified { "yes" } else { "NO" }
     lines.push(
-      "D{at + 1} {delivery.farmer} {delivery.date} {certified} {grams(part)} {percent(part, dry)}"
+      "D{at + 1} {names[at]} {delivery.date} {certified} {grams(part)} {percent(part, dry)}"
     )
   }
 
@@ -153,7 +160,7 @@ fn expect_makeup(text: Str, model: Model, lot: Size) {
     )
   }
 
-  expect_lines(text, lines + traced_lines(model, lot, model.dry_out(lot), text, []))
+  expect_lines(text, lines + traced_lines(model, lot, model.dry_out(lot), text, [], model.names()))
 }
 
 pub fn expect_dispatch_note(note: Text?, model: Model, lot: Size) {
@@ -173,7 +180,14 @@ pub fn expect_dispatch_note(note: Text?, model: Model, lot: Size) {
   ]
 
   dry = model.dry(:lot(lot), weight)
-  traced = traced_lines(model, lot, dry, text, traces_in(model, lot, dry, text))
+  traced = traced_lines(
+    model,
+    lot,
+    dry,
+    text,
+    traces_in(model, lot, dry, text),
+    model.lots[lot].names_sent,
+  )
   expect_lines(text, details + traced + ["Sent by {"_".repeat(22)} Received by {"_".repeat(22)}"])
 }
 

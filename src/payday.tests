@@ -1,20 +1,21 @@
-// Random seasons go on at the keyboard, with payments, premiums, corrections, undo and restarts.
-// After each entry, the accounts and the receipts are compared with the plain model and the premium
-// lists.
+// Random seasons go on at the keyboard, with payments, premiums, corrections, changes of name, undo
+// and restarts. After each entry, the accounts and the papers are compared with the plain model and
+// the premium lists.
 import io
 import random
 import system { FakeDisk }
 import ./amounts { Cedis, Kg, Premium }
 import ./app { App }
 import ./changes { Change }
-import ./desk { Desk, cancel_payment, clear, escape, pay, shows, write_out }
+import ./desk { Desk, cancel_payment, clear, escape, pay, rename, shows, write_out }
 import ./earnings
 import ./folder
 import ./grid { filed, typable, type_in }
 import ./model { Model, any_change }
+import ./papers { expect_dispatch_note, expect_premium_list }
 import ./reports
-import ./samples { payment, today }
-import ./sheet { Sheet }
+import ./samples { payment, to_tema, today }
+import ./sheet { Name, Sheet }
 
 with Fs, Disk, FileInfo, FileControl = FakeDisk.new()
 
@@ -72,7 +73,7 @@ fn expect_receipts(path: Path, model: Model) {
   for at, made in model.payments {
     mark = if made.is_canceled { "canceled-" } else { "" }
     expect io.read_text("{path}/{mark}P{at + 1}-receipt.txt").words().list().join(" ")
-      == "RECEIPT FOR PAYMENT P{at + 1} Date {made.date} Paid to {made.farmer} Amount GHS {cedis(made.amount)}"
+      == "RECEIPT FOR PAYMENT P{at + 1} Date {made.date} Paid to {model.names_paid[at]} Amount GHS {cedis(made.amount)}"
         + " Still owed GHS {cedis(made.was_owed - made.amount)} Received by {"_".repeat(22)}"
   }
 
@@ -83,12 +84,26 @@ fn expect_receipts(path: Path, model: Model) {
 // Returns whether the clerk had to be told of the overpaid.
 fn expect_warning(
   screen: Str,
+  was: Model,
   model: Model,
   before: Map<Text, Cedis>,
   after: Map<Text, Cedis>,
 ) -> Bool {
   overpaid = model.farmer_keys().filter(key => balance(model, after, key) < 0)
-  is_worse = overpaid.any(key => balance(model, after, key) < balance(model, before, key))
+  is_worse = if was.payments.size == model.payments.size
+      and was.farmer_keys() != model.farmer_keys() {
+    // Names may have changed, so each farmer is followed by her payments.
+    List
+      .filled_by(
+        was.payments.size,
+        at => balance(model, after, model.payments[at].farmer.lower_ascii())
+          < min(balance(was, before, was.payments[at].farmer.lower_ascii()), 0),
+      )
+      .has(true)
+  } else {
+    overpaid.any(key => balance(model, after, key) < balance(model, before, key))
+  }
+
   total = cedis(-overpaid.sum(key => balance(model, after, key)))
   expect screen.contains("overpaid, by") == is_worse
   expect not is_worse
@@ -117,6 +132,47 @@ fn try_canceling(edit desk: Desk, edit model: Model, edit rng: random.Rng) {
   model.make(:cancel_payment(at))
 }
 
+const new_names: List<Name> = ["Ama", "KOFI", "Yaw", "Esi", "ESI", "Adwoa", "Kwame", "Abena"]
+
+// Returns whether two farmers were joined.
+fn try_renaming(edit desk: Desk, edit model: Model, edit rng: random.Rng) -> Bool {
+  key = rng.choice(model.farmer_keys()) else return false
+  (from, to) = (model.spelling(key), new_names[rng.below(new_names.size)])
+  screen = desk.press("f{key}{rename}{clear}{to}\r")
+  is_asked = model.would_join(from, to)
+  expect (desk.state.mode is :filling(_)) == is_asked
+  says_yes = is_asked and rng.below(2) == 0
+  if is_asked {
+    expect screen.contains("Join {from} to {model.spelling(to.lower_ascii())}?")
+    _ = desk.press(if says_yes { "y\r" } else { "n\r" })
+  }
+
+  change = Change.rename(from, to, says_yes)
+  if model.allows(change) { model.make(change) }
+  says_yes
+}
+
+// Sends a lot or cancels that, so that notes get written between the changes of name.
+fn try_dispatching(edit desk: Desk, edit model: Model, edit rng: random.Rng) {
+  changes = List.filled_by(model.lots.size, lot => if model.lots[lot].is_sent() {
+    Change.cancel_dispatch(lot)
+  } else {
+    Change.dispatch(lot, to_tema())
+  })
+
+  change = rng.choice(changes.filter(each_one => model.allows(each_one))) else return
+  type_in(edit desk, change, model)
+  model.make(change)
+}
+
+fn expect_names(path: Path, depot: Sheet, model: Model) {
+  expect depot.deliveries == model.deliveries
+  for lot in 0..model.lots.size {
+    expect_dispatch_note(filed("{path}/L{lot + 1}-dispatch-note.txt"), model, lot)
+    expect_premium_list(filed("{path}/L{lot + 1}-premium.txt"), model, lot)
+  }
+}
+
 // Half of these are about a dispatched lot, so that premiums come and go.
 fn any_table_change(edit rng: random.Rng, model: Model) -> Change? {
   sent = List<Size>.filled_by(model.lots.size, at => at).filter(lot => model.lots[lot].is_sent())
@@ -128,8 +184,10 @@ fn any_table_change(edit rng: random.Rng, model: Model) -> Change? {
   typable(any_change(edit rng, model), model)
 }
 
-// Returns the payments that the season ends with, and how often the clerk was told of the overpaid.
-fn pay_season(seed: Int) -> (List<sheet.Payment>, Int) {
+// How a season ended, and how often the clerk was told of the overpaid, or joined two farmers.
+data Season { depot: Sheet, warnings: Int, joins: Int }
+
+fn pay_season(seed: Int, renames: Bool = false) -> Season {
   path: Path = "./season-{seed}"
   io.make_folders(path)
   var rng = random.new(u64.wrap(seed)), depot = Sheet.new(), model = Model {}
@@ -142,10 +200,10 @@ fn pay_season(seed: Int) -> (List<sheet.Payment>, Int) {
 
   folder.save(path, depot)
   var desk = Desk { state: App.new(path, depot) }
-  var earlier = List<Model>(), earned = earned_on_lists(path, depot), warnings = 0
+  var earlier = List<Model>(), earned = earned_on_lists(path, depot), warnings = 0, joins = 0
   for _ in 0..120 {
     before = model
-    roll = rng.below(20)
+    roll = rng.below(if renames { 24 } else { 20 })
     match roll {
       0 => {
         desk = Desk { state: App.new(path, folder.load(path)) }
@@ -157,6 +215,8 @@ fn pay_season(seed: Int) -> (List<sheet.Payment>, Int) {
       }
       3..=8 => try_paying(edit desk, edit model, edit rng, earned)
       9 => try_canceling(edit desk, edit model, edit rng)
+      20 | 21 => if try_renaming(edit desk, edit model, edit rng) { joins += 1 }
+      22 | 23 => try_dispatching(edit desk, edit model, edit rng)
       else => {
         change = any_table_change(edit rng, model) else continue
         type_in(edit desk, change, model)
@@ -166,19 +226,30 @@ fn pay_season(seed: Int) -> (List<sheet.Payment>, Int) {
 
     if roll > 2 and model != before { earlier.push(before) }
     earned_before = replace(edit earned, earned_on_lists(path, desk.state.sheet.value))
-    if expect_warning(desk.press(""), model, earned_before, earned) { warnings += 1 }
+    if expect_warning(desk.press(""), before, model, earned_before, earned) { warnings += 1 }
     while desk.state.book is not none { _ = desk.press(escape) }
     expect_accounts(edit desk, path, model, earned)
     expect_receipts(path, model)
+    if renames { expect_names(path, desk.state.sheet.value, model) }
   }
 
-  (model.payments, warnings)
+  Season { depot: desk.state.sheet.value, warnings, joins }
 }
 
 test "the accounts, receipts and payday list say what the model works out, after every entry" {
   set_time_limit(120s)
   seasons = List.filled_by(20, seed => pay_season(seed))
-  payments = seasons.flat_map(season => season.0)
+  payments = seasons.flat_map(season => season.depot.payments)
   expect payments.size >= 100 and payments.count(made => made.is_canceled) >= 20
-  expect seasons.sum(season => season.1) >= 50
+  expect seasons.sum(season => season.warnings) >= 50
+}
+
+test "the accounts and every paper say what the model works out, when names are corrected too" {
+  set_time_limit(480s)
+  seasons = List.filled_by(20, seed => pay_season(seed, renames: true))
+  payments = seasons.flat_map(season => season.depot.payments)
+  dispatches = seasons.flat_map(season => season.depot.lots.filter_map(lot => lot.dispatch()))
+  expect payments.count(made => made.made_to is not none) >= 50
+  expect dispatches.count(sent => sent.renamings > 0) >= 10
+  expect seasons.sum(season => season.joins) >= 15
 }
