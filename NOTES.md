@@ -66,7 +66,8 @@
   disk fails at that too, the clerk is told to check it at the next start.
 - Undo goes back as far as the start of the run, and skips an entry that changed nothing.
 - The papers are written from the sheet, and again at each start if they differ. One that's withdrawn,
-  replaced or edited by hand is renamed `canceled-…`, in place of an earlier one of that name.
+  replaced or edited by hand is renamed `canceled-…`, in place of an earlier one of that name. A premium
+  list that's only cut short, as a power cut just after F6 can leave it, is written over.
 - If an older `sheet.json` is put back, or it's missing, the papers of lots and payments that aren't on
   the sheet stay until a new one takes their number, and are then renamed in the same way. So does a
   receipt that undo was stopped from renaming, and if the disk was the cause, the clerk is told.

@@ -169,17 +169,24 @@ fn App.replace_sheet(edit self, take next: Sheet, message: Str) {
   @notice = :done(message)
   @list_rows_and_columns()
   @file_papers(changed)
-  @file_papers(renamed, with_notes: false)
+  @file_papers(renamed, is_renaming: true)
   @file_receipts(receipts)
   if excess is some(found) { @notice.add_line(changes.describe_excess(found)) }
 }
 
-// The sheet is saved by now, so a failure here undoes nothing.
-fn App.file_papers(edit self, lots: [Size], with_notes: Bool = true) {
+// The sheet is saved by now, so a failure here undoes nothing. A renaming changes no note, and too
+// many premium lists to wait for the disk at each.
+fn App.file_papers(edit self, lots: [Size], is_renaming: Bool = false) {
   for lot in lots {
     {
-      if with_notes { folder.file_note(@folder, @sheet.value, @verdicts, lot) }
-      folder.file_premium_list(@folder, @sheet.value, lot, @earnings.payouts[lot].value)
+      if not is_renaming { folder.file_note(@folder, @sheet.value, @verdicts, lot) }
+      folder.file_premium_list(
+        @folder,
+        @sheet.value,
+        lot,
+        @earnings.payouts[lot].value,
+        durable: not is_renaming,
+      )
     } catch e {
       @notice = :problem(
         "The sheet is saved, but L{lot + 1}'s papers are out of date until the next start: {e}"

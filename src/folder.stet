@@ -43,8 +43,10 @@ pub fn file_note(folder: Path, depot: Sheet, verdicts: [Verdict], lot: Size) {
   file_paper(folder, "L{lot + 1}-dispatch-note", reports.dispatch_note(depot, verdicts, lot))
 }
 
-pub fn file_premium_list(folder: Path, depot: Sheet, lot: Size, payout: Payout) {
-  file_paper(folder, "L{lot + 1}-premium", reports.premium_list(depot, lot, payout))
+// If it isn't `durable`, a power cut may leave it cut short until the next start writes it again.
+pub fn file_premium_list(folder: Path, depot: Sheet, lot: Size, payout: Payout, durable: Bool) {
+  wanted = reports.premium_list(depot, lot, payout)
+  file_paper(folder, "L{lot + 1}-premium", wanted, durable, may_be_cut_short: true)
 }
 
 // Makes a receipt match the sheet, from which undo may just have taken its payment.
@@ -54,15 +56,28 @@ pub fn file_receipt(folder: Path, depot: Sheet, at: Size) {
 }
 
 // A paper that no longer stands is renamed, and never removed or written over, since it may already
-// have been sent.
-fn file_paper(folder: Path, name: Str, wanted: Text?) {
+// have been sent. One that was only cut short isn't, as it would take the place of the last whole
+// one.
+fn file_paper(
+  folder: Path,
+  name: Str,
+  wanted: Text?,
+  durable: Bool = true,
+  may_be_cut_short: Bool = false,
+) {
   path: Path = "{folder}/{name}.txt"
   if read_if_there(path) is some(filed) {
     if wanted is some(text) and filed == text.bytes { return }
-    io.rename(path, "{folder}/canceled-{name}.txt")
+    is_cut_short = may_be_cut_short and wanted is some(text) and is_part_written(filed, text)
+    if not is_cut_short { io.rename(path, "{folder}/canceled-{name}.txt", durable) }
   }
 
-  if wanted is some(text) { io.save(path, text) }
+  if wanted is some(text) { io.save(path, text, durable) }
+}
+
+// What didn't reach the disk is missing, or reads as zeros.
+fn is_part_written(filed: [u8], whole: [u8]) -> Bool {
+  filed.size <= whole.size and whole.starts_with(filed.cut(0).0)
 }
 
 // Writes a paper that isn't kept up to date, over the last of its name, and returns that name.

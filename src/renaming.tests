@@ -226,3 +226,22 @@ test "parting two farmers is reported just if it leaves one more overpaid" {
   screen = desk.press("p{clear}0\rfkofi{rename_to("Ama Mensah")}y\r{undo}")
   expect screen.contains("overpaid 810.00") and not screen.contains("overpaid, by")
 }
+
+test "a power cut just afterwards loses neither the name, nor her premium list, nor the earlier one" {
+  var desk = desk_with(partly_paid())
+  earlier = paper("L1-premium")
+  _ = desk.press("fkofi{rename_to("Kofi Badu")}")
+  later = paper("L1-premium")
+  Disk.restart(each(0..100))
+  expect spellings(restarted())[1] == "Kofi Badu"
+  expect paper("L1-premium") == later and paper("canceled-L1-premium") == earlier
+}
+
+test "a premium list that can't be replaced is reported, and is replaced at the next start" {
+  var desk = desk_with(partly_paid())
+  io.make_folders("./canceled-L1-premium.txt")
+  expect desk.press("fkofi{rename_to("Kofi Badu")}").contains("L1's papers are out of date")
+  io.remove("./canceled-L1-premium.txt")
+  _ = restarted()
+  expect shows(paper("L1-premium"), "Kofi Badu")
+}
