@@ -18,6 +18,13 @@ def open_sheet(deliveries, lots):
     with open("depot/sheet.json", "w") as file:
         json.dump({"deliveries": deliveries, "lots": lots}, file)
 
+    with start_program() as (press, _):
+        yield press
+
+
+@contextlib.contextmanager
+def start_program():
+    """The same for the sheet that's there, and also gives the seconds that it took to start."""
     terminal, child_side = pty.openpty()
     fcntl.ioctl(terminal, termios.TIOCSWINSZ, struct.pack("HHHH", 24, 80, 0, 0))
     program = subprocess.Popen(
@@ -41,8 +48,7 @@ def open_sheet(deliveries, lots):
         return seconds
 
     try:
-        press("", "Lots 1-")
-        yield press
+        yield press, press("", "Lots 1-")
         press("q", "\x1b[?1049l")
         assert program.wait(30) == 0
     finally:

@@ -2,16 +2,19 @@
 """Pays farmers in a season of 20,000 deliveries, in 800 lots that each take the last one's remainder.
 
 Every lot has a premium, and the accounts have to agree with the 800 lists when they're added up.
+Then the farmer who's in every lot has her name corrected, and is joined to another.
 """
 import glob
+import os
 import random
 import re
 from collections import Counter
 
-from clerk import open_sheet
+from clerk import open_sheet, start_program
 
 BAG_KG = 64
 F2, F3, F4, ESCAPE = "\x1bOQ", "\x1bOR", "\x1bOS", "\x1b[27u"
+F5, F6 = "\x1b[15~", "\x1b[17~"
 rng = random.Random(1)
 deliveries, lots, remainder = [], [], 0
 for number in range(1, 801):
@@ -45,7 +48,7 @@ with open_sheet(deliveries, lots) as press:
 
 def read(pattern):
     assert glob.glob(f"depot/{pattern}"), pattern
-    return "".join(open(path).read() for path in glob.glob(f"depot/{pattern}"))
+    return "".join(open(path).read() for path in sorted(glob.glob(f"depot/{pattern}")))
 
 
 def units(figure):
@@ -75,3 +78,23 @@ parts = sum(last_figure(label, statement) for label in ["Dispatched", "Still at"
 assert abs(parts - last_figure("Total", statement)) <= 2
 traces = int(re.search(r"^Traces in (\d+) lots", statement, re.M)[1])
 assert len(re.findall(r"^L\d+ Tema", statement, re.M)) + traces == 800
+
+# Midnight may pass before the next payday list is written.
+os.remove(*glob.glob("depot/payday-*.txt"))
+fixed = read("L*-note.txt") + read("P*-receipt.txt")
+with start_program() as (press, start_seconds):
+    seconds = [
+        press(f"f{first}{F6}\x15Farmer000\ry\r", "is now Farmer000."),
+        press(F5, "Undone"),
+        press(f"{F6}\x15Abena\r", "is now Abena."),
+        press(f"{F6}\x15Farmer001\ry\r", "is now Farmer001."),
+    ]
+    press(F4, "Print payday-")
+    press(ESCAPE, "Stage")
+
+# Each divides all 800 premiums again, so the quickest is the one that the machine disturbed least.
+assert min(seconds) <= start_seconds
+assert read("L*-note.txt") + read("P*-receipt.txt") == fixed
+earned = signed_for(read("L*-premium.txt"))
+assert sum(earned.values()) == 79_990_000 and not {first, "Abena"} & earned.keys()
+assert signed_for(read("payday-*.txt")) == earned - Counter(Farmer001=paid)
