@@ -159,6 +159,11 @@ fn weighing_answers(recorded: Weighing?) -> List<Answer> {
 // Returns the change that the answers ask for, or fails at the first that's wrong. It's none if the
 // clerk says no.
 pub fn Form.change(self) -> Change? {
+  // **Only a yes gives leave to join two farmers.**
+  claim if succeeds and result is some(:rename(from, to, true)) {
+    @purpose == :join(from, to) and @answer(:join).lower_ascii() is "y" | "yes"
+  }
+
   match @purpose {
     :new_delivery => :add_delivery(@delivery())
     :correct_delivery(at) => :correct_delivery(at, @delivery())

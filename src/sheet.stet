@@ -152,6 +152,10 @@ pub type Sheet {
     if lot.stage is :dispatched(out, _) { total_taken(@lots, :lot(at)) < out.weight }
   }
 
+  claim every lot in @lots {
+    if lot.stage is :dispatched(_, sent) { sent.renamings <= @renamings.size }
+  }
+
   // Every source exists, and no lot is ever mixed into itself, by however long a way round.
   claim every lot in @lots {
     every source, _ in lot.draws {
@@ -167,9 +171,19 @@ pub type Sheet {
     every lot in 0..(old @lots).size { keeps_note(old self, self, lot) }
   }
 
-  // **No payment is more than was owed,** and only paying or canceling touches the payments.
+  // **No payment is more than was owed,** and only these three touch the payments.
   claim every payment in @payments { payment.amount <= payment.was_owed }
-  claim every method except [pay, cancel_payment] { identical(@payments, old @payments) }
+  claim every method except [pay, cancel_payment, rename] { identical(@payments, old @payments) }
+  claim every method except [rename] { identical(@renamings, old @renamings) }
+
+  // **What a receipt is printed from never changes.**
+  claim every method {
+    every at, was in old @payments {
+      @payments.get(at) is some(now)
+        and (now.date, now.amount, now.was_owed) == (was.date, was.amount, was.was_owed)
+        and now.name_on_receipt() == was.name_on_receipt()
+    }
+  }
 
 spec fn total_taken(lots: [Lot], source: Source) -> Kg {
   lots.sum(lot => Kg(lot.draws.get(source) else 0))
@@ -200,28 +214,55 @@ spec fn Sheet.is_on_a_note(self, source: Source) -> Bool {
 }
 
 // If the lot had been dispatched it still is, with the same details and weight, and nothing that's
-// in it has changed. The premium isn't on the note.
+// in it has changed. The premium isn't on the note, and nor is a name that was given later.
 spec fn keeps_note(before: Sheet, after: Sheet, lot: Size) -> Bool {
   if before.lots.get(lot)?.stage is some(:dispatched(_, sent)) {
     after.lots.get(lot)?.stage is some(:dispatched(_, now))
       and Dispatch { ..now, premium: sent.premium } == sent
       and total_taken(after.lots, :lot(lot)) == total_taken(before.lots, :lot(lot))
       and every source: Source {
-        if before.contains(:lot(lot), source) { keeps_record(before, after, source) }
+        if before.contains(:lot(lot), source) {
+          keeps_record(before, after, source, sent.renamings)
+        }
       }
   } else {
     true
   }
 }
 
-spec fn keeps_record(before: Sheet, after: Sheet, source: Source) -> Bool {
+spec fn keeps_record(before: Sheet, after: Sheet, source: Source, renamings: Size) -> Bool {
   match source {
-    :delivery(at) => after.deliveries.get(at) == before.deliveries.get(at)
+    :delivery(at) => after.delivery_as_of(at, renamings) == before.delivery_as_of(at, renamings)
     :lot(at) => before.lots.get(at) is some(was)
       and after.lots.get(at) is some(now)
       and identical(now.draws, was.draws)
       and now.weighing() == was.weighing()
   }
+}
+
+spec fn Sheet.delivery_as_of(self, at: Size, renamings: Size) -> Delivery? {
+  delivery = try @deliveries.get(at)
+  Delivery { ..delivery, farmer: first_replaced(@renamings, renamings, at) else delivery.farmer }
+}
+
+// The name that a delivery lost in the first renaming to touch it, after those that are `skipped`.
+spec fn first_replaced(renamings: [FormerNames], skipped: Size, at: Size) -> Name? {
+  if renamings.size <= skipped { return none }
+  first_replaced(renamings[..renamings.size - 1], skipped, at)
+    else renamings[renamings.size - 1].get(at)
+}
+
+// To a proof, this is none if the call doesn't return, which lets a spec function use it.
+fn key_of(farmer: Name) -> Text? { names.key(farmer) }
+
+spec fn Sheet.has_account(self, farmer: Name) -> Bool {
+  (any delivery in @deliveries {
+    not delivery.is_struck_out and key_of(delivery.farmer) == key_of(farmer)
+  }) or any payment in @payments { key_of(payment.farmer) == key_of(farmer) }
+}
+
+spec fn name_after(name: Name, from: Name, to: Name) -> Name {
+  if key_of(name) == key_of(from) { to } else { name }
 }
 
 spec fn only_sets_stage(before: Sheet, after: Sheet, lot: Size, stage: Stage) -> Bool {
@@ -292,6 +333,11 @@ pub fn Sheet.premium_on(self, lot: Size) -> Premium {
 
 // The name on a delivery, leaving out all but the first `renamings` of the sheet's renamings.
 pub fn Sheet.farmer_as_of(self, at: Size, renamings: Size) -> Name {
+  require at < @deliveries.size and renamings <= @renamings.size
+
+  claim result == @delivery_as_of(at, renamings)?.farmer
+
+  proof first_to_touch(@renamings, renamings, at)
   @renamings[renamings..].first_where(former => former.has(at))?.get(at) else @deliveries[at].farmer
 }
 
@@ -531,11 +577,43 @@ pub fn Sheet.cancel_payment(edit self, at: Size) {
 
 // Gives a farmer's deliveries and payments another name. Notes and receipts keep the one they have.
 pub fn Sheet.rename(edit self, from: Name, to: Name, may_join: Bool) {
+  // **Two farmers are never joined without leave,** and nothing else is refused.
+  claim fails == (not may_join and key_of(to) != key_of(from) and (old self).has_account(to))
+  claim if fails { identical(self, old self) }
+
+  // **All that's hers takes the name, and no weight or amount changes.**
+  claim identical(@lots, old @lots)
+  claim @deliveries.size == old @deliveries.size and @payments.size == old @payments.size
+  claim if succeeds {
+    every at, was in old @deliveries {
+      @deliveries[at] == Delivery { ..was, farmer: name_after(was.farmer, from, to) }
+    }
+  }
+
+  claim if succeeds {
+    every at, was in old @payments {
+      @payments[at] == Payment {
+        ..was,
+        farmer: name_after(was.farmer, from, to),
+        made_to: @payments[at].made_to,
+      }
+    }
+  }
+
   if not may_join and @namesake(from, to) is some(other) { fail Refusal.name_taken(other) }
 
   key = names.key(from)
   var former = FormerNames()
   for at, edit delivery in @deliveries {
+    invariant every i, was in old @deliveries {
+      @deliveries[i]
+        == if i < at { Delivery { ..was, farmer: name_after(was.farmer, from, to) } } else { was }
+    }
+
+    invariant every i, was in old @deliveries {
+      (former.get(i) else @deliveries[i].farmer) == was.farmer
+    }
+
     if delivery.farmer != to and names.key(delivery.farmer) == key {
       former[at] = replace(edit delivery.farmer, to)
     }
@@ -548,6 +626,12 @@ pub fn Sheet.rename(edit self, from: Name, to: Name, may_join: Bool) {
     if payment.farmer != to and names.key(payment.farmer) == key {
       payment.made_to = payment.name_on_receipt()
       payment.farmer = to
+    }
+  }
+
+  prove every skipped in 0..=(old @renamings).size {
+    every at: Size {
+      @delivery_as_of(at, skipped) == (old self).delivery_as_of(at, skipped)
     }
   }
 }

@@ -23,3 +23,15 @@ proof fn what_gave_nothing_is_not_in(depot: Sheet, source: Source, lot: Size) {
     if inner is :lot(at) { what_gave_nothing_is_not_in(depot, source, at) }
   }
 }
+
+proof fn first_to_touch(renamings: [FormerNames], skipped: Size, at: Size) {
+  claim (first_replaced(renamings, skipped, at) is none)
+    == every i in skipped..renamings.size { not renamings[i].has(at) }
+  claim every j in skipped..renamings.size {
+    if renamings[j].has(at) and every i in skipped..j { not renamings[i].has(at) } {
+      first_replaced(renamings, skipped, at) == renamings[j].get(at)
+    }
+  }
+
+  if renamings.size > skipped { first_to_touch(renamings[..renamings.size - 1], skipped, at) }
+}
