@@ -85,8 +85,8 @@
 - A payment blocks no correction. It goes with her when F6 corrects her name, but not when `e` gives a
   delivery another name. A farmer who's overpaid can't be paid until later shares make it good, and the
   overpaid are totaled apart from the owed.
-- If a change of premium or a join, or undoing either, leaves anyone more overpaid than before, the
-  clerk is told how many farmers are now overpaid, and by how much in all.
+- If a change of premium or a join, or undoing either, leaves anyone with a payment more overpaid than
+  before, the clerk is told how many farmers are now overpaid, and by how much in all.
 - F6 gives the name that's typed to all of a farmer's payments and deliveries, even those struck out, as
   one change. Capitals count, and a name with nothing to see in it is blank. The old name is then free.
 - F6 works from her statement too. Afterwards everyone is listed, with the cursor on her. If it's still

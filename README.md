@@ -38,6 +38,9 @@ It needs a terminal of at least 80 columns. `?` explains every key. To try it:
 6. Press Esc, and `f` for the farmers' accounts. Type any part of a name to narrow the list, and press
    Enter for her statement. F2 pays her, F3 cancels a payment, and F4 writes out the payday list, or
    the statement that's open. Letters go into the name here, so F5 is undo and F1 is help.
+7. Press F6 to correct her name, on all of her deliveries and her account. If another farmer has that
+   name, you're asked whether to join them. Her premium lists are written again, but dispatch notes
+   and receipts keep the name that they have.
 
 Each change is saved at once in the folder's `sheet.json`, and `u` undoes it. The papers to print are
 beside that, as `L1-dispatch-note.txt`, `L1-premium.txt` and `P1-receipt.txt`. Those that F4 writes,
@@ -75,11 +78,17 @@ such as `payday-2027-01-08.txt` and `statement-Ama-Mensah.txt`, aren't kept up t
   premium, but that its shares are still what a fresh division gives is only tested. That a farmer with
   a share has a delivery is checked on every call.
 - **Payments.** No payment is more than what it records that she was owed. That this is her balance
-  when it's made is only tested. No change touches a payment, except to mark it as canceled, and its
-  receipt is written from the payment alone. Undo can take one back. The farmers who are chosen for the
-  payday list are just those who are owed anything.
+  when it's made is only tested. No change touches a payment, except to mark it as canceled or to
+  correct its farmer's name, and none changes the name, date or figures that its receipt is written
+  from. Undo can take one back. The farmers who are chosen for the payday list are just those who are
+  owed anything.
+- **Correcting a name.** All of her deliveries and payments take the name, and nobody else's do. No
+  weight, lot, premium or amount paid changes. It's refused just when the name is another farmer's in
+  the accounts and there's no leave to join them, and no form gives that leave without a yes. That
+  her earnings go with her, with their total unchanged, and that undo puts it all back, is only tested.
 - **Dispatch notes.** Until a dispatch is canceled, no change touches its details, the weight that was
-  sent, or the record of any delivery or lot that's in it. That its text then stays the same is only
+  sent, or the record of any delivery or lot that's in it, except to correct a farmer's name. The name
+  that the note has for a delivery never changes. That its text then stays the same is only
   tested. Undo isn't such a change: it puts back an earlier sheet, and can take back a dispatch.
 - **Lines that sum up.** Setting apart the traces on a note or a statement, or the farmers with nothing
   due, drops no weight or money. A delivery or a lot with half a gram or more is never set apart, nor
@@ -101,7 +110,8 @@ These are compared with a plain model (src/model.tests) over random seasons:
   their capitals.
 - The message after a weighing.
 - The accounts, the receipts, the payday list and the message about the overpaid after every entry,
-  when payments, premiums and corrections are typed with undo and restarts.
+  when payments, premiums and corrections are typed with undo and restarts. Some of those seasons
+  correct names and join farmers, and check every dispatch note and premium list too.
 - A farmer's dry weight in each dispatched lot, at the depot and lost, and that those add up to what
   she delivered, for which the test allows 20 mg.
 - That no certified lot's makeup has a gain that's a gram over 1%, in blends that are close to it.
@@ -113,7 +123,8 @@ These are tested in other ways:
 - The built program takes entries with 800 lots that each have the last one's remainder, and the last
   lot's papers have to count every delivery, farmer and pesewa. Its times are printed, and not judged.
 - With a premium on each of 800 such lots, the built program opens the accounts and a statement within
-  two seconds, and its payday list has to agree with all the premium lists.
+  two seconds, and its payday list has to agree with all the premium lists. It then corrects a name,
+  joins farmers and undoes that, and the quickest of those has to take no longer than starting.
 - A statement's wording, narrowing the accounts and the names of written files have examples.
 - A name is tried with every kind of space and invisible character, and in the table at every width.
 - An older version's folder opens, and just the papers that are now worded differently are replaced.
@@ -121,6 +132,7 @@ These are tested in other ways:
 - Typed kilograms go only into the cell where they began, whichever two keys follow.
 - Saving is tried with a kill, a failing disk and a second copy of the program. A change that's refused
   has to be out of the file, or the clerk warned that it may not be. After a crash while paying, the
-  payment has a receipt just if it's on the sheet.
+  payment has a receipt just if it's on the sheet. After a power cut that follows correcting a name,
+  the next start has her new premium list, and the old one as canceled.
 
 The range of each number is checked at run time, when it's typed or read from the file.
