@@ -47,57 +47,60 @@ beside that, as `L1-dispatch-note.txt`, `L1-premium.txt` and `P1-receipt.txt`. T
 such as `payday-2027-01-08.txt` and `statement-Ama-Mensah.txt`, aren't kept up to date.
 
 ## What's proved
+The proofs cover the records, and the figures that are worked out from them. They don't rule out a
+panic. These are only tested, whichever rule they touch:
+- How an entry is typed in, and how figures reach the screen and the papers.
+- Which spellings count as one farmer's name.
+- Undo. It puts back an earlier sheet, so it can take back a payment or a dispatch, and isn't one of
+  the changes that the rules below speak of.
+
+The rules:
 - **Giving.** Lots never take more kilograms from a delivery, or from another lot, than it holds. No
   lot is ever mixed into itself. This holds for a sheet that's read from an edited file too.
 - **Changes.** Each change to the sheet is accepted just when its rules allow, and then records what
   it was given and nothing else. One that's refused changes nothing.
 - **Certification.** A lot is certified just when it holds something, every delivery or lot that it
-  takes from is certified, and its gain is within the limit. So no mixing wins certification back. The
-  verdicts that the program keeps are never out of date, and the status that's worded for the papers
-  says "Certified" just when the verdict does.
-- **Gain.** A lot is within the limit just when the exact gain from all its stages is at most 1% of
-  the dry weight from its deliveries, apart from rounding. That only favors the lot, by at most one
-  part in 10^18 of its dry weight for each stage, and never decides for a lot made of deliveries
-  alone. A lot that gains nothing is within the limit if its sources are. That its makeup shows the
-  same gain is only tested.
-- **Losses.** A lot's drying loss and unexplained loss add up to what it lost, and the unexplained
-  loss is the cocoa that's missing, to the nearest 0.01 kg. The forecast is right to the same 0.01 kg,
-  and a loss is found to be large just when it's over 1% of the dry weight.
+  takes from is certified, and its gain is within the limit. So no mixing wins certification back.
+  This is up to date after every change, and a lot's status says "Certified" just when it is.
+- **Gain.** A gain is dry weight that a lot weighs out above what went in. The limit, for all of a lot's
+  stages together, is 1% of the dry weight from its deliveries. Exactly 1% passes. More doesn't, apart
+  from rounding of far less than a gram, and never in a lot made of deliveries alone. A lot that gains
+  nothing is within the limit if its sources are. That its makeup shows the same gain is only tested.
+- **Losses.** A lot's drying loss and unexplained loss add up to what it lost. The unexplained loss is
+  the cocoa that's missing, to the nearest 0.01 kg, and counts as large just when it's over 1% of the
+  dry weight. The forecast of a lot's weight after drying is right to the same 0.01 kg.
 - **Tracing.** A lot's makeup lists just the deliveries that are in it, none with more than it
-  brought, and accounts for all of the dry weight, as their parts or as unexplained gain. At each
-  stage, each source's part is less than a milligram from its exact proportion. This is of one makeup
-  at a time: a delivery's total over several lots is only tested.
-- **Premiums.** The shares add up exactly to the amount paid. Each farmer with cocoa in the lot has
-  one share, nobody else has any, and each is less than a pesewa from its exact proportion of the
-  traced dry weight. A dispatched lot's premium can be divided unless no weight is traced to a farmer.
-  Which names are one farmer's is only tested.
-- **Accounts.** The premiums add up exactly to what's paid, plus what's owed, less what's overpaid, if
-  each of them can be divided. A farmer has at most one account, with the sum of her shares on the
-  kept premium lists and of her payments that aren't canceled, and no share or payment is left out.
-  No farmer's excess lessens the total that's owed. A kept list is always for its lot's present
-  premium, but that its shares are still what a fresh division gives is only tested. That a farmer with
-  a share has a delivery is checked on every call.
-- **Payments.** No payment is more than what it records that she was owed. That this is her balance
-  when it's made is only tested. No change touches a payment, except to mark it as canceled or to
-  correct its farmer's name, and none changes the name, date or figures that its receipt is written
-  from. Undo can take one back. The farmers who are chosen for the payday list are just those who are
-  owed anything.
+  brought. Their parts and any unexplained gain add up to its dry weight. At each stage, each source's
+  part is less than a milligram from its exact proportion. This is about one lot at a time: a
+  delivery's total over several lots is only tested.
+- **Premiums.** When a premium is divided, the shares add up exactly to it. Each farmer with cocoa in
+  the lot has one share, and nobody else has any. Each share is less than a pesewa from her exact
+  proportion of the dry weight that's traced to farmers. It can be divided unless there's no such weight.
+  The program remembers the shares, for the premium lists and the accounts. They're always for the
+  lot's present premium, but that they stay right after other changes, such as F6, is only tested.
+- **Accounts.** A farmer has at most one account. It has the sum of her remembered shares, and of her
+  payments that aren't canceled, and no share or payment is left out. As long as every premium has been
+  divided, the premiums add up exactly to what's paid, plus what's owed, less what's overpaid.
+  Overpaying one farmer never lessens the total that's owed. That the open accounts are worked out
+  again after each change is only tested. That a farmer with a share has a delivery is checked on
+  every call.
+- **Payments.** Each payment records what she was owed, and is never more than that. That this figure
+  is her real balance is only tested. A payment can be canceled, or follow her corrected name, but the
+  name, date and figures for its receipt never change. The payday list is made from just the farmers
+  who are owed anything.
 - **Correcting a name.** All of her deliveries and payments take the name, and nobody else's do. No
-  weight, lot, premium or amount paid changes. It's refused just when the name is another farmer's in
-  the accounts and there's no leave to join them, and no form gives that leave without a yes. That
-  her earnings go with her, with their total unchanged, and that undo puts it all back, is only tested.
-- **Dispatch notes.** Until a dispatch is canceled, no change touches its details, the weight that was
-  sent, or the record of any delivery or lot that's in it, except to correct a farmer's name. The name
-  that the note has for a delivery never changes. That its text then stays the same is only
-  tested. Undo isn't such a change: it puts back an earlier sheet, and can take back a dispatch.
-- **Lines that sum up.** Setting apart the traces on a note or a statement, or the farmers with nothing
-  due, drops no weight or money. A delivery or a lot with half a gram or more is never set apart, nor
-  is a share of a pesewa or more. That the others are set apart, and how each line is printed, is only tested.
+  weight, amount paid or lot's premium changes. Taking the name of another farmer in the accounts needs
+  a yes. That her earnings follow her, and that the total earned by everyone stays the same, is only
+  tested. Shares themselves can change: a join divides her lots' premiums again, which can move an odd
+  pesewa to or from anyone in those lots.
+- **Dispatch notes.** Until a dispatch is canceled, nothing that its note is written from can change:
+  its details, the weight that was sent, and the deliveries and lots that are in it. If a farmer's name
+  is corrected, the old one is kept for the note. That the note's text stays the same is only tested.
+- **Lines that sum up.** Papers put tiny amounts together on one line, such as "Traces of 183
+  deliveries", and that drops no weight or money. A delivery or a lot with half a gram or more keeps
+  its own line, and so does a share of a pesewa or more. That the rest are put together is only tested.
 - **Saving.** A changed sheet is shown only after a save has been written and synced without an
-  error. What that save writes, and where, is only tested.
-
-The proofs are about calls that return, so they don't rule out a panic. They stop at the figures that
-are worked out, and don't cover how those are typed in or printed.
+  error. What that save writes, and where, is only tested, as is filing the papers.
 
 ## What's only tested
 These are compared with a plain model (src/model.tests) over random seasons:
