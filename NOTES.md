@@ -1,11 +1,5 @@
 # Notes
 
-## Open questions
-- Should a corrected name reach the dispatch notes and receipts that are already filed? Rules 6 and 12
-  say that they can't change, so for now they keep the name that they were written with.
-- Should joining two farmers divide their lots' premiums again? For now it does, so that she has one
-  share of each. An odd pesewa can then move, even to or from a third farmer who has been paid.
-
 ## Rules that must always hold
 1. No delivery gives more kilograms than it holds, and no lot does either.
 2. A lot is certified only if everything in it is certified, through every stage of mixing.
@@ -93,8 +87,11 @@
   on her at an undo, it goes back to her old name.
 - F6 asks before joining her to another farmer in the accounts, and the answer has no default. The other
   keeps her own spellings. A name that's only on struck-out deliveries has no account, so isn't asked about.
-- A dispatch note names each farmer as she was when the lot was dispatched, and a receipt as she was
-  when paid. Everything else has her present name, so her premium lists are replaced when it changes.
+- A join divides her lots' premiums again, so that she has one share of each. An odd pesewa may move,
+  even to or from a third farmer who has been paid.
+- Filed dispatch notes and receipts keep the names that they were written with: a note names each farmer
+  as she was when the lot was dispatched, and a receipt as she was when paid. Everything else has her
+  present name, so her premium lists are replaced when it changes.
 - A statement has her deliveries that aren't struck out, and each dispatched lot with any of her cocoa.
   Two or more lots where she'd show 0.000 kg and no money become one line after the others, as in
   "Traces in 12 lots".
