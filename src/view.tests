@@ -181,6 +181,17 @@ test "a gain is called a gain, and the clerk is told if it costs the lot its cer
     .has("L2 has an unexplained gain of 4.01 kg, so it isn't certified.")
 }
 
+test "a lot that got wetter is said to have taken up water" {
+  (weight, message) = each(
+    ("100.54", "L1 took up 0.54 kg of water, and its unexplained loss is 0.00 kg."),
+    ("100", "L1 took up 0.54 kg of water, and its unexplained loss is 0.54 kg."),
+    ("100.80", "L1 has an unexplained gain of 0.26 kg."),
+  )
+
+  var desk = empty_desk()
+  expect desk.press("nAma\r100\r7.5\ry\r\rlaw{weight}\r8\r").lines().has(message)
+}
+
 test "a weighing that's refused leaves its form open" {
   var desk = sample_desk()
   screen = desk.press("w{clear}99\r\r")
