@@ -73,12 +73,18 @@ fn expect_weighing_message(depot: Sheet, model: Model, change: Change) {
     "{gain}, so it isn't certified."
   } else if out.weight > dried {
     "{gain}."
+  } else if dried > model.lots[lot].taken_in() {
+    "L{lot + 1} took up {(dried - model.lots[lot].taken_in()).text().with_commas()} kg of water,"
+      + " and its unexplained loss is {(dried - out.weight).text().with_commas()} kg."
   } else {
     "L{lot + 1} lost {(model.lots[lot].taken_in() - dried).text().with_commas()} kg in drying,"
       + " and {(dried - out.weight).text().with_commas()} kg is unexplained."
   }
 
-  expect change.describe(depot) == expected
+  // Whatever the model says, the clerk is never told of a weight below zero.
+  message = change.describe(depot)
+  expect not message.contains("-")
+  expect message == expected
 }
 
 fn notes(depot: Sheet) -> List<Text?> {
