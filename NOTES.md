@@ -26,6 +26,8 @@
   be reopened only while no lot takes from it and it hasn't been dispatched.
 - Drying loss is what the change in moisture explains. Until a lot is weighed, the forecast assumes
   7.5% moisture, or no drying if it's drier than that.
+- After a weighing, a drying loss below zero is told as water that the lot took up, unless there's an
+  unexplained gain to tell of.
 - Mixing is taken to be even. Dry weight is traced in whole milligrams at each stage.
 - Each lot is rounded by itself, so that no note depends on another. Papers print whole grams, so a
   delivery's figures on several notes can add up to half a gram too much for each.

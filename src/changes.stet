@@ -80,6 +80,10 @@ fn describe_weighing(depot: Sheet, lot: Size) -> Text {
   gain = "L{lot + 1} has an unexplained gain of {kg_text(-losses.unexplained)} kg"
   if certification.judge(depot)[lot] is :gained { return "{gain}, so it isn't certified." }
   if losses.unexplained < 0 { return "{gain}." }
+  if losses.drying < 0 {
+    return "L{lot + 1} took up {kg_text(-losses.drying)} kg of water, and its unexplained loss is {kg_text(losses.unexplained)} kg."
+  }
+
   "L{lot + 1} lost {kg_text(losses.drying)} kg in drying, and {kg_text(losses.unexplained)} kg is unexplained."
 }
 
