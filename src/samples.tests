@@ -76,6 +76,16 @@ pub fn remainders(is_esi_certified: Bool = true) -> Sheet {
   depot
 }
 
+// Ama and Kofi have 100 kg each in L1, which is sent with a premium of 1,000.00.
+pub fn one_premium() -> Sheet {
+  var depot = Sheet.new()
+  depot.add_delivery(delivery("Ama", 100, 7.5))
+  depot.add_delivery(delivery("Kofi", 100, 7.5))
+  add_weighed_lot(edit depot, [(:delivery(0), 100), (:delivery(1), 100)], 200)
+  depot.dispatch(0, Dispatch { ..to_tema(), premium: 1000 })
+  depot
+}
+
 // Ama has earned 1,190.00 from two lots and Kofi 310.00. Esi's cocoa is still at the depot, and
 // Yaw's only delivery is struck out.
 pub fn two_premiums() -> Sheet {
