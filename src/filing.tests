@@ -1,8 +1,9 @@
 // No paper that was filed is ever lost.
 import io
+import random
 import system { FakeDisk }
 import ./app { App }
-import ./desk { Desk, clear, pay, rename, shows, undo }
+import ./desk { Desk, cancel_payment, clear, escape, pay, rename, shows, undo }
 import ./folder
 import ./samples { one_premium }
 
@@ -47,4 +48,43 @@ test "a premium list that's only cut short is written over" {
   io.save("./L1-premium.txt", whole[..each(0, 50)] + each("", "\x00\x00"))
   _ = restarted()
   expect io.list_names(".") == names and paper("L1-premium") == whole
+}
+
+// What every paper says, whether it stands or is canceled.
+fn all_papers() -> Set<Text> {
+  names = io.list_names(".").filter(name => name.ends_with(".txt"))
+  Set.of(names.map(name => io.read_text("./{name}")))
+}
+
+// The keys for something that files, replaces or withdraws a paper.
+fn any_entry(edit rng: random.Rng) -> Text {
+  number = rng.below(1000) + 1
+  match rng.below(8) {
+    0 => "p{clear}{number}\r"
+    1 => "p{clear}0\rcdSefwi\rBuyer {number}\r\r\rp{number}\r"
+    2 | 3 => "f{rename}{clear}Ama {number}\r"
+    4 => "f{pay}\r\r"
+    5 => "f{cancel_payment}\r"
+    else => "f{undo}"
+  }
+}
+
+test "every paper that was ever filed is still there, whatever the entries and power cuts" {
+  var rng = random.new(u64(each(0..20)))
+  folder.save(".", one_premium())
+  var desk = restarted()
+  var filed = all_papers()
+  for _ in 0..60 {
+    if rng.below(6) == 0 {
+      Disk.restart(rng.below(1000))
+      desk = restarted()
+    } else {
+      _ = desk.press(any_entry(edit rng))
+      while desk.state.book is not none { _ = desk.press(escape) }
+    }
+
+    now = all_papers()
+    expect filed.difference(now).is_empty()
+    filed = now
+  }
 }

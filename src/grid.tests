@@ -213,15 +213,18 @@ fn expect_papers(path: Path, model: Model) {
   }
 }
 
-fn standing_papers(path: Path) -> Map<Text, Text> {
-  names = io.list_names(path).filter(name => name.starts_with("L"))
+fn all_papers(path: Path) -> Map<Text, Text> {
+  names = io.list_names(path).filter(name => name.ends_with(".txt"))
   Map.of(names, name => (name, io.read_text("{path}/{name}")))
 }
 
-// A paper may have been sent or paid from, so each still stands or has been kept as canceled.
-fn expect_none_lost(path: Path, stood: Map<Text, Text>) {
-  for name, text in stood {
-    expect filed("{path}/{name}") == text or filed("{path}/canceled-{name}") == text
+// A paper may have been sent or paid from, so each is as it was, or has just been kept as canceled.
+fn expect_none_lost(before: Map<Text, Text>, after: Map<Text, Text>) {
+  for name, text in before {
+    if after.get(name) == text { continue }
+    number = before.count((other, _) => other.ends_with(name))
+    expect after.get(if number == 1 { "canceled-{name}" } else { "canceled-{number}-{name}" })
+      == text
   }
 }
 
@@ -234,10 +237,10 @@ fn type_season(seed: Int) -> Model {
   var model = Model {}
   var earlier = List<Model>()
   var backup = (Sheet.new(), model)
+  var in_folder = all_papers(path)
   for step in 0..600 {
     if step == 20 { backup = (desk.state.sheet.value, model) }
     restores = step == 200
-    stood = standing_papers(path)
     roll = if restores { 0 } else { rng.below(60) }
     match roll {
       0 => {
@@ -266,7 +269,8 @@ fn type_season(seed: Int) -> Model {
 
     _ = expect_table(edit desk, model)
     expect_papers(path, model)
-    expect_none_lost(path, stood)
+    was_in_folder = replace(edit in_folder, all_papers(path))
+    expect_none_lost(was_in_folder, in_folder)
   }
 
   desk.session.resize((400, 100))
