@@ -18,6 +18,7 @@
 12. What a receipt says never changes unless its payment is canceled, or taken back by undo.
 13. Correcting a name changes no weight, and neither the total earned nor the total paid.
 14. Two farmers are never joined by F6 unless the clerk has said yes.
+15. No dispatch note, premium list or receipt that was filed whole is ever lost.
 
 ## Other rules
 - Weights are from 0.01 to 1,000,000 kg, moisture is from 0 to 99.9%, and money is in cedis and
@@ -62,8 +63,9 @@
   disk fails at that too, the clerk is told to check it at the next start.
 - Undo goes back as far as the start of the run, and skips an entry that changed nothing.
 - The papers are written from the sheet, and again at each start if they differ. One that's withdrawn,
-  replaced or edited by hand is renamed `canceled-…`, in place of an earlier one of that name. A premium
-  list that's only cut short, as a power cut just after F6 can leave it, is written over.
+  replaced or edited by hand is renamed `canceled-…`, or else `canceled-2-…`, `canceled-3-…` and so on,
+  with the lowest number that's free, even if an earlier one says the same. A premium list that's only
+  cut short, as a power cut just after F6 can leave it, is written over.
 - If an older `sheet.json` is put back, or it's missing, the papers of lots and payments that aren't on
   the sheet stay until a new one takes their number, and are then renamed in the same way. So does a
   receipt that undo was stopped from renaming, and if the disk was the cause, the clerk is told.

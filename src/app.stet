@@ -177,6 +177,15 @@ fn App.replace_sheet(edit self, take next: Sheet, message: Str) {
 // The sheet is saved by now, so a failure here undoes nothing. A renaming changes no note, and too
 // many premium lists to wait for the disk at each.
 fn App.file_papers(edit self, lots: [Size], is_renaming: Bool = false) {
+  if is_renaming {
+    folder.sync_premium_lists(@folder, lots) catch e {
+      @notice = :problem(
+        "The sheet is saved, but her premium lists are out of date until the next start: {e}"
+      )
+      return
+    }
+  }
+
   for lot in lots {
     {
       if not is_renaming { folder.file_note(@folder, @sheet.value, @verdicts, lot) }

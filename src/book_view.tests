@@ -187,7 +187,7 @@ test "a receipt that can't be written is reported, and is written at the next st
 
 test "a receipt that undo can't mark as canceled is reported" {
   var desk = sample_desk()
-  io.make_folders("./canceled-P1-receipt.txt")
+  Fs.denied = ["canceled-P1-receipt.txt"]
   expect desk.press("f{pay}\r\r{undo}").contains("P1's receipt has to be removed by hand")
 }
 
@@ -206,7 +206,8 @@ test "a canceled payment counts for nothing and keeps its number, and undo bring
   expect desk.press("{cancel_payment}\r{pay}\r\r")
     .contains("is paid GHS 1,190.00. Print P3-receipt.txt.")
   _ = restarted()
-  expect receipt_names() == ["P2-receipt.txt", "P3-receipt.txt", "canceled-P1-receipt.txt"]
+  expect receipt_names()
+    == ["P2-receipt.txt", "P3-receipt.txt", "canceled-2-P1-receipt.txt", "canceled-P1-receipt.txt"]
   expect io.read_text("./P2-receipt.txt") == second_receipt
 }
 
@@ -242,7 +243,7 @@ test "the clerk is told of all the overpaid, but only when someone's excess grow
 
 test "a paper that can't be written doesn't hide that a farmer is overpaid" {
   var desk = paid_desk()
-  io.make_folders("./canceled-L1-premium.txt")
+  Fs.denied = ["canceled-L1-premium.txt"]
   screen = desk.press("p{clear}900\r")
   expect screen.contains("out of date") and screen.contains("1 farmer is overpaid, by GHS 25.00.")
 }

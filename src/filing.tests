@@ -50,6 +50,16 @@ test "a premium list that's only cut short is written over" {
   expect io.list_names(".") == names and paper("L1-premium") == whole
 }
 
+test "a power cut after two changes of name doesn't lose the list from between them" {
+  var desk = sample_desk()
+  _ = desk.press("f{rename} Mensa\r")
+  between = paper("L1-premium")
+  _ = desk.press("{rename}h\r")
+  Disk.restart(each(0..50))
+  _ = restarted()
+  expect paper("canceled-2-L1-premium") == between
+}
+
 // What every paper says, whether it stands or is canceled.
 fn all_papers() -> Set<Text> {
   names = io.list_names(".").filter(name => name.ends_with(".txt"))

@@ -49,6 +49,13 @@ pub fn file_premium_list(folder: Path, depot: Sheet, lot: Size, payout: Payout, 
   file_paper(folder, "L{lot + 1}-premium", wanted, durable, may_be_cut_short: true)
 }
 
+// A list can't be written again once it's canceled, so it has to be on the disk by then. This waits
+// just once, for lists that are about to be replaced by ones that aren't `durable`.
+pub fn sync_premium_lists(folder: Path, lots: [Size]) {
+  paths: List<Path> = lots.map(lot => "{folder}/L{lot + 1}-premium.txt")
+  io.sync_all(paths)
+}
+
 // Makes a receipt match the sheet, from which undo may just have taken its payment.
 pub fn file_receipt(folder: Path, depot: Sheet, at: Size) {
   wanted = if depot.payments.get(at) is some(payment) { slips.receipt(at, payment) } else { none }
@@ -56,8 +63,7 @@ pub fn file_receipt(folder: Path, depot: Sheet, at: Size) {
 }
 
 // A paper that no longer stands is renamed, and never removed or written over, since it may already
-// have been sent. One that was only cut short isn't, as it would take the place of the last whole
-// one.
+// have been sent. One that was only cut short has nothing to keep.
 fn file_paper(
   folder: Path,
   name: Str,
@@ -69,10 +75,21 @@ fn file_paper(
   if read_if_there(path) is some(filed) {
     if wanted is some(text) and filed == text.bytes { return }
     is_cut_short = may_be_cut_short and wanted is some(text) and is_part_written(filed, text)
-    if not is_cut_short { io.rename(path, "{folder}/canceled-{name}.txt", durable) }
+    if not is_cut_short { keep_as_canceled(folder, name, durable) }
   }
 
   if wanted is some(text) { io.save(path, text, durable) }
+}
+
+fn keep_as_canceled(folder: Path, name: Str, durable: Bool) {
+  path: Path = "{folder}/{name}.txt"
+  var kept: Path = "{folder}/canceled-{name}.txt", number = 1
+  while io.exists(kept) {
+    number += 1
+    kept = "{folder}/canceled-{number}-{name}.txt"
+  }
+
+  io.rename_new(path, kept, durable)
 }
 
 // What didn't reach the disk is missing, or reads as zeros.

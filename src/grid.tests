@@ -218,13 +218,16 @@ fn all_papers(path: Path) -> Map<Text, Text> {
   Map.of(names, name => (name, io.read_text("{path}/{name}")))
 }
 
+// What a paper was last renamed to, in a folder from which none has been taken away.
+pub fn last_canceled(names: [Text], paper: Str) -> Text {
+  count = names.count(name => name.ends_with("-{paper}"))
+  if count == 1 { "canceled-{paper}" } else { "canceled-{count}-{paper}" }
+}
+
 // A paper may have been sent or paid from, so each is as it was, or has just been kept as canceled.
 fn expect_none_lost(before: Map<Text, Text>, after: Map<Text, Text>) {
   for name, text in before {
-    if after.get(name) == text { continue }
-    number = before.count((other, _) => other.ends_with(name))
-    expect after.get(if number == 1 { "canceled-{name}" } else { "canceled-{number}-{name}" })
-      == text
+    expect after.get(name) == text or after.get(last_canceled(after.keys(), name)) == text
   }
 }
 

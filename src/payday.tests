@@ -10,7 +10,7 @@ import ./changes { Change }
 import ./desk { Desk, cancel_payment, clear, escape, pay, rename, shows, write_out }
 import ./earnings
 import ./folder
-import ./grid { filed, typable, type_in }
+import ./grid { filed, last_canceled, typable, type_in }
 import ./model { Model, any_change }
 import ./papers { expect_dispatch_note, expect_premium_list }
 import ./reports
@@ -70,14 +70,16 @@ fn expect_accounts(edit desk: Desk, path: Path, model: Model, earned: Map<Text, 
 }
 
 fn expect_receipts(path: Path, model: Model) {
+  names = io.list_names(path)
   for at, made in model.payments {
-    mark = if made.is_canceled { "canceled-" } else { "" }
-    expect io.read_text("{path}/{mark}P{at + 1}-receipt.txt").words().list().join(" ")
+    var name = "P{at + 1}-receipt.txt"
+    if made.is_canceled { name = last_canceled(names, name) }
+    expect io.read_text("{path}/{name}").words().list().join(" ")
       == "RECEIPT FOR PAYMENT P{at + 1} Date {made.date} Paid to {model.names_paid[at]} Amount GHS {cedis(made.amount)}"
         + " Still owed GHS {cedis(made.was_owed - made.amount)} Received by {"_".repeat(22)}"
   }
 
-  expect io.list_names(path).count(name => name.starts_with("P"))
+  expect names.count(name => name.starts_with("P"))
     == model.payments.count(made => not made.is_canceled)
 }
 

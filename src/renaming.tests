@@ -119,7 +119,10 @@ test "her account and her premium lists follow her, and her notes and receipts s
     expect shows(desk.press(end), "P2 2027-01-08 310.00")
     expect shows(paper("L2-premium"), "Akwasi Badu 22.200 12.00% 60.00")
     expect fixed.map(name => paper(name)) == filed
-    expect canceled_papers() == ["canceled-L1-premium.txt", "canceled-L2-premium.txt"]
+    expect canceled_papers() == [
+      "canceled-2-L1-premium.txt", "canceled-2-L2-premium.txt", "canceled-L1-premium.txt",
+      "canceled-L2-premium.txt",
+    ]
     desk = restarted()
   }
 }
@@ -239,9 +242,9 @@ test "a power cut just afterwards loses neither the name, nor her premium list, 
 
 test "a premium list that can't be replaced is reported, and is replaced at the next start" {
   var desk = desk_with(partly_paid())
-  io.make_folders("./canceled-L1-premium.txt")
+  Fs.denied = ["canceled-L1-premium.txt"]
   expect desk.press("fkofi{rename_to("Kofi Badu")}").contains("L1's papers are out of date")
-  io.remove("./canceled-L1-premium.txt")
+  Fs.denied = []
   _ = restarted()
   expect shows(paper("L1-premium"), "Kofi Badu")
 }
