@@ -148,6 +148,36 @@ test "an entry that's refused changes nothing, and the cursor stays on it" {
   expect desk.state.sheet.value == two_stages() and desk.state.rows.selected() == :delivery(1)
 }
 
+// D1, D2 and D3 hold 50, 60 and 70 kg, and the cursor is on D1 in the first of two empty lots.
+fn unfilled_desk() -> Desk {
+  var depot = Sheet.new()
+  depot.add_delivery(delivery("Ama", 50, 7.5))
+  depot.add_delivery(delivery("Kofi", 60, 7.5))
+  depot.add_delivery(delivery("Esi", 70, 7.5))
+  for _ in 0..2 { depot.add_lot() }
+  Desk { state: App.new(".", depot) }
+}
+
+test "a refused cell stops the weights that follow it, until Esc" {
+  (keys, reason) = each(
+    (Text("55\r"), "D1 has only 50.00 kg to give."),
+    ("1.234{down}", "Type a weight such as 62.5,"),
+  )
+  var desk = unfilled_desk()
+  before = desk.state.sheet.value
+  screen = desk.press("{keys}40\r30\rx")
+  expect desk.state.sheet.value == before and desk.state.rows.selected() == :delivery(0)
+  expect shows(screen, reason) and shows(screen, "Press Esc")
+
+  expect not shows(desk.press(escape), "Press Esc")
+  expect shows(desk.press("50\r40\r30\r"), "Taken in │ 120.00")
+}
+
+test "Tab in a cell acts as Right" {
+  var desk = unfilled_desk()
+  expect shows(desk.press("1\t2\r"), "D1 Ama 50.00 7.5% yes 47.00 │ 1.00 2.00")
+}
+
 test "a takes all that's left, and 0 or Delete clears a cell" {
   var desk = sample_desk()
   expect desk.press("{right}a").contains("D1 has nothing left.")
