@@ -68,7 +68,9 @@ pub fn type_in(edit desk: Desk, change: Change, model: Model) {
     :add_lot => _ = desk.press("l")
     :set_draw(_, source, weight) => {
       desk.state.rows.select(source)
-      _ = desk.press("{Kg(weight else 0)}\r")
+      is_stopped = desk.press("{Kg(weight else 0)}\r").contains("Press Esc")
+      expect is_stopped == not model.allows(change)
+      if is_stopped { _ = desk.press(escape) }
     }
     :weigh(_, out) => fill_in(edit desk, "w", weighing_answers(out))
     :reopen(_) => _ = desk.press("o")

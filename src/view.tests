@@ -3,8 +3,8 @@ import system { FakeDisk }
 import unicode
 import ./certification
 import ./desk {
-  Desk, cancel_payment, clear, down, escape, home, page_down, page_up, pay, right, shows, undo,
-  write_out,
+  Desk, cancel_payment, clear, down, escape, home, left, page_down, page_up, pay, right, shows,
+  undo, write_out,
 }
 import ./folder
 import ./reports
@@ -171,6 +171,26 @@ test "a refused cell stops the weights that follow it, until Esc" {
 
   expect not shows(desk.press(escape), "Press Esc")
   expect shows(desk.press("50\r40\r30\r"), "Taken in │ 120.00")
+}
+
+test "whatever a cell is refused for, no key but Esc changes the sheet, the cursor or the screen" {
+  var desk = sample_desk()
+  _ = desk.press("l{down}")
+  events = desk.session.active_events().filter(event => event is not :key(:escape, _))
+  before = desk.state.sheet.value
+
+  // Too much, no weight, a lot that's closed, and a disk that's full.
+  typed = each(Text("20.01"), "6o", "{left}{left}5", "5")
+  if typed == "5" { Fs.free_bytes = 0 }
+  screen = desk.press("{typed}{each("\r", "\t", down, left, page_up)}")
+  Fs.free_bytes = 1_000_000
+  cursor = (desk.state.rows.cursor, desk.state.columns.cursor)
+  for event in events + [:key(:tab, :plain), :key(:function(5), :plain), :paste("5\r")] {
+    desk.session.send_event(event)
+    expect desk.frame().text() == screen and not desk.session.has_quit()
+    expect (desk.state.rows.cursor, desk.state.columns.cursor) == cursor
+    expect desk.state.sheet.value == before
+  }
 }
 
 test "Tab in a cell acts as Right" {
