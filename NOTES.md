@@ -23,6 +23,9 @@
 ## Other rules
 - Weights are from 0.01 to 1,000,000 kg, moisture is from 0 to 99.9%, and money is in cedis and
   pesewas. A number with a comma or with too many places is refused, and is never rounded.
+- When what's typed in a cell is refused, for any reason, the reason stays showing, and no key records,
+  runs a command or moves the cursor until Esc. Ctrl-C still quits. A refused `a` or Delete stops nothing.
+- While a cell is being typed in, Tab acts as Right.
 - A lot has to be weighed before it's combined or dispatched, and then what it takes is fixed. It can
   be reopened only while no lot takes from it and it hasn't been dispatched.
 - Drying loss is what the change in moisture explains. Until a lot is weighed, the forecast assumes

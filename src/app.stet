@@ -18,7 +18,13 @@ import ./slips
 
 const help: Str = embed "help.txt"
 
-pub type Mode = browsing | typing(Text) | filling(Form) | reading(Reader)
+pub type Mode =
+  | browsing
+  | typing(Text)
+  // What was typed in a cell has been refused. The clerk may be looking at her book and typing on.
+  | stopped(reason: Text)
+  | filling(Form)
+  | reading(Reader)
 
 // Some pages that cover the table, each with a title and its lines.
 pub data Reader { pages: Frozen<List<(Text, List<Text>)>>, tab: Size = 0 }

@@ -9,7 +9,8 @@ Moving
   h       hide or show what's used up or sent
 
 The cell
-  0-9     type kilograms, and then Enter or an arrow
+  0-9     type kilograms, and then Enter, Tab or an arrow
+  Esc     go on, if what you typed was refused
   a       take all that the row has left
   Delete  take nothing
 

@@ -106,6 +106,15 @@ test "Ctrl-C isn't a success" with scenarios {
   })
 }
 
+test "Ctrl-C quits from a refused cell" with scenarios {
+  scenarios.run(main, autostart: false, () => {
+    clerk = start()
+    press(clerk, "{record_ama}l70\r", "Press Esc")
+    clerk.type_text("\x03")
+    expect clerk.wait_for_exit(1s) == 130
+  })
+}
+
 test "the terminal is put back after q or SIGTERM" with scenarios {
   scenarios.run(main, autostart: false, () => {
     clerk = start()

@@ -47,6 +47,13 @@ fn show_pages(edit reader: Reader) {
 }
 
 fn notice_line(state: App) {
+  if state.mode is :stopped(reason) {
+    return ui.text(
+      "{reason}\nPress Esc to go on. Until then, what you type is ignored.",
+      style: problem_style,
+    )
+  }
+
   match state.notice {
     :nothing => ui.label(hint(state), style: Style { dim: true })
     :done(message) => ui.text(message, style: Style { color: :green })
@@ -61,7 +68,7 @@ fn hint(state: App) -> Str {
       "Type to narrow the list, and Ctrl-U for everyone. Enter opens her statement."
     :browsing => "Move with the arrows, and type the kilograms that a lot takes. Press ? for help."
     :reading(_) => "Up and Down scroll. Left and Right turn the page."
-    :typing(_) | :filling(_) => ""
+    :typing(_) | :stopped(_) | :filling(_) => ""
   }
 }
 
@@ -70,6 +77,7 @@ fn handle_keys(edit state: App, today: Date) {
     :browsing if state.book is not none => account_keys(edit state, today)
     :browsing => browsing_keys(edit state, today)
     :typing(_) => typing_keys(edit state)
+    :stopped(_) => if ui.is_pressed(:escape, help: "go on") { state.mode = :browsing }
     :reading(_) => {
       if ui.is_pressed(:escape, help: "back")
           or ui.is_pressed(:enter)
@@ -153,19 +161,22 @@ fn typing_keys(edit state: App) {
     true
   })
 
-  if ui.is_pressed(:enter, help: "record these kilograms") {
-    state.finish_typing()
-    move(edit state, :down)
-  }
-
+  if ui.is_pressed(:enter, help: "record these kilograms") { leave_cell(edit state, :down) }
+  if ui.is_pressed(:tab) { leave_cell(edit state, :right) }
   for key in movement_keys {
-    if ui.is_pressed(key) {
-      state.finish_typing()
-      move(edit state, key)
-    }
+    if ui.is_pressed(key) { leave_cell(edit state, key) }
   }
 
   if ui.is_pressed(:escape, help: "cancel") { state.mode = :browsing }
+}
+
+fn leave_cell(edit state: App, direction: Key) {
+  state.finish_typing() catch problem {
+    state.mode = :stopped(problem.message)
+    return
+  }
+
+  move(edit state, direction)
 }
 
 type Outcome = open | submitted | canceled

@@ -296,6 +296,7 @@ test "a delivery that's struck out gives nothing until it's brought back" {
   expect desk.press("{right}nama mensah\r10\r8\ry\r\r").contains("from ama mensah.")
   expect shows(desk.press("x"), "yes struck │")
   expect desk.press("5\r").contains("D4 has only 0.00 kg to give.")
+  expect desk.press("{escape}").contains("Move with the arrows")
   expect desk.press("e").contains("Press x to bring it back.")
   expect desk.press("x5\r").contains("L2 takes 5.00 kg from D4.")
 }
