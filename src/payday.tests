@@ -212,8 +212,10 @@ fn pay_season(seed: Int, renames: Bool = false) -> Season {
         earlier.clear()
       }
       1 | 2 => {
-        _ = desk.press("u")
+        is_asked = desk.press("u").contains("Take back P{model.payments.size},")
         if earlier.pop() is some(previous) { model = previous }
+        expect is_asked == (model.payments.size < before.payments.size)
+        if is_asked { _ = desk.press("y\r") }
       }
       3..=8 => try_paying(edit desk, edit model, edit rng, earned)
       9 => try_canceling(edit desk, edit model, edit rng)

@@ -1,8 +1,9 @@
 // Taking back a payment from the table, and the message that says so.
 import io
+import random
 import system { FakeDisk }
 import ./app { App }
-import ./desk { Desk, clear, escape, pay, shows, undo }
+import ./desk { Desk, clear, down, escape, home, left, pay, right, shows, undo }
 import ./folder
 import ./samples { one_premium }
 
@@ -33,4 +34,38 @@ test "u asks before it takes back a payment, and F5 doesn't" {
 
   expect shows(desk.press("f{pay}\r\r{undo}"), "Undone: Ama is paid GHS 500.00.")
   expect folder.load(".") == one_premium()
+}
+
+// The keys are chosen from all that the table listens for, so one that's added later is tried too.
+test "nothing that's typed in the table takes back a payment, if none of it is a y" {
+  var rng = random.new(u64(each(0..100)))
+  var desk = paid_desk()
+  paid = desk.state.sheet.payments
+  events =
+    desk.session.active_events().filter(event => event is not :key(:char('y' | 'Y' | 'q'), _))
+  for _ in 0..40 {
+    desk.session.send_event(events[rng.below(events.size)])
+    _ = desk.press(if rng.below(2) == 0 { escape } else { "" })
+    expect desk.state.sheet.payments == paid and is_paid()
+  }
+}
+
+test "in the table, a key that does nothing leaves the last message showing" {
+  var desk = paid_desk()
+  screen = desk.press("l{each("", "x", "lu")}")
+  listened_for = desk.session.active_events()
+  for code in 0x20..0x7f {
+    char = Char(u8(code))
+    if not listened_for.has(:key(:char(char), :plain)) { expect desk.press("{char}") == screen }
+  }
+
+  // The cursor is at the top right, on a cell that's empty.
+  for key in [Text("ɛ"), "\t", escape, undo, home, right, "\x7f"] {
+    expect desk.press(key) == screen
+  }
+}
+
+test "a key that does something clears the last message" {
+  var desk = paid_desk()
+  expect not desk.press("l{each(down, left, "h", "5", "n", "f", "?")}").contains("ready to fill")
 }
