@@ -19,6 +19,7 @@
 13. Correcting a name changes no weight, and neither the total earned nor the total paid.
 14. Two farmers are never joined by F6 unless the clerk has said yes.
 15. No dispatch note, premium list or receipt that was filed whole is ever lost.
+16. Nothing typed in the table takes back a payment unless the clerk has said yes.
 
 ## Other rules
 - Weights are from 0.01 to 1,000,000 kg, moisture is from 0 to 99.9%, and money is in cedis and
@@ -83,6 +84,9 @@
 - A payment is above zero, and starts as all that she's owed. It's never edited, but can be canceled
   from her own line or statement. It then counts for nothing, keeps its number, and is marked.
 - Undo takes a payment off the sheet. Its receipt is kept as canceled, and the next takes its number.
+  `u` asks first, with its number, farmer and amount, and the answer has no default. F5 doesn't ask.
+- In the table, a key that does nothing leaves the last message showing. That includes an arrow at the
+  table's edge, and Delete in an empty cell.
 - A payment blocks no correction. It goes with her when F6 corrects her name, but not when `e` gives a
   delivery another name. A farmer who's overpaid can't be paid until later shares make it good, and the
   overpaid are totaled apart from the owed.

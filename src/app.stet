@@ -9,7 +9,7 @@ import ./certification { Verdict }
 import ./changes { Change }
 import ./earnings { Earnings }
 import ./folder
-import ./forms { Field, Form }
+import ./forms { Field, Form, Request }
 import ./names
 import ./premium
 import ./reports { Page }
@@ -129,6 +129,12 @@ fn App.commit(edit self, change: Change) {
   if change is :add_delivery(_) { @rows.select(:delivery(@sheet.deliveries.size - 1)) }
   if change is :add_lot { @columns.select(@sheet.lots.size - 1) }
   if change is :rename(_, to, _) and edit @book is some(open) { open.go_to(to) }
+}
+
+// This is for a letter, which may have been meant as part of a name.
+pub fn App.undo_or_ask(edit self) {
+  some(:pay(payment)) = @steps.last()?.change else return @undo()
+  @mode = :filling(forms.undo_payment(@sheet.payments.size, payment))
 }
 
 // Takes back the last change by making the others again, which needs no copy of the sheet for each.
@@ -339,20 +345,24 @@ pub fn App.reopen(edit self) { @commit(:reopen(@selected_lot())) }
 // field to go back to, if one is wrong.
 pub fn App.submit(edit self) -> Field? {
   :filling(form) = copy @mode else return none
-  asked_for = form.change() catch mistake {
+  request = form.request() catch mistake {
     @mode = :filling(Form { ..form, problem: mistake.field.advice })
     return mistake.field
   }
 
   @mode = :browsing
-  change = asked_for else return none
-  if change is :rename(from, to, false) and @sheet.namesake(from, to) is some(other) {
-    @mode = :filling(forms.join(from, to, other))
-    return none
-  }
-
-  @commit(change) catch problem { @mode = :filling(Form { ..form, problem: problem.message }) }
+  @carry_out(request) catch problem { @mode = :filling(Form { ..form, problem: problem.message }) }
   none
+}
+
+fn App.carry_out(edit self, request: Request) {
+  match request {
+    :nothing => {}
+    :change(:rename(from, to, false)) if @sheet.namesake(from, to) is some(other) =>
+      @mode = :filling(forms.join(from, to, other))
+    :change(change) => @commit(change)
+    :undo => @undo()
+  }
 }
 
 fn App.selected_source(self) -> Source {

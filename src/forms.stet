@@ -7,19 +7,20 @@ import ./drying
 import ./names
 import ./sheet { Delivery, Dispatch, Name, Payment, Sheet, Weighing }
 
-pub table Field | label: Str          | advice: Str {
-  farmer        | "Farmer"            | "Type the farmer's name."
-  weight        | "Weight (kg)"       | "Type a weight such as 62.5, from 0.01 to 1000000."
-  moisture      | "Moisture (%)"      | "Type a moisture such as 7.5, from 0 to 99.9."
-  certified     | "Certified (y/n)"   | "Type y or n."
-  date          | "Date"              | "Type a date such as 2027-01-31."
-  sender        | "From (depot)"      | "Type this depot's name."
-  buyer         | "To (buyer)"        | "Type who the lot is going to."
-  vehicle       | "Vehicle, if known" | "Type the vehicle's number."
-  premium       | "Paid (GHS)"        | "Type an amount such as 1250.50, or 0 for none."
-  amount        | "Amount (GHS)"      | "Type an amount above 0, such as 1250.50."
-  payment       | "Payment number"    | "Type the number of one of her payments, such as P12."
-  join          | "Join them (y/n)"   | "Type y or n."
+pub table Field | label: Str           | advice: Str {
+  farmer        | "Farmer"             | "Type the farmer's name."
+  weight        | "Weight (kg)"        | "Type a weight such as 62.5, from 0.01 to 1000000."
+  moisture      | "Moisture (%)"       | "Type a moisture such as 7.5, from 0 to 99.9."
+  certified     | "Certified (y/n)"    | "Type y or n."
+  date          | "Date"               | "Type a date such as 2027-01-31."
+  sender        | "From (depot)"       | "Type this depot's name."
+  buyer         | "To (buyer)"         | "Type who the lot is going to."
+  vehicle       | "Vehicle, if known"  | "Type the vehicle's number."
+  premium       | "Paid (GHS)"         | "Type an amount such as 1250.50, or 0 for none."
+  amount        | "Amount (GHS)"       | "Type an amount above 0, such as 1250.50."
+  payment       | "Payment number"     | "Type the number of one of her payments, such as P12."
+  join          | "Join them (y/n)"    | "Type y or n."
+  take_back     | "Take it back (y/n)" | "Type y or n."
 }
 
 // What a form is for.
@@ -33,6 +34,10 @@ pub type Purpose =
   | cancel_payment(choices: List<Size>)
   | rename(from: Name)
   | join(from: Name, to: Name)
+  | undo_payment
+
+// What a form's answers ask for.
+pub type Request = nothing | change(Change) | undo
 
 pub data Answer { field: Field, text: Text = "" }
 
@@ -148,6 +153,16 @@ pub fn join(from: Name, to: Name, other: Name) -> Form {
   }
 }
 
+pub fn undo_payment(number: Size, payment: Payment) -> Form {
+  Form {
+    purpose: :undo_payment,
+    title: "Undo a payment",
+    question: "Take back P{number}, of GHS {cedis_text(payment.amount)} to {payment.farmer}?",
+    answers: [Answer { field: :take_back }],
+    hint: "She'd be owed it again, and its receipt would be canceled.",
+  }
+}
+
 fn weighing_answers(recorded: Weighing?) -> List<Answer> {
   weighing = recorded else return [Answer { field: :weight }, Answer { field: :moisture }]
   [
@@ -156,22 +171,23 @@ fn weighing_answers(recorded: Weighing?) -> List<Answer> {
   ]
 }
 
-// Returns the change that the answers ask for, or fails at the first that's wrong. It's none if the
-// clerk says no.
-pub fn Form.change(self) -> Change? {
-  // **Only a yes gives leave to join two farmers.**
-  claim if succeeds and result is some(:rename(from, to, true)) {
+// Fails at the first answer that's wrong.
+pub fn Form.request(self) -> Request {
+  // **Only a yes gives leave to join two farmers,** or to take back a payment.
+  claim if succeeds and result is :change(:rename(from, to, true)) {
     @purpose == :join(from, to) and @answer(:join).lower_ascii() is "y" | "yes"
   }
 
-  match @purpose {
+  claim if succeeds and result is :undo { @answer(:take_back).lower_ascii() is "y" | "yes" }
+
+  :change(match @purpose {
     :new_delivery => :add_delivery(@delivery())
     :correct_delivery(at) => :correct_delivery(at, @delivery())
     :premium(lot) => :set_premium(lot, @premium())
     :pay(farmer, was_owed) => :pay(Payment { farmer, amount: @amount(), date: @date(), was_owed })
     :cancel_payment(choices) => :cancel_payment(@payment(choices))
     :rename(from) => :rename(from, @visible_name(), false)
-    :join(from, to) => if @is_yes(:join) { :rename(from, to, true) } else { none }
+    :join(from, to) => if @is_yes(:join) { :rename(from, to, true) } else { return :nothing }
     :weigh(lot) => :weigh(lot, @weighing())
     :dispatch(lot) => :dispatch(lot, Dispatch {
       sender: @name(:sender),
@@ -179,7 +195,8 @@ pub fn Form.change(self) -> Change? {
       vehicle: @answer(:vehicle),
       date: @date(),
     })
-  }
+    :undo_payment => return if @is_yes(:take_back) { :undo } else { :nothing }
+  })
 }
 
 fn Form.delivery(self) -> Delivery {

@@ -35,13 +35,13 @@ Farmers' accounts
   F2      pay her, from her line or her statement, and file her receipt
   F3      cancel one of her payments
   F4      write out the payday list for printing, or the statement that's open
-  F5      undo the last change, as u does in the table
+  F5      undo the last change, even a payment, without asking
   F6      correct her name, on all of her deliveries and her account
   F1      read this help
   Esc     go back
 
 Everything is saved as you go
-  u       undo the last change
+  u       undo the last change, after a yes if it's a payment
   q       quit
 
 Figures with ~ are forecasts, for drying to 7.5% moisture. A loss below zero

@@ -26,7 +26,7 @@ pub fn show(edit state: App, today: Date) {
   ui.key_help()
 
   ui.intercept_keys(event => {
-    if event is :key(_, :plain) { state.notice = :nothing }
+    if event is :key(_, :plain) and not is_in_table(state) { state.notice = :nothing }
     false
   })
 
@@ -75,7 +75,12 @@ fn hint(state: App) -> Str {
 fn handle_keys(edit state: App, today: Date) {
   match edit state.mode {
     :browsing if state.book is not none => account_keys(edit state, today)
-    :browsing => browsing_keys(edit state, today)
+    :browsing => {
+      // A key that does nothing leaves the last message showing.
+      (was_at, notice) = (place(state), replace(edit state.notice, :nothing))
+      browsing_keys(edit state, today)
+      if state.notice is :nothing and place(state) == was_at { state.notice = notice }
+    }
     :typing(_) => typing_keys(edit state)
     :stopped(_) => if ui.is_pressed(:escape, help: "go on") { state.mode = :browsing }
     :reading(_) => {
@@ -91,6 +96,13 @@ fn handle_keys(edit state: App, today: Date) {
       :open => {}
     }
   }
+}
+
+fn is_in_table(state: App) -> Bool { state.mode is :browsing and state.book is none }
+
+// All that a key in the table can change without a message.
+fn place(state: App) -> (Bool, Bool, Size, Size) {
+  (is_in_table(state), state.hides_finished, state.rows.cursor, state.columns.cursor)
 }
 
 fn browsing_keys(edit state: App, today: Date) {
@@ -118,7 +130,7 @@ fn browsing_keys(edit state: App, today: Date) {
   if ui.is_pressed(:char('f'), help: "farmers") { state.open_accounts() }
   if ui.is_pressed(:char('?')) { state.open_help() }
   if ui.is_pressed(:char('h'), help: "hide") { state.toggle_finished() }
-  if ui.is_pressed(:char('u'), help: "undo") { state.undo() }
+  if ui.is_pressed(:char('u'), help: "undo") { state.undo_or_ask() }
   if ui.is_pressed(:char('q'), help: "quit") { ui.quit() }
 }
 
