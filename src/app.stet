@@ -74,6 +74,8 @@ pub data Problem { message: Text }
 
 fn refused(refusal: Refusal) -> Problem { Problem { message: changes.explain(refusal) } }
 
+pub fn App.open(path: Path) -> App { App.new(path, folder.load(path)) }
+
 pub fn App.new(path: Path, take depot: Sheet) -> App {
   opened = Frozen.of(depot)
   var app = App {

@@ -3,8 +3,8 @@ import system { FakeDisk }
 import ./amounts { Premium }
 import ./app { App }
 import ./desk {
-  Desk, cancel_payment, clear, down, end, escape, left, listed, page_down, pay, right, shows, undo,
-  write_out,
+  Desk, cancel_payment, clear, down, end, escape, left, listed, page_down, pay, restarted, right,
+  shows, undo, write_out,
 }
 import ./folder
 import ./samples { delivery, partly_paid, two_premiums }
@@ -15,9 +15,6 @@ with Fs, Disk, FileInfo, FileControl = FakeDisk.new()
 fn sample_desk() -> Desk { Desk { state: App.new(".", two_premiums()) } }
 
 fn paid_desk() -> Desk { Desk { state: App.new(".", partly_paid()) } }
-
-// Starts the program again, on what it saved.
-fn restarted() -> Desk { Desk { state: App.new(".", folder.load(".")) } }
 
 fn receipt_names() -> List<Text> { io.list_names(".").filter(name => name.contains("receipt")) }
 

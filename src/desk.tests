@@ -1,8 +1,11 @@
 // Runs the view with no terminal, in a Session.
+import io
 import extra/term_ui as ui
 import extra/tui
 import ./app { App }
 import ./samples { today }
+import ./sheet { Sheet }
+import ./sheet_file
 import ./view
 
 pub const down = "\x1b[B"
@@ -21,6 +24,14 @@ pub const undo = "\x1b[15~"          // F5
 pub const rename = "\x1b[17~"        // F6
 
 pub data Desk { state: App, session: ui.Session = ui.Session.new((80, 24)) }
+
+// Starts the program on what's in the folder.
+pub fn restarted(path: Path = ".") -> Desk { Desk { state: App.open(path) } }
+
+// Copies a sheet into the folder, as the clerk might from a backup.
+pub fn put_back(depot: Sheet, path: Path = ".") {
+  io.save("{path}/sheet.json", sheet_file.encode(depot))
+}
 
 // Types the keys, and returns the text on the screen.
 pub fn Desk.press(edit self, keys: Str) -> Text {

@@ -3,15 +3,12 @@ import io
 import random
 import system { FakeDisk }
 import ./app { App }
-import ./desk { Desk, cancel_payment, clear, escape, pay, rename, shows, undo }
-import ./folder
+import ./desk { Desk, cancel_payment, clear, escape, pay, put_back, rename, restarted, shows, undo }
 import ./samples { one_premium }
 
 with Fs, Disk, FileInfo, FileControl = FakeDisk.new()
 
 fn sample_desk() -> Desk { Desk { state: App.new(".", one_premium()) } }
-
-fn restarted() -> Desk { Desk { state: App.new(".", folder.load(".")) } }
 
 fn paper(name: Str) -> Text { io.read_text("./{name}.txt") }
 
@@ -81,7 +78,7 @@ fn any_entry(edit rng: random.Rng) -> Text {
 
 test "every paper that was ever filed is still there, whatever the entries and power cuts" {
   var rng = random.new(u64(each(0..20)))
-  folder.save(".", one_premium())
+  put_back(one_premium())
   var desk = restarted()
   var filed = all_papers()
   for _ in 0..60 {

@@ -4,8 +4,7 @@ import io
 import random
 import system { FakeDisk }
 import ./changes { Change }
-import ./desk { Desk, clear, escape }
-import ./folder
+import ./desk { Desk, clear, escape, put_back, restarted }
 import ./model { Model, any_change }
 import ./papers { expect_dispatch_note, expect_premium_list }
 import ./sheet { Delivery, Weighing }
@@ -250,11 +249,11 @@ fn type_season(seed: Int) -> Model {
     match roll {
       0 => {
         if restores {
-          folder.save(path, backup.0)
+          put_back(backup.0, path)
           model = backup.1
         }
 
-        desk = Desk { state: App.new(path, folder.load(path)) }
+        desk = restarted(path)
         earlier.clear()
       }
       1..=3 => {

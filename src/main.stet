@@ -48,7 +48,7 @@ fn main() -> u8 {
     return io.report(1, "cocoa: can't open the folder: {e}")
   }
 
-  depot = folder.load(path) catch e {
+  var app = App.open(path) catch e {
     return match e {
       io.Error(error) => io.report(1, "cocoa: can't read the sheet: {error}")
       sheet_file.Damaged(damage) =>
@@ -56,7 +56,6 @@ fn main() -> u8 {
     }
   }
 
-  var app = App.new(path, depot)
   ending = run_on_screen(edit app) catch e {
     return io.report(1, "cocoa: can't use the terminal: {e}")
   }

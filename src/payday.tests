@@ -5,11 +5,11 @@ import io
 import random
 import system { FakeDisk }
 import ./amounts { Cedis, Kg, Premium }
-import ./app { App }
 import ./changes { Change }
-import ./desk { Desk, cancel_payment, clear, escape, pay, rename, shows, write_out }
+import ./desk {
+  Desk, cancel_payment, clear, escape, pay, put_back, rename, restarted, shows, write_out,
+}
 import ./earnings
-import ./folder
 import ./grid { filed, last_canceled, typable, type_in }
 import ./model { Model, any_change }
 import ./papers { expect_dispatch_note, expect_premium_list }
@@ -200,15 +200,15 @@ fn pay_season(seed: Int, renames: Bool = false) -> Season {
     model.make(change)
   }
 
-  folder.save(path, depot)
-  var desk = Desk { state: App.new(path, depot) }
+  put_back(depot, path)
+  var desk = restarted(path)
   var earlier = List<Model>(), earned = earned_on_lists(path, depot), warnings = 0, joins = 0
   for _ in 0..120 {
     before = model
     roll = rng.below(if renames { 24 } else { 20 })
     match roll {
       0 => {
-        desk = Desk { state: App.new(path, folder.load(path)) }
+        desk = restarted(path)
         earlier.clear()
       }
       1 | 2 => {

@@ -3,7 +3,9 @@ import io
 import system { FakeDisk }
 import ./amounts { Weight }
 import ./app { App }
-import ./desk { Desk, clear, down, end, escape, listed, pay, rename, right, shows, undo, write_out }
+import ./desk {
+  Desk, clear, down, end, escape, listed, pay, rename, restarted, right, shows, undo, write_out,
+}
 import ./folder
 import ./samples { add_weighed_lot, delivery, partly_paid }
 import ./sheet { Delivery, Name, Sheet }
@@ -11,8 +13,6 @@ import ./sheet { Delivery, Name, Sheet }
 with Fs, Disk, FileInfo, FileControl = FakeDisk.new()
 
 fn desk_with(depot: Sheet) -> Desk { Desk { state: App.new(".", depot) } }
-
-fn restarted() -> Desk { desk_with(folder.load(".")) }
 
 fn sheet_of(brought: [(Name, Weight)]) -> Sheet {
   var depot = Sheet.new()

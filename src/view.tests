@@ -3,8 +3,8 @@ import system { FakeDisk }
 import unicode
 import ./certification
 import ./desk {
-  Desk, cancel_payment, clear, down, escape, home, left, page_down, page_up, pay, right, shows,
-  undo, write_out,
+  Desk, cancel_payment, clear, down, escape, home, left, page_down, page_up, pay, put_back,
+  restarted, right, shows, undo, write_out,
 }
 import ./folder
 import ./reports
@@ -367,7 +367,7 @@ test "a paper that can't be written is reported, and is written at the next star
   expect screen.contains("L1's papers are out of date") and shows(screen, "Stage │ sent filling")
 
   io.remove("./L1-dispatch-note.txt")
-  _ = App.new(".", folder.load("."))
+  _ = restarted()
   expect shows(io.read_text("./L1-dispatch-note.txt"), "To Tema")
 }
 
@@ -443,8 +443,8 @@ const any_keys: List<Text> = [
 ]
 
 test "whatever is typed, the sheet on the screen is the one in the file" (choices: List<u8>) {
-  folder.save(".", two_stages())
-  var desk = sample_desk()
+  put_back(two_stages())
+  var desk = restarted()
   for choice in choices.first_items(60) { _ = desk.press(any_keys[choice % any_keys.size]) }
   expect reports_of(folder.load(".")) == reports_of(desk.state.sheet.value)
   expect folder.load(".").payments == desk.state.sheet.payments
