@@ -1,0 +1,50 @@
+// A sheet that's put back while the program is open.
+import io
+import system { FakeDisk }
+import ./desk { folder_contents, pay, put_back, restarted, shows }
+import ./folder
+import ./samples { delivery, one_premium }
+import ./sheet { Sheet }
+
+with Fs, Disk, FileInfo, FileControl = FakeDisk.new()
+
+const refusal = "Quit and start again"
+
+fn with_esi() -> Sheet {
+  var depot = one_premium()
+  depot.add_delivery(delivery("Esi", 70, 7.5))
+  depot
+}
+
+test "a delivery, a payment and undo are refused until the program starts again" {
+  put_back(one_premium())
+  var desk = restarted()
+  _ = desk.press("l")
+  put_back(with_esi())
+  files = folder_contents()
+  expect desk.press(each(Text("nYaw\r10\r7.5\ry\r\r"), "f{pay}\r\r", "u")).contains(refusal)
+  expect folder_contents() == files
+
+  desk = restarted()
+  screen = desk.press("nYaw\r10\r7.5\ry\r\r")
+  expect shows(screen, "D3 Esi 70.00") and shows(screen, "D4 Yaw 10.00")
+}
+
+test "an entry is refused if the only difference is Kojo for Kofi" {
+  put_back(one_premium())
+  var desk = restarted()
+  _ = desk.press(each("", "l"))
+  io.save("./sheet.json", io.read_text("./sheet.json").replace("Kofi", "Kojo"))
+  expect desk.press("l").contains(refusal) and folder.load(".").deliveries[1].farmer == "Kojo"
+}
+
+test "after an exact copy is put back, or the sheet is removed, an entry is saved with the rest" {
+  put_back(one_premium())
+  var desk = restarted()
+  _ = desk.press("l")
+  bytes = io.read("./sheet.json")
+  io.remove("./sheet.json")
+  if each(false, true) { io.save("./sheet.json", bytes) }
+  expect shows(desk.press("l"), "L3 is ready to fill.")
+  expect folder.load(".") == desk.state.sheet.value
+}
