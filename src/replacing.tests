@@ -5,6 +5,7 @@ import ./desk { folder_contents, pay, put_back, restarted, shows }
 import ./folder
 import ./samples { delivery, one_premium }
 import ./sheet { Sheet }
+import ./sheet_file
 
 with Fs, Disk, FileInfo, FileControl = FakeDisk.new()
 
@@ -46,5 +47,33 @@ test "after an exact copy is put back, or the sheet is removed, an entry is save
   io.remove("./sheet.json")
   if each(false, true) { io.save("./sheet.json", bytes) }
   expect shows(desk.press("l"), "L3 is ready to fill.")
+  expect folder.load(".") == desk.state.sheet.value
+}
+
+test "wherever the disk fails, before a sheet is put back or after, that sheet isn't written over" {
+  put_back(one_premium())
+  var desk = restarted()
+  Fs.failing_calls = [each(0..80)]
+  _ = desk.press("l")
+  bytes = sheet_file.encode(with_esi()).bytes
+  Fs.write_file("sheet.json", bytes)
+  _ = desk.press("ll")
+  expect Fs.files.get("sheet.json") == bytes
+}
+
+test "what a failed save leaves in the file isn't taken for a sheet that was put back" {
+  // The line break is something that this run wouldn't write.
+  io.save("./sheet.json", "{sheet_file.encode(one_premium())}\n")
+  var desk = restarted()
+  if each(false, true) {
+    Fs.syncs_before_failure = each(0..4)
+  } else {
+    Fs.failing_calls = [each(0..40), each(0..40)]
+  }
+
+  _ = desk.press("ll")
+  Fs.syncs_before_failure = none
+  Fs.failing_calls = []
+  expect desk.press("l").contains("is ready to fill.")
   expect folder.load(".") == desk.state.sheet.value
 }

@@ -3,8 +3,8 @@ import system { FakeDisk }
 import unicode
 import ./certification
 import ./desk {
-  Desk, cancel_payment, clear, down, escape, home, left, page_down, page_up, pay, put_back,
-  restarted, right, shows, undo, write_out,
+  Desk, cancel_payment, clear, down, escape, folder_contents, home, left, page_down, page_up, pay,
+  put_back, rename, restarted, right, shows, undo, write_out,
 }
 import ./folder
 import ./reports
@@ -439,6 +439,7 @@ const any_keys: List<Text> = [
   cancel_payment,
   write_out,
   undo,
+  "f{rename}h\r",
   "dA\rB\r\r\rp100\rf\x1bOQ\r\r",
 ]
 
@@ -448,6 +449,20 @@ test "whatever is typed, the sheet on the screen is the one in the file" (choice
   for choice in choices.first_items(60) { _ = desk.press(any_keys[choice % any_keys.size]) }
   expect reports_of(folder.load(".")) == reports_of(desk.state.sheet.value)
   expect folder.load(".").payments == desk.state.sheet.payments
+}
+
+test "whatever is typed, a sheet that was put back and its papers are left alone" (
+  before: List<u8>,
+  after: List<u8>,
+  was_missing: Bool,
+) {
+  if not was_missing { put_back(two_stages()) }
+  var desk = restarted()
+  for choice in before.first_items(30) { _ = desk.press(any_keys[choice % any_keys.size]) }
+  put_back(samples.partly_paid())
+  files = folder_contents()
+  for choice in after.first_items(30) { _ = desk.press(any_keys[choice % any_keys.size]) }
+  expect folder_contents() == files
 }
 
 fn reports_of(depot: Sheet) -> List<reports.Page> {
