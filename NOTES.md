@@ -20,6 +20,7 @@
 14. Two farmers are never joined by F6 unless the clerk has said yes.
 15. No dispatch note, premium list or receipt that was filed whole is ever lost.
 16. Nothing typed in the table takes back a payment unless the clerk has said yes.
+17. A sheet that was put back before an entry is never written over by it.
 
 ## Other rules
 - Weights are from 0.01 to 1,000,000 kg, moisture is from 0 to 99.9%, and money is in cedis and
@@ -65,6 +66,9 @@
   recorded first. A tie is of traced weights, so an odd milligram can decide between equal deliveries.
 - A change that can't be saved is refused, and is taken out of the file if it got that far. If the
   disk fails at that too, the clerk is told to check it at the next start.
+- While `sheet.json` isn't byte for byte what this run last read or wrote, every change and undo is
+  refused, and the clerk is told to start again. No paper is touched, so F4 is refused too. A sheet that
+  can't be read isn't written over either, but one that's merely missing is written again.
 - Undo goes back as far as the start of the run, and skips an entry that changed nothing.
 - The papers are written from the sheet, and again at each start if they differ. One that's withdrawn,
   replaced or edited by hand is renamed `canceled-…`, or else `canceled-2-…`, `canceled-3-…` and so on,

@@ -8,7 +8,7 @@ import ./book { Book }
 import ./certification { Verdict }
 import ./changes { Change }
 import ./earnings { Earnings }
-import ./folder
+import ./folder { Known }
 import ./forms { Field, Form, Request }
 import ./names
 import ./premium
@@ -44,6 +44,7 @@ pub data Step { change: Change, description: Text }
 
 pub type App {
   folder: Path,
+  known: Known,
   // The whole state is copied at each key, and a Frozen makes that cheap.
   pub readonly sheet: Frozen<Sheet>,
   // The sheet as this run found it, and the changes since then.
@@ -72,14 +73,22 @@ pub type App {
 
 pub data Problem { message: Text }
 
+const replaced = Problem {
+  message: "Not done. Quit and start again, as sheet.json has been replaced or edited.",
+}
+
 fn refused(refusal: Refusal) -> Problem { Problem { message: changes.explain(refusal) } }
 
-pub fn App.open(path: Path) -> App { App.new(path, folder.load(path)) }
+pub fn App.open(path: Path) -> App {
+  folder.Loaded { sheet: depot, known } = folder.load(path)
+  App.new(path, depot, known)
+}
 
-pub fn App.new(path: Path, take depot: Sheet) -> App {
+pub fn App.new(path: Path, take depot: Sheet, take known: Known = Known.new()) -> App {
   opened = Frozen.of(depot)
   var app = App {
     folder: path,
+    known,
     sheet: opened,
     opened,
     verdicts: certification.judge(opened.value),
@@ -158,8 +167,9 @@ pub fn App.undo(edit self) {
 
 // Every change to the sheet goes through here, and is shown only once it has been saved.
 fn App.replace_sheet(edit self, take next: Sheet, message: Str) {
-  folder.save(@folder, next) catch e {
-    folder.take_back(@folder, next, @sheet.value) catch _ {
+  folder.save(@folder, next, edit @known) catch failure {
+    io.Error(e) = failure else fail replaced
+    folder.take_back(@folder, @sheet.value, edit @known) catch _ {
       fail Problem { message: "This may or may not be saved, so check it at the next start: {e}" }
     }
 
@@ -186,6 +196,14 @@ fn App.replace_sheet(edit self, take next: Sheet, message: Str) {
   @file_papers(renamed, is_renaming: true)
   @file_receipts(receipts)
   if excess is some(found) { @notice.add_line(changes.describe_excess(found)) }
+}
+
+// No paper is written from a sheet that has been replaced, as farmers could be paid from it.
+fn App.check_not_replaced(edit self) {
+  folder.check_not_replaced(@folder, edit @known) catch failure {
+    io.Error(e) = failure else fail replaced
+    fail Problem { message: "Not done, as the sheet can't be read: {e}" }
+  }
 }
 
 // The sheet is saved by now, so a failure here undoes nothing. A renaming changes no note, and too
@@ -321,6 +339,7 @@ pub fn App.begin_renaming(edit self) { @mode = :filling(forms.rename(@selected_a
 
 // Writes out the statement that's open, or else the payday list.
 pub fn App.write_out(edit self, today: Date) {
+  @check_not_replaced()
   open = @book else return
   name = (if open.statement is some(shown) {
     folder.write_out(@folder, "statement", @selected_account().farmer, "{shown.lines.join("\n")}\n")

@@ -122,7 +122,7 @@ test "a payment starts as all she's owed, may be less, and gets a receipt" {
   screen_after = desk.press("{clear}{down}{pay}")
   expect screen_after.contains("Esi isn't owed anything.")
   expect shows(screen_after, "Total for everyone 600.00 1,500.00 1,310.00 190.00")
-  expect folder.load(".") == partly_paid()
+  expect folder.load(".").sheet == partly_paid()
 }
 
 test "the payment is to the farmer on the cursor's line, however the list is narrowed" {
@@ -163,7 +163,7 @@ test "undo takes back a payment, and keeps its receipt as canceled" {
   screen = desk.press("f{pay}{clear}1000\r\r{undo}")
   expect screen.contains("Undone: Ama Mensah is paid")
     and listed(screen)[0].ends_with(" 0.00 1,190.00")
-  expect folder.load(".") == two_premiums() and receipt_names() == ["canceled-P1-receipt.txt"]
+  expect folder.load(".").sheet == two_premiums() and receipt_names() == ["canceled-P1-receipt.txt"]
 }
 
 test "a payment that can't be saved isn't made, and has no receipt" {

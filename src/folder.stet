@@ -15,27 +15,62 @@ pub fn lock(folder: Path) -> io.Lock {
   io.lock("{folder}/", 0s)
 }
 
-pub fn load(folder: Path) -> Sheet {
-  bytes = read_if_there("{folder}/sheet.json") else return Sheet.new()
-  sheet_file.decode(bytes)
+// What this run knows to be in sheet.json. Anything else there was put back or edited.
+pub type Known {
+  // What it last read or wrote.
+  last: Frozen<List<u8>>? = none,
+  // What a save that failed may have left in place of that.
+  unsure: Frozen<List<u8>>? = none,
+}
+
+pub fn Known.new() -> Known { Known {} }
+
+pub data Replaced {}
+
+pub data Loaded { sheet: Sheet, known: Known = Known {} }
+
+pub fn load(folder: Path) -> Loaded {
+  bytes = read_if_there("{folder}/sheet.json") else return Loaded { sheet: Sheet.new() }
+  Loaded { sheet: sheet_file.decode(bytes), known: Known { last: Frozen.of(bytes) } }
 }
 
 fn read_if_there(path: Path) -> List<u8>? {
   io.read(path) catch io.Error { reason: :missing, .. } { none }
 }
 
-pub fn save(folder: Path, depot: Sheet) {
+// A sheet that's merely missing hasn't been replaced.
+pub fn check_not_replaced(folder: Path, edit known: Known) {
+  if read_if_there("{folder}/sheet.json") is some(bytes) and known.last?.value != bytes {
+    if known.unsure?.value != bytes { fail Replaced {} }
+    known.last = known.unsure
+  }
+
+  known.unsure = none
+}
+
+pub fn save(folder: Path, depot: Sheet, edit known: Known) {
   // It succeeds only once the disk has the file.
   claim if succeeds { io.save(durable: true) returned _ }
 
-  io.save("{folder}/sheet.json", sheet_file.encode(depot))
+  // **It writes over no sheet but one that this run has read or written.**
+  claim before io.save(_) {
+    last read_if_there(_) returned found
+      and (found is none or found == (old known).last?.value or found == (old known).unsure?.value)
+  }
+
+  bytes = Frozen.of(sheet_file.encode(depot).into_bytes())
+  check_not_replaced(folder, edit known)
+  known.unsure = bytes
+  io.save("{folder}/sheet.json", bytes.value)
+  known = Known { last: bytes }
 }
 
 // A save can fail after the new file has taken the old one's place. This makes sure that the folder
-// doesn't have the sheet that was `refused`, and writes nothing if it never got there.
-pub fn take_back(folder: Path, refused: Sheet, kept: Sheet) {
-  bytes = read_if_there("{folder}/sheet.json") else return
-  if bytes == sheet_file.encode(refused).bytes { save(folder, kept) }
+// doesn't have the sheet that was refused, and writes nothing if it never got there.
+pub fn take_back(folder: Path, kept: Sheet, edit known: Known) {
+  refused = known.unsure else return
+  if read_if_there("{folder}/sheet.json") == refused.value { save(folder, kept, edit known) }
+  known.unsure = none
 }
 
 // Makes a lot's dispatch note match the sheet.

@@ -64,7 +64,7 @@ test "one undo puts back every spelling" {
   var desk = desk_with(mistyped())
   expect shows(desk.press("f{rename}h\r{undo}"), "Undone: Ama Mensa is now Ama Mensah.")
   expect spellings(desk) == ["Ama Mensa", "Kofi Boateng", "ama MENSA", "Ama Mensa"]
-  expect folder.load(".") == mistyped()
+  expect folder.load(".").sheet == mistyped()
 }
 
 test "a later delivery under the old name is a new farmer's" {
@@ -142,7 +142,7 @@ test "undo closes an open statement, and leaves the cursor on the same farmer" {
   expect listed(desk.press("fkofi{rename_to("Yaw")}yaw\r{undo}")).size == 3
   expect at_cursor(desk) == "Kofi Boateng"
   expect listed(desk.press("{rename_to("Badu")}{down}\r{undo}")).size == 3
-  expect at_cursor(desk) == "Esi" and folder.load(".") == partly_paid()
+  expect at_cursor(desk) == "Esi" and folder.load(".").sheet == partly_paid()
 }
 
 fn two_amas() -> Sheet {
@@ -162,7 +162,7 @@ test "two farmers are joined only after yes, and one undo parts them" {
   expect spellings(desk) == ["Ama Mensah", "Kofi Boateng", "ama mensah"]
   statement = desk.press("\r")
   expect shows(statement, "D1 2027-01-08 300.00") and shows(statement, "D3 2027-01-08 100.00")
-  expect listed(desk.press(undo)).size == 3 and folder.load(".") == two_amas()
+  expect listed(desk.press(undo)).size == 3 and folder.load(".").sheet == two_amas()
 }
 
 fn lines_to_sign(name: Str) -> List<Text> {

@@ -36,7 +36,7 @@ test "an entry is refused if the only difference is Kojo for Kofi" {
   var desk = restarted()
   _ = desk.press(each("", "l"))
   io.save("./sheet.json", io.read_text("./sheet.json").replace("Kofi", "Kojo"))
-  expect desk.press("l").contains(refusal) and folder.load(".").deliveries[1].farmer == "Kojo"
+  expect desk.press("l").contains(refusal) and folder.load(".").sheet.deliveries[1].farmer == "Kojo"
 }
 
 test "after an exact copy is put back, or the sheet is removed, an entry is saved with the rest" {
@@ -47,7 +47,7 @@ test "after an exact copy is put back, or the sheet is removed, an entry is save
   io.remove("./sheet.json")
   if each(false, true) { io.save("./sheet.json", bytes) }
   expect shows(desk.press("l"), "L3 is ready to fill.")
-  expect folder.load(".") == desk.state.sheet.value
+  expect folder.load(".").sheet == desk.state.sheet.value
 }
 
 test "wherever the disk fails, before a sheet is put back or after, that sheet isn't written over" {
@@ -75,5 +75,5 @@ test "what a failed save leaves in the file isn't taken for a sheet that was put
   Fs.syncs_before_failure = none
   Fs.failing_calls = []
   expect desk.press("l").contains("is ready to fill.")
-  expect folder.load(".") == desk.state.sheet.value
+  expect folder.load(".").sheet == desk.state.sheet.value
 }

@@ -19,7 +19,7 @@ fn paid_desk() -> Desk {
 }
 
 fn is_paid() -> Bool {
-  folder.load(".").payments.size == 1 and io.exists("./P1-receipt.txt")
+  folder.load(".").sheet.payments.size == 1 and io.exists("./P1-receipt.txt")
 }
 
 test "u asks before it takes back a payment, and F5 doesn't" {
@@ -29,11 +29,11 @@ test "u asks before it takes back a payment, and F5 doesn't" {
   expect is_paid() and not desk.session.has_quit()
 
   expect shows(desk.press("uy\r"), "Undone: Ama is paid GHS 500.00.")
-  expect folder.load(".") == one_premium() and io.exists("./canceled-P1-receipt.txt")
+  expect folder.load(".").sheet == one_premium() and io.exists("./canceled-P1-receipt.txt")
   expect shows(desk.press("s"), "Undone: Ama is paid GHS 500.00.")
 
   expect shows(desk.press("f{pay}\r\r{undo}"), "Undone: Ama is paid GHS 500.00.")
-  expect folder.load(".") == one_premium()
+  expect folder.load(".").sheet == one_premium()
 }
 
 // The keys are chosen from all that the table listens for, so one that's added later is tried too.

@@ -309,14 +309,14 @@ test "a change that can't be saved isn't made, and can be tried again" {
 
   Fs.free_bytes = 1_000_000
   expect desk.press("\r").contains("D1 is 62.50 kg")
-  expect folder.load(".") == desk.state.sheet.value
+  expect folder.load(".").sheet == desk.state.sheet.value
 }
 
 test "a delivery that's called not recorded isn't there at the next start" {
   var desk = empty_desk()
   Fs.syncs_before_failure = 1  // The new file takes the old one's place, and then the disk fails.
   screen = desk.press("nAma\r62.5\r9\ry\r\r")
-  expect folder.load(".").deliveries.is_empty() or not screen.contains("Not recorded")
+  expect folder.load(".").sheet.deliveries.is_empty() or not screen.contains("Not recorded")
 }
 
 test "wherever the disk fails, the file has the sheet that's shown, or the clerk is warned" {
@@ -331,7 +331,7 @@ test "wherever the disk fails, the file has the sheet that's shown, or the clerk
 
   screen = desk.press(each("nEsi\r10\r8\ry\r\r", "5\r", "u"))
   Fs.failing_calls = []
-  expect folder.load(".") == desk.state.sheet.value
+  expect folder.load(".").sheet == desk.state.sheet.value
     or (fails_for_good and screen.contains("may or may not"))
 }
 
@@ -376,7 +376,7 @@ test "changes are undone one by one, in the file too, back to how the sheet was 
   _ = desk.press("dSefwi\rTema\r\r\rl{down}5\r")
   expect desk.press("u").contains("Undone: L3 takes 5.00 kg from D2.")
   expect shows(desk.press("uu"), "Stage │ weighed filling")
-  expect folder.load(".") == two_stages() and not io.exists("./L1-dispatch-note.txt")
+  expect folder.load(".").sheet == two_stages() and not io.exists("./L1-dispatch-note.txt")
   expect desk.press("u").contains("There's nothing to undo.")
 }
 
@@ -447,8 +447,8 @@ test "whatever is typed, the sheet on the screen is the one in the file" (choice
   put_back(two_stages())
   var desk = restarted()
   for choice in choices.first_items(60) { _ = desk.press(any_keys[choice % any_keys.size]) }
-  expect reports_of(folder.load(".")) == reports_of(desk.state.sheet.value)
-  expect folder.load(".").payments == desk.state.sheet.payments
+  expect reports_of(folder.load(".").sheet) == reports_of(desk.state.sheet.value)
+  expect folder.load(".").sheet.payments == desk.state.sheet.payments
 }
 
 test "whatever is typed, a sheet that was put back and its papers are left alone" (
