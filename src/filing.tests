@@ -64,7 +64,7 @@ fn all_papers() -> Set<Text> {
 }
 
 // The keys for something that files, replaces or withdraws a paper.
-fn any_entry(edit rng: random.Rng) -> Text {
+pub fn any_entry(edit rng: random.Rng) -> Text {
   number = rng.below(1000) + 1
   match rng.below(8) {
     0 => "p{clear}{number}\r"

@@ -1,8 +1,10 @@
 import io
+import random
 import system { FakeDisk }
 import ./desk {
   Desk, cancel_payment, clear, escape, folder_contents, listed, pay, put_back, restarted, shows,
 }
+import ./filing { any_entry }
 import ./samples { one_premium }
 import ./sheet { Sheet }
 
@@ -75,3 +77,46 @@ test "receipts are named before notes, and no paper changes before yes" {
 }
 
 test "a new, empty folder asks nothing" { expect not is_asking(restarted()) }
+
+// Each payment and dispatch, worked out from the sheet and not from any paper.
+fn events(depot: Sheet, counts_canceled: Bool) -> Set<Text> {
+  var found = Set<Text>()
+  for at, made in depot.payments {
+    if made.is_canceled and not counts_canceled { continue }
+    found.add("P{at} {made.name_on_receipt()} {made.amount}")
+  }
+
+  for at, lot in depot.lots {
+    if lot.dispatch() is some(sent) { found.add("L{at} {sent.buyer}") }
+  }
+
+  found
+}
+
+test "whichever earlier sheet is put back, a start counts just the payments and dispatches it lacks" {
+  var rng = random.new(u64(each(0..20)))
+  put_back(one_premium())
+  var desk = restarted(), backups: List<Sheet> = [Sheet.new(), undispatched()]
+  for _ in 0..40 {
+    _ = desk.press(any_entry(edit rng))
+    while desk.state.book is not none { _ = desk.press(escape) }
+    backups.push(desk.state.sheet.value)
+  }
+
+  (standing, files) = (events(desk.state.sheet.value, counts_canceled: false), folder_contents())
+  for backup in backups {
+    put_back(backup)
+    before = folder_contents()
+    desk = restarted()
+    lacking = standing.difference(events(backup, counts_canceled: true)).size
+    expect is_asking(desk) == (lacking > 0)
+    if lacking > 0 {
+      expect shows(desk.press(""), lacking.with_noun("paper", "papers"))
+      expect folder_contents() == before
+    } else {
+      // That start has filed its own papers.
+      for name in io.list_names(".") { io.remove("./{name}") }
+      for name, text in files { io.save("./{name}", text) }
+    }
+  }
+}
