@@ -74,9 +74,16 @@
   replaced or edited by hand is renamed `canceled-…`, or else `canceled-2-…`, `canceled-3-…` and so on,
   with the lowest number that's free, even if an earlier one says the same. A premium list that's only
   cut short, as a power cut just after F6 can leave it, is written over.
-- If an older `sheet.json` is put back, or it's missing, the papers of lots and payments that aren't on
-  the sheet stay until a new one takes their number, and are then renamed in the same way. So does a
-  receipt that undo was stopped from renaming, and if the disk was the cause, the clerk is told.
+- Every start looks for uncanceled receipts and dispatch notes whose payment or dispatch isn't on the
+  sheet. If there are any, it says that the sheet may be older than its papers, or is missing, counts
+  them, and names the first three: receipts, then notes, each by number. It asks whether to go on, with
+  no default, before any file changes. No or Esc quits.
+- A canceled payment is on the sheet. One that only shares a paper's number isn't that paper's: a paper
+  counts if a detail at its top differs, such as its date, farmer, amount, buyer or weight, but not its
+  status. So editing one of those by hand brings the question too, and other edits don't.
+- After a yes, the papers of lots and payments that aren't on the sheet stay until a new one takes their
+  number, and are then renamed in the same way. So does a receipt that undo was stopped from renaming,
+  and if the disk was the cause, the clerk is told.
 - Only one copy of the program can have a folder open. It won't start on a damaged `sheet.json`, and
   leaves that as it is.
 - A date starts as today's in Ghana. Dates are only printed, and no rule depends on them.

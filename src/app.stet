@@ -15,6 +15,7 @@ import ./premium
 import ./reports { Page }
 import ./sheet { Delivery, Refusal, Sheet, Source }
 import ./slips
+import ./strays { Paper }
 
 const help: Str = embed "help.txt"
 
@@ -25,6 +26,7 @@ pub type Mode =
   | stopped(reason: Text)
   | filling(Form)
   | reading(Reader)
+  | quitting
 
 // Some pages that cover the table, each with a title and its lines.
 pub data Reader { pages: Frozen<List<(Text, List<Text>)>>, tab: Size = 0 }
@@ -81,10 +83,15 @@ fn refused(refusal: Refusal) -> Problem { Problem { message: changes.explain(ref
 
 pub fn App.open(path: Path) -> App {
   folder.Loaded { sheet: depot, known } = folder.load(path)
-  App.new(path, depot, known)
+  App.new(path, depot, known, folder.stray_papers(path, depot))
 }
 
-pub fn App.new(path: Path, take depot: Sheet, take known: Known = Known.new()) -> App {
+pub fn App.new(
+  path: Path,
+  take depot: Sheet,
+  take known: Known = Known.new(),
+  stray_papers: [Paper] = [],
+) -> App {
   opened = Frozen.of(depot)
   var app = App {
     folder: path,
@@ -96,11 +103,19 @@ pub fn App.new(path: Path, take depot: Sheet, take known: Known = Known.new()) -
   }
 
   app.list_rows_and_columns()
+  if stray_papers.is_empty() {
+    app.file_everything()
+  } else {
+    app.mode = :filling(forms.start_despite(stray_papers, app.known.is_missing()))
+  }
 
-  // The last run may have been stopped between saving the sheet and writing its papers.
-  app.file_papers(app.sheet.lot_positions())
-  app.file_receipts(List.filled_by(app.sheet.payments.size, at => at))
   app
+}
+
+// The last run may have been stopped between saving the sheet and writing its papers.
+fn App.file_everything(edit self) {
+  @file_papers(@sheet.lot_positions())
+  @file_receipts(List.filled_by(@sheet.payments.size, at => at))
 }
 
 // The rows are what a lot can take from: the deliveries, and then the lots that have been weighed.
@@ -383,7 +398,17 @@ fn App.carry_out(edit self, request: Request) {
       @mode = :filling(forms.join(from, to, other))
     :change(change) => @commit(change)
     :undo => @undo()
+    :start => {
+      // The question may have led the clerk to put back another sheet.
+      @check_not_replaced()
+      @file_everything()
+    }
+    :quit => @mode = :quitting
   }
+}
+
+pub fn App.cancel_form(edit self) {
+  @mode = if @mode is :filling(form) and form.purpose is :start { :quitting } else { :browsing }
 }
 
 fn App.selected_source(self) -> Source {

@@ -7,6 +7,7 @@ import ./reports
 import ./sheet { Sheet }
 import ./sheet_file
 import ./slips
+import ./strays { Paper }
 
 // Makes the folder if it's new, and keeps other copies of the program out until the lock is
 // dropped.
@@ -24,6 +25,8 @@ pub type Known {
 }
 
 pub fn Known.new() -> Known { Known {} }
+
+pub fn Known.is_missing(self) -> Bool { @last is none }
 
 pub data Replaced {}
 
@@ -73,9 +76,23 @@ pub fn take_back(folder: Path, kept: Sheet, edit known: Known) {
   known.unsure = none
 }
 
+// Lists the receipts and then the notes that stand in the folder, but not on the sheet.
+pub fn stray_papers(folder: Path, depot: Sheet) -> List<Paper> {
+  papers = io.list_names(folder).filter_map(name => Paper.from_file_name(name))
+  papers.filter(paper => is_stray(folder, depot, paper)).sorted_by(paper => paper.rank())
+}
+
+fn is_stray(folder: Path, depot: Sheet, paper: Paper) -> Bool {
+  details = paper.details_on(depot) else return true
+
+  // One that can't be read is reported when the papers are filed.
+  filed = io.read("{folder}/{paper.stem()}.txt") catch _ { return false }
+  strays.has_other_details(filed.utf8_lossy(), details)
+}
+
 // Makes a lot's dispatch note match the sheet.
 pub fn file_note(folder: Path, depot: Sheet, verdicts: [Verdict], lot: Size) {
-  file_paper(folder, "L{lot + 1}-dispatch-note", reports.dispatch_note(depot, verdicts, lot))
+  file_paper(folder, Paper.note(lot).stem(), reports.dispatch_note(depot, verdicts, lot))
 }
 
 // If it isn't `durable`, a power cut may leave it cut short until the next start writes it again.
@@ -94,7 +111,7 @@ pub fn sync_premium_lists(folder: Path, lots: [Size]) {
 // Makes a receipt match the sheet, from which undo may just have taken its payment.
 pub fn file_receipt(folder: Path, depot: Sheet, at: Size) {
   wanted = if depot.payments.get(at) is some(payment) { slips.receipt(at, payment) } else { none }
-  file_paper(folder, "P{at + 1}-receipt", wanted)
+  file_paper(folder, Paper.receipt(at).stem(), wanted)
 }
 
 // A paper that no longer stands is renamed, and never removed or written over, since it may already

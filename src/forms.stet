@@ -6,6 +6,7 @@ import ./changes { Change }
 import ./drying
 import ./names
 import ./sheet { Delivery, Dispatch, Name, Payment, Sheet, Weighing }
+import ./strays { Paper }
 
 pub table Field | label: Str           | advice: Str {
   farmer        | "Farmer"             | "Type the farmer's name."
@@ -21,6 +22,7 @@ pub table Field | label: Str           | advice: Str {
   payment       | "Payment number"     | "Type the number of one of her payments, such as P12."
   join          | "Join them (y/n)"    | "Type y or n."
   take_back     | "Take it back (y/n)" | "Type y or n."
+  go_on         | "Go on (y/n)"        | "Type y or n."
 }
 
 // What a form is for.
@@ -35,9 +37,10 @@ pub type Purpose =
   | rename(from: Name)
   | join(from: Name, to: Name)
   | undo_payment
+  | start
 
 // What a form's answers ask for.
-pub type Request = nothing | change(Change) | undo
+pub type Request = nothing | change(Change) | undo | start | quit
 
 pub data Answer { field: Field, text: Text = "" }
 
@@ -163,6 +166,22 @@ pub fn undo_payment(number: Size, payment: Payment) -> Form {
   }
 }
 
+pub fn start_despite(papers: [Paper], is_missing: Bool) -> Form {
+  var lines = papers.first_items(3).map(paper => "  {paper}")
+  if papers.size > lines.size { lines.push("  and {papers.size - lines.size} more") }
+  Form {
+    purpose: :start,
+    title: if is_missing {
+      "The sheet is missing"
+    } else {
+      "The sheet may be older than its papers"
+    },
+    question: "The folder has {papers.size.with_noun("paper", "papers")} whose payment or dispatch isn't on the sheet:\n{lines.join("\n")}",
+    answers: [Answer { field: :go_on }],
+    hint: "If you go on, a farmer could be paid twice. No or Esc quits, so that you can put back a newer sheet.json.",
+  }
+}
+
 fn weighing_answers(recorded: Weighing?) -> List<Answer> {
   weighing = recorded else return [Answer { field: :weight }, Answer { field: :moisture }]
   [
@@ -173,12 +192,14 @@ fn weighing_answers(recorded: Weighing?) -> List<Answer> {
 
 // Fails at the first answer that's wrong.
 pub fn Form.request(self) -> Request {
-  // **Only a yes gives leave to join two farmers,** or to take back a payment.
+  // **Only a yes gives leave to join two farmers,** to take back a payment, or to start on a sheet
+  // that may be older than its papers.
   claim if succeeds and result is :change(:rename(from, to, true)) {
     @purpose == :join(from, to) and @answer(:join).lower_ascii() is "y" | "yes"
   }
 
   claim if succeeds and result is :undo { @answer(:take_back).lower_ascii() is "y" | "yes" }
+  claim if succeeds and result is :start { @answer(:go_on).lower_ascii() is "y" | "yes" }
 
   :change(match @purpose {
     :new_delivery => :add_delivery(@delivery())
@@ -196,6 +217,7 @@ pub fn Form.request(self) -> Request {
       date: @date(),
     })
     :undo_payment => return if @is_yes(:take_back) { :undo } else { :nothing }
+    :start => return if @is_yes(:go_on) { :start } else { :quit }
   })
 }
 

@@ -254,6 +254,7 @@ fn type_season(seed: Int) -> Model {
         }
 
         desk = restarted(path)
+        if step >= 200 and desk.state.mode is :filling(_) { _ = desk.press("y\r") }
         earlier.clear()
       }
       1..=3 => {

@@ -89,6 +89,17 @@ test "an older paper that's now worded differently is replaced once, and kept as
   })
 }
 
+test "no or Esc at the question about a missing sheet quits, and writes none" with scenarios {
+  scenarios.run(main, autostart: false, () => {
+    write_file("depot/P1-receipt.txt", "RECEIPT")
+    clerk = start()
+    press(clerk, "", "The sheet is missing")
+    clerk.type_text(each("n\r", desk.escape))
+    expect clerk.wait_for_exit(1s) == 0
+    expect read_file("depot/sheet.json") is none and read_file("depot/P1-receipt.txt") == "RECEIPT"
+  })
+}
+
 test "a damaged sheet is left as it is" with scenarios {
   scenarios.run(main, autostart: false, () => {
     write_file("depot/sheet.json", `{"deliveries":[`)

@@ -32,17 +32,9 @@ pub fn pages(depot: Sheet, verdicts: [Verdict], lot: Size) -> List<Page> {
 
 // Returns none for a lot that hasn't been dispatched.
 pub fn dispatch_note(depot: Sheet, verdicts: [Verdict], lot: Size) -> Text? {
-  :dispatched(weighing, dispatch) = depot.lots[lot].stage else return none
-  details: List<List<Text>> = [
-    ["Date", "{dispatch.date}"],
-    ["From", dispatch.sender],
-    ["To", dispatch.buyer],
-    ["Vehicle", dispatch.vehicle],
-    ["Net weight", "{kg_text(try depot.dispatched_weight(lot))} kg"],
-    ["Moisture", "{weighing.moisture}%"],
-    ["Status", certification.explain(verdicts, lot)],
-  ]
-
+  dispatch = try depot.lots[lot].dispatch()
+  var details = try dispatch_details(depot, lot)
+  details.push(["Status", certification.explain(verdicts, lot)])
   sections: List<Text> = [
     "DISPATCH NOTE FOR LOT L{lot + 1}\n",
     format_table(details, []),
@@ -56,6 +48,18 @@ pub fn dispatch_note(depot: Sheet, verdicts: [Verdict], lot: Size) -> Text? {
   ]
 
   sections.join("\n")
+}
+
+pub fn dispatch_details(depot: Sheet, lot: Size) -> List<List<Text>>? {
+  :dispatched(weighing, dispatch) = depot.lots[lot].stage else return none
+  [
+    ["Date", "{dispatch.date}"],
+    ["From", dispatch.sender],
+    ["To", dispatch.buyer],
+    ["Vehicle", dispatch.vehicle],
+    ["Net weight", "{kg_text(try depot.dispatched_weight(lot))} kg"],
+    ["Moisture", "{weighing.moisture}%"],
+  ]
 }
 
 // Returns none for a lot with no premium.

@@ -10,14 +10,17 @@ import ./sheet { Payment }
 // change to the sheet can alter it.
 pub fn receipt(at: Size, payment: Payment) -> Text? {
   if payment.is_canceled { return none }
-  details: List<List<Text>> = [
+  details = payment_details(payment)
+  "RECEIPT FOR PAYMENT P{at + 1}\n\n{format_table(details, [])}\nReceived by ______________________\n"
+}
+
+pub fn payment_details(payment: Payment) -> List<List<Text>> {
+  [
     ["Date", "{payment.date}"],
     ["Paid to", payment.name_on_receipt()],
     ["Amount", "GHS {cedis_text(payment.amount)}"],
     ["Still owed", "GHS {cedis_text(payment.was_owed - payment.amount)}"],
   ]
-
-  "RECEIPT FOR PAYMENT P{at + 1}\n\n{format_table(details, [])}\nReceived by ______________________\n"
 }
 
 pub fn payday_list(everyone: [Account], today: Date) -> Text {

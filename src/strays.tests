@@ -78,6 +78,47 @@ test "receipts are named before notes, and no paper changes before yes" {
 
 test "a new, empty folder asks nothing" { expect not is_asking(restarted()) }
 
+test "papers are named by number, and no other file counts" {
+  for stem in [
+    "P10-receipt", "P9-receipt", "L10-dispatch-note", "L2-dispatch-note", "L11-dispatch-note",
+  ] {
+    io.save("./{stem}.txt", "")
+  }
+
+  for stem in [
+    "canceled-2-P1-receipt", "L1-premium", "P01-receipt", "P0-receipt", "L1-receipt",
+    "P1-receipt copy", "-", "Ɛ1-receipt",
+  ] {
+    io.save("./{stem}.txt", "")
+  }
+
+  var desk = restarted()
+  screen = desk.press("")
+  expect named(screen) == ["P9's receipt", "P10's receipt", "L2's dispatch note"]
+  expect shows(screen, "5 papers") and shows(screen, "and 2 more")
+}
+
+test "a paper that's only written on or cut short is replaced with no question" {
+  enter("f{pay}\r\r")
+  name = each("P1-receipt.txt", "L1-dispatch-note.txt")
+  whole = io.read_text("./{name}")
+  edits = ["Seen\n{whole}Signed", whole.replace("\n", "\r\n")]
+    + List.filled_by(130, size => Text(whole[..size]))
+  edited = edits[each(0..edits.size)]
+  io.save("./{name}", edited)
+  expect not is_asking(restarted())
+  expect io.read_text("./{name}") == whole and io.read_text("./canceled-{name}") == edited
+}
+
+test "yes is refused if the right sheet was put back during the question" {
+  enter("")
+  put_back(undispatched())
+  var desk = restarted()
+  put_back(one_premium())
+  files = folder_contents()
+  expect shows(desk.press("y\r"), "Quit and start again,") and folder_contents() == files
+}
+
 // Each payment and dispatch, worked out from the sheet and not from any paper.
 fn events(depot: Sheet, counts_canceled: Bool) -> Set<Text> {
   var found = Set<Text>()

@@ -68,7 +68,7 @@ fn hint(state: App) -> Str {
       "Type to narrow the list, and Ctrl-U for everyone. Enter opens her statement."
     :browsing => "Move with the arrows, and type the kilograms that a lot takes. Press ? for help."
     :reading(_) => "Up and Down scroll. Left and Right turn the page."
-    :typing(_) | :stopped(_) | :filling(_) => ""
+    :typing(_) | :stopped(_) | :filling(_) | :quitting => ""
   }
 }
 
@@ -92,9 +92,10 @@ fn handle_keys(edit state: App, today: Date) {
     }
     :filling(form) => match form_dialog(edit form) {
       :submitted => if state.submit() is some(wrong) { ui.focus(wrong.name) }
-      :canceled => state.mode = :browsing
+      :canceled => state.cancel_form()
       :open => {}
     }
+    :quitting => ui.quit()
   }
 }
 
