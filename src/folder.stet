@@ -123,6 +123,15 @@ fn file_paper(
   durable: Bool = true,
   may_be_cut_short: Bool = false,
 ) {
+  // **A paper is written only where there's none,** unless the one there is cut short.
+  claim before io.save(_) {
+    last read_if_there(_) returned none
+      or io.rename_new returned _
+      or (may_be_cut_short and is_part_written returned true)
+  }
+
+  claim never uses files except [files.read, io.save, io.rename_new]
+
   path: Path = "{folder}/{name}.txt"
   if read_if_there(path) is some(filed) {
     if wanted is some(text) and filed == text.bytes { return }

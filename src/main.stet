@@ -19,6 +19,16 @@ data Options { folder: cli.File? }
 
 Options is cli.Cli { folder as "FOLDER" }
 
+// Nothing else changes a file, so there's no way around the claims on saving and filing.
+claim never uses files except [
+  files.read,
+  io.sync_all,
+  folder.lock,
+  folder.save,
+  folder.file_paper,
+  folder.write_out,
+]
+
 // How long the program has to finish after a signal such as SIGTERM.
 const time_to_stop = 5s
 
