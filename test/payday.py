@@ -2,12 +2,14 @@
 """Pays farmers in a season of 20,000 deliveries, in 800 lots that each take the last one's remainder.
 
 Every lot has a premium, and the accounts have to agree with the 800 lists when they're added up.
-Then the farmer who's in every lot has her name corrected, and is joined to another.
+Then the farmer who's in every lot has her name corrected, and is joined to another. Last, the
+sheet from before her payments is put back.
 """
 import glob
 import os
 import random
 import re
+import shutil
 from collections import Counter
 
 from clerk import open_sheet, start_program
@@ -35,6 +37,7 @@ for number in range(1, 801):
 # The first farmer has a trace in every lot, and so the slowest statement.
 first = deliveries[0]["farmer"]
 with open_sheet(deliveries, lots) as press:
+    shutil.copy("depot/sheet.json", "backup.json")
     assert press("f", "800,000.00") < 2
     assert press(f"{first}\r", "FARMER'S STATEMENT") < 2
     press(f"{F2}\x151\r\r", "P1-receipt.txt")
@@ -98,3 +101,14 @@ assert read("L*-note.txt") + read("P*-receipt.txt") == fixed
 earned = signed_for(read("L*-premium.txt"))
 assert sum(earned.values()) == 79_990_000 and not {first, "Abena"} & earned.keys()
 assert signed_for(read("payday-*.txt")) == earned - Counter(Farmer001=paid)
+
+with start_program() as (press, _):
+    shutil.copy("backup.json", "depot/sheet.json")
+    files = read("*")
+    press("l", "Quit and start again")
+
+assert read("*") == files
+with start_program() as (press, _):
+    press("", "P2's receipt")
+    assert read("*") == files
+    press("y\r", "new delivery")
