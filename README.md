@@ -44,7 +44,25 @@ It needs a terminal of at least 80 columns. `?` explains every key. To try it:
 
 Each change is saved at once in the folder's `sheet.json`, and `u` undoes it. The papers to print are
 beside that, as `L1-dispatch-note.txt`, `L1-premium.txt` and `P1-receipt.txt`. Those that F4 writes,
-such as `payday-2027-01-08.txt` and `statement-Ama-Mensah.txt`, aren't kept up to date.
+such as `payday-2027-01-08.txt` and `statement-Ama-Mensah.txt`, aren't kept up to date. A note, list
+or receipt that's withdrawn or replaced is kept, as `canceled-L1-premium.txt`, and then
+`canceled-2-L1-premium.txt` and so on.
+
+`u` asks before it takes back a payment. If what you type in a cell is refused, the table ignores your
+keys until you press Esc.
+
+## Putting back an earlier sheet
+Quit first, and then copy it over `sheet.json`. If the program is open, it refuses every change, undo
+and F4 until you start it again. It looks just before each save, so a sheet that's replaced at the very
+moment of saving can still be written over.
+
+If the folder has a receipt or a dispatch note whose payment or dispatch isn't on the sheet, each start
+says so, and asks whether to go on. Those papers are all that it goes by, so it can't notice an older
+or missing sheet when:
+- It lacks only other things: deliveries, lots, weighings, premiums, or corrections of those or of names.
+- It still has a payment or a dispatch that was later canceled or undone. That paper is filed again.
+- It has a payment as canceled, which undo later brought back. That receipt is canceled again.
+- The later receipts and notes have left the folder, as when the whole folder is put back.
 
 ## What's proved
 The proofs cover the records, and the figures that are worked out from them. They don't rule out a
@@ -100,7 +118,13 @@ The rules:
   deliveries", and that drops no weight or money. A delivery or a lot with half a gram or more keeps
   its own line, and so does a share of a pesewa or more. That the rest are put together is only tested.
 - **Saving.** A changed sheet is shown only after a save has been written and synced without an
-  error. What that save writes, and where, is only tested, as is filing the papers.
+  error. A save goes ahead only after a read that found no file, or bytes that the run remembers. That
+  those are what it last read or wrote is only tested, as is what a save writes, and where.
+- **Filing.** A note, premium list or receipt is written only after finding none there, renaming the
+  one there, or judging it to be cut short. No paper is removed, or renamed over another file. The
+  files' names, that judgment, and what survives a power cut are only tested.
+- **Questions.** Only y or yes counts as agreeing to take back a payment, or to start on a sheet that may
+  be older than its papers. That those questions are asked when they should be is only tested.
 
 ## What's only tested
 These are compared with a plain model (src/model.tests) over random seasons:
@@ -108,7 +132,7 @@ These are compared with a plain model (src/model.tests) over random seasons:
   cause that's named for a lot that isn't certified, and seasons where each lot takes the last one's
   remainder.
 - The table and the filed papers after every entry, when a season is typed at the keyboard with undo,
-  restarts and a return to a backup. A paper that's replaced has to be kept as canceled.
+  restarts and a return to a backup. Every paper that's replaced has to stay, as canceled.
 - That a note's text doesn't change, that a saved sheet reads back, and that names match whatever
   their capitals.
 - The message after a weighing.
@@ -132,7 +156,13 @@ These are tested in other ways:
 - A name is tried with every kind of space and invisible character, and in the table at every width.
 - An older version's folder opens, and just the papers that are now worded differently are replaced.
 - Layout, moving about, hiding, messages and who gets an odd pesewa have examples.
-- Typed kilograms go only into the cell where they began, whichever two keys follow.
+- Typed kilograms go only into the cell where they began, whichever two keys follow. After each kind
+  of refusal there, every key of the table is tried, and has to do nothing.
+- Random keys in the table take back no payment without a yes, and touch neither a sheet that was put
+  back nor its papers.
+- Over random entries and power cuts, every paper that was ever filed has to stay in the folder.
+- Every earlier sheet of a random day is put back, and the start has to count just the payments and
+  dispatches that it lacks.
 - Saving is tried with a kill, a failing disk and a second copy of the program. A change that's refused
   has to be out of the file, or the clerk warned that it may not be. After a crash while paying, the
   payment has a receipt just if it's on the sheet. After a power cut that follows correcting a name,
