@@ -15,6 +15,7 @@ pub const left = "\x1b[D"
 pub const right = "\x1b[C"
 pub const page_up = "\x1b[5~"
 pub const page_down = "\x1b[6~"
+pub const shift_tab = "\x1b[Z"
 pub const clear = "\x15"  // Ctrl-U empties a field.
 pub const escape = "\x1b"
 pub const pay = "\x1bOQ"             // F2

@@ -248,3 +248,20 @@ test "a premium list that can't be replaced is reported, and is replaced at the 
   _ = restarted()
   expect shows(paper("L1-premium"), "Kofi Badu")
 }
+
+test "only her own premium lists are replaced, and undo brings back what they first said" {
+  var depot = sheet_of([("Ama", 100), ("Kofi", 100)])
+  for at in 0..2 {
+    add_weighed_lot(edit depot, [(:delivery(at), 100)], 100)
+    depot.dispatch(at, sheet.Dispatch { ..samples.to_tema(), premium: 500 })
+  }
+
+  var desk = desk_with(depot)
+  (amas, kofis) = (paper("L1-premium"), paper("L2-premium"))
+  _ = desk.press("f{rename_to("Ama Badu")}")
+  expect canceled_papers() == ["canceled-L1-premium.txt"] and paper("L2-premium") == kofis
+  _ = desk.press(undo)
+  expect canceled_papers() == ["canceled-2-L1-premium.txt", "canceled-L1-premium.txt"]
+  expect shows(paper("canceled-2-L1-premium"), "Ama Badu")
+  expect paper("L1-premium") == amas and paper("L2-premium") == kofis
+}

@@ -1,7 +1,7 @@
 // A sheet that's put back while the program is open.
 import io
 import system { FakeDisk }
-import ./desk { folder_contents, pay, put_back, restarted, shows }
+import ./desk { folder_contents, pay, put_back, restarted, shows, write_out }
 import ./folder
 import ./samples { delivery, one_premium }
 import ./sheet { Sheet }
@@ -76,4 +76,15 @@ test "what a failed save leaves in the file isn't taken for a sheet that was put
   Fs.failing_calls = []
   expect desk.press("l").contains("is ready to fill.")
   expect folder.load(".").sheet == desk.state.sheet.value
+}
+
+test "with a folder in the sheet's place, nothing is recorded or written out" {
+  put_back(one_premium())
+  var desk = restarted()
+  io.remove("./sheet.json")
+  io.make_folders("./sheet.json")
+  expect desk.press("l").contains("Not recorded, as it can't be saved")
+  expect desk.state.sheet.lots.size == 1
+  expect desk.press("f{write_out}").contains("Not done, as the sheet can't be read")
+  expect not io.list_names(".").any(name => name.starts_with("payday"))
 }

@@ -113,3 +113,13 @@ pub fn partly_paid() -> Sheet {
   depot.pay(payment("Kofi Boateng", 310, 310))
   depot
 }
+
+// L1 makes 1,000,000 kg of Ama's 0.01, and L2 is sent with 0.01 kg of that, which is all gain.
+pub fn all_gain() -> Sheet {
+  var depot = Sheet.new()
+  depot.add_delivery(delivery("Ama", 0.01, 7.5))
+  add_weighed_lot(edit depot, [(:delivery(0), 0.01)], 1_000_000)
+  add_weighed_lot(edit depot, [(:lot(0), 0.01)], 0.01)
+  depot.dispatch(1, to_tema())
+  depot
+}

@@ -161,3 +161,16 @@ test "whichever earlier sheet is put back, a start counts just the payments and 
     }
   }
 }
+
+test "a receipt whose amount was edited brings the question once, and is kept as canceled" {
+  enter("f{pay}\r\r")
+  first = io.read_text("./P1-receipt.txt")
+  edited = first.replace("GHS 500.00", "GHS 600.00")
+  io.save("./P1-receipt.txt", edited)
+  var desk = restarted()
+  screen = desk.press("")
+  expect shows(screen, older) and named(screen) == ["P1's receipt"]
+  _ = desk.press("y\r")
+  expect io.read_text("./P1-receipt.txt") == first
+  expect io.read_text("./canceled-P1-receipt.txt") == edited and not is_asking(restarted())
+}

@@ -3,7 +3,7 @@ import io
 import random
 import system { FakeDisk }
 import ./app { App }
-import ./desk { Desk, clear, down, escape, home, left, pay, right, shows, undo }
+import ./desk { Desk, cancel_payment, clear, down, escape, home, left, pay, right, shows, undo }
 import ./folder
 import ./samples { one_premium }
 
@@ -68,4 +68,12 @@ test "in the table, a key that does nothing leaves the last message showing" {
 test "a key that does something clears the last message" {
   var desk = paid_desk()
   expect not desk.press("l{each(down, left, "h", "5", "n", "f", "?")}").contains("ready to fill")
+}
+
+test "u asks nothing before it brings back a canceled payment" {
+  var desk = paid_desk()
+  _ = desk.press("f{cancel_payment}\r{escape}")
+  expect not io.exists("./P1-receipt.txt")
+  expect shows(desk.press("u"), "Undone: P1,") and desk.state.mode is :browsing and is_paid()
+  expect shows(desk.press("u"), question)
 }

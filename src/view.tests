@@ -4,7 +4,7 @@ import unicode
 import ./certification
 import ./desk {
   Desk, cancel_payment, clear, down, escape, folder_contents, home, left, page_down, page_up, pay,
-  put_back, rename, restarted, right, shows, undo, write_out,
+  put_back, rename, restarted, right, shift_tab, shows, undo, write_out,
 }
 import ./folder
 import ./reports
@@ -481,4 +481,52 @@ test "redrawing with Ctrl-L keeps the last message" {
   var desk = empty_desk()
   screen = desk.press("l\x0c")
   expect screen.contains("L1 is ready to fill.") and shows(screen, "Stage │ empty")
+}
+
+test "a date that doesn't exist leaves its form open" {
+  var desk = empty_desk()
+  screen = desk.press("nAma\r100\r7.5\ry\r{clear}2027-02-30\r")
+  expect shows(screen, "New delivery") and shows(screen, "Type a date such as 2027-01-31.")
+  expect desk.state.sheet.deliveries.is_empty()
+  expect shows(desk.press("{clear}2027-02-28\r"), "D1 is 100.00 kg from Ama,")
+  expect "{desk.state.sheet.deliveries[0].date}" == "2027-02-28"
+}
+
+test "a lot's row can't be corrected or struck out" {
+  var desk = Desk { state: App.new(".", samples.one_premium()) }
+  expect shows(desk.press("{down}{down}{each("e", "x")}"), "That row is a lot, not a delivery.")
+  expect desk.state.mode is :browsing and desk.state.sheet.value == samples.one_premium()
+}
+
+test "a dispatch starts with the last one's depot, and needs a buyer of its own" {
+  var desk = sample_desk()
+  screen = desk.press("dSefwi\rTema\r\r\r{right}w148\r7.5\rd")
+  expect shows(screen, "Dispatch L2") and shows(screen, "From (depot) Sefwi │")
+  expect shows(screen, "To (buyer) │")
+  refused = desk.press("\r\r\r\r")
+  expect shows(refused, "Dispatch L2") and shows(refused, "Type who the lot is going to.")
+  expect not io.exists("./L2-dispatch-note.txt")
+}
+
+test "in the last lot Tab records a cell and stays there, and Shift-Tab does nothing" {
+  (key, row) = each(("\t", "48.00 │ 2.00"), (shift_tab, "38.00 │ 12.00"))
+  var desk = empty_desk()
+  expect shows(desk.press("nAma\r50\r7.5\ry\r\rl1{key}2\r"), "D1 Ama 50.00 7.5% yes {row}")
+}
+
+const nobody_to_pay = "Nothing in this lot can be traced to a farmer."
+
+test "a lot with nothing traced to a farmer takes no premium" {
+  var desk = Desk { state: App.new(".", samples.all_gain()) }
+  expect shows(desk.press("{right}p"), nobody_to_pay) and desk.state.mode is :browsing
+}
+
+test "a premium that an edited file puts on such a lot is nobody's" {
+  var depot = samples.all_gain()
+  depot.set_premium(1, 100)
+  put_back(depot)
+  var desk = restarted()
+  list = io.read_text("./L2-premium.txt")
+  expect shows(list, nobody_to_pay) and not list.contains("_")
+  expect shows(desk.press("f"), "Total for everyone 0.01 0.00 0.00 0.00")
 }
