@@ -11,11 +11,12 @@ import ./earnings { Earnings }
 import ./folder { Known }
 import ./forms { Field, Form, Request }
 import ./names
+import ./paper { Paper }
 import ./premium
 import ./reports { Page }
 import ./sheet { Delivery, Refusal, Sheet, Source }
 import ./slips
-import ./strays { Paper }
+import ./strays
 
 const help: Str = embed "help.txt"
 
@@ -83,7 +84,7 @@ fn refused(refusal: Refusal) -> Problem { Problem { message: changes.explain(ref
 
 pub fn App.open(path: Path) -> App {
   folder.Loaded { sheet: depot, known } = folder.load(path)
-  App.new(path, depot, known, folder.stray_papers(path, depot))
+  App.new(path, depot, known, strays.find(path, depot))
 }
 
 pub fn App.new(

@@ -4,6 +4,7 @@ import ./amounts { Premium, Weight, cedis_text, kg_text, pesewas_text }
 import ./certification
 import ./drying
 import ./names
+import ./paper { Paper }
 import ./sheet { Delivery, Dispatch, Name, Payment, Refusal, Sheet, Source, Weighing }
 
 pub type Change =
@@ -49,12 +50,15 @@ pub fn Change.describe(self, after: Sheet) -> Text {
     :weigh(lot, _) => describe_weighing(after, lot)
     :reopen(lot) => "L{lot + 1} is open again, and will have to be weighed."
     :dispatch(lot, dispatch) =>
-      "L{lot + 1} is dispatched to {dispatch.buyer}. Print L{lot + 1}-dispatch-note.txt."
+      "L{lot + 1} is dispatched to {dispatch.buyer}. {ask_to_print(:note(lot))}"
     :cancel_dispatch(lot) => "The dispatch of L{lot + 1} is canceled."
     :set_premium(lot, premium) if premium == 0 => "L{lot + 1} has no premium."
     :set_premium(lot, premium) =>
-      "GHS {cedis_text(premium)} is divided among the farmers. Print L{lot + 1}-premium.txt."
-    :pay(payment) => "{payment.farmer} is paid GHS {cedis_text(payment.amount)}. Print P{after.payments.size}-receipt.txt."
+      "GHS {cedis_text(premium)} is divided among the farmers. {ask_to_print(:premium_list(lot))}"
+    :pay(payment) => {
+      receipt = Paper.receipt(after.payments.size - 1)
+      "{payment.farmer} is paid GHS {cedis_text(payment.amount)}. {ask_to_print(receipt)}"
+    }
     :cancel_payment(at) => {
       payment = after.payments[at]
       "P{at + 1}, of GHS {cedis_text(payment.amount)} to {payment.farmer}, is canceled."
@@ -62,6 +66,8 @@ pub fn Change.describe(self, after: Sheet) -> Text {
     :rename(from, to, _) => "{from} is now {to}."
   }
 }
+
+fn ask_to_print(paper: Paper) -> Text { "Print {paper.file_name()}." }
 
 // A name that's misspelled would be paid as another farmer, so this points out a new one.
 fn describe_delivery(depot: Sheet, at: Size) -> Text {

@@ -3,11 +3,11 @@ import io
 import unicode
 import ./certification { Verdict }
 import ./earnings { Payout }
+import ./paper { Paper }
 import ./reports
 import ./sheet { Sheet }
 import ./sheet_file
 import ./slips
-import ./strays { Paper }
 
 // Makes the folder if it's new, and keeps other copies of the program out until the lock is
 // dropped.
@@ -76,82 +76,60 @@ pub fn take_back(folder: Path, kept: Sheet, edit known: Known) {
   known.unsure = none
 }
 
-// Lists the receipts and then the notes that stand in the folder, but not on the sheet.
-pub fn stray_papers(folder: Path, depot: Sheet) -> List<Paper> {
-  papers = io.list_names(folder).filter_map(name => Paper.from_file_name(name))
-  papers.filter(paper => is_stray(folder, depot, paper)).sorted_by(paper => paper.rank())
-}
-
-fn is_stray(folder: Path, depot: Sheet, paper: Paper) -> Bool {
-  details = paper.details_on(depot) else return true
-
-  // One that can't be read is reported when the papers are filed.
-  filed = io.read("{folder}/{paper.stem()}.txt") catch _ { return false }
-  strays.has_other_details(filed.utf8_lossy(), details)
-}
-
 // Makes a lot's dispatch note match the sheet.
 pub fn file_note(folder: Path, depot: Sheet, verdicts: [Verdict], lot: Size) {
-  file_paper(folder, Paper.note(lot).stem(), reports.dispatch_note(depot, verdicts, lot))
+  file_paper(folder, :note(lot), reports.dispatch_note(depot, verdicts, lot))
 }
 
 // If it isn't `durable`, a power cut may leave it cut short until the next start writes it again.
 pub fn file_premium_list(folder: Path, depot: Sheet, lot: Size, payout: Payout, durable: Bool) {
   wanted = reports.premium_list(depot, lot, payout)
-  file_paper(folder, "L{lot + 1}-premium", wanted, durable, may_be_cut_short: true)
+  file_paper(folder, :premium_list(lot), wanted, durable)
 }
 
 // A list can't be written again once it's canceled, so it has to be on the disk by then. This waits
 // just once, for lists that are about to be replaced by ones that aren't `durable`.
 pub fn sync_premium_lists(folder: Path, lots: [Size]) {
-  paths: List<Path> = lots.map(lot => "{folder}/L{lot + 1}-premium.txt")
+  paths: List<Path> = lots.map(lot => path_of(folder, :premium_list(lot)))
   io.sync_all(paths)
 }
 
 // Makes a receipt match the sheet, from which undo may just have taken its payment.
 pub fn file_receipt(folder: Path, depot: Sheet, at: Size) {
   wanted = if depot.payments.get(at) is some(payment) { slips.receipt(at, payment) } else { none }
-  file_paper(folder, Paper.receipt(at).stem(), wanted)
+  file_paper(folder, :receipt(at), wanted)
 }
 
 // A paper that no longer stands is renamed, and never removed or written over, since it may already
 // have been sent. One that was only cut short has nothing to keep.
-fn file_paper(
-  folder: Path,
-  name: Str,
-  wanted: Text?,
-  durable: Bool = true,
-  may_be_cut_short: Bool = false,
-) {
-  // **A paper is written only where there's none,** unless the one there is cut short.
+fn file_paper(folder: Path, paper: Paper, wanted: Text?, durable: Bool = true) {
+  // **A paper is written only where there's none,** unless a premium list there is cut short.
   claim before io.save(_) {
     last read_if_there(_) returned none
       or io.rename_new returned _
-      or (may_be_cut_short and is_part_written returned true)
+      or (paper is :premium_list(_) and is_part_written returned true)
   }
 
   claim never uses files except [files.read, io.save, io.rename_new]
 
-  path: Path = "{folder}/{name}.txt"
+  path = path_of(folder, paper)
   if read_if_there(path) is some(filed) {
     if wanted is some(text) and filed == text.bytes { return }
-    is_cut_short = may_be_cut_short and wanted is some(text) and is_part_written(filed, text)
-    if not is_cut_short { keep_as_canceled(folder, name, durable) }
+    is_cut_short =
+      paper is :premium_list(_) and wanted is some(text) and is_part_written(filed, text)
+    if not is_cut_short { keep_as_canceled(folder, paper, durable) }
   }
 
   if wanted is some(text) { io.save(path, text, durable) }
 }
 
-fn keep_as_canceled(folder: Path, name: Str, durable: Bool) {
-  path: Path = "{folder}/{name}.txt"
-  var kept: Path = "{folder}/canceled-{name}.txt", number = 1
-  while io.exists(kept) {
-    number += 1
-    kept = "{folder}/canceled-{number}-{name}.txt"
-  }
-
-  io.rename_new(path, kept, durable)
+fn keep_as_canceled(folder: Path, paper: Paper, durable: Bool) {
+  var number = 1
+  while io.exists("{folder}/{paper.canceled_name(number)}") { number += 1 }
+  io.rename_new(path_of(folder, paper), "{folder}/{paper.canceled_name(number)}", durable)
 }
+
+fn path_of(folder: Path, paper: Paper) -> Path { "{folder}/{paper.file_name()}" }
 
 // What didn't reach the disk is missing, or reads as zeros.
 fn is_part_written(filed: [u8], whole: [u8]) -> Bool {

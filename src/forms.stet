@@ -5,8 +5,8 @@ import ./amounts { Cash, Cedis, Premium, cedis_text, kg_text }
 import ./changes { Change }
 import ./drying
 import ./names
+import ./paper { Paper }
 import ./sheet { Delivery, Dispatch, Name, Payment, Sheet, Weighing }
-import ./strays { Paper }
 
 pub table Field | label: Str           | advice: Str {
   farmer        | "Farmer"             | "Type the farmer's name."

@@ -1,58 +1,40 @@
 // A stray is a receipt or a dispatch note whose payment or dispatch isn't on the sheet. It's a sign
 // that the sheet is older than its papers.
+import io
 import unicode { format_table }
+import ./paper { Paper }
 import ./reports
 import ./sheet { Sheet }
 import ./slips
 
-// By the position of its payment or lot.
-pub type Paper = receipt(Size) | note(Size)
-
-pub Paper is Shown {
-  fn text(self) -> Text {
-    match self {
-      :receipt(at) => "P{at + 1}'s receipt"
-      :note(lot) => "L{lot + 1}'s dispatch note"
-    }
-  }
+// Lists the receipts and then the notes that stand in the folder, but not on the sheet.
+pub fn find(folder: Path, depot: Sheet) -> List<Paper> {
+  papers = io.list_names(folder).filter_map(name => Paper.from_file_name(name))
+  papers.filter(paper => is_stray(folder, depot, paper)).sorted_by(paper => paper.rank())
 }
 
-// Sorts the receipts before the notes, and each by number.
-pub fn Paper.rank(self) -> (Int, Size) {
-  match self {
-    :receipt(at) => (0, at)
-    :note(lot) => (1, lot)
-  }
+fn is_stray(folder: Path, depot: Sheet, paper: Paper) -> Bool {
+  if paper is :premium_list(_) { return false }
+  details = details_on(depot, paper) else return true
+
+  // One that can't be read is reported when the papers are filed.
+  filed = io.read("{folder}/{paper.file_name()}") catch _ { return false }
+  has_other_details(filed.utf8_lossy(), details)
 }
 
-// Its file's name, without the .txt.
-pub fn Paper.stem(self) -> Text {
-  match self {
-    :receipt(at) => "P{at + 1}-receipt"
-    :note(lot) => "L{lot + 1}-dispatch-note"
-  }
-}
-
-// Returns none for any other file, such as a paper that's canceled.
-pub fn Paper.from_file_name(name: Str) -> Paper? {
-  code = name.bytes.cut('-').0
-  number = try Size.of(try code.slice(1, code.size)?.parse_digits(10))
-  at = try Size.of(number - 1)
-  [Paper.receipt(at), Paper.note(at)].first_where(paper => name == "{paper.stem()}.txt")
-}
-
-// The rows at its top, each a label and a value. Returns none if the sheet has no payment or
+// The rows at a paper's top, each a label and a value. Returns none if the sheet has no payment or
 // dispatch with its number.
-pub fn Paper.details_on(self, depot: Sheet) -> List<List<Text>>? {
-  match self {
+fn details_on(depot: Sheet, paper: Paper) -> List<List<Text>>? {
+  match paper {
     :receipt(at) => slips.payment_details(try depot.payments.get(at))
     :note(lot) => if lot < depot.lots.size { reports.dispatch_details(depot, lot) } else { none }
+    :premium_list(_) => panic("a premium list is never a stray")
   }
 }
 
 // A number can be used again, so a paper with other details is for another payment or dispatch. One
 // that only lacks some has been edited or cut short.
-pub fn has_other_details(filed: Str, details: [List<Text>]) -> Bool {
+fn has_other_details(filed: Str, details: [List<Text>]) -> Bool {
   whole_lines = filed[..(filed.find_last('\n') else 0)].lines()
   details.any(row => {
     line = whole_lines.first_where(line => line.cut_text("  ").0 == row[0]) else return false
