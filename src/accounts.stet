@@ -2,6 +2,7 @@
 import ./amounts { Kg, Pesewas }
 import ./earnings { Earnings, shared_out }
 import ./names
+import ./positions
 import ./sheet { Delivery, Name, Payment, Sheet }
 
 // `key` is the same for every spelling of the farmer's name.
@@ -131,9 +132,7 @@ spec fn has_added(before: ByKey, after: ByKey, payments: [Payment]) -> Bool {
 
 // Returns the positions of a farmer's payments, including those that are canceled.
 pub fn payments_to(depot: Sheet, key: Str) -> List<Size> {
-  List<Size>
-    .filled_by(depot.payments.size, at => at)
-    .filter(at => names.key(depot.payments[at].farmer) == key)
+  positions.matching(depot.payments, payment => names.key(payment.farmer) == key)
 }
 
 // The overpaid are apart from the owed, so that one farmer's excess never hides another's due.

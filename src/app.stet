@@ -12,6 +12,7 @@ import ./folder { Known }
 import ./forms { Field, Form, Request }
 import ./names
 import ./paper { Paper }
+import ./positions
 import ./premium
 import ./reports { Page }
 import ./sheet { Delivery, Refusal, Sheet, Source }
@@ -116,7 +117,7 @@ pub fn App.new(
 // The last run may have been stopped between saving the sheet and writing its papers.
 fn App.file_everything(edit self) {
   @file_papers(@sheet.lot_positions())
-  @file_receipts(List.filled_by(@sheet.payments.size, at => at))
+  @file_receipts(positions.up_to(@sheet.payments.size))
 }
 
 // The rows are what a lot can take from: the deliveries, and then the lots that have been weighed.
@@ -196,8 +197,7 @@ fn App.replace_sheet(edit self, take next: Sheet, message: Str) {
   changed = next.lot_positions().filter(
     lot => lot >= @sheet.lots.size or next.lots[lot].dispatch() != @sheet.lots[lot].dispatch()
   )
-  receipts = List<Size>
-    .filled_by(max(next.payments.size, @sheet.payments.size), at => at)
+  receipts = positions.up_to(max(next.payments.size, @sheet.payments.size))
     .filter(at => next.payments.get(at) != @sheet.payments.get(at))
   renamed = next.lots_named_unlike(@sheet.value)
   earned = @earnings.value.after(next, renamed)

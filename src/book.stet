@@ -3,6 +3,7 @@ import time { Date }
 import ./accounts { Account }
 import ./earnings { Earnings }
 import ./names
+import ./positions
 import ./sheet { Name, Sheet }
 import ./statement
 
@@ -31,9 +32,7 @@ pub fn Book.new(depot: Sheet, earnings: Earnings) -> Book {
 // Returns the positions of the accounts that match what's typed.
 pub fn Book.narrowed(self) -> List<Size> {
   part = names.key(@typed)
-  List<Size>
-    .filled_by(@accounts.size, at => at)
-    .filter(at => @accounts.value[at].key.contains(part))
+  positions.matching(@accounts.value, account => account.key.contains(part))
 }
 
 pub fn Book.selected(self) -> Account? { @accounts.value[try @narrowed().get(@cursor)] }

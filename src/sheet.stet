@@ -4,6 +4,7 @@ part proofs/sheet
 import time { Date }
 import ./amounts { Cash, Cedis, Kg, Moisture, Premium, Weight }
 import ./names
+import ./positions
 
 pub type Name = Text where not it.is_blank()
 
@@ -350,7 +351,7 @@ pub fn Sheet.namesake(self, from: Name, to: Name) -> Name? {
   )?.farmer else @payments.first_where(other => names.key(other.farmer) == key)?.farmer
 }
 
-pub fn Sheet.lot_positions(self) -> List<Size> { List.filled_by(@lots.size, at => at) }
+pub fn Sheet.lot_positions(self) -> List<Size> { positions.up_to(@lots.size) }
 
 // Lists every lot, each after all those that it takes from.
 pub fn Sheet.mixing_order(self) -> List<Size> {

@@ -3,6 +3,7 @@ import ./amounts { Kg }
 import ./drying { Milligrams }
 import ./makeup
 import ./names
+import ./positions
 import ./sheet { Sheet, Source }
 
 pub data Whereabouts {
@@ -20,7 +21,7 @@ pub fn of_farmer(depot: Sheet, key: Str) -> Whereabouts {
   is_hers = depot.deliveries.map(
     delivery => not delivery.is_struck_out and names.key(delivery.farmer) == key
   )
-  deliveries = List<Size>.filled_by(is_hers.size, at => at).filter(at => is_hers[at])
+  deliveries = positions.matching(is_hers, hers => hers)
   (held, lost) = follow(depot, deliveries)
 
   var at_depot: Milligrams = 0
