@@ -8,11 +8,11 @@ import ./book { Book }
 import ./certification { Verdict }
 import ./changes { Change }
 import ./earnings { Earnings }
+import ./filing { Outdated }
 import ./folder { Known }
 import ./forms { Field, Form, Request }
 import ./names
 import ./paper { Paper }
-import ./positions
 import ./premium
 import ./reports { Page }
 import ./sheet { Delivery, Refusal, Sheet, Source }
@@ -115,10 +115,7 @@ pub fn App.new(
 }
 
 // The last run may have been stopped between saving the sheet and writing its papers.
-fn App.file_everything(edit self) {
-  @file_papers(@sheet.lot_positions())
-  @file_receipts(positions.up_to(@sheet.payments.size))
-}
+fn App.file_everything(edit self) { @file_papers(Outdated.all(@sheet.value)) }
 
 // The rows are what a lot can take from: the deliveries, and then the lots that have been weighed.
 fn App.list_rows_and_columns(edit self) {
@@ -193,14 +190,8 @@ fn App.replace_sheet(edit self, take next: Sheet, message: Str) {
     fail Problem { message: "Not recorded, as it can't be saved: {e}" }
   }
 
-  // A new lot's number can have papers already, if an older sheet was put back.
-  changed = next.lot_positions().filter(
-    lot => lot >= @sheet.lots.size or next.lots[lot].dispatch() != @sheet.lots[lot].dispatch()
-  )
-  receipts = positions.up_to(max(next.payments.size, @sheet.payments.size))
-    .filter(at => next.payments.get(at) != @sheet.payments.get(at))
-  renamed = next.lots_named_unlike(@sheet.value)
-  earned = @earnings.value.after(next, renamed)
+  outdated = Outdated.between(@sheet.value, next)
+  earned = @earnings.value.after(next, outdated.renamed_lots)
   excess = accounts.new_excess(@sheet.value, @earnings.value, next, earned)
   if edit @book is some(open) { open.refresh(@sheet.value, next, earned) }
   @verdicts = certification.judge(next)
@@ -208,9 +199,7 @@ fn App.replace_sheet(edit self, take next: Sheet, message: Str) {
   @sheet = Frozen.of(next)
   @notice = :done(message)
   @list_rows_and_columns()
-  @file_papers(changed)
-  @file_papers(renamed, is_renaming: true)
-  @file_receipts(receipts)
+  @file_papers(outdated)
   if excess is some(found) { @notice.add_line(changes.describe_excess(found)) }
 }
 
@@ -222,49 +211,9 @@ fn App.check_not_replaced(edit self) {
   }
 }
 
-// The sheet is saved by now, so a failure here undoes nothing. A renaming changes no note, and too
-// many premium lists to wait for the disk at each.
-fn App.file_papers(edit self, lots: [Size], is_renaming: Bool = false) {
-  if is_renaming {
-    folder.sync_premium_lists(@folder, lots) catch e {
-      @notice = :problem(
-        "The sheet is saved, but her premium lists are out of date until the next start: {e}"
-      )
-      return
-    }
-  }
-
-  for lot in lots {
-    {
-      if not is_renaming { folder.file_note(@folder, @sheet.value, @verdicts, lot) }
-      folder.file_premium_list(
-        @folder,
-        @sheet.value,
-        lot,
-        @earnings.payouts[lot].value,
-        durable: not is_renaming,
-      )
-    } catch e {
-      @notice = :problem(
-        "The sheet is saved, but L{lot + 1}'s papers are out of date until the next start: {e}"
-      )
-    }
-  }
-}
-
-fn App.file_receipts(edit self, payments: [Size]) {
-  for at in payments {
-    folder.file_receipt(@folder, @sheet.value, at) catch e {
-      // A start leaves alone the receipt of a payment that isn't on the sheet.
-      state = if at < @sheet.payments.size {
-        "is out of date until the next start"
-      } else {
-        "has to be removed by hand"
-      }
-
-      @notice = :problem("The sheet is saved, but P{at + 1}'s receipt {state}: {e}")
-    }
-  }
+fn App.file_papers(edit self, outdated: Outdated) {
+  unfiled = filing.bring_up_to_date(@folder, outdated, @sheet.value, @verdicts, @earnings.value)
+  if unfiled.last() is some(latest) { @notice = :problem(latest.explain()) }
 }
 
 pub fn App.begin_delivery(edit self, today: Date) { @mode = :filling(forms.new_delivery(today)) }
@@ -358,9 +307,9 @@ pub fn App.write_out(edit self, today: Date) {
   @check_not_replaced()
   open = @book else return
   name = (if open.statement is some(shown) {
-    folder.write_out(@folder, "statement", @selected_account().farmer, "{shown.lines.join("\n")}\n")
+    filing.write_out(@folder, "statement", @selected_account().farmer, "{shown.lines.join("\n")}\n")
   } else {
-    folder.write_out(@folder, "payday", "{today}", slips.payday_list(open.accounts.value, today))
+    filing.write_out(@folder, "payday", "{today}", slips.payday_list(open.accounts.value, today))
   }) catch io.Error(e) {
     fail Problem { message: "It can't be written: {e}" }
   }

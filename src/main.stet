@@ -9,6 +9,7 @@ import terminal
 import time
 import extra/term_ui as ui
 import ./app { App }
+import ./filing
 import ./folder
 import ./sheet_file
 import ./view
@@ -25,8 +26,8 @@ claim never uses files except [
   io.sync_all,
   folder.lock,
   folder.save,
-  folder.file_paper,
-  folder.write_out,
+  filing.file_paper,
+  filing.write_out,
 ]
 
 // How long the program has to finish after a signal such as SIGTERM.
