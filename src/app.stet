@@ -5,9 +5,9 @@ import ./accounts { Account }
 import ./amounts { Cedis, Weight, pesewas_text }
 import ./axis { Axis }
 import ./book { Book }
-import ./certification { Verdict }
+import ./certification
 import ./changes { Change }
-import ./earnings { Earnings }
+import ./figures { Figures }
 import ./filing { Outdated }
 import ./folder { Known }
 import ./forms { Field, Form, Request }
@@ -54,8 +54,7 @@ pub type App {
   // The sheet as this run found it, and the changes since then.
   opened: Frozen<Sheet>,
   steps: List<Frozen<Step>> = [],
-  pub readonly verdicts: List<Verdict>,
-  earnings: Frozen<Earnings>,
+  pub readonly figures: Frozen<Figures>,
   pub rows: Axis<Source> = Axis.new(),
   pub columns: Axis<Size> = Axis.new(),
   pub readonly hides_finished: Bool = false,
@@ -65,8 +64,8 @@ pub type App {
   pub notice: Notice = :nothing,
 }
   // The verdicts that the table and the papers are given are never out of date.
-  claim certification.are_right(@sheet.value, @verdicts)
-  claim @earnings.value.follows(@sheet.value)
+  claim certification.are_right(@sheet.value, @figures.verdicts)
+  claim @figures.earnings.follows(@sheet.value)
 
   // **What the sheet shows has been saved.** A change that wasn't saved isn't made.
   claim every method {
@@ -76,10 +75,6 @@ pub type App {
   }
 
 pub data Problem { message: Text }
-
-const replaced = Problem {
-  message: "Not done. Quit and start again, as sheet.json has been replaced or edited.",
-}
 
 fn refused(refusal: Refusal) -> Problem { Problem { message: changes.explain(refusal) } }
 
@@ -100,8 +95,7 @@ pub fn App.new(
     known,
     sheet: opened,
     opened,
-    verdicts: certification.judge(opened.value),
-    earnings: Frozen.of(Earnings.new(opened.value)),
+    figures: Frozen.of(Figures.new(opened.value)),
   }
 
   app.list_rows_and_columns()
@@ -181,38 +175,32 @@ pub fn App.undo(edit self) {
 
 // Every change to the sheet goes through here, and is shown only once it has been saved.
 fn App.replace_sheet(edit self, take next: Sheet, message: Str) {
-  folder.save(@folder, next, edit @known) catch failure {
-    io.Error(e) = failure else fail replaced
-    folder.take_back(@folder, @sheet.value, edit @known) catch _ {
-      fail Problem { message: "This may or may not be saved, so check it at the next start: {e}" }
-    }
-
-    fail Problem { message: "Not recorded, as it can't be saved: {e}" }
+  folder.save_or_roll_back(@folder, next, @sheet.value, edit @known) catch trouble {
+    fail Problem { message: trouble.explain() }
   }
 
   outdated = Outdated.between(@sheet.value, next)
-  earned = @earnings.value.after(next, outdated.renamed_lots)
-  excess = accounts.new_excess(@sheet.value, @earnings.value, next, earned)
-  if edit @book is some(open) { open.refresh(@sheet.value, next, earned) }
-  @verdicts = certification.judge(next)
-  @earnings = Frozen.of(earned)
+  fresh = @figures.value.after(next, outdated.renamed_lots)
+  excess = accounts.new_excess(@sheet.value, @figures.earnings, next, fresh.earnings)
+  if edit @book is some(open) { open.refresh(@sheet.value, next, fresh.earnings) }
   @sheet = Frozen.of(next)
-  @notice = :done(message)
+  @figures = Frozen.of(fresh)
   @list_rows_and_columns()
+
+  @notice = :done(message)
   @file_papers(outdated)
   if excess is some(found) { @notice.add_line(changes.describe_excess(found)) }
 }
 
 // No paper is written from a sheet that has been replaced, as farmers could be paid from it.
 fn App.check_not_replaced(edit self) {
-  folder.check_not_replaced(@folder, edit @known) catch failure {
-    io.Error(e) = failure else fail replaced
-    fail Problem { message: "Not done, as the sheet can't be read: {e}" }
+  folder.check_not_replaced(@folder, edit @known) catch trouble {
+    fail Problem { message: trouble.explain() }
   }
 }
 
 fn App.file_papers(edit self, outdated: Outdated) {
-  unfiled = filing.bring_up_to_date(@folder, outdated, @sheet.value, @verdicts, @earnings.value)
+  unfiled = filing.bring_up_to_date(@folder, outdated, @sheet.value, @figures.value)
   if unfiled.last() is some(latest) { @notice = :problem(latest.explain()) }
 }
 
@@ -260,13 +248,13 @@ pub fn App.begin_premium(edit self) {
 }
 
 pub fn App.open_report(edit self) {
-  @read(reports.pages(@sheet.value, @verdicts, @selected_lot()))
+  @read(reports.pages(@sheet.value, @figures.verdicts, @selected_lot()))
 }
 
-pub fn App.open_accounts(edit self) { @book = Book.new(@sheet.value, @earnings.value) }
+pub fn App.open_accounts(edit self) { @book = Book.new(@sheet.value, @figures.earnings) }
 
 pub fn App.open_statement(edit self, today: Date) {
-  if edit @book is some(open) { open.open_statement(@sheet.value, @earnings.value, today) }
+  if edit @book is some(open) { open.open_statement(@sheet.value, @figures.earnings, today) }
 }
 
 // Goes from a statement to the accounts, or from those to the table.

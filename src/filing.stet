@@ -1,8 +1,7 @@
 // Writes the papers in the folder, and keeps them in step with the sheet.
 import io
 import unicode
-import ./certification { Verdict }
-import ./earnings { Earnings }
+import ./figures { Figures }
 import ./folder { read_if_there }
 import ./paper { Paper }
 import ./positions
@@ -59,26 +58,19 @@ pub fn bring_up_to_date(
   folder: Path,
   outdated: Outdated,
   depot: Sheet,
-  verdicts: [Verdict],
-  earnings: Earnings,
+  figures: Figures,
 ) -> List<Unfiled> {
-  file_lots(folder, outdated.lots, depot, verdicts, earnings)
-    + file_renamed_lists(folder, outdated.renamed_lots, depot, earnings)
+  file_lots(folder, outdated.lots, depot, figures)
+    + file_renamed_lists(folder, outdated.renamed_lots, depot, figures)
     + file_receipts(folder, outdated.payments, depot)
 }
 
-fn file_lots(
-  folder: Path,
-  lots: [Size],
-  depot: Sheet,
-  verdicts: [Verdict],
-  earnings: Earnings,
-) -> List<Unfiled> {
+fn file_lots(folder: Path, lots: [Size], depot: Sheet, figures: Figures) -> List<Unfiled> {
   var unfiled = List<Unfiled>()
   for lot in lots {
     {
-      file_paper(folder, :note(lot), reports.dispatch_note(depot, verdicts, lot))
-      list = reports.premium_list(depot, lot, earnings.payouts[lot].value)
+      file_paper(folder, :note(lot), reports.dispatch_note(depot, figures.verdicts, lot))
+      list = reports.premium_list(depot, lot, figures.earnings.payouts[lot].value)
       file_paper(folder, :premium_list(lot), list)
     } catch e {
       unfiled.push(:lot_papers(lot, e))
@@ -91,19 +83,14 @@ fn file_lots(
 // One name can be on too many lists to wait for the disk at each, so a power cut may leave a new
 // one cut short until the next start writes it again. An old one can't be written again once it's
 // canceled, so this first waits for all of those at once.
-fn file_renamed_lists(
-  folder: Path,
-  lots: [Size],
-  depot: Sheet,
-  earnings: Earnings,
-) -> List<Unfiled> {
+fn file_renamed_lists(folder: Path, lots: [Size], depot: Sheet, figures: Figures) -> List<Unfiled> {
   io.sync_all(lots.map(lot => path_of(folder, :premium_list(lot)))) catch e {
     return [:renamed_lists(e)]
   }
 
   var unfiled = List<Unfiled>()
   for lot in lots {
-    list = reports.premium_list(depot, lot, earnings.payouts[lot].value)
+    list = reports.premium_list(depot, lot, figures.earnings.payouts[lot].value)
     file_paper(folder, :premium_list(lot), list, durable: false) catch e {
       unfiled.push(:lot_papers(lot, e))
     }

@@ -22,7 +22,17 @@ pub fn Known.new() -> Known { Known {} }
 
 pub fn Known.is_missing(self) -> Bool { @last is none }
 
-pub data Replaced {}
+// Why the sheet in the folder can't be relied on, or changed.
+pub type Trouble = replaced | unreadable(io.Error) | not_saved(io.Error) | maybe_saved(io.Error)
+
+pub fn Trouble.explain(self) -> Text {
+  match self {
+    :replaced => "Not done. Quit and start again, as sheet.json has been replaced or edited."
+    :unreadable(e) => "Not done, as the sheet can't be read: {e}"
+    :not_saved(e) => "Not recorded, as it can't be saved: {e}"
+    :maybe_saved(e) => "This may or may not be saved, so check it at the next start: {e}"
+  }
+}
 
 pub data Loaded { sheet: Sheet, known: Known = Known {} }
 
@@ -35,14 +45,26 @@ pub fn read_if_there(path: Path) -> List<u8>? {
   io.read(path) catch io.Error { reason: :missing, .. } { none }
 }
 
-// A sheet that's merely missing hasn't been replaced.
 pub fn check_not_replaced(folder: Path, edit known: Known) {
+  compare_with_file(folder, edit known) catch io.Error(e) { fail Trouble.unreadable(e) }
+}
+
+// A sheet that's merely missing hasn't been replaced.
+fn compare_with_file(folder: Path, edit known: Known) {
   if read_if_there("{folder}/sheet.json") is some(bytes) and known.last?.value != bytes {
-    if known.unsure?.value != bytes { fail Replaced {} }
+    if known.unsure?.value != bytes { fail Trouble.replaced }
     known.last = known.unsure
   }
 
   known.unsure = none
+}
+
+// Saves `next`, or else leaves the folder with `kept` if it can.
+pub fn save_or_roll_back(folder: Path, next: Sheet, kept: Sheet, edit known: Known) {
+  save(folder, next, edit known) catch io.Error(e) {
+    roll_back(folder, kept, edit known) catch _ { fail Trouble.maybe_saved(e) }
+    fail Trouble.not_saved(e)
+  }
 }
 
 pub fn save(folder: Path, depot: Sheet, edit known: Known) {
@@ -56,7 +78,7 @@ pub fn save(folder: Path, depot: Sheet, edit known: Known) {
   }
 
   bytes = Frozen.of(sheet_file.encode(depot).into_bytes())
-  check_not_replaced(folder, edit known)
+  compare_with_file(folder, edit known)
   known.unsure = bytes
   io.save("{folder}/sheet.json", bytes.value)
   known = Known { last: bytes }
@@ -64,7 +86,7 @@ pub fn save(folder: Path, depot: Sheet, edit known: Known) {
 
 // A save can fail after the new file has taken the old one's place. This makes sure that the folder
 // doesn't have the sheet that was refused, and writes nothing if it never got there.
-pub fn take_back(folder: Path, kept: Sheet, edit known: Known) {
+fn roll_back(folder: Path, kept: Sheet, edit known: Known) {
   refused = known.unsure else return
   if read_if_there("{folder}/sheet.json") == refused.value { save(folder, kept, edit known) }
   known.unsure = none

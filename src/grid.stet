@@ -131,7 +131,8 @@ fn lot_heading(state: App, lot: Size) -> Run {
 fn source_run(state: App, source: Source, widths: Widths) -> Run {
   weighing = state.sheet.weighing(source) else panic("only a lot that's been weighed has a row")
   name: Str = if source is :delivery(at) { state.sheet.deliveries[at].farmer } else { "(lot)" }
-  certified = yes_or_no(certification.is_certified(state.sheet.value, state.verdicts, source))
+  certified =
+    yes_or_no(certification.is_certified(state.sheet.value, state.figures.verdicts, source))
   strike = source is :delivery(at) and state.sheet.deliveries[at].is_struck_out
   left = state.sheet.left_in(source)
   text = source_line(
@@ -177,7 +178,7 @@ fn footer_cell(state: App, footer: Footer, at: Size) -> Run {
   match footer {
     :stage => Run { text: stage_text(depot, at) }
     :certified => {
-      is_certified = state.verdicts[at] is :certified
+      is_certified = state.figures.verdicts[at] is :certified
       Run {
         text: yes_or_no(is_certified),
         style: Style { color: if is_certified { :green } else { :usual } },
