@@ -12,7 +12,6 @@ import ./filing { Outdated }
 import ./folder { Known }
 import ./forms { Field, Form, Request }
 import ./names
-import ./paper { Paper }
 import ./premium
 import ./reports { Page }
 import ./sheet { Delivery, Refusal, Sheet, Source }
@@ -80,15 +79,7 @@ fn refused(refusal: Refusal) -> Problem { Problem { message: changes.explain(ref
 
 pub fn App.open(path: Path) -> App {
   folder.Loaded { sheet: depot, known } = folder.load(path)
-  App.new(path, depot, known, strays.find(path, depot))
-}
-
-pub fn App.new(
-  path: Path,
-  take depot: Sheet,
-  take known: Known = Known.new(),
-  stray_papers: [Paper] = [],
-) -> App {
+  stray_papers = strays.find(path, depot)
   opened = Frozen.of(depot)
   var app = App {
     folder: path,

@@ -1,10 +1,9 @@
 import io
 import system { FakeDisk }
 import ./amounts { Premium }
-import ./app { App }
 import ./desk {
-  Desk, cancel_payment, clear, down, end, escape, left, listed, page_down, pay, restarted, right,
-  shows, undo, write_out,
+  Desk, cancel_payment, clear, desk_with, down, empty_desk, end, escape, left, listed, page_down,
+  pay, restarted, right, shows, undo, write_out,
 }
 import ./folder
 import ./samples { delivery, partly_paid, two_premiums }
@@ -12,14 +11,10 @@ import ./sheet { Sheet }
 
 with Fs, Disk, FileInfo, FileControl = FakeDisk.new()
 
-fn sample_desk() -> Desk { Desk { state: App.new(".", two_premiums()) } }
-
-fn paid_desk() -> Desk { Desk { state: App.new(".", partly_paid()) } }
-
 fn receipt_names() -> List<Text> { io.list_names(".").filter(name => name.contains("receipt")) }
 
 test "f lists each farmer once, in order of name, and Esc goes back" {
-  var desk = sample_desk()
+  var desk = desk_with(two_premiums())
   expect shows(desk.press(""), "f farmers")
   screen = desk.press("f")
   expect listed(screen) == [
@@ -32,7 +27,7 @@ test "f lists each farmer once, in order of name, and Esc goes back" {
 }
 
 test "any part of a name narrows the list, and the totals still cover everyone" {
-  var desk = sample_desk()
+  var desk = desk_with(two_premiums())
   screen = desk.press("f{each("MENS", "ama  m", " a M")}")
   expect listed(screen) == ["Ama Mensah 450.00 1,190.00 0.00 1,190.00"]
   expect shows(screen, "Total for everyone 600.00 1,500.00 0.00 1,500.00")
@@ -40,13 +35,13 @@ test "any part of a name narrows the list, and the totals still cover everyone" 
 }
 
 test "no letter of a name runs a command" {
-  var desk = sample_desk()
+  var desk = desk_with(two_premiums())
   expect listed(desk.press("lfquaxcl")) == ["No farmer to show."]
   expect desk.state.sheet.lots.size == 3
 }
 
 test "a name is spelled as on her first delivery that isn't struck out" {
-  var desk = Desk { state: App.new(".", Sheet.new()) }
+  var desk = empty_desk()
   expect listed(desk.press("nESI\r9\r8\ry\r\rxnEsi\r5\r8\ry\r\rnesi\r2\r8\ry\r\rf"))
     == ["Esi 7.00 0.00 0.00 0.00"]
 }
@@ -57,14 +52,14 @@ test "a long list scrolls, and keeps the ends of long names" {
     depot.add_delivery(delivery("{"Akosua ".repeat(12)}{number}", 50, 8))
   }
 
-  var desk = Desk { state: App.new(".", depot) }
+  var desk = desk_with(depot)
   expect shows(desk.press("f"), "Akosua 100 50.00")
   screen = desk.press(page_down.repeat(3))
   expect shows(screen, "Akosua 139 50.00") and not shows(screen, "Akosua 100")
 }
 
 test "the accounts are drawn at any size" {
-  var desk = sample_desk()
+  var desk = desk_with(two_premiums())
   desk.session.resize((each(1, 30, 200), each(1, 8, 60)))
   expect not desk.press("f{page_down}").is_blank()
 }
@@ -73,7 +68,7 @@ test "an overpaid farmer's line says so, and her excess hides nobody's due" {
   var depot = partly_paid()
   depot.set_premium(1, 800)
   depot.set_premium(0, 600)
-  var desk = Desk { state: App.new(".", depot) }
+  var desk = desk_with(depot)
   screen = desk.press("f")
   expect listed(screen) == [
     "Ama Mensah 450.00 1,154.00 1,000.00 154.00",
@@ -86,7 +81,7 @@ test "an overpaid farmer's line says so, and her excess hides nobody's due" {
 test "the largest premiums add up" {
   var depot = two_premiums()
   for lot in 0..2 { depot.set_premium(lot, Premium.units(Int.max_value())) }
-  var desk = Desk { state: App.new(".", depot) }
+  var desk = desk_with(depot)
   desk.session.resize((120, 24))
   expect shows(desk.press("f"), "184,467,440,737,095,516.14 0.00 184,467,440,737,095,516.14")
   expect desk.press(pay).contains("That's more than a receipt can hold.")
@@ -105,7 +100,7 @@ const first_receipt = """
   """
 
 test "a payment starts as all she's owed, may be less, and gets a receipt" {
-  var desk = sample_desk()
+  var desk = desk_with(two_premiums())
   screen = desk.press("f{pay}")
   expect shows(screen, "Amount (GHS) 1190.00") and shows(screen, "Ama Mensah is owed GHS 1,190.00.")
   expect desk.press("{clear}1190.01\r\r")
@@ -126,14 +121,14 @@ test "a payment starts as all she's owed, may be less, and gets a receipt" {
 }
 
 test "the payment is to the farmer on the cursor's line, however the list is narrowed" {
-  var desk = sample_desk()
+  var desk = desk_with(two_premiums())
   expect shows(desk.press("fi{down}{pay}"), "Kofi Boateng is owed")
   _ = desk.press(escape)
   expect desk.press("z{pay}").contains("There's no farmer to work on.")
 }
 
 test "a higher premium is owed, and changes no receipt, even after a restart" {
-  var desk = paid_desk()
+  var desk = desk_with(partly_paid())
   _ = desk.press("{right}p{clear}800\r")
   for _ in 0..2 {
     lines = listed(desk.press("f"))
@@ -147,7 +142,7 @@ test "a higher premium is owed, and changes no receipt, even after a restart" {
 }
 
 test "a payment blocks no correction, and stays with the name it was made to" {
-  var desk = paid_desk()
+  var desk = desk_with(partly_paid())
   second_receipt = io.read_text("./P2-receipt.txt")
   _ = desk.press("p{clear}0\rc{right}p{clear}0\rc{down}e{clear}Kofi Badu\r\r\r\r\r")
   expect listed(desk.press("fkofi"))
@@ -159,7 +154,7 @@ test "a payment blocks no correction, and stays with the name it was made to" {
 }
 
 test "undo takes back a payment, and keeps its receipt as canceled" {
-  var desk = sample_desk()
+  var desk = desk_with(two_premiums())
   screen = desk.press("f{pay}{clear}1000\r\r{undo}")
   expect screen.contains("Undone: Ama Mensah is paid")
     and listed(screen)[0].ends_with(" 0.00 1,190.00")
@@ -167,14 +162,14 @@ test "undo takes back a payment, and keeps its receipt as canceled" {
 }
 
 test "a payment that can't be saved isn't made, and has no receipt" {
-  var desk = sample_desk()
+  var desk = desk_with(two_premiums())
   Fs.free_bytes = 0
   expect desk.press("f{pay}\r\r").contains("Not recorded")
   expect desk.state.sheet.payments.is_empty() and receipt_names().is_empty()
 }
 
 test "a receipt that can't be written is reported, and is written at the next start" {
-  var desk = sample_desk()
+  var desk = desk_with(two_premiums())
   io.make_folders("./P1-receipt.txt")
   expect desk.press("f{pay}{clear}1000\r\r").contains("P1's receipt is out of date")
   io.remove("./P1-receipt.txt")
@@ -183,13 +178,13 @@ test "a receipt that can't be written is reported, and is written at the next st
 }
 
 test "a receipt that undo can't mark as canceled is reported" {
-  var desk = sample_desk()
+  var desk = desk_with(two_premiums())
   Fs.denied = ["canceled-P1-receipt.txt"]
   expect desk.press("f{pay}\r\r{undo}").contains("P1's receipt has to be removed by hand")
 }
 
 test "a canceled payment counts for nothing and keeps its number, and undo brings it back" {
-  var desk = paid_desk()
+  var desk = desk_with(partly_paid())
   second_receipt = io.read_text("./P2-receipt.txt")
   screen = desk.press("f{cancel_payment}\r")
   expect screen.contains("P1, of GHS 1,000.00 to Ama Mensah, is canceled.")
@@ -209,7 +204,7 @@ test "a canceled payment counts for nothing and keeps its number, and undo bring
 }
 
 test "any of her payments can be canceled from her line, and nobody else's" {
-  var desk = paid_desk()
+  var desk = desk_with(partly_paid())
   expect shows(desk.press("f{pay}\r\r{cancel_payment}"), "Payment number P3")
   expect desk.press("{clear}{each("P2", "P4", "P0", "")}\r").contains("one of her payments")
   expect desk.press("{clear}{each("p1", "1")}\r").contains("P1, of GHS 1,000.00")
@@ -220,7 +215,7 @@ test "any of her payments can be canceled from her line, and nobody else's" {
 }
 
 test "the clerk is told when a lower premium overpays a farmer, and later shares make it good" {
-  var desk = paid_desk()
+  var desk = desk_with(partly_paid())
   expect not desk.press("{right}p{clear}800\r").contains("overpaid")
   screen = desk.press("{left}p{clear}600\r")
   expect screen.contains("Print L1-premium.txt.")
@@ -233,20 +228,20 @@ test "the clerk is told when a lower premium overpays a farmer, and later shares
 }
 
 test "the clerk is told of all the overpaid, but only when someone's excess grows" {
-  var desk = paid_desk()
+  var desk = desk_with(partly_paid())
   expect desk.press("p{clear}0\r").lines().has("2 farmers are overpaid, by GHS 810.00 in all.")
   expect not desk.press("p100\r").contains("overpaid") and not desk.press("l").contains("overpaid")
 }
 
 test "a paper that can't be written doesn't hide that a farmer is overpaid" {
-  var desk = paid_desk()
+  var desk = desk_with(partly_paid())
   Fs.denied = ["canceled-L1-premium.txt"]
   screen = desk.press("p{clear}900\r")
   expect screen.contains("out of date") and screen.contains("1 farmer is overpaid, by GHS 25.00.")
 }
 
 test "Enter opens her statement, and Esc goes back to the list as it was" {
-  var desk = sample_desk()
+  var desk = desk_with(two_premiums())
   screen = desk.press("fi{down}\r")
   expect shows(screen, "Farmer Kofi Boateng") and shows(screen, "L1 Tema warehouse 69.375 250.00")
   expect shows(desk.press(end), "Owed 310.00")
@@ -255,7 +250,7 @@ test "Enter opens her statement, and Esc goes back to the list as it was" {
 }
 
 test "her statement follows a payment, a cancellation and an undo" {
-  var desk = sample_desk()
+  var desk = desk_with(two_premiums())
   _ = desk.press("f\r{pay}{clear}1000\r\r")
   expect shows(desk.press(end), "Owed 190.00")
   screen = desk.press("{cancel_payment}\r")
@@ -264,14 +259,14 @@ test "her statement follows a payment, a cancellation and an undo" {
 }
 
 test "undoing another change closes her statement, and leaves the cursor on her" {
-  var desk = sample_desk()
+  var desk = desk_with(two_premiums())
   _ = desk.press("nAbena\r9\r8\ry\r\rf{down}{down}\r")
   expect listed(desk.press(undo)).size == 3
   expect shows(desk.press("\r"), "Farmer Esi")
 }
 
 test "the payday list has a line to sign for everyone who's owed, however the list is narrowed" {
-  var desk = sample_desk()
+  var desk = desk_with(two_premiums())
   expect desk.press("fMENS{write_out}").contains("Print payday-2027-01-08.txt.")
   expect io.read_text("./payday-2027-01-08.txt") == """
     PAYDAY LIST FOR 2027-01-08
@@ -285,7 +280,7 @@ test "the payday list has a line to sign for everyone who's owed, however the li
 }
 
 test "the payday list leaves out the overpaid, and their excess lessens no cash" {
-  var desk = paid_desk()
+  var desk = desk_with(partly_paid())
   _ = desk.press("{right}p{clear}800\r{left}p{clear}600\rf{write_out}")
   list = io.read_text("./payday-2027-01-08.txt")
   expect shows(list, "Ama Mensah 154.00") and not list.contains("Kofi")
@@ -293,7 +288,7 @@ test "the payday list leaves out the overpaid, and their excess lessens no cash"
 }
 
 test "a statement is written out as it stands" {
-  var desk = sample_desk()
+  var desk = desk_with(two_premiums())
   expect desk.press("f\r{pay}{clear}1000\r\r{write_out}")
     .contains("Print statement-Ama-Mensah.txt.")
   text = io.read_text("./statement-Ama-Mensah.txt")
@@ -310,19 +305,19 @@ test "any name makes a statement's file in the depot's own folder" {
 
   var depot = Sheet.new()
   depot.add_delivery(delivery(farmer, 50, 8))
-  var desk = Desk { state: App.new(".", depot) }
+  var desk = desk_with(depot)
   _ = desk.press("f\r{write_out}")
-  expect io.list_names(".") == [file]
+  expect io.list_names(".") == ["sheet.json", file]
 }
 
 test "a paper that can't be written out is reported" {
-  var desk = sample_desk()
+  var desk = desk_with(two_premiums())
   Fs.free_bytes = 0
   expect desk.press("f{each("", "\r")}{write_out}").contains("It can't be written")
 }
 
 test "each key is on the screen and in the help, at 80 by 24" {
-  var desk = sample_desk()
+  var desk = desk_with(two_premiums())
   expect shows(
     desk.press("f").replace("\n", " "),
     "f2 pay f3 cancel payment f4 payday list f5 undo f6 correct name f1 help escape back",

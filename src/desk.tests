@@ -29,6 +29,15 @@ pub data Desk { state: App, session: ui.Session = ui.Session.new((80, 24)) }
 // Starts the program on what's in the folder.
 pub fn restarted(path: Path = ".") -> Desk { Desk { state: App.open(path) } }
 
+// Starts the program on a folder that has this sheet.
+pub fn desk_with(depot: Sheet, path: Path = ".") -> Desk {
+  put_back(depot, path)
+  restarted(path)
+}
+
+// Starts the program on a new folder, which has no sheet yet.
+pub fn empty_desk() -> Desk { restarted() }
+
 // Copies a sheet into the folder, as the clerk might from a backup.
 pub fn put_back(depot: Sheet, path: Path = ".") {
   io.save("{path}/sheet.json", sheet_file.encode(depot))

@@ -2,18 +2,17 @@
 import io
 import random
 import system { FakeDisk }
-import ./app { App }
-import ./desk { Desk, cancel_payment, clear, escape, pay, put_back, rename, restarted, shows, undo }
+import ./desk {
+  Desk, cancel_payment, clear, desk_with, escape, pay, put_back, rename, restarted, shows, undo,
+}
 import ./samples { one_premium }
 
 with Fs, Disk, FileInfo, FileControl = FakeDisk.new()
 
-fn sample_desk() -> Desk { Desk { state: App.new(".", one_premium()) } }
-
 fn paper(name: Str) -> Text { io.read_text("./{name}.txt") }
 
 test "a paper that's canceled doesn't take the place of the one before" {
-  var desk = sample_desk()
+  var desk = desk_with(one_premium())
   _ = desk.press("p{clear}800\rf{rename} Mensah\r{pay}\r\r{undo}")
   desk = restarted()
   _ = desk.press("fkofi{pay}\r\r{undo}")
@@ -28,7 +27,7 @@ test "a paper that's canceled doesn't take the place of the one before" {
 }
 
 test "a canceled paper takes the lowest number that's free" {
-  var desk = sample_desk()
+  var desk = desk_with(one_premium())
   _ = desk.press("p{clear}900\rp{clear}800\rp{clear}700\r")
   taken_away = each("canceled-L1-premium", "canceled-2-L1-premium")
   io.remove("./{taken_away}.txt")
@@ -39,7 +38,7 @@ test "a canceled paper takes the lowest number that's free" {
 }
 
 test "a premium list that's only cut short is written over" {
-  var desk = sample_desk()
+  var desk = desk_with(one_premium())
   _ = desk.press("p{clear}800\r")
   (names, whole) = (io.list_names("."), paper("L1-premium"))
   io.save("./L1-premium.txt", whole[..each(0, 50)] + each("", "\x00\x00"))
@@ -48,7 +47,7 @@ test "a premium list that's only cut short is written over" {
 }
 
 test "a power cut after two changes of name doesn't lose the list from between them" {
-  var desk = sample_desk()
+  var desk = desk_with(one_premium())
   _ = desk.press("f{rename} Mensa\r")
   between = paper("L1-premium")
   _ = desk.press("{rename}h\r")
@@ -78,8 +77,7 @@ pub fn any_entry(edit rng: random.Rng) -> Text {
 
 test "every paper that was ever filed is still there, whatever the entries and power cuts" {
   var rng = random.new(u64(each(0..20)))
-  put_back(one_premium())
-  var desk = restarted()
+  var desk = desk_with(one_premium())
   var filed = all_papers()
   for _ in 0..60 {
     if rng.below(6) == 0 {

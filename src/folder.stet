@@ -18,8 +18,6 @@ pub type Known {
   unsure: Frozen<List<u8>>? = none,
 }
 
-pub fn Known.new() -> Known { Known {} }
-
 pub fn Known.is_missing(self) -> Bool { @last is none }
 
 // Why the sheet in the folder can't be relied on, or changed.

@@ -237,7 +237,7 @@ fn type_season(seed: Int) -> Model {
   path: Path = "./season-{seed}"
   io.make_folders(path)
   var rng = random.new(u64.wrap(seed))
-  var desk = Desk { state: App.new(path, Sheet.new()) }
+  var desk = restarted(path)
   var model = Model {}
   var earlier = List<Model>()
   var backup = (Sheet.new(), model)

@@ -7,7 +7,8 @@ import system { FakeDisk }
 import ./amounts { Cedis, Kg, Premium }
 import ./changes { Change }
 import ./desk {
-  Desk, cancel_payment, clear, escape, pay, put_back, rename, restarted, shows, write_out,
+  Desk, cancel_payment, clear, desk_with, escape, pay, put_back, rename, restarted, shows,
+  write_out,
 }
 import ./earnings
 import ./grid { filed, last_canceled, typable, type_in }
@@ -200,8 +201,7 @@ fn pay_season(seed: Int, renames: Bool = false) -> Season {
     model.make(change)
   }
 
-  put_back(depot, path)
-  var desk = restarted(path)
+  var desk = desk_with(depot, path)
   var earlier = List<Model>(), earned = earned_on_lists(path, depot), warnings = 0, joins = 0
   for _ in 0..120 {
     before = model

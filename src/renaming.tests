@@ -2,17 +2,15 @@
 import io
 import system { FakeDisk }
 import ./amounts { Weight }
-import ./app { App }
 import ./desk {
-  Desk, clear, down, end, escape, listed, pay, rename, restarted, right, shows, undo, write_out,
+  Desk, clear, desk_with, down, end, escape, listed, pay, rename, restarted, right, shows, undo,
+  write_out,
 }
 import ./folder
 import ./samples { add_weighed_lot, delivery, partly_paid }
 import ./sheet { Delivery, Name, Sheet }
 
 with Fs, Disk, FileInfo, FileControl = FakeDisk.new()
-
-fn desk_with(depot: Sheet) -> Desk { Desk { state: App.new(".", depot) } }
 
 fn sheet_of(brought: [(Name, Weight)]) -> Sheet {
   var depot = Sheet.new()

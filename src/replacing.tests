@@ -1,7 +1,7 @@
 // A sheet that's put back while the program is open.
 import io
 import system { FakeDisk }
-import ./desk { folder_contents, pay, put_back, restarted, shows, write_out }
+import ./desk { desk_with, folder_contents, pay, put_back, restarted, shows, write_out }
 import ./folder
 import ./samples { delivery, one_premium }
 import ./sheet { Sheet }
@@ -18,8 +18,7 @@ fn with_esi() -> Sheet {
 }
 
 test "a delivery, a payment and undo are refused until the program starts again" {
-  put_back(one_premium())
-  var desk = restarted()
+  var desk = desk_with(one_premium())
   _ = desk.press("l")
   put_back(with_esi())
   files = folder_contents()
@@ -32,16 +31,14 @@ test "a delivery, a payment and undo are refused until the program starts again"
 }
 
 test "an entry is refused if the only difference is Kojo for Kofi" {
-  put_back(one_premium())
-  var desk = restarted()
+  var desk = desk_with(one_premium())
   _ = desk.press(each("", "l"))
   io.save("./sheet.json", io.read_text("./sheet.json").replace("Kofi", "Kojo"))
   expect desk.press("l").contains(refusal) and folder.load(".").sheet.deliveries[1].farmer == "Kojo"
 }
 
 test "after an exact copy is put back, or the sheet is removed, an entry is saved with the rest" {
-  put_back(one_premium())
-  var desk = restarted()
+  var desk = desk_with(one_premium())
   _ = desk.press("l")
   bytes = io.read("./sheet.json")
   io.remove("./sheet.json")
@@ -51,8 +48,7 @@ test "after an exact copy is put back, or the sheet is removed, an entry is save
 }
 
 test "wherever the disk fails, before a sheet is put back or after, that sheet isn't written over" {
-  put_back(one_premium())
-  var desk = restarted()
+  var desk = desk_with(one_premium())
   Fs.failing_calls = [each(0..80)]
   _ = desk.press("l")
   bytes = sheet_file.encode(with_esi()).bytes
@@ -79,8 +75,7 @@ test "what a failed save leaves in the file isn't taken for a sheet that was put
 }
 
 test "with a folder in the sheet's place, nothing is recorded or written out" {
-  put_back(one_premium())
-  var desk = restarted()
+  var desk = desk_with(one_premium())
   io.remove("./sheet.json")
   io.make_folders("./sheet.json")
   expect desk.press("l").contains("Not recorded, as it can't be saved")

@@ -2,7 +2,8 @@ import io
 import random
 import system { FakeDisk }
 import ./desk {
-  Desk, cancel_payment, clear, escape, folder_contents, listed, pay, put_back, restarted, shows,
+  Desk, cancel_payment, clear, desk_with, escape, folder_contents, listed, pay, put_back, restarted,
+  shows,
 }
 import ./filing { any_entry }
 import ./samples { one_premium }
@@ -14,8 +15,7 @@ const older = "The sheet may be older than its papers"
 
 // Makes these entries on the small sheet, and quits.
 fn enter(keys: Str) {
-  put_back(one_premium())
-  var desk = restarted()
+  var desk = desk_with(one_premium())
   _ = desk.press(keys)
 }
 
@@ -112,8 +112,7 @@ test "a paper that's only written on or cut short is replaced with no question" 
 
 test "yes is refused if the right sheet was put back during the question" {
   enter("")
-  put_back(undispatched())
-  var desk = restarted()
+  var desk = desk_with(undispatched())
   put_back(one_premium())
   files = folder_contents()
   expect shows(desk.press("y\r"), "Quit and start again,") and folder_contents() == files
@@ -136,8 +135,7 @@ fn events(depot: Sheet, counts_canceled: Bool) -> Set<Text> {
 
 test "whichever earlier sheet is put back, a start counts just the payments and dispatches it lacks" {
   var rng = random.new(u64(each(0..20)))
-  put_back(one_premium())
-  var desk = restarted(), backups: List<Sheet> = [Sheet.new(), undispatched()]
+  var desk = desk_with(one_premium()), backups: List<Sheet> = [Sheet.new(), undispatched()]
   for _ in 0..40 {
     _ = desk.press(any_entry(edit rng))
     while desk.state.book is not none { _ = desk.press(escape) }

@@ -2,8 +2,9 @@
 import io
 import random
 import system { FakeDisk }
-import ./app { App }
-import ./desk { Desk, cancel_payment, clear, down, escape, home, left, pay, right, shows, undo }
+import ./desk {
+  Desk, cancel_payment, clear, desk_with, down, escape, home, left, pay, right, shows, undo,
+}
 import ./folder
 import ./samples { one_premium }
 
@@ -12,8 +13,8 @@ with Fs, Disk, FileInfo, FileControl = FakeDisk.new()
 const question = "Take back P1, of GHS 500.00 to Ama?"
 
 // Ama has just been paid, and the clerk is back in the table.
-fn paid_desk() -> Desk {
-  var desk = Desk { state: App.new(".", one_premium()) }
+fn just_paid_desk() -> Desk {
+  var desk = desk_with(one_premium())
   _ = desk.press("f{pay}\r\r{escape}")
   desk
 }
@@ -23,7 +24,7 @@ fn is_paid() -> Bool {
 }
 
 test "u asks before it takes back a payment, and F5 doesn't" {
-  var desk = paid_desk()
+  var desk = just_paid_desk()
   expect shows(desk.press(each("kusi\r", "u\r")), question) and is_paid()
   expect not shows(desk.press(each(Text(escape), "{clear}n\r", "{clear}y{escape}")), question)
   expect is_paid() and not desk.session.has_quit()
@@ -39,7 +40,7 @@ test "u asks before it takes back a payment, and F5 doesn't" {
 // The keys are chosen from all that the table listens for, so one that's added later is tried too.
 test "nothing that's typed in the table takes back a payment, if none of it is a y" {
   var rng = random.new(u64(each(0..100)))
-  var desk = paid_desk()
+  var desk = just_paid_desk()
   paid = desk.state.sheet.payments
   events =
     desk.session.active_events().filter(event => event is not :key(:char('y' | 'Y' | 'q'), _))
@@ -51,7 +52,7 @@ test "nothing that's typed in the table takes back a payment, if none of it is a
 }
 
 test "in the table, a key that does nothing leaves the last message showing" {
-  var desk = paid_desk()
+  var desk = just_paid_desk()
   screen = desk.press("l{each("", "x", "lu")}")
   listened_for = desk.session.active_events()
   for code in 0x20..0x7f {
@@ -66,12 +67,12 @@ test "in the table, a key that does nothing leaves the last message showing" {
 }
 
 test "a key that does something clears the last message" {
-  var desk = paid_desk()
+  var desk = just_paid_desk()
   expect not desk.press("l{each(down, left, "h", "5", "n", "f", "?")}").contains("ready to fill")
 }
 
 test "u asks nothing before it brings back a canceled payment" {
-  var desk = paid_desk()
+  var desk = just_paid_desk()
   _ = desk.press("f{cancel_payment}\r{escape}")
   expect not io.exists("./P1-receipt.txt")
   expect shows(desk.press("u"), "Undone: P1,") and desk.state.mode is :browsing and is_paid()

@@ -3,8 +3,8 @@ import system { FakeDisk }
 import unicode
 import ./certification
 import ./desk {
-  Desk, cancel_payment, clear, down, escape, folder_contents, home, left, page_down, page_up, pay,
-  put_back, rename, restarted, right, shift_tab, shows, undo, write_out,
+  Desk, cancel_payment, clear, desk_with, down, empty_desk, escape, folder_contents, home, left,
+  page_down, page_up, pay, put_back, rename, restarted, right, shift_tab, shows, undo, write_out,
 }
 import ./folder
 import ./reports
@@ -33,11 +33,8 @@ test "certification has to be answered" {
   expect desk.press("nAma\r62.5\r9\r\r\r").contains("Type y or n.")
 }
 
-fn empty_desk() -> Desk { Desk { state: App.new(".", Sheet.new()) } }
-fn sample_desk() -> Desk { Desk { state: App.new(".", two_stages()) } }
-
 test "the table shows what each lot takes, and what's left" {
-  var desk = sample_desk()
+  var desk = desk_with(two_stages())
   screen = desk.press("")
   expect shows(screen, "D2 Kofi Boateng 100.00 12.5% yes 20.00 │ 80.00 ·")
   expect shows(screen, "D3 Yaw Owusu 50.00 8.0% no 0.00 │ · 50.00")
@@ -61,7 +58,7 @@ test "at any width, a name is whole if it fits, or else keeps its start and its 
   names: List<Text> = List.filled_by(32, count => "K{letter.repeat(count)}{"z".repeat(count % 3)}")
   var depot = Sheet.new()
   for name in names { depot.add_delivery(delivery(name, 50, 8)) }
-  var desk = Desk { state: App.new(".", depot) }
+  var desk = desk_with(depot)
   for room in 12..=30 {
     desk.session.resize((room + 42, 60))
     rows = desk.press("").lines().filter(line => line.starts_with(" D"))
@@ -83,7 +80,7 @@ test "at any width, a name is whole if it fits, or else keeps its start and its 
 }
 
 test "the table scrolls to keep the cursor in sight" {
-  var desk = sample_desk()
+  var desk = desk_with(two_stages())
   for _ in 0..30 { _ = desk.press("nEsi\r1\r8\ry\r\rl") }
   screen = desk.press("")
   expect shows(screen, "D33 Esi") and shows(screen, "L31 L32") and not shows(screen, "D1")
@@ -91,7 +88,7 @@ test "the table scrolls to keep the cursor in sight" {
 }
 
 test "Page Up and Page Down move by the rows that fit on the screen" {
-  var desk = sample_desk()
+  var desk = desk_with(two_stages())
   for _ in 0..30 { _ = desk.press("nEsi\r1\r8\ry\r\r") }
   expect shows(desk.press(home), "Rows 1-12 of 34")
   _ = desk.press("{page_down}{page_down}{page_up}")
@@ -99,20 +96,20 @@ test "Page Up and Page Down move by the rows that fit on the screen" {
 }
 
 test "the table is drawn at any size" {
-  var desk = sample_desk()
+  var desk = desk_with(two_stages())
   desk.session.resize((each(1, 30, 200), each(1, 8, 60)))
   expect not desk.press(down).is_blank()
 }
 
 test "kilograms are typed into a cell, and Enter goes on to the next row" {
-  var desk = sample_desk()
+  var desk = desk_with(two_stages())
   expect shows(desk.press("{right}{down}12.55\x7f"), "20.00 │ 80.00 12.5_")
   expect shows(desk.press("\r"), "7.50 │ 80.00 12.50")
   expect desk.state.rows.selected() == :delivery(2)
 }
 
 test "Page Down records what's typed in its own row, as an arrow does" {
-  var desk = sample_desk()
+  var desk = desk_with(two_stages())
   expect desk.press("{right}{down}5{page_down}").contains("L2 takes 5.00 kg from D2.")
   expect desk.state.rows.selected() == :lot(0)
   _ = desk.press("\r")
@@ -121,7 +118,7 @@ test "Page Down records what's typed in its own row, as an arrow does" {
 
 // The keys are chosen from all that the screen listens for, so one that's added later is tried too.
 test "whatever keys follow, an entry changes only the cell where it began" {
-  var desk = sample_desk()
+  var desk = desk_with(two_stages())
   _ = desk.press("{right}{down}{each("5", "0", "21")}")
   for _ in 0..2 {
     if desk.state.mode is not :typing(_) { break }
@@ -143,7 +140,7 @@ test "an entry that's refused changes nothing, and the cursor stays on it" {
     ("1l", "Type a weight"),
   )
 
-  var desk = sample_desk()
+  var desk = desk_with(two_stages())
   expect desk.press("{right}{down}{keys}\r").contains(message)
   expect desk.state.sheet.value == two_stages() and desk.state.rows.selected() == :delivery(1)
 }
@@ -155,7 +152,7 @@ fn unfilled_desk() -> Desk {
   depot.add_delivery(delivery("Kofi", 60, 7.5))
   depot.add_delivery(delivery("Esi", 70, 7.5))
   for _ in 0..2 { depot.add_lot() }
-  Desk { state: App.new(".", depot) }
+  desk_with(depot)
 }
 
 test "a refused cell stops the weights that follow it, until Esc" {
@@ -174,7 +171,7 @@ test "a refused cell stops the weights that follow it, until Esc" {
 }
 
 test "whatever a cell is refused for, no key but Esc changes the sheet, the cursor or the screen" {
-  var desk = sample_desk()
+  var desk = desk_with(two_stages())
   _ = desk.press("l{down}")
   events = desk.session.active_events().filter(event => event is not :key(:escape, _))
   before = desk.state.sheet.value
@@ -199,7 +196,7 @@ test "Tab in a cell acts as Right" {
 }
 
 test "a takes all that's left, and 0 or Delete clears a cell" {
-  var desk = sample_desk()
+  var desk = desk_with(two_stages())
   expect desk.press("{right}a").contains("D1 has nothing left.")
   expect shows(desk.press("{down}a"), "0.00 │ 80.00 20.00")
   expect shows(desk.press(each("0\r", "\x1b[3~")), "50.00 │ · ·")
@@ -212,7 +209,7 @@ test "an empty sheet says what to do first" {
 }
 
 test "a lot shows a forecast until it's weighed, and then its two kinds of loss" {
-  var desk = sample_desk()
+  var desk = desk_with(two_stages())
   before = desk.press(right)
   expect shows(before, "Drying loss │ 7.57 ~0.27") and shows(before, "Weighed out │ 190.00 ~149.73")
   expect desk.press("w").contains("It took in 150.00 kg, and should dry to 149.73 kg.")
@@ -223,7 +220,7 @@ test "a lot shows a forecast until it's weighed, and then its two kinds of loss"
 }
 
 test "a gain is called a gain, and the clerk is told if it costs the lot its certification" {
-  var desk = Desk { state: App.new(".", passed_through([])) }
+  var desk = desk_with(passed_through([]))
   expect desk.press("law1006\r7.5\r").lines().has("L1 has an unexplained gain of 6.00 kg.")
   expect desk.press("l{down}aw1010\r7.5\r").lines().has("L2 has an unexplained gain of 4.00 kg.")
   expect desk.press("w{clear}1010.01\r\r")
@@ -243,7 +240,7 @@ test "a lot that got wetter is said to have taken up water" {
 }
 
 test "a weighing that's refused leaves its form open" {
-  var desk = sample_desk()
+  var desk = desk_with(two_stages())
   screen = desk.press("w{clear}99\r\r")
   expect screen.contains("Weigh L1") and screen.contains("L1 has already given 100.00 kg to lots.")
   expect desk.press("{escape}").contains("190.00")
@@ -251,14 +248,14 @@ test "a weighing that's refused leaves its form open" {
 }
 
 test "a lot's certification follows what's typed" {
-  var desk = sample_desk()
+  var desk = desk_with(two_stages())
   screen = desk.press("")
   expect shows(screen, "Certified │ yes no") and shows(screen, "L1 (lot) 190.00 7.5% yes")
   expect shows(desk.press("{right}{down}{down}0\r"), "Certified │ yes yes")
 }
 
 test "Enter shows a lot's makeup, which scrolls, and Esc goes back" {
-  var desk = sample_desk()
+  var desk = desk_with(two_stages())
   desk.session.resize((80, 12))
   screen = desk.press("{right}\r")
   expect screen.contains("LOT L2") and not screen.contains("Total")
@@ -267,7 +264,7 @@ test "Enter shows a lot's makeup, which scrolls, and Esc goes back" {
 }
 
 test "a lot is dispatched, its note is beside its makeup, and the dispatch can be canceled" {
-  var desk = sample_desk()
+  var desk = desk_with(two_stages())
   expect desk.press("d").contains("This sends the 90.00 kg")
   expect shows(desk.press("Sefwi\rTema\r\r\r"), "Stage │ sent filling")
   expect desk.press("w").contains("L1 has been dispatched. Cancel that first.")
@@ -277,7 +274,7 @@ test "a lot is dispatched, its note is beside its makeup, and the dispatch can b
 }
 
 test "a premium is recorded on a dispatched lot, and keeps the dispatch from being canceled" {
-  var desk = sample_desk()
+  var desk = desk_with(two_stages())
   expect desk.press("p").contains("L1 hasn't been dispatched yet.")
   expect desk.press("dSefwi\rTema\r\r\rp1.234\r").contains("Type an amount")
   expect shows(desk.press("{clear}178\r\r{right}{right}"), "Ama Mensah 50.511 60.67% 108.00")
@@ -286,13 +283,13 @@ test "a premium is recorded on a dispatched lot, and keeps the dispatch from bei
 }
 
 test "withdrawing a delivery's certification reaches the lots that it's in" {
-  var desk = sample_desk()
+  var desk = desk_with(two_stages())
   expect shows(desk.press("{right}{down}{down}e\r\r\r{clear}y\r\r"), "Certified │ yes yes")
   expect shows(desk.press("{home}e\r\r\r{clear}n\r\r"), "Certified │ no no")
 }
 
 test "a delivery that's struck out gives nothing until it's brought back" {
-  var desk = sample_desk()
+  var desk = desk_with(two_stages())
   expect desk.press("{right}nama mensah\r10\r8\ry\r\r").contains("from ama mensah.")
   expect shows(desk.press("x"), "yes struck │")
   expect desk.press("5\r").contains("D4 has only 0.00 kg to give.")
@@ -320,7 +317,7 @@ test "a delivery that's called not recorded isn't there at the next start" {
 }
 
 test "wherever the disk fails, the file has the sheet that's shown, or the clerk is warned" {
-  var desk = sample_desk()
+  var desk = desk_with(two_stages())
   _ = desk.press("l{down}")
   fails_for_good = each(false, true)
   if fails_for_good {
@@ -336,7 +333,7 @@ test "wherever the disk fails, the file has the sheet that's shown, or the clerk
 }
 
 test "papers are filed for printing, and marked when they no longer stand" {
-  var desk = sample_desk()
+  var desk = desk_with(two_stages())
   _ = desk.press("dSefwi\rTema\r\r\rp178\r")
   expect shows(io.read_text("./L1-dispatch-note.txt"), "Net weight 90.00 kg")
   expect shows(io.read_text("./L1-premium.txt"), "Kofi Boateng 32.739 39.33% 70.00")
@@ -347,7 +344,7 @@ test "papers are filed for printing, and marked when they no longer stand" {
 }
 
 test "a premium list is kept as canceled when another amount replaces it" {
-  var desk = sample_desk()
+  var desk = desk_with(two_stages())
   _ = desk.press("dSefwi\rTema\r\r\rp178\rp{clear}200\r")
   expect shows(io.read_text("./L1-premium.txt"), "GHS 200.00")
   expect shows(io.read_text("./canceled-L1-premium.txt"), "GHS 178.00")
@@ -355,13 +352,13 @@ test "a premium list is kept as canceled when another amount replaces it" {
 
 test "a new lot doesn't inherit the note of one that's no longer on the sheet" {
   io.save("./L3-dispatch-note.txt", "Status Certified")
-  var desk = sample_desk()
-  _ = desk.press("l")
+  var desk = desk_with(two_stages())
+  _ = desk.press("y\rl")
   expect io.list_names(".") == ["canceled-L3-dispatch-note.txt", "sheet.json"]
 }
 
 test "a paper that can't be written is reported, and is written at the next start" {
-  var desk = sample_desk()
+  var desk = desk_with(two_stages())
   io.make_folders("./L1-dispatch-note.txt")
   screen = desk.press("dSefwi\rTema\r\r\r")
   expect screen.contains("L1's papers are out of date") and shows(screen, "Stage │ sent filling")
@@ -372,7 +369,7 @@ test "a paper that can't be written is reported, and is written at the next star
 }
 
 test "changes are undone one by one, in the file too, back to how the sheet was opened" {
-  var desk = sample_desk()
+  var desk = desk_with(two_stages())
   _ = desk.press("dSefwi\rTema\r\r\rl{down}5\r")
   expect desk.press("u").contains("Undone: L3 takes 5.00 kg from D2.")
   expect shows(desk.press("uu"), "Stage │ weighed filling")
@@ -381,13 +378,13 @@ test "changes are undone one by one, in the file too, back to how the sheet was 
 }
 
 test "clearing a cell that's empty leaves nothing to undo" {
-  var desk = sample_desk()
+  var desk = desk_with(two_stages())
   _ = desk.press("{right}nEsi\r10\r8\ry\r\r0\r")
   expect desk.press("u").contains("Undone: D4 is 10.00 kg")
 }
 
 test "h hides what's used up or sent, but not a cell that can still change" {
-  var desk = sample_desk()
+  var desk = desk_with(two_stages())
   screen = desk.press("dSefwi\rTema\r\r\rh")
   expect not shows(screen, "D1") and shows(screen, "D2") and shows(screen, "D3")
   expect shows(screen, "Stage │ filling")
@@ -444,8 +441,7 @@ const any_keys: List<Text> = [
 ]
 
 test "whatever is typed, the sheet on the screen is the one in the file" (choices: List<u8>) {
-  put_back(two_stages())
-  var desk = restarted()
+  var desk = desk_with(two_stages())
   for choice in choices.first_items(60) { _ = desk.press(any_keys[choice % any_keys.size]) }
   expect reports_of(folder.load(".").sheet) == reports_of(desk.state.sheet.value)
   expect folder.load(".").sheet.payments == desk.state.sheet.payments
@@ -493,13 +489,13 @@ test "a date that doesn't exist leaves its form open" {
 }
 
 test "a lot's row can't be corrected or struck out" {
-  var desk = Desk { state: App.new(".", samples.one_premium()) }
+  var desk = desk_with(samples.one_premium())
   expect shows(desk.press("{down}{down}{each("e", "x")}"), "That row is a lot, not a delivery.")
   expect desk.state.mode is :browsing and desk.state.sheet.value == samples.one_premium()
 }
 
 test "a dispatch starts with the last one's depot, and needs a buyer of its own" {
-  var desk = sample_desk()
+  var desk = desk_with(two_stages())
   screen = desk.press("dSefwi\rTema\r\r\r{right}w148\r7.5\rd")
   expect shows(screen, "Dispatch L2") and shows(screen, "From (depot) Sefwi │")
   expect shows(screen, "To (buyer) │")
@@ -517,15 +513,14 @@ test "in the last lot Tab records a cell and stays there, and Shift-Tab does not
 const nobody_to_pay = "Nothing in this lot can be traced to a farmer."
 
 test "a lot with nothing traced to a farmer takes no premium" {
-  var desk = Desk { state: App.new(".", samples.all_gain()) }
+  var desk = desk_with(samples.all_gain())
   expect shows(desk.press("{right}p"), nobody_to_pay) and desk.state.mode is :browsing
 }
 
 test "a premium that an edited file puts on such a lot is nobody's" {
   var depot = samples.all_gain()
   depot.set_premium(1, 100)
-  put_back(depot)
-  var desk = restarted()
+  var desk = desk_with(depot)
   list = io.read_text("./L2-premium.txt")
   expect shows(list, nobody_to_pay) and not list.contains("_")
   expect shows(desk.press("f"), "Total for everyone 0.01 0.00 0.00 0.00")
