@@ -1,9 +1,10 @@
 import io
 import system { FakeDisk }
 import ./amounts { Premium }
+import ./cabinet { paper }
 import ./desk {
-  Desk, cancel_payment, clear, desk_with, down, empty_desk, end, escape, left, listed, page_down,
-  pay, restarted, right, shows, undo, write_out,
+  cancel_payment, clear, desk_with, down, empty_desk, end, escape, left, listed, page_down, pay,
+  restarted, right, shows, undo, write_out,
 }
 import ./folder
 import ./samples { delivery, partly_paid, two_premiums }
@@ -110,7 +111,7 @@ test "a payment starts as all she's owed, may be less, and gets a receipt" {
 
   expect desk.press("{clear}1000\r\r")
     .contains("Ama Mensah is paid GHS 1,000.00. Print P1-receipt.txt.")
-  expect io.read_text("./P1-receipt.txt") == first_receipt
+  expect paper("P1-receipt") == first_receipt
   expect desk.press("kofi{pay}\r\r")
     .contains("Kofi Boateng is paid GHS 310.00. Print P2-receipt.txt.")
   expect desk.press(pay).contains("Kofi Boateng isn't owed anything.")
@@ -134,7 +135,7 @@ test "a higher premium is owed, and changes no receipt, even after a restart" {
     lines = listed(desk.press("f"))
     expect lines[0] == "Ama Mensah 450.00 1,454.00 1,000.00 454.00"
     expect lines[2] == "Kofi Boateng 100.00 346.00 310.00 36.00"
-    expect io.read_text("./P1-receipt.txt") == first_receipt
+    expect paper("P1-receipt") == first_receipt
     desk = restarted()
   }
 
@@ -143,14 +144,14 @@ test "a higher premium is owed, and changes no receipt, even after a restart" {
 
 test "a payment blocks no correction, and stays with the name it was made to" {
   var desk = desk_with(partly_paid())
-  second_receipt = io.read_text("./P2-receipt.txt")
+  second_receipt = paper("P2-receipt")
   _ = desk.press("p{clear}0\rc{right}p{clear}0\rc{down}e{clear}Kofi Badu\r\r\r\r\r")
   expect listed(desk.press("fkofi"))
     == ["Kofi Badu 100.00 0.00 0.00 0.00", "Kofi Boateng 0.00 0.00 310.00 overpaid 310.00"]
   expect desk.press("{down}{pay}")
     .contains("Kofi Boateng is overpaid by GHS 310.00, and can't be paid.")
-  expect io.read_text("./P1-receipt.txt") == first_receipt
-  expect io.read_text("./P2-receipt.txt") == second_receipt
+  expect paper("P1-receipt") == first_receipt
+  expect paper("P2-receipt") == second_receipt
 }
 
 test "undo takes back a payment, and keeps its receipt as canceled" {
@@ -174,7 +175,7 @@ test "a receipt that can't be written is reported, and is written at the next st
   expect desk.press("f{pay}{clear}1000\r\r").contains("P1's receipt is out of date")
   io.remove("./P1-receipt.txt")
   _ = restarted()
-  expect io.read_text("./P1-receipt.txt") == first_receipt
+  expect paper("P1-receipt") == first_receipt
 }
 
 test "a receipt that undo can't mark as canceled is reported" {
@@ -185,22 +186,22 @@ test "a receipt that undo can't mark as canceled is reported" {
 
 test "a canceled payment counts for nothing and keeps its number, and undo brings it back" {
   var desk = desk_with(partly_paid())
-  second_receipt = io.read_text("./P2-receipt.txt")
+  second_receipt = paper("P2-receipt")
   screen = desk.press("f{cancel_payment}\r")
   expect screen.contains("P1, of GHS 1,000.00 to Ama Mensah, is canceled.")
   expect listed(screen)[0] == "Ama Mensah 450.00 1,190.00 0.00 1,190.00"
   expect receipt_names() == ["P2-receipt.txt", "canceled-P1-receipt.txt"]
-  expect io.read_text("./canceled-P1-receipt.txt") == first_receipt
+  expect paper("canceled-P1-receipt") == first_receipt
 
   expect listed(desk.press(undo))[0] == "Ama Mensah 450.00 1,190.00 1,000.00 190.00"
-  expect io.read_text("./P1-receipt.txt") == first_receipt
+  expect paper("P1-receipt") == first_receipt
 
   expect desk.press("{cancel_payment}\r{pay}\r\r")
     .contains("is paid GHS 1,190.00. Print P3-receipt.txt.")
   _ = restarted()
   expect receipt_names()
     == ["P2-receipt.txt", "P3-receipt.txt", "canceled-2-P1-receipt.txt", "canceled-P1-receipt.txt"]
-  expect io.read_text("./P2-receipt.txt") == second_receipt
+  expect paper("P2-receipt") == second_receipt
 }
 
 test "any of her payments can be canceled from her line, and nobody else's" {
@@ -211,7 +212,7 @@ test "any of her payments can be canceled from her line, and nobody else's" {
   expect desk.press("{cancel_payment}{clear}P1\r").contains("P1 is already canceled.")
   _ = desk.press(escape)
   expect desk.press("{down}{cancel_payment}").contains("Esi has no payment to cancel.")
-  expect shows(io.read_text("./P3-receipt.txt"), "Still owed GHS 0.00")
+  expect shows(paper("P3-receipt"), "Still owed GHS 0.00")
 }
 
 test "the clerk is told when a lower premium overpays a farmer, and later shares make it good" {
@@ -268,7 +269,7 @@ test "undoing another change closes her statement, and leaves the cursor on her"
 test "the payday list has a line to sign for everyone who's owed, however the list is narrowed" {
   var desk = desk_with(two_premiums())
   expect desk.press("fMENS{write_out}").contains("Print payday-2027-01-08.txt.")
-  expect io.read_text("./payday-2027-01-08.txt") == """
+  expect paper("payday-2027-01-08") == """
     PAYDAY LIST FOR 2027-01-08
 
     Farmer                  GHS  Received
@@ -282,7 +283,7 @@ test "the payday list has a line to sign for everyone who's owed, however the li
 test "the payday list leaves out the overpaid, and their excess lessens no cash" {
   var desk = desk_with(partly_paid())
   _ = desk.press("{right}p{clear}800\r{left}p{clear}600\rf{write_out}")
-  list = io.read_text("./payday-2027-01-08.txt")
+  list = paper("payday-2027-01-08")
   expect shows(list, "Ama Mensah 154.00") and not list.contains("Kofi")
   expect shows(list, "Total cash needed 154.00")
 }
@@ -291,7 +292,7 @@ test "a statement is written out as it stands" {
   var desk = desk_with(two_premiums())
   expect desk.press("f\r{pay}{clear}1000\r\r{write_out}")
     .contains("Print statement-Ama-Mensah.txt.")
-  text = io.read_text("./statement-Ama-Mensah.txt")
+  text = paper("statement-Ama-Mensah")
   expect text.starts_with("FARMER'S STATEMENT") and shows(text, "Lost (unexplained) 2.775")
   expect text.ends_with(" 190.00\n")
 }

@@ -43,11 +43,6 @@ pub fn put_back(depot: Sheet, path: Path = ".") {
   io.save("{path}/sheet.json", sheet_file.encode(depot))
 }
 
-// What each file holds, by its name.
-pub fn folder_contents() -> Map<Text, Text> {
-  Map.of(io.list_names("."), name => (name, io.read_text("./{name}")))
-}
-
 // Types the keys, and returns the text on the screen.
 pub fn Desk.press(edit self, keys: Str) -> Text {
   @session.send_keys(keys)

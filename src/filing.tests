@@ -2,14 +2,11 @@
 import io
 import random
 import system { FakeDisk }
-import ./desk {
-  Desk, cancel_payment, clear, desk_with, escape, pay, put_back, rename, restarted, shows, undo,
-}
+import ./cabinet { all_papers, paper }
+import ./desk { cancel_payment, clear, desk_with, escape, pay, rename, restarted, shows, undo }
 import ./samples { one_premium }
 
 with Fs, Disk, FileInfo, FileControl = FakeDisk.new()
-
-fn paper(name: Str) -> Text { io.read_text("./{name}.txt") }
 
 test "a paper that's canceled doesn't take the place of the one before" {
   var desk = desk_with(one_premium())
@@ -56,12 +53,6 @@ test "a power cut after two changes of name doesn't lose the list from between t
   expect paper("canceled-2-L1-premium") == between
 }
 
-// What every paper says, whether it stands or is canceled.
-fn all_papers() -> Set<Text> {
-  names = io.list_names(".").filter(name => name.ends_with(".txt"))
-  Set.of(names.map(name => io.read_text("./{name}")))
-}
-
 // The keys for something that files, replaces or withdraws a paper.
 pub fn any_entry(edit rng: random.Rng) -> Text {
   number = rng.below(1000) + 1
@@ -78,7 +69,7 @@ pub fn any_entry(edit rng: random.Rng) -> Text {
 test "every paper that was ever filed is still there, whatever the entries and power cuts" {
   var rng = random.new(u64(each(0..20)))
   var desk = desk_with(one_premium())
-  var filed = all_papers()
+  var filed = Set.of(all_papers().values())
   for _ in 0..60 {
     if rng.below(6) == 0 {
       Disk.restart(rng.below(1000))
@@ -88,7 +79,7 @@ test "every paper that was ever filed is still there, whatever the entries and p
       while desk.state.book is not none { _ = desk.press(escape) }
     }
 
-    now = all_papers()
+    now = Set.of(all_papers().values())
     expect filed.difference(now).is_empty()
     filed = now
   }

@@ -3,10 +3,11 @@
 import io
 import random
 import system { FakeDisk }
+import ./cabinet { all_papers, last_canceled }
 import ./changes { Change }
 import ./desk { Desk, clear, escape, put_back, restarted }
 import ./model { Model, any_change }
-import ./papers { expect_dispatch_note, expect_premium_list }
+import ./model_pages { expect_papers }
 import ./sheet { Delivery, Weighing }
 
 with Fs, Disk, FileInfo, FileControl = FakeDisk.new()
@@ -201,28 +202,6 @@ fn expect_table(edit desk: Desk, model: Model) -> (List<Source>, List<Size>) {
   )
   expect red.words().list().join(" ") == large.map(lot => expected_footer(model, lot)[4]).join(" ")
   (rows, lots)
-}
-
-pub fn filed(path: Path) -> Text? {
-  io.read_text(path) catch io.Error { reason: :missing, .. } { none }
-}
-
-fn expect_papers(path: Path, model: Model) {
-  for lot in 0..model.lots.size {
-    expect_dispatch_note(filed("{path}/L{lot + 1}-dispatch-note.txt"), model, lot)
-    expect_premium_list(filed("{path}/L{lot + 1}-premium.txt"), model, lot)
-  }
-}
-
-fn all_papers(path: Path) -> Map<Text, Text> {
-  names = io.list_names(path).filter(name => name.ends_with(".txt"))
-  Map.of(names, name => (name, io.read_text("{path}/{name}")))
-}
-
-// What a paper was last renamed to, in a folder from which none has been taken away.
-pub fn last_canceled(names: [Text], paper: Str) -> Text {
-  count = names.count(name => name.ends_with("-{paper}"))
-  if count == 1 { "canceled-{paper}" } else { "canceled-{count}-{paper}" }
 }
 
 // A paper may have been sent or paid from, so each is as it was, or has just been kept as canceled.

@@ -5,17 +5,17 @@ import io
 import random
 import system { FakeDisk }
 import ./amounts { Cedis, Kg, Premium }
+import ./cabinet { last_canceled, paper_if_filed }
 import ./changes { Change }
 import ./desk {
-  Desk, cancel_payment, clear, desk_with, escape, pay, put_back, rename, restarted, shows,
-  write_out,
+  Desk, cancel_payment, clear, desk_with, escape, pay, rename, restarted, shows, write_out,
 }
 import ./earnings
-import ./grid { filed, last_canceled, typable, type_in }
+import ./grid { typable, type_in }
 import ./model { Model, any_change }
-import ./papers { expect_dispatch_note, expect_premium_list }
+import ./model_pages { expect_papers }
 import ./reports
-import ./samples { payment, to_tema, today }
+import ./samples { payment, random_season, to_tema, today }
 import ./sheet { Name, Sheet }
 
 with Fs, Disk, FileInfo, FileControl = FakeDisk.new()
@@ -27,7 +27,7 @@ fn cedis(amount: Cedis) -> Text { amount.text().with_commas() }
 fn earned_on_lists(path: Path, depot: Sheet) -> Map<Text, Cedis> {
   var earned = Map<Text, Cedis>()
   for lot in 0..depot.lots.size {
-    list = filed("{path}/L{lot + 1}-premium.txt")
+    list = paper_if_filed("L{lot + 1}-premium", path)
     expect list == reports.premium_list(depot, lot, earnings.payout(depot, lot))
     for line in (list else "").lines().filter(line => line.ends_with("_")) {
       words = line.words().list()
@@ -168,14 +168,6 @@ fn try_dispatching(edit desk: Desk, edit model: Model, edit rng: random.Rng) {
   model.make(change)
 }
 
-fn expect_names(path: Path, depot: Sheet, model: Model) {
-  expect depot.deliveries == model.deliveries
-  for lot in 0..model.lots.size {
-    expect_dispatch_note(filed("{path}/L{lot + 1}-dispatch-note.txt"), model, lot)
-    expect_premium_list(filed("{path}/L{lot + 1}-premium.txt"), model, lot)
-  }
-}
-
 // Half of these are about a dispatched lot, so that premiums come and go.
 fn any_table_change(edit rng: random.Rng, model: Model) -> Change? {
   sent = List<Size>.filled_by(model.lots.size, at => at).filter(lot => model.lots[lot].is_sent())
@@ -193,15 +185,9 @@ data Season { depot: Sheet, warnings: Int, joins: Int }
 fn pay_season(seed: Int, renames: Bool = false) -> Season {
   path: Path = "./season-{seed}"
   io.make_folders(path)
-  var rng = random.new(u64.wrap(seed)), depot = Sheet.new(), model = Model {}
-  for _ in 0..300 {
-    change = any_change(edit rng, model)
-    if not model.allows(change) { continue }
-    change.apply(edit depot)
-    model.make(change)
-  }
-
-  var desk = desk_with(depot, path)
+  var rng = random.new(u64.wrap(seed))
+  (depot, at_first) = random_season(edit rng)
+  var desk = desk_with(depot, path), model = at_first
   var earlier = List<Model>(), earned = earned_on_lists(path, depot), warnings = 0, joins = 0
   for _ in 0..120 {
     before = model
@@ -234,7 +220,10 @@ fn pay_season(seed: Int, renames: Bool = false) -> Season {
     while desk.state.book is not none { _ = desk.press(escape) }
     expect_accounts(edit desk, path, model, earned)
     expect_receipts(path, model)
-    if renames { expect_names(path, desk.state.sheet.value, model) }
+    if renames {
+      expect desk.state.sheet.deliveries == model.deliveries
+      expect_papers(path, model)
+    }
   }
 
   Season { depot: desk.state.sheet.value, warnings, joins }

@@ -2,6 +2,7 @@
 import io
 import system { FakeDisk }
 import ./amounts { Weight }
+import ./cabinet { paper }
 import ./desk {
   Desk, clear, desk_with, down, end, escape, listed, pay, rename, restarted, right, shows, undo,
   write_out,
@@ -36,8 +37,6 @@ fn spellings(desk: Desk) -> List<Text> {
 fn at_cursor(desk: Desk) -> Text {
   desk.state.book?.selected()?.farmer else panic("the cursor is on a farmer")
 }
-
-fn paper(name: Str) -> Text { io.read_text("./{name}.txt") }
 
 fn canceled_papers() -> List<Text> {
   io.list_names(".").filter(name => name.starts_with("canceled"))

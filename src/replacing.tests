@@ -1,7 +1,8 @@
 // A sheet that's put back while the program is open.
 import io
 import system { FakeDisk }
-import ./desk { desk_with, folder_contents, pay, put_back, restarted, shows, write_out }
+import ./cabinet { folder_contents }
+import ./desk { desk_with, pay, put_back, restarted, shows, write_out }
 import ./folder
 import ./samples { delivery, one_premium }
 import ./sheet { Sheet }

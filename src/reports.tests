@@ -1,5 +1,10 @@
+import random
 import ./amounts { Weight }
-import ./samples { add_weighed_lot, delivery, dispatched, remainders, to_tema, two_stages }
+import ./model_pages { expect_pages }
+import ./samples {
+  add_weighed_lot, delivery, dispatched, random_remainders, random_season, remainders, to_tema,
+  two_stages,
+}
 import ./sheet { Dispatch, Name }
 
 fn page(depot: Sheet, lot: Size, tab: Size) -> Text {
@@ -173,4 +178,39 @@ test "no name puts a control character on a paper" {
   depot.set_premium(0, 100)
   text = page(depot, 0, each(0..3))
   expect text.chars.all(char => char == '\n' or not char.is_unsafe_to_print())
+}
+
+test "every page says what the model works out, in seasons that reach each kind of line" {
+  set_time_limit(120s)
+  var texts = List<Text>()
+  for seed in 0..200 {
+    var rng = random.new(u64.wrap(seed))
+    (depot, model) = random_season(edit rng)
+    texts += expect_pages(depot, model)
+  }
+
+  notes = texts.filter(text => text.starts_with("DISPATCH NOTE"))
+  for words in ["Status      Certified", "by way of", "weighed out with more", "Unexplained gain"] {
+    expect notes.count(text => text.contains(words)) >= 10
+  }
+
+  for words in ["PREMIUM", "is empty", "Expected weight", "Combined into", "Drying gain"] {
+    expect texts.count(text => text.contains(words)) >= 10
+  }
+}
+
+test "every page says what the model works out, when each lot takes the last one's remainder" {
+  var texts = List<Text>()
+  for seed in 0..100 {
+    var rng = random.new(u64.wrap(seed))
+    (depot, model) = random_remainders(edit rng)
+    texts += expect_pages(depot, model)
+  }
+
+  notes = texts.filter(text => text.starts_with("DISPATCH NOTE"))
+  expect notes.count(text => text.contains("Traces of") and text.contains("Unexplained gain")) >= 10
+  expect notes.count(text => text.contains(" 0.000 ") and not text.contains("Traces of")) >= 10
+  for words in ["with nothing due", " 0.00  ____"] {
+    expect texts.count(text => text.contains(words)) >= 10
+  }
 }

@@ -1,6 +1,8 @@
 // Sheets for the tests to start from.
+import random
 import time { Date }
 import ./amounts { Cash, Cedis, Moisture, Weight }
+import ./model { Model, any_change, any_lot_with_a_remainder }
 import ./sheet { Delivery, Dispatch, Name, Payment, Sheet, Source, Weighing }
 
 pub fn today() -> Date { Date.of(2027, 1, 8) else panic("that's a date") }
@@ -122,4 +124,30 @@ pub fn all_gain() -> Sheet {
   add_weighed_lot(edit depot, [(:lot(0), 0.01)], 0.01)
   depot.dispatch(1, to_tema())
   depot
+}
+
+// Makes those of 300 random changes that are allowed, to a sheet and to the plain model.
+pub fn random_season(edit rng: random.Rng) -> (Sheet, Model) {
+  var depot = Sheet.new(), model = Model {}
+  for _ in 0..300 {
+    change = any_change(edit rng, model)
+    if not model.allows(change) { continue }
+    change.apply(edit depot)
+    model.make(change)
+  }
+
+  (depot, model)
+}
+
+// The same for seven random lots that each take the last one's remainder.
+pub fn random_remainders(edit rng: random.Rng) -> (Sheet, Model) {
+  var depot = Sheet.new(), model = Model {}
+  for _ in 0..7 {
+    for change in any_lot_with_a_remainder(edit rng, model) {
+      change.apply(edit depot)
+      model.make(change)
+    }
+  }
+
+  (depot, model)
 }

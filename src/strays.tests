@@ -1,9 +1,9 @@
 import io
 import random
 import system { FakeDisk }
+import ./cabinet { folder_contents, paper }
 import ./desk {
-  Desk, cancel_payment, clear, desk_with, escape, folder_contents, listed, pay, put_back, restarted,
-  shows,
+  Desk, cancel_payment, clear, desk_with, escape, listed, pay, put_back, restarted, shows,
 }
 import ./filing { any_entry }
 import ./samples { one_premium }
@@ -162,13 +162,13 @@ test "whichever earlier sheet is put back, a start counts just the payments and 
 
 test "a receipt whose amount was edited brings the question once, and is kept as canceled" {
   enter("f{pay}\r\r")
-  first = io.read_text("./P1-receipt.txt")
+  first = paper("P1-receipt")
   edited = first.replace("GHS 500.00", "GHS 600.00")
   io.save("./P1-receipt.txt", edited)
   var desk = restarted()
   screen = desk.press("")
   expect shows(screen, older) and named(screen) == ["P1's receipt"]
   _ = desk.press("y\r")
-  expect io.read_text("./P1-receipt.txt") == first
-  expect io.read_text("./canceled-P1-receipt.txt") == edited and not is_asking(restarted())
+  expect paper("P1-receipt") == first
+  expect paper("canceled-P1-receipt") == edited and not is_asking(restarted())
 }

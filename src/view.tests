@@ -1,10 +1,11 @@
 import io
 import system { FakeDisk }
 import unicode
+import ./cabinet { folder_contents, paper }
 import ./certification
 import ./desk {
-  Desk, cancel_payment, clear, desk_with, down, empty_desk, escape, folder_contents, home, left,
-  page_down, page_up, pay, put_back, rename, restarted, right, shift_tab, shows, undo, write_out,
+  Desk, cancel_payment, clear, desk_with, down, empty_desk, escape, home, left, page_down, page_up,
+  pay, put_back, rename, restarted, right, shift_tab, shows, undo, write_out,
 }
 import ./folder
 import ./reports
@@ -335,8 +336,8 @@ test "wherever the disk fails, the file has the sheet that's shown, or the clerk
 test "papers are filed for printing, and marked when they no longer stand" {
   var desk = desk_with(two_stages())
   _ = desk.press("dSefwi\rTema\r\r\rp178\r")
-  expect shows(io.read_text("./L1-dispatch-note.txt"), "Net weight 90.00 kg")
-  expect shows(io.read_text("./L1-premium.txt"), "Kofi Boateng 32.739 39.33% 70.00")
+  expect shows(paper("L1-dispatch-note"), "Net weight 90.00 kg")
+  expect shows(paper("L1-premium"), "Kofi Boateng 32.739 39.33% 70.00")
 
   _ = desk.press("p{clear}0\rc")
   expect io.list_names(".")
@@ -346,8 +347,8 @@ test "papers are filed for printing, and marked when they no longer stand" {
 test "a premium list is kept as canceled when another amount replaces it" {
   var desk = desk_with(two_stages())
   _ = desk.press("dSefwi\rTema\r\r\rp178\rp{clear}200\r")
-  expect shows(io.read_text("./L1-premium.txt"), "GHS 200.00")
-  expect shows(io.read_text("./canceled-L1-premium.txt"), "GHS 178.00")
+  expect shows(paper("L1-premium"), "GHS 200.00")
+  expect shows(paper("canceled-L1-premium"), "GHS 178.00")
 }
 
 test "a new lot doesn't inherit the note of one that's no longer on the sheet" {
@@ -365,7 +366,7 @@ test "a paper that can't be written is reported, and is written at the next star
 
   io.remove("./L1-dispatch-note.txt")
   _ = restarted()
-  expect shows(io.read_text("./L1-dispatch-note.txt"), "To Tema")
+  expect shows(paper("L1-dispatch-note"), "To Tema")
 }
 
 test "changes are undone one by one, in the file too, back to how the sheet was opened" {
@@ -521,7 +522,7 @@ test "a premium that an edited file puts on such a lot is nobody's" {
   var depot = samples.all_gain()
   depot.set_premium(1, 100)
   var desk = desk_with(depot)
-  list = io.read_text("./L2-premium.txt")
+  list = paper("L2-premium")
   expect shows(list, nobody_to_pay) and not list.contains("_")
   expect shows(desk.press("f"), "Total for everyone 0.01 0.00 0.00 0.00")
 }

@@ -1,7 +1,6 @@
 import random
-import ./changes { Change }
-import ./model { Model, any_change, any_lot_with_a_remainder }
-import ./samples { add_filled_lot, passed_through, two_premiums }
+import ./model { Model }
+import ./samples { add_filled_lot, passed_through, random_remainders, random_season, two_premiums }
 import ./sheet { Weighing }
 
 test "her cocoa is dispatched, at the depot or lost, and moving it into a lot changes none of those" {
@@ -45,20 +44,11 @@ fn expect_same(depot: Sheet, model: Model, key: Str) {
 test "the three parts are what the model works out, and add up to what she delivered" {
   set_time_limit(120s)
   for seed in 0..150 {
-    var rng = random.new(u64.wrap(seed)), depot = Sheet.new(), model = Model {}
-    has_remainders = seed % 3 == 0
-    for _ in 0..(if has_remainders { 7 } else { 300 }) {
-      changes: List<Change> = if has_remainders {
-        any_lot_with_a_remainder(edit rng, model)
-      } else {
-        [any_change(edit rng, model)]
-      }
-
-      for change in changes {
-        if not model.allows(change) { continue }
-        change.apply(edit depot)
-        model.make(change)
-      }
+    var rng = random.new(u64.wrap(seed))
+    (depot, model) = if seed % 3 == 0 {
+      random_remainders(edit rng)
+    } else {
+      random_season(edit rng)
     }
 
     for key in model.farmer_keys() { expect_same(depot, model, key) }

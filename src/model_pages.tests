@@ -1,8 +1,8 @@
-// Every word and figure of a lot's pages is compared with what the plain model says.
-import random
+// Compares every word and figure of a lot's pages with what the plain model says.
 import ./amounts { Kg }
+import ./cabinet { paper_if_filed }
 import ./certification
-import ./model { Model, any_change, any_lot_with_a_remainder }
+import ./model { Model }
 import ./reports
 import ./sheet { Name, Sheet, Source }
 
@@ -163,7 +163,7 @@ fn expect_makeup(text: Str, model: Model, lot: Size) {
   expect_lines(text, lines + traced_lines(model, lot, model.dry_out(lot), text, [], model.names()))
 }
 
-pub fn expect_dispatch_note(note: Text?, model: Model, lot: Size) {
+fn expect_dispatch_note(note: Text?, model: Model, lot: Size) {
   expect (note is not none) == model.lots[lot].is_sent()
   (some(text), some(sent), some(out)) =
     (note, model.lots[lot].sent, model.lots[lot].out) else return
@@ -191,7 +191,7 @@ pub fn expect_dispatch_note(note: Text?, model: Model, lot: Size) {
   expect_lines(text, details + traced + ["Sent by {"_".repeat(22)} Received by {"_".repeat(22)}"])
 }
 
-pub fn expect_premium_list(list: Text?, model: Model, lot: Size) {
+fn expect_premium_list(list: Text?, model: Model, lot: Size) {
   paid = model.lots[lot].premium
   expect (list is not none) == (paid > 0)
   (some(text), some(sent)) = (list, model.lots[lot].sent) else return
@@ -244,22 +244,8 @@ fn pesewas(cedis: Str) -> Int {
   cedis.replace(",", "").replace(".", "").to_int() else panic("that's an amount")
 }
 
-// Returns the text of every page at the end of a season.
-fn check_season(seed: Int) -> List<Text> {
-  var rng = random.new(u64.wrap(seed))
-  var depot = Sheet.new()
-  var model = Model {}
-  for _ in 0..300 {
-    change = any_change(edit rng, model)
-    if not model.allows(change) { continue }
-    change.apply(edit depot)
-    model.make(change)
-  }
-
-  check_pages(depot, model)
-}
-
-fn check_pages(depot: Sheet, model: Model) -> List<Text> {
+// Returns the text of every page.
+pub fn expect_pages(depot: Sheet, model: Model) -> List<Text> {
   verdicts = certification.judge(depot)
   depot.lot_positions().flat_map(lot => {
     pages = Map.of(reports.pages(depot, verdicts, lot), page => (page.title, page.text))
@@ -270,39 +256,10 @@ fn check_pages(depot: Sheet, model: Model) -> List<Text> {
   })
 }
 
-test "every page says what the model works out, in seasons that reach each kind of line" {
-  set_time_limit(120s)
-  var pages = List<Text>()
-  for seed in 0..200 { pages += check_season(seed) }
-
-  notes = pages.filter(text => text.starts_with("DISPATCH NOTE"))
-  for words in ["Status      Certified", "by way of", "weighed out with more", "Unexplained gain"] {
-    expect notes.count(text => text.contains(words)) >= 10
-  }
-
-  for words in ["PREMIUM", "is empty", "Expected weight", "Combined into", "Drying gain"] {
-    expect pages.count(text => text.contains(words)) >= 10
-  }
-}
-
-test "every page says what the model works out, when each lot takes the last one's remainder" {
-  var pages = List<Text>()
-  for seed in 0..100 {
-    var rng = random.new(u64.wrap(seed)), depot = Sheet.new(), model = Model {}
-    for _ in 0..7 {
-      for change in any_lot_with_a_remainder(edit rng, model) {
-        change.apply(edit depot)
-        model.make(change)
-      }
-    }
-
-    pages += check_pages(depot, model)
-  }
-
-  notes = pages.filter(text => text.starts_with("DISPATCH NOTE"))
-  expect notes.count(text => text.contains("Traces of") and text.contains("Unexplained gain")) >= 10
-  expect notes.count(text => text.contains(" 0.000 ") and not text.contains("Traces of")) >= 10
-  for words in ["with nothing due", " 0.00  ____"] {
-    expect pages.count(text => text.contains(words)) >= 10
+// Checks the notes and the premium lists that are filed.
+pub fn expect_papers(path: Path, model: Model) {
+  for lot in 0..model.lots.size {
+    expect_dispatch_note(paper_if_filed("L{lot + 1}-dispatch-note", path), model, lot)
+    expect_premium_list(paper_if_filed("L{lot + 1}-premium", path), model, lot)
   }
 }
