@@ -3,8 +3,8 @@ import system { FakeDisk }
 import ./amounts { Premium }
 import ./cabinet { paper }
 import ./desk {
-  cancel_payment, clear, desk_with, down, empty_desk, end, escape, left, listed, page_down, pay,
-  restarted, right, shows, undo, write_out,
+  cancel_payment, clear, desk_with, down, empty_desk, end, escape, left, listed, open_help,
+  page_down, pay, restarted, right, shows, undo, write_out,
 }
 import ./folder
 import ./samples { delivery, partly_paid, two_premiums }
@@ -327,7 +327,7 @@ test "each key is on the screen and in the help, at 80 by 24" {
     desk.press("\r").replace("\n", " "),
     "f2 pay f3 cancel payment f4 write out f5 undo f6 correct name f1 help escape back",
   )
-  help = desk.press("\x1bOP{end}")
+  help = desk.press("{open_help}{end}")
   for key in ["f", "Enter", "Ctrl-U", "F1", "F2", "F3", "F4", "F5", "F6", "Esc"] {
     expect shows(help, key)
   }

@@ -8,16 +8,23 @@ import ./sheet { Sheet }
 import ./sheet_file
 import ./view
 
+// What a terminal sends for each key.
+pub const up = "\x1b[A"
 pub const down = "\x1b[B"
-pub const home = "\x1b[H"
-pub const end = "\x1b[F"
 pub const left = "\x1b[D"
 pub const right = "\x1b[C"
+pub const home = "\x1b[H"
+pub const end = "\x1b[F"
 pub const page_up = "\x1b[5~"
 pub const page_down = "\x1b[6~"
 pub const shift_tab = "\x1b[Z"
-pub const clear = "\x15"  // Ctrl-U empties a field.
+pub const backspace = "\x7f"
+pub const delete = "\x1b[3~"
 pub const escape = "\x1b"
+pub const interrupt = "\x03"         // Ctrl-C
+pub const redraw = "\x0c"            // Ctrl-L
+pub const clear = "\x15"             // Ctrl-U empties a field.
+pub const open_help = "\x1bOP"       // F1
 pub const pay = "\x1bOQ"             // F2
 pub const cancel_payment = "\x1bOR"  // F3
 pub const write_out = "\x1bOS"       // F4
@@ -47,6 +54,11 @@ pub fn put_back(depot: Sheet, path: Path = ".") {
 pub fn Desk.press(edit self, keys: Str) -> Text {
   @session.send_keys(keys)
   @frame().text()
+}
+
+// Goes back to the table, if the accounts are open.
+pub fn Desk.leave_accounts(edit self) {
+  while @state.book is not none { _ = @press(escape) }
 }
 
 pub fn Desk.frame(edit self) -> tui.Frame {

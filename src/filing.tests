@@ -3,7 +3,7 @@ import io
 import random
 import system { FakeDisk }
 import ./cabinet { all_papers, paper }
-import ./desk { cancel_payment, clear, desk_with, escape, pay, rename, restarted, shows, undo }
+import ./desk { cancel_payment, clear, desk_with, pay, rename, restarted, shows, undo }
 import ./samples { one_premium }
 
 with Fs, Disk, FileInfo, FileControl = FakeDisk.new()
@@ -76,7 +76,7 @@ test "every paper that was ever filed is still there, whatever the entries and p
       desk = restarted()
     } else {
       _ = desk.press(any_entry(edit rng))
-      while desk.state.book is not none { _ = desk.press(escape) }
+      desk.leave_accounts()
     }
 
     now = Set.of(all_papers().values())

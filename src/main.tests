@@ -3,7 +3,7 @@ import extra/tui
 import server/scenarios {
   HostProcess, becomes_true, read_file, run_command, start_command, write_file,
 }
-import ./desk
+import ./desk { escape, interrupt, pay, shows }
 
 const record_ama = "nAma\r62.5\r9\ry\r\r"
 
@@ -94,7 +94,7 @@ test "no or Esc at the question about a missing sheet quits, and writes none" wi
     write_file("depot/P1-receipt.txt", "RECEIPT")
     clerk = start()
     press(clerk, "", "The sheet is missing")
-    clerk.type_text(each("n\r", desk.escape))
+    clerk.type_text(each("n\r", escape))
     expect clerk.wait_for_exit(1s) == 0
     expect read_file("depot/sheet.json") is none and read_file("depot/P1-receipt.txt") == "RECEIPT"
   })
@@ -112,7 +112,7 @@ test "a damaged sheet is left as it is" with scenarios {
 test "Ctrl-C isn't a success" with scenarios {
   scenarios.run(main, autostart: false, () => {
     clerk = start()
-    clerk.type_text("\x03")
+    clerk.type_text(interrupt)
     expect clerk.wait_for_exit(1s) == 130
   })
 }
@@ -121,7 +121,7 @@ test "Ctrl-C quits from a refused cell" with scenarios {
   scenarios.run(main, autostart: false, () => {
     clerk = start()
     press(clerk, "{record_ama}l70\r", "Press Esc")
-    clerk.type_text("\x03")
+    clerk.type_text(interrupt)
     expect clerk.wait_for_exit(1s) == 130
   })
 }
@@ -148,7 +148,7 @@ test "after a crash or a failing disk, a payment has a receipt just if it's on t
     var was_shown = false
     simulate(() => {
       first = start_command("", has_terminal: true)
-      first.type_text("f\x1bOQ\r\r")
+      first.type_text("f{pay}\r\r")
       was_shown = becomes_true(10s, () => screen(first).contains("is paid GHS 178.50"))
       first.signal(:kill)
       _ = first.wait_for_exit(10s)
@@ -156,7 +156,7 @@ test "after a crash or a failing disk, a payment has a receipt just if it's on t
 
     second = start()
     press(second, "f", "Total for everyone")
-    is_paid = desk.shows(screen(second), "178.50 178.50 0.00")
+    is_paid = shows(screen(second), "178.50 178.50 0.00")
     expect is_paid or not was_shown
     expect is_paid == (read_file("depot/P1-receipt.txt") is not none)
   })

@@ -217,7 +217,7 @@ fn pay_season(seed: Int, renames: Bool = false) -> Season {
     if roll > 2 and model != before { earlier.push(before) }
     earned_before = replace(edit earned, earned_on_lists(path, desk.state.sheet.value))
     if expect_warning(desk.press(""), before, model, earned_before, earned) { warnings += 1 }
-    while desk.state.book is not none { _ = desk.press(escape) }
+    desk.leave_accounts()
     expect_accounts(edit desk, path, model, earned)
     expect_receipts(path, model)
     if renames {

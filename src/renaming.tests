@@ -151,7 +151,7 @@ test "two farmers are joined only after yes, and one undo parts them" {
   expect desk.press("f{rename_to("ama mensah")}").contains("Join Ama Mensa to Ama Mensah?")
   screen = desk.press(each("\r", "yaw\r"))
   expect screen.contains("Type y or n.") and screen.contains("Join Ama Mensa to Ama Mensah?")
-  expect listed(desk.press("{clear}{each("n\r", "y\x1b")}")).size == 3
+  expect listed(desk.press("{clear}{each(Text("n\r"), "y{escape}")}")).size == 3
   expect desk.state.sheet.value == two_amas()
 
   expect listed(desk.press("{rename_to("ama mensah")}y\r"))

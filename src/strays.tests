@@ -138,7 +138,7 @@ test "whichever earlier sheet is put back, a start counts just the payments and 
   var desk = desk_with(one_premium()), backups: List<Sheet> = [Sheet.new(), undispatched()]
   for _ in 0..40 {
     _ = desk.press(any_entry(edit rng))
-    while desk.state.book is not none { _ = desk.press(escape) }
+    desk.leave_accounts()
     backups.push(desk.state.sheet.value)
   }
 

@@ -3,7 +3,8 @@ import io
 import random
 import system { FakeDisk }
 import ./desk {
-  Desk, cancel_payment, clear, desk_with, down, escape, home, left, pay, right, shows, undo,
+  Desk, backspace, cancel_payment, clear, desk_with, down, escape, home, left, pay, right, shows,
+  undo,
 }
 import ./folder
 import ./samples { one_premium }
@@ -61,7 +62,7 @@ test "in the table, a key that does nothing leaves the last message showing" {
   }
 
   // The cursor is at the top right, on a cell that's empty.
-  for key in [Text("ɛ"), "\t", escape, undo, home, right, "\x7f"] {
+  for key in [Text("ɛ"), "\t", escape, undo, home, right, backspace] {
     expect desk.press(key) == screen
   }
 }

@@ -4,8 +4,9 @@ import unicode
 import ./cabinet { folder_contents, paper }
 import ./certification
 import ./desk {
-  Desk, cancel_payment, clear, desk_with, down, empty_desk, escape, home, left, page_down, page_up,
-  pay, put_back, rename, restarted, right, shift_tab, shows, undo, write_out,
+  Desk, backspace, cancel_payment, clear, delete, desk_with, down, empty_desk, escape, home, left,
+  page_down, page_up, pay, put_back, redraw, rename, restarted, right, shift_tab, shows, undo, up,
+  write_out,
 }
 import ./folder
 import ./reports
@@ -104,7 +105,7 @@ test "the table is drawn at any size" {
 
 test "kilograms are typed into a cell, and Enter goes on to the next row" {
   var desk = desk_with(two_stages())
-  expect shows(desk.press("{right}{down}12.55\x7f"), "20.00 │ 80.00 12.5_")
+  expect shows(desk.press("{right}{down}12.55{backspace}"), "20.00 │ 80.00 12.5_")
   expect shows(desk.press("\r"), "7.50 │ 80.00 12.50")
   expect desk.state.rows.selected() == :delivery(2)
 }
@@ -200,7 +201,7 @@ test "a takes all that's left, and 0 or Delete clears a cell" {
   var desk = desk_with(two_stages())
   expect desk.press("{right}a").contains("D1 has nothing left.")
   expect shows(desk.press("{down}a"), "0.00 │ 80.00 20.00")
-  expect shows(desk.press(each("0\r", "\x1b[3~")), "50.00 │ · ·")
+  expect shows(desk.press(each("0\r", delete)), "50.00 │ · ·")
 }
 
 test "an empty sheet says what to do first" {
@@ -398,15 +399,15 @@ test "? explains the keys" {
 }
 
 const any_keys: List<Text> = [
-  "\x1b[A",
+  up,
   down,
-  "\x1b[D",
+  left,
   right,
   home,
   page_down,
   escape,
   "\r",
-  "\x7f",
+  backspace,
   "\t",
   clear,
   "a",
@@ -438,7 +439,7 @@ const any_keys: List<Text> = [
   write_out,
   undo,
   "f{rename}h\r",
-  "dA\rB\r\r\rp100\rf\x1bOQ\r\r",
+  "dA\rB\r\r\rp100\rf{pay}\r\r",
 ]
 
 test "whatever is typed, the sheet on the screen is the one in the file" (choices: List<u8>) {
@@ -476,7 +477,7 @@ test "the largest weights are shown in full" {
 
 test "redrawing with Ctrl-L keeps the last message" {
   var desk = empty_desk()
-  screen = desk.press("l\x0c")
+  screen = desk.press("l{redraw}")
   expect screen.contains("L1 is ready to fill.") and shows(screen, "Stage │ empty")
 }
 
