@@ -7,32 +7,17 @@ sheet from before her payments is put back.
 """
 import glob
 import os
-import random
 import re
 import shutil
 from collections import Counter
 
 from clerk import open_sheet, start_program
+from samples import season_of_remainders
 
-BAG_KG = 64
 F2, F3, F4, ESCAPE = "\x1bOQ", "\x1bOR", "\x1bOS", "\x1b[27u"
 F5, F6 = "\x1b[15~", "\x1b[17~"
-rng = random.Random(1)
-deliveries, lots, remainder = [], [], 0
-for number in range(1, 801):
-    draws = [{"source": f"L{number - 1}", "weight": remainder}] if lots else []
-    for _ in range(25):
-        weighing = {"weight": rng.randrange(10, 90), "moisture": 7.5}
-        farmer = f"Farmer{rng.randrange(300):03}"
-        deliveries.append(
-            {"date": "2027-01-08", "farmer": farmer, "weighing": weighing, "is_certified": True}
-        )
-        draws.append({"source": f"D{len(deliveries)}", "weight": weighing["weight"]})
-
-    weighing = {"weight": sum(draw["weight"] for draw in draws) - 3, "moisture": 7.5}
-    sent = {"date": "2027-01-08", "sender": "Sefwi", "buyer": "Tema", "vehicle": "", "premium": 1000}
-    lots.append({"number": number, "draws": draws, "weighing": weighing, "dispatch": sent})
-    remainder = weighing["weight"] % BAG_KG or BAG_KG
+farmers = [f"Farmer{number:03}" for number in range(300)]
+deliveries, lots = season_of_remainders(farmers, gain_kg=-3, premium=1000)
 
 # The first farmer has a trace in every lot, and so the slowest statement.
 first = deliveries[0]["farmer"]

@@ -8,6 +8,7 @@ from collections import defaultdict
 from fractions import Fraction
 
 from clerk import open_sheet
+from samples import delivery
 
 PREMIUM_PESEWAS = 123456789
 rng = random.Random(1)
@@ -22,9 +23,7 @@ def add_delivery():
     """Returns its code, its weighing and each farmer's fraction of it."""
     farmer = f"Farmer{rng.randrange(3000)}"
     reading = weighing(rng.randrange(10, 90))
-    deliveries.append(
-        {"date": "2027-01-08", "farmer": farmer, "weighing": reading, "is_certified": True}
-    )
+    deliveries.append(delivery(farmer, reading))
     return f"D{len(deliveries)}", reading, {farmer: Fraction(1)}
 
 
