@@ -3,8 +3,9 @@ import io
 import random
 import system { FakeDisk }
 import ./cabinet { all_papers, paper }
-import ./desk { cancel_payment, clear, desk_with, pay, rename, restarted, shows, undo }
+import ./desk { clear, desk_with, pay, rename, restarted, shows, undo }
 import ./samples { one_premium }
+import ./typist { any_entry }
 
 with Fs, Disk, FileInfo, FileControl = FakeDisk.new()
 
@@ -51,19 +52,6 @@ test "a power cut after two changes of name doesn't lose the list from between t
   Disk.restart(each(0..50))
   _ = restarted()
   expect paper("canceled-2-L1-premium") == between
-}
-
-// The keys for something that files, replaces or withdraws a paper.
-pub fn any_entry(edit rng: random.Rng) -> Text {
-  number = rng.below(1000) + 1
-  match rng.below(8) {
-    0 => "p{clear}{number}\r"
-    1 => "p{clear}0\rcdSefwi\rBuyer {number}\r\r\rp{number}\r"
-    2 | 3 => "f{rename}{clear}Ama {number}\r"
-    4 => "f{pay}\r\r"
-    5 => "f{cancel_payment}\r"
-    else => "f{undo}"
-  }
 }
 
 test "every paper that was ever filed is still there, whatever the entries and power cuts" {

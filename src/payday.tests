@@ -11,12 +11,12 @@ import ./desk {
   Desk, cancel_payment, clear, desk_with, escape, pay, rename, restarted, shows, write_out,
 }
 import ./earnings
-import ./grid { typable, type_in }
 import ./model { Model, any_change }
 import ./model_pages { expect_papers }
 import ./reports
 import ./samples { payment, random_season, to_tema, today }
 import ./sheet { Name, Sheet }
+import ./typist { typable, type_in }
 
 with Fs, Disk, FileInfo, FileControl = FakeDisk.new()
 

@@ -5,9 +5,9 @@ import ./cabinet { folder_contents, paper }
 import ./desk {
   Desk, cancel_payment, clear, desk_with, escape, listed, pay, put_back, restarted, shows,
 }
-import ./filing { any_entry }
 import ./samples { one_premium }
 import ./sheet { Sheet }
+import ./typist { any_entry }
 
 with Fs, Disk, FileInfo, FileControl = FakeDisk.new()
 

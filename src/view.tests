@@ -4,14 +4,14 @@ import unicode
 import ./cabinet { folder_contents, paper }
 import ./certification
 import ./desk {
-  Desk, backspace, cancel_payment, clear, delete, desk_with, down, empty_desk, escape, home, left,
-  page_down, page_up, pay, put_back, redraw, rename, restarted, right, shift_tab, shows, undo, up,
-  write_out,
+  Desk, backspace, clear, delete, desk_with, down, empty_desk, escape, home, left, page_down,
+  page_up, put_back, redraw, restarted, right, shift_tab, shows, undo, up,
 }
 import ./folder
 import ./reports
 import ./samples { delivery, passed_through, two_stages }
 import ./sheet { Sheet }
+import ./typist { any_keys }
 
 with Fs, Disk, FileInfo, FileControl = FakeDisk.new()
 
@@ -397,50 +397,6 @@ test "? explains the keys" {
   var desk = empty_desk()
   expect desk.press("?").contains("Each column is a lot.")
 }
-
-const any_keys: List<Text> = [
-  up,
-  down,
-  left,
-  right,
-  home,
-  page_down,
-  escape,
-  "\r",
-  backspace,
-  "\t",
-  clear,
-  "a",
-  "c",
-  "d",
-  "e",
-  "h",
-  "l",
-  "n",
-  "o",
-  "p",
-  "u",
-  "w",
-  "x",
-  "?",
-  "ɛ",
-  "0",
-  "7",
-  "0.01\r",
-  "1000000\r",
-  "99.9\r",
-  "nEsi\r1000000\r0\ry\r\r",
-  "w{clear}1000000\r{clear}99.9\r",
-  "w{clear}0.01\r{clear}0\r",
-  "dA\rB\r\r\r",
-  "f",
-  pay,
-  cancel_payment,
-  write_out,
-  undo,
-  "f{rename}h\r",
-  "dA\rB\r\r\rp100\rf{pay}\r\r",
-]
 
 test "whatever is typed, the sheet on the screen is the one in the file" (choices: List<u8>) {
   var desk = desk_with(two_stages())
