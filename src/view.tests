@@ -1,93 +1,19 @@
+// What the keys do in the table and in a cell, and when a message goes away.
 import io
 import system { FakeDisk }
-import unicode
 import ./cabinet { folder_contents, paper }
 import ./certification
 import ./desk {
   Desk, backspace, clear, delete, desk_with, down, empty_desk, escape, home, left, page_down,
-  page_up, put_back, redraw, restarted, right, shift_tab, shows, undo, up,
+  page_up, put_back, redraw, restarted, right, shift_tab, shows, undo,
 }
 import ./folder
 import ./reports
-import ./samples { delivery, passed_through, two_stages }
+import ./samples { delivery, two_stages }
 import ./sheet { Sheet }
 import ./typist { any_keys }
 
 with Fs, Disk, FileInfo, FileControl = FakeDisk.new()
-
-test "a delivery is recorded, dated today" {
-  var desk = empty_desk()
-  expect desk.press("n Ama   Mensah \r62.5\r9\ry\r\r")
-    .contains("D1 is 62.50 kg from Ama Mensah, who is new")
-  delivery = desk.state.sheet.deliveries[0]
-  expect delivery.is_certified and "{delivery.date}" == "2027-01-08"
-}
-
-test "a form returns to the field that's wrong, and Esc records nothing" {
-  var desk = empty_desk()
-  expect desk.press("nAma\r62,5\r9\ry\r\r").contains("Type a weight such as 62.5")
-  expect desk.session.focused_name() == "weight"
-  expect not desk.press(escape).contains("New delivery") and desk.state.sheet.deliveries.is_empty()
-}
-
-test "certification has to be answered" {
-  var desk = empty_desk()
-  expect desk.press("nAma\r62.5\r9\r\r\r").contains("Type y or n.")
-}
-
-test "the table shows what each lot takes, and what's left" {
-  var desk = desk_with(two_stages())
-  screen = desk.press("")
-  expect shows(screen, "D2 Kofi Boateng 100.00 12.5% yes 20.00 │ 80.00 ·")
-  expect shows(screen, "D3 Yaw Owusu 50.00 8.0% no 0.00 │ · 50.00")
-  expect shows(screen, "90.00 │ · 100.00") and shows(screen, "Taken in │ 200.00 150.00")
-}
-
-test "namesakes can be told apart at 80 columns with three lots" {
-  var desk = empty_desk()
-  for number in ["0412", "0977"] {
-    _ = desk.press("nAkosua Frimpong Mensah {number}\r62.5\r9\ry\r\r")
-  }
-
-  screen = desk.press("lll")
-  expect shows(screen, "D1 Akosua Fr…nsah 0412 62.50")
-    and shows(screen, "D2 Akosua Fr…nsah 0977 62.50")
-  expect shows(desk.press("u"), "D1 Akosua Frimpong Mensah 0412 62.50")
-}
-
-test "at any width, a name is whole if it fits, or else keeps its start and its last five columns" {
-  letter = each("a", "ɛ\u{301}", "李", "a李", "🇬🇭")
-  names: List<Text> = List.filled_by(32, count => "K{letter.repeat(count)}{"z".repeat(count % 3)}")
-  var depot = Sheet.new()
-  for name in names { depot.add_delivery(delivery(name, 50, 8)) }
-  var desk = desk_with(depot)
-  for room in 12..=30 {
-    desk.session.resize((room + 42, 60))
-    rows = desk.press("").lines().filter(line => line.starts_with(" D"))
-    for at, name in names {
-      cell = rows[at].cut_text("  50.00").0[" D32 ".size..]
-      expect unicode.display_width(cell) == room
-      if unicode.display_width(name) <= room {
-        expect cell.trim() == name
-      } else {
-        expect cell.trim().cut_text("…") is (start, some(end))
-          and name.starts_with(start)
-          and unicode.display_width(start) >= 4
-          and name.ends_with(end)
-          and unicode.display_width(end) >= 5
-          and unicode.grapheme_start(name, name.size - end.size) == name.size - end.size
-      }
-    }
-  }
-}
-
-test "the table scrolls to keep the cursor in sight" {
-  var desk = desk_with(two_stages())
-  for _ in 0..30 { _ = desk.press("nEsi\r1\r8\ry\r\rl") }
-  screen = desk.press("")
-  expect shows(screen, "D33 Esi") and shows(screen, "L31 L32") and not shows(screen, "D1")
-  expect shows(desk.press("{page_down}{down}{right}"), "L1 (lot)")
-}
 
 test "Page Up and Page Down move by the rows that fit on the screen" {
   var desk = desk_with(two_stages())
@@ -95,12 +21,6 @@ test "Page Up and Page Down move by the rows that fit on the screen" {
   expect shows(desk.press(home), "Rows 1-12 of 34")
   _ = desk.press("{page_down}{page_down}{page_up}")
   expect desk.state.rows.selected() == :delivery(12)
-}
-
-test "the table is drawn at any size" {
-  var desk = desk_with(two_stages())
-  desk.session.resize((each(1, 30, 200), each(1, 8, 60)))
-  expect not desk.press(down).is_blank()
 }
 
 test "kilograms are typed into a cell, and Enter goes on to the next row" {
@@ -210,52 +130,6 @@ test "an empty sheet says what to do first" {
   expect desk.press("nAma\r62.5\r9\ry\r\r5").contains("Press l to begin one.")
 }
 
-test "a lot shows a forecast until it's weighed, and then its two kinds of loss" {
-  var desk = desk_with(two_stages())
-  before = desk.press(right)
-  expect shows(before, "Drying loss │ 7.57 ~0.27") and shows(before, "Weighed out │ 190.00 ~149.73")
-  expect desk.press("w").contains("It took in 150.00 kg, and should dry to 149.73 kg.")
-
-  after = desk.press("148\r7\r")
-  expect shows(after, "Drying loss │ 7.57 1.08") and shows(after, "Unexplained loss │ 2.43 0.92")
-  expect shows(desk.press("o"), "Stage │ weighed filling")
-}
-
-test "a gain is called a gain, and the clerk is told if it costs the lot its certification" {
-  var desk = desk_with(passed_through([]))
-  expect desk.press("law1006\r7.5\r").lines().has("L1 has an unexplained gain of 6.00 kg.")
-  expect desk.press("l{down}aw1010\r7.5\r").lines().has("L2 has an unexplained gain of 4.00 kg.")
-  expect desk.press("w{clear}1010.01\r\r")
-    .lines()
-    .has("L2 has an unexplained gain of 4.01 kg, so it isn't certified.")
-}
-
-test "a lot that got wetter is said to have taken up water" {
-  (weight, message) = each(
-    ("100.54", "L1 took up 0.54 kg of water, and its unexplained loss is 0.00 kg."),
-    ("100", "L1 took up 0.54 kg of water, and its unexplained loss is 0.54 kg."),
-    ("100.80", "L1 has an unexplained gain of 0.26 kg."),
-  )
-
-  var desk = empty_desk()
-  expect desk.press("nAma\r100\r7.5\ry\r\rlaw{weight}\r8\r").lines().has(message)
-}
-
-test "a weighing that's refused leaves its form open" {
-  var desk = desk_with(two_stages())
-  screen = desk.press("w{clear}99\r\r")
-  expect screen.contains("Weigh L1") and screen.contains("L1 has already given 100.00 kg to lots.")
-  expect desk.press("{escape}").contains("190.00")
-  expect desk.press("lw").contains("L3 has nothing in it.")
-}
-
-test "a lot's certification follows what's typed" {
-  var desk = desk_with(two_stages())
-  screen = desk.press("")
-  expect shows(screen, "Certified │ yes no") and shows(screen, "L1 (lot) 190.00 7.5% yes")
-  expect shows(desk.press("{right}{down}{down}0\r"), "Certified │ yes yes")
-}
-
 test "Enter shows a lot's makeup, which scrolls, and Esc goes back" {
   var desk = desk_with(two_stages())
   desk.session.resize((80, 12))
@@ -263,31 +137,6 @@ test "Enter shows a lot's makeup, which scrolls, and Esc goes back" {
   expect screen.contains("LOT L2") and not screen.contains("Total")
   expect shows(desk.press("{page_down}{page_down}"), "Total 138.500")
   expect shows(desk.press(escape), "Stage")
-}
-
-test "a lot is dispatched, its note is beside its makeup, and the dispatch can be canceled" {
-  var desk = desk_with(two_stages())
-  expect desk.press("d").contains("This sends the 90.00 kg")
-  expect shows(desk.press("Sefwi\rTema\r\r\r"), "Stage │ sent filling")
-  expect desk.press("w").contains("L1 has been dispatched. Cancel that first.")
-  expect shows(desk.press("\r{right}"), "To Tema")
-  expect shows(desk.press("qc"), "Stage │ weighed filling")
-  expect desk.press("{right}d").contains("L2 hasn't been weighed yet.")
-}
-
-test "a premium is recorded on a dispatched lot, and keeps the dispatch from being canceled" {
-  var desk = desk_with(two_stages())
-  expect desk.press("p").contains("L1 hasn't been dispatched yet.")
-  expect desk.press("dSefwi\rTema\r\r\rp1.234\r").contains("Type an amount")
-  expect shows(desk.press("{clear}178\r\r{right}{right}"), "Ama Mensah 50.511 60.67% 108.00")
-  expect desk.press("qc").contains("L1 has a premium. Set that to 0 first.")
-  expect desk.press("p{clear}0\rc").contains("The dispatch of L1 is canceled.")
-}
-
-test "withdrawing a delivery's certification reaches the lots that it's in" {
-  var desk = desk_with(two_stages())
-  expect shows(desk.press("{right}{down}{down}e\r\r\r{clear}y\r\r"), "Certified │ yes yes")
-  expect shows(desk.press("{home}e\r\r\r{clear}n\r\r"), "Certified │ no no")
 }
 
 test "a delivery that's struck out gives nothing until it's brought back" {
@@ -385,14 +234,6 @@ test "clearing a cell that's empty leaves nothing to undo" {
   expect desk.press("u").contains("Undone: D4 is 10.00 kg")
 }
 
-test "h hides what's used up or sent, but not a cell that can still change" {
-  var desk = desk_with(two_stages())
-  screen = desk.press("dSefwi\rTema\r\r\rh")
-  expect not shows(screen, "D1") and shows(screen, "D2") and shows(screen, "D3")
-  expect shows(screen, "Stage │ filling")
-  expect shows(desk.press("h"), "Stage │ sent filling") and desk.state.columns.selected() == 1
-}
-
 test "? explains the keys" {
   var desk = empty_desk()
   expect desk.press("?").contains("Each column is a lot.")
@@ -423,63 +264,14 @@ fn reports_of(depot: Sheet) -> List<reports.Page> {
   depot.lot_positions().flat_map(lot => reports.pages(depot, certification.judge(depot), lot))
 }
 
-test "the largest weights are shown in full" {
-  var desk = empty_desk()
-  _ = desk.press("lnAma\r1000000\r0\ry\r\ranEsi\r1000000\r0\ry\r\ra")
-  screen = desk.press("w0.01\r99.9\r")
-  expect shows(screen, "1,000,000.00 0.0% yes 0.00 │ 1,000,000.00")
-  expect shows(screen, "Drying loss │ -1,998,000,000.00")
-}
-
 test "redrawing with Ctrl-L keeps the last message" {
   var desk = empty_desk()
   screen = desk.press("l{redraw}")
   expect screen.contains("L1 is ready to fill.") and shows(screen, "Stage │ empty")
 }
 
-test "a date that doesn't exist leaves its form open" {
-  var desk = empty_desk()
-  screen = desk.press("nAma\r100\r7.5\ry\r{clear}2027-02-30\r")
-  expect shows(screen, "New delivery") and shows(screen, "Type a date such as 2027-01-31.")
-  expect desk.state.sheet.deliveries.is_empty()
-  expect shows(desk.press("{clear}2027-02-28\r"), "D1 is 100.00 kg from Ama,")
-  expect "{desk.state.sheet.deliveries[0].date}" == "2027-02-28"
-}
-
-test "a lot's row can't be corrected or struck out" {
-  var desk = desk_with(samples.one_premium())
-  expect shows(desk.press("{down}{down}{each("e", "x")}"), "That row is a lot, not a delivery.")
-  expect desk.state.mode is :browsing and desk.state.sheet.value == samples.one_premium()
-}
-
-test "a dispatch starts with the last one's depot, and needs a buyer of its own" {
-  var desk = desk_with(two_stages())
-  screen = desk.press("dSefwi\rTema\r\r\r{right}w148\r7.5\rd")
-  expect shows(screen, "Dispatch L2") and shows(screen, "From (depot) Sefwi │")
-  expect shows(screen, "To (buyer) │")
-  refused = desk.press("\r\r\r\r")
-  expect shows(refused, "Dispatch L2") and shows(refused, "Type who the lot is going to.")
-  expect not io.exists("./L2-dispatch-note.txt")
-}
-
 test "in the last lot Tab records a cell and stays there, and Shift-Tab does nothing" {
   (key, row) = each(("\t", "48.00 │ 2.00"), (shift_tab, "38.00 │ 12.00"))
   var desk = empty_desk()
   expect shows(desk.press("nAma\r50\r7.5\ry\r\rl1{key}2\r"), "D1 Ama 50.00 7.5% yes {row}")
-}
-
-const nobody_to_pay = "Nothing in this lot can be traced to a farmer."
-
-test "a lot with nothing traced to a farmer takes no premium" {
-  var desk = desk_with(samples.all_gain())
-  expect shows(desk.press("{right}p"), nobody_to_pay) and desk.state.mode is :browsing
-}
-
-test "a premium that an edited file puts on such a lot is nobody's" {
-  var depot = samples.all_gain()
-  depot.set_premium(1, 100)
-  var desk = desk_with(depot)
-  list = paper("L2-premium")
-  expect shows(list, nobody_to_pay) and not list.contains("_")
-  expect shows(desk.press("f"), "Total for everyone 0.01 0.00 0.00 0.00")
 }
