@@ -1,13 +1,49 @@
-// No paper that was filed is ever lost.
+// Papers follow the sheet, and none that was filed is ever lost.
 import io
 import random
 import system { FakeDisk }
 import ./cabinet { all_papers, paper }
 import ./desk { clear, desk_with, pay, rename, restarted, shows, undo }
-import ./samples { one_premium }
+import ./samples { one_premium, two_stages }
 import ./typist { any_entry }
 
 with Fs, Disk, FileInfo, FileControl = FakeDisk.new()
+
+test "papers are filed for printing, and marked when they no longer stand" {
+  var desk = desk_with(two_stages())
+  _ = desk.press("dSefwi\rTema\r\r\rp178\r")
+  expect shows(paper("L1-dispatch-note"), "Net weight 90.00 kg")
+  expect shows(paper("L1-premium"), "Kofi Boateng 32.739 39.33% 70.00")
+
+  _ = desk.press("p{clear}0\rc")
+  expect io.list_names(".")
+    == ["canceled-L1-dispatch-note.txt", "canceled-L1-premium.txt", "sheet.json"]
+}
+
+test "a premium list is kept as canceled when another amount replaces it" {
+  var desk = desk_with(two_stages())
+  _ = desk.press("dSefwi\rTema\r\r\rp178\rp{clear}200\r")
+  expect shows(paper("L1-premium"), "GHS 200.00")
+  expect shows(paper("canceled-L1-premium"), "GHS 178.00")
+}
+
+test "a new lot doesn't inherit the note of one that's no longer on the sheet" {
+  io.save("./L3-dispatch-note.txt", "Status Certified")
+  var desk = desk_with(two_stages())
+  _ = desk.press("y\rl")
+  expect io.list_names(".") == ["canceled-L3-dispatch-note.txt", "sheet.json"]
+}
+
+test "a paper that can't be written is reported, and is written at the next start" {
+  var desk = desk_with(two_stages())
+  io.make_folders("./L1-dispatch-note.txt")
+  screen = desk.press("dSefwi\rTema\r\r\r")
+  expect screen.contains("L1's papers are out of date") and shows(screen, "Stage │ sent filling")
+
+  io.remove("./L1-dispatch-note.txt")
+  _ = restarted()
+  expect shows(paper("L1-dispatch-note"), "To Tema")
+}
 
 test "a paper that's canceled doesn't take the place of the one before" {
   var desk = desk_with(one_premium())

@@ -1,15 +1,27 @@
-// Taking back a payment from the table, and the message that says so.
+// Undo in the table, and the question before it takes back a payment.
 import io
 import random
 import system { FakeDisk }
-import ./desk {
-  Desk, backspace, cancel_payment, clear, desk_with, down, escape, home, left, pay, right, shows,
-  undo,
-}
+import ./desk { Desk, cancel_payment, clear, desk_with, down, escape, pay, right, shows, undo }
 import ./folder
-import ./samples { one_premium }
+import ./samples { one_premium, two_stages }
 
 with Fs, Disk, FileInfo, FileControl = FakeDisk.new()
+
+test "changes are undone one by one, in the file too, back to how the sheet was opened" {
+  var desk = desk_with(two_stages())
+  _ = desk.press("dSefwi\rTema\r\r\rl{down}5\r")
+  expect desk.press("u").contains("Undone: L3 takes 5.00 kg from D2.")
+  expect shows(desk.press("uu"), "Stage │ weighed filling")
+  expect folder.load(".").sheet == two_stages() and not io.exists("./L1-dispatch-note.txt")
+  expect desk.press("u").contains("There's nothing to undo.")
+}
+
+test "clearing a cell that's empty leaves nothing to undo" {
+  var desk = desk_with(two_stages())
+  _ = desk.press("{right}nEsi\r10\r8\ry\r\r0\r")
+  expect desk.press("u").contains("Undone: D4 is 10.00 kg")
+}
 
 const question = "Take back P1, of GHS 500.00 to Ama?"
 
@@ -50,26 +62,6 @@ test "nothing that's typed in the table takes back a payment, if none of it is a
     _ = desk.press(if rng.below(2) == 0 { escape } else { "" })
     expect desk.state.sheet.payments == paid and is_paid()
   }
-}
-
-test "in the table, a key that does nothing leaves the last message showing" {
-  var desk = just_paid_desk()
-  screen = desk.press("l{each("", "x", "lu")}")
-  listened_for = desk.session.active_events()
-  for code in 0x20..0x7f {
-    char = Char(u8(code))
-    if not listened_for.has(:key(:char(char), :plain)) { expect desk.press("{char}") == screen }
-  }
-
-  // The cursor is at the top right, on a cell that's empty.
-  for key in [Text("ɛ"), "\t", escape, undo, home, right, backspace] {
-    expect desk.press(key) == screen
-  }
-}
-
-test "a key that does something clears the last message" {
-  var desk = just_paid_desk()
-  expect not desk.press("l{each(down, left, "h", "5", "n", "f", "?")}").contains("ready to fill")
 }
 
 test "u asks nothing before it brings back a canceled payment" {

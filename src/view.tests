@@ -1,17 +1,11 @@
 // What the keys do in the table and in a cell, and when a message goes away.
-import io
 import system { FakeDisk }
-import ./cabinet { folder_contents, paper }
-import ./certification
 import ./desk {
-  Desk, backspace, clear, delete, desk_with, down, empty_desk, escape, home, left, page_down,
-  page_up, put_back, redraw, restarted, right, shift_tab, shows, undo,
+  Desk, backspace, delete, desk_with, down, empty_desk, escape, home, left, page_down, page_up, pay,
+  redraw, right, shift_tab, shows, undo,
 }
-import ./folder
-import ./reports
-import ./samples { delivery, two_stages }
+import ./samples { delivery, one_premium, two_stages }
 import ./sheet { Sheet }
-import ./typist { any_keys }
 
 with Fs, Disk, FileInfo, FileControl = FakeDisk.new()
 
@@ -149,119 +143,9 @@ test "a delivery that's struck out gives nothing until it's brought back" {
   expect desk.press("x5\r").contains("L2 takes 5.00 kg from D4.")
 }
 
-test "a change that can't be saved isn't made, and can be tried again" {
-  var desk = empty_desk()
-  Fs.free_bytes = 0
-  expect desk.press("nAma\r62.5\r9\ry\r\r").contains("Not recorded")
-  expect desk.state.sheet.deliveries.is_empty()
-
-  Fs.free_bytes = 1_000_000
-  expect desk.press("\r").contains("D1 is 62.50 kg")
-  expect folder.load(".").sheet == desk.state.sheet.value
-}
-
-test "a delivery that's called not recorded isn't there at the next start" {
-  var desk = empty_desk()
-  Fs.syncs_before_failure = 1  // The new file takes the old one's place, and then the disk fails.
-  screen = desk.press("nAma\r62.5\r9\ry\r\r")
-  expect folder.load(".").sheet.deliveries.is_empty() or not screen.contains("Not recorded")
-}
-
-test "wherever the disk fails, the file has the sheet that's shown, or the clerk is warned" {
-  var desk = desk_with(two_stages())
-  _ = desk.press("l{down}")
-  fails_for_good = each(false, true)
-  if fails_for_good {
-    Fs.syncs_before_failure = each(0..4)
-  } else {
-    Fs.failing_calls = [each(0..40)]
-  }
-
-  screen = desk.press(each("nEsi\r10\r8\ry\r\r", "5\r", "u"))
-  Fs.failing_calls = []
-  expect folder.load(".").sheet == desk.state.sheet.value
-    or (fails_for_good and screen.contains("may or may not"))
-}
-
-test "papers are filed for printing, and marked when they no longer stand" {
-  var desk = desk_with(two_stages())
-  _ = desk.press("dSefwi\rTema\r\r\rp178\r")
-  expect shows(paper("L1-dispatch-note"), "Net weight 90.00 kg")
-  expect shows(paper("L1-premium"), "Kofi Boateng 32.739 39.33% 70.00")
-
-  _ = desk.press("p{clear}0\rc")
-  expect io.list_names(".")
-    == ["canceled-L1-dispatch-note.txt", "canceled-L1-premium.txt", "sheet.json"]
-}
-
-test "a premium list is kept as canceled when another amount replaces it" {
-  var desk = desk_with(two_stages())
-  _ = desk.press("dSefwi\rTema\r\r\rp178\rp{clear}200\r")
-  expect shows(paper("L1-premium"), "GHS 200.00")
-  expect shows(paper("canceled-L1-premium"), "GHS 178.00")
-}
-
-test "a new lot doesn't inherit the note of one that's no longer on the sheet" {
-  io.save("./L3-dispatch-note.txt", "Status Certified")
-  var desk = desk_with(two_stages())
-  _ = desk.press("y\rl")
-  expect io.list_names(".") == ["canceled-L3-dispatch-note.txt", "sheet.json"]
-}
-
-test "a paper that can't be written is reported, and is written at the next start" {
-  var desk = desk_with(two_stages())
-  io.make_folders("./L1-dispatch-note.txt")
-  screen = desk.press("dSefwi\rTema\r\r\r")
-  expect screen.contains("L1's papers are out of date") and shows(screen, "Stage │ sent filling")
-
-  io.remove("./L1-dispatch-note.txt")
-  _ = restarted()
-  expect shows(paper("L1-dispatch-note"), "To Tema")
-}
-
-test "changes are undone one by one, in the file too, back to how the sheet was opened" {
-  var desk = desk_with(two_stages())
-  _ = desk.press("dSefwi\rTema\r\r\rl{down}5\r")
-  expect desk.press("u").contains("Undone: L3 takes 5.00 kg from D2.")
-  expect shows(desk.press("uu"), "Stage │ weighed filling")
-  expect folder.load(".").sheet == two_stages() and not io.exists("./L1-dispatch-note.txt")
-  expect desk.press("u").contains("There's nothing to undo.")
-}
-
-test "clearing a cell that's empty leaves nothing to undo" {
-  var desk = desk_with(two_stages())
-  _ = desk.press("{right}nEsi\r10\r8\ry\r\r0\r")
-  expect desk.press("u").contains("Undone: D4 is 10.00 kg")
-}
-
 test "? explains the keys" {
   var desk = empty_desk()
   expect desk.press("?").contains("Each column is a lot.")
-}
-
-test "whatever is typed, the sheet on the screen is the one in the file" (choices: List<u8>) {
-  var desk = desk_with(two_stages())
-  for choice in choices.first_items(60) { _ = desk.press(any_keys[choice % any_keys.size]) }
-  expect reports_of(folder.load(".").sheet) == reports_of(desk.state.sheet.value)
-  expect folder.load(".").sheet.payments == desk.state.sheet.payments
-}
-
-test "whatever is typed, a sheet that was put back and its papers are left alone" (
-  before: List<u8>,
-  after: List<u8>,
-  was_missing: Bool,
-) {
-  if not was_missing { put_back(two_stages()) }
-  var desk = restarted()
-  for choice in before.first_items(30) { _ = desk.press(any_keys[choice % any_keys.size]) }
-  put_back(samples.partly_paid())
-  files = folder_contents()
-  for choice in after.first_items(30) { _ = desk.press(any_keys[choice % any_keys.size]) }
-  expect folder_contents() == files
-}
-
-fn reports_of(depot: Sheet) -> List<reports.Page> {
-  depot.lot_positions().flat_map(lot => reports.pages(depot, certification.judge(depot), lot))
 }
 
 test "redrawing with Ctrl-L keeps the last message" {
@@ -274,4 +158,26 @@ test "in the last lot Tab records a cell and stays there, and Shift-Tab does not
   (key, row) = each(("\t", "48.00 │ 2.00"), (shift_tab, "38.00 │ 12.00"))
   var desk = empty_desk()
   expect shows(desk.press("nAma\r50\r7.5\ry\r\rl1{key}2\r"), "D1 Ama 50.00 7.5% yes {row}")
+}
+
+test "in the table, a key that does nothing leaves the last message showing" {
+  var desk = desk_with(one_premium())
+  _ = desk.press("f{pay}\r\r{escape}")
+  screen = desk.press("l{each("", "x", "lu")}")
+  listened_for = desk.session.active_events()
+  for code in 0x20..0x7f {
+    char = Char(u8(code))
+    if not listened_for.has(:key(:char(char), :plain)) { expect desk.press("{char}") == screen }
+  }
+
+  // The cursor is at the top right, on a cell that's empty.
+  for key in [Text("ɛ"), "\t", escape, undo, home, right, backspace] {
+    expect desk.press(key) == screen
+  }
+}
+
+test "a key that does something clears the last message" {
+  var desk = desk_with(one_premium())
+  _ = desk.press("f{pay}\r\r{escape}")
+  expect not desk.press("l{each(down, left, "h", "5", "n", "f", "?")}").contains("ready to fill")
 }

@@ -1,14 +1,64 @@
-// A sheet that's put back while the program is open.
+// Saving the sheet, on a disk that fails or in a folder where another has been put back.
 import io
 import system { FakeDisk }
 import ./cabinet { folder_contents }
-import ./desk { desk_with, pay, put_back, restarted, shows, write_out }
+import ./certification
+import ./desk {
+  desk_with, down, empty_desk, left, pay, put_back, restarted, shows, undo, write_out,
+}
 import ./folder
-import ./samples { delivery, one_premium }
+import ./reports
+import ./samples { delivery, one_premium, two_stages }
 import ./sheet { Sheet }
 import ./sheet_file
+import ./typist { any_keys }
 
 with Fs, Disk, FileInfo, FileControl = FakeDisk.new()
+
+test "a change that can't be saved isn't made, and can be tried again" {
+  var desk = empty_desk()
+  Fs.free_bytes = 0
+  expect desk.press("nAma\r62.5\r9\ry\r\r").contains("Not recorded")
+  expect desk.state.sheet.deliveries.is_empty()
+
+  Fs.free_bytes = 1_000_000
+  expect desk.press("\r").contains("D1 is 62.50 kg")
+  expect folder.load(".").sheet == desk.state.sheet.value
+}
+
+test "a delivery that's called not recorded isn't there at the next start" {
+  var desk = empty_desk()
+  Fs.syncs_before_failure = 1  // The new file takes the old one's place, and then the disk fails.
+  screen = desk.press("nAma\r62.5\r9\ry\r\r")
+  expect folder.load(".").sheet.deliveries.is_empty() or not screen.contains("Not recorded")
+}
+
+test "wherever the disk fails, the file has the sheet that's shown, or the clerk is warned" {
+  var desk = desk_with(two_stages())
+  _ = desk.press("l{down}")
+  fails_for_good = each(false, true)
+  if fails_for_good {
+    Fs.syncs_before_failure = each(0..4)
+  } else {
+    Fs.failing_calls = [each(0..40)]
+  }
+
+  screen = desk.press(each("nEsi\r10\r8\ry\r\r", "5\r", "u"))
+  Fs.failing_calls = []
+  expect folder.load(".").sheet == desk.state.sheet.value
+    or (fails_for_good and screen.contains("may or may not"))
+}
+
+fn reports_of(depot: Sheet) -> List<reports.Page> {
+  depot.lot_positions().flat_map(lot => reports.pages(depot, certification.judge(depot), lot))
+}
+
+test "whatever is typed, the sheet on the screen is the one in the file" (choices: List<u8>) {
+  var desk = desk_with(two_stages())
+  for choice in choices.first_items(60) { _ = desk.press(any_keys[choice % any_keys.size]) }
+  expect reports_of(folder.load(".").sheet) == reports_of(desk.state.sheet.value)
+  expect folder.load(".").sheet.payments == desk.state.sheet.payments
+}
 
 const refusal = "Quit and start again"
 
@@ -83,4 +133,18 @@ test "with a folder in the sheet's place, nothing is recorded or written out" {
   expect desk.state.sheet.lots.size == 1
   expect desk.press("f{write_out}").contains("Not done, as the sheet can't be read")
   expect not io.list_names(".").any(name => name.starts_with("payday"))
+}
+
+test "whatever is typed, a sheet that was put back and its papers are left alone" (
+  before: List<u8>,
+  after: List<u8>,
+  was_missing: Bool,
+) {
+  if not was_missing { put_back(two_stages()) }
+  var desk = restarted()
+  for choice in before.first_items(30) { _ = desk.press(any_keys[choice % any_keys.size]) }
+  put_back(samples.partly_paid())
+  files = folder_contents()
+  for choice in after.first_items(30) { _ = desk.press(any_keys[choice % any_keys.size]) }
+  expect folder_contents() == files
 }
