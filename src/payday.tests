@@ -16,7 +16,7 @@ import ./model_pages { expect_papers }
 import ./reports
 import ./samples { payment, random_season, to_tema, today }
 import ./sheet { Name, Sheet }
-import ./typist { typable, type_in }
+import ./typist { pick, typable, type_in }
 
 with Fs, Disk, FileInfo, FileControl = FakeDisk.new()
 
@@ -179,6 +179,20 @@ fn any_table_change(edit rng: random.Rng, model: Model) -> Change? {
   typable(any_change(edit rng, model), model)
 }
 
+type Action = restart | undo | pay | cancel_payment | change_table | rename | dispatch
+
+fn any_action(edit rng: random.Rng, renames: Bool) -> Action {
+  var weighted: List<(Action, Size)> = [
+    (:restart, 1),
+    (:undo, 2),
+    (:pay, 6),
+    (:cancel_payment, 1),
+    (:change_table, 10),
+  ]
+  if renames { weighted += [(:rename, 2), (:dispatch, 2)] }
+  pick(edit rng, weighted)
+}
+
 // How a season ended, and how often the clerk was told of the overpaid, or joined two farmers.
 data Season { depot: Sheet, warnings: Int, joins: Int }
 
@@ -191,30 +205,30 @@ fn pay_season(seed: Int, renames: Bool = false) -> Season {
   var earlier = List<Model>(), earned = earned_on_lists(path, depot), warnings = 0, joins = 0
   for _ in 0..120 {
     before = model
-    roll = rng.below(if renames { 24 } else { 20 })
-    match roll {
-      0 => {
+    action = any_action(edit rng, renames)
+    match action {
+      :restart => {
         desk = restarted(path)
         earlier.clear()
       }
-      1 | 2 => {
+      :undo => {
         is_asked = desk.press("u").contains("Take back P{model.payments.size},")
         if earlier.pop() is some(previous) { model = previous }
         expect is_asked == (model.payments.size < before.payments.size)
         if is_asked { _ = desk.press("y\r") }
       }
-      3..=8 => try_paying(edit desk, edit model, edit rng, earned)
-      9 => try_canceling(edit desk, edit model, edit rng)
-      20 | 21 => if try_renaming(edit desk, edit model, edit rng) { joins += 1 }
-      22 | 23 => try_dispatching(edit desk, edit model, edit rng)
-      else => {
+      :pay => try_paying(edit desk, edit model, edit rng, earned)
+      :cancel_payment => try_canceling(edit desk, edit model, edit rng)
+      :rename => if try_renaming(edit desk, edit model, edit rng) { joins += 1 }
+      :dispatch => try_dispatching(edit desk, edit model, edit rng)
+      :change_table => {
         change = any_table_change(edit rng, model) else continue
         type_in(edit desk, change, model)
         if model.allows(change) { model.make(change) }
       }
     }
 
-    if roll > 2 and model != before { earlier.push(before) }
+    if action is not :restart | :undo and model != before { earlier.push(before) }
     earned_before = replace(edit earned, earned_on_lists(path, desk.state.sheet.value))
     if expect_warning(desk.press(""), before, model, earned_before, earned) { warnings += 1 }
     desk.leave_accounts()

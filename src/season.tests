@@ -9,7 +9,7 @@ import ./desk { Desk, put_back, restarted }
 import ./model { Model, any_change }
 import ./model_pages { expect_papers }
 import ./sheet { Delivery, Sheet, Source }
-import ./typist { typable, type_in }
+import ./typist { pick, typable, type_in }
 
 with Fs, Disk, FileInfo, FileControl = FakeDisk.new()
 
@@ -142,6 +142,14 @@ fn expect_none_lost(before: Map<Text, Text>, after: Map<Text, Text>) {
   }
 }
 
+type Action = restart | undo | change_table
+
+const weighted_actions: List<(Action, Size)> = [(:restart, 1), (:undo, 3), (:change_table, 56)]
+
+// The sheet is copied at one step of a season, and put back at a later one.
+const backup_step = 20
+const restoring_step = 200
+
 // Returns the model as the season left it.
 fn type_season(seed: Int) -> Model {
   path: Path = "./season-{seed}"
@@ -153,25 +161,25 @@ fn type_season(seed: Int) -> Model {
   var backup = (Sheet.new(), model)
   var in_folder = all_papers(path)
   for step in 0..600 {
-    if step == 20 { backup = (desk.state.sheet.value, model) }
-    restores = step == 200
-    roll = if restores { 0 } else { rng.below(60) }
-    match roll {
-      0 => {
+    if step == backup_step { backup = (desk.state.sheet.value, model) }
+    restores = step == restoring_step
+    action: Action = if restores { :restart } else { pick(edit rng, weighted_actions) }
+    match action {
+      :restart => {
         if restores {
           put_back(backup.0, path)
           model = backup.1
         }
 
         desk = restarted(path)
-        if step >= 200 and desk.state.mode is :filling(_) { _ = desk.press("y\r") }
+        if step >= restoring_step and desk.state.mode is :filling(_) { _ = desk.press("y\r") }
         earlier.clear()
       }
-      1..=3 => {
+      :undo => {
         _ = desk.press("u")
         if earlier.pop() is some(previous) { model = previous }
       }
-      else => {
+      :change_table => {
         change = typable(any_change(edit rng, model), model) else continue
         type_in(edit desk, change, model)
         before = model

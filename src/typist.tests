@@ -136,3 +136,9 @@ pub const any_keys: List<Text> = [
   "f{rename}h\r",
   "dA\rB\r\r\rp100\rf{pay}\r\r",
 ]
+
+// Picks one of the choices, each as often as its weight says.
+pub fn pick<T: Copy>(edit rng: random.Rng, weighted: [(T, Size)]) -> T {
+  tickets = weighted.flat_map(((choice, weight)) => List.filled(weight, choice))
+  tickets[rng.below(tickets.size)]
+}
