@@ -201,24 +201,20 @@ pub fn Form.request(self) -> Request {
   claim if succeeds and result is :undo { @answer(:take_back).lower_ascii() is "y" | "yes" }
   claim if succeeds and result is :start { @answer(:go_on).lower_ascii() is "y" | "yes" }
 
-  :change(match @purpose {
-    :new_delivery => :add_delivery(@delivery())
-    :correct_delivery(at) => :correct_delivery(at, @delivery())
-    :premium(lot) => :set_premium(lot, @premium())
-    :pay(farmer, was_owed) => :pay(Payment { farmer, amount: @amount(), date: @date(), was_owed })
-    :cancel_payment(choices) => :cancel_payment(@payment(choices))
-    :rename(from) => :rename(from, @visible_name(), false)
-    :join(from, to) => if @is_yes(:join) { :rename(from, to, true) } else { return :nothing }
-    :weigh(lot) => :weigh(lot, @weighing())
-    :dispatch(lot) => :dispatch(lot, Dispatch {
-      sender: @name(:sender),
-      buyer: @name(:buyer),
-      vehicle: @answer(:vehicle),
-      date: @date(),
-    })
-    :undo_payment => return if @is_yes(:take_back) { :undo } else { :nothing }
-    :start => return if @is_yes(:go_on) { :start } else { :quit }
-  })
+  match @purpose {
+    :new_delivery => :change(:add_delivery(@delivery()))
+    :correct_delivery(at) => :change(:correct_delivery(at, @delivery()))
+    :weigh(lot) => :change(:weigh(lot, @weighing()))
+    :dispatch(lot) => :change(:dispatch(lot, @dispatch()))
+    :premium(lot) => :change(:set_premium(lot, @premium()))
+    :pay(farmer, was_owed) =>
+      :change(:pay(Payment { farmer, amount: @amount(), date: @date(), was_owed }))
+    :cancel_payment(choices) => :change(:cancel_payment(@payment(choices)))
+    :rename(from) => :change(:rename(from, @visible_name(), false))
+    :join(from, to) => if @is_yes(:join) { :change(:rename(from, to, true)) } else { :nothing }
+    :undo_payment => if @is_yes(:take_back) { :undo } else { :nothing }
+    :start => if @is_yes(:go_on) { :start } else { :quit }
+  }
 }
 
 fn Form.delivery(self) -> Delivery {
@@ -226,6 +222,15 @@ fn Form.delivery(self) -> Delivery {
     farmer: @name(:farmer),
     weighing: @weighing(),
     is_certified: @is_yes(:certified),
+    date: @date(),
+  }
+}
+
+fn Form.dispatch(self) -> Dispatch {
+  Dispatch {
+    sender: @name(:sender),
+    buyer: @name(:buyer),
+    vehicle: @answer(:vehicle),
     date: @date(),
   }
 }
