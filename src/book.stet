@@ -59,8 +59,9 @@ pub fn Book.refresh(edit self, before: Sheet, after: Sheet, earnings: Earnings) 
   was_open = @statement.take()
   @accounts = Frozen.of(accounts.list(after, earnings))
   @cursor = @narrowed().find_where(at => @accounts.value[at].key == was_on?.key) else 0
-  if before.payments == after.payments or before.renamings.size != after.renamings.size { return }
-  if was_open is some(open) and @selected() is some(account) and account.farmer == was_on?.farmer {
+
+  (some(open), some(account)) = (was_open, @selected()) else return
+  if account.farmer == was_on?.farmer and after.differs_only_in_payments(before) {
     @statement = Frozen.of(Statement.new(open.about_cocoa, after, account))
   }
 }

@@ -142,6 +142,14 @@ test "undo closes an open statement, and leaves the cursor on the same farmer" {
   expect at_cursor(desk) == "Esi" and folder.load(".").sheet == partly_paid()
 }
 
+test "another's statement stays open at the undo of a name that was only on a payment" {
+  var depot = partly_paid()
+  depot.pay(samples.payment("Adwoa", 5, 5))
+  var desk = desk_with(depot)
+  screen = desk.press("f{rename_to("Abena")}kofi\r{undo}")
+  expect shows(screen, "Undone: Adwoa is now Abena.") and shows(screen, "Farmer Kofi Boateng")
+}
+
 fn two_amas() -> Sheet {
   sheet_of([("Ama Mensah", 300), ("Kofi Boateng", 100), ("Ama Mensa", 100)])
 }

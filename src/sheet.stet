@@ -381,6 +381,10 @@ pub fn Sheet.lots_named_unlike(self, other: Sheet) -> List<Size> {
   @lot_positions().filter(lot => reached.has(:lot(lot)))
 }
 
+pub fn Sheet.differs_only_in_payments(self, other: Sheet) -> Bool {
+  @payments != other.payments and @deliveries == other.deliveries and @lots == other.lots
+}
+
 pub fn Sheet.add_delivery(edit self, take delivery: Delivery) {
   claim identical(@deliveries, old @deliveries + [delivery]) and identical(@lots, old @lots)
 
