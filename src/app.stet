@@ -60,7 +60,9 @@ pub type App {
   // The accounts take the table's place while they're open.
   pub book: Book? = none,
   pub mode: Mode = :browsing,
-  pub notice: Notice = :nothing,
+  pub readonly notice: Notice = :nothing,
+  // Whether the key that's being handled is what brought it.
+  is_notice_new: Bool = false,
 }
   // The verdicts that the table and the papers are given are never out of date.
   claim certification.are_right(@sheet.value, @figures.verdicts)
@@ -123,6 +125,17 @@ fn App.list_rows_and_columns(edit self) {
   @columns.replace_items(lots)
 }
 
+pub fn App.tell(edit self, take notice: Notice) {
+  @notice = notice
+  @is_notice_new = true
+}
+
+// A message outlasts the key that brought it, and goes when the clerk next moves on.
+pub fn App.age_notice(edit self, has_moved_on: Bool) {
+  if has_moved_on and not @is_notice_new { @notice = :nothing }
+  @is_notice_new = false
+}
+
 pub fn App.toggle_finished(edit self) {
   @hides_finished = not @hides_finished
   @list_rows_and_columns()
@@ -178,7 +191,7 @@ fn App.replace_sheet(edit self, take next: Sheet, message: Str) {
   @figures = Frozen.of(fresh)
   @list_rows_and_columns()
 
-  @notice = :done(message)
+  @tell(:done(message))
   @file_papers(outdated)
   if excess is some(found) { @notice.add_line(changes.describe_excess(found)) }
 }
@@ -192,7 +205,7 @@ fn App.check_not_replaced(edit self) {
 
 fn App.file_papers(edit self, outdated: Outdated) {
   unfiled = filing.bring_up_to_date(@folder, outdated, @sheet.value, @figures.value)
-  if unfiled.last() is some(latest) { @notice = :problem(latest.explain()) }
+  if unfiled.last() is some(latest) { @tell(:problem(latest.explain())) }
 }
 
 pub fn App.begin_delivery(edit self, today: Date) { @mode = :filling(forms.new_delivery(today)) }
@@ -293,7 +306,7 @@ pub fn App.write_out(edit self, today: Date) {
     fail Problem { message: "It can't be written: {e}" }
   }
 
-  @notice = :done("Print {name}.")
+  @tell(:done("Print {name}."))
 }
 
 pub fn App.open_help(edit self) { @read([Page { title: "Help", text: help }]) }

@@ -25,12 +25,32 @@ pub fn show(edit state: App, today: Date) {
   notice_line(state)
   ui.key_help()
 
+  var is_key_pressed = false
   ui.intercept_keys(event => {
-    if event is :key(_, :plain) and not is_in_table(state) { state.notice = :nothing }
+    is_key_pressed = event is :key(_, :plain)
     false
   })
 
-  handle_keys(edit state, today) catch problem { state.notice = :problem(problem.message) }
+  was_at = Place.of(state)
+  handle_keys(edit state, today) catch problem { state.tell(:problem(problem.message)) }
+  state.age_notice(has_moved_on(was_at, Place.of(state), is_key_pressed))
+}
+
+// All that a key in the table can change without a message.
+data Place { is_in_table: Bool, hides_finished: Bool, row: Size, column: Size }
+
+fn Place.of(state: App) -> Place {
+  Place {
+    is_in_table: state.mode is :browsing and state.book is none,
+    hides_finished: state.hides_finished,
+    row: state.rows.cursor,
+    column: state.columns.cursor,
+  }
+}
+
+// In the table, a key that does nothing leaves the last message showing. Elsewhere any key counts.
+fn has_moved_on(before: Place, after: Place, is_key_pressed: Bool) -> Bool {
+  if before.is_in_table { after != before } else { is_key_pressed }
 }
 
 fn show_pages(edit reader: Reader) {
@@ -75,12 +95,7 @@ fn hint(state: App) -> Str {
 fn handle_keys(edit state: App, today: Date) {
   match edit state.mode {
     :browsing if state.book is not none => account_keys(edit state, today)
-    :browsing => {
-      // A key that does nothing leaves the last message showing.
-      (was_at, notice) = (place(state), replace(edit state.notice, :nothing))
-      browsing_keys(edit state, today)
-      if state.notice is :nothing and place(state) == was_at { state.notice = notice }
-    }
+    :browsing => browsing_keys(edit state, today)
     :typing(_) => typing_keys(edit state)
     :stopped(_) => if ui.is_pressed(:escape, help: "go on") { state.mode = :browsing }
     :reading(_) => {
@@ -97,13 +112,6 @@ fn handle_keys(edit state: App, today: Date) {
     }
     :quitting => ui.quit()
   }
-}
-
-fn is_in_table(state: App) -> Bool { state.mode is :browsing and state.book is none }
-
-// All that a key in the table can change without a message.
-fn place(state: App) -> (Bool, Bool, Size, Size) {
-  (is_in_table(state), state.hides_finished, state.rows.cursor, state.columns.cursor)
 }
 
 fn browsing_keys(edit state: App, today: Date) {

@@ -181,3 +181,15 @@ test "a key that does something clears the last message" {
   _ = desk.press("f{pay}\r\r{escape}")
   expect not desk.press("l{each(down, left, "h", "5", "n", "f", "?")}").contains("ready to fill")
 }
+
+test "outside the table, any key clears the last message" {
+  var desk = desk_with(one_premium())
+  expect shows(desk.press("f{pay}\r\r"), "Ama is paid") and shows(desk.press(redraw), "Ama is paid")
+  expect not shows(desk.press(each("k", left, escape)), "Ama is paid")
+}
+
+test "a message is shown even if the same key moves the cursor" {
+  var desk = unfilled_desk()
+  expect shows(desk.press("la"), "L3 takes 50.00 kg from D1.")
+  expect desk.state.rows.selected() == :delivery(1)
+}
