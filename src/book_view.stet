@@ -4,7 +4,7 @@ import extra/tui { Style }
 import ./accounts { Account }
 import ./amounts { Pesewas, kg_text, pesewas_text }
 import ./book { Book }
-import ./grid
+import ./layout { fit_name, min_name_width }
 
 const strong = Style { bold: true }
 const headings: List<Text> = ["Kg", "Earned", "Paid", "Owed"]
@@ -87,8 +87,8 @@ fn overpaid_text(excess: Pesewas) -> Text {
 
 // Numbers get all the room that they need. Only names are cut short.
 fn line(name: Str, figures: [Text], widths: [Int], screen_width: Int) -> Text {
-  room = max(screen_width - widths.sum() - 3, grid.min_name_width)
-  var text = " {grid.fit_name(name, room)}"
+  room = max(screen_width - widths.sum() - 3, min_name_width)
+  var text = " {fit_name(name, room)}"
   for at, figure in figures { text.add(figure.pad_start(widths[at])) }
   text
 }

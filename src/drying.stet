@@ -1,5 +1,6 @@
 // Drying takes out water and leaves the dry weight as it was. So what drying explains of a lot's
 // loss follows from the moisture, and whatever else is missing is unexplained.
+import decimal
 import ./amounts { Kg, Moisture, Weight }
 import ./sheet { Sheet, Source, Weighing }
 
@@ -11,6 +12,11 @@ pub const tolerance_percent = 1
 
 // A weight with no water at all. It's exact for any reading of the scale and the meter.
 pub type Milligrams = Int where it >= 0
+
+pub fn grams(dry: Milligrams) -> Int { (dry + 500) / 1000 }
+
+// In kilograms, to the nearest gram.
+pub fn dry_text(dry: Milligrams) -> Text { decimal.text(grams(dry), 3).with_commas() }
 
 pub fn dry_weight(weight: Weight, moisture: Moisture) -> Milligrams {
   // The dry weight and the water make up the whole weight.

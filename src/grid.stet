@@ -6,14 +6,13 @@ import ./amounts { Kg, kg_text }
 import ./app { App }
 import ./certification
 import ./drying
+import ./layout { fit_name, min_name_width }
 import ./sheet { Sheet, Source }
 
 const faint = Style { dim: true }
 const strong = Style { bold: true }
 const alarming = Style { bold: true, color: :red }
-pub const min_name_width = 12
 const max_name_width = 30
-const min_name_end_width = 5
 
 // The lines below the rows, which sum up each lot.
 table Footer       | label: Str {
@@ -41,21 +40,6 @@ fn source_line(
 ) -> Text {
   " {code.pad_end(widths.code)} {fit_name(name, widths.name)} {weight.pad_start(widths.kg)}"
     + " {moisture.pad_start(5)} {certified.pad_start(4)} {left.pad_start(widths.kg)} "
-}
-
-// A name that's too long is cut in its middle, since its end may be all that tells two farmers
-// apart.
-pub fn fit_name(name: Str, width: Int) -> Text {
-  if unicode.display_width(name) <= width { return unicode.pad_end(name, width) }
-
-  // A wide letter can't be split, so the end may take a column more.
-  var end_at = name.size
-  while unicode.display_width(name[end_at..]) < max((width - 1) / 2, min_name_end_width) {
-    end_at = unicode.grapheme_start(name, end_at - 1)
-  }
-
-  end = name[end_at..]
-  unicode.fit(unicode.truncate(name, width - unicode.display_width(end)) + end, width)
 }
 
 // Returns the widths, and how many lots fit beside the sources.

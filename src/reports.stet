@@ -2,18 +2,15 @@
 import decimal
 import printf
 import unicode { format_table }
-import unicode/wrapping
 import ./amounts { Kg, cedis_text, kg_text }
 import ./certification { Verdict }
-import ./drying { Milligrams }
+import ./drying { Milligrams, dry_text, grams }
 import ./earnings { Payout }
+import ./layout { wrap_names }
 import ./makeup { Makeup }
 import ./sheet { Sheet, Source }
 
 pub const nobody_to_pay = "Nothing in this lot can be traced to a farmer."
-
-// Leaves room for the figures on a screen of 80 columns.
-const name_columns = 28.0
 
 pub data Page { title: Text, text: Text }
 
@@ -224,24 +221,6 @@ fn set_traces_apart(parts: [Part]) -> (List<Part>, List<Part>) {
 fn certified_text(is_certified: Bool) -> Text {
   if is_certified { "yes" } else { "NO" }
 }
-
-// A long name in the first column goes on below, since its end may be all that tells two farmers
-// apart.
-pub fn wrap_names(rows: [List<Text>]) -> List<List<Text>> {
-  var wrapped = List<List<Text>>()
-  for row in rows {
-    pieces = wrapping.at_spaces(row[0], name_columns, word => F64(unicode.display_width(word)))
-    wrapped.push([pieces[0]] + row[1..])
-    for piece in pieces[1..] { wrapped.push(["  {piece}"]) }
-  }
-
-  wrapped
-}
-
-pub fn grams(dry: Milligrams) -> Int { (dry + 500) / 1000 }
-
-// In kilograms, to the nearest gram.
-pub fn dry_text(dry: Milligrams) -> Text { decimal.text(grams(dry), 3).with_commas() }
 
 fn percent_text(part: Milligrams, whole: Milligrams) -> Text {
   hundredths = part.mul_div(10_000, whole, :half_up) else panic("a part is at most its whole")

@@ -3,7 +3,7 @@ import time { Date }
 import unicode { format_table }
 import ./accounts { Account }
 import ./amounts { cedis_text, pesewas_text }
-import ./reports { wrap_names }
+import ./layout { wrap_names }
 import ./sheet { Payment }
 
 // Returns none for a payment that's canceled. It's given nothing but the payment, so no other

@@ -3,9 +3,9 @@ import time { Date }
 import unicode { format_table }
 import ./accounts { Account }
 import ./amounts { Cedis, Kg, cedis_text, kg_text, pesewas_text }
-import ./drying { Milligrams }
+import ./drying { Milligrams, dry_text, grams }
 import ./earnings { Earnings }
-import ./reports { dry_text, grams, wrap_names }
+import ./layout { wrap_names }
 import ./sheet { Sheet, Source }
 import ./whereabouts
 
