@@ -2,6 +2,7 @@
 // too slow to do for a whole season at each entry, so every lot's payout is kept.
 import ./amounts { Cedis, Pesewas, Premium }
 import ./drying { Milligrams }
+import ./layout { set_tiny_apart }
 import ./premium { Share }
 import ./sheet { Sheet }
 
@@ -59,9 +60,7 @@ fn set_unpaid_apart(shares: [Share]) -> (List<Share>, List<Share>) {
   claim result.0.sum(share => share.dry) + result.1.sum(share => share.dry)
     == shares.sum(share => share.dry)
 
-  unpaid = shares.filter(share => share.amount == 0)
-  if unpaid.size < 2 { return (shares, []) }
-  (shares.filter(share => share.amount != 0), unpaid)
+  set_tiny_apart(shares, share => share.amount == 0)
 }
 
 pub type Earnings {

@@ -1,4 +1,4 @@
-// Fits names into the columns of a screen or a paper.
+// Fits names into the columns of a screen or a paper, and tiny amounts into one line.
 import unicode
 import unicode/wrapping
 
@@ -34,4 +34,11 @@ pub fn wrap_names(rows: [List<Text>]) -> List<List<Text>> {
   }
 
   wrapped
+}
+
+// Returns the items that get a line each, and the tiny ones that share one. It takes two to share.
+pub fn set_tiny_apart<T: Copy>(items: [T], is_tiny: fn(T) -> Bool) -> (List<T>, List<T>) {
+  tiny = items.filter(item => is_tiny(item))
+  if tiny.size < 2 { return (items, []) }
+  (items.filter(item => not is_tiny(item)), tiny)
 }

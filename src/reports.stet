@@ -6,7 +6,7 @@ import ./amounts { Kg, cedis_text, kg_text }
 import ./certification { Verdict }
 import ./drying { Milligrams, dry_text, grams }
 import ./earnings { Payout }
-import ./layout { wrap_names }
+import ./layout { set_tiny_apart, wrap_names }
 import ./makeup { Makeup }
 import ./sheet { Sheet, Source }
 
@@ -163,12 +163,17 @@ fn draws_table(depot: Sheet, lot: Size) -> Text {
 }
 
 // A delivery, and the dry weight that's traced to it.
-type Part = (Size, Milligrams)
+type TracedDelivery = (Size, Milligrams)
 
 fn deliveries_table(depot: Sheet, traced: Makeup, renamings: Size, sums_traces: Bool) -> Text {
   total = traced.by_delivery.values().sum() + traced.unexplained
-  parts: List<Part> = traced.by_delivery.map((at, dry) => (at, dry)).sorted()
-  (listed, traces) = if sums_traces { set_traces_apart(parts) } else { (parts, List<Part>()) }
+  parts: List<TracedDelivery> = traced.by_delivery.map((at, dry) => (at, dry)).sorted()
+  (listed, traces) = if sums_traces {
+    set_traces_apart(parts)
+  } else {
+    (parts, List<TracedDelivery>())
+  }
+
   var rows: List<List<Text>> = [["Traced to", "Delivered", "Certified", "Dry kg", "Share"]]
   for (at, dry) in listed {
     delivery = depot.deliveries[at]
@@ -208,14 +213,12 @@ fn deliveries_table(depot: Sheet, traced: Makeup, renamings: Size, sums_traces: 
 }
 
 // Returns the parts that get a line each, and those that would print as 0.000 kg and share one.
-fn set_traces_apart(parts: [Part]) -> (List<Part>, List<Part>) {
+fn set_traces_apart(parts: [TracedDelivery]) -> (List<TracedDelivery>, List<TracedDelivery>) {
   // **No weight is dropped or counted twice,** and a delivery that would show keeps its line.
   claim result.0.sum(part => part.1) + result.1.sum(part => part.1) == parts.sum(part => part.1)
   claim every part in parts { result.0.has(part) or (part.1 < 500 and result.1.has(part)) }
 
-  traces = parts.filter(((_, dry)) => grams(dry) == 0)
-  if traces.size < 2 { return (parts, []) }
-  (parts.filter(((_, dry)) => grams(dry) > 0), traces)
+  set_tiny_apart(parts, ((_, dry)) => grams(dry) == 0)
 }
 
 fn certified_text(is_certified: Bool) -> Text {

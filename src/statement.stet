@@ -5,7 +5,7 @@ import ./accounts { Account }
 import ./amounts { Cedis, Kg, cedis_text, kg_text, pesewas_text }
 import ./drying { Milligrams, dry_text, grams }
 import ./earnings { Earnings }
-import ./layout { wrap_names }
+import ./layout { set_tiny_apart, wrap_names }
 import ./sheet { Sheet, Source }
 import ./whereabouts
 
@@ -102,12 +102,8 @@ fn set_traces_apart(lots: [Sent]) -> (List<Sent>, List<Sent>) {
     result.0.has(sent) or (sent.dry < 500 and (sent.share else 0) == 0 and result.1.has(sent))
   }
 
-  traces = lots.filter(sent => sent.is_trace())
-  if traces.size < 2 { return (lots, []) }
-  (lots.filter(sent => not sent.is_trace()), traces)
+  set_tiny_apart(lots, sent => grams(sent.dry) == 0 and (sent.share else 0) == 0)
 }
-
-fn Sent.is_trace(self) -> Bool { grams(@dry) == 0 and (@share else 0) == 0 }
 
 fn payments_table(depot: Sheet, key: Str) -> Text {
   hers = accounts.payments_to(depot, key)
