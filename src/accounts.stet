@@ -1,7 +1,9 @@
 // What each farmer has delivered, earned and been paid.
+part proofs/accounts
+
 import ./amounts { Kg, Pesewas }
 import ./earnings { Earnings, shared_out }
-import ./names
+import ./names { key_of }
 import ./positions
 import ./sheet { Delivery, Name, Payment, Sheet }
 
@@ -101,9 +103,6 @@ spec fn paid_to(payments: [Payment], key: Str) -> Int {
   })
 }
 
-// To a proof, this is none if the call doesn't return, which lets a claim use it inside a sum.
-fn key_of(farmer: Name) -> Text? { names.key(farmer) }
-
 // A payment gives its farmer an account, even if no delivery has her name any more.
 fn add_payments(edit found: ByKey, payments: [Payment]) {
   proved require is_by_key(found) and every _, account in found { account.paid == 0 }
@@ -173,16 +172,6 @@ pub proof fn premiums_add_up(depot: Sheet, earnings: Earnings) {
   }
 
   first_payouts_add_up(depot, earnings, earnings.payouts.size)
-}
-
-proof fn first_payouts_add_up(depot: Sheet, earnings: Earnings, count: Size) {
-  require earnings.follows(depot) and count <= earnings.payouts.size
-  require every payout in earnings.payouts { payout.premium == 0 or not payout.listed.is_empty() }
-
-  claim earnings.payouts[..count].sum(payout => shared_out(payout.listed))
-    == range_list(0, min(count, depot.lots.size)).sum(lot => depot.premium_on(lot).units)
-
-  if count > 0 { first_payouts_add_up(depot, earnings, count - 1) }
 }
 
 // How many farmers are overpaid, and by how much in all.

@@ -12,6 +12,10 @@ pub fn key(name: Str) -> Text {
   key_of_any(name)
 }
 
+// `key`, for claims. To a proof, this is none if the call doesn't return, which lets a spec
+// function or a sum use it.
+pub fn key_of(name: Str) -> Text? { key(name) }
+
 fn key_of_any(name: Str) -> Text {
   visible = unicode.split_where(name, char => unicode.is_default_ignorable(char)).join("")
   unicode.name_key(unicode.words(visible).join(" "))

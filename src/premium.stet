@@ -2,7 +2,7 @@
 import ./amounts { Cedis, Premium }
 import ./drying { Milligrams }
 import ./makeup
-import ./names
+import ./names { key_of }
 import ./sheet { Name, Sheet }
 
 // One delivery's part of a lot. `key` is the same for every spelling of the farmer's name.
@@ -94,9 +94,6 @@ fn parts_of(depot: Sheet, traced: Map<Size, Milligrams>) -> List<Part> {
 spec fn is_farmers(depot: Sheet, at: Size, key: Str) -> Bool {
   at < depot.deliveries.size and key_of(depot.deliveries[at].farmer) is some(found) and found == key
 }
-
-// To a proof, this is none if the call doesn't return, which lets a claim use it inside a sum.
-fn key_of(farmer: Name) -> Text? { names.key(farmer) }
 
 spec fn is_from(depot: Sheet, at: Size, key: Str, farmer: Str) -> Bool {
   is_farmers(depot, at, key) and depot.deliveries[at].farmer == farmer

@@ -3,7 +3,7 @@ part proofs/sheet
 
 import time { Date }
 import ./amounts { Cash, Cedis, Kg, Moisture, Premium, Weight }
-import ./names
+import ./names { key_of }
 import ./positions
 
 pub type Name = Text where not it.is_blank()
@@ -252,9 +252,6 @@ spec fn first_replaced(renamings: [FormerNames], skipped: Size, at: Size) -> Nam
   first_replaced(renamings[..renamings.size - 1], skipped, at)
     else renamings[renamings.size - 1].get(at)
 }
-
-// To a proof, this is none if the call doesn't return, which lets a spec function use it.
-fn key_of(farmer: Name) -> Text? { names.key(farmer) }
 
 spec fn Sheet.has_account(self, farmer: Name) -> Bool {
   (any delivery in @deliveries {
