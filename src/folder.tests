@@ -3,9 +3,7 @@ import io
 import system { FakeDisk }
 import ./cabinet { folder_contents }
 import ./certification
-import ./desk {
-  desk_with, down, empty_desk, left, pay, put_back, restarted, shows, undo, write_out,
-}
+import ./desk { desk_with, down, empty_desk, pay, put_back, restarted, shows, write_out }
 import ./folder
 import ./reports
 import ./samples { delivery, one_premium, two_stages }

@@ -2,7 +2,7 @@
 import io
 import system { FakeDisk }
 import ./cabinet { paper }
-import ./desk { clear, desk_with, down, empty_desk, escape, home, right, shows, up }
+import ./desk { clear, desk_with, down, empty_desk, escape, home, right, shows }
 import ./samples { delivery, passed_through, two_stages }
 
 with Fs, Disk, FileInfo, FileControl = FakeDisk.new()

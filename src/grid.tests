@@ -1,7 +1,7 @@
 // What the table shows, and how it fits the screen.
 import system { FakeDisk }
 import unicode
-import ./desk { desk_with, down, empty_desk, left, page_down, right, shows, up }
+import ./desk { desk_with, down, empty_desk, page_down, right, shows }
 import ./samples { delivery, two_stages }
 import ./sheet { Sheet }
 

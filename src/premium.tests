@@ -2,7 +2,7 @@ import unicode
 import ./amounts { Moisture, Weight }
 import ./changes { Change }
 import ./samples { add_filled_lot, delivery, dispatched, to_tema }
-import ./sheet { Source, Weighing }
+import ./sheet { Weighing }
 
 fn payments(depot: Sheet, lot: Size) -> List<Text> {
   (shares(depot, lot) else panic("it can be divided")).map(share => "{share.farmer} {share.amount}")
