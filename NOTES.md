@@ -49,10 +49,9 @@
 - Mixing is taken to be even, and dry weight is traced in whole milligrams at each stage. Each lot is
   rounded by itself, so that no note depends on another. Papers print whole grams, so a delivery's
   figures on several notes can add up to half a gram too much for each.
-- A gain is recorded as it's weighed, and is credited to no farmer. Its limit is 1% of the dry weight
-  that's traced to the lot's deliveries, and a loss shrinks both in proportion. Rounding may decide only
-  within a gram of the limit, in the lot's favor, and never for a lot made of deliveries alone. The
-  status names the lot where the limit was passed.
+- A gain is recorded as it's weighed, and is credited to no farmer. A later loss shrinks it in
+  proportion. Rounding may decide the limit on gain only in the lot's favor, and never for a lot made of
+  deliveries alone. The status names the lot where the limit was passed.
 
 ### Premiums and payments
 - A premium is one amount for each dispatched lot, and typing another replaces it. The dispatch can't
@@ -115,7 +114,8 @@
   may be older than its papers, or is missing, counts them, and names the first three: receipts, then
   notes, each by number. A paper counts if it isn't canceled, and its number isn't on the sheet or a
   detail at its top differs, such as its date, farmer, amount, buyer or weight, but not its status. So
-  editing one of those by hand brings the question too, and other edits don't.
+  editing one of those by hand brings the question too, and other edits don't. A canceled payment is
+  still on the sheet.
 - After a yes, the papers of lots and payments that aren't on the sheet stay until a new one takes their
   number, and are then kept as canceled. So does a receipt that undo was stopped from renaming, and if
   the disk was the cause, the clerk is told.

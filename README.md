@@ -80,24 +80,24 @@ It doesn't rule out a panic.
 - No delivery or lot gives more kilograms than it holds, and no lot is mixed into itself.
 - A change is accepted just when its rules allow, and one that's refused changes nothing.
 - A lot is certified just when it holds something, all that it takes from is certified, and its gain
-  over all stages is at most 1%, apart from rounding of far less than a gram. Mixing alone never passes
-  that limit.
+  over all stages is at most 1% of the dry weight from its deliveries, apart from rounding of far less
+  than a gram. A lot that gains nothing is within that limit if its sources are.
 - A lot's two losses add up to what it lost, and the unexplained one is the missing cocoa, to 0.01 kg.
 - A lot's makeup has just the deliveries that are in it, and none with more than it brought. Their
   parts and any gain add up to its dry weight.
 - When a premium is divided, each farmer in the lot has one share, which is within a pesewa of her part
   of the farmers' dry weight. The shares add up exactly to the premium.
-- An account has the sum of a farmer's remembered shares, and of her payments that stand. If every
-  premium has been divided, they add up to what's paid, plus what's owed, less what's overpaid.
-  Overpaying one farmer never lessens the total that's owed.
+- A farmer's account has the sum of the shares that the program remembers for her, and of her payments
+  that aren't canceled. If every premium has been divided, the premiums add up to what's paid, plus
+  what's owed, less what's overpaid. Overpaying one farmer never lessens the total that's owed.
 - No payment is more than the amount that it records as owed.
 - Correcting a name changes no weight, payment's amount or lot's premium, and joins two farmers only
   after a yes.
 - The records that a receipt is written from never change, and nor do a note's while its dispatch stands.
-- A line that sums up tiny amounts drops no weight or money, and takes in nobody who's owed a pesewa.
+- Setting tiny amounts apart, to share a line on a paper, drops no weight and sets no money apart.
 - A changed sheet is shown only after a save has succeeded. A save goes ahead only after finding no
   file, or one that the run remembers.
-- No note, premium list or receipt is removed or written over, except a list that's judged cut short.
+- Filing a paper never removes another or writes over it, except a premium list that's judged cut short.
 
 ## What's only tested
 `stet test --thorough --scripts` checks the rest. Most of it is compared with a plain model over random
